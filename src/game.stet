@@ -1,0 +1,175 @@
+// One game's pair of clocks. There are no ports here, so the caller says what time it is.
+import ./control { Control, Face, Reserve }
+
+pub table Side | mark: Str {
+  sente        | "▲"
+  gote         | "△"
+}
+
+pub fn Side.opponent(self) -> Side {
+  if self is :sente { :gote } else { :sente }
+}
+
+pub type Outcome = win(Side) | draw | time_loss(Side)
+
+// Where the manager's rulings have left the clocks.
+pub type Hold = free | paused | ended(Outcome)
+
+// What became of a press.
+pub type Fate = started | moved | late | canceled | out_of_turn | while_stopped
+
+// `used` is the time of the player's finished moves.
+pub data Player { reserve: Reserve, used: Duration = 0s }
+
+pub type Game {
+  pub readonly control: Control,
+  // The clocks are right as of this moment.
+  pub readonly at: Moment,
+  pub readonly started: Moment? = none,
+  pub readonly hold: Hold = :free,
+  pub readonly sente: Player,
+  pub readonly gote: Player,
+  pub readonly mover: Side = :sente,
+  // The time of the move in progress. A late move never ends, so that time past a flag is still
+  // accounted for, and can go back to the right clock if a press is canceled.
+  pub readonly thinking: Duration = 0s,
+  // The time since the start for which the clocks were held.
+  pub readonly stopped: Duration = 0s,
+  pub readonly moves: Size = 0,
+  // When the mover pressed too late, which settles a loss on time.
+  pub readonly late_press: Moment? = none,
+}
+  // Every moment since the start is on exactly one clock, or was held by the manager.
+  claim @sente.used >= 0s and @gote.used >= 0s and @thinking >= 0s and @stopped >= 0s
+  claim @sente.used.micros() + @gote.used.micros() + @thinking.micros() + @stopped.micros()
+    == if @started is some(start) { (@at - start).micros() } else { 0 }
+
+  // Each player's main time is short by just what they have used.
+  claim @sente.reserve.main == max(@control.main - @sente.used, 0s)
+  claim @gote.reserve.main == max(@control.main - @gote.used, 0s)
+
+pub fn Game.new(control: Control, at: Moment) -> Game {
+  player = Player { reserve: control.full_reserve() }
+  Game { control, at, sente: player, gote: player }
+}
+
+pub fn Game.player(self, side: Side) -> Player {
+  if side is :sente { @sente } else { @gote }
+}
+
+// Returns all the time on this player's clock, including a move in progress.
+pub fn Game.used(self, side: Side) -> Duration { @player(side).used + @spent_on_move(side) }
+
+fn Game.spent_on_move(self, side: Side) -> Duration {
+  if side == @mover { @thinking } else { 0s }
+}
+
+pub fn Game.face(self, side: Side) -> Face {
+  @control.face(@player(side).reserve, @spent_on_move(side))
+}
+
+// Returns how long until this player's flag would fall. It's negative once it has.
+pub fn Game.time_left(self, side: Side) -> Duration {
+  @control.allowance(@player(side).reserve) - @spent_on_move(side)
+}
+
+pub fn Game.is_flag_down(self) -> Bool { @time_left(@mover) < 0s }
+
+// Returns how long the game has lasted, leaving out pauses and any time after a flag fell.
+pub fn Game.length(self) -> Duration { @used(:sente) + @used(:gote) + min(@time_left(@mover), 0s) }
+
+// Lets time pass.
+pub fn Game.advance(edit self, to: Moment) {
+  require to >= @at
+
+  // Time alone never settles a loss, and changes nobody's reserve.
+  claim self == Game { ..old self, at: to, thinking: @thinking, stopped: @stopped }
+  claim @thinking
+    == old @thinking + if @started is not none and @hold is :free { to - old @at } else { 0s }
+
+  if @started is not none {
+    if @hold is :free { @thinking += to - @at } else { @stopped += to - @at }
+  }
+
+  @at = to
+}
+
+pub fn Game.set_hold(edit self, hold: Hold) { @hold = hold }
+
+// Applies a press that was made at `@at`. As on a real clock, the first press starts the opponent's
+// time, and a press by the player who is waiting does nothing.
+pub fn Game.press(edit self, side: Side, is_canceled: Bool = false) -> Fate {
+  spec reserve = (old self).player(side).reserve
+  spec counts = old @started is not none
+    and not is_canceled
+    and old @hold is :free
+    and old @late_press is none
+    and side == old @mover
+
+  // A press that counts is late exactly when the move took more than the player had.
+  claim (result is :late)
+    == (counts and old @thinking > reserve.main + @control.byoyomi * reserve.periods)
+  claim (result is :moved) == (counts and result is not :late)
+  claim @late_press == if result is :late { some(@at) } else { old @late_press }
+
+  // A press moves no time from one clock to the other, and gives no period back.
+  claim @used(:sente) == (old self).used(:sente) and @used(:gote) == (old self).used(:gote)
+  claim @sente.reserve.periods <= old @sente.reserve.periods
+  claim @gote.reserve.periods <= old @gote.reserve.periods
+
+  // Once main time is gone, a move leaves exactly one fresh period on the clock.
+  claim if result is :moved and @player(side).used >= @control.main and reserve.periods > 0 {
+    @face(side) is :byoyomi(left, _) and left == @control.byoyomi
+  }
+
+  // The start can't be canceled, since the time after it would be lost.
+  if @started is none {
+    (@started, @mover) = (some(@at), side.opponent())
+    return :started
+  }
+
+  if is_canceled { return :canceled }
+  if @hold is not :free or @late_press is not none { return :while_stopped }
+  if side != @mover { return :out_of_turn }
+  if @is_flag_down() {
+    @late_press = @at
+    return :late
+  }
+
+  player = @player(side)
+  moved = Player {
+    reserve: @control.after_move(player.reserve, @thinking),
+    used: player.used + @thinking,
+  }
+
+  if side is :sente { @sente = moved } else { @gote = moved }
+  (@mover, @thinking, @moves) = (side.opponent(), 0s, @moves + 1)
+  :moved
+}
+
+pub type Status =
+  | waiting
+  | running
+  | paused
+  | flag_down  // The mover's time has run out, but a press in time may still be on its way.
+  | disputed   // A loss on time was recorded, and the timestamps don't bear it out.
+  | over(Outcome)
+
+pub fn Game.status(self) -> Status {
+  // A late press loses, whatever was recorded.
+  claim if @late_press is not none { result == :over(:time_loss(@mover)) }
+
+  // Without one, it takes both the manager's word and a clock that has run out.
+  claim if @late_press is none and result is :over(:time_loss(side)) {
+    @face(side) is :out and @hold == :ended(:time_loss(side))
+  }
+
+  if @late_press is not none { return :over(:time_loss(@mover)) }
+  match @hold {
+    :ended(:time_loss(side)) if @time_left(side) >= 0s => :disputed
+    :ended(outcome) => :over(outcome)
+    _ if @is_flag_down() => :flag_down
+    :paused => :paused
+    :free => if @started is none { :waiting } else { :running }
+  }
+}
