@@ -60,9 +60,14 @@ pub fn Game.player(self, side: Side) -> Player {
 // Returns all the time on this player's clock, including a move in progress.
 pub fn Game.used(self, side: Side) -> Duration { @player(side).used + @spent_on_move(side) }
 
-fn Game.spent_on_move(self, side: Side) -> Duration {
-  if side == @mover { @thinking } else { 0s }
+pub fn Game.total_used(self) -> Duration { @used(:sente) + @used(:gote) }
+
+// Returns how long this player's move has taken, or none if it isn't their move.
+pub fn Game.move_in_progress(self, side: Side) -> Duration? {
+  if @started is not none and side == @mover { @thinking } else { none }
 }
+
+fn Game.spent_on_move(self, side: Side) -> Duration { @move_in_progress(side) else 0s }
 
 pub fn Game.face(self, side: Side) -> Face {
   @control.face(@player(side).reserve, @spent_on_move(side))

@@ -1,0 +1,115 @@
+// Rebuilds a game from its beginning. Nothing is patched up afterward: a press that arrives late or
+// is canceled just changes what's replayed.
+import ./control { Control }
+import ./game { Fate, Game, Hold, Side }
+
+pub data Press { at: Moment, side: Side }
+
+pub type Happening = press(Side) | hold(Hold)
+pub data Event { at: Moment, what: Happening }
+
+// `spent` is how long the move had taken, if it was that player's move.
+pub data JudgedPress { press: Press, fate: Fate, spent: Duration? }
+
+pub data Replay { game: Game, presses: List<JudgedPress> }
+
+spec fn has_started(events: [Event]) -> Bool { events.any(event => event.what is :press(_)) }
+
+spec fn hold_after(events: [Event]) -> Hold {
+  last = events.last() else return :free
+  if last.what is :hold(hold) { hold } else { hold_after(events[..events.size - 1]) }
+}
+
+// The microseconds of play up to `until`: the time since the first press, less what was held. It
+// knows nothing of whose move it was, or of what was canceled.
+spec fn time_in_play(events: [Event], until: Moment) -> Int {
+  last = events.last() else return 0
+  is_in_play = has_started(events) and hold_after(events) is :free
+  time_in_play(events[..events.size - 1], last.at)
+    + if is_in_play { (until - last.at).micros() } else { 0 }
+}
+
+// Returns the game as of `now`. The events have to be in order of time, and none after `now`.
+pub fn replay(control: Control, events: [Event], canceled: Set<Press>, now: Moment) -> Replay {
+  // The two clocks hold all the time of play, and none of a pause.
+  claim result.game.total_used().micros() == time_in_play(events, now)
+
+  if events.is_empty() { return Replay { game: Game.new(control, now), presses: [] } }
+  var replayed = apply_events(control, events, canceled)
+  replayed.game.advance(now)
+  replayed
+}
+
+// This decides every press, and isn't told the time, so it can't matter when a press was read.
+fn apply_events(control: Control, events: [Event], canceled: Set<Press>) -> Replay {
+  require not events.is_empty()
+
+  claim result.game.at == events[events.size - 1].at
+  claim (result.game.started is not none) == has_started(events)
+  claim result.game.hold == hold_after(events)
+  claim result.game.total_used().micros() == time_in_play(events, result.game.at)
+
+  // A loss is only ever settled by the loser's own press, and never by a canceled one.
+  claim if result.game.late_press is some(at) {
+    events.has(Event { at, what: :press(result.game.mover) })
+      and not canceled.has(Press { at, side: result.game.mover })
+  }
+
+  var game = Game.new(control, events[0].at), presses = List<JudgedPress>()
+  for done, event in events {
+    invariant done == 0 or game.at == events[done - 1].at
+    invariant (game.started is not none) == has_started(events[..done])
+    invariant game.hold == hold_after(events[..done])
+    invariant game.total_used().micros() == time_in_play(events[..done], game.at)
+    invariant if game.late_press is some(at) {
+      game.started is not none
+        and events.has(Event { at, what: :press(game.mover) })
+        and not canceled.has(Press { at, side: game.mover })
+    }
+
+    game.advance(event.at)
+    match event.what {
+      :hold(hold) => game.set_hold(hold)
+      :press(side) => {
+        press = Press { at: event.at, side }
+        spent = game.move_in_progress(side)
+        presses.push(JudgedPress { press, fate: game.press(side, canceled.has(press)), spent })
+      }
+    }
+  }
+
+  Replay { game, presses }
+}
+
+// The next two functions only state rules about a pair of replays, and the program never calls
+// them.
+
+// Whichever presses are canceled, the two clocks add up to the same.
+pub fn canceling_conserves_time(
+  control: Control,
+  events: [Event],
+  canceled: Set<Press>,
+  canceled_instead: Set<Press>,
+  now: Moment,
+) -> Bool {
+  claim result
+
+  before = replay(control, events, canceled, now).game
+  after = replay(control, events, canceled_instead, now).game
+  before.total_used() == after.total_used()
+}
+
+// Looking at the same events later can't change whether a press was late, or whose.
+pub fn looking_later_changes_no_loss(
+  control: Control,
+  events: [Event],
+  canceled: Set<Press>,
+  now: Moment,
+  later: Moment,
+) -> Bool {
+  claim result
+
+  first = replay(control, events, canceled, now).game
+  second = replay(control, events, canceled, later).game
+  first.late_press == second.late_press and first.mover == second.mover
+}
