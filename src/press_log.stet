@@ -1,0 +1,41 @@
+// Reads the log that a board writes, which has a line such as `2027-01-08T10:00:07.250Z sente` for
+// each press.
+import time
+import ./game { Side }
+import ./replay { Press }
+
+pub type PressLog {
+  // These are in order of time. Those with the same time keep the log's order.
+  pub readonly presses: List<Press> = [],
+  pub readonly first_bad_line: Int? = none,
+}
+
+pub fn PressLog.empty() -> PressLog { PressLog {} }
+
+const byte_order_mark = "\u{feff}"
+
+// A damaged line is noted and skipped, since one shouldn't take a game's clocks off the wall.
+pub fn parse(bytes: [u8]) -> PressLog {
+  var log = PressLog {}, seen = Set<Press>()
+  lines = (bytes.strip_prefix(byte_order_mark) else bytes).split('\n').list()
+  for index, line in lines {
+    // The board may be partway through writing a last line that has no line break.
+    is_finished = index + 1 < lines.size
+    if parse_line(line) is some(press) {
+      // A board that sends a line again hasn't been pressed again.
+      if seen.add(press) { log.presses.push(press) }
+    } else if is_finished and not line.trim().is_empty() and log.first_bad_line is none {
+      log.first_bad_line = index + 1
+    }
+  }
+
+  log.presses.sort_by(press => press.at)
+  log
+}
+
+fn parse_line(line: [u8]) -> Press? {
+  [stamp, side] = line.words().list() else return none
+  Press { at: try time.parse(stamp), side: try Side.from_name(try side.utf8()) }
+}
+
+pub fn line_for(press: Press) -> Text { "{press.at} {press.side.name}\n" }
