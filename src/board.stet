@@ -1,0 +1,109 @@
+// A board's presses and the manager's rulings on it, and which rulings may be made.
+import ./control { Control }
+import ./game { Game, Hold, Outcome, Side }
+import ./press_log { PressLog }
+import ./replay { Event, Press, Replay }
+
+pub type BoardNumber = Int where it >= 1
+
+pub data Pairing { board: BoardNumber, sente: Text, gote: Text, control: Control }
+
+pub fn Pairing.name(self, side: Side) -> Str {
+  if side is :sente { @sente } else { @gote }
+}
+
+pub type Action = pause | resume | record(Outcome) | reopen | cancel(Press) | restore(Press)
+pub data Ruling { at: Moment, board: BoardNumber, action: Action }
+
+pub data Board {
+  pairing: Pairing,
+  log: PressLog = PressLog.empty(),
+  // This board's rulings, in the order that they were made.
+  rulings: List<Ruling> = [],
+}
+
+// A game that's reopened is paused, so that the players can sit down before a clock runs.
+fn Action.hold(self) -> Hold? {
+  match self {
+    :pause | :reopen => :paused
+    :resume => :free
+    :record(outcome) => :ended(outcome)
+    :cancel(_) | :restore(_) => none
+  }
+}
+
+// Rebuilds the game. Whatever is stamped after `now` waits until its time comes.
+pub fn Board.as_of(self, now: Moment) -> Replay {
+  var events = List<Event>(), canceled = Set<Press>()
+  for press in @log.presses {
+    if press.at <= now {
+      events.push(Event { at: press.at, what: :press(press.side) })
+    }
+  }
+
+  for ruling in @rulings {
+    if ruling.at > now { continue }
+    if ruling.action.hold() is some(hold) {
+      events.push(Event { at: ruling.at, what: :hold(hold) })
+    }
+
+    if ruling.action is :cancel(press) { canceled.add(press) }
+    if ruling.action is :restore(press) { _ = canceled.swap_remove(press) }
+  }
+
+  // The sort is stable, so a press comes before a ruling that was made at the same instant.
+  events.sort_by(event => event.at)
+  replay.replay(@pairing.control, events, canceled, now)
+}
+
+// Returns the game as it would be if this ruling were made.
+pub fn Board.preview(self, action: Action, now: Moment) -> Game {
+  ruling = Ruling { at: now, board: @pairing.board, action }
+  Board { ..self, rulings: @rulings + [ruling] }.as_of(now).game
+}
+
+pub table Refusal  | message: Str {
+  clock_behind     | "it has a ruling from a later time. Is this computer's clock behind?"
+  already_paused   | "it's already paused."
+  not_paused       | "it isn't paused."
+  has_result       | "its result is recorded. Reopen the game first."
+  no_result        | "it has no result to take back."
+  lost_on_time     | "a late press has lost the game on time."
+  has_time_left    | "that player's clock hasn't run out."
+  no_such_press    | "that press isn't in its log."
+  is_first_press   | "the first press starts the game, and can't be canceled."
+  already_canceled | "that press is already canceled."
+  not_canceled     | "that press isn't canceled."
+}
+
+pub fn Board.refusal(self, action: Action, now: Moment) -> Refusal? {
+  // Otherwise a resume could be dated before its pause.
+  if @rulings.any(ruling => ruling.at > now) { return :clock_behind }
+
+  Replay { game, presses } = @as_of(now)
+  match action {
+    :pause => match game.hold {
+      :free => none
+      :paused => :already_paused
+      :ended(_) => :has_result
+    }
+    :resume => match game.hold {
+      :free => :not_paused
+      :paused => none
+      :ended(_) => :has_result
+    }
+    :reopen => if game.hold is :ended(_) { none } else { :no_result }
+    :record(:time_loss(side)) => if game.time_left(side) < 0s { none } else { :has_time_left }
+    :record(_) => if game.late_press is none { none } else { :lost_on_time }
+    :cancel(press) => match presses.first_where(judged => judged.press == press)?.fate {
+      none => :no_such_press
+      some(:started) => :is_first_press
+      some(:canceled) => :already_canceled
+      some(_) => none
+    }
+    :restore(press) => {
+      is_canceled = presses.any(judged => judged.press == press and judged.fate is :canceled)
+      if is_canceled { none } else { :not_canceled }
+    }
+  }
+}

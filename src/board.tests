@@ -1,0 +1,110 @@
+import ./game { Status }
+import ./samples { at, board_with, log_text, press, rule }
+
+fn Board.status_at(self, seconds: Int) -> Status { @as_of(at(seconds)).game.status() }
+
+test "a press that was in time lifts the flag when it's read" {
+  var board = board_with(1, "0m+30s", [0])
+  expect board.status_at(45) is :flag_down
+  board.log = press_log.parse(log_text([0, 29]))
+  expect board.status_at(45) is :running
+  expect board.as_of(at(45)).game.face(:gote) == :byoyomi(14s, 1)
+}
+
+test "a press that was in time disputes a loss that was recorded before it was read" {
+  var board = board_with(1, "0m+30s", [0])
+  rule(edit board, 40, :record(:time_loss(:sente)))
+  expect board.status_at(50) == :over(:time_loss(:sente))
+
+  board.log = press_log.parse(log_text([0, 29]))
+  expect board.status_at(50) is :disputed
+  rule(edit board, 500, :reopen)
+  expect board.status_at(550) is :paused
+  rule(edit board, 600, :resume)
+  expect board.as_of(at(600)).game.face(:gote) == :byoyomi(19s, 1)
+}
+
+test "a late press loses, even if play went on and it's read after another result" {
+  var board = board_with(1, "0m+30s", [0])
+  rule(edit board, 60, :record(:win(:sente)))
+  board.log = press_log.parse(log_text([0, 31, 35, 40]))
+  expect board.status_at(9999) == :over(:time_loss(:sente))
+  expect rule(edit board, 9999, :record(:draw)) fails :lost_on_time
+  expect rule(edit board, 9999, :record(:time_loss(:gote))) fails :has_time_left
+  rule(edit board, 9999, :record(:time_loss(:sente)))
+}
+
+test "a press counts if it was made by the instant of a pause, whenever it's read" {
+  var board = board_with(1, "10m", [0])
+  rule(edit board, 20, :pause)
+  board.log = press_log.parse(log_text([0, 20, 21]))
+  expect board.as_of(at(99)).presses.map(judged => judged.fate)
+    == [:started, :moved, :while_stopped]
+}
+
+test "canceling the press that set a clock running takes back the loss, and restoring undoes that" {
+  // Sente knocks the clock at 5, and gote doesn't notice until 70.
+  var board = board_with(1, "1m", [0, 5, 70])
+  expect board.status_at(70) == :over(:time_loss(:gote))
+  preview = board.preview(:cancel(press(5, :sente)), at(70))
+  rule(edit board, 70, :cancel(press(5, :sente)))
+  expect board.as_of(at(70)).game == preview
+  expect (preview.used(:sente), preview.used(:gote)) == (70s, 0s) and preview.late_press is none
+
+  rule(edit board, 71, :restore(press(5, :sente)))
+  expect board.status_at(71) == :over(:time_loss(:gote))
+}
+
+test "rulings that make no sense are refused" {
+  var board = board_with(1, "10m", [0, 5])
+  expect rule(edit board, 9, :resume) fails :not_paused
+  expect rule(edit board, 9, :reopen) fails :no_result
+  expect rule(edit board, 9, :record(:time_loss(:gote))) fails :has_time_left
+  expect rule(edit board, 9, :cancel(press(0, :gote))) fails :is_first_press
+  expect rule(edit board, 9, :cancel(press(5, :gote))) fails :no_such_press
+  expect rule(edit board, 9, :restore(press(5, :sente))) fails :not_canceled
+  rule(edit board, 9, :cancel(press(5, :sente)))
+  expect rule(edit board, 9, :cancel(press(5, :sente))) fails :already_canceled
+  rule(edit board, 9, :pause)
+  expect rule(edit board, 9, :pause) fails :already_paused
+  expect rule(edit board, 8, :resume) fails :clock_behind
+  rule(edit board, 9, :record(:draw))
+  expect rule(edit board, 9, each(:pause, :resume)) fails :has_result
+}
+
+test "a press that's dated far in the future changes nothing yet" {
+  expect board_with(1, "10m", [0, 99_999_999_999]).status_at(60) is :running
+}
+
+type Second = Int where 0 <= it <= 40
+
+test "the order in which presses reach the log doesn't matter" (made: List<(Second, Side)>) {
+  var lines = Map.of_pairs(made).map((second, side) => press_log.line_for(press(second, side)))
+  var board = board_with(1, "5s+2x3s", [])
+  rule(edit board, 10, :pause)
+  rule(edit board, 15, :resume)
+  board.log = press_log.parse(lines.join(""))
+  shuffled = board.as_of(at(40))
+
+  lines.sort()
+  board.log = press_log.parse(lines.join(""))
+  expect shuffled == board.as_of(at(40))
+}
+
+test "no ruling changes the time played so far" (times: List<Second>, steps: List<(Action, u8)>) {
+  var board = board_with(1, "5s+2x3s", times.map(time => Int(time)).sorted())
+  for index, (drawn, choice) in steps {
+    // A generated press is never in the log, so this picks one that is.
+    chosen = board.log.presses.get(Int(choice) % 8) else press(0, :gote)
+    action: Action = match drawn {
+      :cancel(_) => :cancel(chosen)
+      :restore(_) => :restore(chosen)
+      else => drawn
+    }
+
+    now = index * 5
+    before = board.as_of(at(now)).game.total_used()
+    rule(edit board, now, action) catch Refusal(_) {}
+    expect board.as_of(at(now)).game.total_used() == before
+  }
+}

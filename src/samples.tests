@@ -1,0 +1,32 @@
+// Boards for other modules' tests. Times are in seconds since the round began.
+import ./board { Action, Board, BoardNumber, Pairing, Ruling }
+import ./control { Control }
+import ./game { Side }
+import ./press_log
+import ./replay { Press }
+
+pub fn at(seconds: Int) -> Moment { Moment.epoch() + 1s * seconds }
+pub fn press(seconds: Int, side: Side) -> Press { Press { at: at(seconds), side } }
+pub fn control_of(text: Str) -> Control { Control.read(text) else panic("{text} isn't a control") }
+
+// Gote starts the clock at the first of these times, and then the players take turns.
+pub fn log_text(times: [Int]) -> Text {
+  var text = ""
+  for turn, seconds in times {
+    text.add(press_log.line_for(press(seconds, if turn % 2 == 0 { :gote } else { :sente })))
+  }
+
+  text
+}
+
+pub fn board_with(number: BoardNumber, allowance: Str, times: [Int]) -> Board {
+  Board {
+    pairing: Pairing { board: number, sente: "Sato", gote: "Ito", control: control_of(allowance) },
+    log: press_log.parse(log_text(times)),
+  }
+}
+
+pub fn rule(edit ruled: Board, seconds: Int, action: Action) {
+  if ruled.refusal(action, at(seconds)) is some(refusal) { fail refusal }
+  ruled.rulings.push(Ruling { at: at(seconds), board: ruled.pairing.board, action })
+}
