@@ -1,4 +1,5 @@
 // A board's presses and the manager's rulings on it, and which rulings may be made.
+import csv
 import ./control { Control }
 import ./game { Game, Hold, Outcome, Side }
 import ./press_log { PressLog }
@@ -7,6 +8,7 @@ import ./replay { Event, Press, Replay }
 pub type BoardNumber = Int where it >= 1
 
 pub data Pairing { board: BoardNumber, sente: Text, gote: Text, control: Control }
+pub Pairing is csv.Csv
 
 pub fn Pairing.name(self, side: Side) -> Str {
   if side is :sente { @sente } else { @gote }

@@ -1,0 +1,36 @@
+// All the boards of one round.
+import ./board { Board, BoardNumber, Pairing }
+import ./game { Game }
+import ./replay { JudgedPress, Replay }
+
+// A board's clock may be this far ahead of the wall's before that's worth a warning.
+const tolerated_skew = 2s
+
+pub data Round {
+  boards: List<Board>,
+  // The boards whose logs couldn't be read last time, and why.
+  unreadable: Map<BoardNumber, Text> = Map(),
+}
+
+// One board as it stands at some moment.
+pub data Standing { pairing: Pairing, game: Game, presses: List<JudgedPress>, warning: Text? }
+
+pub fn Round.standings(self, now: Moment) -> List<Standing> {
+  @boards.map(each => @standing(each, now))
+}
+
+pub fn Round.standing(self, of: Board, now: Moment) -> Standing {
+  Replay { game, presses } = of.as_of(now)
+  Standing { pairing: of.pairing, game, presses, warning: @warning(of, now) }
+}
+
+// Returns a reason to doubt this board's clocks.
+fn Round.warning(self, of: Board, now: Moment) -> Text? {
+  if @unreadable.get(of.pairing.board) is some(reason) { return "log: {reason}" }
+  if of.log.first_bad_line is some(line) { return "bad log line {line}" }
+
+  horizon = now + tolerated_skew
+  if of.rulings.any(ruling => ruling.at > horizon) { return "wall clock behind" }
+  if of.log.presses.last() is some(last) and last.at > horizon { return "press in future" }
+  none
+}
