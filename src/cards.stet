@@ -1,0 +1,96 @@
+// Draws one board.
+import extra/tui { Color, Frame, Style }
+import ./game { Game, Side }
+import ./layout { Slot }
+import ./round { Standing }
+import ./wording
+
+// A running clock turns red when its period or its last main time is this short.
+const last_seconds = 10s
+
+const muted = Style { dim: true }
+
+// The first column is left blank, to separate this card from its neighbor.
+pub fn draw(standing: Standing, slot: Slot) -> Frame {
+  var card = Frame.new((slot.width, slot.height))
+  draw_title(edit card, standing)
+  for row, side in Side.all { draw_player(edit card, row + 1, standing, side) }
+  draw_note(edit card, standing)
+  card
+}
+
+// Writes text that starts at `column` and is cut short before `end`.
+fn put_within(edit card: Frame, column: Int, end: Int, row: Int, text: Str, style: Style) {
+  if Size.of(end - column) is some(room) { card.put(column, row, tui.truncate(text, room), style) }
+}
+
+// Each state has a word as well as a color, for terminals that have no colors.
+fn title(game: Game) -> (Text, Color) {
+  match game.status() {
+    :waiting => ("not started", :usual)
+    :running => ("", :green)
+    :paused => ("PAUSED", :cyan)
+    :flag_down => ("FLAG DOWN", :red)
+    :disputed => ("DISPUTED", :magenta)
+    :over(_) => ("finished", :usual)
+  }
+}
+
+fn draw_title(edit card: Frame, standing: Standing) {
+  (word, color) = title(standing.game)
+  style = Style { color, reverse: true, bold: color is not :usual, dim: color is :usual }
+  card.put(1, 0, " {standing.pairing.board} {word}".pad_end(card.columns), style)
+}
+
+fn is_on_move(game: Game, side: Side) -> Bool {
+  game.move_in_progress(side) is not none and game.status() is not :over(_)
+}
+
+fn clock_style(game: Game, side: Side) -> Style {
+  if game.status() is :over(_) { return muted }
+  bold = is_on_move(game, side)
+  color: Color = match game.face(side) {
+    :out => :red
+    :byoyomi(left, _) | :main(left, 0) if bold and left <= last_seconds => :red
+    :byoyomi(_, _) => :yellow
+    :main(_, _) => :usual
+  }
+
+  Style { color, bold }
+}
+
+fn name_style(game: Game, side: Side) -> Style {
+  Style { bold: is_on_move(game, side), dim: game.status() is :over(_) }
+}
+
+fn draw_player(edit card: Frame, row: Int, standing: Standing, side: Side) {
+  game = standing.game
+  face = game.face(side)
+  countdown = "{if is_on_move(game, side) { "▸" } else { " " }}{wording.countdown(face)}"
+  overtime = wording.overtime(game.control, face)
+  overtime_column = card.columns - tui.display_width(overtime)
+  clock_column = overtime_column - tui.display_width(countdown)
+
+  name = "{side.mark}{standing.pairing.name(side)}"
+  put_within(edit card, 1, clock_column, row, name, name_style(game, side))
+  card.put(clock_column, row, countdown, clock_style(game, side))
+  card.put(overtime_column, row, overtime, muted)
+}
+
+fn note(standing: Standing) -> (Text, Style) {
+  if standing.warning is some(warning) { return ("! {warning}", Style { color: :red, bold: true }) }
+
+  game = standing.game
+  match game.status() {
+    :waiting => ("{game.control}", muted)
+    :running | :paused => ("move {game.moves + 1} · {game.control}", muted)
+    :flag_down => ("no press for {wording.clock_time(-game.time_left(game.mover))}", Style {})
+    :disputed => ("pressed in time", Style {})
+    :over(outcome) => (wording.outcome_text(outcome), Style {})
+  }
+}
+
+fn draw_note(edit card: Frame, standing: Standing) {
+  (text, style) = note(standing)
+  put_within(edit card, 1, card.columns, card.rows - 1, text, style)
+}

@@ -1,0 +1,47 @@
+// How times and results are written on the screen.
+import ./control { Control, Face }
+import ./game { Outcome }
+
+// Rounds up, so that a clock shows 0 only when nothing is left.
+fn whole_seconds(time: Duration) -> Int { time.round_up(1s).seconds() }
+
+pub fn clock_time(time: Duration) -> Text {
+  seconds = whole_seconds(time)
+  rest = (seconds % 60).zero_pad(2)
+  if seconds < 3600 { return "{seconds / 60}:{rest}" }
+  "{seconds / 3600}:{(seconds / 60 % 60).zero_pad(2)}:{rest}"
+}
+
+// Returns the part of a clock that's counting down.
+pub fn countdown(face: Face) -> Text {
+  match face {
+    :main(left, _) => clock_time(left)
+    :byoyomi(left, _) => "{whole_seconds(left)}s"
+    :out => "FLAG"
+  }
+}
+
+// Returns what follows the countdown: the byoyomi to come, and the periods if there are several.
+pub fn overtime(control: Control, face: Face) -> Text {
+  match face {
+    :main(_, 0) | :out => ""
+    :main(_, periods) => "+{control.byoyomi.seconds()}{period_count(control, periods)}"
+    :byoyomi(_, periods) => period_count(control, periods)
+  }
+}
+
+fn period_count(control: Control, periods: Size) -> Text {
+  if control.periods > 1 { "×{periods}" } else { "" }
+}
+
+pub fn outcome_text(outcome: Outcome) -> Text {
+  match outcome {
+    :win(side) => "{side.name} won"
+    :draw => "draw"
+    :time_loss(side) => "{side.name} lost on time"
+  }
+}
+
+expect clock_time(59s + 1ms) == "1:00"
+expect clock_time(1h + 5s) == "1:00:05"
+expect countdown(:byoyomi(1ms, 1)) == "1s"
