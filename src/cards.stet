@@ -3,6 +3,7 @@ import extra/tui { Color, Frame, Style }
 import ./game { Game, Side }
 import ./layout { Slot }
 import ./round { Standing }
+import ./urgency { urgency_of }
 import ./wording
 
 // A running clock turns red when its period or its last main time is this short.
@@ -28,10 +29,14 @@ fn put_within(edit card: Frame, column: Int, end: Int, row: Int, text: Str, styl
 fn title(game: Game) -> (Text, Color) {
   match game.status() {
     :waiting => ("not started", :usual)
+    :running if urgency_of(game) is :time_trouble => ("time trouble", :yellow)
     :running => ("", :green)
     :paused => ("PAUSED", :cyan)
     :flag_down => ("FLAG DOWN", :red)
     :disputed => ("DISPUTED", :magenta)
+    // A ruling on a late press needs the clocks stopped too, in case the press is canceled.
+    :over(_) if game.hold is :paused => ("LATE, PAUSED", :red)
+    :over(_) if urgency_of(game) is :needs_manager => ("LATE PRESS", :red)
     :over(_) => ("finished", :usual)
   }
 }

@@ -6,10 +6,11 @@ import ./app { App }
 import ./cards
 import ./layout
 import ./round { Standing }
+import ./urgency { Urgency, urgency_of }
 
 // This runs again after every key or timer, so the state is only changed inside a handler.
 pub fn show(edit state: App, local: Zone, now: Moment) {
-  standings = state.round.standings(now)
+  standings = urgency.in_wall_order(state.round.standings(now))
   header(standings, local, now)
   ui.with_size((width, height) => wall(standings, width, height))
   if ui.is_pressed(:char('q'), help: "quit") { ui.quit() }
@@ -21,7 +22,16 @@ fn header(standings: [Standing], local: Zone, now: Moment) {
   ui.row(gap: 2, () => {
     ui.label(" {local.format("%H:%M:%S", now)}", style: Style { bold: true })
     ui.label("{finished} of {standings.size} finished")
+    tally(standings, :time_trouble, "in time trouble", :yellow)
+    tally(standings, :needs_manager, "to rule on", :red)
   })
+}
+
+fn tally(standings: [Standing], wanted: Urgency, words: Str, color: tui.Color) {
+  count = standings.count(standing => urgency_of(standing.game) == wanted)
+  if count > 0 {
+    ui.label("{count} {words}", style: Style { color, bold: true })
+  }
 }
 
 fn wall(standings: [Standing], width: Size, height: Size) {

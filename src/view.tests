@@ -21,7 +21,7 @@ fn twenty_boards() -> List<Board> {
   List.filled_by(20, index => board_with(index + 1, "15m+30s", [0]))
 }
 
-test "cards show main time followed by byoyomi, and who is on move" {
+test "cards show main time followed by byoyomi, and who is on move, with trouble first" {
   var finished = board_with(4, "10m", [0])
   rule(edit finished, 30, :record(:win(:gote)))
   boards = [
@@ -33,12 +33,12 @@ test "cards show main time followed by byoyomi, and who is on move" {
 
   var shown = wall_of(boards, 65)
   screen = shown.screen()
-  expect screen.contains("00:01:05  1 of 4 finished")
+  expect screen.contains("00:01:05  1 of 4 finished  1 in time trouble")
   expect screen.lines()[1..5] == [
-    "  1                   2                   3 not started       4 finished",
-    " ▲Sato      14:40+30 ▲Sato         30s×2 ▲Sato         10:00 ▲Sato          9:30",
-    " △Ito      ▸14:15+30 △Ito          ▸5s×3 △Ito          10:00 △Ito          10:00",
-    " move 2 · 15m+30s    move 2 · 0m+3x30s   10m                 gote won",
+    "  2 time trouble      1                   3 not started       4 finished",
+    " ▲Sato         30s×2 ▲Sato      14:40+30 ▲Sato         10:00 ▲Sato          9:30",
+    " △Ito          ▸5s×3 △Ito      ▸14:15+30 △Ito          10:00 △Ito          10:00",
+    " move 2 · 0m+3x30s   move 2 · 15m+30s    10m                 gote won",
   ]
 }
 
