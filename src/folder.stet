@@ -1,7 +1,8 @@
 // The files of a round's folder, which README.md describes.
 import csv
 import io
-import ./board { Board, BoardNumber, Pairing }
+import json { Json }
+import ./board { Board, BoardNumber, Pairing, Ruling }
 import ./press_log
 import ./round { Round }
 
@@ -11,6 +12,13 @@ pub Unusable is Shown {
   fn text(self) -> LogLine { @message }
 }
 
+// How long a ruling waits for another wall to finish saving. The screen is frozen meanwhile.
+const lock_wait = 2s
+
+data SavedRulings { rulings: List<Ruling> }
+SavedRulings is Json { is_saved = true }
+
+fn rulings_path(folder: Path) -> Path { "{folder}/rulings.json" }
 fn pairings_path(folder: Path) -> Path { "{folder}/boards.csv" }
 fn log_path(folder: Path, number: BoardNumber) -> Path { "{folder}/board-{number}.log" }
 
@@ -31,12 +39,55 @@ fn read_pairings(folder: Path) -> List<Pairing> {
 
 pub fn load(folder: Path) -> Round {
   var loaded = Round { boards: read_pairings(folder).map(pairing => Board { pairing }) }
+  read_rulings(folder, edit loaded)
   read_logs(folder, edit loaded)
   loaded
 }
 
+// Catches up with the boards, and with rulings that were made on another wall.
+pub fn refresh(folder: Path, edit current: Round) {
+  current.rulings_problem = none
+  read_rulings(folder, edit current) catch e { current.rulings_problem = "{e}" }
+  read_logs(folder, edit current)
+}
+
+fn decode_rulings(bytes: [u8]) -> List<Ruling> {
+  saved = json.decode_saved<SavedRulings>(bytes) catch e {
+    fail Unusable { message: "rulings.json: {e}" }
+  }
+
+  saved.rulings
+}
+
+fn read_rulings(folder: Path, edit current: Round) {
+  bytes = io.read(rulings_path(folder)) catch e {
+    if e.reason is :missing and current.rulings().is_empty() { return }
+    fail e
+  }
+
+  current.set_rulings(decode_rulings(bytes))
+}
+
+// Judges a ruling against what's on the disk now, and applies it only once it's saved.
+pub fn make_ruling(folder: Path, edit current: Round, ruling: Ruling) {
+  claim if fails { identical(current, old current) }
+  claim if succeeds { io.update returned _ }
+
+  var ruled = current
+  read_logs(folder, edit ruled)
+  io.update(rulings_path(folder), wait: lock_wait, contents => {
+    // If the file has been removed, this puts back the rulings that are on the wall.
+    earlier = if contents is some(bytes) { decode_rulings(bytes) } else { current.rulings() }
+    ruled.set_rulings(earlier)
+    ruled.rule(ruling)
+    json.encode(SavedRulings { rulings: earlier + [ruling] }).into_bytes()
+  })
+
+  current = ruled
+}
+
 // A board whose log can't be read keeps the presses that it had, and gets a warning.
-pub fn read_logs(folder: Path, edit current: Round) {
+fn read_logs(folder: Path, edit current: Round) {
   current.unreadable.clear()
   for edit each in current.boards {
     number = each.pairing.board

@@ -1,5 +1,8 @@
+import sim
 import system { FakeDisk }
-import ./samples { at, log_text }
+import tasks
+import ./board { Action, Refusal }
+import ./samples { at, log_text, press }
 
 const two_boards = "board,sente,gote,control\n7,\"Sato, K.\",伊藤,15m+30s\n2,Abe,Ono,10m\n"
 
@@ -31,11 +34,11 @@ test "a log that goes missing keeps its presses, and warns until it's back" {
   write("board-7.log", log_text([0, 5]))
   var loaded = load("round")
   io.remove("round/board-7.log")
-  read_logs("round", edit loaded)
+  refresh("round", edit loaded)
   expect loaded.boards[1].log.presses.size == 2 and warnings(loaded, 9)[1] is not none
 
   write("board-7.log", log_text([0, 5, 8]))
-  read_logs("round", edit loaded)
+  refresh("round", edit loaded)
   expect loaded.boards[1].log.presses.size == 3 and warnings(loaded, 9) == [none, none]
 }
 
@@ -44,4 +47,99 @@ test "damage and presses from the future are pointed out" {
   write("board-2.log", "{log_text([0])}oops\n")
   write("board-7.log", log_text([0, 60]))
   expect warnings(load("round"), 9) == ["bad log line 2", "press in future"]
+}
+
+fn started_round() -> Round {
+  write("boards.csv", two_boards)
+  write("board-7.log", log_text([0, 5]))
+  load("round")
+}
+
+fn ruling_at(seconds: Int, action: Action, number: BoardNumber = 7) -> Ruling {
+  Ruling { at: at(seconds), board: number, action }
+}
+
+test "every kind of ruling is read back as it was made" {
+  var current = started_round()
+  knock = press_log.parse("1970-01-01T00:00:06.000001Z gote").presses[0]
+  write("board-7.log", log_text([0, 5]) + press_log.line_for(knock))
+  actions: List<Action> = [
+    :pause,
+    :cancel(knock),
+    :restore(knock),
+    :record(:draw),
+    :reopen,
+    :resume,
+  ]
+  for action in actions { make_ruling("round", edit current, ruling_at(9, action)) }
+  make_ruling("round", edit current, ruling_at(9999, :record(:time_loss(:sente))))
+  expect current.rulings().size == 7 and load("round") == current
+}
+
+test "a ruling is judged by presses that the wall hasn't read yet" {
+  var current = started_round()
+  write("board-7.log", log_text([0, 5, 900]))
+  expect make_ruling(
+    "round",
+    edit current,
+    ruling_at(999, :record(:time_loss(:gote))),
+  ) fails Refusal.has_time_left
+}
+
+test "a ruling that can't be saved doesn't take effect" {
+  var current = started_round()
+  Fs.free_bytes = 0
+  expect make_ruling("round", edit current, ruling_at(9, :pause)) fails io.Error { .. }
+  expect current.rulings().is_empty()
+}
+
+test "damaged rulings are neither ignored nor written over" {
+  var current = started_round()
+  make_ruling("round", edit current, ruling_at(9, :pause))
+  write("rulings.json", "oops")
+  refresh("round", edit current)
+  expect current.rulings_problem is not none and current.rulings().size == 1
+  expect make_ruling("round", edit current, ruling_at(10, :resume)) fails Unusable { .. }
+  expect load("round") fails Unusable { .. }
+  expect Fs.files["round/rulings.json"] == "oops"
+}
+
+test "rulings whose file was removed are saved again with the next" {
+  var current = started_round()
+  make_ruling("round", edit current, ruling_at(9, :pause))
+  io.remove("round/rulings.json")
+  refresh("round", edit current)
+  expect current.rulings_problem is not none
+  make_ruling("round", edit current, ruling_at(10, :resume))
+  expect load("round").rulings().size == 2
+}
+
+test "walls that rule at once lose none of each other's rulings, even if the power fails" {
+  opened = started_round()
+  wanted = [ruling_at(9, :pause), ruling_at(9, :pause, 2), ruling_at(9, :cancel(press(5, :sente)))]
+  accepted = simulate(() => tasks.map(wanted, ruling => {
+    var own = copy opened
+    make_ruling("round", edit own, ruling) catch _ { return false }
+    true
+  }))
+
+  Disk.restart(Sim.below(9))
+  saved = load("round").rulings()
+  for index, ruling in wanted {
+    if accepted[index] { expect saved.has(ruling) }
+  }
+}
+
+test "of two walls that pause one board at once, one is refused" {
+  opened = started_round()
+  accepted = tasks.map([1, 2], _ => {
+    var own = copy opened
+    make_ruling("round", edit own, ruling_at(9, :pause)) catch Refusal.already_paused {
+      return false
+    }
+
+    true
+  })
+
+  expect accepted.count(is_accepted => is_accepted) == 1 and load("round").rulings().size == 1
 }

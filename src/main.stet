@@ -27,7 +27,7 @@ const time_to_stop = 5s
 const ui_options = ui.Options { uses_mouse: false, uses_alt: false }
 
 fn run_pass(path: Path, local: Zone, edit state: App) {
-  if ui.every("tick", tick) { folder.read_logs(path, edit state.round) }
+  if ui.every("tick", tick) { folder.refresh(path, edit state.round) }
   view.show(edit state, local, Clock.now())
 }
 

@@ -1,5 +1,5 @@
 // All the boards of one round.
-import ./board { Board, BoardNumber, Pairing }
+import ./board { Board, BoardNumber, Pairing, Ruling }
 import ./game { Game }
 import ./replay { JudgedPress, Replay }
 
@@ -10,6 +10,26 @@ pub data Round {
   boards: List<Board>,
   // The boards whose logs couldn't be read last time, and why.
   unreadable: Map<BoardNumber, Text> = Map(),
+  // Why the rulings couldn't be read last time.
+  rulings_problem: Text? = none,
+}
+
+pub fn Round.board(self, number: BoardNumber) -> read Board {
+  @boards.first_where(each => each.pairing.board == number)
+    else panic("a board's number comes from this round, whose boards never change")
+}
+
+pub fn Round.rulings(self) -> List<Ruling> { @boards.flat_map(each => each.rulings) }
+
+pub fn Round.set_rulings(edit self, rulings: [Ruling]) {
+  by_board = rulings.group_by(ruling => ruling.board)
+  for edit each in @boards { each.rulings = by_board.get(each.pairing.board) else [] }
+}
+
+// Fails with a Refusal if the ruling makes no sense for its board.
+pub fn Round.rule(edit self, ruling: Ruling) {
+  if @board(ruling.board).refusal(ruling.action, ruling.at) is some(refusal) { fail refusal }
+  @set_rulings(@rulings() + [ruling])
 }
 
 // One board as it stands at some moment.
