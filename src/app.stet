@@ -1,4 +1,77 @@
 // The state of the interface. There are no ports here, so the caller says what time it is.
+import ./board { Action, BoardNumber, Ruling }
 import ./round { Round }
+import ./wording
 
-pub data App { round: Round }
+// Digits that are typed within this time of each other make one board's number.
+const typing_gap = 1500ms
+
+pub data Notice { text: Text, is_error: Bool }
+
+pub data Typed { digits: Text, at: Moment }
+
+pub data App {
+  round: Round,
+  // This is a number and not a place on the wall, because cards move.
+  selected: BoardNumber? = none,
+  typed: Typed? = none,
+  // A ruling that the manager has just asked for, and that `carry_out` hasn't yet tried.
+  request: Ruling? = none,
+  notice: Notice? = none,
+}
+
+pub fn App.select(edit self, number: BoardNumber?) {
+  (@selected, @typed, @notice) = (number, none, none)
+}
+
+pub fn App.type_digit(edit self, digit: Char, now: Moment) {
+  earlier = if @typed is some(typed) and now - typed.at <= typing_gap { typed.digits } else { "" }
+  digits = "{earlier}{digit}"
+  numbers = @round.boards.map(each => each.pairing.board)
+  @select(numbers.first_where(number => "{number}" == digits))
+  if numbers.any(number => "{number}".starts_with(digits)) {
+    @typed = Typed { digits, at: now }
+  } else {
+    @notice = Notice { text: "There's no board {digits}.", is_error: true }
+  }
+}
+
+// Returns the board that a key acts on, or else tells the manager to choose one.
+fn App.target(edit self) -> BoardNumber? {
+  @typed = none
+  if @selected is none {
+    @notice = Notice { text: "Choose a board first, by its number or the arrows.", is_error: true }
+  }
+
+  @selected
+}
+
+pub fn App.ask_for(edit self, action: Action, now: Moment) {
+  if @target() is some(number) { @request = Ruling { at: now, board: number, action } }
+}
+
+pub fn App.toggle_pause(edit self, now: Moment) {
+  number = @target() else return
+  is_paused = @round.board(number).as_of(now).game.hold is :paused
+  @ask_for(if is_paused { :resume } else { :pause }, now)
+}
+
+// Passes a request to `make_ruling`, which returns why it wasn't made, or none if it was.
+pub fn App.carry_out(edit self, make_ruling: fn(edit Round, Ruling) -> Text?) {
+  ruling = @request.take() else return
+  @notice = match make_ruling(edit @round, ruling) {
+    some(reason) => Notice { text: "Board {ruling.board}: {reason}", is_error: true }
+    none => Notice { text: "Board {ruling.board}: {done_text(ruling.action)}.", is_error: false }
+  }
+}
+
+fn done_text(action: Action) -> Text {
+  match action {
+    :pause => "paused"
+    :resume => "resumed"
+    :record(outcome) => "recorded \"{wording.outcome_text(outcome)}\""
+    :reopen => "reopened, and paused until you resume it"
+    :cancel(press) => "canceled {press.side.name}'s press"
+    :restore(press) => "restored {press.side.name}'s press"
+  }
+}

@@ -11,12 +11,16 @@ const last_seconds = 10s
 
 const muted = Style { dim: true }
 
-// The first column is left blank, to separate this card from its neighbor.
-pub fn draw(standing: Standing, slot: Slot) -> Frame {
+// The first column separates this card from its neighbor, and has a bar if it's selected.
+pub fn draw(standing: Standing, slot: Slot, is_selected: Bool) -> Frame {
   var card = Frame.new((slot.width, slot.height))
   draw_title(edit card, standing)
   for row, side in Side.all { draw_player(edit card, row + 1, standing, side) }
   draw_note(edit card, standing)
+  if is_selected {
+    for row in 0..card.rows { card.put(0, row, "█", Style { color: :cyan }) }
+  }
+
   card
 }
 

@@ -21,3 +21,27 @@ pub fn arrange(count: Size, width: Size, height: Size) -> List<Slot> {
     height: card_height,
   })
 }
+
+pub type Direction = left | right | up | down
+
+// Returns the place that an arrow leads to. Left and right follow the reading order.
+pub fn neighbor(slots: [Slot], place: Size, direction: Direction) -> Size {
+  require place < slots.size
+
+  here = slots[place]
+  next_row = match direction {
+    :left => return if place > 0 { place - 1 } else { place }
+    :right => return if place + 1 < slots.size { place + 1 } else { place }
+    :up => slots.last_where(slot => slot.row < here.row)?.row
+    :down => slots.first_where(slot => slot.row > here.row)?.row
+  }
+
+  row = next_row else return place
+  slots.find_min_by(slot => ((slot.row - row).abs(), (slot.column - here.column).abs()))
+    else panic("there's a slot at `place`")
+}
+
+// Returns the first row to show, so that this slot is on the screen and no card loses its top.
+pub fn first_row(slots: [Slot], shown: Slot, height: Size) -> Int {
+  slots.first_where(slot => shown.row + shown.height - slot.row <= height)?.row else shown.row
+}

@@ -9,7 +9,9 @@ import terminal
 import zone { Zone }
 import extra/term_ui as ui
 import ./app { App }
+import ./board { Refusal, Ruling }
 import ./folder
+import ./round { Round }
 import ./view
 
 // Shows a wall of shogi clocks. The folder ROUND has boards.csv, and a log from each board.
@@ -29,6 +31,19 @@ const ui_options = ui.Options { uses_mouse: false, uses_alt: false }
 fn run_pass(path: Path, local: Zone, edit state: App) {
   if ui.every("tick", tick) { folder.refresh(path, edit state.round) }
   view.show(edit state, local, Clock.now())
+  state.carry_out((edit current, ruling) => try_ruling(path, edit current, ruling))
+}
+
+// Returns why the ruling wasn't made, or none if it was.
+fn try_ruling(path: Path, edit current: Round, ruling: Ruling) -> Text? {
+  folder.make_ruling(path, edit current, ruling) catch e {
+    return match e {
+      Refusal(refusal) => "{refusal.message}"
+      else => "the ruling couldn't be saved: {e}"
+    }
+  }
+
+  none
 }
 
 // Takes over the terminal, runs the view until it ends, and then puts the terminal back.

@@ -1,6 +1,8 @@
 // These tests run the real main on a simulated machine, where waiting takes no time.
 import extra/tui
-import server/scenarios { HostProcess, becomes_true, run_command, start_command, write_file }
+import server/scenarios {
+  HostProcess, becomes_true, power_loss, set_disk_fault, run_command, start_command, write_file,
+}
 import ./press_log
 import ./replay { Press }
 
@@ -58,5 +60,31 @@ test "it says so if there's no list of boards, or no terminal" with scenarios {
     write_file("round/boards.csv", two_boards)
     piped = run_command("round")
     expect piped.exit_code == 1 and piped.stderr.contains("can't use the terminal")
+  })
+}
+
+test "a pause shows on a second wall, and survives a power cut" with scenarios {
+  scenarios.run(main, autostart: false, () => {
+    write_file("round/boards.csv", two_boards)
+    write_file("round/board-2.log", press_log.line_for(Press { at: Clock.now(), side: :gote }))
+    (desk, hall) = (start_wall(), start_wall())
+    type_and_see(desk, "2p", "2 PAUSED")
+    type_and_see(hall, "", "2 PAUSED")
+
+    power_loss()
+    type_and_see(start_wall(), "", "2 PAUSED")
+  })
+}
+
+test "a ruling that can't be saved says so, and isn't shown" with scenarios {
+  scenarios.run(main, autostart: false, () => {
+    write_file("round/boards.csv", two_boards)
+    wall = start_wall()
+    set_disk_fault(:full)
+    type_and_see(wall, "2p", "couldn't be saved")
+    expect not screen(wall).contains("PAUSED")
+
+    set_disk_fault(:ok)
+    type_and_see(wall, "p", "2 PAUSED")
   })
 }

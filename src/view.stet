@@ -4,17 +4,46 @@ import extra/term_ui as ui
 import extra/tui { Style }
 import ./app { App }
 import ./cards
-import ./layout
+import ./layout { Direction }
 import ./round { Standing }
 import ./urgency { Urgency, urgency_of }
+
+const notice_time = 5s
 
 // This runs again after every key or timer, so the state is only changed inside a handler.
 pub fn show(edit state: App, local: Zone, now: Moment) {
   standings = urgency.in_wall_order(state.round.standings(now))
   header(standings, local, now)
-  ui.with_size((width, height) => wall(standings, width, height))
-  if ui.is_pressed(:char('q'), help: "quit") { ui.quit() }
-  ui.key_help()
+  ui.with_size((width, height) => wall(edit state, standings, width, height))
+  notice_line(edit state)
+  keys(edit state, now)
+  ui.label(" {help}", style: Style { dim: true })
+}
+
+const help = "number or arrows: choose a board   p: pause or resume   q: quit"
+
+fn keys(edit state: App, now: Moment) {
+  for digit in "0123456789".chars {
+    if ui.is_pressed(:char(digit)) { state.type_digit(digit, now) }
+  }
+
+  if ui.is_pressed(:escape) { state.select(none) }
+  if ui.is_pressed(:char('p')) { state.toggle_pause(now) }
+  if ui.is_pressed(:char('q')) { ui.quit() }
+}
+
+fn notice_line(edit state: App) {
+  error = Style { color: :red, bold: true }
+  if state.notice is some(notice) {
+    ui.label(" {notice.text}", style: if notice.is_error { error } else { Style { color: :green } })
+
+    // An error stays until the manager does something else, so that it can't be missed.
+    if not notice.is_error and ui.after(notice.text, notice_time) { state.notice = none }
+  } else if state.round.rulings_problem is some(problem) {
+    ui.label(" Can't read the rulings: {problem}", style: error)
+  } else {
+    ui.label("")
+  }
 }
 
 fn header(standings: [Standing], local: Zone, now: Moment) {
@@ -34,12 +63,29 @@ fn tally(standings: [Standing], wanted: Urgency, words: Str, color: tui.Color) {
   }
 }
 
-fn wall(standings: [Standing], width: Size, height: Size) {
+table arrow_key(direction: Direction) -> tui.Key {
+  :left  => :left
+  :right => :right
+  :up    => :up
+  :down  => :down
+}
+
+fn wall(edit state: App, standings: [Standing], width: Size, height: Size) {
   slots = layout.arrange(standings.size, width, height)
+  selected = standings.find_where(standing => some(standing.pairing.board) == state.selected)
+  for direction in Direction.all {
+    if ui.is_pressed(arrow_key(direction)) {
+      next = if selected is some(place) { layout.neighbor(slots, place, direction) } else { 0 }
+      state.select(standings[next].pairing.board)
+    }
+  }
+
+  top = if selected is some(place) { layout.first_row(slots, slots[place], height) } else { 0 }
   ui.canvas(
     (edit frame) => for place, slot in slots {
-      if slot.row < height {
-        frame.put_frame(Size(slot.column), Size(slot.row), cards.draw(standings[place], slot))
+      if top <= slot.row < top + height {
+        card = cards.draw(standings[place], slot, selected == some(place))
+        frame.put_frame(Size(slot.column), Size(slot.row - top), card)
       }
     }
   )

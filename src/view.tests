@@ -3,6 +3,12 @@ import ./board { Board }
 import ./round { Round }
 import ./samples { at, board_with, rule }
 
+const up = "\x1b[A"
+const down = "\x1b[B"
+const right = "\x1b[C"
+const left = "\x1b[D"
+const escape = "\x1b"
+
 type Wall { state: App, session: ui.Session, now: Moment }
 
 fn wall_of(take boards: List<Board>, seconds: Int, size: (Int, Int) = (80, 24)) -> Wall {
@@ -12,9 +18,25 @@ fn wall_of(take boards: List<Board>, seconds: Int, size: (Int, Int) = (80, 24)) 
 fn Wall.screen(edit self) -> Text {
   frame = @session.render((edit provider) => with ui.View = edit provider {
     show(edit @state, Zone.new_utc(), @now)
+    @state.carry_out((edit current, ruling) => {
+      current.rule(ruling) catch refusal { return "{refusal.message}" }
+      none
+    })
   })
 
   frame.text()
+}
+
+// Returns the screen after these keys.
+fn Wall.type_keys(edit self, keys: Str) -> Text {
+  _ = @screen()
+  @session.send_keys(keys, uses_alt: false)
+  @screen()
+}
+
+fn Wall.wait(edit self, time: Duration) {
+  @now += time
+  @session.advance(time)
 }
 
 fn twenty_boards() -> List<Board> {
@@ -50,4 +72,44 @@ test "twenty boards fit on 80 by 24" {
 test "a screen of any size can be drawn" (columns: u8, rows: u8) {
   var shown = wall_of(twenty_boards(), 0, (Int(columns), Int(rows)))
   _ = shown.screen()
+}
+
+fn selected_after(keys: Str) -> Int? {
+  var shown = wall_of(twenty_boards(), 0)
+  _ = shown.type_keys(keys)
+  shown.state.selected
+}
+
+test "a board is chosen by its number, and a wrong number chooses none" {
+  expect selected_after("12") == 12 and selected_after("1p2") == 2
+  expect selected_after("25") is none and selected_after("3{escape}") is none
+
+  var shown = wall_of(twenty_boards(), 0)
+  _ = shown.type_keys("1")
+  shown.wait(2s)
+  _ = shown.type_keys("2")
+  expect shown.state.selected == 2
+}
+
+test "the arrows move among the cards, and stop at the edges" {
+  expect selected_after(down) == 1 and selected_after("1{up}{left}") == 1
+  expect selected_after("4{right}{down}") == 9 and selected_after("7{up}{left}") == 2
+  expect selected_after("20{right}{down}") == 20
+}
+
+test "a small screen scrolls to the chosen board" {
+  var shown = wall_of(twenty_boards(), 0, (40, 12))
+  expect shown.type_keys("20").contains("█ 20")
+  expect shown.type_keys(escape).lines().any(line => line.starts_with("  1 "))
+}
+
+test "p pauses the chosen board even if its card has moved, and then resumes it" {
+  var shown = wall_of([board_with(1, "10m", [0]), board_with(2, "2m", [0])], 0)
+  expect shown.type_keys("p").contains("Choose a board first")
+  _ = shown.type_keys("1")
+  shown.wait(90s)
+  expect shown.type_keys("p").contains("█ 1 PAUSED")
+  shown.wait(1h)
+  screen = shown.type_keys("p")
+  expect screen.contains("Board 1: resumed.") and screen.contains("▸8:30")
 }
