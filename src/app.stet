@@ -10,11 +10,15 @@ pub data Notice { text: Text, is_error: Bool }
 
 pub data Typed { digits: Text, at: Moment }
 
+pub type Dialog = result
+
 pub data App {
   round: Round,
   // This is a number and not a place on the wall, because cards move.
   selected: BoardNumber? = none,
   typed: Typed? = none,
+  // A dialog is about the selected board.
+  dialog: Dialog? = none,
   // A ruling that the manager has just asked for, and that `carry_out` hasn't yet tried.
   request: Ruling? = none,
   notice: Notice? = none,
@@ -46,8 +50,17 @@ fn App.target(edit self) -> BoardNumber? {
   @selected
 }
 
-pub fn App.ask_for(edit self, action: Action, now: Moment) {
+fn App.ask_for(edit self, action: Action, now: Moment) {
   if @target() is some(number) { @request = Ruling { at: now, board: number, action } }
+}
+
+pub fn App.open(edit self, dialog: Dialog) {
+  if @target() is not none { (@dialog, @notice) = (some(dialog), none) }
+}
+
+pub fn App.conclude_with(edit self, action: Action, now: Moment) {
+  @ask_for(action, now)
+  @dialog = none
 }
 
 pub fn App.toggle_pause(edit self, now: Moment) {

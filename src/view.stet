@@ -4,6 +4,7 @@ import extra/term_ui as ui
 import extra/tui { Style }
 import ./app { App }
 import ./cards
+import ./dialogs
 import ./layout { Direction }
 import ./round { Standing }
 import ./urgency { Urgency, urgency_of }
@@ -18,9 +19,16 @@ pub fn show(edit state: App, local: Zone, now: Moment) {
   notice_line(edit state)
   keys(edit state, now)
   ui.label(" {help}", style: Style { dim: true })
+
+  if state.dialog is some(dialog) and state.selected is some(number) {
+    standing = state.round.standing(state.round.board(number), now)
+    match dialog {
+      :result => dialogs.result_dialog(edit state, standing, now)
+    }
+  }
 }
 
-const help = "number or arrows: choose a board   p: pause or resume   q: quit"
+const help = "0-9 ←↑↓→ choose a board   p pause/resume   r result   q quit"
 
 fn keys(edit state: App, now: Moment) {
   for digit in "0123456789".chars {
@@ -29,6 +37,7 @@ fn keys(edit state: App, now: Moment) {
 
   if ui.is_pressed(:escape) { state.select(none) }
   if ui.is_pressed(:char('p')) { state.toggle_pause(now) }
+  if ui.is_pressed(:char('r')) { state.open(:result) }
   if ui.is_pressed(:char('q')) { ui.quit() }
 }
 

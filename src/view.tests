@@ -113,3 +113,30 @@ test "p pauses the chosen board even if its card has moved, and then resumes it"
   screen = shown.type_keys("p")
   expect screen.contains("Board 1: resumed.") and screen.contains("▸8:30")
 }
+
+test "r records a result, which stops the clocks and can be corrected or taken back" {
+  var shown = wall_of([board_with(1, "10m", [0])], 60)
+  expect not shown.type_keys("1r{escape}s").contains("sente won")
+  expect shown.type_keys("rs").contains("█sente won")
+  shown.wait(1h)
+  expect shown.type_keys("rg").contains("█gote won") and shown.type_keys("rd").contains("█draw")
+
+  screen = shown.type_keys("ro")
+  expect screen.contains("1 PAUSED") and screen.contains("▸9:00")
+}
+
+test "a loss on time is offered only once the flag is down" {
+  var shown = wall_of([board_with(1, "1m", [0])], 60)
+  expect not shown.type_keys("1rt").contains("on time")
+  shown.wait(1ms)
+  expect shown.screen().contains("t  sente loses on time: Sato")
+  expect shown.type_keys("t").contains("█sente lost on time")
+}
+
+test "a late press can't be overruled by a result" {
+  var shown = wall_of([board_with(1, "1m", [0, 61])], 70)
+  screen = shown.type_keys("1rs")
+  expect screen.contains("LATE PRESS") and screen.contains("a late press has lost the game")
+  expect shown.type_keys("p").contains("LATE, PAUSED")
+  expect shown.type_keys("rt").contains("█ 1 finished")
+}
