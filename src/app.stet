@@ -1,5 +1,6 @@
 // The state of the interface. There are no ports here, so the caller says what time it is.
 import ./board { Action, BoardNumber, Ruling }
+import ./replay { Press }
 import ./round { Round }
 import ./wording
 
@@ -10,7 +11,7 @@ pub data Notice { text: Text, is_error: Bool }
 
 pub data Typed { digits: Text, at: Moment }
 
-pub type Dialog = result
+pub type Dialog = result | presses(cursor: Press)
 
 pub data App {
   round: Round,
@@ -54,8 +55,18 @@ fn App.ask_for(edit self, action: Action, now: Moment) {
   if @target() is some(number) { @request = Ruling { at: now, board: number, action } }
 }
 
-pub fn App.open(edit self, dialog: Dialog) {
-  if @target() is not none { (@dialog, @notice) = (some(dialog), none) }
+pub fn App.open_result(edit self) {
+  if @target() is not none { (@dialog, @notice) = (some(:result), none) }
+}
+
+// The cursor starts on the latest press, which is the one most often disputed.
+pub fn App.open_presses(edit self, now: Moment) {
+  number = @target() else return
+  if @round.board(number).as_of(now).presses.last() is some(latest) {
+    (@dialog, @notice) = (some(:presses(latest.press)), none)
+  } else {
+    @notice = Notice { text: "Board {number} has no presses yet.", is_error: true }
+  }
 }
 
 pub fn App.conclude_with(edit self, action: Action, now: Moment) {

@@ -1,12 +1,16 @@
 // The dialogs in which the manager rules on the chosen board.
+import zone { Zone }
 import extra/term_ui as ui
 import extra/tui { Style }
 import ./app { App }
 import ./board { Action }
-import ./game { Game }
+import ./game { Fate, Game, Side }
+import ./replay { JudgedPress, Press }
 import ./round { Standing }
+import ./wording
 
 const dialog_width = 64
+const visible_presses = 7
 
 pub fn result_dialog(edit state: App, standing: Standing, now: Moment) {
   Standing { pairing, game, .. } = standing
@@ -41,6 +45,91 @@ fn flag_advice(game: Game) -> Text? {
 fn offer(edit state: App, key: Char, title: Str, action: Action, now: Moment) {
   ui.label("{key}  {title}")
   if ui.is_pressed(:char(key)) { state.conclude_with(action, now) }
+}
+
+// Lists the presses, newest first, and shows what canceling the one at the cursor would do. The
+// cursor is a press and not a row, so a press that arrives meanwhile can't slip under it.
+pub fn presses_dialog(
+  edit state: App,
+  standing: Standing,
+  cursor: Press,
+  local: Zone,
+  now: Moment,
+) {
+  presses = standing.presses.reversed()
+  ui.dialog(
+    "presses",
+    "Presses on board {standing.pairing.board}",
+    width: :fixed(dialog_width),
+    () => {
+      if presses.find_where(judged => judged.press == cursor) is some(row) {
+        moved_to = ui.list("list", presses.size, row, height: :fixed(visible_presses), index => {
+          ui.label(press_line(presses[index], local))
+        })
+
+        if moved_to != row { state.dialog = :presses(presses[moved_to].press) }
+        ui.separator()
+        correction(edit state, standing, presses[row], now)
+      } else {
+        ui.label("That press is no longer in the log.")
+      }
+
+      common_keys(edit state, now)
+    },
+  )
+}
+
+table fate_text(fate: Fate) -> Str {
+  :started       => "started the game"
+  :moved         => ""
+  :late          => "LATE"
+  :canceled      => "CANCELED"
+  :out_of_turn   => "ignored: out of turn"
+  :while_stopped => "ignored: clocks stopped"
+}
+
+fn press_line(judged: JudgedPress, local: Zone) -> Text {
+  Press { at, side } = judged.press
+  stamp = "{local.format("%H:%M:%S", at)}.{at.ms().floor_mod(1000).zero_pad(3)}"
+  spent = if judged.spent is some(time) { wording.exact_seconds(time) } else { "" }
+  "{stamp}  {side.mark} {side.name.pad_end(5)} {spent.pad_start(10)}  {fate_text(judged.fate)}"
+}
+
+fn correction(edit state: App, standing: Standing, judged: JudgedPress, now: Moment) {
+  is_canceled = judged.fate is :canceled
+  action: Action = if is_canceled { :restore(judged.press) } else { :cancel(judged.press) }
+  ruled = state.round.board(standing.pairing.board)
+  if ruled.refusal(action, now) is some(refusal) {
+    return ui.text("No correction: {refusal.message}")
+  }
+
+  (before, after) = (standing.game, ruled.preview(action, now))
+  heading = if is_canceled { "if restored" } else { "if canceled" }
+  comparison("", "now", heading, Style { dim: true })
+  for side in Side.all {
+    name = "{side.mark} {standing.pairing.name(side)}"
+    comparison(name, clock_and_total(before, side), clock_and_total(after, side), Style {})
+  }
+
+  (was, will_be) = (wording.status_text(before), wording.status_text(after))
+  comparison("", was, will_be, Style { color: if after.is_flag_down() { :red } else { :usual } })
+
+  help = if is_canceled { "restore" } else { "cancel the press" }
+  if ui.is_pressed(:enter, help: help) { state.conclude_with(action, now) }
+}
+
+fn clock_and_total(game: Game, side: Side) -> Text {
+  face = game.face(side)
+  clock = "{wording.countdown(face)}{wording.overtime(game.control, face)}"
+  "{clock.pad_end(10)} used {wording.clock_time(game.used(side))}"
+}
+
+fn comparison(name: Str, before: Str, after: Str, style: Style) {
+  ui.row(gap: 1, () => {
+    ui.label(name, width: :fixed(12))
+    ui.label(before, style: style, width: :fill)
+    ui.label(after, style: style, width: :fill)
+  })
 }
 
 // The clocks keep running behind a dialog, so the board can be paused from inside it.

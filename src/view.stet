@@ -24,11 +24,12 @@ pub fn show(edit state: App, local: Zone, now: Moment) {
     standing = state.round.standing(state.round.board(number), now)
     match dialog {
       :result => dialogs.result_dialog(edit state, standing, now)
+      :presses(cursor) => dialogs.presses_dialog(edit state, standing, cursor, local, now)
     }
   }
 }
 
-const help = "0-9 ←↑↓→ choose a board   p pause/resume   r result   q quit"
+const help = "0-9 ←↑↓→ choose a board   p pause/resume   c cancel a press   r result   q quit"
 
 fn keys(edit state: App, now: Moment) {
   for digit in "0123456789".chars {
@@ -37,7 +38,8 @@ fn keys(edit state: App, now: Moment) {
 
   if ui.is_pressed(:escape) { state.select(none) }
   if ui.is_pressed(:char('p')) { state.toggle_pause(now) }
-  if ui.is_pressed(:char('r')) { state.open(:result) }
+  if ui.is_pressed(:char('r')) { state.open_result() }
+  if ui.is_pressed(:char('c')) { state.open_presses(now) }
   if ui.is_pressed(:char('q')) { ui.quit() }
 }
 

@@ -1,7 +1,8 @@
 // A Session runs the view with no terminal.
 import ./board { Board }
+import ./press_log
 import ./round { Round }
-import ./samples { at, board_with, rule }
+import ./samples { at, board_with, log_text, rule }
 
 const up = "\x1b[A"
 const down = "\x1b[B"
@@ -139,4 +140,64 @@ test "a late press can't be overruled by a result" {
   expect screen.contains("LATE PRESS") and screen.contains("a late press has lost the game")
   expect shown.type_keys("p").contains("LATE, PAUSED")
   expect shown.type_keys("rt").contains("█ 1 finished")
+}
+
+test "c shows what canceling a press would do, and Enter cancels or restores it" {
+  var shown = wall_of([board_with(1, "15m+30s", [0, 20, 50])], 60)
+  screen = shown.type_keys("1c")
+  expect screen.contains("00:00:50.000  △ gote     30.000s")
+  expect screen.contains("▲ Sato       14:30+30   used 0:30    14:40+30   used 0:20")
+  expect screen.contains("△ Ito        14:30+30   used 0:30    14:20+30   used 0:40")
+
+  expect shown.type_keys("\r").contains("▸14:20+30")
+  expect shown.type_keys("c").contains("CANCELED")
+  expect shown.type_keys("\r").contains("▸14:30+30")
+}
+
+test "the dialog warns when canceling would drop a flag" {
+  var shown = wall_of([board_with(1, "0m+30s", [0, 20])], 40)
+  expect shown.type_keys("1c").contains("sente's flag is down")
+}
+
+test "a press that arrives while the dialog is open isn't the one canceled" {
+  var shown = wall_of([board_with(1, "10m", [0, 20])], 60)
+  _ = shown.type_keys("1c")
+  shown.state.round.boards[0].log = press_log.parse(log_text([0, 20, 59]))
+  expect shown.type_keys("\r").contains("canceled sente's press")
+}
+
+test "an older press can be chosen, but not the first, nor one that has left the log" {
+  var shown = wall_of([board_with(1, "10m", [0, 20, 30]), board_with(2, "10m", [])], 60)
+  expect shown.type_keys("2c").contains("no presses yet")
+  expect shown.type_keys("1c{down}{down}\r").contains("the first press starts the game")
+  expect shown.type_keys("{up}\r").contains("canceled sente's press")
+
+  _ = shown.type_keys("c")
+  shown.state.round.boards[0].log = press_log.parse(log_text([0, 20]))
+  expect shown.type_keys("\r").contains("no longer in the log")
+  expect shown.state.round.rulings().size == 1
+}
+
+test "no keys on any screen make a ruling on a board that isn't chosen" (
+  choices: List<u8>,
+  columns: u8,
+  rows: u8,
+) {
+  boards = [
+    board_with(1, "0m+2x9s", [0, 5, 9]),
+    board_with(2, "10m", [0, 1]),
+    board_with(3, "1m", []),
+  ]
+  var shown = wall_of(boards, 10, (Int(columns) / 2, Int(rows) / 4))
+  _ = shown.screen()
+  for choice in choices {
+    before = shown.state
+    events = shown.session.active_events()
+    shown.session.send_event(events[choice % events.size])
+    shown.wait(1s)
+    _ = shown.screen()
+    for index, each in shown.state.round.boards {
+      expect each == before.round.boards[index] or before.selected == each.pairing.board
+    }
+  }
 }

@@ -1,6 +1,6 @@
 // How times and results are written on the screen.
 import ./control { Control, Face }
-import ./game { Outcome }
+import ./game { Game, Outcome }
 
 // Rounds up, so that a clock shows 0 only when nothing is left.
 fn whole_seconds(time: Duration) -> Int { time.round_up(1s).seconds() }
@@ -10,6 +10,12 @@ pub fn clock_time(time: Duration) -> Text {
   rest = (seconds % 60).zero_pad(2)
   if seconds < 3600 { return "{seconds / 60}:{rest}" }
   "{seconds / 3600}:{(seconds / 60 % 60).zero_pad(2)}:{rest}"
+}
+
+// For disputes, where a millisecond can decide the game.
+pub fn exact_seconds(time: Duration) -> Text {
+  ms = time.round_up(1ms).ms()
+  "{ms / 1000}.{(ms % 1000).zero_pad(3)}s"
 }
 
 // Returns the part of a clock that's counting down.
@@ -42,6 +48,17 @@ pub fn outcome_text(outcome: Outcome) -> Text {
   }
 }
 
+pub fn status_text(game: Game) -> Text {
+  match game.status() {
+    :waiting => "not started"
+    :running | :paused => "{game.mover.name} to move"
+    :flag_down => "{game.mover.name}'s flag is down"
+    :disputed => "result disputed"
+    :over(outcome) => outcome_text(outcome)
+  }
+}
+
+expect exact_seconds(30s + 1us) == "30.001s"
 expect clock_time(59s + 1ms) == "1:00"
 expect clock_time(1h + 5s) == "1:00:05"
 expect countdown(:byoyomi(1ms, 1)) == "1s"
