@@ -1,0 +1,98 @@
+// When the round will end. Each unfinished game is taken to be like one of the past games with its
+// control that lasted longer than it has, any of them as likely as another.
+import ./board { BoardNumber }
+import ./control { Control }
+import ./round { Standing }
+
+pub data PastGame { control: Control, length: Duration }
+
+// The lengths of the past games that had one control.
+type Lengths { sorted: List<Duration> }
+  claim every i in 0..@sorted.size {
+    every j in i..@sorted.size { @sorted[i] <= @sorted[j] }
+  }
+
+// Returns how many of the games were over by this time.
+fn Lengths.over_by(self, time: Duration) -> Size {
+  // So the games from `result` on are exactly those that lasted longer.
+  claim result <= @sorted.size
+  claim every index, length in @sorted { (index >= result) == (length > time) }
+
+  @sorted.partition_point(length => length <= time)
+}
+
+pub type History { by_control: Map<Control, Lengths> }
+
+pub fn History.new(games: [PastGame]) -> History {
+  var by_control = Map<Control, Lengths>()
+  for allowance, group in games.group_by(past => past.control) {
+    by_control[allowance] = Lengths { sorted: group.map(past => past.length).sorted() }
+  }
+
+  History { by_control }
+}
+
+// An unfinished game, and the lengths that it may yet reach, from shortest to longest.
+data Outlook { played: Duration, lengths: [Duration] }
+
+fn History.outlook(self, allowance: Control, played: Duration) -> Outlook? {
+  claim if result is some(found) { found.lengths.all(length => length > played) }
+  claim (result is not none)
+    == (@by_control.get(allowance) is some(past) and past.sorted.any(length => length > played))
+
+  past = try @by_control.get(allowance)
+  longer = past.sorted[past.over_by(played)..]
+  if longer.is_empty() { none } else { Outlook { played, lengths: longer } }
+}
+
+fn Outlook.chance_within(self, wait: Duration) -> F64 {
+  F64(@lengths.partition_point(length => length - @played <= wait)) / F64(@lengths.size)
+}
+
+// Keeps a chance that's exactly the one wanted from missing it by a rounding error.
+const rounding = 1e-9
+
+// Returns the shortest wait after which every game is over with at least this chance. That's later
+// than any one game's own estimate, since the round waits for whichever runs long.
+fn wait_for_all(outlooks: [Outlook], wanted: F64) -> Duration {
+  var too_short = 0s, enough = 0s
+  for each in outlooks {
+    enough = max(enough, each.lengths[each.lengths.size - 1] - each.played)
+  }
+
+  while enough - too_short > 1us {
+    wait = too_short + (enough - too_short) / 2
+    var chance = 1.0
+    for each in outlooks { chance *= each.chance_within(wait) }
+    if chance >= wanted - rounding { enough = wait } else { too_short = wait }
+  }
+
+  enough
+}
+
+// `likely` has even odds of being enough, and `cautious` nine chances in ten. `fewest_matches` is
+// the least number of past games that any board's part rests on.
+pub data Waits { likely: Duration, cautious: Duration, fewest_matches: Size }
+
+// `waits` leaves out the `unmatched` boards, which have outlasted every past game of their control.
+pub data Estimate { waits: Waits?, unmatched: List<BoardNumber> }
+
+// Games that are paused or haven't started are taken to go on from now.
+pub fn History.estimate(self, standings: [Standing]) -> Estimate {
+  var outlooks = List<Outlook>(), unmatched = List<BoardNumber>()
+  for standing in standings {
+    if standing.game.status() is :over(_) { continue }
+    match @outlook(standing.pairing.control, standing.game.length()) {
+      some(found) => outlooks.push(found)
+      none => unmatched.push(standing.pairing.board)
+    }
+  }
+
+  waits = outlooks.map(each => each.lengths.size).min().map(fewest_matches => Waits {
+    likely: wait_for_all(outlooks, 0.5),
+    cautious: wait_for_all(outlooks, 0.9),
+    fewest_matches,
+  })
+
+  Estimate { waits, unmatched: unmatched.sorted() }
+}
