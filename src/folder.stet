@@ -3,7 +3,9 @@ import csv
 import io
 import json { Json }
 import ./board { Board, BoardNumber, Pairing, Ruling }
+import ./estimate { History, PastGame }
 import ./press_log
+import ./results
 import ./round { Round }
 
 pub data Unusable { message: LogLine }
@@ -44,11 +46,34 @@ pub fn load(folder: Path) -> Round {
   loaded
 }
 
-// Catches up with the boards, and with rulings that were made on another wall.
-pub fn refresh(folder: Path, edit current: Round) {
-  current.rulings_problem = none
-  read_rulings(folder, edit current) catch e { current.rulings_problem = "{e}" }
+pub fn load_history(paths: [Path]) -> History {
+  var games = List<PastGame>()
+  for path in paths {
+    text = io.read_text(path)
+    found = results.past_games(text) catch e { fail Unusable { message: "{path}: {e}" } }
+    games.append(found)
+  }
+
+  History.new(games)
+}
+
+// Catches up with the boards and with rulings from another wall, and keeps results.csv up to date.
+pub fn refresh(folder: Path, edit current: Round, now: Moment) {
+  current.problem = none
   read_logs(folder, edit current)
+  read_rulings(folder, edit current) catch e {
+    current.problem = "Can't read the rulings: {e}"
+    return
+  }
+
+  write_results(folder, current, now) catch e { current.problem = "Can't write the results: {e}" }
+}
+
+fn write_results(folder: Path, current: Round, now: Moment) {
+  path: Path = "{folder}/results.csv"
+  wanted = results.to_csv(current.standings(now))
+  found = io.read(path) catch io.Error { reason: :missing, .. } { results.to_csv([]).into_bytes() }
+  if found != wanted { io.save(path, wanted) }
 }
 
 fn decode_rulings(bytes: [u8]) -> List<Ruling> {

@@ -34,11 +34,11 @@ test "a log that goes missing keeps its presses, and warns until it's back" {
   write("board-7.log", log_text([0, 5]))
   var loaded = load("round")
   io.remove("round/board-7.log")
-  refresh("round", edit loaded)
+  refresh("round", edit loaded, at(9))
   expect loaded.boards[1].log.presses.size == 2 and warnings(loaded, 9)[1] is not none
 
   write("board-7.log", log_text([0, 5, 8]))
-  refresh("round", edit loaded)
+  refresh("round", edit loaded, at(9))
   expect loaded.boards[1].log.presses.size == 3 and warnings(loaded, 9) == [none, none]
 }
 
@@ -97,8 +97,8 @@ test "damaged rulings are neither ignored nor written over" {
   var current = started_round()
   make_ruling("round", edit current, ruling_at(9, :pause))
   write("rulings.json", "oops")
-  refresh("round", edit current)
-  expect current.rulings_problem is not none and current.rulings().size == 1
+  refresh("round", edit current, at(9))
+  expect current.problem is not none and current.rulings().size == 1
   expect make_ruling("round", edit current, ruling_at(10, :resume)) fails Unusable { .. }
   expect load("round") fails Unusable { .. }
   expect Fs.files["round/rulings.json"] == "oops"
@@ -108,8 +108,8 @@ test "rulings whose file was removed are saved again with the next" {
   var current = started_round()
   make_ruling("round", edit current, ruling_at(9, :pause))
   io.remove("round/rulings.json")
-  refresh("round", edit current)
-  expect current.rulings_problem is not none
+  refresh("round", edit current, at(9))
+  expect current.problem is not none
   make_ruling("round", edit current, ruling_at(10, :resume))
   expect load("round").rulings().size == 2
 }
@@ -142,4 +142,20 @@ test "of two walls that pause one board at once, one is refused" {
   })
 
   expect accepted.count(is_accepted => is_accepted) == 1 and load("round").rulings().size == 1
+}
+
+test "results.csv follows the rulings, and a failure to write it is reported until it's written" {
+  var current = started_round()
+  make_ruling("round", edit current, ruling_at(9, :record(:draw)))
+  room = replace(edit Fs.free_bytes, 0)
+  refresh("round", edit current, at(9))
+  expect current.problem is not none
+
+  Fs.free_bytes = room
+  refresh("round", edit current, at(9))
+  expect current.problem is none and io.read_text("round/results.csv").contains("draw,9")
+
+  make_ruling("round", edit current, ruling_at(10, :reopen))
+  refresh("round", edit current, at(10))
+  expect not io.read_text("round/results.csv").contains("draw")
 }

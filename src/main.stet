@@ -1,4 +1,4 @@
-// clockwall ROUND
+// clockwall ROUND [PAST...]
 //
 // Shows the clocks of a round of shogi games, rebuilt from the logs in the folder ROUND.
 import cli
@@ -10,14 +10,21 @@ import zone { Zone }
 import extra/term_ui as ui
 import ./app { App }
 import ./board { Refusal, Ruling }
+import ./estimate { History }
 import ./folder
 import ./round { Round }
 import ./view
 
-// Shows a wall of shogi clocks. The folder ROUND has boards.csv, and a log from each board.
-data Options { round: cli.File }
+// Shows a wall of shogi clocks, and estimates when the round will end.
+data Options {
+  round: cli.File,       // the folder that has boards.csv and each board's log
+  past: List<cli.File>,  // files of past games, such as an earlier round's results.csv
+}
 
-Options is cli.Cli { round as "ROUND" }
+Options is cli.Cli { round as "ROUND", past as "PAST" }
+
+// What stays the same while the wall is open.
+data Setup { path: Path, history: History, local: Zone }
 
 // How often the logs are read and the clocks are redrawn. No result depends on it.
 const tick = 200ms
@@ -28,10 +35,10 @@ const time_to_stop = 5s
 // Esc and a quick second key are two keys.
 const ui_options = ui.Options { uses_mouse: false, uses_alt: false }
 
-fn run_pass(path: Path, local: Zone, edit state: App) {
-  if ui.every("tick", tick) { folder.refresh(path, edit state.round) }
-  view.show(edit state, local, Clock.now())
-  state.carry_out((edit current, ruling) => try_ruling(path, edit current, ruling))
+fn run_pass(setup: Setup, edit state: App) {
+  if ui.every("tick", tick) { folder.refresh(setup.path, edit state.round, Clock.now()) }
+  view.show(edit state, setup.history, setup.local, Clock.now())
+  state.carry_out((edit current, ruling) => try_ruling(setup.path, edit current, ruling))
 }
 
 // Returns why the ruling wasn't made, or none if it was.
@@ -43,14 +50,16 @@ fn try_ruling(path: Path, edit current: Round, ruling: Ruling) -> Text? {
     }
   }
 
+  // The manager may quit before the next tick, and the results should be written by then.
+  folder.refresh(path, edit current, Clock.now())
   none
 }
 
 // Takes over the terminal, runs the view until it ends, and then puts the terminal back.
-fn run_on_screen(path: Path, local: Zone, edit state: App) -> ui.Ending {
+fn run_on_screen(setup: Setup, edit state: App) -> ui.Ending {
   (ending, received) = terminal.full_screen(time_to_stop, screen => with ScreenIo = screen.io() {
     ui.run(edit state, ui_options, (edit draft, edit provider) => with ui.View = edit provider {
-      run_pass(path, local, edit draft)
+      run_pass(setup, edit draft)
     })
   })
 
@@ -59,13 +68,17 @@ fn run_on_screen(path: Path, local: Zone, edit state: App) -> ui.Ending {
   ending
 }
 
+fn prepare(options: Options) -> (Setup, Round) {
+  path = options.round.path()
+  history = folder.load_history(options.past.map(file => file.path()))
+  (Setup { path, history, local: zone.local(system.time_zone()) }, folder.load(path))
+}
+
 fn main() -> u8 {
   options = cli.read<Options>("clockwall") catch e { return cli.report(e) }
-  path = options.round.path()
-  local = zone.local(system.time_zone()) catch e { return io.report(1, "clockwall: {e}") }
-  loaded = folder.load(path) catch e { return io.report(1, "clockwall: {e}") }
+  (setup, loaded) = prepare(options) catch e { return io.report(1, "clockwall: {e}") }
   var state = App { round: loaded }
-  ending = run_on_screen(path, local, edit state) catch e {
+  ending = run_on_screen(setup, edit state) catch e {
     return io.report(1, "clockwall: can't use the terminal: {e}")
   }
 

@@ -1,7 +1,8 @@
 // These tests run the real main on a simulated machine, where waiting takes no time.
 import extra/tui
 import server/scenarios {
-  HostProcess, becomes_true, power_loss, set_disk_fault, run_command, start_command, write_file,
+  HostProcess, becomes_true, power_loss, read_file, set_disk_fault, run_command, start_command,
+  write_file,
 }
 import ./press_log
 import ./replay { Press }
@@ -86,5 +87,27 @@ test "a ruling that can't be saved says so, and isn't shown" with scenarios {
 
     set_disk_fault(:ok)
     type_and_see(wall, "p", "2 PAUSED")
+  })
+}
+
+test "one round's results are the next one's past games" with scenarios {
+  scenarios.run(main, autostart: false, () => {
+    write_file("round/boards.csv", two_boards)
+    write_file("round/board-2.log", press_log.line_for(Press {
+      at: Clock.now() - 10m,
+      side: :gote,
+    }))
+
+    wall = start_wall()
+    wall.type_text("2rgq")
+    expect wall.wait_for_exit(2s) == 0
+    expect (read_file("round/results.csv") else "").contains("2,Abe,Ono,15m+30s,gote won,600")
+
+    write_file("next/boards.csv", "board,sente,gote,control\n1,Abe,Ito,15m+30s\n")
+    type_and_see(start_command("next round/results.csv", has_terminal: true), "", "in 10 min")
+
+    write_file("bad.csv", "control,seconds\n15m+30s,long\n")
+    refused = run_command("next bad.csv")
+    expect refused.exit_code == 1 and refused.stderr.contains("bad.csv")
   })
 }

@@ -10,8 +10,8 @@ pub data Round {
   boards: List<Board>,
   // The boards whose logs couldn't be read last time, and why.
   unreadable: Map<BoardNumber, Text> = Map(),
-  // Why the rulings couldn't be read last time.
-  rulings_problem: Text? = none,
+  // What went wrong last time with the files that aren't any one board's.
+  problem: Text? = none,
 }
 
 pub fn Round.board(self, number: BoardNumber) -> read Board {

@@ -5,6 +5,7 @@ import extra/tui { Style }
 import ./app { App }
 import ./cards
 import ./dialogs
+import ./estimate { Estimate, History }
 import ./layout { Direction }
 import ./round { Standing }
 import ./urgency { Urgency, urgency_of }
@@ -12,9 +13,10 @@ import ./urgency { Urgency, urgency_of }
 const notice_time = 5s
 
 // This runs again after every key or timer, so the state is only changed inside a handler.
-pub fn show(edit state: App, local: Zone, now: Moment) {
+pub fn show(edit state: App, history: History, local: Zone, now: Moment) {
   standings = urgency.in_wall_order(state.round.standings(now))
   header(standings, local, now)
+  ui.label(" {forecast(history.estimate(standings), local, now)}")
   ui.with_size((width, height) => wall(edit state, standings, width, height))
   notice_line(edit state)
   keys(edit state, now)
@@ -50,8 +52,8 @@ fn notice_line(edit state: App) {
 
     // An error stays until the manager does something else, so that it can't be missed.
     if not notice.is_error and ui.after(notice.text, notice_time) { state.notice = none }
-  } else if state.round.rulings_problem is some(problem) {
-    ui.label(" Can't read the rulings: {problem}", style: error)
+  } else if state.round.problem is some(problem) {
+    ui.label(" {problem}", style: error)
   } else {
     ui.label("")
   }
@@ -65,6 +67,37 @@ fn header(standings: [Standing], local: Zone, now: Moment) {
     tally(standings, :time_trouble, "in time trouble", :yellow)
     tally(standings, :needs_manager, "to rule on", :red)
   })
+}
+
+// With fewer past games than this, nine chances in ten can't be told from a guess.
+const enough_matches = 10
+
+fn forecast(estimate: Estimate, local: Zone, now: Moment) -> Text {
+  if estimate.unmatched.first() is some(first) {
+    others = estimate.unmatched.size - 1
+    boards = if others > 0 { "board {first} and {others} more" } else { "board {first}" }
+    end = if estimate.waits is some(waits) {
+      "Round ends about {minute_after(waits.likely, local, now)} or later"
+    } else {
+      "No estimate"
+    }
+
+    return "{end}: no past games like {boards}"
+  }
+
+  waits = estimate.waits else return "The round is over."
+  end = "Round ends about {minute_after(waits.likely, local, now)}"
+  doubt = if waits.fewest_matches < enough_matches {
+    "a rough guess, from few past games"
+  } else {
+    "9 in 10 by {minute_after(waits.cautious, local, now)}"
+  }
+
+  "{end}, in {waits.likely.round_up(1m) / 1m} min ({doubt})"
+}
+
+fn minute_after(wait: Duration, local: Zone, now: Moment) -> Text {
+  local.format("%H:%M", (now + wait).round_up(1m))
 }
 
 fn tally(standings: [Standing], wanted: Urgency, words: Str, color: tui.Color) {

@@ -1,8 +1,9 @@
 // A Session runs the view with no terminal.
 import ./board { Board }
+import ./estimate { PastGame }
 import ./press_log
 import ./round { Round }
-import ./samples { at, board_with, log_text, rule }
+import ./samples { at, board_with, control_of, log_text, rule }
 
 const up = "\x1b[A"
 const down = "\x1b[B"
@@ -10,7 +11,7 @@ const right = "\x1b[C"
 const left = "\x1b[D"
 const escape = "\x1b"
 
-type Wall { state: App, session: ui.Session, now: Moment }
+type Wall { state: App, session: ui.Session, now: Moment, past: List<PastGame> = [] }
 
 fn wall_of(take boards: List<Board>, seconds: Int, size: (Int, Int) = (80, 24)) -> Wall {
   Wall { state: App { round: Round { boards } }, session: ui.Session.new(size), now: at(seconds) }
@@ -18,7 +19,7 @@ fn wall_of(take boards: List<Board>, seconds: Int, size: (Int, Int) = (80, 24)) 
 
 fn Wall.screen(edit self) -> Text {
   frame = @session.render((edit provider) => with ui.View = edit provider {
-    show(edit @state, Zone.new_utc(), @now)
+    show(edit @state, History.new(@past), Zone.new_utc(), @now)
     @state.carry_out((edit current, ruling) => {
       current.rule(ruling) catch refusal { return "{refusal.message}" }
       none
@@ -57,7 +58,7 @@ test "cards show main time followed by byoyomi, and who is on move, with trouble
   var shown = wall_of(boards, 65)
   screen = shown.screen()
   expect screen.contains("00:01:05  1 of 4 finished  1 in time trouble")
-  expect screen.lines()[1..5] == [
+  expect screen.lines()[2..6] == [
     "  2 time trouble      1                   3 not started       4 finished",
     " ▲Sato         30s×2 ▲Sato      14:40+30 ▲Sato         10:00 ▲Sato          9:30",
     " △Ito          ▸5s×3 △Ito      ▸14:15+30 △Ito          10:00 △Ito          10:00",
@@ -200,4 +201,18 @@ test "no keys on any screen make a ruling on a board that isn't chosen" (
       expect each == before.round.boards[index] or before.selected == each.pairing.board
     }
   }
+}
+
+test "the second line says when the round will end, and how far to trust that" {
+  var shown = wall_of([board_with(1, "2h", [0]), board_with(2, "2h", [300])], 300)
+  expect shown.screen().contains("No estimate: no past games like board 1 and 1 more")
+
+  shown.past =
+    List.filled_by(20, index => PastGame { control: control_of("2h"), length: 2m * index })
+  expect shown.screen().contains("Round ends about 00:31, in 26 min (9 in 10 by 00:41)")
+  shown.wait(25m)
+  expect shown.screen().contains("Round ends about 00:38, in 8 min (a rough guess")
+  shown.wait(10m)
+  expect shown.screen().contains("about 00:41 or later: no past games like board 1")
+  expect shown.type_keys("1rd2rd").contains("The round is over.")
 }
