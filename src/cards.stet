@@ -1,5 +1,6 @@
 // Draws one board.
 import extra/tui { Color, Frame, Style }
+import ./digits
 import ./game { Game, Side }
 import ./layout { Slot }
 import ./round { Standing }
@@ -15,7 +16,15 @@ const muted = Style { dim: true }
 pub fn draw(standing: Standing, slot: Slot, is_selected: Bool) -> Frame {
   var card = Frame.new((slot.width, slot.height))
   draw_title(edit card, standing)
-  for row, side in Side.all { draw_player(edit card, row + 1, standing, side) }
+  for index, side in Side.all {
+    if slot.is_large() {
+      half = (card.columns - 1) / 2
+      draw_large_player(edit card, 1 + half * index, half * (index + 1), standing, side)
+    } else {
+      draw_player(edit card, 1 + index, standing, side)
+    }
+  }
+
   draw_note(edit card, standing)
   if is_selected {
     for row in 0..card.rows { card.put(0, row, "█", Style { color: :cyan }) }
@@ -55,6 +64,10 @@ fn is_on_move(game: Game, side: Side) -> Bool {
   game.move_in_progress(side) is not none and game.status() is not :over(_)
 }
 
+fn move_mark(game: Game, side: Side) -> Str {
+  if is_on_move(game, side) { "▸" } else { " " }
+}
+
 fn clock_style(game: Game, side: Side) -> Style {
   if game.status() is :over(_) { return muted }
   bold = is_on_move(game, side)
@@ -75,7 +88,7 @@ fn name_style(game: Game, side: Side) -> Style {
 fn draw_player(edit card: Frame, row: Int, standing: Standing, side: Side) {
   game = standing.game
   face = game.face(side)
-  countdown = "{if is_on_move(game, side) { "▸" } else { " " }}{wording.countdown(face)}"
+  countdown = "{move_mark(game, side)}{wording.countdown(face)}"
   overtime = wording.overtime(game.control, face)
   overtime_column = card.columns - tui.display_width(overtime)
   clock_column = overtime_column - tui.display_width(countdown)
@@ -84,6 +97,32 @@ fn draw_player(edit card: Frame, row: Int, standing: Standing, side: Side) {
   put_within(edit card, 1, clock_column, row, name, name_style(game, side))
   card.put(clock_column, row, countdown, clock_style(game, side))
   card.put(overtime_column, row, overtime, muted)
+}
+
+// Draws a player in the columns from `column` up to `end`.
+fn draw_large_player(edit card: Frame, column: Int, end: Int, standing: Standing, side: Side) {
+  game = standing.game
+  name = "{side.mark} {standing.pairing.name(side)}"
+  put_within(edit card, column, end, 1, name, name_style(game, side))
+
+  face = game.face(side)
+  countdown = wording.countdown(face)
+  lines = digits.enlarge(countdown)
+  if tui.display_width(lines[0]) <= end - column {
+    for row, line in lines { card.put(column, 2 + row, line, clock_style(game, side)) }
+  } else {
+    put_within(edit card, column, end, 3, countdown, clock_style(game, side))
+  }
+
+  phase = match face {
+    :main(_, _) => "main "
+    :byoyomi(_, _) => "byoyomi "
+    :out => "out of time"
+  }
+
+  caption = "{move_mark(game, side)}{phase}{wording.overtime(game.control, face)}"
+  style = if is_on_move(game, side) { clock_style(game, side) } else { muted }
+  put_within(edit card, column, end, 2 + digits.height, caption, style)
 }
 
 fn note(standing: Standing) -> (Text, Style) {

@@ -8,18 +8,47 @@ const card_height = 4
 const roomy_width = 30
 const usual_columns = 5
 
+// A large card has digits that can be read from across the hall.
+const large_width = 40
+const large_height = 7
+
 pub data Slot { column: Int, row: Int, width: Size, height: Size }
 
-// Returns `count` slots in reading order. If there isn't room, the last go below the screen.
+pub fn Slot.is_large(self) -> Bool { @height == large_height }
+
+// Returns `count` slots in reading order. The first rows are large, as far as that leaves room for
+// the rest. If even small cards don't all fit, the last go below the screen.
 pub fn arrange(count: Size, width: Size, height: Size) -> List<Slot> {
-  across = max(min(width / card_width, max(usual_columns, width / roomy_width)), 1)
-  gap = if count.ceil_div(across) * (card_height + 1) <= height { 1 } else { 0 }
-  List.filled_by(count, index => Slot {
-    column: index % across * (width / across),
-    row: index / across * (card_height + gap),
-    width: width / across,
-    height: card_height,
-  })
+  large_across = width / large_width
+  most_large_rows = if large_across == 0 { 0 } else { count.ceil_div(large_across) }
+  for large_rows in reverse 0..=min(most_large_rows, height / large_height) {
+    for gap in [1, 0] {
+      slots = fill_rows(count, width, large_rows, gap)
+      if slots.all(slot => slot.row + slot.height <= height) { return slots }
+    }
+  }
+
+  fill_rows(count, width, 0, 0)
+}
+
+fn fill_rows(count: Size, width: Size, large_rows: Int, gap: Int) -> List<Slot> {
+  small_across = max(min(width / card_width, max(usual_columns, width / roomy_width)), 1)
+  var slots = List<Slot>(), row = 0, rows_placed = 0
+  while slots.size < count {
+    (across, height) = if rows_placed < large_rows {
+      (width / large_width, large_height)
+    } else {
+      (small_across, card_height)
+    }
+
+    for index in 0..min(across, count - slots.size) {
+      slots.push(Slot { column: index * (width / across), row, width: width / across, height })
+    }
+
+    (row, rows_placed) = (row + height + gap, rows_placed + 1)
+  }
+
+  slots
 }
 
 pub type Direction = left | right | up | down

@@ -125,12 +125,18 @@ fn wall(edit state: App, standings: [Standing], width: Size, height: Size) {
   }
 
   top = if selected is some(place) { layout.first_row(slots, slots[place], height) } else { 0 }
-  ui.canvas(
-    (edit frame) => for place, slot in slots {
+  ui.canvas((edit frame) => {
+    for place, slot in slots {
       if top <= slot.row < top + height {
         card = cards.draw(standings[place], slot, selected == some(place))
         frame.put_frame(Size(slot.column), Size(slot.row - top), card)
       }
     }
-  )
+
+    hidden = slots.count(slot => slot.row < top or slot.row + slot.height > top + height)
+    if hidden > 0 {
+      more = " {hidden} out of sight "
+      frame.put(width - more.size, height - 1, more, Style { reverse: true })
+    }
+  })
 }

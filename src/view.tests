@@ -41,6 +41,9 @@ fn Wall.wait(edit self, time: Duration) {
   @session.advance(time)
 }
 
+// Tests that read a clock as text need small cards, and this has no room for large ones.
+const narrow = (39, 24)
+
 fn twenty_boards() -> List<Board> {
   List.filled_by(20, index => board_with(index + 1, "15m+30s", [0]))
 }
@@ -55,7 +58,7 @@ test "cards show main time followed by byoyomi, and who is on move, with trouble
     finished,
   ]
 
-  var shown = wall_of(boards, 65)
+  var shown = wall_of(boards, 65, (80, 8))
   screen = shown.screen()
   expect screen.contains("00:01:05  1 of 4 finished  1 in time trouble")
   expect screen.lines()[2..6] == [
@@ -101,12 +104,13 @@ test "the arrows move among the cards, and stop at the edges" {
 
 test "a small screen scrolls to the chosen board" {
   var shown = wall_of(twenty_boards(), 0, (40, 12))
+  expect shown.screen().contains("16 out of sight")
   expect shown.type_keys("20").contains("█ 20")
   expect shown.type_keys(escape).lines().any(line => line.starts_with("  1 "))
 }
 
 test "p pauses the chosen board even if its card has moved, and then resumes it" {
-  var shown = wall_of([board_with(1, "10m", [0]), board_with(2, "2m", [0])], 0)
+  var shown = wall_of([board_with(1, "10m", [0]), board_with(2, "2m", [0])], 0, narrow)
   expect shown.type_keys("p").contains("Choose a board first")
   _ = shown.type_keys("1")
   shown.wait(90s)
@@ -117,7 +121,7 @@ test "p pauses the chosen board even if its card has moved, and then resumes it"
 }
 
 test "r records a result, which stops the clocks and can be corrected or taken back" {
-  var shown = wall_of([board_with(1, "10m", [0])], 60)
+  var shown = wall_of([board_with(1, "10m", [0])], 60, narrow)
   expect not shown.type_keys("1r{escape}s").contains("sente won")
   expect shown.type_keys("rs").contains("█sente won")
   shown.wait(1h)
@@ -150,8 +154,11 @@ test "c shows what canceling a press would do, and Enter cancels or restores it"
   expect screen.contains("▲ Sato       14:30+30   used 0:30    14:40+30   used 0:20")
   expect screen.contains("△ Ito        14:30+30   used 0:30    14:20+30   used 0:40")
 
+  shown.session.resize(narrow)
   expect shown.type_keys("\r").contains("▸14:20+30")
+  shown.session.resize((80, 24))
   expect shown.type_keys("c").contains("CANCELED")
+  shown.session.resize(narrow)
   expect shown.type_keys("\r").contains("▸14:30+30")
 }
 
@@ -215,4 +222,17 @@ test "the second line says when the round will end, and how far to trust that" {
   shown.wait(10m)
   expect shown.screen().contains("about 00:41 or later: no past games like board 1")
   expect shown.type_keys("1rd2rd").contains("The round is over.")
+}
+
+test "with room to spare, a card has large digits" {
+  var shown = wall_of([board_with(1, "1m+3x30s", [0, 20])], 93)
+  expect shown.screen().lines()[2..9] == [
+    "  1 time trouble",
+    " ▲ Sato             △ Ito",
+    " ▄▄▄   ▄ ▄ ▄▄▄      ▄▄  ▄▄▄",
+    " █ █ ▀ █▄█ █ █       █    █",
+    " █▄█ ▀   █ █▄█      ▄█▄   █ s",
+    "  main +30×3        ▸byoyomi ×3",
+    " move 2 · 1m+3x30s",
+  ]
 }

@@ -22,7 +22,7 @@ fn main() {
     input: :terminal,
     output: :terminal,
     rows: 24,
-    columns: 80,
+    columns: 39,  // This has no room for large digits, so the clocks can be read as text.
     input_permit: exec.any_input(),
   }
 
@@ -30,7 +30,7 @@ fn main() {
   io.save("round/boards.csv", "board,sente,gote,control\n1,Sato,Ito,15m+30s\n")
   :started(child) = exec.start("{program} round", options) else panic("it didn't start")
   terminal = Exec.stream(child, :input) else panic("it has no terminal")
-  var screen = tui.Pane.new(80, 24, 0)
+  var screen = tui.Pane.new(39, 24, 0)
   wait_for(terminal, edit screen, "not started")
   io.append_lines("round/board-1.log", "{Clock.now()} gote\n")
   wait_for(terminal, edit screen, "▸14:59+30")
