@@ -21,8 +21,8 @@ data SavedRulings { rulings: List<Ruling> }
 SavedRulings is Json { is_saved = true }
 
 fn rulings_path(folder: Path) -> Path { "{folder}/rulings.json" }
-fn pairings_path(folder: Path) -> Path { "{folder}/boards.csv" }
-fn log_path(folder: Path, number: BoardNumber) -> Path { "{folder}/board-{number}.log" }
+pub fn pairings_path(folder: Path) -> Path { "{folder}/boards.csv" }
+pub fn log_path(folder: Path, number: BoardNumber) -> Path { "{folder}/board-{number}.log" }
 
 fn read_pairings(folder: Path) -> List<Pairing> {
   text = io.read_text(pairings_path(folder))

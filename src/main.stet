@@ -1,4 +1,4 @@
-// clockwall ROUND [PAST...]
+// clockwall [--demo] ROUND [PAST...]
 //
 // Shows the clocks of a round of shogi games, rebuilt from the logs in the folder ROUND.
 import cli
@@ -10,6 +10,7 @@ import zone { Zone }
 import extra/term_ui as ui
 import ./app { App }
 import ./board { Refusal, Ruling }
+import ./demo
 import ./estimate { History }
 import ./folder
 import ./round { Round }
@@ -17,6 +18,7 @@ import ./view
 
 // Shows a wall of shogi clocks, and estimates when the round will end.
 data Options {
+  demo: Bool,            // make up a round in the new folder ROUND, and play it
   round: cli.File,       // the folder that has boards.csv and each board's log
   past: List<cli.File>,  // files of past games, such as an earlier round's results.csv
 }
@@ -24,7 +26,7 @@ data Options {
 Options is cli.Cli { round as "ROUND", past as "PAST" }
 
 // What stays the same while the wall is open.
-data Setup { path: Path, history: History, local: Zone }
+data Setup { path: Path, history: History, local: Zone, is_demo: Bool }
 
 // How often the logs are read and the clocks are redrawn. No result depends on it.
 const tick = 200ms
@@ -35,8 +37,17 @@ const time_to_stop = 5s
 // Esc and a quick second key are two keys.
 const ui_options = ui.Options { uses_mouse: false, uses_alt: false }
 
+fn catch_up(setup: Setup, edit current: Round) {
+  folder.refresh(setup.path, edit current, Clock.now())
+  if setup.is_demo {
+    demo.play_on(setup.path, edit current, Clock.now()) catch e {
+      current.problem = "The demo's players can't go on: {e}"
+    }
+  }
+}
+
 fn run_pass(setup: Setup, edit state: App) {
-  if ui.every("tick", tick) { folder.refresh(setup.path, edit state.round, Clock.now()) }
+  if ui.every("tick", tick) { catch_up(setup, edit state.round) }
   view.show(edit state, setup.history, setup.local, Clock.now())
   state.carry_out((edit current, ruling) => try_ruling(setup.path, edit current, ruling))
 }
@@ -70,8 +81,16 @@ fn run_on_screen(setup: Setup, edit state: App) -> ui.Ending {
 
 fn prepare(options: Options) -> (Setup, Round) {
   path = options.round.path()
-  history = folder.load_history(options.past.map(file => file.path()))
-  (Setup { path, history, local: zone.local(system.time_zone()) }, folder.load(path))
+  var past = options.past.map(file => file.path())
+  if options.demo { past.push(demo.create(path, Clock.now())) }
+  setup = Setup {
+    path,
+    history: folder.load_history(past),
+    local: zone.local(system.time_zone()),
+    is_demo: options.demo,
+  }
+
+  (setup, folder.load(path))
 }
 
 fn main() -> u8 {

@@ -111,3 +111,17 @@ test "one round's results are the next one's past games" with scenarios {
     expect refused.exit_code == 1 and refused.stderr.contains("bad.csv")
   })
 }
+
+test "the demo plays on, and never touches a folder that's there" with scenarios {
+  scenarios.run(main, autostart: false, () => {
+    wall = start_command("--demo trial", has_terminal: true)
+    type_and_see(wall, "", "Round ends about")
+    before = read_file("trial/board-2.log")
+    expect becomes_true(45s, () => read_file("trial/board-2.log") != before)
+    expect screen(wall).contains("in time trouble") and not screen(wall).contains("!")
+
+    write_file("round/boards.csv", two_boards)
+    expect run_command("--demo round", has_terminal: true).exit_code == 1
+    expect read_file("round/boards.csv") == some(two_boards)
+  })
+}
