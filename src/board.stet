@@ -20,6 +20,8 @@ pub data Ruling { at: Moment, board: BoardNumber, action: Action }
 pub data Board {
   pairing: Pairing,
   log: PressLog = PressLog.empty(),
+  // The most presses that the log has had, so that a log that was cut short can be noticed.
+  most_presses: Size = 0,
   // This board's rulings, in the order that they were made.
   rulings: List<Ruling> = [],
 }

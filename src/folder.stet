@@ -123,5 +123,6 @@ fn read_logs(folder: Path, edit current: Round) {
     }
 
     each.log = press_log.parse(bytes)
+    each.most_presses = max(each.most_presses, each.log.presses.size)
   }
 }

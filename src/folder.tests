@@ -159,3 +159,16 @@ test "results.csv follows the rulings, and a failure to write it is reported unt
   refresh("round", edit current, at(10))
   expect not io.read_text("round/results.csv").contains("draw")
 }
+
+test "a log that starts again, as after a board's restart, is pointed out" {
+  var current = started_round()
+  write("board-7.log", log_text([8]))
+  refresh("round", edit current, at(9))
+  expect warnings(current, 9) == [none, "log lost presses"]
+}
+
+test "a wall whose clock is behind its rulings says so" {
+  var current = started_round()
+  make_ruling("round", edit current, ruling_at(60, :pause))
+  expect warnings(current, 9) == [none, "wall clock behind"]
+}
