@@ -1,6 +1,6 @@
 // Types into the built program, PROGRAM, on a terminal of its own, and checks what it draws.
 //
-// Keep this to starting, a key or two and quitting. Test whole screens with a ui.Session.
+// The round is a very large one. Whole screens are tested with a ui.Session, in src/view.tests.
 import exec
 import io
 import net
@@ -16,27 +16,56 @@ fn wait_for(terminal: net.Conn, edit screen: tui.Pane, text: Str) {
   }
 }
 
+// This has no room for large digits, so the clocks can be read as text.
+const columns = 39
+
+// Board 1 is left to start later. The others have far more moves than any real game.
+fn make_round() {
+  io.make_folders("round")
+  var boards = "board,sente,gote,control\n1,Sato,Ito,15m+30s\n"
+  start = Clock.now() - 5000s
+  for number in 2..=20 {
+    boards.add("{number},Abe,Ono,3h+60s\n")
+    presses = List.filled_by(5000, turn => "{start + 1s * turn} {["gote", "sente"][turn % 2]}\n")
+    io.save("round/board-{number}.log", presses.join(""))
+  }
+
+  io.save("round/boards.csv", boards)
+  past = List.filled_by(200_000, index => "{["15m+30s", "3h+60s"][index % 2]},{index / 10}\n")
+  io.save("past.csv", "control,seconds\n{past.join("")}")
+}
+
 fn main() {
   program = settings.program("PROGRAM") else panic("PROGRAM isn't set")
   options = exec.Start {
     input: :terminal,
     output: :terminal,
-    rows: 24,
-    columns: 39,  // This has no room for large digits, so the clocks can be read as text.
+    rows: 90,
+    columns,
     input_permit: exec.any_input(),
   }
 
-  io.make_folders("round")
-  io.save("round/boards.csv", "board,sente,gote,control\n1,Sato,Ito,15m+30s\n")
-  :started(child) = exec.start("{program} round", options) else panic("it didn't start")
+  make_round()
+  :started(child) = exec.start("{program} round past.csv", options) else panic("it didn't start")
   terminal = Exec.stream(child, :input) else panic("it has no terminal")
-  var screen = tui.Pane.new(39, 24, 0)
-  wait_for(terminal, edit screen, "not started")
+  var screen = tui.Pane.new(columns, 90, 0)
+  for text in ["not started", "move 5000", "Round ends about"] {
+    wait_for(terminal, edit screen, text)
+  }
+
   io.append_lines("round/board-1.log", "{Clock.now()} gote\n")
   wait_for(terminal, edit screen, "▸14:59+30")
+  for (keys, text) in [("17p", "17 PAUSED"), ("c\r", "move 4999"), ("rs", "1 of 20 finished")] {
+    terminal.add(keys.bytes)
+    wait_for(terminal, edit screen, text)
+  }
+
   terminal.add("q".bytes)
 
   // Read to the end, since it can't end while the terminal's buffer is full.
   while tasks.limit_waits(10s, () => terminal.next()) is not none {}
   if not exec.wait_for_end(child) is :exited(0) { panic("it didn't end cleanly") }
+  if not io.read_text("round/results.csv").contains("17,Abe,Ono,180m+60s,sente won") {
+    panic("the result wasn't written")
+  }
 }
