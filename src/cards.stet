@@ -133,7 +133,7 @@ fn note(standing: Standing) -> (Text, Style) {
     :waiting => ("{game.control}", muted)
     :running | :paused => ("move {game.moves + 1} · {game.control}", muted)
     :flag_down => ("no press for {wording.clock_time(-game.time_left(game.mover))}", Style {})
-    :disputed => ("pressed in time", Style {})
+    :disputed => ("had time left", Style {})
     :over(outcome) => (wording.outcome_text(outcome), Style {})
   }
 }

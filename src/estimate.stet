@@ -36,7 +36,12 @@ pub fn History.new(games: [PastGame]) -> History {
 data Outlook { played: Duration, lengths: [Duration] }
 
 fn History.outlook(self, allowance: Control, played: Duration) -> Outlook? {
+  // It has every past game that lasted longer, and no other.
   claim if result is some(found) { found.lengths.all(length => length > played) }
+  claim if result is some(found) and @by_control.get(allowance) is some(past) {
+    every length in past.sorted { length <= played or found.lengths.has(length) }
+  }
+
   claim (result is not none)
     == (@by_control.get(allowance) is some(past) and past.sorted.any(length => length > played))
 

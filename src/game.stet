@@ -117,6 +117,9 @@ pub fn Game.press(edit self, side: Side, is_canceled: Bool = false) -> Fate {
   claim (result is :moved) == (counts and result is not :late)
   claim @late_press == if result is :late { some(@at) } else { old @late_press }
 
+  // Only a move in time, or the start, hands the turn over.
+  claim @mover == if result is :moved | :started { side.opponent() } else { old @mover }
+
   // A press moves no time from one clock to the other, and gives no period back.
   claim @used(:sente) == (old self).used(:sente) and @used(:gote) == (old self).used(:gote)
   claim @sente.reserve.periods <= old @sente.reserve.periods

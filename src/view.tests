@@ -236,3 +236,11 @@ test "with room to spare, a card has large digits" {
     " move 2 · 1m+3x30s",
   ]
 }
+
+test "a recorded loss that a late log contradicts is brought forward as disputed" {
+  var shown = wall_of([board_with(1, "0m+99s", [0]), board_with(2, "0m+30s", [0])], 40, narrow)
+  expect shown.type_keys("2rt").contains("█ 2 finished")
+  shown.state.round.boards[1].log = press_log.parse(log_text([0, 29]))
+  screen = shown.screen()
+  expect screen.lines()[2] == "█ 2 DISPUTED" and screen.contains("had time left")
+}
