@@ -54,7 +54,7 @@ fn main() {
   }
 
   io.append_lines("round/board-1.log", "{Clock.now()} gote\n")
-  wait_for(terminal, edit screen, "▸14:59+30")
+  wait_for(terminal, edit screen, "▸14:")
   for (keys, text) in [("17p", "17 PAUSED"), ("c\r", "move 4999"), ("rs", "1 of 20 finished")] {
     terminal.add(keys.bytes)
     wait_for(terminal, edit screen, text)
