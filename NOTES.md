@@ -14,3 +14,18 @@
 5. **A ruling that the wall shows is never forgotten,** even if the power fails or another wall is open.
 6. **A board in time trouble is never behind a quiet one.**
 7. **The estimate uses only past games that lasted longer than this one has,** and says so when there are none.
+
+## Other rules
+- A move that runs past a period loses that period. Running past the last one, or past the main time of a control with no byoyomi, drops the flag.
+- A press out of turn, during a pause, after a result or after a late press does nothing. It's listed, and may come to count if another press is canceled.
+- Identical lines in a log are one press. Different presses with the same time keep the log's order, and come before a ruling made at that instant.
+- A press or ruling dated in the future waits for its time. The card warns if that's over two seconds away, and no ruling can be made on a board that has a later one.
+- A damaged log line is skipped. A log that can't be read keeps the presses it had, and one that has become shorter is followed. The card warns of all three.
+- Clocks run on past a flag, so pause a board before settling a dispute. Canceling a press can drop a flag.
+- A pause doesn't renew the period. A reopened game is paused until it's resumed.
+- A board is in time trouble when either player has a minute or less of main time. Clocks are shown rounded up.
+- The order is: boards that need a ruling, time trouble (least time in hand first), paused, playing, not started, finished. Otherwise it's by number.
+- Digits typed within a second and a half of each other make one board's number.
+- A game's length leaves out pauses and time past a flag. It ends when the result is recorded, since boards don't log that.
+- The estimate is the time by which all games have even odds of being over, if paused and unstarted ones go on now. It's called a rough guess if any board has fewer than ten past games to go by.
+- boards.csv and past games are read once, at the start. A fault in those or in rulings.json stops the wall from starting, and a damaged rulings.json is never written over.
