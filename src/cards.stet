@@ -27,7 +27,7 @@ pub fn draw(standing: Standing, slot: Slot, is_selected: Bool) -> Frame {
 
   draw_note(edit card, standing)
   if is_selected {
-    for row in 0..card.rows { card.put(0, row, "█", Style { color: :cyan }) }
+    for row in 0..card.rows { card.put(0, row, "▌", Style { color: :cyan }) }
   }
 
   card
@@ -132,7 +132,7 @@ fn note(standing: Standing) -> (Text, Style) {
   match game.status() {
     :waiting => ("{game.control}", muted)
     :running | :paused => ("move {game.moves + 1} · {game.control}", muted)
-    :flag_down => ("no press for {wording.clock_time(-game.time_left(game.mover))}", Style {})
+    :flag_down => ("over by {wording.clock_time(-game.time_left(game.mover))}", Style {})
     :disputed => ("had time left", Style {})
     :over(outcome) => (wording.outcome_text(outcome), Style {})
   }

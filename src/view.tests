@@ -105,7 +105,7 @@ test "the arrows move among the cards, and stop at the edges" {
 test "a small screen scrolls to the chosen board" {
   var shown = wall_of(twenty_boards(), 0, (40, 12))
   expect shown.screen().contains("16 out of sight")
-  expect shown.type_keys("20").contains("█ 20")
+  expect shown.type_keys("20").contains("▌ 20")
   expect shown.type_keys(escape).lines().any(line => line.starts_with("  1 "))
 }
 
@@ -114,7 +114,7 @@ test "p pauses the chosen board even if its card has moved, and then resumes it"
   expect shown.type_keys("p").contains("Choose a board first")
   _ = shown.type_keys("1")
   shown.wait(90s)
-  expect shown.type_keys("p").contains("█ 1 PAUSED")
+  expect shown.type_keys("p").contains("▌ 1 PAUSED")
   shown.wait(1h)
   screen = shown.type_keys("p")
   expect screen.contains("Board 1: resumed.") and screen.contains("▸8:30")
@@ -123,9 +123,9 @@ test "p pauses the chosen board even if its card has moved, and then resumes it"
 test "r records a result, which stops the clocks and can be corrected or taken back" {
   var shown = wall_of([board_with(1, "10m", [0])], 60, narrow)
   expect not shown.type_keys("1r{escape}s").contains("sente won")
-  expect shown.type_keys("rs").contains("█sente won")
+  expect shown.type_keys("rs").contains("▌sente won")
   shown.wait(1h)
-  expect shown.type_keys("rg").contains("█gote won") and shown.type_keys("rd").contains("█draw")
+  expect shown.type_keys("rg").contains("▌gote won") and shown.type_keys("rd").contains("▌draw")
 
   screen = shown.type_keys("ro")
   expect screen.contains("1 PAUSED") and screen.contains("▸9:00")
@@ -136,7 +136,8 @@ test "a loss on time is offered only once the flag is down" {
   expect not shown.type_keys("1rt").contains("on time")
   shown.wait(1ms)
   expect shown.screen().contains("t  sente loses on time: Sato")
-  expect shown.type_keys("t").contains("█sente lost on time")
+  expect shown.type_keys(escape).contains("over by 0:01")
+  expect shown.type_keys("rt").contains("▌sente lost on time")
 }
 
 test "a late press can't be overruled by a result" {
@@ -144,7 +145,7 @@ test "a late press can't be overruled by a result" {
   screen = shown.type_keys("1rs")
   expect screen.contains("LATE PRESS") and screen.contains("a late press has lost the game")
   expect shown.type_keys("p").contains("LATE, PAUSED")
-  expect shown.type_keys("rt").contains("█ 1 finished")
+  expect shown.type_keys("rt").contains("▌ 1 finished")
 }
 
 test "c shows what canceling a press would do, and Enter cancels or restores it" {
@@ -239,8 +240,8 @@ test "with room to spare, a card has large digits" {
 
 test "a recorded loss that a late log contradicts is brought forward as disputed" {
   var shown = wall_of([board_with(1, "0m+99s", [0]), board_with(2, "0m+30s", [0])], 40, narrow)
-  expect shown.type_keys("2rt").contains("█ 2 finished")
+  expect shown.type_keys("2rt").contains("▌ 2 finished")
   shown.state.round.boards[1].log = press_log.parse(log_text([0, 29]))
   screen = shown.screen()
-  expect screen.lines()[2] == "█ 2 DISPUTED" and screen.contains("had time left")
+  expect screen.lines()[2] == "▌ 2 DISPUTED" and screen.contains("had time left")
 }
