@@ -4,13 +4,14 @@
 - **What does a board's log look like?** The brief doesn't say, so README.md defines a line for each press. Real boards may need another `press_log.parse`.
 - **Is a press at the very last instant in time?** Here it is: 30 seconds of byoyomi allow a move of exactly 30 seconds. A hall that counts "ten" as a loss would want the opposite.
 - **May the manager overrule a fallen flag?** Boards don't log resignations, so a flag often falls after the game has ended. Here the manager may record any result until a late press is in the log. From then on the loss stands, unless that press is canceled.
+- **What if a loss on time is recorded against a press that was in time, but not yet read?** The clocks stay stopped and the board is disputed, since the players have probably stopped too. But if the player on move presses before the next pause or result, play went on. The loss is then set aside, and the clocks count as if it had never been recorded, as they would with a prompt log. So a stray press after the players have stopped can be late. Canceling it takes back that loss, but not the time.
 - **Can a false start be canceled?** Not here, since the time from then on would be lost.
 
 ## Rules that must always hold
 1. **Byoyomi never carries over.** However fast I move, my next move starts with one ordinary period, and I never get a period back.
 2. **Only timestamps lose a game on time.** If I pressed in time I don't lose, and if I pressed late I do, however late the wall reads the log.
 3. **Canceling a press neither creates nor loses time.** Every second of play is on my clock or my opponent's, and the two add up to the same before and after.
-4. **A pause costs nobody anything.** No clock runs while my board is paused, or after its result.
+4. **A pause costs nobody anything.** No clock runs while my board is paused, or after its result. A mistaken loss on time that we played through isn't a result.
 5. **A ruling that the wall shows is never forgotten,** even if the power fails or another wall is open.
 6. **A board in time trouble is never behind a quiet one.**
 7. **The estimate uses only past games that lasted longer than this one has,** and says so when there are none.
@@ -22,6 +23,7 @@
 - A press or ruling dated in the future waits for its time. The card warns if that's over two seconds away, and no ruling can be made on a board that has a later one.
 - A damaged log line is skipped. A log that can't be read keeps the presses it had, and one that has become shorter is followed. The card warns of all three.
 - Clocks run on past a flag, so pause a board before settling a dispute. Canceling a press can drop a flag.
+- A loss on time is mistaken if that player had time left when it was recorded, by the whole log and the cancels made until then. If the board was paused then, it stays disputed whoever presses. A card says "loss set aside" until the next pause, result or late press.
 - A pause doesn't renew the period. A reopened game is paused until it's resumed.
 - A board is in time trouble when either player has a minute or less of main time. Clocks are shown rounded up.
 - The order is: boards that need a ruling, time trouble (least time in hand first), paused, playing, not started, finished. Otherwise it's by number.

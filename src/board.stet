@@ -3,7 +3,7 @@ import csv
 import ./control { Control }
 import ./game { Game, Hold, Outcome, Side }
 import ./press_log { PressLog }
-import ./replay { Event, Press, Replay }
+import ./replay { Event, Happening, Press, Replay }
 
 pub type BoardNumber = Int where it >= 1
 
@@ -37,27 +37,50 @@ fn Action.hold(self) -> Hold? {
 }
 
 // Rebuilds the game. Whatever is stamped after `now` waits until its time comes.
-pub fn Board.as_of(self, now: Moment) -> Replay {
-  var events = List<Event>(), canceled = Set<Press>()
-  for press in @log.presses {
-    if press.at <= now {
-      events.push(Event { at: press.at, what: :press(press.side) })
+pub fn Board.as_of(self, now: Moment) -> Replay { @rebuild(@holds(), @rulings, now) }
+
+fn Board.rebuild(self, holds: [Event], rulings: [Ruling], now: Moment) -> Replay {
+  events = timeline(@log.presses, holds, now)
+  replay.replay(@pairing.control, events, canceled_presses(rulings, now), now)
+}
+
+// Returns what the rulings did to the clocks. A loss on time is judged again by the presses that
+// have been read since. Only the rulings before it count, so a later cancel can't restart a clock.
+fn Board.holds(self) -> List<Event> {
+  var holds = List<Event>()
+  for index, ruling in @rulings {
+    hold = ruling.action.hold() else continue
+    var what: Happening = :hold(hold)
+    if hold is :ended(:time_loss(loser)) {
+      ruled_on = @rebuild(holds, @rulings[..index], ruling.at).game
+      if ruled_on.time_left(loser) >= 0s { what = :mistaken_loss(loser, ruled_on.mover) }
     }
+
+    holds.push(Event { at: ruling.at, what })
   }
 
-  for ruling in @rulings {
-    if ruling.at > now { continue }
-    if ruling.action.hold() is some(hold) {
-      events.push(Event { at: ruling.at, what: :hold(hold) })
-    }
+  holds
+}
 
+fn timeline(presses: [Press], holds: [Event], now: Moment) -> List<Event> {
+  var events = presses.map(press => Event { at: press.at, what: :press(press.side) })
+  events.extend(holds)
+  events.retain(event => event.at <= now)
+
+  // The sort is stable, so a press comes before a ruling that was made at the same instant.
+  events.sort_by(event => event.at)
+  events
+}
+
+fn canceled_presses(rulings: [Ruling], now: Moment) -> Set<Press> {
+  var canceled = Set<Press>()
+  for ruling in rulings {
+    if ruling.at > now { continue }
     if ruling.action is :cancel(press) { canceled.add(press) }
     if ruling.action is :restore(press) { _ = canceled.swap_remove(press) }
   }
 
-  // The sort is stable, so a press comes before a ruling that was made at the same instant.
-  events.sort_by(event => event.at)
-  replay.replay(@pairing.control, events, canceled, now)
+  canceled
 }
 
 // Returns the game as it would be if this ruling were made.

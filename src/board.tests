@@ -108,3 +108,37 @@ test "no ruling changes the time played so far" (times: List<Second>, steps: Lis
     expect board.as_of(at(now)).game.total_used() == before
   }
 }
+
+test "a late press loses, even after a loss was recorded against a press in time" {
+  var board = board_with(1, "0m+30s", [0])
+  for second in 40..each(41, 43) { rule(edit board, second, :record(:time_loss(:sente))) }
+  board.log = press_log.parse(log_text([0, 29, 45, 90]))
+  expect board.status_at(44) is :disputed and board.status_at(50) is :running
+  expect board.status_at(99) == :over(:time_loss(:sente))
+  expect board.as_of(at(99)).presses.map(judged => judged.fate) == [:started, :moved, :moved, :late]
+}
+
+test "a mistaken loss on time gives the opponent no extra time" {
+  var board = board_with(1, "0m+30s", [0])
+  rule(edit board, 40, :record(:time_loss(:sente)))
+  reply = each(59, 60)
+  board.log = press_log.parse(log_text([0, 29, reply]))
+  expect board.status_at(60) == if reply == 59 { :running } else { :over(:time_loss(:gote)) }
+}
+
+test "a dispute stays open if the board was paused, or only the waiting player presses" {
+  var board = board_with(1, "0m+30s", [0])
+  is_paused = each(false, true)
+  if is_paused { rule(edit board, 40, :pause) }
+  rule(edit board, 40, :record(:time_loss(:sente)))
+  stray = press_log.line_for(press(45, if is_paused { :gote } else { :sente }))
+  board.log = press_log.parse(log_text([0, 29]) + stray)
+  expect board.status_at(999) is :disputed and board.as_of(at(999)).game.total_used() == 40s
+}
+
+test "canceling a press doesn't restart the clocks of a loss that was right when recorded" {
+  var board = board_with(1, "1m", [0, 5, 80, 85])
+  rule(edit board, 70, :record(:time_loss(:gote)))
+  rule(edit board, 200, :cancel(press(5, :sente)))
+  expect board.status_at(200) is :disputed and board.as_of(at(200)).game.total_used() == 70s
+}

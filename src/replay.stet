@@ -2,32 +2,22 @@
 // is canceled just changes what's replayed.
 import ./control { Control }
 import ./game { Fate, Game, Hold, Side }
+import ./timekeeper { stopwatch_after, time_in_play }
 
 pub data Press { at: Moment, side: Side }
 
-pub type Happening = press(Side) | hold(Hold)
+pub type Happening =
+  | press(Side)
+  | hold(Hold)
+  // A loss on time that was recorded while the log was late, against a player who had time left.
+  | mistaken_loss(loser: Side, on_move: Side)
+
 pub data Event { at: Moment, what: Happening }
 
 // `spent` is how long the move had taken, if it was that player's move.
 pub data JudgedPress { press: Press, fate: Fate, spent: Duration? }
 
 pub data Replay { game: Game, presses: List<JudgedPress> }
-
-spec fn has_started(events: [Event]) -> Bool { events.any(event => event.what is :press(_)) }
-
-spec fn hold_after(events: [Event]) -> Hold {
-  last = events.last() else return :free
-  if last.what is :hold(hold) { hold } else { hold_after(events[..events.size - 1]) }
-}
-
-// The microseconds of play up to `until`: the time since the first press, less what was held. It
-// knows nothing of whose move it was, or of what was canceled.
-spec fn time_in_play(events: [Event], until: Moment) -> Int {
-  last = events.last() else return 0
-  is_in_play = has_started(events) and hold_after(events) is :free
-  time_in_play(events[..events.size - 1], last.at)
-    + if is_in_play { (until - last.at).micros() } else { 0 }
-}
 
 // Returns the game as of `now`. The events have to be in order of time, and none after `now`.
 pub fn replay(control: Control, events: [Event], canceled: Set<Press>, now: Moment) -> Replay {
@@ -45,9 +35,7 @@ fn apply_events(control: Control, events: [Event], canceled: Set<Press>) -> Repl
   require not events.is_empty()
 
   claim result.game.at == events[events.size - 1].at
-  claim (result.game.started is not none) == has_started(events)
-  claim result.game.hold == hold_after(events)
-  claim result.game.total_used().micros() == time_in_play(events, result.game.at)
+  claim stopwatch_after(events).agrees_with(result.game)
 
   // A loss is only ever settled by the loser's own press, and never by a canceled one.
   claim if result.game.late_press is some(at) {
@@ -58,9 +46,7 @@ fn apply_events(control: Control, events: [Event], canceled: Set<Press>) -> Repl
   var game = Game.new(control, events[0].at), presses = List<JudgedPress>()
   for done, event in events {
     invariant done == 0 or game.at == events[done - 1].at
-    invariant (game.started is not none) == has_started(events[..done])
-    invariant game.hold == hold_after(events[..done])
-    invariant game.total_used().micros() == time_in_play(events[..done], game.at)
+    invariant stopwatch_after(events[..done]).agrees_with(game)
     invariant if game.late_press is some(at) {
       game.started is not none
         and events.has(Event { at, what: :press(game.mover) })
@@ -70,7 +56,9 @@ fn apply_events(control: Control, events: [Event], canceled: Set<Press>) -> Repl
     game.advance(event.at)
     match event.what {
       :hold(hold) => game.set_hold(hold)
+      :mistaken_loss(loser, on_move) => game.record_mistaken_loss(loser, on_move)
       :press(side) => {
+        game.notice_play(side)
         press = Press { at: event.at, side }
         spent = game.move_in_progress(side)
         presses.push(JudgedPress { press, fate: game.press(side, canceled.has(press)), spent })

@@ -41,11 +41,11 @@ pub fn Round.standings(self, now: Moment) -> List<Standing> {
 
 pub fn Round.standing(self, of: Board, now: Moment) -> Standing {
   Replay { game, presses } = of.as_of(now)
-  Standing { pairing: of.pairing, game, presses, warning: @warning(of, now) }
+  Standing { pairing: of.pairing, game, presses, warning: @warning(of, game, now) }
 }
 
 // Returns a reason to doubt this board's clocks.
-fn Round.warning(self, of: Board, now: Moment) -> Text? {
+fn Round.warning(self, of: Board, game: Game, now: Moment) -> Text? {
   if @unreadable.get(of.pairing.board) is some(reason) { return "log: {reason}" }
   if of.log.presses.size < of.most_presses { return "log lost presses" }
   if of.log.first_bad_line is some(line) { return "bad log line {line}" }
@@ -53,5 +53,6 @@ fn Round.warning(self, of: Board, now: Moment) -> Text? {
   horizon = now + tolerated_skew
   if of.rulings.any(ruling => ruling.at > horizon) { return "wall clock behind" }
   if of.log.presses.last() is some(last) and last.at > horizon { return "press in future" }
+  if game.is_loss_set_aside and game.late_press is none { return "loss set aside" }
   none
 }

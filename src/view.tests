@@ -245,3 +245,18 @@ test "a recorded loss that a late log contradicts is brought forward as disputed
   screen = shown.screen()
   expect screen.lines()[2] == "▌ 2 DISPUTED" and screen.contains("had time left")
 }
+
+test "a recorded loss that the players played through is set aside, and the card says so" {
+  var shown = wall_of([board_with(1, "0m+30s", [0])], 40, narrow)
+  _ = shown.type_keys("1rt")
+  shown.state.round.boards[0].log = press_log.parse(log_text([0, 29, 45]))
+  shown.wait(10s)
+  screen = shown.screen()
+  expect screen.contains("▸25s") and screen.contains("! loss set aside")
+
+  shown.state.round.boards[0].log = press_log.parse(log_text([0, 29, 45, 90]))
+  shown.wait(1m)
+  late = shown.screen()
+  expect late.contains("1 LATE PRESS") and late.contains("▌sente lost on time")
+  expect shown.type_keys("rt").contains("▌ 1 finished")
+}
