@@ -4,7 +4,7 @@
 - **What does a board's log look like?** The brief doesn't say, so README.md defines a line for each press. Real boards may need another `press_log.parse`.
 - **Is a press at the very last instant in time?** Here it is: 30 seconds of byoyomi allow a move of exactly 30 seconds. A hall that counts "ten" as a loss would want the opposite.
 - **May the manager overrule a fallen flag?** Boards don't log resignations, so a flag often falls after the game has ended. Here the manager may record any result until a late press is in the log. From then on the loss stands, unless that press is canceled.
-- **What if a loss on time is recorded against a press that was in time, but not yet read?** The clocks stay stopped and the board is disputed, since the players have probably stopped too. But if the player on move presses before the next pause or result, play went on. The loss is then set aside, and the clocks count as if it had never been recorded, as they would with a prompt log. So a stray press after the players have stopped can be late. Canceling it takes back that loss, but not the time.
+- **What if a loss on time is recorded against a press that was in time, but not yet read?** The clocks stay stopped and the board is disputed, since the players have probably stopped too. But if either presses before the next pause or result, play went on. The loss is then set aside, and the clocks count as if it had never been recorded, as they would with a prompt log. So a stray press after the players have stopped can drop a flag, or be late. Canceling it takes back a loss, but not the time.
 - **Can a false start be canceled?** Not here, since the time from then on would be lost.
 
 ## Rules that must always hold

@@ -53,7 +53,7 @@ fn Board.holds(self) -> List<Event> {
     var what: Happening = :hold(hold)
     if hold is :ended(:time_loss(loser)) {
       ruled_on = @rebuild(holds, @rulings[..index], ruling.at).game
-      if ruled_on.time_left(loser) >= 0s { what = :mistaken_loss(loser, ruled_on.mover) }
+      if ruled_on.time_left(loser) >= 0s { what = :mistaken_loss(loser) }
     }
 
     holds.push(Event { at: ruling.at, what })

@@ -126,14 +126,21 @@ test "a mistaken loss on time gives the opponent no extra time" {
   expect board.status_at(60) == if reply == 59 { :running } else { :over(:time_loss(:gote)) }
 }
 
-test "a dispute stays open if the board was paused, or only the waiting player presses" {
+test "a dispute stays open if the board was paused, whoever presses" {
   var board = board_with(1, "0m+30s", [0])
-  is_paused = each(false, true)
-  if is_paused { rule(edit board, 40, :pause) }
+  rule(edit board, 40, :pause)
   rule(edit board, 40, :record(:time_loss(:sente)))
-  stray = press_log.line_for(press(45, if is_paused { :gote } else { :sente }))
-  board.log = press_log.parse(log_text([0, 29]) + stray)
+  board.log = press_log.parse(log_text([0, 29]) + press_log.line_for(press(45, each(Side.all))))
   expect board.status_at(999) is :disputed and board.as_of(at(999)).game.total_used() == 40s
+}
+
+test "a move after a mistaken loss counts, even if it looked out of turn until a cancel" {
+  // Sente knocks the clock at 36, and really moves at 42.
+  var board = board_with(1, "0m+30s", [0])
+  rule(edit board, 40, :record(:time_loss(:sente)))
+  board.log = press_log.parse(log_text([0, 29, 35, 36]) + log_text([35, 42, 45, 70]))
+  rule(edit board, 70, :cancel(press(36, :sente)))
+  expect board.status_at(70) is :running and board.as_of(at(70)).game.moves == 5
 }
 
 test "canceling a press doesn't restart the clocks of a loss that was right when recorded" {

@@ -21,10 +21,6 @@ pub type Fate = started | moved | late | canceled | out_of_turn | while_stopped
 // `used` is the time of the player's finished moves.
 pub data Player { reserve: Reserve, used: Duration = 0s }
 
-// A mistaken loss on time is all that has held the clocks, for the time `held`. A press by the
-// `awaited` player would show that the game went on regardless.
-pub data Doubt { awaited: Side, held: Duration = 0s }
-
 pub type Game {
   pub readonly control: Control,
   // The clocks are right as of this moment.
@@ -42,7 +38,8 @@ pub type Game {
   pub readonly moves: Size = 0,
   // When the mover pressed too late, which settles a loss on time.
   pub readonly late_press: Moment? = none,
-  pub readonly doubt: Doubt? = none,
+  // While a mistaken loss on time is all that holds the clocks, how long it has held them.
+  pub readonly in_doubt: Duration? = none,
   // Whether the last ruling on the clocks was a mistaken loss, which the players played through.
   pub readonly is_loss_set_aside: Bool = false,
 }
@@ -51,9 +48,7 @@ pub type Game {
   claim @sente.used.micros() + @gote.used.micros() + @thinking.micros() + @stopped.micros()
     == if @started is some(start) { (@at - start).micros() } else { 0 }
 
-  claim if @doubt is some(doubt) {
-    0s <= doubt.held <= @stopped and @hold is :ended(:time_loss(_))
-  }
+  claim if @in_doubt is some(held) { 0s <= held <= @stopped and @hold is :ended(:time_loss(_)) }
 
   // Each player's main time is short by just what they have used.
   claim @sente.reserve.main == max(@control.main - @sente.used, 0s)
@@ -99,38 +94,37 @@ pub fn Game.advance(edit self, to: Moment) {
   require to >= @at
 
   // Time alone never settles a loss, and changes nobody's reserve.
-  claim self == Game { ..old self, at: to, thinking: @thinking, stopped: @stopped, doubt: @doubt }
+  claim self
+    == Game { ..old self, at: to, thinking: @thinking, stopped: @stopped, in_doubt: @in_doubt }
   claim @thinking
     == old @thinking + if @started is not none and @hold is :free { to - old @at } else { 0s }
 
   if @started is not none {
     if @hold is :free { @thinking += to - @at } else { @stopped += to - @at }
-    if edit @doubt is some(doubt) { doubt.held += to - @at }
+    if @in_doubt is some(held) { @in_doubt = held + (to - @at) }
   }
 
   @at = to
 }
 
 pub fn Game.set_hold(edit self, hold: Hold) {
-  (@hold, @doubt, @is_loss_set_aside) = (hold, none, false)
+  (@hold, @in_doubt, @is_loss_set_aside) = (hold, none, false)
 }
 
 // Records a loss on time that the whole log would have refused. It stops the clocks, since the
-// players have probably stopped too, unless the player who was on move goes on to press.
-pub fn Game.record_mistaken_loss(edit self, loser: Side, on_move: Side) {
-  held = if @hold is :free { some(0s) } else { @doubt?.held }
+// players have probably stopped too, unless a press follows.
+pub fn Game.record_mistaken_loss(edit self, loser: Side) {
+  in_doubt = if @hold is :free { some(0s) } else { @in_doubt }
   @set_hold(:ended(:time_loss(loser)))
-  @doubt = held.map(time => Doubt { awaited: on_move, held: time })
+  @in_doubt = in_doubt
 }
 
-// If a press by this player shows that play went on through a mistaken loss, puts the clocks where
-// they would be without that ruling. It doesn't matter whether the press is canceled, or canceling
-// it would lose that time.
-pub fn Game.notice_play(edit self, side: Side) {
-  if @doubt is some(doubt) and doubt.awaited == side {
-    (@thinking, @stopped) = (@thinking + doubt.held, @stopped - doubt.held)
-    (@hold, @doubt, @is_loss_set_aside) = (:free, none, true)
-  }
+// A press shows that play went on through a mistaken loss, so this puts the clocks where they would
+// be without that ruling. A canceled press does too, or canceling it would lose that time.
+pub fn Game.notice_play(edit self) {
+  held = @in_doubt else return
+  (@thinking, @stopped) = (@thinking + held, @stopped - held)
+  (@hold, @in_doubt, @is_loss_set_aside) = (:free, none, true)
 }
 
 // Applies a press that was made at `@at`. As on a real clock, the first press starts the opponent's

@@ -10,7 +10,7 @@ pub type Happening =
   | press(Side)
   | hold(Hold)
   // A loss on time that was recorded while the log was late, against a player who had time left.
-  | mistaken_loss(loser: Side, on_move: Side)
+  | mistaken_loss(Side)
 
 pub data Event { at: Moment, what: Happening }
 
@@ -56,9 +56,9 @@ fn apply_events(control: Control, events: [Event], canceled: Set<Press>) -> Repl
     game.advance(event.at)
     match event.what {
       :hold(hold) => game.set_hold(hold)
-      :mistaken_loss(loser, on_move) => game.record_mistaken_loss(loser, on_move)
+      :mistaken_loss(loser) => game.record_mistaken_loss(loser)
       :press(side) => {
-        game.notice_play(side)
+        game.notice_play()
         press = Press { at: event.at, side }
         spent = game.move_in_progress(side)
         presses.push(JudgedPress { press, fate: game.press(side, canceled.has(press)), spent })

@@ -1,4 +1,4 @@
-import ./control { Face }
+import ./counter { Counter }
 
 const short_control = Control { main: 6s, byoyomi: 3s, periods: 2 }
 
@@ -21,32 +21,6 @@ test "a canceled press no longer renews byoyomi" {
   events = [press(0, :gote), press(8, :sente)]
   after = replay(short_control, events, Set.of([Press { at: at(8), side: :sente }]), at(10)).game
   expect after.face(:sente) == :byoyomi(2s, 1) and after.face(:gote) == :main(6s, 2)
-}
-
-// A player's clock that counts down a second at a time, as a timekeeper would.
-data Counter { main: Int, period: Int, periods: Int, used: Int = 0, is_out: Bool = false }
-
-fn Counter.tick(edit self, byoyomi: Int) {
-  @used += 1
-  if @main > 0 {
-    @main -= 1
-  } else if @period > 0 {
-    @period -= 1
-  } else if @periods > 1 {
-    (@periods, @period) = (@periods - 1, byoyomi - 1)
-  } else {
-    @is_out = true
-  }
-}
-
-fn Counter.face(self) -> Face {
-  if @is_out { return :out }
-  periods = Size.of(@periods) else panic("the last period is never taken away")
-  if @main > 0 or periods == 0 {
-    :main(1s * @main, periods)
-  } else {
-    :byoyomi(1s * @period, periods)
-  }
 }
 
 type Few = Int where 0 <= it <= 4

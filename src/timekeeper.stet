@@ -1,6 +1,6 @@
 // The rules of the clocks, as a timekeeper with a stopwatch would apply them. This is only for
 // claims, and shares no arithmetic with the code that it checks. Lengths are in microseconds.
-import ./game { Game, Hold, Side }
+import ./game { Game, Hold }
 import ./replay { Event, Happening }
 
 // Measures the time of play. It knows nothing of whose move it is, or of what was canceled.
@@ -9,10 +9,8 @@ pub spec data Stopwatch {
   at: Moment = Moment.epoch(),
   hold: Hold = :free,
   played: Int = 0,
-  // While only a mistaken loss has it stopped: whose press would show that play went on, and how
-  // long it has been stopped.
-  awaited: Side? = none,
-  in_doubt: Int = 0,
+  // While only a mistaken loss has it stopped, how long it has been stopped.
+  in_doubt: Int? = none,
 }
 
 pub spec fn Stopwatch.run_to(self, until: Moment) -> Stopwatch {
@@ -21,21 +19,21 @@ pub spec fn Stopwatch.run_to(self, until: Moment) -> Stopwatch {
     ..self,
     at: until,
     played: @played + if @hold is :free { passed } else { 0 },
-    in_doubt: if @awaited is none { 0 } else { @in_doubt + passed },
+    in_doubt: if @in_doubt is some(held) { some(held + passed) } else { none },
   }
 }
 
 pub spec fn Stopwatch.after(self, what: Happening) -> Stopwatch {
   match what {
-    :press(side) if @awaited == side => {
-      Stopwatch { started: true, at: @at, played: @played + @in_doubt }
+    :press(_) => match @in_doubt {
+      some(held) => Stopwatch { started: true, at: @at, played: @played + held }
+      none => Stopwatch { ..self, started: true }
     }
-    :press(_) => Stopwatch { ..self, started: true }
-    :hold(hold) => Stopwatch { ..self, hold, awaited: none, in_doubt: 0 }
-    :mistaken_loss(loser, on_move) => Stopwatch {
+    :hold(hold) => Stopwatch { ..self, hold, in_doubt: none }
+    :mistaken_loss(loser) => Stopwatch {
       ..self,
       hold: :ended(:time_loss(loser)),
-      awaited: if @hold is :free or @awaited is not none { on_move } else { none },
+      in_doubt: if @hold is :free { some(0) } else { @in_doubt },
     }
   }
 }
@@ -55,6 +53,5 @@ pub spec fn Stopwatch.agrees_with(self, game: Game) -> Bool {
     and (not @started or @at == game.at)
     and @hold == game.hold
     and @played == game.sente.used.micros() + game.gote.used.micros() + game.thinking.micros()
-    and @awaited == game.doubt?.awaited
-    and @in_doubt == (game.doubt?.held else 0s).micros()
+    and @in_doubt == game.in_doubt?.micros()
 }

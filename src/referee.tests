@@ -1,0 +1,210 @@
+// Plays whole games at random, with a log that arrives in pieces between rulings, and compares the
+// board with a referee who goes through each game second by second. Times are in seconds.
+import random
+import ./board { Action, Board, Refusal, Ruling }
+import ./control { Control }
+import ./counter { Counter }
+import ./game { Hold, Side, Status }
+import ./press_log
+import ./replay { Press }
+import ./samples { at, board_with, press, rule }
+
+data Referee {
+  counters: [Counter; 2],
+  mover: Side? = none,
+  hold: Hold = :free,
+  late_press: Moment? = none,
+  first_press: Press? = none,
+  seen: List<Press> = [],
+  canceled: List<Press> = [],
+}
+
+fn Referee.is_out(self, side: Side) -> Bool { @counters[Int(side)].is_out }
+
+fn Referee.see(edit self, pressed: Press, byoyomi: Int) {
+  @seen.push(pressed)
+  if @mover is none {
+    (@first_press, @mover) = (some(pressed), some(pressed.side.opponent()))
+    return
+  }
+
+  if @canceled.has(pressed) or @hold is not :free or @late_press is not none { return }
+  if @mover != pressed.side { return }
+  if @is_out(pressed.side) {
+    @late_press = pressed.at
+  } else {
+    (@counters[Int(pressed.side)].period, @mover) = (byoyomi, some(pressed.side.opponent()))
+  }
+}
+
+// Goes through a game, and takes every one of these rulings at its word.
+fn watch(control: Control, presses: [Press], rulings: [Ruling], now: Int) -> Referee {
+  byoyomi = control.byoyomi.seconds()
+  counter = Counter { main: control.main.seconds(), period: byoyomi, periods: control.periods }
+  var referee = Referee { counters: [counter; 2] }
+  for ruling in rulings {
+    if ruling.action is :cancel(pressed) { referee.canceled.push(pressed) }
+    if ruling.action is :restore(pressed) { referee.canceled.retain(each => each != pressed) }
+  }
+
+  for second in 0..=now {
+    if referee.mover is some(side) and referee.hold is :free {
+      referee.counters[Int(side)].tick(byoyomi)
+    }
+
+    for pressed in presses {
+      if pressed.at == at(second) { referee.see(pressed, byoyomi) }
+    }
+
+    for ruling in rulings {
+      if ruling.at != at(second) { continue }
+      match ruling.action {
+        :pause | :reopen => referee.hold = :paused
+        :resume => referee.hold = :free
+        :record(outcome) => referee.hold = :ended(outcome)
+        :cancel(_) | :restore(_) => {}
+      }
+    }
+  }
+
+  referee
+}
+
+// The same, but first strikes out each mistaken loss on time that the players played through.
+fn review(board: Board, now: Int) -> Referee {
+  var kept = List<Ruling>(), mistaken = List<Size>()
+  for second in 0..=now {
+    if board.log.presses.any(pressed => pressed.at == at(second)) {
+      while mistaken.pop() is some(place) { _ = kept.remove(place) }
+    }
+
+    for ruling in board.rulings {
+      if ruling.at != at(second) { continue }
+      so_far = watch(board.pairing.control, board.log.presses, kept, second)
+      is_in_play = so_far.hold is :free or not mistaken.is_empty()
+      if ruling.action is :record(:time_loss(side)) and is_in_play and not so_far.is_out(side) {
+        mistaken.push(kept.size)
+      } else if ruling.action is not :cancel(_) | :restore(_) {
+        mistaken.clear()
+      }
+
+      kept.push(ruling)
+    }
+  }
+
+  watch(board.pairing.control, board.log.presses, kept, now)
+}
+
+fn Referee.status(self) -> Status {
+  if @late_press is not none and @mover is some(side) { return :over(:time_loss(side)) }
+  if @hold is :ended(:time_loss(side)) and not @is_out(side) { return :disputed }
+  if @hold is :ended(outcome) { return :over(outcome) }
+  if @is_out(:sente) or @is_out(:gote) { return :flag_down }
+  if @hold is :paused { :paused } else if @mover is none { :waiting } else { :running }
+}
+
+fn Referee.allows(self, action: Action) -> Bool {
+  match action {
+    :pause => @hold is :free
+    :resume => @hold is :paused
+    :reopen => @hold is :ended(_)
+    :record(:time_loss(side)) => @is_out(side)
+    :record(_) => @late_press is none
+    :cancel(pressed) => @can_correct(pressed) and not @canceled.has(pressed)
+    :restore(pressed) => @can_correct(pressed) and @canceled.has(pressed)
+  }
+}
+
+fn Referee.can_correct(self, pressed: Press) -> Bool {
+  @seen.has(pressed) and @first_press != pressed
+}
+
+// Every ruling that could be asked for, including some on presses that haven't been read.
+fn every_action(made: [Press]) -> List<Action> {
+  var actions: List<Action> = [:pause, :resume, :reopen, :record(:draw)]
+  for side in Side.all {
+    actions.extend([:record(:win(side)), :record(:time_loss(side))])
+  }
+
+  for pressed in made { actions.extend([:cancel(pressed), :restore(pressed)]) }
+  actions
+}
+
+// Each kind of ruling is about as likely as another, however many presses there are.
+fn choose_action(edit rng: random.Rng, allowed: [Action]) -> Action? {
+  kind = rng.below(8)
+  rng.choice(allowed.filter(action => match action {
+    :pause => kind == 0
+    :resume | :reopen => kind >= 4
+    :record(:time_loss(_)) => kind >= 3
+    :record(_) => kind == 1
+    :cancel(_) => kind == 2
+    :restore(_) => kind == 3
+  }))
+}
+
+fn compare(board: Board, referee: Referee, now: Int) {
+  game = board.as_of(at(now)).game
+  expect game.status() == referee.status() and game.late_press == referee.late_press
+  for side in Side.all {
+    expect game.face(side) == referee.counters[Int(side)].face()
+    expect game.used(side) == 1s * referee.counters[Int(side)].used
+  }
+}
+
+fn play_a_game(seed: Int, allowance: Str) {
+  var rng = random.new(seed), board = board_with(1, allowance, [])
+  var made = List<Press>(), read = 0, now = 0
+  for _ in 0..40 {
+    // Several things often happen in one second.
+    now += rng.below(3)
+    if rng.below(3) > 0 {
+      last_side = made.last()?.side else :sente
+      made.push_unique(press(now, if rng.below(6) == 0 { last_side } else { last_side.opponent() }))
+    }
+
+    if rng.below(5) == 0 {
+      read = min(read + 1 + rng.below(8), made.size)
+      board.log = press_log.parse(made[..read].map(press_log.line_for).join(""))
+    }
+
+    referee = review(board, now)
+    compare(board, referee, now)
+    actions = every_action(made)
+    allowed = actions.filter(action => board.refusal(action, at(now)) is none)
+    expect allowed == actions.filter(action => referee.allows(action))
+
+    action = choose_action(edit rng, allowed) else continue
+    before = board.as_of(at(now)).game
+    preview = board.preview(action, at(now))
+    rule(edit board, now, action)
+    compare(board, review(board, now), now)
+    expect board.as_of(at(now)).game == preview and preview.total_used() == before.total_used()
+  }
+}
+
+test "a board's clocks, status and refusals agree with a referee's" (seed: u32) {
+  play_a_game(Int(seed), each("12s", "0s+4s", "4s+2x3s"))
+}
+
+type Gap = Int where 1 <= it <= 5
+
+test "recording each flag that a late log shows changes no late press" (moves: List<(Gap, Bool)>) {
+  var times: List<Int> = [0], hasty = board_with(1, "0s+4s", [0])
+  for (gap, is_read) in moves {
+    now = times[times.size - 1] + gap
+    times.push(now)
+    if is_read { hasty.log = board_with(1, "0s+4s", times).log }
+
+    // A flag that's really down may be recorded too, and then stands with no late press.
+    prompt = board_with(1, "0s+4s", times)
+    for side in Side.all {
+      if prompt.refusal(:record(:time_loss(side)), at(now)) is not none {
+        rule(edit hasty, now, :record(:time_loss(side))) catch Refusal(_) {}
+      }
+    }
+
+    caught_up = Board { ..hasty, log: prompt.log }.as_of(at(now)).game
+    expect caught_up.late_press == prompt.as_of(at(now)).game.late_press
+  }
+}
