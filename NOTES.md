@@ -5,6 +5,7 @@
 - **Is a press at the very last instant in time?** Here it is: 30 seconds of byoyomi allow a move of exactly 30 seconds. A hall that counts "ten" as a loss would want the opposite.
 - **May the manager overrule a fallen flag?** Boards don't log resignations, so a flag often falls after the game has ended. Here the manager may record any result until a late press is in the log. From then on the loss stands, unless that press is canceled.
 - **What if a loss on time is recorded against a press that was in time, but not yet read?** The clocks stay stopped and the board is disputed, since the players have probably stopped too. But if either presses before the next pause or result, play went on. The loss is then set aside, and the clocks count as if it had never been recorded, as they would with a prompt log. So a stray press after the players have stopped can drop a flag, or be late. Canceling it takes back a loss, but not the time.
+- **Does a log that starts again mean a new game?** Here it's the same game on a board that restarted, so the earlier presses still count. README.md says how to start a board afresh.
 - **Can a false start be canceled?** Not here, since the time from then on would be lost.
 
 ## Rules that must always hold
@@ -21,7 +22,8 @@
 - A press out of turn, during a pause, after a result or after a late press does nothing. It's listed, and may come to count if another press is canceled.
 - Identical lines in a log are one press. Different presses with the same time keep the log's order, and come before a ruling made at that instant.
 - A press or ruling dated in the future waits for its time. The card warns if that's over two seconds away, and no ruling can be made on a board that has a later one.
-- A damaged log line is skipped. A log that can't be read keeps the presses it had, and one that has become shorter is followed. The card warns of all three.
+- A damaged log line is skipped. A press that a wall has read still counts if its log can't be read or no longer has it, even after a restart. The card warns of all three, for as long as they last.
+- If the wall's copy of a log can't be read or written, the wall says so and goes on without it. Presses that weren't copied are then kept only until a restart.
 - Clocks run on past a flag, so pause a board before settling a dispute. Canceling a press can drop a flag.
 - A loss on time is mistaken if that player had time left when it was recorded, by the whole log and the cancels made until then. If the board was paused then, it stays disputed whoever presses. A card says "loss set aside" until the next pause, result or late press.
 - A pause doesn't renew the period. A reopened game is paused until it's resumed.

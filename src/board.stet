@@ -19,9 +19,11 @@ pub data Ruling { at: Moment, board: BoardNumber, action: Action }
 
 pub data Board {
   pairing: Pairing,
+  // Every press that has been read, even if the board's own file has lost it since.
   log: PressLog = PressLog.empty(),
-  // The most presses that the log has had, so that a log that was cut short can be noticed.
-  most_presses: Size = 0,
+  has_lost_presses: Bool = false,
+  // How many of those presses are known to be safe in the wall's own copy.
+  copied_presses: Size = 0,
   // This board's rulings, in the order that they were made.
   rulings: List<Ruling> = [],
 }

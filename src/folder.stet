@@ -4,7 +4,7 @@ import io
 import json { Json }
 import ./board { Board, BoardNumber, Pairing, Ruling }
 import ./estimate { History, PastGame }
-import ./press_log
+import ./press_log { PressLog }
 import ./results
 import ./round { Round }
 
@@ -17,12 +17,16 @@ pub Unusable is Shown {
 // How long a ruling waits for another wall to finish saving. The screen is frozen meanwhile.
 const lock_wait = 2s
 
+// The same for copying presses, which is tried again at the next refresh.
+const copy_lock_wait = 200ms
+
 data SavedRulings { rulings: List<Ruling> }
 SavedRulings is Json { is_saved = true }
 
 fn rulings_path(folder: Path) -> Path { "{folder}/rulings.json" }
 pub fn pairings_path(folder: Path) -> Path { "{folder}/boards.csv" }
 pub fn log_path(folder: Path, number: BoardNumber) -> Path { "{folder}/board-{number}.log" }
+fn copy_path(folder: Path, number: BoardNumber) -> Path { "{folder}/board-{number}.kept" }
 
 fn read_pairings(folder: Path) -> List<Pairing> {
   text = io.read_text(pairings_path(folder))
@@ -111,18 +115,54 @@ pub fn make_ruling(folder: Path, edit current: Round, ruling: Ruling) {
   current = ruled
 }
 
-// A board whose log can't be read keeps the presses that it had, and gets a warning.
+// A board whose log can't be read, or has lost presses, keeps those that it had and gets a warning.
 fn read_logs(folder: Path, edit current: Round) {
   current.unreadable.clear()
   for edit each in current.boards {
     number = each.pairing.board
-    bytes = io.read(log_path(folder, number)) catch e {
-      has_not_started = e.reason is :missing and each.log.presses.is_empty()
-      if not has_not_started { current.unreadable[number] = "{e.reason}" }
-      continue
+    var failure: io.Error? = none
+    found = press_log.parse(io.read(log_path(folder, number))) catch e {
+      failure = e
+      PressLog.empty()
     }
 
-    each.log = press_log.parse(bytes)
-    each.most_presses = max(each.most_presses, each.log.presses.size)
+    each.log.catch_up(found)
+
+    // A log that's empty or short may have lost presses that only another wall has read.
+    is_whole = not found.presses.is_empty() and found.presses.size == each.log.presses.size
+    is_copied = is_whole and each.copied_presses == found.presses.size
+    if not is_copied {
+      update_copy(folder, edit each) catch e { current.problem = "Can't keep the presses: {e}" }
+    }
+
+    each.has_lost_presses = found.presses.size < each.log.presses.size
+    if failure is some(e) {
+      has_not_started = e.reason is :missing and each.log.presses.is_empty()
+      if not has_not_started { current.unreadable[number] = "{e.reason}" }
+    }
   }
+}
+
+// A board that restarts may begin its log again, so the walls keep a copy that only grows. This
+// takes the presses that only the copy has, and adds those that it lacks.
+fn update_copy(folder: Path, edit copied: Board) {
+  path = copy_path(folder, copied.pairing.board)
+  kept = io.read(path) catch io.Error { reason: :missing, .. } { [] }
+  take_in_copy(edit copied.log, kept)
+  if copied.log.presses.size == copied.copied_presses { return }
+
+  io.update(path, wait: copy_lock_wait, contents => {
+    // Another wall may have added to it meanwhile.
+    take_in_copy(edit copied.log, contents else [])
+    copied.log.to_text().into_bytes()
+  })
+
+  copied.copied_presses = copied.log.presses.size
+}
+
+// The copy goes first, so that every wall puts presses with the same time in the same order.
+fn take_in_copy(edit log: PressLog, contents: [u8]) {
+  var kept = press_log.parse(contents)
+  kept.catch_up(log)
+  log = kept
 }

@@ -172,3 +172,100 @@ test "a wall whose clock is behind its rulings says so" {
   make_ruling("round", edit current, ruling_at(60, :pause))
   expect warnings(current, 9) == [none, "wall clock behind"]
 }
+
+test "a settled loss and its result outlast a log that starts again, and a restart" {
+  var current = started_round()
+  write("board-7.log", log_text([0, 5, 999]))
+  refresh("round", edit current, at(999))
+  written = io.read_text("round/results.csv")
+  expect written.contains("gote lost on time")
+
+  // The new log may grow longer than the old one was.
+  write("board-7.log", log_text(each([], [1000], [1000, 1001, 1002, 1003])))
+  if each(false, true) {
+    Disk.restart(0)
+    current = load("round")
+  }
+
+  refresh("round", edit current, at(1010))
+  expect current.standings(at(1010))[1].game.status() == :over(:time_loss(:gote))
+  expect io.read_text("round/results.csv") == written
+}
+
+test "a game goes on where it was when its log starts again, and every wall warns of that" {
+  var first = started_round(), second = load("round")
+  write("board-7.log", log_text([0, 5, 8, 9]))
+  refresh("round", edit first, at(9))
+
+  // The second wall never saw the last two presses in the board's own log.
+  write("board-7.log", log_text([12, 13, 14, 15, 16]))
+  refresh("round", edit second, at(20))
+  refresh("round", edit first, at(20))
+  for wall in [first, second, load("round")] {
+    expect wall.boards[1].log == press_log.parse(log_text([0, 5, 8, 9, 12, 13, 14, 15, 16]))
+    expect warnings(wall, 20) == [none, "log lost presses"]
+  }
+}
+
+test "a log that's missing at a restart keeps its presses" {
+  _ = started_round()
+  io.remove("round/board-7.log")
+  restarted = load("round")
+  expect restarted.boards[1].log.presses.size == 2 and warnings(restarted, 9)[1] is not none
+}
+
+test "a press that can't be copied still counts, and that's reported until it's copied" {
+  var current = started_round()
+  write("board-7.log", log_text([0, 5, 8]))
+  room = replace(edit Fs.free_bytes, 0)
+  for _ in 0..2 {
+    refresh("round", edit current, at(9))
+    expect current.problem is not none and current.boards[1].log.presses.size == 3
+  }
+
+  Fs.free_bytes = room
+  refresh("round", edit current, at(9))
+  expect current.problem is none and io.read_text("round/board-7.kept") == log_text([0, 5, 8])
+}
+
+test "a damaged copy is mended from the log" {
+  write("board-7.kept", log_text([0, 5])[..each(30..=60)])
+  _ = started_round()
+  write("board-7.log", "")
+  expect load("round").boards[1].log.presses == [press(0, :gote), press(5, :sente)]
+}
+
+test "a press from any date is copied just once" {
+  var current = started_round()
+  stamp = each("0000-01-01T00:00:00+09:00", "9999-12-31T23:59:59.999999999-09:00")
+  write("board-7.log", "{stamp} gote\n")
+  refresh("round", edit current, at(9))
+  kept = io.read_text("round/board-7.kept")
+  refresh("round", edit current, at(9))
+  expect io.read_text("round/board-7.kept") == kept and load("round") == current
+}
+
+test "walls that copy presses at once keep them all, even if the power fails" {
+  opened = started_round()
+  write("board-7.log", log_text([0, 5, 8]))
+  copied = simulate(() => tasks.map([1, 2], _ => {
+    var own = copy opened.boards[1]
+    own.log = press_log.parse(log_text([0, 5, 8]))
+    update_copy("round", edit own) catch _ { return false }
+    true
+  }))
+
+  Disk.restart(Sim.below(9))
+  write("board-7.log", "")
+  kept = load("round").boards[1].log.presses
+  expect kept.first_items(2) == [press(0, :gote), press(5, :sente)]
+  if copied.has(true) { expect kept[2..] == [press(8, :gote)] }
+}
+
+test "presses with the same time keep their order if the log starts again between them" {
+  var current = started_round()
+  write("board-7.log", log_text([0, 5, 5]))
+  refresh("round", edit current, at(9))
+  write("board-7.log", log_text([5]))
+  expect load("round").boards[1].log == current.boards[1].log
+}

@@ -12,6 +12,23 @@ pub type PressLog {
 
 pub fn PressLog.empty() -> PressLog { PressLog {} }
 
+// Takes in a newer reading of the log. Its presses follow any here that have the same time, and
+// only its damage is reported.
+pub fn PressLog.catch_up(edit self, newer: PressLog) {
+  // No press is forgotten or made up, whatever has happened to the file.
+  claim every press: Press {
+    @presses.has(press) == ((old @presses).has(press) or newer.presses.has(press))
+  }
+
+  @first_bad_line = newer.first_bad_line
+  if newer.presses == @presses { return }
+  known = Set.of(@presses)
+  @presses.append(newer.presses.filter(press => not known.has(press)))
+  @presses.sort_by(press => press.at)
+}
+
+pub fn PressLog.to_text(self) -> Text { @presses.map(line_for).join("") }
+
 const byte_order_mark = "\u{feff}"
 
 // A damaged line is noted and skipped, since one shouldn't take a game's clocks off the wall.

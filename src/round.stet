@@ -47,7 +47,7 @@ pub fn Round.standing(self, of: Board, now: Moment) -> Standing {
 // Returns a reason to doubt this board's clocks.
 fn Round.warning(self, of: Board, game: Game, now: Moment) -> Text? {
   if @unreadable.get(of.pairing.board) is some(reason) { return "log: {reason}" }
-  if of.log.presses.size < of.most_presses { return "log lost presses" }
+  if of.has_lost_presses { return "log lost presses" }
   if of.log.first_bad_line is some(line) { return "bad log line {line}" }
 
   horizon = now + tolerated_skew
