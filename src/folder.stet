@@ -6,7 +6,7 @@ import ./board { Board, BoardNumber, Pairing, Ruling }
 import ./estimate { History, PastGame }
 import ./press_log { PressLog }
 import ./results
-import ./round { Round }
+import ./round { Round, keeps_rulings }
 
 pub data Unusable { message: LogLine }
 
@@ -63,6 +63,8 @@ pub fn load_history(paths: [Path]) -> History {
 
 // Catches up with the boards and with rulings from another wall, and keeps results.csv up to date.
 pub fn refresh(folder: Path, edit current: Round, now: Moment) {
+  claim keeps_rulings(old current, current)
+
   current.problem = none
   read_logs(folder, edit current)
   read_rulings(folder, edit current) catch e {
@@ -94,20 +96,25 @@ fn read_rulings(folder: Path, edit current: Round) {
     fail e
   }
 
-  current.set_rulings(decode_rulings(bytes))
+  saved = decode_rulings(bytes)
+  if current.catch_up(saved).size > saved.size {
+    current.problem = "rulings.json has lost rulings. This wall will put them back with its next."
+  }
 }
 
 // Judges a ruling against what's on the disk now, and applies it only once it's saved.
 pub fn make_ruling(folder: Path, edit current: Round, ruling: Ruling) {
   claim if fails { identical(current, old current) }
-  claim if succeeds { io.update returned _ }
+  claim if succeeds { io.update(path: rulings_path(folder)) returned _ }
+  claim keeps_rulings(old current, current)
 
-  var ruled = current
-  read_logs(folder, edit ruled)
+  var unruled = current
+  read_logs(folder, edit unruled)
+  var ruled = unruled
   io.update(rulings_path(folder), wait: lock_wait, contents => {
-    // If the file has been removed, this puts back the rulings that are on the wall.
-    earlier = if contents is some(bytes) { decode_rulings(bytes) } else { current.rulings() }
-    ruled.set_rulings(earlier)
+    // `io.update` may call this again, so each call starts from the wall's own rulings.
+    ruled = unruled
+    earlier = ruled.catch_up(if contents is some(bytes) { decode_rulings(bytes) } else { [] })
     ruled.rule(ruling)
     json.encode(SavedRulings { rulings: earlier + [ruling] }).into_bytes()
   })
@@ -117,6 +124,8 @@ pub fn make_ruling(folder: Path, edit current: Round, ruling: Ruling) {
 
 // A board whose log can't be read, or has lost presses, keeps those that it had and gets a warning.
 fn read_logs(folder: Path, edit current: Round) {
+  claim keeps_rulings(old current, current)
+
   current.unreadable.clear()
   for edit each in current.boards {
     number = each.pairing.board

@@ -269,3 +269,36 @@ test "presses with the same time keep their order if the log starts again betwee
   write("board-7.log", log_text([5]))
   expect load("round").boards[1].log == current.boards[1].log
 }
+
+test "a wall forgets no ruling if another wall starts the file again" {
+  var first = started_round()
+  make_ruling("round", edit first, ruling_at(9, :pause))
+  io.remove("round/rulings.json")
+  var second = load("round")
+  make_ruling("round", edit second, ruling_at(10, :pause, 2))
+
+  if each(false, true) {
+    refresh("round", edit first, at(10))
+    expect first.problem is not none and first.rulings().size == 2
+  }
+
+  make_ruling("round", edit first, ruling_at(11, :resume))
+  refresh("round", edit first, at(11))
+  expect first.problem is none
+    and load("round").rulings()
+      == [ruling_at(10, :pause, 2), ruling_at(9, :pause), ruling_at(11, :resume)]
+}
+
+test "rulings that an older file lacks are put back in their order" {
+  var current = started_round()
+  make_ruling("round", edit current, ruling_at(9, :pause))
+  backup = io.read_text("round/rulings.json")
+  make_ruling("round", edit current, ruling_at(10, :resume))
+  write("rulings.json", backup)
+  var second = load("round")
+  make_ruling("round", edit second, ruling_at(11, :record(:draw)))
+
+  make_ruling("round", edit current, ruling_at(12, :reopen))
+  expect load("round").rulings().map(ruling => ruling.action)
+    == [:pause, :resume, :record(:draw), :reopen]
+}
