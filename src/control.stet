@@ -51,6 +51,13 @@ pub fn Control.face(self, reserve: Reserve, spent: Duration) -> Face {
   claim if result is :main(left, _) { left == reserve.main - spent }
   claim if result is :byoyomi(left, _) { 0s <= left <= @byoyomi }
 
+  // It shows all the time that the player has left, and no more.
+  claim if result is :main(_, periods) { periods == reserve.periods }
+  claim if result is :byoyomi(left, periods) {
+    left.micros() + @byoyomi.micros() * (periods - 1)
+      == reserve.main.micros() + @byoyomi.micros() * reserve.periods - spent.micros()
+  }
+
   // A move in byoyomi starts with exactly one period on the clock.
   claim if spent == 0s and reserve.main == 0s and reserve.periods > 0 {
     result == :byoyomi(@byoyomi, reserve.periods)

@@ -198,6 +198,14 @@ pub fn Game.status(self) -> Status {
     @face(side) is :out and @hold == :ended(:time_loss(side))
   }
 
+  // Any other result stands as it was recorded, and nothing else ends a game.
+  claim if @late_press is none {
+    every outcome: Outcome {
+      is_disputed = outcome is :time_loss(side) and @face(side) is not :out
+      (result == :over(outcome)) == (@hold == :ended(outcome) and not is_disputed)
+    }
+  }
+
   if @late_press is not none { return :over(:time_loss(@mover)) }
   match @hold {
     :ended(:time_loss(side)) if @time_left(side) >= 0s => :disputed

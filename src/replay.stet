@@ -2,7 +2,7 @@
 // is canceled just changes what's replayed.
 import ./control { Control }
 import ./game { Fate, Game, Hold, Side }
-import ./timekeeper { stopwatch_after, time_in_play }
+import ./timekeeper { is_kept_right, sheet_after, stopwatch_after, time_in_play }
 
 pub data Press { at: Moment, side: Side }
 
@@ -24,6 +24,18 @@ pub fn replay(control: Control, events: [Event], canceled: Set<Press>, now: Mome
   // The two clocks hold all the time of play, and none of a pause.
   claim result.game.total_used().micros() == time_in_play(events, now)
 
+  // Each clock has its own player's time, and every press that counts is judged.
+  claim result.game.control == control and is_kept_right(result.game, events, canceled.keys(), now)
+  spec sheet = sheet_after(control, events, canceled.keys())
+  spec played = time_in_play(events, now)
+  claim every side: Side {
+    result.game.used(side).micros() == sheet.account(side).used + sheet.thinking(side, played)
+  }
+
+  claim every side: Side {
+    (result.game.time_left(side) < 0s) == sheet.is_out_of_time(control, side, played)
+  }
+
   if events.is_empty() { return Replay { game: Game.new(control, now), presses: [] } }
   var replayed = apply_events(control, events, canceled)
   replayed.game.advance(now)
@@ -36,6 +48,8 @@ fn apply_events(control: Control, events: [Event], canceled: Set<Press>) -> Repl
 
   claim result.game.at == events[events.size - 1].at
   claim stopwatch_after(events).agrees_with(result.game)
+  claim result.game.control == control
+  claim sheet_after(control, events, canceled.keys()).agrees_with(result.game)
 
   // A loss is only ever settled by the loser's own press, and never by a canceled one.
   claim if result.game.late_press is some(at) {
@@ -47,6 +61,8 @@ fn apply_events(control: Control, events: [Event], canceled: Set<Press>) -> Repl
   for done, event in events {
     invariant done == 0 or game.at == events[done - 1].at
     invariant stopwatch_after(events[..done]).agrees_with(game)
+    invariant game.control == control
+    invariant sheet_after(control, events[..done], canceled.keys()).agrees_with(game)
     invariant if game.late_press is some(at) {
       game.started is not none
         and events.has(Event { at, what: :press(game.mover) })

@@ -1,7 +1,8 @@
-// The rules of the clocks, as a timekeeper with a stopwatch would apply them. This is only for
-// claims, and shares no arithmetic with the code that it checks. Lengths are in microseconds.
-import ./game { Game, Hold }
-import ./replay { Event, Happening }
+// The rules of the clocks, as a timekeeper with a stopwatch and a sheet would apply them. This is
+// only for claims, and shares no arithmetic with the code. Lengths are in microseconds.
+import ./control { Control }
+import ./game { Game, Hold, Player, Side }
+import ./replay { Event, Happening, Press }
 
 // Measures the time of play. It knows nothing of whose move it is, or of what was canceled.
 pub spec data Stopwatch {
@@ -54,4 +55,93 @@ pub spec fn Stopwatch.agrees_with(self, game: Game) -> Bool {
     and @hold == game.hold
     and @played == game.sente.used.micros() + game.gote.used.micros() + game.thinking.micros()
     and @in_doubt == game.in_doubt?.micros()
+}
+
+// What a player's finished moves have taken.
+pub spec data Account { used: Int = 0, lost_periods: Int = 0 }
+
+pub spec fn Account.main_left(self, control: Control) -> Int {
+  max(control.main.micros() - @used, 0)
+}
+
+// The longest that the player's next move may take.
+pub spec fn Account.allowance(self, control: Control) -> Int {
+  @main_left(control) + control.byoyomi.micros() * (control.periods - @lost_periods)
+}
+
+// A move loses each period that it runs past, and what's left of the last one isn't written down.
+pub spec fn Account.after_move(self, control: Control, spent: Int) -> Account {
+  (overtime, period) = (spent - @main_left(control), control.byoyomi.micros())
+  lost = if overtime > 0 and period > 0 { (overtime - 1) / period } else { 0 }
+  Account { used: @used + spent, lost_periods: @lost_periods + lost }
+}
+
+pub spec fn Account.agrees_with(self, control: Control, player: Player) -> Bool {
+  @used == player.used.micros() and @lost_periods == control.periods - player.reserve.periods
+}
+
+pub spec data Sheet {
+  // This is none until the first press.
+  mover: Side? = none,
+  sente: Account = Account {},
+  gote: Account = Account {},
+  late_press: Moment? = none,
+}
+
+pub spec fn Sheet.account(self, side: Side) -> Account {
+  if side is :sente { @sente } else { @gote }
+}
+
+// Whatever time of play isn't in a finished move belongs to the player on move.
+pub spec fn Sheet.thinking(self, side: Side, played: Int) -> Int {
+  if @mover == side { played - @sente.used - @gote.used } else { 0 }
+}
+
+pub spec fn Sheet.is_out_of_time(self, control: Control, side: Side, played: Int) -> Bool {
+  @thinking(side, played) > @account(side).allowance(control)
+}
+
+// `watch` is the stopwatch just after the press.
+pub spec fn Sheet.after(
+  self,
+  control: Control,
+  press: Press,
+  is_canceled: Bool,
+  watch: Stopwatch,
+) -> Sheet {
+  side = press.side
+  other: Side = if side is :sente { :gote } else { :sente }
+  if @mover is none { return Sheet { ..self, mover: other } }
+
+  counts = @mover == side and not is_canceled and watch.hold is :free and @late_press is none
+  if not counts { return self }
+  if @is_out_of_time(control, side, watch.played) { return Sheet { ..self, late_press: press.at } }
+
+  moved = @account(side).after_move(control, @thinking(side, watch.played))
+  match side {
+    :sente => Sheet { ..self, mover: other, sente: moved }
+    :gote => Sheet { ..self, mover: other, gote: moved }
+  }
+}
+
+pub spec fn sheet_after(control: Control, events: [Event], canceled: [Press]) -> Sheet {
+  last = events.last() else return Sheet {}
+  sheet = sheet_after(control, events[..events.size - 1], canceled)
+  :press(side) = last.what else return sheet
+  press = Press { at: last.at, side }
+  sheet.after(control, press, canceled.has(press), stopwatch_after(events))
+}
+
+pub spec fn Sheet.agrees_with(self, game: Game) -> Bool {
+  @mover == (if game.started is none { none } else { some(game.mover) })
+    and @sente.agrees_with(game.control, game.sente)
+    and @gote.agrees_with(game.control, game.gote)
+    and @late_press == game.late_press
+}
+
+// The game is just as the timekeeper has it at `now`: whose move it is, each player's time and
+// periods, whether the clocks are held, and which press was late.
+pub spec fn is_kept_right(game: Game, events: [Event], canceled: [Press], now: Moment) -> Bool {
+  stopwatch_after(events).run_to(now).agrees_with(game)
+    and sheet_after(game.control, events, canceled).agrees_with(game)
 }
