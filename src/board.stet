@@ -4,6 +4,11 @@ import ./control { Control }
 import ./game { Game, Hold, Outcome, Side }
 import ./press_log { PressLog }
 import ./replay { Event, Happening, Press, Replay }
+import ./story {
+  canceled_at, canceled_by, effect_of, events_at, in_order, rulings_by, sheet_at, story_of, up_to,
+  beyond,
+}
+import ./timekeeper { is_kept_right, sheet_after, time_in_play }
 
 pub type BoardNumber = Int where it >= 1
 
@@ -39,44 +44,89 @@ fn Action.hold(self) -> Hold? {
 }
 
 // Rebuilds the game. Whatever is stamped after `now` waits until its time comes.
-pub fn Board.as_of(self, now: Moment) -> Replay { @rebuild(@holds(), @rulings, now) }
+pub fn Board.as_of(self, now: Moment) -> Replay {
+  claim result.game.control == @pairing.control
+  claim is_kept_right(result.game, events_at(self, now), canceled_at(self, now), now)
+  claim every side: Side {
+    (result.game.time_left(side) < 0s) == sheet_at(self, now)
+      .is_out_of_time(@pairing.control, side, time_in_play(events_at(self, now), now))
+  }
 
-fn Board.rebuild(self, holds: [Event], rulings: [Ruling], now: Moment) -> Replay {
-  events = timeline(@log.presses, holds, now)
-  replay.replay(@pairing.control, events, canceled_presses(rulings, now), now)
+  rebuild(@pairing.control, @events(), @rulings, now)
 }
 
-// Returns what the rulings did to the clocks. A loss on time is judged again by the presses that
-// have been read since. Only the rulings before it count, so a later cancel can't restart a clock.
-fn Board.holds(self) -> List<Event> {
-  var holds = List<Event>()
-  for index, ruling in @rulings {
+fn rebuild(control: Control, events: [Event], rulings: [Ruling], now: Moment) -> Replay {
+  proved require in_order(events)
+
+  spec past = up_to(events, now)
+  spec corrected = canceled_by(rulings_by(rulings, now))
+  claim result.game.control == control and is_kept_right(result.game, past, corrected, now)
+  claim every side: Side {
+    (result.game.time_left(side) < 0s) == sheet_after(control, past, corrected)
+      .is_out_of_time(control, side, time_in_play(past, now))
+  }
+
+  canceled = canceled_presses(rulings, now)
+  proof timekeeper.only_own_cancels_matter(control, past, canceled.keys(), corrected)
+  replay.replay(control, events[..count_by(events, now)], canceled, now)
+}
+
+// Returns the presses and the rulings on the clocks in order of time. A press comes before a ruling
+// that was made at the same instant.
+fn Board.events(self) -> List<Event> {
+  claim in_order(result) and result == story_of(@pairing.control, @log.presses, @rulings)
+
+  var events = @log.presses.map(press => Event { at: press.at, what: :press(press.side) })
+  for done, ruling in @rulings {
+    invariant in_order(events)
+    invariant events == story_of(@pairing.control, @log.presses, @rulings[..done])
+
     hold = ruling.action.hold() else continue
     var what: Happening = :hold(hold)
+
+    // A loss on time is judged again by the presses that have been read since. Only the rulings
+    // before it count, so a later cancel can't restart a clock.
     if hold is :ended(:time_loss(loser)) {
-      ruled_on = @rebuild(holds, @rulings[..index], ruling.at).game
+      ruled_on = rebuild(@pairing.control, events, @rulings[..done], ruling.at).game
       if ruled_on.time_left(loser) >= 0s { what = :mistaken_loss(loser) }
     }
 
-    holds.push(Event { at: ruling.at, what })
+    prove effect_of(
+      ruling,
+      @pairing.control,
+      up_to(events, ruling.at),
+      rulings_by(@rulings[..done], ruling.at),
+    ) == what
+    events.insert(count_by(events, ruling.at), Event { at: ruling.at, what })
   }
 
-  holds
-}
-
-fn timeline(presses: [Press], holds: [Event], now: Moment) -> List<Event> {
-  var events = presses.map(press => Event { at: press.at, what: :press(press.side) })
-  events.extend(holds)
-  events.retain(event => event.at <= now)
-
-  // The sort is stable, so a press comes before a ruling that was made at the same instant.
-  events.sort_by(event => event.at)
   events
 }
 
+// Returns how many of the events had happened by this time.
+fn count_by(events: [Event], time: Moment) -> Size {
+  proved require in_order(events)
+
+  claim result <= events.size
+  claim every index, event in events { (index < result) == (event.at <= time) }
+  claim events[..result] == up_to(events, time) and events[result..] == beyond(events, time)
+
+  count = events.partition_point(event => event.at <= time)
+  proof story.splits_at(events, time, count)
+  count
+}
+
 fn canceled_presses(rulings: [Ruling], now: Moment) -> Set<Press> {
+  claim every press: Press {
+    result.has(press) == canceled_by(rulings_by(rulings, now)).has(press)
+  }
+
   var canceled = Set<Press>()
-  for ruling in rulings {
+  for done, ruling in rulings {
+    invariant every press: Press {
+      canceled.has(press) == canceled_by(rulings_by(rulings[..done], now)).has(press)
+    }
+
     if ruling.at > now { continue }
     if ruling.action is :cancel(press) { canceled.add(press) }
     if ruling.action is :restore(press) { _ = canceled.swap_remove(press) }

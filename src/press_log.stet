@@ -9,6 +9,9 @@ pub type PressLog {
   pub readonly presses: List<Press> = [],
   pub readonly first_bad_line: Int? = none,
 }
+  claim every later in 0..@presses.size {
+    every earlier in 0..later { @presses[earlier].at <= @presses[later].at }
+  }
 
 pub fn PressLog.empty() -> PressLog { PressLog {} }
 

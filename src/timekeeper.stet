@@ -145,3 +145,23 @@ pub spec fn is_kept_right(game: Game, events: [Event], canceled: [Press], now: M
   stopwatch_after(events).run_to(now).agrees_with(game)
     and sheet_after(game.control, events, canceled).agrees_with(game)
 }
+
+// A sheet depends only on which of its own presses are canceled.
+pub proof fn only_own_cancels_matter(
+  control: Control,
+  events: [Event],
+  canceled: [Press],
+  instead: [Press],
+) {
+  require every event in events {
+    if event.what is :press(side) {
+      canceled.has(Press { at: event.at, side }) == instead.has(Press { at: event.at, side })
+    }
+  }
+
+  claim sheet_after(control, events, canceled) == sheet_after(control, events, instead)
+
+  if events.size > 0 {
+    only_own_cancels_matter(control, events[..events.size - 1], canceled, instead)
+  }
+}

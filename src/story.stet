@@ -1,0 +1,96 @@
+// What a board's presses and rulings add up to. Like the timekeeper, this is only for claims.
+import ./board { Board, Ruling }
+import ./control { Control }
+import ./replay { Event, Happening, Press }
+import ./timekeeper { Sheet, sheet_after, time_in_play }
+
+pub spec fn in_order(events: [Event]) -> Bool {
+  every later in 0..events.size {
+    every earlier in 0..later { events[earlier].at <= events[later].at }
+  }
+}
+
+pub spec fn up_to(events: [Event], time: Moment) -> [Event] {
+  events.filter(event => event.at <= time)
+}
+
+pub spec fn beyond(events: [Event], time: Moment) -> [Event] {
+  events.filter(event => event.at > time)
+}
+
+pub spec fn presses_by(presses: [Press], time: Moment) -> [Press] {
+  presses.filter(press => press.at <= time)
+}
+
+pub spec fn rulings_by(rulings: [Ruling], time: Moment) -> [Ruling] {
+  rulings.filter(ruling => ruling.at <= time)
+}
+
+// The presses whose last correction was a cancel.
+pub spec fn canceled_by(rulings: [Ruling]) -> [Press] {
+  last = rulings.last() else return []
+  earlier = canceled_by(rulings[..rulings.size - 1])
+  match last.action {
+    :cancel(press) => earlier + [press]
+    :restore(press) => earlier.filter(each => each != press)
+    else => earlier
+  }
+}
+
+// What a ruling does to the clocks, given the events and the rulings before it.
+pub spec fn effect_of(
+  ruling: Ruling,
+  control: Control,
+  events: [Event],
+  rulings: [Ruling],
+) -> Happening? {
+  match ruling.action {
+    :pause | :reopen => :hold(:paused)
+    :resume => :hold(:free)
+    :cancel(_) | :restore(_) => none
+    :record(:time_loss(side))
+      if not sheet_after(control, events, canceled_by(rulings))
+        .is_out_of_time(control, side, time_in_play(events, ruling.at)) => :mistaken_loss(side)
+    :record(outcome) => :hold(:ended(outcome))
+  }
+}
+
+pub spec fn as_events(presses: [Press]) -> [Event] {
+  presses.map(press => Event { at: press.at, what: :press(press.side) })
+}
+
+// Every press, and each ruling on the clocks after all that happened by its instant.
+pub spec fn story_of(control: Control, presses: [Press], rulings: [Ruling]) -> [Event] {
+  last = rulings.last() else return as_events(presses)
+  earlier = rulings[..rulings.size - 1]
+  events = story_of(control, presses, earlier)
+  what = effect_of(last, control, up_to(events, last.at), rulings_by(earlier, last.at))
+    else return events
+  up_to(events, last.at) + [Event { at: last.at, what }] + beyond(events, last.at)
+}
+
+pub spec fn events_at(board: Board, now: Moment) -> [Event] {
+  up_to(story_of(board.pairing.control, board.log.presses, board.rulings), now)
+}
+
+pub spec fn canceled_at(board: Board, now: Moment) -> [Press] {
+  canceled_by(rulings_by(board.rulings, now))
+}
+
+pub spec fn sheet_at(board: Board, now: Moment) -> Sheet {
+  sheet_after(board.pairing.control, events_at(board, now), canceled_at(board, now))
+}
+
+pub proof fn splits_at(events: [Event], time: Moment, place: Int) {
+  require 0 <= place <= events.size
+  require every index, event in events { (index < place) == (event.at <= time) }
+  claim up_to(events, time) == events[..place] and beyond(events, time) == events[place..]
+
+  filter_join(events[..place], events[place..], event => event.at <= time)
+  filter_join(events[..place], events[place..], event => event.at > time)
+  filter_all(events[..place], event => event.at <= time)
+  filter_none(events[place..], event => event.at <= time)
+  filter_none(events[..place], event => event.at > time)
+  filter_all(events[place..], event => event.at > time)
+  prove events == events[..place] + events[place..]
+}
