@@ -125,6 +125,8 @@ pub spec fn Sheet.after(
 }
 
 pub spec fn sheet_after(control: Control, events: [Event], canceled: [Press]) -> Sheet {
+  claim result.late_press is none or result.mover is not none
+
   last = events.last() else return Sheet {}
   sheet = sheet_after(control, events[..events.size - 1], canceled)
   :press(side) = last.what else return sheet

@@ -1,0 +1,175 @@
+// The lemmas behind the guarantees.
+part of guarantees
+
+proof fn splits_in_two(events: [Event], time: Moment) {
+  require in_order(events)
+  claim events == up_to(events, time) + beyond(events, time)
+  claim in_order(up_to(events, time)) and in_order(beyond(events, time))
+
+  place = events.find_where(event => event.at > time) else events.size
+  story.splits_at(events, time, place)
+}
+
+proof fn story_is_in_order(board: Board, rulings: [Ruling]) {
+  claim in_order(story_of(board.pairing.control, board.log.presses, rulings))
+
+  if rulings.last() is some(last) {
+    earlier = rulings[..rulings.size - 1]
+    story_is_in_order(board, earlier)
+    splits_in_two(story_of(board.pairing.control, board.log.presses, earlier), last.at)
+  }
+}
+
+proof fn cuts_commute(events: [Event], time: Moment, later: Moment) {
+  require time <= later
+  claim up_to(up_to(events, later), time) == up_to(events, time)
+  claim up_to(up_to(events, time), later) == up_to(events, time)
+  claim up_to(beyond(events, time), later) == beyond(up_to(events, later), time)
+  claim up_to(beyond(events, later), time).is_empty()
+
+  if events.size > 0 { cuts_commute(events[..events.size - 1], time, later) }
+}
+
+proof fn rulings_cut_twice(rulings: [Ruling], time: Moment, later: Moment) {
+  require time <= later
+  claim rulings_by(rulings_by(rulings, later), time) == rulings_by(rulings, time)
+
+  if rulings.size > 0 { rulings_cut_twice(rulings[..rulings.size - 1], time, later) }
+}
+
+proof fn presses_cut(presses: [Press], time: Moment) {
+  claim up_to(story.as_events(presses), time) == story.as_events(presses_by(presses, time))
+
+  if presses.size > 0 { presses_cut(presses[..presses.size - 1], time) }
+}
+
+proof fn insertion_cut(events: [Event], event: Event, time: Moment) {
+  spec past = up_to(events, time)
+  claim up_to(up_to(events, event.at) + [event] + beyond(events, event.at), time)
+    == if event.at <= time {
+      up_to(past, event.at) + [event] + beyond(past, event.at)
+    } else {
+      past
+    }
+
+  cuts_commute(events, min(event.at, time), max(event.at, time))
+}
+
+// The story up to some time depends on nothing that's stamped after it.
+proof fn past_ignores_future(control: Control, presses: [Press], rulings: [Ruling], time: Moment) {
+  claim up_to(story_of(control, presses, rulings), time)
+    == story_of(control, presses_by(presses, time), rulings_by(rulings, time))
+
+  if rulings.last() is some(last) {
+    earlier = rulings[..rulings.size - 1]
+    events = story_of(control, presses, earlier)
+    past_ignores_future(control, presses, earlier, time)
+    effect = story.effect_of(last, control, up_to(events, last.at), rulings_by(earlier, last.at))
+    if effect is some(what) { insertion_cut(events, Event { at: last.at, what }, time) }
+    if last.at <= time {
+      cuts_commute(events, last.at, time)
+      rulings_cut_twice(earlier, last.at, time)
+      prove rulings_by(rulings, time) == rulings_by(earlier, time) + [last]
+    } else {
+      prove rulings_by(rulings, time) == rulings_by(earlier, time)
+    }
+  } else {
+    presses_cut(presses, time)
+  }
+}
+
+// Nothing more is written on a sheet that has a late press.
+proof fn late_press_closes_sheet(
+  control: Control,
+  events: [Event],
+  more: [Event],
+  canceled: [Press],
+) {
+  require sheet_after(control, events, canceled).late_press is not none
+  claim sheet_after(control, events + more, canceled) == sheet_after(control, events, canceled)
+
+  if more.size > 0 {
+    late_press_closes_sheet(control, events, more[..more.size - 1], canceled)
+  }
+}
+
+proof fn sheet_closed_at_late_press(
+  control: Control,
+  events: [Event],
+  canceled: [Press],
+  late: Moment,
+) {
+  require in_order(events) and sheet_after(control, events, canceled).late_press == late
+  claim sheet_after(control, up_to(events, late), canceled)
+    == sheet_after(control, events, canceled)
+  claim events.size > 0 and late <= events[events.size - 1].at
+
+  earlier = events[..events.size - 1]
+  if sheet_after(control, earlier, canceled).late_press is not none {
+    sheet_closed_at_late_press(control, earlier, canceled, late)
+  }
+
+  if events[events.size - 1].at <= late {
+    filter_all(events, event => event.at <= late)
+  } else {
+    prove up_to(events, late) == up_to(earlier, late)
+  }
+}
+
+proof fn sheet_is_settled(first: Board, now: Moment, second: Board, later: Moment, late: Moment) {
+  require second.pairing == first.pairing and later >= late
+  require presses_by(second.log.presses, late) == presses_by(first.log.presses, late)
+  require rulings_by(second.rulings, late) == rulings_by(first.rulings, late)
+  require every press: Press {
+    press.at > late or canceled_at(second, later).has(press) == canceled_at(first, now).has(press)
+  }
+
+  require sheet_at(first, now).late_press == late
+  claim sheet_at(second, later) == sheet_at(first, now)
+
+  control = first.pairing.control
+  first_story = story_of(control, first.log.presses, first.rulings)
+  second_story = story_of(control, second.log.presses, second.rulings)
+  story_is_in_order(first, first.rulings)
+  story_is_in_order(second, second.rulings)
+  splits_in_two(first_story, now)
+  splits_in_two(second_story, later)
+
+  // The first sheet was closed by the events up to the late press.
+  sheet_closed_at_late_press(control, events_at(first, now), canceled_at(first, now), late)
+  prove late <= now
+  cuts_commute(first_story, late, now)
+
+  // The second look begins with the same events, which close its sheet too.
+  past_ignores_future(control, first.log.presses, first.rulings, late)
+  past_ignores_future(control, second.log.presses, second.rulings, late)
+  common = events_at(first, late)
+  timekeeper.only_own_cancels_matter(
+    control,
+    common,
+    canceled_at(first, now),
+    canceled_at(second, later),
+  )
+  cuts_commute(second_story, late, later)
+  splits_in_two(events_at(second, later), late)
+  late_press_closes_sheet(
+    control,
+    common,
+    beyond(events_at(second, later), late),
+    canceled_at(second, later),
+  )
+}
+
+proof fn ruling_comes_last(before: Board, after: Board, ruling: Ruling) {
+  require is_ruled(before, after, ruling)
+  claim timekeeper.time_in_play(events_at(after, ruling.at), ruling.at)
+    == timekeeper.time_in_play(events_at(before, ruling.at), ruling.at)
+
+  control = before.pairing.control
+  events = story_of(control, before.log.presses, before.rulings)
+  past = events_at(before, ruling.at)
+  if story.effect_of(ruling, control, past, rulings_by(before.rulings, ruling.at)) is some(what) {
+    cuts_commute(events, ruling.at, ruling.at)
+    prove events_at(after, ruling.at) == past + [Event { at: ruling.at, what }]
+  }
+}
