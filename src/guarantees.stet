@@ -4,11 +4,12 @@ part proofs/guarantees
 
 import ./board { Board, Ruling }
 import ./control { Control }
+import ./game { Side }
 import ./replay { Event, Press }
 import ./story {
   beyond, canceled_at, events_at, in_order, presses_by, rulings_by, sheet_at, story_of, up_to,
 }
-import ./timekeeper { sheet_after, stopwatch_after }
+import ./timekeeper { Stopwatch, sheet_after, stopwatch_after }
 
 // Once a press is late, no later press, pause or result takes the loss back. It takes a cancel or a
 // restore of a press up to that one, or finding something that happened before it.
@@ -43,6 +44,56 @@ pub proof fn a_ruling_conserves_time(before: Board, after: Board, ruling: Ruling
   claim after.as_of(now).game.total_used() == before.as_of(now).game.total_used()
 
   if ruling.action is not :cancel(_) | :restore(_) { ruling_comes_last(before, after, ruling) }
+}
+
+// A manager whose log was late may record a loss that the whole log would have refused. With the
+// whole log read, the same press is late as if that had never been recorded, or none is.
+pub proof fn a_mistaken_loss_hides_no_late_press(
+  prompt: Board,
+  hasty: Board,
+  ruling: Ruling,
+  now: Moment,
+) {
+  require is_ruled(prompt, hasty, ruling) and now >= ruling.at
+
+  claim if prompt.refusal(ruling.action, ruling.at) == :has_time_left {
+    hasty.as_of(now).game.late_press == prompt.as_of(now).game.late_press
+      and (hasty.as_of(now).game.late_press is none
+        or hasty.as_of(now).game.mover == prompt.as_of(now).game.mover)
+  }
+
+  control = prompt.pairing.control
+  past = events_at(prompt, ruling.at)
+  effect = story.effect_of(ruling, control, past, rulings_by(prompt.rulings, ruling.at))
+  if effect is some(:mistaken_loss(loser)) and prompt.rulings.all(each => each.at <= ruling.at) {
+    mistake = Event { at: ruling.at, what: :mistaken_loss(loser) }
+    presses = beyond(events_at(prompt, now), ruling.at)
+    only_presses_follow(prompt, ruling.at, now)
+    ruling_is_inserted(prompt, hasty, ruling, mistake.what, now)
+    presses_ignore_mistake(control, past, mistake, presses, canceled_at(prompt, now), now)
+  }
+}
+
+// Until the next ruling, a pause or a result costs neither player anything, whoever presses. The
+// exception is a mistaken loss on time that stopped a game in play.
+pub proof fn a_held_clock_stands_still(board: Board, now: Moment, later: Moment, side: Side) {
+  require later >= now and every ruling in board.rulings { ruling.at <= now or ruling.at > later }
+
+  spec first = board.as_of(now).game
+  spec second = board.as_of(later).game
+  claim if first.hold is not :free and first.in_doubt is none {
+    second.used(side) == first.used(side)
+      and second.player(side) == first.player(side)
+      and second.late_press == first.late_press
+  }
+
+  only_presses_follow(board, now, later)
+  control = board.pairing.control
+  presses = beyond(events_at(board, later), now)
+  watch = stopwatch_after(events_at(board, now))
+  if watch.hold is not :free and watch.in_doubt is none {
+    held_presses_do_nothing(control, events_at(board, now), presses, canceled_at(board, now))
+  }
 }
 
 spec fn is_ruled(before: Board, after: Board, ruling: Ruling) -> Bool {

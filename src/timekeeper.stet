@@ -40,6 +40,8 @@ pub spec fn Stopwatch.after(self, what: Happening) -> Stopwatch {
 }
 
 pub spec fn stopwatch_after(events: [Event]) -> Stopwatch {
+  claim result.in_doubt is none or result.hold is not :free
+
   last = events.last() else return Stopwatch {}
   stopwatch_after(events[..events.size - 1]).run_to(last.at).after(last.what)
 }

@@ -173,3 +173,111 @@ proof fn ruling_comes_last(before: Board, after: Board, ruling: Ruling) {
     prove events_at(after, ruling.at) == past + [Event { at: ruling.at, what }]
   }
 }
+
+spec fn are_presses(events: [Event]) -> Bool {
+  every event in events { event.what is :press(_) }
+}
+
+proof fn holds_come_from_rulings(control: Control, presses: [Press], rulings: [Ruling]) {
+  claim every event in story_of(control, presses, rulings) {
+    event.what is :press(_) or rulings.any(ruling => ruling.at == event.at)
+  }
+
+  if rulings.size > 0 {
+    holds_come_from_rulings(control, presses, rulings[..rulings.size - 1])
+  }
+}
+
+proof fn only_presses_follow(board: Board, now: Moment, later: Moment) {
+  require later >= now and every ruling in board.rulings { ruling.at <= now or ruling.at > later }
+  claim events_at(board, later) == events_at(board, now) + beyond(events_at(board, later), now)
+  claim are_presses(beyond(events_at(board, later), now))
+  claim canceled_at(board, later) == canceled_at(board, now)
+
+  events = story_of(board.pairing.control, board.log.presses, board.rulings)
+  story_is_in_order(board, board.rulings)
+  splits_in_two(events, later)
+  splits_in_two(events_at(board, later), now)
+  cuts_commute(events, now, later)
+  holds_come_from_rulings(board.pairing.control, board.log.presses, board.rulings)
+  filter_same(board.rulings, ruling => ruling.at <= now, ruling => ruling.at <= later)
+}
+
+proof fn held_presses_do_nothing(
+  control: Control,
+  events: [Event],
+  presses: [Event],
+  canceled: [Press],
+) {
+  spec (watch, watch_later) = (stopwatch_after(events), stopwatch_after(events + presses))
+  spec sheet = sheet_after(control, events, canceled)
+  spec sheet_later = sheet_after(control, events + presses, canceled)
+
+  require are_presses(presses) and watch.hold is not :free and watch.in_doubt is none
+
+  claim watch_later.hold == watch.hold and watch_later.in_doubt is none
+  claim watch_later.played == watch.played
+  claim sheet_later == timekeeper.Sheet { ..sheet, mover: sheet_later.mover }
+  claim sheet.mover is none or sheet_later.mover == sheet.mover
+
+  if presses.size > 0 {
+    held_presses_do_nothing(control, events, presses[..presses.size - 1], canceled)
+  }
+}
+
+proof fn ruling_is_inserted(
+  before: Board,
+  after: Board,
+  ruling: Ruling,
+  what: replay.Happening,
+  now: Moment,
+) {
+  spec past = events_at(before, ruling.at)
+
+  require is_ruled(before, after, ruling) and now >= ruling.at
+  require story.effect_of(
+    ruling,
+    before.pairing.control,
+    past,
+    rulings_by(before.rulings, ruling.at),
+  ) == what
+
+  claim events_at(after, now)
+    == past + [Event { at: ruling.at, what }] + beyond(events_at(before, now), ruling.at)
+  claim canceled_at(after, now) == canceled_at(before, now)
+
+  events = story_of(before.pairing.control, before.log.presses, before.rulings)
+  insertion_cut(events, Event { at: ruling.at, what }, now)
+  cuts_commute(events, ruling.at, now)
+  prove rulings_by(after.rulings, now) == rulings_by(before.rulings, now) + [ruling]
+}
+
+// What a press at this time would find: whether the game has started, whether it's in play, and
+// how long it has been.
+spec fn as_pressed(watch: Stopwatch, time: Moment) -> (Bool, Bool, Int) {
+  ran = watch.run_to(time)
+  (ran.started, ran.hold is :free or ran.in_doubt is not none, ran.played + (ran.in_doubt else 0))
+}
+
+proof fn presses_ignore_mistake(
+  control: Control,
+  past: [Event],
+  mistake: Event,
+  presses: [Event],
+  canceled: [Press],
+  time: Moment,
+) {
+  spec (hasty, prompt) = (past + [mistake] + presses, past + presses)
+
+  require mistake.what is :mistaken_loss(_) and are_presses(presses)
+
+  claim sheet_after(control, hasty, canceled) == sheet_after(control, prompt, canceled)
+  claim as_pressed(stopwatch_after(hasty), time) == as_pressed(stopwatch_after(prompt), time)
+
+  if presses.last() is some(last) {
+    earlier = presses[..presses.size - 1]
+    presses_ignore_mistake(control, past, mistake, earlier, canceled, last.at)
+    prove hasty[..hasty.size - 1] == past + [mistake] + earlier
+    prove prompt[..prompt.size - 1] == past + earlier
+  }
+}
