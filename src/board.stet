@@ -3,10 +3,10 @@ import csv
 import ./control { Control }
 import ./game { Game, Hold, Outcome, Side }
 import ./press_log { PressLog }
-import ./replay { Event, Happening, Press, Replay }
+import ./replay { Event, Happening, Press, Replay, lists_all, presses_in }
 import ./story {
-  canceled_at, canceled_by, effect_of, events_at, in_order, rulings_by, sheet_at, story_of, up_to,
-  beyond,
+  canceled_at, canceled_by, effect_of, events_at, in_order, rulings_by, sheet_at, story_of,
+  presses_by, up_to, beyond,
 }
 import ./timekeeper { is_kept_right, sheet_after, time_in_play }
 
@@ -52,7 +52,11 @@ pub fn Board.as_of(self, now: Moment) -> Replay {
       .is_out_of_time(@pairing.control, side, time_in_play(events_at(self, now), now))
   }
 
-  rebuild(@pairing.control, @events(), @rulings, now)
+  claim lists_all(result.presses, presses_by(@log.presses, now), canceled_at(self, now))
+
+  events = @events()
+  proof story.presses_up_to(events, now)
+  rebuild(@pairing.control, events, @rulings, now)
 }
 
 fn rebuild(control: Control, events: [Event], rulings: [Ruling], now: Moment) -> Replay {
@@ -66,6 +70,8 @@ fn rebuild(control: Control, events: [Event], rulings: [Ruling], now: Moment) ->
       .is_out_of_time(control, side, time_in_play(past, now))
   }
 
+  claim lists_all(result.presses, presses_in(past), corrected)
+
   canceled = canceled_presses(rulings, now)
   proof timekeeper.only_own_cancels_matter(control, past, canceled.keys(), corrected)
   replay.replay(control, events[..count_by(events, now)], canceled, now)
@@ -75,10 +81,11 @@ fn rebuild(control: Control, events: [Event], rulings: [Ruling], now: Moment) ->
 // that was made at the same instant.
 fn Board.events(self) -> List<Event> {
   claim in_order(result) and result == story_of(@pairing.control, @log.presses, @rulings)
+  claim presses_in(result) == @log.presses
 
   var events = @log.presses.map(press => Event { at: press.at, what: :press(press.side) })
   for done, ruling in @rulings {
-    invariant in_order(events)
+    invariant in_order(events) and presses_in(events) == @log.presses
     invariant events == story_of(@pairing.control, @log.presses, @rulings[..done])
 
     hold = ruling.action.hold() else continue
@@ -156,6 +163,15 @@ pub table Refusal  | message: Str {
 }
 
 pub fn Board.refusal(self, action: Action, now: Moment) -> Refusal? {
+  // Every ruling that makes sense is accepted, and no other.
+  claim (result is none) == story.is_allowed(self, action, now)
+
+  spec sheet = sheet_at(self, now)
+  spec played = time_in_play(events_at(self, now), now)
+  claim if action is :record(:time_loss(side)) and @rulings.all(ruling => ruling.at <= now) {
+    (result == :has_time_left) == not sheet.is_out_of_time(@pairing.control, side, played)
+  }
+
   // Otherwise a resume could be dated before its pause.
   if @rulings.any(ruling => ruling.at > now) { return :clock_behind }
 

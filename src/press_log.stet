@@ -9,6 +9,7 @@ pub type PressLog {
   pub readonly presses: List<Press> = [],
   pub readonly first_bad_line: Int? = none,
 }
+  claim @presses.all_distinct(press => press)
   claim every later in 0..@presses.size {
     every earlier in 0..later { @presses[earlier].at <= @presses[later].at }
   }
@@ -39,6 +40,9 @@ pub fn parse(bytes: [u8]) -> PressLog {
   var log = PressLog {}, seen = Set<Press>()
   lines = (bytes.strip_prefix(byte_order_mark) else bytes).split('\n').list()
   for index, line in lines {
+    invariant log.presses.all_distinct(press => press)
+    invariant every press in log.presses { seen.has(press) }
+
     // The board may be partway through writing a last line that has no line break.
     is_finished = index + 1 < lines.size
     if parse_line(line) is some(press) {

@@ -19,6 +19,23 @@ pub data JudgedPress { press: Press, fate: Fate, spent: Duration? }
 
 pub data Replay { game: Game, presses: List<JudgedPress> }
 
+pub spec fn presses_in(events: [Event]) -> [Press] {
+  events.filter_map(event => if event.what is :press(side) {
+    Press { at: event.at, side }
+  } else {
+    none
+  })
+}
+
+// Every press is listed. The first starts the game, and any other is marked if it's canceled.
+pub spec fn lists_all(listed: [JudgedPress], presses: [Press], canceled: [Press]) -> Bool {
+  listed.size == presses.size and every index, judged in listed {
+    judged.press == presses[index]
+      and (judged.fate is :started) == (index == 0)
+      and (judged.fate is :canceled) == (index > 0 and canceled.has(judged.press))
+  }
+}
+
 // Returns the game as of `now`. The events have to be in order of time, and none after `now`.
 pub fn replay(control: Control, events: [Event], canceled: Set<Press>, now: Moment) -> Replay {
   // The two clocks hold all the time of play, and none of a pause.
@@ -36,6 +53,8 @@ pub fn replay(control: Control, events: [Event], canceled: Set<Press>, now: Mome
     (result.game.time_left(side) < 0s) == sheet.is_out_of_time(control, side, played)
   }
 
+  claim lists_all(result.presses, presses_in(events), canceled.keys())
+
   if events.is_empty() { return Replay { game: Game.new(control, now), presses: [] } }
   var replayed = apply_events(control, events, canceled)
   replayed.game.advance(now)
@@ -50,6 +69,7 @@ fn apply_events(control: Control, events: [Event], canceled: Set<Press>) -> Repl
   claim stopwatch_after(events).agrees_with(result.game)
   claim result.game.control == control
   claim sheet_after(control, events, canceled.keys()).agrees_with(result.game)
+  claim lists_all(result.presses, presses_in(events), canceled.keys())
 
   // A loss is only ever settled by the loser's own press, and never by a canceled one.
   claim if result.game.late_press is some(at) {
@@ -63,6 +83,8 @@ fn apply_events(control: Control, events: [Event], canceled: Set<Press>) -> Repl
     invariant stopwatch_after(events[..done]).agrees_with(game)
     invariant game.control == control
     invariant sheet_after(control, events[..done], canceled.keys()).agrees_with(game)
+    invariant lists_all(presses, presses_in(events[..done]), canceled.keys())
+    invariant presses.is_empty() == (game.started is none)
     invariant if game.late_press is some(at) {
       game.started is not none
         and events.has(Event { at, what: :press(game.mover) })

@@ -1,8 +1,8 @@
 // What a board's presses and rulings add up to. Like the timekeeper, this is only for claims.
-import ./board { Board, Ruling }
+import ./board { Action, Board, Ruling }
 import ./control { Control }
-import ./replay { Event, Happening, Press }
-import ./timekeeper { Sheet, sheet_after, time_in_play }
+import ./replay { Event, Happening, Press, presses_in }
+import ./timekeeper { Sheet, sheet_after, stopwatch_after, time_in_play }
 
 pub spec fn in_order(events: [Event]) -> Bool {
   every later in 0..events.size {
@@ -79,6 +79,33 @@ pub spec fn canceled_at(board: Board, now: Moment) -> [Press] {
 
 pub spec fn sheet_at(board: Board, now: Moment) -> Sheet {
   sheet_after(board.pairing.control, events_at(board, now), canceled_at(board, now))
+}
+
+pub spec fn is_allowed(board: Board, action: Action, now: Moment) -> Bool {
+  if board.rulings.any(ruling => ruling.at > now) { return false }
+
+  (watch, sheet) = (stopwatch_after(events_at(board, now)).run_to(now), sheet_at(board, now))
+  match action {
+    :pause => watch.hold is :free
+    :resume => watch.hold is :paused
+    :reopen => watch.hold is :ended(_)
+    :record(:time_loss(side)) => sheet.is_out_of_time(board.pairing.control, side, watch.played)
+    :record(_) => sheet.late_press is none
+    :cancel(press) => can_correct(board, press, now) and not canceled_at(board, now).has(press)
+    :restore(press) => can_correct(board, press, now) and canceled_at(board, now).has(press)
+  }
+}
+
+// The press has been made, and isn't the one that started the game.
+spec fn can_correct(board: Board, press: Press, now: Moment) -> Bool {
+  made = presses_by(board.log.presses, now)
+  made.has(press) and made.first() != press
+}
+
+pub proof fn presses_up_to(events: [Event], time: Moment) {
+  claim presses_in(up_to(events, time)) == presses_by(presses_in(events), time)
+
+  if events.size > 0 { presses_up_to(events[..events.size - 1], time) }
 }
 
 pub proof fn splits_at(events: [Event], time: Moment, place: Int) {
