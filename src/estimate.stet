@@ -23,9 +23,29 @@ fn Lengths.over_by(self, time: Duration) -> Size {
 
 pub type History { by_control: Map<Control, Lengths> }
 
+pub spec fn History.lengths_for(self, allowance: Control) -> [Duration] {
+  if @by_control.get(allowance) is some(past) { past.sorted } else { [] }
+}
+
 pub fn History.new(games: [PastGame]) -> History {
+  // Each past game is filed once, under its own control, and nothing else is.
+  claim every allowance: Control {
+    own = games.filter(past => past.control == allowance)
+    is_permutation(result.lengths_for(allowance), own.map(past => past.length))
+  }
+
   var by_control = Map<Control, Lengths>()
-  for allowance, group in games.group_by(past => past.control) {
+  groups = games.group_by(past => past.control)
+  for allowance, group in groups {
+    invariant every each: Control {
+      if groups.get(each) is some(own) and not _rest.has(each) {
+        by_control.get(each) is some(filed)
+          and is_permutation(filed.sorted, own.map(past => past.length))
+      } else {
+        not by_control.has(each)
+      }
+    }
+
     by_control[allowance] = Lengths { sorted: group.map(past => past.length).sorted() }
   }
 
@@ -45,9 +65,27 @@ fn History.outlook(self, allowance: Control, played: Duration) -> Outlook? {
   claim (result is not none)
     == (@by_control.get(allowance) is some(past) and past.sorted.any(length => length > played))
 
+  // It has each of them once, so none weighs more than another.
+  claim if result is some(found) {
+    found.played == played
+      and found.lengths == @lengths_for(allowance).filter(length => length > played)
+  }
+
   past = try @by_control.get(allowance)
   longer = past.sorted[past.over_by(played)..]
+  proof longer_games_come_last(past.sorted, played, past.over_by(played))
   if longer.is_empty() { none } else { Outlook { played, lengths: longer } }
+}
+
+proof fn longer_games_come_last(lengths: [Duration], played: Duration, place: Int) {
+  require 0 <= place <= lengths.size
+  require every index, length in lengths { (index >= place) == (length > played) }
+  claim lengths.filter(length => length > played) == lengths[place..]
+
+  filter_join(lengths[..place], lengths[place..], length => length > played)
+  filter_none(lengths[..place], length => length > played)
+  filter_all(lengths[place..], length => length > played)
+  prove lengths == lengths[..place] + lengths[place..]
 }
 
 fn Outlook.chance_within(self, wait: Duration) -> F64 {
@@ -82,10 +120,48 @@ pub data Waits { likely: Duration, cautious: Duration, fewest_matches: Size }
 // `waits` leaves out the `unmatched` boards, which have outlasted every past game of their control.
 pub data Estimate { waits: Waits?, unmatched: List<BoardNumber> }
 
+// It isn't given the history, so it can use no past game that the outlooks leave out.
+fn waits_for(outlooks: [Outlook]) -> Waits? {
+  claim (result is none) == outlooks.is_empty()
+
+  outlooks.map(each => each.lengths.size).min().map(fewest_matches => Waits {
+    likely: wait_for_all(outlooks, 0.5),
+    cautious: wait_for_all(outlooks, 0.9),
+    fewest_matches,
+  })
+}
+
+spec fn is_unfinished(standing: Standing) -> Bool { standing.game.status() is not :over(_) }
+
+spec fn History.longer_games(self, standing: Standing) -> [Duration] {
+  @lengths_for(standing.pairing.control).filter(length => length > standing.game.length())
+}
+
+spec fn History.outlooks(self, standings: [Standing]) -> [Outlook] {
+  standings
+    .filter(each => is_unfinished(each) and not @longer_games(each).is_empty())
+    .map(each => Outlook { played: each.game.length(), lengths: @longer_games(each) })
+}
+
+spec fn History.unmatched(self, standings: [Standing]) -> [BoardNumber] {
+  standings
+    .filter(each => is_unfinished(each) and @longer_games(each).is_empty())
+    .map(each => each.pairing.board)
+}
+
 // Games that are paused or haven't started are taken to go on from now.
 pub fn History.estimate(self, standings: [Standing]) -> Estimate {
+  // The waits come from each unfinished game's longer past games, and from no others.
+  claim result.waits == waits_for(@outlooks(standings))
+
+  // Exactly the unfinished games that have none are named.
+  claim is_permutation(result.unmatched, @unmatched(standings))
+
   var outlooks = List<Outlook>(), unmatched = List<BoardNumber>()
-  for standing in standings {
+  for done, standing in standings {
+    invariant outlooks == @outlooks(standings[..done])
+    invariant unmatched == @unmatched(standings[..done])
+
     if standing.game.status() is :over(_) { continue }
     match @outlook(standing.pairing.control, standing.game.length()) {
       some(found) => outlooks.push(found)
@@ -93,11 +169,5 @@ pub fn History.estimate(self, standings: [Standing]) -> Estimate {
     }
   }
 
-  waits = outlooks.map(each => each.lengths.size).min().map(fewest_matches => Waits {
-    likely: wait_for_all(outlooks, 0.5),
-    cautious: wait_for_all(outlooks, 0.9),
-    fewest_matches,
-  })
-
-  Estimate { waits, unmatched: unmatched.sorted() }
+  Estimate { waits: waits_for(outlooks), unmatched: unmatched.sorted() }
 }
