@@ -125,3 +125,25 @@ test "the demo plays on, and never touches a folder that's there" with scenarios
     expect read_file("round/boards.csv") == some(two_boards)
   })
 }
+
+test "a loss on time survives a power cut that restarts both the board and the wall"
+    with scenarios {
+  scenarios.run(main, autostart: false, () => {
+    start = press_log.line_for(Press { at: Clock.now() - 40s, side: :gote })
+    late = press_log.line_for(Press { at: Clock.now() - 9s, side: :sente })
+    write_file("round/boards.csv", two_boards)
+    write_file("round/board-1.log", start + late)
+    type_and_see(start_wall(), "", "LATE PRESS")
+
+    power_loss()
+    write_file("round/board-1.log", "")
+    wall = start_wall()
+    type_and_see(wall, "", "LATE PRESS")
+    type_and_see(wall, "", "log lost presses")
+    type_and_see(wall, "1rs", "a late press has lost the game")
+    expect becomes_true(
+      2s,
+      () => (read_file("round/results.csv") else "").contains("sente lost on time"),
+    )
+  })
+}
