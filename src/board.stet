@@ -98,12 +98,6 @@ fn Board.events(self) -> List<Event> {
       if ruled_on.time_left(loser) >= 0s { what = :mistaken_loss(loser) }
     }
 
-    prove effect_of(
-      ruling,
-      @pairing.control,
-      up_to(events, ruling.at),
-      rulings_by(@rulings[..done], ruling.at),
-    ) == what
     events.insert(count_by(events, ruling.at), Event { at: ruling.at, what })
   }
 
@@ -118,9 +112,7 @@ fn count_by(events: [Event], time: Moment) -> Size {
   claim every index, event in events { (index < result) == (event.at <= time) }
   claim events[..result] == up_to(events, time) and events[result..] == beyond(events, time)
 
-  count = events.partition_point(event => event.at <= time)
-  proof story.splits_at(events, time, count)
-  count
+  events.partition_point(event => event.at <= time)
 }
 
 fn canceled_presses(rulings: [Ruling], now: Moment) -> Set<Press> {

@@ -81,11 +81,6 @@ proof fn longer_games_come_last(lengths: [Duration], played: Duration, place: In
   require 0 <= place <= lengths.size
   require every index, length in lengths { (index >= place) == (length > played) }
   claim lengths.filter(length => length > played) == lengths[place..]
-
-  filter_join(lengths[..place], lengths[place..], length => length > played)
-  filter_none(lengths[..place], length => length > played)
-  filter_all(lengths[place..], length => length > played)
-  prove lengths == lengths[..place] + lengths[place..]
 }
 
 fn Outlook.chance_within(self, wait: Duration) -> F64 {

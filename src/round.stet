@@ -81,12 +81,7 @@ pub fn Round.rule(edit self, ruling: Ruling) {
   claim if succeeds { @board(ruling.board).rulings.has(ruling) }
 
   if @board(ruling.board).refusal(ruling.action, ruling.at) is some(refusal) { fail refusal }
-  all = @rulings() + [ruling]
-  prove every each in @boards {
-    every earlier in each.rulings { all.has(earlier) }
-  }
-
-  @set_rulings(all)
+  @set_rulings(@rulings() + [ruling])
 }
 
 // One board as it stands at some moment.

@@ -107,17 +107,3 @@ pub proof fn presses_up_to(events: [Event], time: Moment) {
 
   if events.size > 0 { presses_up_to(events[..events.size - 1], time) }
 }
-
-pub proof fn splits_at(events: [Event], time: Moment, place: Int) {
-  require 0 <= place <= events.size
-  require every index, event in events { (index < place) == (event.at <= time) }
-  claim up_to(events, time) == events[..place] and beyond(events, time) == events[place..]
-
-  filter_join(events[..place], events[place..], event => event.at <= time)
-  filter_join(events[..place], events[place..], event => event.at > time)
-  filter_all(events[..place], event => event.at <= time)
-  filter_none(events[place..], event => event.at <= time)
-  filter_none(events[..place], event => event.at > time)
-  filter_all(events[place..], event => event.at > time)
-  prove events == events[..place] + events[place..]
-}

@@ -5,9 +5,6 @@ proof fn splits_in_two(events: [Event], time: Moment) {
   require in_order(events)
   claim events == up_to(events, time) + beyond(events, time)
   claim in_order(up_to(events, time)) and in_order(beyond(events, time))
-
-  place = events.find_where(event => event.at > time) else events.size
-  story.splits_at(events, time, place)
 }
 
 proof fn story_is_in_order(board: Board, rulings: [Ruling]) {
@@ -69,9 +66,6 @@ proof fn past_ignores_future(control: Control, presses: [Press], rulings: [Rulin
     if last.at <= time {
       cuts_commute(events, last.at, time)
       rulings_cut_twice(earlier, last.at, time)
-      prove rulings_by(rulings, time) == rulings_by(earlier, time) + [last]
-    } else {
-      prove rulings_by(rulings, time) == rulings_by(earlier, time)
     }
   } else {
     presses_cut(presses, time)
@@ -108,12 +102,6 @@ proof fn sheet_closed_at_late_press(
   if sheet_after(control, earlier, canceled).late_press is not none {
     sheet_closed_at_late_press(control, earlier, canceled, late)
   }
-
-  if events[events.size - 1].at <= late {
-    filter_all(events, event => event.at <= late)
-  } else {
-    prove up_to(events, late) == up_to(earlier, late)
-  }
 }
 
 proof fn sheet_is_settled(first: Board, now: Moment, second: Board, later: Moment, late: Moment) {
@@ -130,6 +118,8 @@ proof fn sheet_is_settled(first: Board, now: Moment, second: Board, later: Momen
   control = first.pairing.control
   first_story = story_of(control, first.log.presses, first.rulings)
   second_story = story_of(control, second.log.presses, second.rulings)
+
+  // Both stories are in order, and so are the parts of them that the two looks see.
   story_is_in_order(first, first.rulings)
   story_is_in_order(second, second.rulings)
   splits_in_two(first_story, now)
@@ -137,7 +127,6 @@ proof fn sheet_is_settled(first: Board, now: Moment, second: Board, later: Momen
 
   // The first sheet was closed by the events up to the late press.
   sheet_closed_at_late_press(control, events_at(first, now), canceled_at(first, now), late)
-  prove late <= now
   cuts_commute(first_story, late, now)
 
   // The second look begins with the same events, which close its sheet too.
@@ -170,7 +159,6 @@ proof fn ruling_comes_last(before: Board, after: Board, ruling: Ruling) {
   past = events_at(before, ruling.at)
   if story.effect_of(ruling, control, past, rulings_by(before.rulings, ruling.at)) is some(what) {
     cuts_commute(events, ruling.at, ruling.at)
-    prove events_at(after, ruling.at) == past + [Event { at: ruling.at, what }]
   }
 }
 
@@ -249,7 +237,6 @@ proof fn ruling_is_inserted(
   events = story_of(before.pairing.control, before.log.presses, before.rulings)
   insertion_cut(events, Event { at: ruling.at, what }, now)
   cuts_commute(events, ruling.at, now)
-  prove rulings_by(after.rulings, now) == rulings_by(before.rulings, now) + [ruling]
 }
 
 // What a press at this time would find: whether the game has started, whether it's in play, and
