@@ -6,7 +6,7 @@ import ./board { Board, BoardNumber, Pairing, Ruling }
 import ./estimate { History, PastGame }
 import ./press_log { PressLog }
 import ./results
-import ./round { Round, keeps_rulings }
+import ./round { Round, keeps_presses, keeps_rulings }
 
 pub data Unusable { message: LogLine }
 
@@ -63,7 +63,7 @@ pub fn load_history(paths: [Path]) -> History {
 
 // Catches up with the boards and with rulings from another wall, and keeps results.csv up to date.
 pub fn refresh(folder: Path, edit current: Round, now: Moment) {
-  claim keeps_rulings(old current, current)
+  claim keeps_rulings(old current, current) and keeps_presses(old current, current)
 
   current.problem = none
   read_logs(folder, edit current)
@@ -106,7 +106,7 @@ fn read_rulings(folder: Path, edit current: Round) {
 pub fn make_ruling(folder: Path, edit current: Round, ruling: Ruling) {
   claim if fails { identical(current, old current) }
   claim if succeeds { io.update(path: rulings_path(folder)) returned _ }
-  claim keeps_rulings(old current, current)
+  claim keeps_rulings(old current, current) and keeps_presses(old current, current)
 
   var unruled = current
   read_logs(folder, edit unruled)
@@ -124,7 +124,7 @@ pub fn make_ruling(folder: Path, edit current: Round, ruling: Ruling) {
 
 // A board whose log can't be read, or has lost presses, keeps those that it had and gets a warning.
 fn read_logs(folder: Path, edit current: Round) {
-  claim keeps_rulings(old current, current)
+  claim keeps_rulings(old current, current) and keeps_presses(old current, current)
 
   current.unreadable.clear()
   for edit each in current.boards {
@@ -155,6 +155,9 @@ fn read_logs(folder: Path, edit current: Round) {
 // A board that restarts may begin its log again, so the walls keep a copy that only grows. This
 // takes the presses that only the copy has, and adds those that it lacks.
 fn update_copy(folder: Path, edit copied: Board) {
+  claim copied.pairing == old copied.pairing and copied.rulings == old copied.rulings
+  claim every press in old copied.log.presses { copied.log.presses.has(press) }
+
   path = copy_path(folder, copied.pairing.board)
   kept = io.read(path) catch io.Error { reason: :missing, .. } { [] }
   take_in_copy(edit copied.log, kept)

@@ -55,6 +55,13 @@ pub spec fn keeps_rulings(before: Round, after: Round) -> Bool {
   }
 }
 
+// Every board still has every press that it had.
+pub spec fn keeps_presses(before: Round, after: Round) -> Bool {
+  after.boards.size == before.boards.size and every index, was in before.boards {
+    every press in was.log.presses { after.boards[index].log.presses.has(press) }
+  }
+}
+
 // Takes in the saved rulings, and returns what the file should hold. That's more than `saved` if
 // the file has lost any that are on the wall.
 pub fn Round.catch_up(edit self, saved: [Ruling]) -> List<Ruling> {
