@@ -3,7 +3,7 @@
 ## Open questions
 - **What does a board's log look like?** The brief doesn't say, so README.md defines a line for each press. Real boards may need another `press_log.parse`.
 - **Is a press at the very last instant in time?** Here it is: 30 seconds of byoyomi allow a move of exactly 30 seconds. A hall that counts "ten" as a loss would want the opposite.
-- **May the manager overrule a fallen flag?** Boards don't log resignations, so a flag often falls after the game has ended. Here the manager may record any result until a late press is in the log. From then on the loss stands, unless that press is canceled.
+- **May the manager overrule a fallen flag?** Boards don't log resignations, so a flag often falls after the game has ended. Here the manager may record any result until a late press is in the log. From then on the loss stands, unless that press or an earlier one is canceled or restored, or an earlier one turns up.
 - **What if a loss on time is recorded against a press that was in time, but not yet read?** The clocks stay stopped and the board is disputed, since the players have probably stopped too. But if either presses before the next pause or result, play went on. The loss is then set aside, and the clocks count as if it had never been recorded, as they would with a prompt log. So a stray press after the players have stopped can drop a flag, or be late. Canceling it takes back a loss, but not the time.
 - **Does a log that starts again mean a new game?** Here it's the same game on a board that restarted, so the earlier presses still count. README.md says how to start a board afresh.
 - **Can a false start be canceled?** Not here, since the time from then on would be lost.
@@ -19,7 +19,7 @@
 
 ## Other rules
 - A move that runs past a period loses that period. Running past the last one, or past the main time of a control with no byoyomi, drops the flag.
-- A press out of turn, during a pause, after a result or after a late press does nothing. It's listed, and may come to count if another press is canceled.
+- A press out of turn, during a pause, after a result or after a late press does nothing, except that any press sets aside a mistaken loss on time. It's listed, and may come to count if another press is canceled.
 - Identical lines in a log are one press. Different presses with the same time keep the log's order, and come before a ruling made at that instant.
 - A press or ruling dated in the future waits for its time. The card warns if that's over two seconds away, and no ruling can be made on a board that has a later one.
 - A damaged log line is skipped. A press that a wall has read still counts if its log can't be read or no longer has it, even after a restart. The card warns of all three, for as long as they last.
