@@ -5,7 +5,7 @@
 - **Is a press at the very last instant in time?** Here it is: 30 seconds of byoyomi allow a move of exactly 30 seconds. A hall that counts "ten" as a loss would want the opposite.
 - **May the manager overrule a fallen flag?** Boards don't log resignations, so a flag often falls after the game has ended. Here the manager may record any result until a late press is in the log. From then on the loss stands, unless that press or an earlier one is canceled or restored, or an earlier one turns up.
 - **What if a loss on time is recorded against a press that was in time, but not yet read?** The clocks stay stopped and the board is disputed, since the players have probably stopped too. But if either presses before the next pause or result, play went on. The loss is then set aside, and the clocks count as if it had never been recorded, as they would with a prompt log. So a stray press after the players have stopped can drop a flag, or be late. Canceling it takes back a loss, but not the time.
-- **Does a log that starts again mean a new game?** Here it's the same game on a board that restarted, so the earlier presses still count. README.md says how to start a board afresh.
+- **Does a log that starts again mean a new game?** Here it's the same game on a board that restarted, so the earlier presses still count. README.md says how to take them out for good.
 - **Can a false start be canceled?** Not here, since the time from then on would be lost.
 
 ## Rules that must always hold
