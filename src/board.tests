@@ -149,3 +149,18 @@ test "canceling a press doesn't restart the clocks of a loss that was right when
   rule(edit board, 200, :cancel(press(5, :sente)))
   expect board.status_at(200) is :disputed and board.as_of(at(200)).game.total_used() == 70s
 }
+
+test "a press on a board that's paused or recorded before its game doesn't start the clocks" {
+  // Someone knocks the clock at 5. The game really starts at 100.
+  var board = board_with(1, "0m+30s", [5])
+  actions: List<Action> = each([:pause], [:record(:win(:gote)), :reopen])
+  for turn, action in actions { rule(edit board, 8 * turn, action) }
+  rule(edit board, 10, :resume)
+  expect board.status_at(99) is :waiting
+
+  board.log = press_log.parse(log_text([5]) + log_text([100, 105]))
+  replayed = board.as_of(at(110))
+  expect replayed.presses.map(judged => judged.fate) == [:while_stopped, :started, :moved]
+  expect (replayed.game.used(:sente), replayed.game.used(:gote)) == (5s, 5s)
+  expect board.refusal(:cancel(press(100, :gote)), at(110)) == :is_first_press
+}
