@@ -74,8 +74,8 @@ pub proof fn a_mistaken_loss_hides_no_late_press(
   }
 }
 
-// Until the next ruling, a pause or a result costs neither player anything, whoever presses. The
-// exception is a mistaken loss on time that stopped a game in play.
+// Until the next ruling, a pause or a result costs neither player anything and puts nobody on move,
+// whoever presses. The exception is a mistaken loss on time that stopped a game in play.
 pub proof fn a_held_clock_stands_still(board: Board, now: Moment, later: Moment, side: Side) {
   require later >= now and every ruling in board.rulings { ruling.at <= now or ruling.at > later }
 
@@ -84,6 +84,7 @@ pub proof fn a_held_clock_stands_still(board: Board, now: Moment, later: Moment,
   claim if first.hold is not :free and first.in_doubt is none {
     second.used(side) == first.used(side)
       and second.player(side) == first.player(side)
+      and second.move_in_progress(side) == first.move_in_progress(side)
       and second.late_press == first.late_press
   }
 
