@@ -52,7 +52,8 @@ pub fn Board.as_of(self, now: Moment) -> Replay {
       .is_out_of_time(@pairing.control, side, time_in_play(events_at(self, now), now))
   }
 
-  claim lists_all(result.presses, presses_by(@log.presses, now), canceled_at(self, now))
+  claim presses_in(events_at(self, now)) == presses_by(@log.presses, now)
+  claim lists_all(result.presses, events_at(self, now), canceled_at(self, now))
 
   events = @events()
   proof story.presses_up_to(events, now)
@@ -70,7 +71,7 @@ fn rebuild(control: Control, events: [Event], rulings: [Ruling], now: Moment) ->
       .is_out_of_time(control, side, time_in_play(past, now))
   }
 
-  claim lists_all(result.presses, presses_in(past), corrected)
+  claim lists_all(result.presses, past, corrected)
 
   canceled = canceled_presses(rulings, now)
   proof timekeeper.only_own_cancels_matter(control, past, canceled.keys(), corrected)

@@ -128,7 +128,7 @@ pub fn Game.notice_play(edit self) {
 }
 
 // Applies a press that was made at `@at`. As on a real clock, the first press starts the opponent's
-// time, and a press by the player who is waiting does nothing.
+// time, unless the clocks are held, and a press by the player who is waiting does nothing.
 pub fn Game.press(edit self, side: Side, is_canceled: Bool = false) -> Fate {
   spec reserve = (old self).player(side).reserve
   spec counts = old @started is not none
@@ -157,7 +157,7 @@ pub fn Game.press(edit self, side: Side, is_canceled: Bool = false) -> Fate {
   }
 
   // The start can't be canceled, since the time after it would be lost.
-  if @started is none {
+  if @started is none and @hold is :free {
     (@started, @mover) = (some(@at), side.opponent())
     return :started
   }

@@ -23,7 +23,7 @@ fn Referee.is_out(self, side: Side) -> Bool { @counters[Int(side)].is_out }
 
 fn Referee.see(edit self, pressed: Press, byoyomi: Int) {
   @seen.push(pressed)
-  if @mover is none {
+  if @mover is none and @hold is :free {
     (@first_press, @mover) = (some(pressed), some(pressed.side.opponent()))
     return
   }

@@ -2,7 +2,9 @@
 // is canceled just changes what's replayed.
 import ./control { Control }
 import ./game { Fate, Game, Hold, Side }
-import ./timekeeper { is_kept_right, sheet_after, stopwatch_after, time_in_play }
+import ./timekeeper {
+  is_kept_right, presses_before_start, sheet_after, stopwatch_after, time_in_play,
+}
 
 pub data Press { at: Moment, side: Side }
 
@@ -27,12 +29,13 @@ pub spec fn presses_in(events: [Event]) -> [Press] {
   })
 }
 
-// Every press is listed. The first starts the game, and any other is marked if it's canceled.
-pub spec fn lists_all(listed: [JudgedPress], presses: [Press], canceled: [Press]) -> Bool {
+// Every press is listed. One starts the game, and any other is marked if it's canceled.
+pub spec fn lists_all(listed: [JudgedPress], events: [Event], canceled: [Press]) -> Bool {
+  (presses, start) = (presses_in(events), presses_before_start(events))
   listed.size == presses.size and every index, judged in listed {
     judged.press == presses[index]
-      and (judged.fate is :started) == (index == 0)
-      and (judged.fate is :canceled) == (index > 0 and canceled.has(judged.press))
+      and (judged.fate is :started) == (index == start)
+      and (judged.fate is :canceled) == (index != start and canceled.has(judged.press))
   }
 }
 
@@ -53,7 +56,7 @@ pub fn replay(control: Control, events: [Event], canceled: Set<Press>, now: Mome
     (result.game.time_left(side) < 0s) == sheet.is_out_of_time(control, side, played)
   }
 
-  claim lists_all(result.presses, presses_in(events), canceled.keys())
+  claim lists_all(result.presses, events, canceled.keys())
 
   if events.is_empty() { return Replay { game: Game.new(control, now), presses: [] } }
   var replayed = apply_events(control, events, canceled)
@@ -69,7 +72,7 @@ fn apply_events(control: Control, events: [Event], canceled: Set<Press>) -> Repl
   claim stopwatch_after(events).agrees_with(result.game)
   claim result.game.control == control
   claim sheet_after(control, events, canceled.keys()).agrees_with(result.game)
-  claim lists_all(result.presses, presses_in(events), canceled.keys())
+  claim lists_all(result.presses, events, canceled.keys())
 
   // A loss is only ever settled by the loser's own press, and never by a canceled one.
   claim if result.game.late_press is some(at) {
@@ -83,8 +86,9 @@ fn apply_events(control: Control, events: [Event], canceled: Set<Press>) -> Repl
     invariant stopwatch_after(events[..done]).agrees_with(game)
     invariant game.control == control
     invariant sheet_after(control, events[..done], canceled.keys()).agrees_with(game)
-    invariant lists_all(presses, presses_in(events[..done]), canceled.keys())
-    invariant presses.is_empty() == (game.started is none)
+    invariant lists_all(presses, events[..done], canceled.keys())
+    invariant 0 <= presses_before_start(events[..done]) <= presses.size
+    invariant (presses_before_start(events[..done]) == presses.size) == (game.started is none)
     invariant if game.late_press is some(at) {
       game.started is not none
         and events.has(Event { at, what: :press(game.mover) })

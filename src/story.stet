@@ -2,7 +2,7 @@
 import ./board { Action, Board, Ruling }
 import ./control { Control }
 import ./replay { Event, Happening, Press, presses_in }
-import ./timekeeper { Sheet, sheet_after, stopwatch_after, time_in_play }
+import ./timekeeper { Sheet, presses_before_start, sheet_after, stopwatch_after, time_in_play }
 
 pub spec fn in_order(events: [Event]) -> Bool {
   every later in 0..events.size {
@@ -99,7 +99,7 @@ pub spec fn is_allowed(board: Board, action: Action, now: Moment) -> Bool {
 // The press has been made, and isn't the one that started the game.
 spec fn can_correct(board: Board, press: Press, now: Moment) -> Bool {
   made = presses_by(board.log.presses, now)
-  made.has(press) and made.first() != press
+  made.has(press) and made.get(presses_before_start(events_at(board, now))) != press
 }
 
 pub proof fn presses_up_to(events: [Event], time: Moment) {

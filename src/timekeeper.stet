@@ -28,7 +28,7 @@ pub spec fn Stopwatch.after(self, what: Happening) -> Stopwatch {
   match what {
     :press(_) => match @in_doubt {
       some(held) => Stopwatch { started: true, at: @at, played: @played + held }
-      none => Stopwatch { ..self, started: true }
+      none => Stopwatch { ..self, started: @started or @hold is :free }
     }
     :hold(hold) => Stopwatch { ..self, hold, in_doubt: none }
     :mistaken_loss(loser) => Stopwatch {
@@ -46,7 +46,14 @@ pub spec fn stopwatch_after(events: [Event]) -> Stopwatch {
   stopwatch_after(events[..events.size - 1]).run_to(last.at).after(last.what)
 }
 
-// The time since the first press, less pauses and the time after a result.
+// How many presses didn't start the game, because the clocks were held.
+pub spec fn presses_before_start(events: [Event]) -> Int {
+  last = events.last() else return 0
+  is_early = last.what is :press(_) and not stopwatch_after(events).started
+  presses_before_start(events[..events.size - 1]) + if is_early { 1 } else { 0 }
+}
+
+// The time since the start, less pauses and the time after a result.
 pub spec fn time_in_play(events: [Event], until: Moment) -> Int {
   stopwatch_after(events).run_to(until).played
 }
@@ -83,7 +90,7 @@ pub spec fn Account.agrees_with(self, control: Control, player: Player) -> Bool 
 }
 
 pub spec data Sheet {
-  // This is none until the first press.
+  // This is none until the game starts.
   mover: Side? = none,
   sente: Account = Account {},
   gote: Account = Account {},
@@ -113,7 +120,7 @@ pub spec fn Sheet.after(
 ) -> Sheet {
   side = press.side
   other: Side = if side is :sente { :gote } else { :sente }
-  if @mover is none { return Sheet { ..self, mover: other } }
+  if @mover is none and watch.hold is :free { return Sheet { ..self, mover: other } }
 
   counts = @mover == side and not is_canceled and watch.hold is :free and @late_press is none
   if not counts { return self }

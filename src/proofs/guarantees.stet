@@ -198,15 +198,12 @@ proof fn held_presses_do_nothing(
   canceled: [Press],
 ) {
   spec (watch, watch_later) = (stopwatch_after(events), stopwatch_after(events + presses))
-  spec sheet = sheet_after(control, events, canceled)
-  spec sheet_later = sheet_after(control, events + presses, canceled)
 
   require are_presses(presses) and watch.hold is not :free and watch.in_doubt is none
 
   claim watch_later.hold == watch.hold and watch_later.in_doubt is none
   claim watch_later.played == watch.played
-  claim sheet_later == timekeeper.Sheet { ..sheet, mover: sheet_later.mover }
-  claim sheet.mover is none or sheet_later.mover == sheet.mover
+  claim sheet_after(control, events + presses, canceled) == sheet_after(control, events, canceled)
 
   if presses.size > 0 {
     held_presses_do_nothing(control, events, presses[..presses.size - 1], canceled)
