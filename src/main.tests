@@ -147,3 +147,17 @@ test "a loss on time survives a power cut that restarts both the board and the w
     )
   })
 }
+
+const last_round = "board,sente,gote,control,result,seconds\n1,Mori,Kato,15m+30s,draw,700\n"
+
+test "an earlier round's results aren't lost if its folder is used again" with scenarios {
+  scenarios.run(main, autostart: false, () => {
+    write_file("round/boards.csv", two_boards)
+    write_file("round/results.csv", last_round)
+    wall = start_command("round round/results.csv", has_terminal: true)
+    type_and_see(wall, "", "Round ends about")
+    expect becomes_true(2s, () => read_file("round/results.csv") != some(last_round))
+    expect read_file("round/results-old-1.csv") == some(last_round)
+    type_and_see(wall, "", "results-old-1.csv")
+  })
+}
