@@ -1,8 +1,8 @@
 // These tests run the real main on a simulated machine, where waiting takes no time.
 import extra/tui
 import server/scenarios {
-  HostProcess, becomes_true, power_loss, read_file, set_disk_fault, run_command, start_command,
-  write_file,
+  HostProcess, becomes_true, count_files_containing, power_loss, read_file, remove_file,
+  set_disk_fault, run_command, start_command, write_file,
 }
 import ./press_log
 import ./replay { Press }
@@ -159,5 +159,37 @@ test "an earlier round's results aren't lost if its folder is used again" with s
     expect becomes_true(2s, () => read_file("round/results.csv") != some(last_round))
     expect read_file("round/results-old-1.csv") == some(last_round)
     type_and_see(wall, "", "results-old-1.csv")
+  })
+}
+
+// What may happen to a round's folder while no wall is open.
+type Upset = nothing | other_players | results_added(List<u8>) | rulings_lost
+type FewUpsets = List<Upset> where it.size <= 4
+
+test "opening a wall loses no result, whatever has happened to its folder" (upsets: FewUpsets)
+    with scenarios {
+  scenarios.run(main, autostart: false, () => {
+    write_file("round/boards.csv", two_boards)
+    var rows = List<Text>()
+    for turn, upset in upsets {
+      match upset {
+        :nothing => {}
+        :other_players => write_file("round/boards.csv", two_boards.replace("Abe", "Abe {turn}"))
+        :results_added(junk) => {
+          rows.push("result {turn}")
+          found = read_file("round/results.csv") else ""
+          write_file("round/results.csv", concat([found, junk, "result {turn}"]))
+        }
+        :rulings_lost => remove_file("round/rulings.json")
+      }
+
+      wall = start_wall()
+      wall.type_text("2r")
+      type_and_see(wall, "d", "recorded")
+      wall.type_text("q")
+      expect wall.wait_for_exit(1s) == 0
+      rows.extend((read_file("round/results.csv") else "").lines().map(row => Text(row)))
+      for row in rows { expect count_files_containing(row) > 0 }
+    }
   })
 }
