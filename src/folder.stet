@@ -24,6 +24,7 @@ data SavedRulings { rulings: List<Ruling> }
 SavedRulings is Json { is_saved = true }
 
 fn rulings_path(folder: Path) -> Path { "{folder}/rulings.json" }
+fn results_path(folder: Path) -> Path { "{folder}/results.csv" }
 pub fn pairings_path(folder: Path) -> Path { "{folder}/boards.csv" }
 pub fn log_path(folder: Path, number: BoardNumber) -> Path { "{folder}/board-{number}.log" }
 fn copy_path(folder: Path, number: BoardNumber) -> Path { "{folder}/board-{number}.kept" }
@@ -76,10 +77,26 @@ pub fn refresh(folder: Path, edit current: Round, now: Moment) {
 }
 
 fn write_results(folder: Path, current: Round, now: Moment) {
-  path: Path = "{folder}/results.csv"
+  path = results_path(folder)
   wanted = results.to_csv(current.standings(now))
   found = io.read(path) catch io.Error { reason: :missing, .. } { results.to_csv([]).into_bytes() }
   if found != wanted { io.save(path, wanted) }
+}
+
+// The wall is about to rewrite results.csv. If that has any line that this round doesn't give, this
+// keeps a copy of the file, and returns the copy's name.
+pub fn keep_old_results(folder: Path, loaded: Round, now: Moment) -> Text? {
+  found = io.read(results_path(folder)) catch io.Error { reason: :missing, .. } { return none }
+  own = results.to_csv(loaded.standings(now))
+  if found.split('\n').all(line => own.bytes.split('\n').has(line)) { return none }
+
+  var number = 1
+  loop {
+    name = "results-old-{number}.csv"
+    io.save_new("{folder}/{name}", found) catch io.Error { reason: :exists, .. } {}
+    if io.read("{folder}/{name}") == found { return name }
+    number += 1
+  }
 }
 
 fn decode_rulings(bytes: [u8]) -> List<Ruling> {

@@ -302,3 +302,17 @@ test "rulings that an older file lacks are put back in their order" {
   expect load("round").rulings().map(ruling => ruling.action)
     == [:pause, :resume, :record(:draw), :reopen]
 }
+
+test "only other results are set aside, and just once however often the wall is opened" {
+  var current = started_round()
+  make_ruling("round", edit current, ruling_at(9, :record(:draw)))
+  refresh("round", edit current, at(9))
+  make_ruling("round", edit current, ruling_at(10, :record(:draw), 2))
+  expect keep_old_results("round", current, at(99)) is none
+
+  for (text, number) in [("first", 1), ("first", 1), ("second", 2)] {
+    write("results.csv", text)
+    expect keep_old_results("round", current, at(99)) == some("results-old-{number}.csv")
+    expect io.read_text("round/results-old-{number}.csv") == text
+  }
+}

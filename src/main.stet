@@ -8,7 +8,7 @@ import system
 import terminal
 import zone { Zone }
 import extra/term_ui as ui
-import ./app { App }
+import ./app { App, Notice }
 import ./board { Refusal, Ruling }
 import ./demo
 import ./estimate { History }
@@ -79,7 +79,7 @@ fn run_on_screen(setup: Setup, edit state: App) -> ui.Ending {
   ending
 }
 
-fn prepare(options: Options) -> (Setup, Round) {
+fn prepare(options: Options) -> (Setup, App) {
   path = options.round.path()
   var past = options.past.map(file => file.path())
   if options.demo { past.push(demo.create(path, Clock.now())) }
@@ -90,13 +90,19 @@ fn prepare(options: Options) -> (Setup, Round) {
     is_demo: options.demo,
   }
 
-  (setup, folder.load(path))
+  loaded = folder.load(path)
+  notice = folder.keep_old_results(path, loaded, Clock.now()).map(name => Notice {
+    text: "results.csv had other results, which are kept in {name}.",
+    is_error: true,
+  })
+
+  (setup, App { round: loaded, notice })
 }
 
 fn main() -> u8 {
   options = cli.read<Options>("clockwall") catch e { return cli.report(e) }
-  (setup, loaded) = prepare(options) catch e { return io.report(1, "clockwall: {e}") }
-  var state = App { round: loaded }
+  (setup, opened) = prepare(options) catch e { return io.report(1, "clockwall: {e}") }
+  var state = opened
   ending = run_on_screen(setup, edit state) catch e {
     return io.report(1, "clockwall: can't use the terminal: {e}")
   }
