@@ -316,3 +316,17 @@ test "only other results are set aside, and just once however often the wall is 
     expect io.read_text("round/results-old-{number}.csv") == text
   }
 }
+
+test "a wall that was opened before boards.csv was corrected writes no wrong result" {
+  write("boards.csv", two_boards.replace("15m+30s", "1m"))
+  write("board-7.log", log_text([0, 90]))
+  var hall = load("round")
+
+  write("boards.csv", two_boards)
+  var desk = load("round")
+  make_ruling("round", edit desk, ruling_at(100, :record(:win(:sente))))
+  refresh("round", edit desk, at(100))
+  refresh("round", edit hall, at(100))
+  expect io.read_text("round/results.csv").contains("15m+30s,sente won")
+  expect hall.problem is not none and desk.problem is none
+}
