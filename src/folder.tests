@@ -330,3 +330,58 @@ test "a wall that was opened before boards.csv was corrected writes no wrong res
   expect io.read_text("round/results.csv").contains("15m+30s,sente won")
   expect hall.problem is not none and desk.problem is none
 }
+
+type WallNumber = Int where 0 <= it <= 1
+type Listing = usual | shorter_control | another_board | another_order
+
+type HallStep =
+  | list(Listing)
+  | open(WallNumber)
+  | look(WallNumber)
+  | rule(WallNumber, Action)
+  | move
+
+fn Listing.text(self) -> Text {
+  match self {
+    :usual => two_boards
+    :shorter_control => two_boards.replace("15m+30s", "2s")
+    :another_board => "{two_boards}9,Mori,Kato,5m\n"
+    :another_order => "board,sente,gote,control\n2,Abe,Ono,10m\n7,\"Sato, K.\",伊藤,15m+30s\n"
+  }
+}
+
+fn take_step(step: HallStep, edit walls: List<Round>, seconds: Int) {
+  match step {
+    :list(listing) => write("boards.csv", listing.text())
+    :open(number) => walls[number] = load("round")
+    :look(number) => refresh("round", edit walls[number], at(seconds))
+    :rule(number, action) => {
+      make_ruling("round", edit walls[number], ruling_at(seconds, action)) catch Refusal(_) {}
+    }
+    :move => io.append_lines("round/board-7.log", log_text([seconds, seconds + 1]))
+  }
+}
+
+fn results_file() -> Text {
+  io.read_text("round/results.csv") catch io.Error { reason: :missing, .. } { results.to_csv([]) }
+}
+
+test "a wall writes the results that a new one would, or else leaves them and says so" (
+  steps: List<HallStep>,
+) {
+  var walls = List.filled(2, started_round())
+  for turn, step in steps {
+    (seconds, before) = (10 * (turn + 1), results_file())
+    take_step(step, edit walls, seconds)
+    :look(number) = step else continue
+
+    newest = load("round")
+    is_right = results_file() == results.to_csv(newest.standings(at(seconds)))
+    if walls[number].boards.map(each => each.pairing) == newest.boards.map(each => each.pairing) {
+      expect is_right and walls[number].problem is none
+    } else {
+      expect is_right or results_file() == before
+      expect is_right or walls[number].problem is not none
+    }
+  }
+}
