@@ -77,6 +77,11 @@ pub fn refresh(folder: Path, edit current: Round, now: Moment) {
 }
 
 fn write_results(folder: Path, current: Round, now: Moment) {
+  // By an old control, a game that was won could be written as lost on time.
+  if read_pairings(folder) != current.boards.map(each => each.pairing) {
+    fail Unusable { message: "boards.csv has changed. Restart this wall." }
+  }
+
   path = results_path(folder)
   wanted = results.to_csv(current.standings(now))
   found = io.read(path) catch io.Error { reason: :missing, .. } { results.to_csv([]).into_bytes() }
