@@ -385,3 +385,19 @@ test "a wall writes the results that a new one would, or else leaves them and sa
     }
   }
 }
+
+test "a result outlasts its wall, even if rulings.json was removed after the last ruling" {
+  var current = started_round()
+  make_ruling("round", edit current, ruling_at(9, :record(:draw)))
+  io.remove("round/rulings.json")
+  refresh("round", edit current, at(9))
+  expect load("round").rulings() == [ruling_at(9, :record(:draw))]
+}
+
+test "presses that only a wall still has are copied again if their copy is removed" {
+  var current = started_round()
+  write("board-7.log", "")
+  io.remove("round/board-7.kept")
+  refresh("round", edit current, at(9))
+  expect load("round").boards[1].log.presses == [press(0, :gote), press(5, :sente)]
+}
