@@ -334,12 +334,21 @@ test "a wall that was opened before boards.csv was corrected writes no wrong res
 type WallNumber = Int where 0 <= it <= 1
 type Listing = usual | shorter_control | another_board | another_order
 
+table Losable | file: Str {
+  rulings     | "rulings.json"
+  log         | "board-7.log"
+  kept        | "board-7.kept"
+}
+
 type HallStep =
   | list(Listing)
   | open(WallNumber)
   | look(WallNumber)
   | rule(WallNumber, Action)
   | move
+  | back_up(Losable)
+  // The file goes back to its backup, or is removed if it has none.
+  | lose(Losable)
 
 fn Listing.text(self) -> Text {
   match self {
@@ -359,6 +368,14 @@ fn take_step(step: HallStep, edit walls: List<Round>, seconds: Int) {
       make_ruling("round", edit walls[number], ruling_at(seconds, action)) catch Refusal(_) {}
     }
     :move => io.append_lines("round/board-7.log", log_text([seconds, seconds + 1]))
+    :back_up(losable) => copy_or_remove(losable.file, "{losable.file}.bak")
+    :lose(losable) => copy_or_remove("{losable.file}.bak", losable.file)
+  }
+}
+
+fn copy_or_remove(from: Str, to: Str) {
+  io.copy_file("round/{from}", "round/{to}") catch io.Error { reason: :missing, .. } {
+    io.remove("round/{to}")
   }
 }
 
@@ -400,4 +417,18 @@ test "presses that only a wall still has are copied again if their copy is remov
   io.remove("round/board-7.kept")
   refresh("round", edit current, at(9))
   expect load("round").boards[1].log.presses == [press(0, :gote), press(5, :sente)]
+}
+
+test "a wall that has just looked at its folder could be closed with nothing lost" (
+  steps: List<HallStep>,
+) {
+  var walls = List.filled(2, started_round())
+  for turn, step in steps {
+    take_step(step, edit walls, 10 * (turn + 1))
+    :look(number) = step else continue
+
+    (shown, reopened) = (walls[number].board(7), load("round"))
+    expect reopened.board(7).rulings == shown.rulings
+    expect shown.log.presses.all(each => reopened.board(7).log.presses.has(each))
+  }
 }
