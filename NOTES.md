@@ -32,6 +32,6 @@
 - Digits typed within a second and a half of each other make one board's number.
 - A game's length leaves out pauses and time past a flag. It ends when the result is recorded, since boards don't log that.
 - The estimate is the time by which all games have even odds of being over, if paused and unstarted ones go on now. It's called a rough guess if any board has fewer than ten past games to go by.
-- If rulings.json is removed or loses rulings, an open wall keeps those that it has, says so, and saves them again with its next ruling. They're lost if it's closed first.
+- If rulings.json is removed or loses rulings, an open wall puts back those that it has, or says that it can't. It does the same with presses that both a log and its copy have lost.
 - A wall takes its boards and past games once, at the start. While boards.csv differs or can't be read, it says so and leaves results.csv alone.
 - A fault in boards.csv, past games or rulings.json, or in keeping an old results.csv, stops the wall from starting, and a damaged rulings.json is never written over.

@@ -17,8 +17,8 @@ pub Unusable is Shown {
 // How long a ruling waits for another wall to finish saving. The screen is frozen meanwhile.
 const lock_wait = 2s
 
-// The same for copying presses, which is tried again at the next refresh.
-const copy_lock_wait = 200ms
+// The same for a refresh, whose saves are tried again at the next one.
+const refresh_lock_wait = 200ms
 
 data SavedRulings { rulings: List<Ruling> }
 SavedRulings is Json { is_saved = true }
@@ -46,7 +46,7 @@ fn read_pairings(folder: Path) -> List<Pairing> {
 
 pub fn load(folder: Path) -> Round {
   var loaded = Round { boards: read_pairings(folder).map(pairing => Board { pairing }) }
-  read_rulings(folder, edit loaded)
+  sync_rulings(folder, edit loaded)
   read_logs(folder, edit loaded)
   loaded
 }
@@ -68,8 +68,8 @@ pub fn refresh(folder: Path, edit current: Round, now: Moment) {
 
   current.problem = none
   read_logs(folder, edit current)
-  read_rulings(folder, edit current) catch e {
-    current.problem = "Can't read the rulings: {e}"
+  sync_rulings(folder, edit current) catch e {
+    current.problem = "Can't keep the rulings: {e}"
     return
   }
 
@@ -104,7 +104,9 @@ pub fn keep_old_results(folder: Path, loaded: Round, now: Moment) -> Text? {
   }
 }
 
-fn decode_rulings(bytes: [u8]) -> List<Ruling> {
+// A file that's missing has no rulings.
+fn decode_rulings(contents: [u8]?) -> List<Ruling> {
+  bytes = contents else return []
   saved = json.decode_saved<SavedRulings>(bytes) catch e {
     fail Unusable { message: "rulings.json: {e}" }
   }
@@ -112,16 +114,20 @@ fn decode_rulings(bytes: [u8]) -> List<Ruling> {
   saved.rulings
 }
 
-fn read_rulings(folder: Path, edit current: Round) {
-  bytes = io.read(rulings_path(folder)) catch e {
-    if e.reason is :missing and current.rulings().is_empty() { return }
-    fail e
-  }
+fn encode_rulings(take rulings: List<Ruling>) -> List<u8> {
+  json.encode(SavedRulings { rulings }).into_bytes()
+}
 
-  saved = decode_rulings(bytes)
-  if current.catch_up(saved).size > saved.size {
-    current.problem = "rulings.json has lost rulings. This wall will put them back with its next."
-  }
+// Takes in the saved rulings, and puts back any on the wall that the file has lost.
+fn sync_rulings(folder: Path, edit current: Round) {
+  path = rulings_path(folder)
+  saved = decode_rulings(io.read(path)) catch io.Error { reason: :missing, .. } { [] }
+  if current.catch_up(saved).size == saved.size { return }
+
+  io.update(path, wait: refresh_lock_wait, contents => {
+    // Another wall may have ruled meanwhile.
+    encode_rulings(current.catch_up(decode_rulings(contents)))
+  })
 }
 
 // Judges a ruling against what's on the disk now, and applies it only once it's saved.
@@ -136,9 +142,9 @@ pub fn make_ruling(folder: Path, edit current: Round, ruling: Ruling) {
   io.update(rulings_path(folder), wait: lock_wait, contents => {
     // `io.update` may call this again, so each call starts from the wall's own rulings.
     ruled = unruled
-    earlier = ruled.catch_up(if contents is some(bytes) { decode_rulings(bytes) } else { [] })
+    earlier = ruled.catch_up(decode_rulings(contents))
     ruled.rule(ruling)
-    json.encode(SavedRulings { rulings: earlier + [ruling] }).into_bytes()
+    encode_rulings(earlier + [ruling])
   })
 
   current = ruled
@@ -181,13 +187,13 @@ fn update_copy(folder: Path, edit copied: Board) {
   claim every press in old copied.log.presses { copied.log.presses.has(press) }
 
   path = copy_path(folder, copied.pairing.board)
-  kept = io.read(path) catch io.Error { reason: :missing, .. } { [] }
+  kept = press_log.parse(io.read(path)) catch io.Error { reason: :missing, .. } { PressLog.empty() }
   take_in_copy(edit copied.log, kept)
-  if copied.log.presses.size == copied.copied_presses { return }
+  if copied.log.presses.size == kept.presses.size == copied.copied_presses { return }
 
-  io.update(path, wait: copy_lock_wait, contents => {
+  io.update(path, wait: refresh_lock_wait, contents => {
     // Another wall may have added to it meanwhile.
-    take_in_copy(edit copied.log, contents else [])
+    take_in_copy(edit copied.log, press_log.parse(contents else []))
     copied.log.to_text().into_bytes()
   })
 
@@ -195,8 +201,7 @@ fn update_copy(folder: Path, edit copied: Board) {
 }
 
 // The copy goes first, so that every wall puts presses with the same time in the same order.
-fn take_in_copy(edit log: PressLog, contents: [u8]) {
-  var kept = press_log.parse(contents)
+fn take_in_copy(edit log: PressLog, take kept: PressLog) {
   kept.catch_up(log)
   log = kept
 }

@@ -104,12 +104,15 @@ test "damaged rulings are neither ignored nor written over" {
   expect Fs.files["round/rulings.json"] == "oops"
 }
 
-test "rulings whose file was removed are saved again with the next" {
+test "rulings that can't be put back are reported, and are saved again with the next" {
   var current = started_round()
   make_ruling("round", edit current, ruling_at(9, :pause))
   io.remove("round/rulings.json")
+  room = replace(edit Fs.free_bytes, 0)
   refresh("round", edit current, at(9))
   expect current.problem is not none
+
+  Fs.free_bytes = room
   make_ruling("round", edit current, ruling_at(10, :resume))
   expect load("round").rulings().size == 2
 }
@@ -279,7 +282,7 @@ test "a wall forgets no ruling if another wall starts the file again" {
 
   if each(false, true) {
     refresh("round", edit first, at(10))
-    expect first.problem is not none and first.rulings().size == 2
+    expect first.rulings().size == 2 and load("round").rulings() == first.rulings()
   }
 
   make_ruling("round", edit first, ruling_at(11, :resume))
@@ -430,5 +433,33 @@ test "a wall that has just looked at its folder could be closed with nothing los
     (shown, reopened) = (walls[number].board(7), load("round"))
     expect reopened.board(7).rulings == shown.rulings
     expect shown.log.presses.all(each => reopened.board(7).log.presses.has(each))
+  }
+}
+
+test "putting rulings back loses none that another wall makes at the same time" {
+  var opened = started_round()
+  other = copy opened
+  make_ruling("round", edit opened, ruling_at(9, :pause))
+  io.remove("round/rulings.json")
+  wanted = [ruling_at(9, :pause), ruling_at(10, :pause, 2)]
+  is_saved = simulate(() => tasks.map([true, false], is_putting_back => {
+    var own = if is_putting_back { copy opened } else { copy other }
+    {
+      if is_putting_back {
+        sync_rulings("round", edit own)
+      } else {
+        make_ruling("round", edit own, wanted[1])
+      }
+    } catch _ {
+      return false
+    }
+
+    true
+  }))
+
+  Disk.restart(Sim.below(9))
+  saved = load("round").rulings()
+  for index, ruling in wanted {
+    if is_saved[index] { expect saved.has(ruling) }
   }
 }
