@@ -193,3 +193,14 @@ test "opening a wall loses no result, whatever has happened to its folder" (upse
     }
   })
 }
+
+test "an old message doesn't hide that the rulings are damaged" with scenarios {
+  scenarios.run(main, autostart: false, () => {
+    write_file("round/boards.csv", two_boards)
+    wall = start_wall()
+    type_and_see(wall, "p", "Choose a board first")
+    write_file("round/rulings.json", "oops")
+    type_and_see(wall, "", "Can't keep the rulings")
+    expect screen(wall).contains("Choose a board first")
+  })
+}

@@ -260,3 +260,25 @@ test "a recorded loss that the players played through is set aside, and the card
   expect late.contains("1 LATE PRESS") and late.contains("▌sente lost on time")
   expect shown.type_keys("rt").contains("▌ 1 finished")
 }
+
+// Returns every screen of the next ten seconds.
+fn Wall.watch(edit self) -> Text {
+  var screens = ""
+  for _ in 0..20 {
+    screens.add(@screen())
+    @wait(500ms)
+  }
+
+  screens
+}
+
+test "a lasting warning hides neither a later one nor the result" {
+  // The board has restarted, with its clock ten minutes fast.
+  var restarted = board_with(1, "10m", [0, 620])
+  restarted.has_lost_presses = true
+  var shown = wall_of([restarted], 20, narrow)
+  screens = shown.watch()
+  expect screens.contains("! log lost presses") and screens.contains("! press in future")
+  _ = shown.type_keys("1rs")
+  expect shown.watch().contains("▌sente won")
+}
