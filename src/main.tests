@@ -1,4 +1,5 @@
 // These tests run the real main on a simulated machine, where waiting takes no time.
+import tasks
 import extra/tui
 import server/scenarios {
   HostProcess, becomes_true, count_files_containing, power_loss, read_file, remove_file,
@@ -202,5 +203,49 @@ test "an old message doesn't hide that the rulings are damaged" with scenarios {
     write_file("round/rulings.json", "oops")
     type_and_see(wall, "", "Can't keep the rulings")
     expect screen(wall).contains("Choose a board first")
+  })
+}
+
+table Trouble     | message: Str {
+  stray_key       | "Choose a board first"
+  lost_presses    | "! log lost presses"
+  bad_line        | "! bad log line"
+  future_press    | "! press in future"
+  unwritable_copy | "Can't keep the presses"
+  changed_boards  | "boards.csv has changed"
+}
+
+fn Trouble.cause(self, wall: HostProcess) {
+  log = read_file("round/board-2.log") else ""
+  future = press_log.line_for(Press { at: Clock.now() + 1h, side: :sente })
+  match self {
+    :stray_key => wall.type_text("p")
+    :lost_presses => write_file("round/board-2.log", "")
+    :bad_line => write_file("round/board-2.log", "{log}oops\n")
+    :future_press => write_file("round/board-2.log", log + future)
+    :unwritable_copy => write_file("round/board-1.kept/in the way", "")
+    :changed_boards => write_file("round/boards.csv", two_boards.replace("Abe", "Mori"))
+  }
+}
+
+test "of any troubles that come together, the wall shows each one and no other" (drawn: [Bool; 6])
+    with scenarios {
+  scenarios.run(main, autostart: false, () => {
+    write_file("round/boards.csv", two_boards)
+    write_file("round/board-2.log", press_log.line_for(Press { at: Clock.now(), side: :gote }))
+    wall = start_wall()
+    for trouble in Trouble.all {
+      if drawn[Int(trouble)] { trouble.cause(wall) }
+    }
+
+    var screens = ""
+    for _ in 0..7 {
+      _ = tasks.sleep(1s)
+      screens.add(screen(wall))
+    }
+
+    for trouble in Trouble.all {
+      expect screens.contains(trouble.message) == drawn[Int(trouble)]
+    }
   })
 }
