@@ -23,6 +23,7 @@
 - Identical lines in a log are one press. Different presses with the same time keep the log's order, and come before a ruling made at that instant.
 - A press or ruling dated in the future waits for its time. The card warns if that's over two seconds away, and no ruling can be made on a board that has a later one.
 - A damaged log line is skipped. A press that a wall has read still counts if its log can't be read or no longer has it, even after a restart. The card warns of all three, for as long as they last.
+- A card's warnings, and its result if it has one, take turns on its last line. So do troubles with the files, at the foot of the wall.
 - If the wall's copy of a log can't be read or written, the wall says so and goes on without it. Presses that weren't copied are then kept only until a restart.
 - Clocks run on past a flag, so pause a board before settling a dispute. Canceling a press can drop a flag.
 - A loss on time is mistaken if that player had time left when it was recorded, by the whole log and the cancels made until then. If the board was paused then, it stays disputed whoever presses. A card says "loss set aside" until the next pause, result or late press.

@@ -125,10 +125,7 @@ fn draw_large_player(edit card: Frame, column: Int, end: Int, standing: Standing
   put_within(edit card, column, end, 2 + digits.height, caption, style)
 }
 
-fn note(standing: Standing) -> (Text, Style) {
-  if standing.warning is some(warning) { return ("! {warning}", Style { color: :red, bold: true }) }
-
-  game = standing.game
+fn note(game: Game) -> (Text, Style) {
   match game.status() {
     :waiting => ("{game.control}", muted)
     :running | :paused => ("move {game.moves + 1} · {game.control}", muted)
@@ -138,7 +135,12 @@ fn note(standing: Standing) -> (Text, Style) {
   }
 }
 
+// Warnings take the place of the usual note, unless that's the result, which is shown nowhere else.
 fn draw_note(edit card: Frame, standing: Standing) {
-  (text, style) = note(standing)
-  put_within(edit card, 1, card.columns, card.rows - 1, text, style)
+  game = standing.game
+  var notes = standing.warnings.map(warning => ("! {warning}", Style { color: :red, bold: true }))
+  if notes.is_empty() or game.status() is :over(_) { notes.push(note(game)) }
+  if wording.in_turn(notes, game.at) is some((text, style)) {
+    put_within(edit card, 1, card.columns, card.rows - 1, text, style)
+  }
 }

@@ -66,14 +66,16 @@ pub fn load_history(paths: [Path]) -> History {
 pub fn refresh(folder: Path, edit current: Round, now: Moment) {
   claim keeps_rulings(old current, current) and keeps_presses(old current, current)
 
-  current.problem = none
+  current.problems.clear()
   read_logs(folder, edit current)
   sync_rulings(folder, edit current) catch e {
-    current.problem = "Can't keep the rulings: {e}"
+    current.problems.push("Can't keep the rulings: {e}")
     return
   }
 
-  write_results(folder, current, now) catch e { current.problem = "Can't write the results: {e}" }
+  write_results(folder, current, now) catch e {
+    current.problems.push("Can't write the results: {e}")
+  }
 }
 
 fn write_results(folder: Path, current: Round, now: Moment) {
@@ -155,6 +157,7 @@ fn read_logs(folder: Path, edit current: Round) {
   claim keeps_rulings(old current, current) and keeps_presses(old current, current)
 
   current.unreadable.clear()
+  var copy_failure: io.Error? = none
   for edit each in current.boards {
     number = each.pairing.board
     var failure: io.Error? = none
@@ -169,7 +172,7 @@ fn read_logs(folder: Path, edit current: Round) {
     is_whole = not found.presses.is_empty() and found.presses.size == each.log.presses.size
     is_copied = is_whole and each.copied_presses == found.presses.size
     if not is_copied {
-      update_copy(folder, edit each) catch e { current.problem = "Can't keep the presses: {e}" }
+      update_copy(folder, edit each) catch e { copy_failure = e }
     }
 
     each.has_lost_presses = found.presses.size < each.log.presses.size
@@ -178,6 +181,8 @@ fn read_logs(folder: Path, edit current: Round) {
       if not has_not_started { current.unreadable[number] = "{e.reason}" }
     }
   }
+
+  if copy_failure is some(e) { current.problems.push("Can't keep the presses: {e}") }
 }
 
 // A board that restarts may begin its log again, so the walls keep a copy that only grows. This

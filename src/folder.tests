@@ -10,8 +10,8 @@ with Fs, Disk, FileInfo, FileControl = FakeDisk.new()
 
 fn write(name: Str, text: Str) { Fs.files["round/{name}"] = copy text.bytes }
 
-fn warnings(current: Round, seconds: Int) -> List<Text?> {
-  current.standings(at(seconds)).map(standing => standing.warning)
+fn warnings(current: Round, seconds: Int) -> List<List<Text>> {
+  current.standings(at(seconds)).map(standing => standing.warnings)
 }
 
 test "boards are loaded in order, and one with no log hasn't started" {
@@ -20,7 +20,7 @@ test "boards are loaded in order, and one with no log hasn't started" {
   loaded = load("round")
   expect loaded.standings(at(9)).map(each => (each.pairing.board, each.game.status()))
     == [(2, :waiting), (7, :running)]
-  expect loaded.boards[1].pairing.sente == "Sato, K." and warnings(loaded, 9) == [none, none]
+  expect loaded.boards[1].pairing.sente == "Sato, K." and warnings(loaded, 9) == [[], []]
 }
 
 test "a list of boards that's empty, repeats one or has a bad cell is refused" {
@@ -35,18 +35,18 @@ test "a log that goes missing keeps its presses, and warns until it's back" {
   var loaded = load("round")
   io.remove("round/board-7.log")
   refresh("round", edit loaded, at(9))
-  expect loaded.boards[1].log.presses.size == 2 and warnings(loaded, 9)[1] is not none
+  expect loaded.boards[1].log.presses.size == 2 and not warnings(loaded, 9)[1].is_empty()
 
   write("board-7.log", log_text([0, 5, 8]))
   refresh("round", edit loaded, at(9))
-  expect loaded.boards[1].log.presses.size == 3 and warnings(loaded, 9) == [none, none]
+  expect loaded.boards[1].log.presses.size == 3 and warnings(loaded, 9) == [[], []]
 }
 
 test "damage and presses from the future are pointed out" {
   write("boards.csv", two_boards)
   write("board-2.log", "{log_text([0])}oops\n")
   write("board-7.log", log_text([0, 60]))
-  expect warnings(load("round"), 9) == ["bad log line 2", "press in future"]
+  expect warnings(load("round"), 9) == [["bad log line 2"], ["press in future"]]
 }
 
 fn started_round() -> Round {
@@ -98,7 +98,7 @@ test "damaged rulings are neither ignored nor written over" {
   make_ruling("round", edit current, ruling_at(9, :pause))
   write("rulings.json", "oops")
   refresh("round", edit current, at(9))
-  expect current.problem is not none and current.rulings().size == 1
+  expect not current.problems.is_empty() and current.rulings().size == 1
   expect make_ruling("round", edit current, ruling_at(10, :resume)) fails Unusable { .. }
   expect load("round") fails Unusable { .. }
   expect Fs.files["round/rulings.json"] == "oops"
@@ -110,7 +110,7 @@ test "rulings that can't be put back are reported, and are saved again with the 
   io.remove("round/rulings.json")
   room = replace(edit Fs.free_bytes, 0)
   refresh("round", edit current, at(9))
-  expect current.problem is not none
+  expect not current.problems.is_empty()
 
   Fs.free_bytes = room
   make_ruling("round", edit current, ruling_at(10, :resume))
@@ -152,11 +152,11 @@ test "results.csv follows the rulings, and a failure to write it is reported unt
   make_ruling("round", edit current, ruling_at(9, :record(:draw)))
   room = replace(edit Fs.free_bytes, 0)
   refresh("round", edit current, at(9))
-  expect current.problem is not none
+  expect not current.problems.is_empty()
 
   Fs.free_bytes = room
   refresh("round", edit current, at(9))
-  expect current.problem is none and io.read_text("round/results.csv").contains("draw,9")
+  expect current.problems.is_empty() and io.read_text("round/results.csv").contains("draw,9")
 
   make_ruling("round", edit current, ruling_at(10, :reopen))
   refresh("round", edit current, at(10))
@@ -167,13 +167,13 @@ test "a log that starts again, as after a board's restart, is pointed out" {
   var current = started_round()
   write("board-7.log", log_text([8]))
   refresh("round", edit current, at(9))
-  expect warnings(current, 9) == [none, "log lost presses"]
+  expect warnings(current, 9) == [[], ["log lost presses"]]
 }
 
 test "a wall whose clock is behind its rulings says so" {
   var current = started_round()
   make_ruling("round", edit current, ruling_at(60, :pause))
-  expect warnings(current, 9) == [none, "wall clock behind"]
+  expect warnings(current, 9) == [[], ["wall clock behind"]]
 }
 
 test "a settled loss and its result outlast a log that starts again, and a restart" {
@@ -206,7 +206,7 @@ test "a game goes on where it was when its log starts again, and every wall warn
   refresh("round", edit first, at(20))
   for wall in [first, second, load("round")] {
     expect wall.boards[1].log == press_log.parse(log_text([0, 5, 8, 9, 12, 13, 14, 15, 16]))
-    expect warnings(wall, 20) == [none, "log lost presses"]
+    expect warnings(wall, 20) == [[], ["log lost presses"]]
   }
 }
 
@@ -214,7 +214,7 @@ test "a log that's missing at a restart keeps its presses" {
   _ = started_round()
   io.remove("round/board-7.log")
   restarted = load("round")
-  expect restarted.boards[1].log.presses.size == 2 and warnings(restarted, 9)[1] is not none
+  expect restarted.boards[1].log.presses.size == 2 and not warnings(restarted, 9)[1].is_empty()
 }
 
 test "a press that can't be copied still counts, and that's reported until it's copied" {
@@ -223,12 +223,12 @@ test "a press that can't be copied still counts, and that's reported until it's 
   room = replace(edit Fs.free_bytes, 0)
   for _ in 0..2 {
     refresh("round", edit current, at(9))
-    expect current.problem is not none and current.boards[1].log.presses.size == 3
+    expect not current.problems.is_empty() and current.boards[1].log.presses.size == 3
   }
 
   Fs.free_bytes = room
   refresh("round", edit current, at(9))
-  expect current.problem is none and io.read_text("round/board-7.kept") == log_text([0, 5, 8])
+  expect current.problems.is_empty() and io.read_text("round/board-7.kept") == log_text([0, 5, 8])
 }
 
 test "a damaged copy is mended from the log" {
@@ -287,7 +287,7 @@ test "a wall forgets no ruling if another wall starts the file again" {
 
   make_ruling("round", edit first, ruling_at(11, :resume))
   refresh("round", edit first, at(11))
-  expect first.problem is none
+  expect first.problems.is_empty()
     and load("round").rulings()
       == [ruling_at(10, :pause, 2), ruling_at(9, :pause), ruling_at(11, :resume)]
 }
@@ -331,7 +331,7 @@ test "a wall that was opened before boards.csv was corrected writes no wrong res
   refresh("round", edit desk, at(100))
   refresh("round", edit hall, at(100))
   expect io.read_text("round/results.csv").contains("15m+30s,sente won")
-  expect hall.problem is not none and desk.problem is none
+  expect not hall.problems.is_empty() and desk.problems.is_empty()
 }
 
 type WallNumber = Int where 0 <= it <= 1
@@ -398,10 +398,10 @@ test "a wall writes the results that a new one would, or else leaves them and sa
     newest = load("round")
     is_right = results_file() == results.to_csv(newest.standings(at(seconds)))
     if walls[number].boards.map(each => each.pairing) == newest.boards.map(each => each.pairing) {
-      expect is_right and walls[number].problem is none
+      expect is_right and walls[number].problems.is_empty()
     } else {
       expect is_right or results_file() == before
-      expect is_right or walls[number].problem is not none
+      expect is_right or not walls[number].problems.is_empty()
     }
   }
 }

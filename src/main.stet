@@ -41,7 +41,7 @@ fn catch_up(setup: Setup, edit current: Round) {
   folder.refresh(setup.path, edit current, Clock.now())
   if setup.is_demo {
     demo.play_on(setup.path, edit current, Clock.now()) catch e {
-      current.problem = "The demo's players can't go on: {e}"
+      current.problems.push("The demo's players can't go on: {e}")
     }
   }
 }

@@ -11,7 +11,7 @@ pub data Round {
   // The boards whose logs couldn't be read last time, and why.
   unreadable: Map<BoardNumber, Text> = Map(),
   // What went wrong last time with the files that aren't any one board's.
-  problem: Text? = none,
+  problems: List<Text> = [],
 }
 
 pub fn Round.board(self, number: BoardNumber) -> read Board {
@@ -92,7 +92,7 @@ pub fn Round.rule(edit self, ruling: Ruling) {
 }
 
 // One board as it stands at some moment.
-pub data Standing { pairing: Pairing, game: Game, presses: List<JudgedPress>, warning: Text? }
+pub data Standing { pairing: Pairing, game: Game, presses: List<JudgedPress>, warnings: List<Text> }
 
 pub fn Round.standings(self, now: Moment) -> List<Standing> {
   @boards.map(each => @standing(each, now))
@@ -100,18 +100,23 @@ pub fn Round.standings(self, now: Moment) -> List<Standing> {
 
 pub fn Round.standing(self, of: Board, now: Moment) -> Standing {
   Replay { game, presses } = of.as_of(now)
-  Standing { pairing: of.pairing, game, presses, warning: @warning(of, game, now) }
+  Standing { pairing: of.pairing, game, presses, warnings: @warnings(of, game, now) }
 }
 
-// Returns a reason to doubt this board's clocks.
-fn Round.warning(self, of: Board, game: Game, now: Moment) -> Text? {
-  if @unreadable.get(of.pairing.board) is some(reason) { return "log: {reason}" }
-  if of.has_lost_presses { return "log lost presses" }
-  if of.log.first_bad_line is some(line) { return "bad log line {line}" }
+// Returns every reason to doubt this board's clocks.
+fn Round.warnings(self, of: Board, game: Game, now: Moment) -> List<Text> {
+  var found = List<Text>()
+  if @unreadable.get(of.pairing.board) is some(reason) {
+    found.push("log: {reason}")
+  } else if of.has_lost_presses {
+    found.push("log lost presses")
+  }
+
+  if of.log.first_bad_line is some(line) { found.push("bad log line {line}") }
 
   horizon = now + tolerated_skew
-  if of.rulings.any(ruling => ruling.at > horizon) { return "wall clock behind" }
-  if of.log.presses.last() is some(last) and last.at > horizon { return "press in future" }
-  if game.is_loss_set_aside and game.late_press is none { return "loss set aside" }
-  none
+  if of.rulings.any(ruling => ruling.at > horizon) { found.push("wall clock behind") }
+  if of.log.presses.last() is some(last) and last.at > horizon { found.push("press in future") }
+  if game.is_loss_set_aside and game.late_press is none { found.push("loss set aside") }
+  found
 }

@@ -9,6 +9,7 @@ import ./estimate { Estimate, History }
 import ./layout { Direction }
 import ./round { Standing }
 import ./urgency { Urgency, urgency_of }
+import ./wording
 
 const notice_time = 5s
 
@@ -18,9 +19,8 @@ pub fn show(edit state: App, history: History, local: Zone, now: Moment) {
   header(standings, local, now)
   ui.label(" {forecast(history.estimate(standings), local, now)}")
   ui.with_size((width, height) => wall(edit state, standings, width, height))
-  notice_line(edit state)
+  footer(edit state, now)
   keys(edit state, now)
-  ui.label(" {help}", style: Style { dim: true })
 
   if state.dialog is some(dialog) and state.selected is some(number) {
     standing = state.round.standing(state.round.board(number), now)
@@ -45,18 +45,22 @@ fn keys(edit state: App, now: Moment) {
   if ui.is_pressed(:char('q')) { ui.quit() }
 }
 
-fn notice_line(edit state: App) {
+// This has two rows, so the help gives way while there's both a notice and a problem.
+fn footer(edit state: App, now: Moment) {
   error = Style { color: :red, bold: true }
+  problem = wording.in_turn(state.round.problems, now)
+  has_notice = state.notice is not none
   if state.notice is some(notice) {
     ui.label(" {notice.text}", style: if notice.is_error { error } else { Style { color: :green } })
 
     // An error stays until the manager does something else, so that it can't be missed.
     if not notice.is_error and ui.after(notice.text, notice_time) { state.notice = none }
-  } else if state.round.problem is some(problem) {
-    ui.label(" {problem}", style: error)
-  } else {
+  } else if problem is none {
     ui.label("")
   }
+
+  if problem is some(text) { ui.label(" {text}", style: error) }
+  if problem is none or not has_notice { ui.label(" {help}", style: Style { dim: true }) }
 }
 
 fn header(standings: [Standing], local: Zone, now: Moment) {

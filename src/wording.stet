@@ -58,6 +58,15 @@ pub fn status_text(game: Game) -> Text {
   }
 }
 
+// Messages that share a line take turns, and each is shown for this long.
+const turn_time = 1500ms
+
+// Returns the one whose turn it is, or none if there are none.
+pub fn in_turn<T>(messages: [T], now: Moment) -> read T? {
+  if messages.is_empty() { return none }
+  messages[((now - Moment.epoch()) / turn_time).floor_mod(messages.size)]
+}
+
 expect exact_seconds(30s + 1us) == "30.001s"
 expect clock_time(59s + 1ms) == "1:00"
 expect clock_time(1h + 5s) == "1:00:05"
