@@ -282,3 +282,9 @@ test "a lasting warning hides neither a later one nor the result" {
   _ = shown.type_keys("1rs")
   expect shown.watch().contains("▌sente won")
 }
+
+test "a board whose flag is down shows whether it's paused" {
+  var shown = wall_of([board_with(1, "1m", [0])], 70, narrow)
+  expect shown.type_keys("1p").contains("▌ 1 FLAG, PAUSED")
+  expect shown.type_keys("p").contains("▌ 1 FLAG DOWN")
+}
