@@ -40,6 +40,9 @@ fn put_within(edit card: Frame, column: Int, end: Int, row: Int, text: Str, styl
 
 // Each state has a word as well as a color, for terminals that have no colors.
 fn title(game: Game) -> (Text, Color) {
+  // One key both pauses and resumes, so the manager has to see which it will do.
+  claim result.0.ends_with("PAUSED") == (game.hold is :paused)
+
   match game.status() {
     :waiting => ("not started", :usual)
     :running if urgency_of(game) is :time_trouble => ("time trouble", :yellow)
