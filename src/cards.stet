@@ -48,6 +48,7 @@ fn title(game: Game) -> (Text, Color) {
     :running if urgency_of(game) is :time_trouble => ("time trouble", :yellow)
     :running => ("", :green)
     :paused => ("PAUSED", :cyan)
+    :flag_down if game.hold is :paused => ("FLAG, PAUSED", :red)
     :flag_down => ("FLAG DOWN", :red)
     :disputed => ("DISPUTED", :magenta)
     // A ruling on a late press needs the clocks stopped too, in case the press is canceled.
