@@ -249,3 +249,15 @@ test "of any troubles that come together, the wall shows each one and no other" 
     }
   })
 }
+
+test "a file of past games counts once, however often it's named" with scenarios {
+  scenarios.run(main, autostart: false, () => {
+    write_file("round/boards.csv", "board,sente,gote,control\n1,Abe,Ito,10m\n")
+    five_games = "control,seconds\n{"10m,600\n".repeat(5)}"
+    write_file("past.csv", five_games)
+    write_file("other.csv", five_games)
+    (second, expected) =
+      each(("past.csv", "rough guess"), ("./past.csv", "rough guess"), ("other.csv", "9 in 10"))
+    type_and_see(start_command("round past.csv {second}", has_terminal: true), "", expected)
+  })
+}
