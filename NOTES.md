@@ -31,6 +31,7 @@
 - A board is in time trouble when either player has a minute or less of main time. Clocks are shown rounded up.
 - The order is: boards that need a ruling, time trouble (least time in hand first), paused, playing, not started, finished. Otherwise it's by number.
 - Digits typed within a second and a half of each other make one board's number.
+- A file of past games counts once, however often it's named. A copy of it counts again.
 - A game's length leaves out pauses and time past a flag. It ends when the result is recorded, since boards don't log that.
 - The estimate is the time by which all games have even odds of being over, if paused and unstarted ones go on now. It's called a rough guess if any board has fewer than ten past games to go by.
 - If rulings.json is removed or loses rulings, an open wall puts back those that it has, or says that it can't. It does the same with presses that both a log and its copy have lost.

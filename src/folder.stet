@@ -53,7 +53,8 @@ pub fn load(folder: Path) -> Round {
 
 pub fn load_history(paths: [Path]) -> History {
   var games = List<PastGame>()
-  for path in paths {
+  for index, path in paths {
+    if paths[..index].any(earlier => io.is_same_file(earlier, path)) { continue }
     text = io.read_text(path)
     found = results.past_games(text) catch e { fail Unusable { message: "{path}: {e}" } }
     games.append(found)
