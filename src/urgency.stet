@@ -48,7 +48,11 @@ spec fn is_in_trouble(game: Game) -> Bool {
 }
 
 spec fn is_quiet(game: Game) -> Bool {
-  game.status() is :waiting | :running | :paused and not is_in_trouble(game)
+  match game.status() {
+    :waiting | :running | :paused => not is_in_trouble(game)
+    :over(outcome) => game.hold == :ended(outcome)
+    :flag_down | :disputed => false
+  }
 }
 
 pub fn in_wall_order(standings: [Standing]) -> List<Standing> {
