@@ -6,7 +6,10 @@
 - **May the manager overrule a fallen flag?** Boards don't log resignations, so a flag often falls after the game has ended. Here the manager may record any result until a late press is in the log. From then on the loss stands, unless that press or an earlier one is canceled or restored, or an earlier one turns up.
 - **What if a loss on time is recorded against a press that was in time, but not yet read?** The clocks stay stopped and the board is disputed, since the players have probably stopped too. But if either presses before the next pause or result, play went on. The loss is then set aside, and the clocks count as if it had never been recorded, as they would with a prompt log. So a stray press after the players have stopped can drop a flag, or be late. Canceling it takes back a loss, but not the time.
 - **Does a log that starts again mean a new game?** Here it's the same game on a board that restarted, so the earlier presses still count. README.md says how to take them out for good.
-- **Can a false start be canceled?** Not here, since the time from then on would be lost.
+- **Can a false start be canceled?** Not here, since the time from then on would be lost. So a knock on the clock well before the round can make the first move late, and no key gives that time back. Pausing a board until its game begins prevents it. Otherwise the press has to be taken out, as README.md says.
+- **Should a press be trusted if it's stamped before one that was already read?** Here it is, since it may just have been delayed, and there's no warning. But a board whose clock is set back can then undo a loss, until that press is canceled. One stamped before the game becomes a false start. The wall could warn of such a press, or hold it for a ruling.
+- **Should a move that's made during a pause count?** Here it doesn't, so that player has to press again after the resume. If they don't, they're charged for the opponent's next move too, and may lose on time. The press could instead hand the move over, at no cost in time.
+- **Must the wall keep up on a slow disk?** Here the screen and keys wait while new presses are copied, so that none is shown and then lost. If twenty boards press at once and a sync takes 50 ms, a pause starts about 2 s after its key, and about 10 s at 250 ms. Copying in the background would end that, but a power cut could then lose a press that had been shown.
 
 ## Rules that must always hold
 1. **Byoyomi never carries over.** However fast I move, my next move starts with one ordinary period, and I never get a period back.
@@ -33,7 +36,7 @@
 - Digits typed within a second and a half of each other make one board's number.
 - A file of past games counts once, however often it's named. A copy of it counts again.
 - A game's length leaves out pauses and time past a flag. It ends when the result is recorded, since boards don't log that.
-- The estimate is the time by which all games have even odds of being over, if paused and unstarted ones go on now. It's called a rough guess if any board has fewer than ten past games to go by.
+- The estimate is the time by which all games have even odds of being over, if paused and unstarted ones go on now. It's called a rough guess if any board has fewer than ten past games to go by. If one has none, it says "or later" instead, and names the board.
 - If rulings.json is removed or loses rulings, an open wall puts back those that it has, or says that it can't. It does the same with presses that both a log and its copy have lost.
 - A wall takes its boards and past games once, at the start. While boards.csv differs or can't be read, it says so and leaves results.csv alone.
 - A fault in boards.csv, past games or rulings.json, or in keeping an old results.csv, stops the wall from starting, and a damaged rulings.json is never written over.
