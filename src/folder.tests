@@ -463,3 +463,13 @@ test "putting rulings back loses none that another wall makes at the same time" 
     if is_saved[index] { expect saved.has(ruling) }
   }
 }
+
+test "a wall whose log looks whole takes in presses that another wall puts back" {
+  var first = started_round()
+  write("board-7.log", log_text([12, 13]))
+  io.remove("round/board-7.kept")
+  var second = load("round")
+  refresh("round", edit first, at(20))
+  refresh("round", edit second, at(20))
+  expect second.boards[1].log == press_log.parse(log_text([0, 5, 12, 13]))
+}
