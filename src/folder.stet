@@ -168,14 +168,7 @@ fn read_logs(folder: Path, edit current: Round) {
     }
 
     each.log.catch_up(found)
-
-    // A log that's empty or short may have lost presses that only another wall has read.
-    is_whole = not found.presses.is_empty() and found.presses.size == each.log.presses.size
-    is_copied = is_whole and each.copied_presses == found.presses.size
-    if not is_copied {
-      update_copy(folder, edit each) catch e { copy_failure = e }
-    }
-
+    update_copy(folder, edit each) catch e { copy_failure = e }
     each.has_lost_presses = found.presses.size < each.log.presses.size
     if failure is some(e) {
       has_not_started = e.reason is :missing and each.log.presses.is_empty()
