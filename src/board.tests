@@ -164,3 +164,24 @@ test "a press on a board that's paused or recorded before its game doesn't start
   expect (replayed.game.used(:sente), replayed.game.used(:gote)) == (5s, 5s)
   expect board.refusal(:cancel(press(100, :gote)), at(110)) == :is_first_press
 }
+
+test "a press counts once a game is reopened, but not while it has a result" {
+  var board = board_with(1, "0m+30s", [])
+  board.log = press_log.parse(log_text([0, 15]) + press_log.line_for(press(25, :sente)))
+  if each(false, true) { rule(edit board, 10, :pause) }
+  rule(edit board, 10, :record(:draw))
+  rule(edit board, 20, :reopen)
+  expect board.as_of(at(30)).presses.map(judged => judged.fate)
+    == [:started, :while_stopped, :moved]
+}
+
+test "a move during a pause counts, even if a late log led to a loss being recorded in it" {
+  var board = board_with(1, "0m+30s", [0])
+  rule(edit board, 40, :pause)
+  for second in 41..each(42, 44) { rule(edit board, second, :record(:time_loss(:sente))) }
+  board.log = press_log.parse(log_text([0, 29, 45, 85, 95]))
+  expect board.status_at(50) is :disputed
+  rule(edit board, 50, :reopen)
+  rule(edit board, 60, :resume)
+  expect board.status_at(100) is :running and board.as_of(at(100)).game.moves == 4
+}

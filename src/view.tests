@@ -3,7 +3,7 @@ import ./board { Board }
 import ./estimate { PastGame }
 import ./press_log
 import ./round { Round }
-import ./samples { at, board_with, control_of, log_text, rule }
+import ./samples { at, board_with, control_of, log_text, press, rule }
 
 const up = "\x1b[A"
 const down = "\x1b[B"
@@ -287,4 +287,49 @@ test "a board whose flag is down shows whether it's paused" {
   var shown = wall_of([board_with(1, "1m", [0])], 70, narrow)
   expect shown.type_keys("1p").contains("▌ 1 FLAG, PAUSED")
   expect shown.type_keys("p").contains("▌ 1 FLAG DOWN")
+}
+
+// Returns the lines of a lone board's card, with single spaces.
+fn card_of(board: Board, seconds: Int) -> List<Text> {
+  var shown = wall_of([board], seconds, narrow)
+  shown.screen().lines()[2..6].map(line => line.words().list().join(" "))
+}
+
+// Returns the row of the list of presses that has this time.
+fn listed(board: Board, seconds: Int, stamp: Str) -> Text {
+  var shown = wall_of([board], seconds)
+  screen = shown.type_keys("1c")
+  screen.lines().first_where(line => line.contains("{stamp}.000"))
+    else panic("no {stamp} in {screen}")
+}
+
+test "a move that's made during a pause counts" {
+  var board = board_with(1, "0m+30s", [0, 11])
+  rule(edit board, 10, :pause)
+  expect card_of(board, 50) == ["1 PAUSED", "▲Sato 30s", "△Ito ▸30s", "move 2 · 0m+30s"]
+  expect listed(board, 50, "00:00:11").contains("10.000s")
+  rule(edit board, 60, :resume)
+  board.log = press_log.parse(log_text([0, 11, 85, 95]))
+  expect card_of(board, 100) == ["1 time trouble", "▲Sato 30s", "△Ito ▸25s", "move 4 · 0m+30s"]
+}
+
+test "a move during a pause can be canceled like any other" {
+  var board = board_with(1, "0m+30s", [])
+  board.log = press_log.parse(log_text([0, 11]) + press_log.line_for(press(12, :sente)))
+  rule(edit board, 10, :pause)
+  for second in [11, 12] {
+    expect card_of(board, 20) == ["1 PAUSED", "▲Sato 30s", "△Ito ▸30s", "move 2 · 0m+30s"]
+    expect board.as_of(at(20)).game.total_used() == 10s
+    rule(edit board, 20, :cancel(press(second, :sente)))
+  }
+
+  expect card_of(board, 20) == ["1 PAUSED", "▲Sato ▸20s", "△Ito 30s", "move 1 · 0m+30s"]
+  expect board.as_of(at(20)).game.total_used() == 10s
+}
+
+test "a press during a pause does nothing if the flag was already down" {
+  var board = board_with(1, "0m+30s", [0, 40])
+  rule(edit board, 35, :pause)
+  expect card_of(board, 50) == ["1 FLAG, PAUSED", "▲Sato ▸FLAG", "△Ito 30s", "over by 0:05"]
+  expect listed(board, 50, "00:00:40").contains("ignored")
 }
