@@ -13,6 +13,8 @@ data Referee {
   counters: [Counter; 2],
   mover: Side? = none,
   hold: Hold = :free,
+  // A pause lasts until a resume or a result, and a mistaken loss isn't one.
+  is_paused: Bool = false,
   late_press: Moment? = none,
   first_press: Press? = none,
   seen: List<Press> = [],
@@ -28,8 +30,8 @@ fn Referee.see(edit self, pressed: Press, byoyomi: Int) {
     return
   }
 
-  if @canceled.has(pressed) or @hold is not :free or @late_press is not none { return }
-  if @mover != pressed.side { return }
+  if @canceled.has(pressed) or @late_press is not none or @mover != pressed.side { return }
+  if @hold is not :free and (not @is_paused or @is_out(pressed.side)) { return }
   if @is_out(pressed.side) {
     @late_press = pressed.at
   } else {
@@ -59,9 +61,12 @@ fn watch(control: Control, presses: [Press], rulings: [Ruling], now: Int) -> Ref
     for ruling in rulings {
       if ruling.at != at(second) { continue }
       match ruling.action {
-        :pause | :reopen => referee.hold = :paused
-        :resume => referee.hold = :free
-        :record(outcome) => referee.hold = :ended(outcome)
+        :pause | :reopen => (referee.hold, referee.is_paused) = (:paused, true)
+        :resume => (referee.hold, referee.is_paused) = (:free, false)
+        :record(outcome) => {
+          is_mistaken = outcome is :time_loss(side) and not referee.is_out(side)
+          (referee.hold, referee.is_paused) = (:ended(outcome), referee.is_paused and is_mistaken)
+        }
         :cancel(_) | :restore(_) => {}
       }
     }
@@ -207,4 +212,41 @@ test "recording each flag that a late log shows changes no late press" (moves: L
     caught_up = Board { ..hasty, log: prompt.log }.as_of(at(now)).game
     expect caught_up.late_press == prompt.as_of(at(now)).game.late_press
   }
+}
+
+type Thought = Int where 1 <= it <= 4
+
+// What the manager does in one second. A loss is recorded whenever it's tried and the wall allows
+// it.
+type Meddling = nothing | read_log | pause | go_on | record_loss
+
+test "players who move in time lose no move and no game, whenever the manager pauses" (
+  thoughts: List<Thought>,
+  seed: u32,
+) {
+  var times: List<Int> = [0]
+  for thought in thoughts { times.push(times[times.size - 1] + thought) }
+  end = times[times.size - 1]
+
+  var rng = random.new(Int(seed)), board = board_with(1, "0s+4s", [0])
+  for now in 0..=end {
+    tries: List<Action> = match Meddling.all[rng.below(Meddling.all.size)] {
+      :nothing => []
+      :read_log => {
+        board.log = board_with(1, "0s+4s", times.filter(time => time <= now)).log
+        []
+      }
+      :pause => [:pause]
+      :go_on => [:resume, :reopen]
+      :record_loss => [:record(:time_loss(:sente)), :record(:time_loss(:gote))]
+    }
+
+    for action in tries {
+      rule(edit board, now, action) catch Refusal(_) {}
+    }
+  }
+
+  board.log = board_with(1, "0s+4s", times).log
+  game = board.as_of(at(end)).game
+  expect game.moves == thoughts.size and game.status() is not :over(_) | :flag_down
 }

@@ -54,7 +54,7 @@ test "a replay agrees with a timekeeper" (main: Few, period: Few, count: Few, st
       events.push(press(now, side))
       if is_canceled {
         canceled.add(Press { at: at(now), side })
-      } else if Int(side) == turn and not is_paused {
+      } else if Int(side) == turn and not (is_paused and counters[turn].is_out) {
         is_lost = counters[turn].is_out
         if not is_lost { (counters[turn].period, turn) = (byoyomi, 1 - turn) }
       }

@@ -12,6 +12,8 @@ pub spec data Stopwatch {
   played: Int = 0,
   // While only a mistaken loss has it stopped, how long it has been stopped.
   in_doubt: Int? = none,
+  // A pause lasts until a resume or a result, and a mistaken loss isn't one.
+  is_paused: Bool = false,
 }
 
 pub spec fn Stopwatch.run_to(self, until: Moment) -> Stopwatch {
@@ -30,7 +32,7 @@ pub spec fn Stopwatch.after(self, what: Happening) -> Stopwatch {
       some(held) => Stopwatch { started: true, at: @at, played: @played + held }
       none => Stopwatch { ..self, started: @started or @hold is :free }
     }
-    :hold(hold) => Stopwatch { ..self, hold, in_doubt: none }
+    :hold(hold) => Stopwatch { ..self, hold, in_doubt: none, is_paused: hold is :paused }
     :mistaken_loss(loser) => Stopwatch {
       ..self,
       hold: :ended(:time_loss(loser)),
@@ -122,9 +124,12 @@ pub spec fn Sheet.after(
   other: Side = if side is :sente { :gote } else { :sente }
   if @mover is none and watch.hold is :free { return Sheet { ..self, mover: other } }
 
-  counts = @mover == side and not is_canceled and watch.hold is :free and @late_press is none
+  is_open = watch.hold is :free or watch.is_paused
+  counts = @mover == side and not is_canceled and is_open and @late_press is none
   if not counts { return self }
-  if @is_out_of_time(control, side, watch.played) { return Sheet { ..self, late_press: press.at } }
+  if @is_out_of_time(control, side, watch.played) {
+    return if watch.is_paused { self } else { Sheet { ..self, late_press: press.at } }
+  }
 
   moved = @account(side).after_move(control, @thinking(side, watch.played))
   match side {
