@@ -1,6 +1,7 @@
 # Notes
 
 ## Open questions
+- **Does a move count if a mistaken loss on time was recorded during a pause?** A press after a result does nothing, but here this one counts as a move during the pause, and the board stays disputed. With a prompt log that loss would have been refused and the move would count, so ignoring it would let a late log lose a game, against rule 2. A knock there hands the move over too, until it's canceled.
 - **What does a board's log look like?** The brief doesn't say, so README.md defines a line for each press. Real boards may need another `press_log.parse`.
 - **Is a press at the very last instant in time?** Here it is: 30 seconds of byoyomi allow a move of exactly 30 seconds. A hall that counts "ten" as a loss would want the opposite.
 - **May the manager overrule a fallen flag?** Boards don't log resignations, so a flag often falls after the game has ended. Here the manager may record any result until a late press is in the log. From then on the loss stands, unless that press or an earlier one is canceled or restored, or an earlier one turns up.
@@ -8,21 +9,21 @@
 - **Does a log that starts again mean a new game?** Here it's the same game on a board that restarted, so the earlier presses still count. README.md says how to take them out for good.
 - **Can a false start be canceled?** Not here, since the time from then on would be lost. So a knock on the clock well before the round can make the first move late, and no key gives that time back. Pausing a board until its game begins prevents it. Otherwise the press has to be taken out, as README.md says.
 - **Should a press be trusted if it's stamped before one that was already read?** Here it is, since it may just have been delayed, and there's no warning. But a board whose clock is set back can then undo a loss, until that press is canceled. One stamped before the game becomes a false start. The wall could warn of such a press, or hold it for a ruling.
-- **Should a move that's made during a pause count?** Here it doesn't, so that player has to press again after the resume. If they don't, they're charged for the opponent's next move too, and may lose on time. The press could instead hand the move over, at no cost in time.
 - **Must the wall keep up on a slow disk?** Here the screen and keys wait while new presses are copied, so that none is shown and then lost. If twenty boards press at once and a sync takes 50 ms, a pause starts about 2 s after its key, and about 10 s at 250 ms. Copying in the background would end that, but a power cut could then lose a press that had been shown.
 
 ## Rules that must always hold
 1. **Byoyomi never carries over.** However fast I move, my next move starts with one ordinary period, and I never get a period back.
 2. **Only timestamps lose a game on time.** If I pressed in time I don't lose, and if I pressed late I do, however late the wall reads the log.
 3. **Canceling a press neither creates nor loses time.** Every second of play is on my clock or my opponent's, and the two add up to the same before and after.
-4. **A pause costs nobody anything.** No clock runs while my board is paused, or after its result. A mistaken loss on time that we played through isn't a result.
+4. **A pause costs neither player any time, whoever presses during it.** No clock runs while my board is paused, or after its result. A mistaken loss on time that we played through isn't a result.
 5. **A ruling that the wall shows is never forgotten,** even if the power fails or another wall is open.
 6. **A board in time trouble is never behind a quiet one.**
 7. **The estimate uses only past games that lasted longer than this one has,** and says so when there are none.
 
 ## Other rules
 - A move that runs past a period loses that period. Running past the last one, or past the main time of a control with no byoyomi, drops the flag.
-- A press out of turn, during a pause, after a result or after a late press does nothing, except that any press sets aside a mistaken loss on time. It's listed, and may come to count if another press is canceled.
+- Once a game has started, a press during any pause by the player on move is their move, and took the time that it had run until the pause. If their flag was already down, it does nothing.
+- A press out of turn, during a pause before the start, after a result or after a late press does nothing, except that any press sets aside a mistaken loss on time. It's listed, and may come to count if another press is canceled.
 - Identical lines in a log are one press. Different presses with the same time keep the log's order, and come before a ruling made at that instant.
 - A press or ruling dated in the future waits for its time. The card warns if that's over two seconds away, and no ruling can be made on a board that has a later one.
 - A damaged log line is skipped. A press that a wall has read still counts if its log can't be read or no longer has it, even after a restart. The card warns of all three, for as long as they last.
@@ -30,7 +31,7 @@
 - If the wall's copy of a log can't be read or written, the wall says so and goes on without it. Presses that weren't copied are then kept only until a restart.
 - Clocks run on past a flag, so pause a board before settling a dispute. Canceling a press can drop a flag.
 - A loss on time is mistaken if that player had time left when it was recorded, by the whole log and the cancels made until then. If the board was paused then, it stays disputed whoever presses. A card says "loss set aside" until the next pause, result or late press.
-- A pause doesn't renew the period. A reopened game is paused until it's resumed.
+- A pause doesn't renew the period, though a move during one does. A reopened game is paused until it's resumed.
 - A board is in time trouble when either player has a minute or less of main time. Clocks are shown rounded up.
 - The order is: boards that need a ruling, time trouble (least time in hand first), paused, playing, not started, finished. Otherwise it's by number.
 - Digits typed within a second and a half of each other make one board's number.

@@ -1,4 +1,4 @@
-import ./game { Status }
+import ./game { Fate, Status }
 import ./samples { at, board_with, log_text, press, rule }
 
 fn Board.status_at(self, seconds: Int) -> Status { @as_of(at(seconds)).game.status() }
@@ -34,12 +34,12 @@ test "a late press loses, even if play went on and it's read after another resul
   rule(edit board, 9999, :record(:time_loss(:sente)))
 }
 
-test "a press counts if it was made by the instant of a pause, whenever it's read" {
+test "a press counts if it was made by the instant of a ruling, whenever it's read" {
   var board = board_with(1, "10m", [0])
-  rule(edit board, 20, :pause)
+  (action, last) = each((Action.pause, Fate.moved), (Action.record(:draw), Fate.while_stopped))
+  rule(edit board, 20, action)
   board.log = press_log.parse(log_text([0, 20, 21]))
-  expect board.as_of(at(99)).presses.map(judged => judged.fate)
-    == [:started, :moved, :while_stopped]
+  expect board.as_of(at(99)).presses.map(judged => judged.fate) == [:started, :moved, last]
 }
 
 test "canceling the press that set a clock running takes back the loss, and restoring undoes that" {

@@ -40,6 +40,8 @@ pub type Game {
   pub readonly late_press: Moment? = none,
   // While a mistaken loss on time is all that holds the clocks, how long it has held them.
   pub readonly in_doubt: Duration? = none,
+  // Whether a mistaken loss on time was recorded during a pause, which goes on for the players.
+  pub readonly is_pause_disputed: Bool = false,
   // Whether the last ruling on the clocks was a mistaken loss, which the players played through.
   pub readonly is_loss_set_aside: Bool = false,
 }
@@ -49,6 +51,7 @@ pub type Game {
     == if @started is some(start) { (@at - start).micros() } else { 0 }
 
   claim if @in_doubt is some(held) { 0s <= held <= @stopped and @hold is :ended(:time_loss(_)) }
+  claim if @is_pause_disputed { @in_doubt is none and @hold is :ended(:time_loss(_)) }
 
   // Each player's main time is short by just what they have used.
   claim @sente.reserve.main == max(@control.main - @sente.used, 0s)
@@ -86,6 +89,8 @@ pub fn Game.time_left(self, side: Side) -> Duration {
 
 pub fn Game.is_flag_down(self) -> Bool { @time_left(@mover) < 0s }
 
+pub fn Game.is_in_pause(self) -> Bool { @hold is :paused or @is_pause_disputed }
+
 // Returns how long the game has lasted, leaving out pauses and any time after a flag fell.
 pub fn Game.length(self) -> Duration { @used(:sente) + @used(:gote) + min(@time_left(@mover), 0s) }
 
@@ -108,15 +113,16 @@ pub fn Game.advance(edit self, to: Moment) {
 }
 
 pub fn Game.set_hold(edit self, hold: Hold) {
-  (@hold, @in_doubt, @is_loss_set_aside) = (hold, none, false)
+  (@hold, @in_doubt, @is_pause_disputed, @is_loss_set_aside) = (hold, none, false, false)
 }
 
 // Records a loss on time that the whole log would have refused. It stops the clocks, since the
 // players have probably stopped too, unless a press follows.
 pub fn Game.record_mistaken_loss(edit self, loser: Side) {
   in_doubt = if @hold is :free { some(0s) } else { @in_doubt }
+  was_in_pause = @is_in_pause()
   @set_hold(:ended(:time_loss(loser)))
-  @in_doubt = in_doubt
+  (@in_doubt, @is_pause_disputed) = (in_doubt, was_in_pause)
 }
 
 // A press shows that play went on through a mistaken loss, so this puts the clocks where they would
@@ -128,18 +134,19 @@ pub fn Game.notice_play(edit self) {
 }
 
 // Applies a press that was made at `@at`. As on a real clock, the first press starts the opponent's
-// time, unless the clocks are held, and a press by the player who is waiting does nothing.
+// time, unless the clocks are held, and a press by the player who is waiting does nothing. Players
+// don't see the instant of a pause, so a move still counts during one, unless the flag is down.
 pub fn Game.press(edit self, side: Side, is_canceled: Bool = false) -> Fate {
   spec reserve = (old self).player(side).reserve
+  spec is_too_slow = old @thinking > reserve.main + (old @control).byoyomi * reserve.periods
   spec counts = old @started is not none
     and not is_canceled
-    and old @hold is :free
+    and (old @hold is :free or ((old self).is_in_pause() and not is_too_slow))
     and old @late_press is none
     and side == old @mover
 
   // A press that counts is late exactly when the move took more than the player had.
-  claim (result is :late)
-    == (counts and old @thinking > reserve.main + @control.byoyomi * reserve.periods)
+  claim (result is :late) == (counts and is_too_slow)
   claim (result is :moved) == (counts and result is not :late)
   claim @late_press == if result is :late { some(@at) } else { old @late_press }
 
@@ -163,7 +170,8 @@ pub fn Game.press(edit self, side: Side, is_canceled: Bool = false) -> Fate {
   }
 
   if is_canceled { return :canceled }
-  if @hold is not :free or @late_press is not none { return :while_stopped }
+  takes_moves = @hold is :free or (@is_in_pause() and not @is_flag_down())
+  if not takes_moves or @started is none or @late_press is not none { return :while_stopped }
   if side != @mover { return :out_of_turn }
   if @is_flag_down() {
     @late_press = @at

@@ -52,7 +52,8 @@ test "a pause costs nothing, and doesn't renew the period" {
   var game = started_game()
   game.wait(80s)
   game.set_hold(:paused)
-  expect game.move_in(1h) is :while_stopped and game.status() is :paused
+  game.wait(1h)
+  expect game.press(:gote) is :out_of_turn and game.status() is :paused
 
   game.set_hold(:free)
   expect game.face(:sente) == :byoyomi(10s, 2) and game.length() == 80s and game.stopped == 1h

@@ -4,12 +4,12 @@ part proofs/guarantees
 
 import ./board { Board, Ruling }
 import ./control { Control }
-import ./game { Side }
+import ./game { Game, Side }
 import ./replay { Event, Press }
 import ./story {
   beyond, canceled_at, events_at, in_order, presses_by, rulings_by, sheet_at, story_of, up_to,
 }
-import ./timekeeper { Stopwatch, sheet_after, stopwatch_after }
+import ./timekeeper { Account, Sheet, Stopwatch, sheet_after, stopwatch_after }
 
 // Once a press is late, no later press, pause or result takes the loss back. It takes a cancel or a
 // restore of a press up to that one, or finding something that happened before it.
@@ -74,27 +74,50 @@ pub proof fn a_mistaken_loss_hides_no_late_press(
   }
 }
 
-// Until the next ruling, a pause or a result costs neither player anything and puts nobody on move,
+// Until the next ruling, a pause or a result costs neither player anything and starts no game,
 // whoever presses. The exception is a mistaken loss on time that stopped a game in play.
 pub proof fn a_held_clock_stands_still(board: Board, now: Moment, later: Moment, side: Side) {
   require later >= now and every ruling in board.rulings { ruling.at <= now or ruling.at > later }
 
   spec first = board.as_of(now).game
   spec second = board.as_of(later).game
-  claim if first.hold is not :free and first.in_doubt is none {
-    second.used(side) == first.used(side)
-      and second.player(side) == first.player(side)
-      and second.move_in_progress(side) == first.move_in_progress(side)
+  spec is_held = first.hold is not :free and first.in_doubt is none
+  claim if is_held { second.used(side) == first.used(side) }
+  claim if is_held { micros_left(second, side) >= micros_left(first, side) }
+  claim if is_held {
+    (second.started is none) == (first.started is none)
+      and second.hold == first.hold
       and second.late_press == first.late_press
+  }
+
+  // After a result, nobody can move either.
+  claim if is_held and not first.is_in_pause() {
+    second.player(side) == first.player(side)
+      and second.move_in_progress(side) == first.move_in_progress(side)
   }
 
   only_presses_follow(board, now, later)
   control = board.pairing.control
   presses = beyond(events_at(board, later), now)
   watch = stopwatch_after(events_at(board, now))
+  watch_later = stopwatch_after(events_at(board, later))
+  time_left_is_on_sheet(first, sheet_at(board, now), watch.run_to(now), side)
+  time_left_is_on_sheet(second, sheet_at(board, later), watch_later.run_to(later), side)
   if watch.hold is not :free and watch.in_doubt is none {
-    held_presses_do_nothing(control, events_at(board, now), presses, canceled_at(board, now))
+    held_presses_cost_nothing(
+      control,
+      events_at(board, now),
+      presses,
+      canceled_at(board, now),
+      side,
+    )
   }
+}
+
+spec fn micros_left(game: Game, side: Side) -> Int {
+  reserve = game.player(side).reserve
+  thinking = game.move_in_progress(side) else 0s
+  reserve.main.micros() + game.control.byoyomi.micros() * reserve.periods - thinking.micros()
 }
 
 spec fn is_ruled(before: Board, after: Board, ruling: Ruling) -> Bool {

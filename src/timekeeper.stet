@@ -43,6 +43,7 @@ pub spec fn Stopwatch.after(self, what: Happening) -> Stopwatch {
 
 pub spec fn stopwatch_after(events: [Event]) -> Stopwatch {
   claim result.in_doubt is none or result.hold is not :free
+  claim if result.is_paused { result.in_doubt is none and result.hold is not :free }
 
   last = events.last() else return Stopwatch {}
   stopwatch_after(events[..events.size - 1]).run_to(last.at).after(last.what)
@@ -64,6 +65,7 @@ pub spec fn Stopwatch.agrees_with(self, game: Game) -> Bool {
   @started == (game.started is not none)
     and (not @started or @at == game.at)
     and @hold == game.hold
+    and @is_paused == (game.hold is :paused or game.is_pause_disputed)
     and @played == game.sente.used.micros() + game.gote.used.micros() + game.thinking.micros()
     and @in_doubt == game.in_doubt?.micros()
 }

@@ -191,22 +191,54 @@ proof fn only_presses_follow(board: Board, now: Moment, later: Moment) {
   filter_same(board.rulings, ruling => ruling.at <= now, ruling => ruling.at <= later)
 }
 
-proof fn held_presses_do_nothing(
+proof fn time_left_is_on_sheet(game: Game, sheet: Sheet, watch: Stopwatch, side: Side) {
+  require sheet.agrees_with(game) and watch.agrees_with(game)
+
+  spec thinking = sheet.thinking(side, watch.played)
+  claim thinking >= 0
+  claim micros_left(game, side) == sheet.account(side).allowance(game.control) - thinking
+}
+
+proof fn a_move_costs_only_its_time(account: Account, control: Control, spent: Int) {
+  require spent >= 0
+  claim account.after_move(control, spent).allowance(control) >= account.allowance(control) - spent
+}
+
+proof fn held_presses_cost_nothing(
   control: Control,
   events: [Event],
   presses: [Event],
   canceled: [Press],
+  side: Side,
 ) {
   spec (watch, watch_later) = (stopwatch_after(events), stopwatch_after(events + presses))
+  spec sheet = sheet_after(control, events, canceled)
+  spec sheet_later = sheet_after(control, events + presses, canceled)
+  spec thinking = sheet.thinking(side, watch.played)
+  spec thinking_later = sheet_later.thinking(side, watch.played)
 
   require are_presses(presses) and watch.hold is not :free and watch.in_doubt is none
 
   claim watch_later.hold == watch.hold and watch_later.in_doubt is none
-  claim watch_later.played == watch.played
-  claim sheet_after(control, events + presses, canceled) == sheet_after(control, events, canceled)
+  claim watch_later.played == watch.played and watch_later.is_paused == watch.is_paused
+  claim watch_later.started == watch.started and sheet_later.late_press == sheet.late_press
+  claim sheet_later.account(side).used + thinking_later == sheet.account(side).used + thinking
+  claim if thinking >= 0 {
+    thinking_later >= 0
+      and sheet_later.account(side).allowance(control) - thinking_later
+        >= sheet.account(side).allowance(control) - thinking
+  }
+
+  claim watch.is_paused or sheet_later == sheet
 
   if presses.size > 0 {
-    held_presses_do_nothing(control, events, presses[..presses.size - 1], canceled)
+    earlier = presses[..presses.size - 1]
+    held_presses_cost_nothing(control, events, earlier, canceled, side)
+    before = sheet_after(control, events + earlier, canceled)
+    spent = before.thinking(side, watch.played)
+    if spent >= 0 {
+      a_move_costs_only_its_time(before.account(side), control, spent)
+    }
   }
 }
 
@@ -236,11 +268,12 @@ proof fn ruling_is_inserted(
   cuts_commute(events, ruling.at, now)
 }
 
-// What a press at this time would find: whether the game has started, whether it's in play, and
-// how long it has been.
-spec fn as_pressed(watch: Stopwatch, time: Moment) -> (Bool, Bool, Int) {
+// What a press at this time would find: whether the game has started, whether it's in play or
+// paused, and how long it has been in play.
+spec fn as_pressed(watch: Stopwatch, time: Moment) -> (Bool, Bool, Bool, Int) {
   ran = watch.run_to(time)
-  (ran.started, ran.hold is :free or ran.in_doubt is not none, ran.played + (ran.in_doubt else 0))
+  is_in_play = ran.hold is :free or ran.in_doubt is not none
+  (ran.started, is_in_play, ran.is_paused, ran.played + (ran.in_doubt else 0))
 }
 
 proof fn presses_ignore_mistake(
