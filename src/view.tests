@@ -333,3 +333,76 @@ test "a press during a pause does nothing if the flag was already down" {
   expect card_of(board, 50) == ["1 FLAG, PAUSED", "▲Sato ▸FLAG", "△Ito 30s", "over by 0:05"]
   expect listed(board, 50, "00:00:40").contains("ignored")
 }
+
+fn Wall.board(self) -> read Board { @state.round.boards[0] }
+fn Wall.card(self) -> List<Text> { card_of(@board(), (@now - at(0)).seconds()) }
+
+// Types the keys at this row of the list of presses, counted from the newest, and returns the
+// screen.
+fn Wall.type_at(edit self, row: Size, keys: Str) -> Text {
+  screen = @type_keys("1c{down.repeat(row)}{keys}")
+  _ = @type_keys(escape)
+  screen
+}
+
+fn false_start() -> Wall {
+  var board = board_with(1, "15m+30s", [])
+  board.log = press_log.parse(log_text([0]) + log_text([960, 965]))
+  rule(edit board, 975, :pause)
+  wall_of([board], 980)
+}
+
+const properly_started: List<Text> = [
+  "1 PAUSED", "▲Sato 14:55+30", "△Ito ▸14:50+30", "move 2 · 15m+30s",
+]
+
+test "x strikes out a false start, and brings it back" {
+  var shown = false_start()
+  expect shown.card()[3] == "sente lost on time"
+  _ = shown.type_at(2, "x")
+  expect shown.card() == properly_started
+  expect listed(shown.board(), 980, "00:00:00").contains("STRUCK OUT")
+  _ = shown.type_at(2, "x")
+  expect shown.card()[3] == "sente lost on time"
+}
+
+test "the press after a false start sets the clocks going, and can be struck out in turn" {
+  var board = board_with(1, "15m+30s", [0, 2, 960, 965])
+  rule(edit board, 975, :pause)
+  var shown = wall_of([board], 980)
+  _ = shown.type_at(3, "x")
+  expect shown.card()[3] == "gote lost on time"
+  _ = shown.type_at(2, "x")
+  expect shown.card() == properly_started
+}
+
+test "a board whose only press is struck out hasn't started" {
+  var shown = wall_of([board_with(1, "15m+30s", [0])], 100)
+  _ = shown.type_at(0, "x")
+  expect shown.card() == ["1 not started", "▲Sato 15:00+30", "△Ito 15:00+30", "15m+30s"]
+  expect listed(shown.board(), 100, "00:00:00").contains("STRUCK OUT")
+
+  shown.state.round.boards[0].log = press_log.parse(log_text([0, 200]))
+  shown.wait(110s)
+  expect shown.card() == ["1", "▲Sato 15:00+30", "△Ito ▸14:50+30", "move 1 · 15m+30s"]
+}
+
+fn knocked_dispute() -> Wall {
+  var board = board_with(1, "0m+30s", [0])
+  rule(edit board, 40, :record(:time_loss(:sente)))
+  board.log = press_log.parse(log_text([0, 29, 150]))
+  wall_of([board], 160)
+}
+
+test "x strikes out a knock on a disputed board, even one that's canceled" {
+  var shown = knocked_dispute()
+  expect shown.card()[3] == "gote lost on time"
+  if each(false, true) { _ = shown.type_at(0, "\r") }
+  before = shown.board().as_of(at(160))
+
+  _ = shown.type_at(0, "x")
+  shown.wait(each(0s, 1h))
+  expect shown.card() == ["1 DISPUTED", "▲Sato 30s", "△Ito ▸19s", "had time left"]
+  _ = shown.type_at(0, "x")
+  expect shown.board().as_of(shown.now).presses == before.presses
+}
