@@ -1,6 +1,7 @@
 // A Session runs the view with no terminal.
-import ./board { Board }
+import ./board { Action, Board, Ruling }
 import ./estimate { PastGame }
+import ./game { Side }
 import ./press_log
 import ./round { Round }
 import ./samples { at, board_with, control_of, log_text, press, rule }
@@ -405,4 +406,52 @@ test "x strikes out a knock on a disputed board, even one that's canceled" {
   expect shown.card() == ["1 DISPUTED", "▲Sato 30s", "△Ito ▸19s", "had time left"]
   _ = shown.type_at(0, "x")
   expect shown.board().as_of(shown.now).presses == before.presses
+}
+
+// A recorded loss may be mistaken, as after a late log.
+type Incident = press(Side) | canceled_press(Side) | pause | resume | loss(Side) | draw
+type FewIncidents = List<Incident> where it.size <= 8
+
+fn board_after(incidents: [Incident]) -> Board {
+  var board = board_with(1, "0s+4s", []), log = ""
+  for turn, incident in incidents {
+    if incident is :press(side) | :canceled_press(side) {
+      log.add(press_log.line_for(press(3 * turn, side)))
+    }
+
+    action: Action = match incident {
+      :press(_) => continue
+      :canceled_press(side) => :cancel(press(3 * turn, side))
+      :pause => :pause
+      :resume => :resume
+      :loss(side) => :record(:time_loss(side))
+      :draw => :record(:draw)
+    }
+
+    board.rulings.push(Ruling { at: at(3 * turn), board: 1, action })
+  }
+
+  Board { ..board, log: press_log.parse(log) }
+}
+
+fn is_ticking(board: Board, time: Moment) -> Bool {
+  board.as_of(time + 1ms).game.total_used() > board.as_of(time).game.total_used()
+}
+
+test "x undoes any press that set the clocks going, as if it had never been logged, and no other" (
+  incidents: FewIncidents,
+) {
+  board = board_after(incidents)
+  for row, chosen in board.log.presses.reversed() {
+    others = board.log.presses.filter(each => each != chosen)
+    never_logged = Board { ..board, log: press_log.parse(others.map(press_log.line_for).join("")) }
+    set_going = is_ticking(board, chosen.at) and not is_ticking(board, chosen.at - 1s)
+    expected = if set_going { never_logged } else { board }
+
+    var shown = wall_of([board], 30)
+    _ = shown.type_at(row, "x")
+    expect shown.board().as_of(at(30)).game == expected.as_of(at(30)).game
+    _ = shown.type_at(row, "x")
+    expect shown.board().as_of(at(30)).game == board.as_of(at(30)).game
+  }
 }
