@@ -97,5 +97,7 @@ fn done_text(action: Action) -> Text {
     :reopen => "reopened, and paused until you resume it"
     :cancel(press) => "canceled {press.side.name}'s press"
     :restore(press) => "restored {press.side.name}'s press"
+    :strike_out(press) => "struck out {press.side.name}'s press"
+    :bring_back(press) => "brought back {press.side.name}'s press"
   }
 }

@@ -6,9 +6,9 @@ import ./press_log { PressLog }
 import ./replay { Event, Happening, Press, Replay, lists_all, presses_in }
 import ./story {
   canceled_at, canceled_by, effect_of, events_at, in_order, rulings_by, sheet_at, story_of,
-  presses_by, up_to, beyond,
+  presses_by, up_to, beyond, log_at, struck_out_by,
 }
-import ./timekeeper { is_kept_right, sheet_after, time_in_play }
+import ./timekeeper { is_kept_right, sheet_after, starters_in, time_in_play }
 
 pub type BoardNumber = Int where it >= 1
 
@@ -19,7 +19,18 @@ pub fn Pairing.name(self, side: Side) -> Str {
   if side is :sente { @sente } else { @gote }
 }
 
-pub type Action = pause | resume | record(Outcome) | reopen | cancel(Press) | restore(Press)
+pub type Action =
+  | pause
+  | resume
+  | record(Outcome)
+  | reopen
+  // A canceled press ends no move, but the time around it is still on the clocks.
+  | cancel(Press)
+  | restore(Press)
+  // A press that's struck out was never logged, so any time that it began is gone.
+  | strike_out(Press)
+  | bring_back(Press)
+
 pub data Ruling { at: Moment, board: BoardNumber, action: Action }
 
 pub data Board {
@@ -39,7 +50,7 @@ fn Action.hold(self) -> Hold? {
     :pause | :reopen => :paused
     :resume => :free
     :record(outcome) => :ended(outcome)
-    :cancel(_) | :restore(_) => none
+    :cancel(_) | :restore(_) | :strike_out(_) | :bring_back(_) => none
   }
 }
 
@@ -52,10 +63,12 @@ pub fn Board.as_of(self, now: Moment) -> Replay {
       .is_out_of_time(@pairing.control, side, time_in_play(events_at(self, now), now))
   }
 
-  claim presses_in(events_at(self, now)) == presses_by(@log.presses, now)
+  claim presses_in(events_at(self, now)) == presses_by(log_at(self, now), now)
   claim lists_all(result.presses, events_at(self, now), canceled_at(self, now))
+  claim result.starters == starters_in(events_at(self, now))
 
-  events = @events()
+  struck_out = struck_out_presses(@rulings, now)
+  events = @events(@log.presses.filter(press => not struck_out.has(press)))
   proof story.presses_up_to(events, now)
   rebuild(@pairing.control, events, @rulings, now)
 }
@@ -72,22 +85,25 @@ fn rebuild(control: Control, events: [Event], rulings: [Ruling], now: Moment) ->
   }
 
   claim lists_all(result.presses, past, corrected)
+  claim result.starters == starters_in(past)
 
   canceled = canceled_presses(rulings, now)
   proof timekeeper.only_own_cancels_matter(control, past, canceled.keys(), corrected)
   replay.replay(control, events[..count_by(events, now)], canceled, now)
 }
 
-// Returns the presses and the rulings on the clocks in order of time. A press comes before a ruling
-// that was made at the same instant.
-fn Board.events(self) -> List<Event> {
-  claim in_order(result) and result == story_of(@pairing.control, @log.presses, @rulings)
-  claim presses_in(result) == @log.presses
+// Returns these presses and the rulings on the clocks in order of time. A press comes before a
+// ruling that was made at the same instant.
+fn Board.events(self, presses: [Press]) -> List<Event> {
+  proved require in_order(story.as_events(presses))
 
-  var events = @log.presses.map(press => Event { at: press.at, what: :press(press.side) })
+  claim in_order(result) and result == story_of(@pairing.control, presses, @rulings)
+  claim presses_in(result) == presses
+
+  var events = presses.map(press => Event { at: press.at, what: :press(press.side) })
   for done, ruling in @rulings {
-    invariant in_order(events) and presses_in(events) == @log.presses
-    invariant events == story_of(@pairing.control, @log.presses, @rulings[..done])
+    invariant in_order(events) and presses_in(events) == presses
+    invariant events == story_of(@pairing.control, presses, @rulings[..done])
 
     hold = ruling.action.hold() else continue
     var what: Happening = :hold(hold)
@@ -135,6 +151,25 @@ fn canceled_presses(rulings: [Ruling], now: Moment) -> Set<Press> {
   canceled
 }
 
+fn struck_out_presses(rulings: [Ruling], now: Moment) -> Set<Press> {
+  claim every press: Press {
+    result.has(press) == struck_out_by(rulings_by(rulings, now)).has(press)
+  }
+
+  var struck_out = Set<Press>()
+  for done, ruling in rulings {
+    invariant every press: Press {
+      struck_out.has(press) == struck_out_by(rulings_by(rulings[..done], now)).has(press)
+    }
+
+    if ruling.at > now { continue }
+    if ruling.action is :strike_out(press) { struck_out.add(press) }
+    if ruling.action is :bring_back(press) { _ = struck_out.swap_remove(press) }
+  }
+
+  struck_out
+}
+
 // Returns the game as it would be if this ruling were made.
 pub fn Board.preview(self, action: Action, now: Moment) -> Game {
   ruling = Ruling { at: now, board: @pairing.board, action }
@@ -153,6 +188,9 @@ pub table Refusal  | message: Str {
   is_first_press   | "the first press starts the game, and can't be canceled."
   already_canceled | "that press is already canceled."
   not_canceled     | "that press isn't canceled."
+  not_a_starter    | "only a press that set the clocks going can be struck out."
+  is_struck_out    | "that press is struck out."
+  not_struck_out   | "that press isn't struck out."
 }
 
 pub fn Board.refusal(self, action: Action, now: Moment) -> Refusal? {
@@ -168,7 +206,8 @@ pub fn Board.refusal(self, action: Action, now: Moment) -> Refusal? {
   // Otherwise a resume could be dated before its pause.
   if @rulings.any(ruling => ruling.at > now) { return :clock_behind }
 
-  Replay { game, presses } = @as_of(now)
+  Replay { game, presses, starters } = @as_of(now)
+  struck_out = struck_out_presses(@rulings, now)
   match action {
     :pause => match game.hold {
       :free => none
@@ -183,6 +222,10 @@ pub fn Board.refusal(self, action: Action, now: Moment) -> Refusal? {
     :reopen => if game.hold is :ended(_) { none } else { :no_result }
     :record(:time_loss(side)) => if game.time_left(side) < 0s { none } else { :has_time_left }
     :record(_) => if game.late_press is none { none } else { :lost_on_time }
+    :bring_back(press) => if struck_out.has(press) { none } else { :not_struck_out }
+    :strike_out(press) if starters.has(press) => none
+    :strike_out(press) | :cancel(press) | :restore(press) if struck_out.has(press) => :is_struck_out
+    :strike_out(_) => :not_a_starter
     :cancel(press) => match presses.first_where(judged => judged.press == press)?.fate {
       none => :no_such_press
       some(:started) => :is_first_press

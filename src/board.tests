@@ -91,7 +91,7 @@ test "the order in which presses reach the log doesn't matter" (made: List<(Seco
   expect shuffled == board.as_of(at(40))
 }
 
-test "no ruling changes the time played so far" (times: List<Second>, steps: List<(Action, u8)>) {
+test "only striking out changes the time played" (times: List<Second>, steps: List<(Action, u8)>) {
   var board = board_with(1, "5s+2x3s", times.map(time => Int(time)).sorted())
   for index, (drawn, choice) in steps {
     // A generated press is never in the log, so this picks one that is.
@@ -99,13 +99,17 @@ test "no ruling changes the time played so far" (times: List<Second>, steps: Lis
     action: Action = match drawn {
       :cancel(_) => :cancel(chosen)
       :restore(_) => :restore(chosen)
+      :strike_out(_) => :strike_out(chosen)
+      :bring_back(_) => :bring_back(chosen)
       else => drawn
     }
 
     now = index * 5
     before = board.as_of(at(now)).game.total_used()
     rule(edit board, now, action) catch Refusal(_) {}
-    expect board.as_of(at(now)).game.total_used() == before
+    if action is not :strike_out(_) | :bring_back(_) {
+      expect board.as_of(at(now)).game.total_used() == before
+    }
   }
 }
 
@@ -184,4 +188,25 @@ test "a move during a pause counts, even if a late log led to a loss being recor
   rule(edit board, 50, :reopen)
   rule(edit board, 60, :resume)
   expect board.status_at(100) is :running and board.as_of(at(100)).game.moves == 4
+}
+
+test "only a press that set the clocks going can be struck out, and it can't be corrected then" {
+  var board = board_with(1, "10m", [0, 5])
+  (start, move) = (press(0, :gote), press(5, :sente))
+  expect rule(edit board, 9, :strike_out(each(move, press(0, :sente)))) fails :not_a_starter
+  expect rule(edit board, 9, :bring_back(start)) fails :not_struck_out
+  rule(edit board, 9, :strike_out(start))
+  again: Action = each(:strike_out(start), :cancel(start), :restore(start))
+  expect rule(edit board, 9, again) fails :is_struck_out
+  expect rule(edit board, 9, :cancel(move)) fails :is_first_press
+}
+
+test "a loss that was recorded after a false start is judged again once that's struck out" {
+  var board = board_with(1, "15m+30s", [])
+  board.log = press_log.parse(log_text([0]) + log_text([960, 965]))
+  rule(edit board, 975, :record(:time_loss(:sente)))
+  rule(edit board, 980, :strike_out(press(0, :gote)))
+  expect board.status_at(999) is :disputed and board.as_of(at(999)).game.total_used() == 15s
+  rule(edit board, 999, :bring_back(press(0, :gote)))
+  expect board.status_at(999) == :over(:time_loss(:sente))
 }

@@ -67,13 +67,15 @@ test "every kind of ruling is read back as it was made" {
     :pause,
     :cancel(knock),
     :restore(knock),
+    :strike_out(press(0, :gote)),
+    :bring_back(press(0, :gote)),
     :record(:draw),
     :reopen,
     :resume,
   ]
   for action in actions { make_ruling("round", edit current, ruling_at(9, action)) }
   make_ruling("round", edit current, ruling_at(9999, :record(:time_loss(:sente))))
-  expect current.rulings().size == 7 and load("round") == current
+  expect current.rulings().size == 9 and load("round") == current
 }
 
 test "a ruling is judged by presses that the wall hasn't read yet" {
@@ -472,4 +474,43 @@ test "a wall whose log looks whole takes in presses that another wall puts back"
   refresh("round", edit first, at(20))
   refresh("round", edit second, at(20))
   expect second.boards[1].log == press_log.parse(log_text([0, 5, 12, 13]))
+}
+
+test "a struck-out press is in no wall's clocks, results or estimate, even after a restart" {
+  write("boards.csv", two_boards)
+  write("board-7.log", log_text([0]) + log_text([960, 965]))
+  var desk = load("round"), hall = load("round")
+  make_ruling("round", edit desk, ruling_at(975, :pause))
+  refresh("round", edit hall, at(975))
+  expect results_file().contains("sente lost on time")
+
+  make_ruling("round", edit desk, ruling_at(980, :strike_out(press(0, :gote))))
+  refresh("round", edit hall, at(980))
+  expect results_file() == results.to_csv([])
+
+  Disk.restart(0)
+  history = History.new([PastGame { control: desk.board(7).pairing.control, length: 100s }])
+  for wall in [desk, hall, load("round")] {
+    standings = wall.standings(at(990))
+    expect (standings[1].game.used(:sente), standings[1].game.used(:gote)) == (5s, 10s)
+    expect history.estimate(standings).waits?.likely == 85s
+  }
+}
+
+test "of two walls that strike out one press at once, one is refused" {
+  opened = started_round()
+  accepted = tasks.map([1, 2], _ => {
+    var own = copy opened
+    make_ruling(
+      "round",
+      edit own,
+      ruling_at(9, :strike_out(press(0, :gote))),
+    ) catch Refusal.is_struck_out {
+      return false
+    }
+
+    true
+  })
+
+  expect accepted.count(is_accepted => is_accepted) == 1 and load("round").rulings().size == 1
 }

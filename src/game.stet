@@ -91,6 +91,8 @@ pub fn Game.is_flag_down(self) -> Bool { @time_left(@mover) < 0s }
 
 pub fn Game.is_in_pause(self) -> Bool { @hold is :paused or @is_pause_disputed }
 
+pub fn Game.is_ticking(self) -> Bool { @started is not none and @hold is :free }
+
 // Returns how long the game has lasted, leaving out pauses and any time after a flag fell.
 pub fn Game.length(self) -> Duration { @used(:sente) + @used(:gote) + min(@time_left(@mover), 0s) }
 

@@ -7,12 +7,13 @@ import ./control { Control }
 import ./game { Game, Side }
 import ./replay { Event, Press }
 import ./story {
-  beyond, canceled_at, events_at, in_order, presses_by, rulings_by, sheet_at, story_of, up_to,
+  beyond, canceled_at, events_at, in_order, log_at, presses_by, rulings_by, sheet_at, story_of,
+  struck_out_at, up_to,
 }
 import ./timekeeper { Account, Sheet, Stopwatch, sheet_after, stopwatch_after }
 
-// Once a press is late, no later press, pause or result takes the loss back. It takes a cancel or a
-// restore of a press up to that one, or finding something that happened before it.
+// Once a press is late, no later press, pause or result takes the loss back. It takes a ruling on
+// a press up to that one, or finding something that happened before it.
 pub proof fn a_settled_loss_stands(
   first: Board,
   now: Moment,
@@ -21,7 +22,7 @@ pub proof fn a_settled_loss_stands(
   late: Moment,
 ) {
   require second.pairing == first.pairing and later >= late
-  require presses_by(second.log.presses, late) == presses_by(first.log.presses, late)
+  require presses_by(log_at(second, later), late) == presses_by(log_at(first, now), late)
   require rulings_by(second.rulings, late) == rulings_by(first.rulings, late)
   require every press: Press {
     press.at > late or canceled_at(second, later).has(press) == canceled_at(first, now).has(press)
@@ -36,13 +37,15 @@ pub proof fn a_settled_loss_stands(
 }
 
 // Canceling or restoring a press leaves the total of the two clocks the same, at that moment and at
-// any other. No other ruling changes the time played until it was made.
+// any other. No pause or result changes the time played until it was made.
 pub proof fn a_ruling_conserves_time(before: Board, after: Board, ruling: Ruling, now: Moment) {
   require is_ruled(before, after, ruling)
+  require ruling.action is not :strike_out(_) | :bring_back(_)
   require ruling.action is :cancel(_) | :restore(_) or now == ruling.at
 
   claim after.as_of(now).game.total_used() == before.as_of(now).game.total_used()
 
+  log_is_unchanged(before, after, ruling, now)
   if ruling.action is not :cancel(_) | :restore(_) { ruling_comes_last(before, after, ruling) }
 }
 
@@ -111,6 +114,37 @@ pub proof fn a_held_clock_stands_still(board: Board, now: Moment, later: Moment,
       canceled_at(board, now),
       side,
     )
+  }
+}
+
+// A board is as it would be if its struck-out presses had never been logged, and the manager had
+// made just the other rulings. So a press that's brought back is as it was, too.
+pub proof fn a_struck_out_press_has_no_effect(board: Board, plain: Board, now: Moment) {
+  require plain.pairing == board.pairing and plain.rulings == other_rulings(board.rulings)
+  require plain.log.presses
+    == board.log.presses.filter(press => not struck_out_at(board, now).has(press))
+
+  spec first = board.as_of(now).game
+  spec second = plain.as_of(now).game
+  claim is_alike(first, second)
+
+  striking_tells_no_story(board.pairing.control, log_at(board, now), board.rulings)
+  striking_cancels_nothing(board.rulings, now)
+  prove log_at(plain, now) == log_at(board, now)
+  prove events_at(plain, now) == events_at(board, now)
+  watch = stopwatch_after(events_at(board, now)).run_to(now)
+  one_sheet_is_one_game(first, second, sheet_at(board, now), watch)
+}
+
+spec fn other_rulings(rulings: [Ruling]) -> [Ruling] {
+  rulings.filter(ruling => ruling.action is not :strike_out(_) | :bring_back(_))
+}
+
+// The games have the same clocks and result, and have lasted as long.
+spec fn is_alike(first: Game, second: Game) -> Bool {
+  first.status() == second.status() and first.length() == second.length() and every side: Side {
+    first.player(side) == second.player(side)
+      and first.move_in_progress(side) == second.move_in_progress(side)
   }
 }
 

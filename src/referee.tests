@@ -19,6 +19,9 @@ data Referee {
   first_press: Press? = none,
   seen: List<Press> = [],
   canceled: List<Press> = [],
+  struck_out: List<Press> = [],
+  // The presses that set a mistaken loss aside.
+  played_on: List<Press> = [],
 }
 
 fn Referee.is_out(self, side: Side) -> Bool { @counters[Int(side)].is_out }
@@ -67,7 +70,7 @@ fn watch(control: Control, presses: [Press], rulings: [Ruling], now: Int) -> Ref
           is_mistaken = outcome is :time_loss(side) and not referee.is_out(side)
           (referee.hold, referee.is_paused) = (:ended(outcome), referee.is_paused and is_mistaken)
         }
-        :cancel(_) | :restore(_) => {}
+        :cancel(_) | :restore(_) | :strike_out(_) | :bring_back(_) => {}
       }
     }
   }
@@ -75,21 +78,30 @@ fn watch(control: Control, presses: [Press], rulings: [Ruling], now: Int) -> Ref
   referee
 }
 
-// The same, but first strikes out each mistaken loss on time that the players played through.
+// The same, but first takes out the presses that are struck out, and then each mistaken loss on
+// time that the players played through.
 fn review(board: Board, now: Int) -> Referee {
-  var kept = List<Ruling>(), mistaken = List<Size>()
+  var struck_out = List<Press>()
+  for ruling in board.rulings {
+    if ruling.action is :strike_out(pressed) { struck_out.push(pressed) }
+    if ruling.action is :bring_back(pressed) { struck_out.retain(each => each != pressed) }
+  }
+
+  presses = board.log.presses.filter(pressed => not struck_out.has(pressed))
+  var kept = List<Ruling>(), mistaken = List<Size>(), played_on = List<Press>()
   for second in 0..=now {
-    if board.log.presses.any(pressed => pressed.at == at(second)) {
+    if presses.first_where(each => each.at == at(second)) is some(pressed) {
+      if not mistaken.is_empty() { played_on.push(pressed) }
       while mistaken.pop() is some(place) { _ = kept.remove(place) }
     }
 
     for ruling in board.rulings {
       if ruling.at != at(second) { continue }
-      so_far = watch(board.pairing.control, board.log.presses, kept, second)
+      so_far = watch(board.pairing.control, presses, kept, second)
       is_in_play = so_far.hold is :free or not mistaken.is_empty()
       if ruling.action is :record(:time_loss(side)) and is_in_play and not so_far.is_out(side) {
         mistaken.push(kept.size)
-      } else if ruling.action is not :cancel(_) | :restore(_) {
+      } else if ruling.action is :pause | :resume | :reopen | :record(_) {
         mistaken.clear()
       }
 
@@ -97,7 +109,7 @@ fn review(board: Board, now: Int) -> Referee {
     }
   }
 
-  watch(board.pairing.control, board.log.presses, kept, now)
+  Referee { ..watch(board.pairing.control, presses, kept, now), struck_out, played_on }
 }
 
 fn Referee.status(self) -> Status {
@@ -117,6 +129,8 @@ fn Referee.allows(self, action: Action) -> Bool {
     :record(_) => @late_press is none
     :cancel(pressed) => @can_correct(pressed) and not @canceled.has(pressed)
     :restore(pressed) => @can_correct(pressed) and @canceled.has(pressed)
+    :strike_out(pressed) => @first_press == pressed or @played_on.has(pressed)
+    :bring_back(pressed) => @struck_out.has(pressed)
   }
 }
 
@@ -131,20 +145,30 @@ fn every_action(made: [Press]) -> List<Action> {
     actions.extend([:record(:win(side)), :record(:time_loss(side))])
   }
 
-  for pressed in made { actions.extend([:cancel(pressed), :restore(pressed)]) }
+  for pressed in made {
+    actions.extend([
+      :cancel(pressed),
+      :restore(pressed),
+      :strike_out(pressed),
+      :bring_back(pressed),
+    ])
+  }
+
   actions
 }
 
 // Each kind of ruling is about as likely as another, however many presses there are.
 fn choose_action(edit rng: random.Rng, allowed: [Action]) -> Action? {
-  kind = rng.below(8)
+  kind = rng.below(10)
   rng.choice(allowed.filter(action => match action {
     :pause => kind == 0
-    :resume | :reopen => kind >= 4
-    :record(:time_loss(_)) => kind >= 3
+    :resume | :reopen => 4 <= kind < 8
+    :record(:time_loss(_)) => 3 <= kind < 8
     :record(_) => kind == 1
     :cancel(_) => kind == 2
     :restore(_) => kind == 3
+    :strike_out(_) => kind == 8
+    :bring_back(_) => kind == 9
   }))
 }
 
@@ -184,7 +208,10 @@ fn play_a_game(seed: Int, allowance: Str) {
     preview = board.preview(action, at(now))
     rule(edit board, now, action)
     compare(board, review(board, now), now)
-    expect board.as_of(at(now)).game == preview and preview.total_used() == before.total_used()
+    expect board.as_of(at(now)).game == preview
+    if action is not :strike_out(_) | :bring_back(_) {
+      expect preview.total_used() == before.total_used()
+    }
   }
 }
 

@@ -3,7 +3,7 @@
 import ./control { Control }
 import ./game { Fate, Game, Hold, Side }
 import ./timekeeper {
-  is_kept_right, presses_before_start, sheet_after, stopwatch_after, time_in_play,
+  is_kept_right, presses_before_start, sheet_after, starters_in, stopwatch_after, time_in_play,
 }
 
 pub data Press { at: Moment, side: Side }
@@ -19,7 +19,9 @@ pub data Event { at: Moment, what: Happening }
 // `spent` is how long the move had taken, if it was that player's move.
 pub data JudgedPress { press: Press, fate: Fate, spent: Duration? }
 
-pub data Replay { game: Game, presses: List<JudgedPress> }
+// `starters` are the presses that set the clocks going: the one that started the game, and each
+// that set a mistaken loss aside.
+pub data Replay { game: Game, presses: List<JudgedPress> = [], starters: List<Press> = [] }
 
 pub spec fn presses_in(events: [Event]) -> [Press] {
   events.filter_map(event => if event.what is :press(side) {
@@ -57,8 +59,9 @@ pub fn replay(control: Control, events: [Event], canceled: Set<Press>, now: Mome
   }
 
   claim lists_all(result.presses, events, canceled.keys())
+  claim result.starters == starters_in(events)
 
-  if events.is_empty() { return Replay { game: Game.new(control, now), presses: [] } }
+  if events.is_empty() { return Replay { game: Game.new(control, now) } }
   var replayed = apply_events(control, events, canceled)
   replayed.game.advance(now)
   replayed
@@ -73,6 +76,7 @@ fn apply_events(control: Control, events: [Event], canceled: Set<Press>) -> Repl
   claim result.game.control == control
   claim sheet_after(control, events, canceled.keys()).agrees_with(result.game)
   claim lists_all(result.presses, events, canceled.keys())
+  claim result.starters == starters_in(events)
 
   // A loss is only ever settled by the loser's own press, and never by a canceled one.
   claim if result.game.late_press is some(at) {
@@ -81,12 +85,14 @@ fn apply_events(control: Control, events: [Event], canceled: Set<Press>) -> Repl
   }
 
   var game = Game.new(control, events[0].at), presses = List<JudgedPress>()
+  var starters = List<Press>()
   for done, event in events {
     invariant done == 0 or game.at == events[done - 1].at
     invariant stopwatch_after(events[..done]).agrees_with(game)
     invariant game.control == control
     invariant sheet_after(control, events[..done], canceled.keys()).agrees_with(game)
     invariant lists_all(presses, events[..done], canceled.keys())
+    invariant starters == starters_in(events[..done])
     invariant 0 <= presses_before_start(events[..done]) <= presses.size
     invariant (presses_before_start(events[..done]) == presses.size) == (game.started is none)
     invariant if game.late_press is some(at) {
@@ -100,15 +106,17 @@ fn apply_events(control: Control, events: [Event], canceled: Set<Press>) -> Repl
       :hold(hold) => game.set_hold(hold)
       :mistaken_loss(loser) => game.record_mistaken_loss(loser)
       :press(side) => {
+        was_ticking = game.is_ticking()
         game.notice_play()
         press = Press { at: event.at, side }
         spent = game.move_in_progress(side)
         presses.push(JudgedPress { press, fate: game.press(side, canceled.has(press)), spent })
+        if game.is_ticking() and not was_ticking { starters.push(press) }
       }
     }
   }
 
-  Replay { game, presses }
+  Replay { game, presses, starters }
 }
 
 // The next two functions only state rules about a pair of replays, and the program never calls

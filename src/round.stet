@@ -99,7 +99,7 @@ pub fn Round.standings(self, now: Moment) -> List<Standing> {
 }
 
 pub fn Round.standing(self, of: Board, now: Moment) -> Standing {
-  Replay { game, presses } = of.as_of(now)
+  Replay { game, presses, .. } = of.as_of(now)
   Standing { pairing: of.pairing, game, presses, warnings: @warnings(of, game, now) }
 }
 

@@ -2,7 +2,9 @@
 import ./board { Action, Board, Ruling }
 import ./control { Control }
 import ./replay { Event, Happening, Press, presses_in }
-import ./timekeeper { Sheet, presses_before_start, sheet_after, stopwatch_after, time_in_play }
+import ./timekeeper {
+  Sheet, presses_before_start, sheet_after, starters_in, stopwatch_after, time_in_play,
+}
 
 pub spec fn in_order(events: [Event]) -> Bool {
   every later in 0..events.size {
@@ -37,6 +39,30 @@ pub spec fn canceled_by(rulings: [Ruling]) -> [Press] {
   }
 }
 
+// The presses that were struck out, and haven't been brought back since.
+pub spec fn struck_out_by(rulings: [Ruling]) -> [Press] {
+  last = rulings.last() else return []
+  earlier = struck_out_by(rulings[..rulings.size - 1])
+  match last.action {
+    :strike_out(press) => earlier + [press]
+    :bring_back(press) => earlier.filter(each => each != press)
+    else => earlier
+  }
+}
+
+pub spec fn struck_out_at(board: Board, now: Moment) -> [Press] {
+  struck_out_by(rulings_by(board.rulings, now))
+}
+
+// The log as it would be if no press that's struck out had been logged.
+pub spec fn log_at(board: Board, now: Moment) -> [Press] {
+  without(board.log.presses, struck_out_at(board, now))
+}
+
+pub spec fn without(presses: [Press], gone: [Press]) -> [Press] {
+  presses.filter(press => not gone.has(press))
+}
+
 // What a ruling does to the clocks, given the events and the rulings before it.
 pub spec fn effect_of(
   ruling: Ruling,
@@ -47,7 +73,7 @@ pub spec fn effect_of(
   match ruling.action {
     :pause | :reopen => :hold(:paused)
     :resume => :hold(:free)
-    :cancel(_) | :restore(_) => none
+    :cancel(_) | :restore(_) | :strike_out(_) | :bring_back(_) => none
     :record(:time_loss(side))
       if not sheet_after(control, events, canceled_by(rulings))
         .is_out_of_time(control, side, time_in_play(events, ruling.at)) => :mistaken_loss(side)
@@ -70,7 +96,7 @@ pub spec fn story_of(control: Control, presses: [Press], rulings: [Ruling]) -> [
 }
 
 pub spec fn events_at(board: Board, now: Moment) -> [Event] {
-  up_to(story_of(board.pairing.control, board.log.presses, board.rulings), now)
+  up_to(story_of(board.pairing.control, log_at(board, now), board.rulings), now)
 }
 
 pub spec fn canceled_at(board: Board, now: Moment) -> [Press] {
@@ -93,12 +119,14 @@ pub spec fn is_allowed(board: Board, action: Action, now: Moment) -> Bool {
     :record(_) => sheet.late_press is none
     :cancel(press) => can_correct(board, press, now) and not canceled_at(board, now).has(press)
     :restore(press) => can_correct(board, press, now) and canceled_at(board, now).has(press)
+    :strike_out(press) => starters_in(events_at(board, now)).has(press)
+    :bring_back(press) => struck_out_at(board, now).has(press)
   }
 }
 
-// The press has been made, and isn't the one that started the game.
+// The press has been made, isn't struck out, and isn't the one that started the game.
 spec fn can_correct(board: Board, press: Press, now: Moment) -> Bool {
-  made = presses_by(board.log.presses, now)
+  made = presses_by(log_at(board, now), now)
   made.has(press) and made.get(presses_before_start(events_at(board, now))) != press
 }
 

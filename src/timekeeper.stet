@@ -56,6 +56,19 @@ pub spec fn presses_before_start(events: [Event]) -> Int {
   presses_before_start(events[..events.size - 1]) + if is_early { 1 } else { 0 }
 }
 
+// The presses at which the stopwatch began to run.
+pub spec fn starters_in(events: [Event]) -> [Press] {
+  last = events.last() else return []
+  earlier = events[..events.size - 1]
+  (before, after) = (stopwatch_after(earlier), stopwatch_after(events))
+  began = after.started and after.hold is :free and not (before.started and before.hold is :free)
+  if began and last.what is :press(side) {
+    starters_in(earlier) + [Press { at: last.at, side }]
+  } else {
+    starters_in(earlier)
+  }
+}
+
 // The time since the start, less pauses and the time after a result.
 pub spec fn time_in_play(events: [Event], until: Moment) -> Int {
   stopwatch_after(events).run_to(until).played

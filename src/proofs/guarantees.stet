@@ -7,13 +7,13 @@ proof fn splits_in_two(events: [Event], time: Moment) {
   claim in_order(up_to(events, time)) and in_order(beyond(events, time))
 }
 
-proof fn story_is_in_order(board: Board, rulings: [Ruling]) {
-  claim in_order(story_of(board.pairing.control, board.log.presses, rulings))
+proof fn story_is_in_order(board: Board, now: Moment, rulings: [Ruling]) {
+  claim in_order(story_of(board.pairing.control, log_at(board, now), rulings))
 
   if rulings.last() is some(last) {
     earlier = rulings[..rulings.size - 1]
-    story_is_in_order(board, earlier)
-    splits_in_two(story_of(board.pairing.control, board.log.presses, earlier), last.at)
+    story_is_in_order(board, now, earlier)
+    splits_in_two(story_of(board.pairing.control, log_at(board, now), earlier), last.at)
   }
 }
 
@@ -106,7 +106,7 @@ proof fn sheet_closed_at_late_press(
 
 proof fn sheet_is_settled(first: Board, now: Moment, second: Board, later: Moment, late: Moment) {
   require second.pairing == first.pairing and later >= late
-  require presses_by(second.log.presses, late) == presses_by(first.log.presses, late)
+  require presses_by(log_at(second, later), late) == presses_by(log_at(first, now), late)
   require rulings_by(second.rulings, late) == rulings_by(first.rulings, late)
   require every press: Press {
     press.at > late or canceled_at(second, later).has(press) == canceled_at(first, now).has(press)
@@ -116,12 +116,12 @@ proof fn sheet_is_settled(first: Board, now: Moment, second: Board, later: Momen
   claim sheet_at(second, later) == sheet_at(first, now)
 
   control = first.pairing.control
-  first_story = story_of(control, first.log.presses, first.rulings)
-  second_story = story_of(control, second.log.presses, second.rulings)
+  first_story = story_of(control, log_at(first, now), first.rulings)
+  second_story = story_of(control, log_at(second, later), second.rulings)
 
   // Both stories are in order, and so are the parts of them that the two looks see.
-  story_is_in_order(first, first.rulings)
-  story_is_in_order(second, second.rulings)
+  story_is_in_order(first, now, first.rulings)
+  story_is_in_order(second, later, second.rulings)
   splits_in_two(first_story, now)
   splits_in_two(second_story, later)
 
@@ -130,9 +130,9 @@ proof fn sheet_is_settled(first: Board, now: Moment, second: Board, later: Momen
   cuts_commute(first_story, late, now)
 
   // The second look begins with the same events, which close its sheet too.
-  past_ignores_future(control, first.log.presses, first.rulings, late)
-  past_ignores_future(control, second.log.presses, second.rulings, late)
-  common = events_at(first, late)
+  past_ignores_future(control, log_at(first, now), first.rulings, late)
+  past_ignores_future(control, log_at(second, later), second.rulings, late)
+  common = up_to(first_story, late)
   timekeeper.only_own_cancels_matter(
     control,
     common,
@@ -149,13 +149,20 @@ proof fn sheet_is_settled(first: Board, now: Moment, second: Board, later: Momen
   )
 }
 
+proof fn log_is_unchanged(before: Board, after: Board, ruling: Ruling, now: Moment) {
+  require is_ruled(before, after, ruling) and ruling.action is not :strike_out(_) | :bring_back(_)
+  claim log_at(after, now) == log_at(before, now)
+
+  prove struck_out_at(after, now) == struck_out_at(before, now)
+}
+
 proof fn ruling_comes_last(before: Board, after: Board, ruling: Ruling) {
-  require is_ruled(before, after, ruling)
+  require is_ruled(before, after, ruling) and log_at(after, ruling.at) == log_at(before, ruling.at)
   claim timekeeper.time_in_play(events_at(after, ruling.at), ruling.at)
     == timekeeper.time_in_play(events_at(before, ruling.at), ruling.at)
 
   control = before.pairing.control
-  events = story_of(control, before.log.presses, before.rulings)
+  events = story_of(control, log_at(before, ruling.at), before.rulings)
   past = events_at(before, ruling.at)
   if story.effect_of(ruling, control, past, rulings_by(before.rulings, ruling.at)) is some(what) {
     cuts_commute(events, ruling.at, ruling.at)
@@ -181,14 +188,16 @@ proof fn only_presses_follow(board: Board, now: Moment, later: Moment) {
   claim events_at(board, later) == events_at(board, now) + beyond(events_at(board, later), now)
   claim are_presses(beyond(events_at(board, later), now))
   claim canceled_at(board, later) == canceled_at(board, now)
+  claim log_at(board, later) == log_at(board, now)
 
-  events = story_of(board.pairing.control, board.log.presses, board.rulings)
-  story_is_in_order(board, board.rulings)
+  filter_same(board.rulings, ruling => ruling.at <= now, ruling => ruling.at <= later)
+  prove log_at(board, later) == log_at(board, now)
+  events = story_of(board.pairing.control, log_at(board, now), board.rulings)
+  story_is_in_order(board, now, board.rulings)
   splits_in_two(events, later)
   splits_in_two(events_at(board, later), now)
   cuts_commute(events, now, later)
-  holds_come_from_rulings(board.pairing.control, board.log.presses, board.rulings)
-  filter_same(board.rulings, ruling => ruling.at <= now, ruling => ruling.at <= later)
+  holds_come_from_rulings(board.pairing.control, log_at(board, now), board.rulings)
 }
 
 proof fn time_left_is_on_sheet(game: Game, sheet: Sheet, watch: Stopwatch, side: Side) {
@@ -252,6 +261,7 @@ proof fn ruling_is_inserted(
   spec past = events_at(before, ruling.at)
 
   require is_ruled(before, after, ruling) and now >= ruling.at
+  require log_at(before, now) == log_at(before, ruling.at)
   require story.effect_of(
     ruling,
     before.pairing.control,
@@ -263,7 +273,8 @@ proof fn ruling_is_inserted(
     == past + [Event { at: ruling.at, what }] + beyond(events_at(before, now), ruling.at)
   claim canceled_at(after, now) == canceled_at(before, now)
 
-  events = story_of(before.pairing.control, before.log.presses, before.rulings)
+  log_is_unchanged(before, after, ruling, now)
+  events = story_of(before.pairing.control, log_at(before, now), before.rulings)
   insertion_cut(events, Event { at: ruling.at, what }, now)
   cuts_commute(events, ruling.at, now)
 }
@@ -297,4 +308,29 @@ proof fn presses_ignore_mistake(
     prove hasty[..hasty.size - 1] == past + [mistake] + earlier
     prove prompt[..prompt.size - 1] == past + earlier
   }
+}
+
+proof fn striking_cancels_nothing(rulings: [Ruling], time: Moment) {
+  spec others = rulings_by(other_rulings(rulings), time)
+  claim story.canceled_by(others) == story.canceled_by(rulings_by(rulings, time))
+  claim story.struck_out_by(others).is_empty()
+
+  if rulings.size > 0 { striking_cancels_nothing(rulings[..rulings.size - 1], time) }
+}
+
+proof fn striking_tells_no_story(control: Control, presses: [Press], rulings: [Ruling]) {
+  claim story_of(control, presses, other_rulings(rulings)) == story_of(control, presses, rulings)
+
+  if rulings.last() is some(last) {
+    earlier = rulings[..rulings.size - 1]
+    striking_tells_no_story(control, presses, earlier)
+    striking_cancels_nothing(earlier, last.at)
+  }
+}
+
+proof fn one_sheet_is_one_game(first: Game, second: Game, sheet: Sheet, watch: Stopwatch) {
+  require sheet.agrees_with(first) and watch.agrees_with(first) and first.control == second.control
+  require sheet.agrees_with(second) and watch.agrees_with(second)
+  require sheet.late_press is none or sheet.mover is not none
+  claim is_alike(first, second)
 }
