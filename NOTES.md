@@ -5,9 +5,7 @@
 - **What does a board's log look like?** The brief doesn't say, so README.md defines a line for each press. Real boards may need another `press_log.parse`.
 - **Is a press at the very last instant in time?** Here it is: 30 seconds of byoyomi allow a move of exactly 30 seconds. A hall that counts "ten" as a loss would want the opposite.
 - **May the manager overrule a fallen flag?** Boards don't log resignations, so a flag often falls after the game has ended. Here the manager may record any result until a late press is in the log. From then on the loss stands, unless that press or an earlier one is canceled or restored, or an earlier one turns up.
-- **What if a loss on time is recorded against a press that was in time, but not yet read?** The clocks stay stopped and the board is disputed, since the players have probably stopped too. But if either presses before the next pause or result, play went on. The loss is then set aside, and the clocks count as if it had never been recorded, as they would with a prompt log. So a stray press after the players have stopped can drop a flag, or be late. Canceling it takes back a loss, but not the time.
 - **Does a log that starts again mean a new game?** Here it's the same game on a board that restarted, so the earlier presses still count. README.md says how to take them out for good.
-- **Can a false start be canceled?** Not here, since the time from then on would be lost. So a knock on the clock well before the round can make the first move late, and no key gives that time back. Pausing a board until its game begins prevents it. Otherwise the press has to be taken out, as README.md says.
 - **Should a press be trusted if it's stamped before one that was already read?** Here it is, since it may just have been delayed, and there's no warning. But a board whose clock is set back can then undo a loss, until that press is canceled. One stamped before the game becomes a false start. The wall could warn of such a press, or hold it for a ruling.
 - **Must the wall keep up on a slow disk?** Here the screen and keys wait while new presses are copied, so that none is shown and then lost. If twenty boards press at once and a sync takes 50 ms, a pause starts about 2 s after its key, and about 10 s at 250 ms. Copying in the background would end that, but a power cut could then lose a press that had been shown.
 
@@ -19,6 +17,7 @@
 5. **A ruling that the wall shows is never forgotten,** even if the power fails or another wall is open.
 6. **A board in time trouble is never behind a quiet one.**
 7. **The estimate uses only past games that lasted longer than this one has,** and says so when there are none.
+8. **A struck-out press has no effect on any clock, result or estimate,** even after a restart or on another wall.
 
 ## Other rules
 - A move that runs past a period loses that period. Running past the last one, or past the main time of a control with no byoyomi, drops the flag.
@@ -30,7 +29,10 @@
 - A card's warnings, and its result if it has one, take turns on its last line. So do troubles with the files, at the foot of the wall.
 - If the wall's copy of a log can't be read or written, the wall says so and goes on without it. Presses that weren't copied are then kept only until a restart.
 - Clocks run on past a flag, so pause a board before settling a dispute. Canceling a press can drop a flag.
-- A loss on time is mistaken if that player had time left when it was recorded, by the whole log and the cancels made until then. If the board was paused then, it stays disputed whoever presses. A card says "loss set aside" until the next pause, result or late press.
+- Only a press that set the clocks going can be struck out, even if it's canceled: the one that started the game, or one that set a mistaken loss aside. One that's struck out can always be brought back, as it was, and can't be canceled or restored meanwhile.
+- The press that starts the game can't be canceled, and starts it even if it was canceled before it became the first.
+- A loss on time is mistaken if that player had time left when it was recorded, by the whole log, less the presses that are struck out now, and the cancels made until then. So striking out a false start disputes a loss that was recorded because of it.
+- A mistaken loss leaves the clocks stopped and the board disputed. If either player presses before the next pause or result, it's set aside, and the clocks count as if it had never been recorded. If the board was paused then, it stays disputed whoever presses. A card says "loss set aside" until the next pause, result or late press.
 - A pause doesn't renew the period, though a move during one does. A reopened game is paused until it's resumed.
 - A board is in time trouble when either player has a minute or less of main time. Clocks are shown rounded up.
 - The order is: boards that need a ruling, time trouble (least time in hand first), paused, playing, not started, finished. Otherwise it's by number.

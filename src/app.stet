@@ -51,7 +51,7 @@ fn App.target(edit self) -> BoardNumber? {
   @selected
 }
 
-fn App.ask_for(edit self, action: Action, now: Moment) {
+pub fn App.ask_for(edit self, action: Action, now: Moment) {
   if @target() is some(number) { @request = Ruling { at: now, board: number, action } }
 }
 
@@ -62,7 +62,7 @@ pub fn App.open_result(edit self) {
 // The cursor starts on the latest press, which is the one most often disputed.
 pub fn App.open_presses(edit self, now: Moment) {
   number = @target() else return
-  if @round.board(number).as_of(now).presses.last() is some(latest) {
+  if @round.board(number).listing(now).last() is some(latest) {
     (@dialog, @notice) = (some(:presses(latest.press)), none)
   } else {
     @notice = Notice { text: "Board {number} has no presses yet.", is_error: true }

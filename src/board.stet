@@ -3,7 +3,7 @@ import csv
 import ./control { Control }
 import ./game { Game, Hold, Outcome, Side }
 import ./press_log { PressLog }
-import ./replay { Event, Happening, Press, Replay, lists_all, presses_in }
+import ./replay { Event, Happening, JudgedPress, Press, Replay, lists_all, presses_in }
 import ./story {
   canceled_at, canceled_by, effect_of, events_at, in_order, rulings_by, sheet_at, story_of,
   presses_by, up_to, beyond, log_at, struck_out_by,
@@ -168,6 +168,14 @@ fn struck_out_presses(rulings: [Ruling], now: Moment) -> Set<Press> {
   }
 
   struck_out
+}
+
+// Returns every press that has been made, with those that are struck out in their places.
+pub fn Board.listing(self, now: Moment) -> List<JudgedPress> {
+  replayed = Map.of(@as_of(now).presses, judged => (judged.press, judged))
+  @log.presses
+    .filter(press => press.at <= now)
+    .map(press => replayed.get(press) else JudgedPress { press, fate: :struck_out, spent: none })
 }
 
 // Returns the game as it would be if this ruling were made.

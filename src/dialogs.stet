@@ -10,6 +10,8 @@ import ./round { Standing }
 import ./wording
 
 const dialog_width = 64
+const list_width = 80
+const comparison_width = 60
 const visible_presses = 7
 
 pub fn result_dialog(edit state: App, standing: Standing, now: Moment) {
@@ -47,7 +49,7 @@ fn offer(edit state: App, key: Char, title: Str, action: Action, now: Moment) {
   if ui.is_pressed(:char(key)) { state.conclude_with(action, now) }
 }
 
-// Lists the presses, newest first, and shows what canceling the one at the cursor would do. The
+// Lists the presses, newest first, and shows what ruling on the one at the cursor would do. The
 // cursor is a press and not a row, so a press that arrives meanwhile can't slip under it.
 pub fn presses_dialog(
   edit state: App,
@@ -56,20 +58,21 @@ pub fn presses_dialog(
   local: Zone,
   now: Moment,
 ) {
-  presses = standing.presses.reversed()
+  presses = state.round.board(standing.pairing.board).listing(now).reversed()
   ui.dialog(
     "presses",
     "Presses on board {standing.pairing.board}",
-    width: :fixed(dialog_width),
+    width: :fixed(list_width),
     () => {
       if presses.find_where(judged => judged.press == cursor) is some(row) {
         moved_to = ui.list("list", presses.size, row, height: :fixed(visible_presses), index => {
-          ui.label(press_line(presses[index], local))
+          ui.label(press_line(presses[index], standing, local))
         })
 
         if moved_to != row { state.dialog = :presses(presses[moved_to].press) }
         ui.separator()
         correction(edit state, standing, presses[row], now)
+        striking_out(edit state, standing, presses[row], now)
       } else {
         ui.label("That press is no longer in the log.")
       }
@@ -86,13 +89,16 @@ table fate_text(fate: Fate) -> Str {
   :canceled      => "CANCELED"
   :out_of_turn   => "ignored: out of turn"
   :while_stopped => "ignored: clocks stopped"
+  :struck_out    => "STRUCK OUT"
 }
 
-fn press_line(judged: JudgedPress, local: Zone) -> Text {
+fn press_line(judged: JudgedPress, standing: Standing, local: Zone) -> Text {
   Press { at, side } = judged.press
   stamp = "{local.format("%H:%M:%S", at)}.{at.ms().floor_mod(1000).zero_pad(3)}"
   spent = if judged.spent is some(time) { wording.exact_seconds(time) } else { "" }
-  "{stamp}  {side.mark} {side.name.pad_end(5)} {spent.pad_start(10)}  {fate_text(judged.fate)}"
+  var marks: List<Str> = if judged.fate is :moved { [] } else { [fate_text(judged.fate)] }
+  if standing.starters.has(judged.press) { marks.push("x strikes out") }
+  "{stamp}  {side.mark} {side.name.pad_end(5)} {spent.pad_start(10)}  {marks.join(", ")}"
 }
 
 fn correction(edit state: App, standing: Standing, judged: JudgedPress, now: Moment) {
@@ -103,8 +109,35 @@ fn correction(edit state: App, standing: Standing, judged: JudgedPress, now: Mom
     return ui.text("No correction: {refusal.message}")
   }
 
-  (before, after) = (standing.game, ruled.preview(action, now))
-  heading = if is_canceled { "if restored" } else { "if canceled" }
+  show_effect(
+    standing,
+    ruled.preview(action, now),
+    if is_canceled { "if restored" } else { "if canceled" },
+  )
+  help = if is_canceled { "restore" } else { "cancel the press" }
+  if ui.is_pressed(:enter, help: help) { state.conclude_with(action, now) }
+}
+
+fn striking_out(edit state: App, standing: Standing, judged: JudgedPress, now: Moment) {
+  (action, heading, help) = if judged.fate is :struck_out {
+    (Action.bring_back(judged.press), "if brought back", "bring back")
+  } else {
+    (Action.strike_out(judged.press), "if struck out", "strike out")
+  }
+
+  ruled = state.round.board(standing.pairing.board)
+  if ruled.refusal(action, now) is none {
+    show_effect(standing, ruled.preview(action, now), heading)
+    if ui.is_pressed(:char('x'), help: help) { state.conclude_with(action, now) }
+  } else if ui.is_pressed(:char('x')) {
+    // Most presses can't be struck out, so the reason is only given to a manager who tries.
+    state.ask_for(action, now)
+  }
+}
+
+// Shows both clocks as they are, and as they would be after a ruling.
+fn show_effect(standing: Standing, after: Game, heading: Str) {
+  before = standing.game
   comparison("", "now", heading, Style { dim: true })
   for side in Side.all {
     name = "{side.mark} {standing.pairing.name(side)}"
@@ -113,9 +146,6 @@ fn correction(edit state: App, standing: Standing, judged: JudgedPress, now: Mom
 
   (was, will_be) = (wording.status_text(before), wording.status_text(after))
   comparison("", was, will_be, Style { color: if after.is_flag_down() { :red } else { :usual } })
-
-  help = if is_canceled { "restore" } else { "cancel the press" }
-  if ui.is_pressed(:enter, help: help) { state.conclude_with(action, now) }
 }
 
 fn clock_and_total(game: Game, side: Side) -> Text {
@@ -125,7 +155,7 @@ fn clock_and_total(game: Game, side: Side) -> Text {
 }
 
 fn comparison(name: Str, before: Str, after: Str, style: Style) {
-  ui.row(gap: 1, () => {
+  ui.row(width: :fixed(comparison_width), gap: 1, () => {
     ui.label(name, width: :fixed(12))
     ui.label(before, style: style, width: :fill)
     ui.label(after, style: style, width: :fill)

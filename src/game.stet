@@ -16,7 +16,7 @@ pub type Outcome = win(Side) | draw | time_loss(Side)
 pub type Hold = free | paused | ended(Outcome)
 
 // What became of a press.
-pub type Fate = started | moved | late | canceled | out_of_turn | while_stopped
+pub type Fate = started | moved | late | canceled | out_of_turn | while_stopped | struck_out
 
 // `used` is the time of the player's finished moves.
 pub data Player { reserve: Reserve, used: Duration = 0s }

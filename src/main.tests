@@ -5,6 +5,7 @@ import server/scenarios {
   HostProcess, becomes_true, count_files_containing, power_loss, read_file, remove_file,
   set_disk_fault, run_command, start_command, write_file,
 }
+import ./game { Side }
 import ./press_log
 import ./replay { Press }
 
@@ -259,5 +260,31 @@ test "a file of past games counts once, however often it's named" with scenarios
     (second, expected) =
       each(("past.csv", "rough guess"), ("./past.csv", "rough guess"), ("other.csv", "9 in 10"))
     type_and_see(start_command("round past.csv {second}", has_terminal: true), "", expected)
+  })
+}
+
+test "a false start that's struck out stays so on a new wall, until it's brought back"
+    with scenarios {
+  scenarios.run(main, autostart: false, () => {
+    start = Clock.now() - 975s
+    log = [(0s, Side.gote), (960s, Side.gote), (965s, Side.sente)].map(
+      ((time, side)) => press_log.line_for(Press { at: start + time, side })
+    )
+    write_file("round/boards.csv", two_boards)
+    write_file("round/board-2.log", log.join(""))
+    row = "2,Abe,Ono,15m+30s,sente lost on time"
+    wall = start_wall()
+    type_and_see(wall, "2p", "LATE, PAUSED")
+    expect becomes_true(2s, () => (read_file("round/results.csv") else "").contains(row))
+    type_and_see(wall, "c\x1b[B\x1b[Bx", "move 2")
+    expect read_file("round/results.csv") == some("board,sente,gote,control,result,seconds\n")
+
+    power_loss()
+    next = start_wall()
+    type_and_see(next, "", "move 2")
+    type_and_see(next, "2cx", "only a press that set the clocks going")
+    type_and_see(next, "\x1b[B\x1b[Bx", "brought back")
+    type_and_see(next, "", "sente lost on time")
+    expect becomes_true(2s, () => (read_file("round/results.csv") else "").contains(row))
   })
 }

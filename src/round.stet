@@ -1,7 +1,7 @@
 // All the boards of one round.
 import ./board { Board, BoardNumber, Pairing, Ruling }
 import ./game { Game }
-import ./replay { JudgedPress, Replay }
+import ./replay { Press, Replay }
 
 // A board's clock may be this far ahead of the wall's before that's worth a warning.
 const tolerated_skew = 2s
@@ -92,15 +92,15 @@ pub fn Round.rule(edit self, ruling: Ruling) {
 }
 
 // One board as it stands at some moment.
-pub data Standing { pairing: Pairing, game: Game, presses: List<JudgedPress>, warnings: List<Text> }
+pub data Standing { pairing: Pairing, game: Game, starters: List<Press>, warnings: List<Text> }
 
 pub fn Round.standings(self, now: Moment) -> List<Standing> {
   @boards.map(each => @standing(each, now))
 }
 
 pub fn Round.standing(self, of: Board, now: Moment) -> Standing {
-  Replay { game, presses, .. } = of.as_of(now)
-  Standing { pairing: of.pairing, game, presses, warnings: @warnings(of, game, now) }
+  Replay { game, starters, .. } = of.as_of(now)
+  Standing { pairing: of.pairing, game, starters, warnings: @warnings(of, game, now) }
 }
 
 // Returns every reason to doubt this board's clocks.

@@ -455,3 +455,34 @@ test "x undoes any press that set the clocks going, as if it had never been logg
     expect shown.board().as_of(at(30)).game == board.as_of(at(30)).game
   }
 }
+
+test "the list says where x is allowed, and shows both clocks as they would be" {
+  var shown = false_start()
+  screen = shown.type_at(2, "")
+  expect screen.count("x strikes out") == 1 and screen.contains("x strike out")
+  expect listed(shown.board(), 980, "00:00:00").contains("started the game, x strikes out")
+  expect screen.contains("▲ Sato       FLAG       used 16:15   14:55+30   used 0:05")
+  expect screen.contains("△ Ito        15:00+30   used 0:00    14:50+30   used 0:10")
+  expect not shown.type_at(each(0, 1), "").contains("if struck out")
+
+  expect shown.type_at(2, "x").contains("struck out gote's press")
+  expect shown.type_at(2, "").contains("if brought back")
+  expect listed(shown.board(), 980, "00:16:00").contains("started the game, x strikes out")
+}
+
+test "a press that set a loss aside shows what Enter would do, and what x would" {
+  var shown = knocked_dispute()
+  screen = shown.type_at(0, "")
+  for text in ["if canceled", "gote's flag is down", "if struck out", "result disputed", "close"] {
+    expect screen.contains(text)
+  }
+}
+
+test "x is refused on any other press, and so is Enter on one that's struck out" {
+  var shown = false_start()
+  _ = shown.type_at(2, "x")
+  rulings = shown.state.round.rulings()
+  expect shown.type_at(0, "x").contains("only a press that set the clocks going can be struck out.")
+  expect shown.type_at(2, "\r").contains("that press is struck out.")
+  expect shown.state.round.rulings() == rulings
+}

@@ -19,6 +19,8 @@ fn wait_for(terminal: net.Conn, edit screen: tui.Pane, text: Str) {
 // This has no room for large digits, so the clocks can be read as text.
 const columns = 39
 
+const end_key = "\x1b[F"
+
 // Board 1 is left to start later. The others have far more moves than any real game.
 fn make_round() {
   io.make_folders("round")
@@ -55,7 +57,14 @@ fn main() {
 
   io.append_lines("round/board-1.log", "{Clock.now()} gote\n")
   wait_for(terminal, edit screen, "▸14:")
-  for (keys, text) in [("17p", "17 PAUSED"), ("c\r", "move 4999"), ("rs", "1 of 20 finished")] {
+  steps = [
+    ("17p", "17 PAUSED"),
+    ("c\r", "move 4999"),
+    ("c{end_key}x", "move 4998"),
+    ("rs", "1 of 20 finished"),
+  ]
+
+  for (keys, text) in steps {
     terminal.add(keys.bytes)
     wait_for(terminal, edit screen, text)
   }
