@@ -514,3 +514,16 @@ test "of two walls that strike out one press at once, one is refused" {
 
   expect accepted.count(is_accepted => is_accepted) == 1 and load("round").rulings().size == 1
 }
+
+test "every wall warns of a clock that went back, for as long as the log shows it" {
+  var first = started_round()
+  write("board-7.log", log_text([0, 5, 3]))
+  for _ in 0..2 {
+    refresh("round", edit first, at(9))
+    expect warnings(each(first, load("round")), 9) == [[], ["clock went back"]]
+  }
+
+  write("board-7.log", log_text([0]) + log_text([3, 5]))
+  refresh("round", edit first, at(9))
+  expect warnings(first, 9) == [[], []]
+}

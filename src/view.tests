@@ -3,6 +3,7 @@ import ./board { Action, Board, Ruling }
 import ./estimate { PastGame }
 import ./game { Side }
 import ./press_log
+import ./replay { Press }
 import ./round { Round }
 import ./samples { at, board_with, control_of, log_text, press, rule }
 
@@ -485,4 +486,24 @@ test "x is refused on any other press, and so is Enter on one that's struck out"
   expect shown.type_at(0, "x").contains("only a press that set the clocks going can be struck out.")
   expect shown.type_at(2, "\r").contains("that press is struck out.")
   expect shown.state.round.rulings() == rulings
+}
+
+fn board_logging(lines: [Press]) -> Board {
+  Board {
+    ..board_with(1, "0m+30s", []),
+    log: press_log.parse(lines.map(press_log.line_for).join("")),
+  }
+}
+
+test "a clock that's set back is warned of, though the stamps still decide" {
+  var board = board_logging([press(0, :gote), press(40, :sente), press(20, :sente)])
+  rule(edit board, 45, :pause)
+  expect card_of(board, 50) == ["1 PAUSED move 2", "▲Sato 30s", "△Ito ▸5s", "! clock went back"]
+  expect listed(board, 50, "00:00:20").contains("clock went back")
+  expect not listed(board, 50, "00:00:40").contains("clock went back")
+}
+
+test "a line that's sent again isn't a clock that went back" {
+  board = board_logging([press(0, :gote), press(20, :sente), press(0, :gote)])
+  expect card_of(board, 30)[3] == "move 2 · 0m+30s"
 }
