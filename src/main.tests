@@ -212,6 +212,7 @@ table Trouble     | message: Str {
   lost_presses    | "! log lost presses"
   bad_line        | "! bad log line"
   future_press    | "! press in future"
+  clock_back      | "! clock went back"
   unwritable_copy | "Can't keep the presses"
   changed_boards  | "boards.csv has changed"
 }
@@ -224,12 +225,16 @@ fn Trouble.cause(self, wall: HostProcess) {
     :lost_presses => write_file("round/board-2.log", "")
     :bad_line => write_file("round/board-2.log", "{log}oops\n")
     :future_press => write_file("round/board-2.log", log + future)
+    :clock_back => {
+      stamps = [Clock.now() - 1s, Clock.now() - 2s]
+      write_file("round/board-2.log", log + stamps.map(at => "{at} gote\n").join(""))
+    }
     :unwritable_copy => write_file("round/board-1.kept/in the way", "")
     :changed_boards => write_file("round/boards.csv", two_boards.replace("Abe", "Mori"))
   }
 }
 
-test "of any troubles that come together, the wall shows each one and no other" (drawn: [Bool; 6])
+test "of any troubles that come together, the wall shows each one and no other" (drawn: [Bool; 7])
     with scenarios {
   scenarios.run(main, autostart: false, () => {
     write_file("round/boards.csv", two_boards)

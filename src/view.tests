@@ -301,15 +301,14 @@ fn card_of(board: Board, seconds: Int) -> List<Text> {
 fn listed(board: Board, seconds: Int, stamp: Str) -> Text {
   var shown = wall_of([board], seconds)
   screen = shown.type_keys("1c")
-  screen.lines().first_where(line => line.contains("{stamp}.000"))
-    else panic("no {stamp} in {screen}")
+  screen.lines().first_where(line => line.contains(stamp)) else panic("no {stamp} in {screen}")
 }
 
 test "a move that's made during a pause counts" {
   var board = board_with(1, "0m+30s", [0, 11])
   rule(edit board, 10, :pause)
   expect card_of(board, 50) == ["1 PAUSED", "▲Sato 30s", "△Ito ▸30s", "move 2 · 0m+30s"]
-  expect listed(board, 50, "00:00:11").contains("10.000s")
+  expect listed(board, 50, "00:00:11.000").contains("10.000s")
   rule(edit board, 60, :resume)
   board.log = press_log.parse(log_text([0, 11, 85, 95]))
   expect card_of(board, 100) == ["1 time trouble", "▲Sato 30s", "△Ito ▸25s", "move 4 · 0m+30s"]
@@ -333,7 +332,7 @@ test "a press during a pause does nothing if the flag was already down" {
   var board = board_with(1, "0m+30s", [0, 40])
   rule(edit board, 35, :pause)
   expect card_of(board, 50) == ["1 FLAG, PAUSED", "▲Sato ▸FLAG", "△Ito 30s", "over by 0:05"]
-  expect listed(board, 50, "00:00:40").contains("ignored")
+  expect listed(board, 50, "00:00:40.000").contains("ignored")
 }
 
 fn Wall.board(self) -> read Board { @state.round.boards[0] }
@@ -363,7 +362,7 @@ test "x strikes out a false start, and brings it back" {
   expect shown.card()[3] == "sente lost on time"
   _ = shown.type_at(2, "x")
   expect shown.card() == properly_started
-  expect listed(shown.board(), 980, "00:00:00").contains("STRUCK OUT")
+  expect listed(shown.board(), 980, "00:00:00.000").contains("STRUCK OUT")
   _ = shown.type_at(2, "x")
   expect shown.card()[3] == "sente lost on time"
 }
@@ -382,7 +381,7 @@ test "a board whose only press is struck out hasn't started" {
   var shown = wall_of([board_with(1, "15m+30s", [0])], 100)
   _ = shown.type_at(0, "x")
   expect shown.card() == ["1 not started", "▲Sato 15:00+30", "△Ito 15:00+30", "15m+30s"]
-  expect listed(shown.board(), 100, "00:00:00").contains("STRUCK OUT")
+  expect listed(shown.board(), 100, "00:00:00.000").contains("STRUCK OUT")
 
   shown.state.round.boards[0].log = press_log.parse(log_text([0, 200]))
   shown.wait(110s)
@@ -461,14 +460,14 @@ test "the list says where x is allowed, and shows both clocks as they would be" 
   var shown = false_start()
   screen = shown.type_at(2, "")
   expect screen.count("x strikes out") == 1 and screen.contains("x strike out")
-  expect listed(shown.board(), 980, "00:00:00").contains("started the game, x strikes out")
+  expect listed(shown.board(), 980, "00:00:00.000").contains("started the game, x strikes out")
   expect screen.contains("▲ Sato       FLAG       used 16:15   14:55+30   used 0:05")
   expect screen.contains("△ Ito        15:00+30   used 0:00    14:50+30   used 0:10")
   expect not shown.type_at(each(0, 1), "").contains("if struck out")
 
   expect shown.type_at(2, "x").contains("struck out gote's press")
   expect shown.type_at(2, "").contains("if brought back")
-  expect listed(shown.board(), 980, "00:16:00").contains("started the game, x strikes out")
+  expect listed(shown.board(), 980, "00:16:00.000").contains("started the game, x strikes out")
 }
 
 test "a press that set a loss aside shows what Enter would do, and what x would" {
@@ -499,11 +498,32 @@ test "a clock that's set back is warned of, though the stamps still decide" {
   var board = board_logging([press(0, :gote), press(40, :sente), press(20, :sente)])
   rule(edit board, 45, :pause)
   expect card_of(board, 50) == ["1 PAUSED move 2", "▲Sato 30s", "△Ito ▸5s", "! clock went back"]
-  expect listed(board, 50, "00:00:20").contains("clock went back")
-  expect not listed(board, 50, "00:00:40").contains("clock went back")
+  expect listed(board, 50, "00:00:20.000").contains("clock went back")
+  expect not listed(board, 50, "00:00:40.000").contains("clock went back")
 }
 
 test "a line that's sent again isn't a clock that went back" {
   board = board_logging([press(0, :gote), press(20, :sente), press(0, :gote)])
   expect card_of(board, 30)[3] == "move 2 · 0m+30s"
+}
+
+type Stamp = Int where 0 <= it <= 5
+type FewLines = List<(Stamp, Side)> where 1 <= it.size <= 7
+
+test "the card warns of just the logs that are out of order, and the list marks just those presses" (
+  drawn: FewLines,
+) {
+  lines = drawn.map(((second, side)) => press(second, side))
+  var went_back = List<Press>()
+  for index, line in lines {
+    earlier = lines[..index]
+    if not earlier.has(line) and earlier.any(each => each.at > line.at) { went_back.push(line) }
+  }
+
+  board = board_logging(lines)
+  expect (card_of(board, 9)[3] == "! clock went back") == not went_back.is_empty()
+  for line in lines {
+    stamp = "00:00:0{(line.at - at(0)).seconds()}.000  {line.side.mark}"
+    expect listed(board, 9, stamp).contains("clock went back") == went_back.has(line)
+  }
 }
