@@ -6,7 +6,6 @@
 - **Is a press at the very last instant in time?** Here it is: 30 seconds of byoyomi allow a move of exactly 30 seconds. A hall that counts "ten" as a loss would want the opposite.
 - **May the manager overrule a fallen flag?** Boards don't log resignations, so a flag often falls after the game has ended. Here the manager may record any result until a late press is in the log. From then on the loss stands, unless that press or an earlier one is canceled or restored, or an earlier one turns up.
 - **Does a log that starts again mean a new game?** Here it's the same game on a board that restarted, so the earlier presses still count. README.md says how to take them out for good.
-- **Should a press be trusted if it's stamped before one that was already read?** Here it is, since it may just have been delayed, and there's no warning. But a board whose clock is set back can then undo a loss, until that press is canceled. One stamped before the game becomes a false start. The wall could warn of such a press, or hold it for a ruling.
 - **Must the wall keep up on a slow disk?** Here the screen and keys wait while new presses are copied, so that none is shown and then lost. If twenty boards press at once and a sync takes 50 ms, a pause starts about 2 s after its key, and about 10 s at 250 ms. Copying in the background would end that, but a power cut could then lose a press that had been shown.
 
 ## Rules that must always hold
@@ -26,6 +25,7 @@
 - Identical lines in a log are one press. Different presses with the same time keep the log's order, and come before a ruling made at that instant.
 - A press or ruling dated in the future waits for its time. The card warns if that's over two seconds away, and no ruling can be made on a board that has a later one.
 - A damaged log line is skipped. A press that a wall has read still counts if its log can't be read or no longer has it, even after a restart. The card warns of all three, for as long as they last.
+- The card says "clock went back" while the board's own log has a press on a later line than one with a later stamp, even if either is canceled or struck out. A repeat of an earlier line doesn't count. Meanwhile the move's number is in the card's title, if there's room.
 - A card's warnings, and its result if it has one, take turns on its last line. So do troubles with the files, at the foot of the wall.
 - If the wall's copy of a log can't be read or written, the wall says so and goes on without it. Presses that weren't copied are then kept only until a restart.
 - Clocks run on past a flag, so pause a board before settling a dispute. Canceling a press can drop a flag.

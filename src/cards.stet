@@ -61,7 +61,15 @@ fn title(game: Game) -> (Text, Color) {
 fn draw_title(edit card: Frame, standing: Standing) {
   (word, color) = title(standing.game)
   style = Style { color, reverse: true, bold: color is not :usual, dim: color is :usual }
-  card.put(1, 0, " {standing.pairing.board} {word}".pad_end(card.columns), style)
+  heading = " {standing.pairing.board} {word}"
+  card.put(1, 0, heading.pad_end(card.columns), style)
+
+  // A clock that went back can change which move it is, and its warning has taken the last line.
+  if not standing.went_back.is_empty() and standing.game.status() is :running | :paused {
+    move = "move {standing.game.moves + 1}"
+    column = card.columns - move.size
+    if column > 1 + heading.size { card.put(column, 0, move, style) }
+  }
 }
 
 fn is_on_move(game: Game, side: Side) -> Bool {

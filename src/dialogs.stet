@@ -97,6 +97,7 @@ fn press_line(judged: JudgedPress, standing: Standing, local: Zone) -> Text {
   stamp = "{local.format("%H:%M:%S", at)}.{at.ms().floor_mod(1000).zero_pad(3)}"
   spent = if judged.spent is some(time) { wording.exact_seconds(time) } else { "" }
   var marks: List<Str> = if judged.fate is :moved { [] } else { [fate_text(judged.fate)] }
+  if standing.went_back.has(judged.press) { marks.push("clock went back") }
   if standing.starters.has(judged.press) { marks.push("x strikes out") }
   "{stamp}  {side.mark} {side.name.pad_end(5)} {spent.pad_start(10)}  {marks.join(", ")}"
 }

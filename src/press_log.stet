@@ -8,6 +8,8 @@ pub type PressLog {
   // These are in order of time. Those with the same time keep the log's order.
   pub readonly presses: List<Press> = [],
   pub readonly first_bad_line: Int? = none,
+  // The presses that are on a later line than one with a later stamp.
+  pub readonly went_back: List<Press> = [],
 }
   claim @presses.all_distinct(press => press)
   claim every later in 0..@presses.size {
@@ -17,14 +19,14 @@ pub type PressLog {
 pub fn PressLog.empty() -> PressLog { PressLog {} }
 
 // Takes in a newer reading of the log. Its presses follow any here that have the same time, and
-// only its damage is reported.
+// only its damage and disorder are reported.
 pub fn PressLog.catch_up(edit self, newer: PressLog) {
   // No press is forgotten or made up, whatever has happened to the file.
   claim every press: Press {
     @presses.has(press) == ((old @presses).has(press) or newer.presses.has(press))
   }
 
-  @first_bad_line = newer.first_bad_line
+  (@first_bad_line, @went_back) = (newer.first_bad_line, newer.went_back)
   if newer.presses == @presses { return }
   known = Set.of(@presses)
   @presses.append(newer.presses.filter(press => not known.has(press)))
@@ -38,6 +40,7 @@ const byte_order_mark = "\u{feff}"
 // A damaged line is noted and skipped, since one shouldn't take a game's clocks off the wall.
 pub fn parse(bytes: [u8]) -> PressLog {
   var log = PressLog {}, seen = Set<Press>()
+  var latest: Moment? = none
   lines = (bytes.strip_prefix(byte_order_mark) else bytes).split('\n').list()
   for index, line in lines {
     invariant log.presses.all_distinct(press => press)
@@ -47,7 +50,13 @@ pub fn parse(bytes: [u8]) -> PressLog {
     is_finished = index + 1 < lines.size
     if parse_line(line) is some(press) {
       // A board that sends a line again hasn't been pressed again.
-      if seen.add(press) { log.presses.push(press) }
+      if not seen.add(press) { continue }
+      log.presses.push(press)
+      if latest is some(stamp) and press.at < stamp {
+        log.went_back.push(press)
+      } else {
+        latest = press.at
+      }
     } else if is_finished and not line.trim().is_empty() and log.first_bad_line is none {
       log.first_bad_line = index + 1
     }

@@ -92,7 +92,13 @@ pub fn Round.rule(edit self, ruling: Ruling) {
 }
 
 // One board as it stands at some moment.
-pub data Standing { pairing: Pairing, game: Game, starters: List<Press>, warnings: List<Text> }
+pub data Standing {
+  pairing: Pairing,
+  game: Game,
+  starters: List<Press>,
+  went_back: List<Press>,
+  warnings: List<Text>,
+}
 
 pub fn Round.standings(self, now: Moment) -> List<Standing> {
   @boards.map(each => @standing(each, now))
@@ -100,7 +106,13 @@ pub fn Round.standings(self, now: Moment) -> List<Standing> {
 
 pub fn Round.standing(self, of: Board, now: Moment) -> Standing {
   Replay { game, starters, .. } = of.as_of(now)
-  Standing { pairing: of.pairing, game, starters, warnings: @warnings(of, game, now) }
+  Standing {
+    pairing: of.pairing,
+    game,
+    starters,
+    went_back: of.log.went_back,
+    warnings: @warnings(of, game, now),
+  }
 }
 
 // Returns every reason to doubt this board's clocks.
@@ -113,6 +125,7 @@ fn Round.warnings(self, of: Board, game: Game, now: Moment) -> List<Text> {
   }
 
   if of.log.first_bad_line is some(line) { found.push("bad log line {line}") }
+  if not of.log.went_back.is_empty() { found.push("clock went back") }
 
   horizon = now + tolerated_skew
   if of.rulings.any(ruling => ruling.at > horizon) { found.push("wall clock behind") }
