@@ -2,11 +2,6 @@
 
 ## Open questions
 - **Does a move count if a mistaken loss on time was recorded during a pause?** A press after a result does nothing, but here this one counts as a move during the pause, and the board stays disputed. With a prompt log that loss would have been refused and the move would count, so ignoring it would let a late log lose a game, against rule 2. A knock there hands the move over too, until it's canceled.
-- **What does a board's log look like?** The brief doesn't say, so README.md defines a line for each press. Real boards may need another `press_log.parse`.
-- **Is a press at the very last instant in time?** Here it is: 30 seconds of byoyomi allow a move of exactly 30 seconds. A hall that counts "ten" as a loss would want the opposite.
-- **May the manager overrule a fallen flag?** Boards don't log resignations, so a flag often falls after the game has ended. Here the manager may record any result until a late press is in the log. From then on the loss stands, unless that press or an earlier one is canceled or restored, or an earlier one turns up.
-- **Does a log that starts again mean a new game?** Here it's the same game on a board that restarted, so the earlier presses still count. README.md says how to take them out for good.
-- **Must the wall keep up on a slow disk?** Here the screen and keys wait while new presses are copied, so that none is shown and then lost. If twenty boards press at once and a sync takes 50 ms, a pause starts about 2 s after its key, and about 10 s at 250 ms. Copying in the background would end that, but a power cut could then lose a press that had been shown.
 
 ## Rules that must always hold
 1. **Byoyomi never carries over.** However fast I move, my next move starts with one ordinary period, and I never get a period back.
@@ -19,6 +14,10 @@
 8. **A struck-out press has no effect on any clock, result or estimate,** even after a restart or on another wall.
 
 ## Other rules
+- A board's log has a line for each press, in the format that README.md gives.
+- A press at the very last instant is in time, so 30 seconds of byoyomi allow a move of exactly 30 seconds.
+- The manager may overrule a fallen flag with any result, until a late press is in the log. From then on the loss stands, unless there's a ruling on that press or an earlier one, or an earlier one turns up.
+- A log that starts again is the same game on a board that restarted, so the earlier presses still count.
 - A move that runs past a period loses that period. Running past the last one, or past the main time of a control with no byoyomi, drops the flag.
 - Once a game has started, a press during any pause by the player on move is their move, and took the time that it had run until the pause. If their flag was already down, it does nothing.
 - A press out of turn, during a pause before the start, after a result or after a late press does nothing, except that any press sets aside a mistaken loss on time. It's listed, and may come to count if another press is canceled.
