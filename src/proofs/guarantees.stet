@@ -152,8 +152,6 @@ proof fn sheet_is_settled(first: Board, now: Moment, second: Board, later: Momen
 proof fn log_is_unchanged(before: Board, after: Board, ruling: Ruling, now: Moment) {
   require is_ruled(before, after, ruling) and ruling.action is not :strike_out(_) | :bring_back(_)
   claim log_at(after, now) == log_at(before, now)
-
-  prove struck_out_at(after, now) == struck_out_at(before, now)
 }
 
 proof fn ruling_comes_last(before: Board, after: Board, ruling: Ruling) {
