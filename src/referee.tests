@@ -42,12 +42,13 @@ fn Referee.see(edit self, pressed: Press, byoyomi: Int) {
   }
 }
 
-// Goes through a game, and takes every one of these rulings at its word.
-fn watch(control: Control, presses: [Press], rulings: [Ruling], now: Int) -> Referee {
+// Goes through a game, and takes every one of these rulings at its word. Each comes with whether it
+// was a mistaken loss when it was made.
+fn watch(control: Control, presses: [Press], rulings: [(Ruling, Bool)], now: Int) -> Referee {
   byoyomi = control.byoyomi.seconds()
   counter = Counter { main: control.main.seconds(), period: byoyomi, periods: control.periods }
   var referee = Referee { counters: [counter; 2] }
-  for ruling in rulings {
+  for (ruling, _) in rulings {
     if ruling.action is :cancel(pressed) { referee.canceled.push(pressed) }
     if ruling.action is :restore(pressed) { referee.canceled.retain(each => each != pressed) }
   }
@@ -61,13 +62,12 @@ fn watch(control: Control, presses: [Press], rulings: [Ruling], now: Int) -> Ref
       if pressed.at == at(second) { referee.see(pressed, byoyomi) }
     }
 
-    for ruling in rulings {
+    for (ruling, is_mistaken) in rulings {
       if ruling.at != at(second) { continue }
       match ruling.action {
         :pause | :reopen => (referee.hold, referee.is_paused) = (:paused, true)
         :resume => (referee.hold, referee.is_paused) = (:free, false)
         :record(outcome) => {
-          is_mistaken = outcome is :time_loss(side) and not referee.is_out(side)
           (referee.hold, referee.is_paused) = (:ended(outcome), referee.is_paused and is_mistaken)
         }
         :cancel(_) | :restore(_) | :strike_out(_) | :bring_back(_) => {}
@@ -88,7 +88,7 @@ fn review(board: Board, now: Int) -> Referee {
   }
 
   presses = board.log.presses.filter(pressed => not struck_out.has(pressed))
-  var kept = List<Ruling>(), mistaken = List<Size>(), played_on = List<Press>()
+  var kept = List<(Ruling, Bool)>(), mistaken = List<Size>(), played_on = List<Press>()
   for second in 0..=now {
     if presses.first_where(each => each.at == at(second)) is some(pressed) {
       if not mistaken.is_empty() { played_on.push(pressed) }
@@ -99,13 +99,14 @@ fn review(board: Board, now: Int) -> Referee {
       if ruling.at != at(second) { continue }
       so_far = watch(board.pairing.control, presses, kept, second)
       is_in_play = so_far.hold is :free or not mistaken.is_empty()
-      if ruling.action is :record(:time_loss(side)) and is_in_play and not so_far.is_out(side) {
+      is_mistaken = ruling.action is :record(:time_loss(side)) and not so_far.is_out(side)
+      if is_mistaken and is_in_play {
         mistaken.push(kept.size)
       } else if ruling.action is :pause | :resume | :reopen | :record(_) {
         mistaken.clear()
       }
 
-      kept.push(ruling)
+      kept.push((ruling, is_mistaken))
     }
   }
 
@@ -217,6 +218,10 @@ fn play_a_game(seed: Int, allowance: Str) {
 
 test "a board's clocks, status and refusals agree with a referee's" (seed: u32) {
   play_a_game(Int(seed), each("12s", "0s+4s", "4s+2x3s"))
+}
+
+test "the referee agrees when a cancel comes after a loss that was recorded in a pause" {
+  play_a_game(1255740608, "0s+4s")
 }
 
 type Gap = Int where 1 <= it <= 5
