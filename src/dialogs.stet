@@ -110,11 +110,9 @@ fn correction(edit state: App, standing: Standing, judged: JudgedPress, now: Mom
     return ui.text("No correction: {refusal.message}")
   }
 
-  show_effect(
-    standing,
-    ruled.preview(action, now),
-    if is_canceled { "if restored" } else { "if canceled" },
-  )
+  heading = if is_canceled { "if restored" } else { "if canceled" }
+  show_effect(standing, ruled.preview(action, now), heading)
+
   help = if is_canceled { "restore" } else { "cancel the press" }
   if ui.is_pressed(:enter, help: help) { state.conclude_with(action, now) }
 }

@@ -510,9 +510,7 @@ test "a line that's sent again isn't a clock that went back" {
 type Stamp = Int where 0 <= it <= 5
 type FewLines = List<(Stamp, Side)> where 1 <= it.size <= 7
 
-test "the card warns of just the logs that are out of order, and the list marks just those presses" (
-  drawn: FewLines,
-) {
+test "just the presses that are out of order are warned of and marked" (drawn: FewLines) {
   lines = drawn.map(((second, side)) => press(second, side))
   var went_back = List<Press>()
   for index, line in lines {
