@@ -1,7 +1,7 @@
 # Notes
 
 ## Open questions
-- **Does a move count if a mistaken loss on time was recorded during a pause?** A press after a result does nothing, but here this one counts as a move during the pause, and the board stays disputed. With a prompt log that loss would have been refused and the move would count, so ignoring it would let a late log lose a game, against rule 2. A knock there hands the move over too, until it's canceled.
+None.
 
 ## Rules that must always hold
 1. **Byoyomi never carries over.** However fast I move, my next move starts with one ordinary period, and I never get a period back.
@@ -12,12 +12,15 @@
 6. **A board in time trouble is never behind a quiet one.**
 7. **The estimate uses only past games that lasted longer than this one has,** and says so when there are none.
 8. **A struck-out press has no effect on any clock, result or estimate,** even after a restart or on another wall.
+9. **Every press belongs to exactly one round, by its stamp alone,** and no press or ruling of one round changes a clock or a result in another.
+10. **Starting a round loses no press, ruling or result.** After a power cut, or on two walls at once, it has started once or not at all.
+11. **A ruling only ever goes to the game that was on my screen.**
 
 ## Other rules
 - A board's log has a line for each press, in the format that README.md gives.
 - A press at the very last instant is in time, so 30 seconds of byoyomi allow a move of exactly 30 seconds.
 - The manager may overrule a fallen flag with any result, until a late press is in the log. From then on the loss stands, unless there's a ruling on that press or an earlier one, or an earlier one turns up.
-- A log that starts again is the same game on a board that restarted, so the earlier presses still count.
+- A log that starts again loses nothing: the earlier presses still count, each in its own round.
 - A move that runs past a period loses that period. Running past the last one, or past the main time of a control with no byoyomi, drops the flag.
 - Once a game has started, a press during any pause by the player on move is their move, and took the time that it had run until the pause. If their flag was already down, it does nothing.
 - A press out of turn, during a pause before the start, after a result or after a late press does nothing, except that any press sets aside a mistaken loss on time. It's listed, and may come to count if another press is canceled.
@@ -32,6 +35,7 @@
 - The press that starts the game can't be canceled, and starts it even if it was canceled before it became the first.
 - A loss on time is mistaken if that player had time left when it was recorded, by the whole log, less the presses that are struck out now, and the cancels made until then. So striking out a false start disputes a loss that was recorded because of it.
 - A mistaken loss leaves the clocks stopped and the board disputed. If either player presses before the next pause or result, it's set aside, and the clocks count as if it had never been recorded. If the board was paused then, it stays disputed whoever presses. A card says "loss set aside" until the next pause, result or late press.
+- A move counts if a mistaken loss was recorded during a pause. A knock there hands the move over too, until it's canceled.
 - A pause doesn't renew the period, though a move during one does. A reopened game is paused until it's resumed.
 - A board is in time trouble when either player has a minute or less of main time. Clocks are shown rounded up.
 - The order is: boards that need a ruling, time trouble (least time in hand first), paused, playing, not started, finished. Otherwise it's by number.
@@ -39,6 +43,18 @@
 - A file of past games counts once, however often it's named. A copy of it counts again.
 - A game's length leaves out pauses and time past a flag. It ends when the result is recorded, since boards don't log that.
 - The estimate is the time by which all games have even odds of being over, if paused and unstarted ones go on now. It's called a rough guess if any board has fewer than ten past games to go by. If one has none, it says "or later" instead, and names the board.
-- If rulings.json is removed or loses rulings, an open wall puts back those that it has, or says that it can't. It does the same with presses that both a log and its copy have lost.
-- A wall takes its boards and past games once, at the start. While boards.csv differs or can't be read, it says so and leaves results.csv alone.
-- A fault in boards.csv, past games or rulings.json, or in keeping an old results.csv, stops the wall from starting, and a damaged rulings.json is never written over.
+- If rulings.json is removed or loses rulings or starts, an open wall puts back those that it has, or says that it can't. It does the same with presses that both a log and its copy have lost.
+- A wall takes its files of past games once, when it opens, and a round's pairings once, when it finds that round started. While a started round's file differs or can't be read, it says so and leaves results.csv alone. If it has never read that file, it shows the round with no boards until it can.
+- A fault in a started round's pairings, past games or rulings.json, or in keeping an old results.csv, stops the wall from starting, and a damaged rulings.json is never written over.
+
+### Rounds
+- A round starts with its file as it is when Enter is pressed. The dialog follows the file, and stays open if the start is refused.
+- A board whose game hasn't started doesn't hold up the next round, even if it's paused or disputed. With a result, it counts as finished.
+- Going to another round leaves no board chosen.
+- A start that's dated in the future holds at once. Until its time, the cards of the rounds on either side of it warn "wall clock behind" and take no ruling, and no further round can start.
+- If rulings.json was lost and a round was started again before a wall could put it back, the earlier start stands.
+- A ruling on an earlier round takes effect at the instant that the round ended, after those already made.
+- No card of an earlier round says PAUSED. A paused game that had started says NO RESULT, and one that hadn't says "not started" and needs no ruling.
+- "round 1: 1 to rule on" is at the foot of the wall, and takes turns with any troubles with the files.
+- A missing log is only warned of on cards that have presses. A damaged line is warned of on that board's card in every round, unless a press of a round before the card's follows it. A repeat of an earlier line doesn't count.
+- If the folder's own results.csv is named as past games, each row that it had when the wall opened counts until the round with that number is over. A row with no round is round 1's.
