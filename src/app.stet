@@ -1,7 +1,7 @@
 // The state of the interface. There are no ports here, so the caller says what time it is.
 import ./board { Action, BoardNumber, Ruling }
+import ./day { Day }
 import ./replay { Press }
-import ./round { Round }
 import ./wording
 
 // Digits that are typed within this time of each other make one board's number.
@@ -14,7 +14,7 @@ pub data Typed { digits: Text, at: Moment }
 pub type Dialog = result | presses(cursor: Press)
 
 pub data App {
-  round: Round,
+  day: Day,
   // This is a number and not a place on the wall, because cards move.
   selected: BoardNumber? = none,
   typed: Typed? = none,
@@ -32,7 +32,7 @@ pub fn App.select(edit self, number: BoardNumber?) {
 pub fn App.type_digit(edit self, digit: Char, now: Moment) {
   earlier = if @typed is some(typed) and now - typed.at <= typing_gap { typed.digits } else { "" }
   digits = "{earlier}{digit}"
-  numbers = @round.boards.map(each => each.pairing.board)
+  numbers = @day.pairings.map(pairing => pairing.board)
   @select(numbers.first_where(number => "{number}" == digits))
   if numbers.any(number => "{number}".starts_with(digits)) {
     @typed = Typed { digits, at: now }
@@ -62,7 +62,7 @@ pub fn App.open_result(edit self) {
 // The cursor starts on the latest press, which is the one most often disputed.
 pub fn App.open_presses(edit self, now: Moment) {
   number = @target() else return
-  if @round.board(number).listing(now).last() is some(latest) {
+  if @day.board(number).listing(now).last() is some(latest) {
     (@dialog, @notice) = (some(:presses(latest.press)), none)
   } else {
     @notice = Notice { text: "Board {number} has no presses yet.", is_error: true }
@@ -76,14 +76,14 @@ pub fn App.conclude_with(edit self, action: Action, now: Moment) {
 
 pub fn App.toggle_pause(edit self, now: Moment) {
   number = @target() else return
-  is_paused = @round.board(number).as_of(now).game.hold is :paused
+  is_paused = @day.board(number).as_of(now).game.hold is :paused
   @ask_for(if is_paused { :resume } else { :pause }, now)
 }
 
 // Passes a request to `make_ruling`, which returns why it wasn't made, or none if it was.
-pub fn App.carry_out(edit self, make_ruling: fn(edit Round, Ruling) -> Text?) {
+pub fn App.carry_out(edit self, make_ruling: fn(edit Day, Ruling) -> Text?) {
   ruling = @request.take() else return
-  @notice = match make_ruling(edit @round, ruling) {
+  @notice = match make_ruling(edit @day, ruling) {
     some(reason) => Notice { text: "Board {ruling.board}: {reason}", is_error: true }
     none => Notice { text: "Board {ruling.board}: {done_text(ruling.action)}.", is_error: false }
   }

@@ -38,8 +38,8 @@ pub data Board {
   // Every press that has been read, even if the board's own file has lost it since.
   log: PressLog = PressLog.empty(),
   has_lost_presses: Bool = false,
-  // How many of those presses are known to be safe in the wall's own copy.
-  copied_presses: Size = 0,
+  // Why the log couldn't be read last time.
+  unreadable: Text? = none,
   // This board's rulings, in the order that they were made.
   rulings: List<Ruling> = [],
 }

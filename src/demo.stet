@@ -4,11 +4,11 @@ import io
 import random
 import ./board { Ruling }
 import ./control { Control }
+import ./day { Day }
 import ./folder { Unusable }
 import ./game { Game }
 import ./press_log
 import ./replay { Press }
-import ./round { Round }
 
 const board_count = 20
 const past_games_per_control = 60
@@ -101,8 +101,8 @@ pub fn create(path: Path, now: Moment) -> Path {
 }
 
 // Lets each player who has thought long enough press the clock or resign.
-pub fn play_on(path: Path, edit current: Round, now: Moment) {
-  for standing in current.standings(now) {
+pub fn play_on(path: Path, edit current: Day, now: Moment) {
+  for standing in current.round().standings(now) {
     (number, played) = (standing.pairing.board, standing.game)
     if played.hold is not :free or played.late_press is not none { continue }
     if is_decided(played, number) {

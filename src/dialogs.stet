@@ -58,7 +58,7 @@ pub fn presses_dialog(
   local: Zone,
   now: Moment,
 ) {
-  presses = state.round.board(standing.pairing.board).listing(now).reversed()
+  presses = state.day.board(standing.pairing.board).listing(now).reversed()
   ui.dialog(
     "presses",
     "Presses on board {standing.pairing.board}",
@@ -105,7 +105,7 @@ fn press_line(judged: JudgedPress, standing: Standing, local: Zone) -> Text {
 fn correction(edit state: App, standing: Standing, judged: JudgedPress, now: Moment) {
   is_canceled = judged.fate is :canceled
   action: Action = if is_canceled { :restore(judged.press) } else { :cancel(judged.press) }
-  ruled = state.round.board(standing.pairing.board)
+  ruled = state.day.board(standing.pairing.board)
   if ruled.refusal(action, now) is some(refusal) {
     return ui.text("No correction: {refusal.message}")
   }
@@ -124,7 +124,7 @@ fn striking_out(edit state: App, standing: Standing, judged: JudgedPress, now: M
     (Action.strike_out(judged.press), "if struck out", "strike out")
   }
 
-  ruled = state.round.board(standing.pairing.board)
+  ruled = state.day.board(standing.pairing.board)
   if ruled.refusal(action, now) is none {
     show_effect(standing, ruled.preview(action, now), heading)
     if ui.is_pressed(:char('x'), help: help) { state.conclude_with(action, now) }

@@ -2,11 +2,11 @@
 import csv
 import io
 import json { Json }
-import ./board { Board, BoardNumber, Pairing, Ruling }
+import ./board { BoardNumber, Pairing, Ruling }
+import ./day { Day, Feed, keeps_presses, keeps_rulings }
 import ./estimate { History, PastGame }
 import ./press_log { PressLog }
 import ./results
-import ./round { Round, keeps_presses, keeps_rulings }
 
 pub data Unusable { message: LogLine }
 
@@ -44,8 +44,8 @@ fn read_pairings(folder: Path) -> List<Pairing> {
   pairings.sorted_by(pairing => pairing.board)
 }
 
-pub fn load(folder: Path) -> Round {
-  var loaded = Round { boards: read_pairings(folder).map(pairing => Board { pairing }) }
+pub fn load(folder: Path) -> Day {
+  var loaded = Day { pairings: read_pairings(folder) }
   sync_rulings(folder, edit loaded)
   read_logs(folder, edit loaded)
   loaded
@@ -64,7 +64,7 @@ pub fn load_history(paths: [Path]) -> History {
 }
 
 // Catches up with the boards and with rulings from another wall, and keeps results.csv up to date.
-pub fn refresh(folder: Path, edit current: Round, now: Moment) {
+pub fn refresh(folder: Path, edit current: Day, now: Moment) {
   claim keeps_rulings(old current, current) and keeps_presses(old current, current)
 
   current.problems.clear()
@@ -79,23 +79,23 @@ pub fn refresh(folder: Path, edit current: Round, now: Moment) {
   }
 }
 
-fn write_results(folder: Path, current: Round, now: Moment) {
+fn write_results(folder: Path, current: Day, now: Moment) {
   // By an old control, a game that was won could be written as lost on time.
-  if read_pairings(folder) != current.boards.map(each => each.pairing) {
+  if read_pairings(folder) != current.pairings {
     fail Unusable { message: "boards.csv has changed. Restart this wall." }
   }
 
   path = results_path(folder)
-  wanted = results.to_csv(current.standings(now))
+  wanted = results.to_csv(current.round().standings(now))
   found = io.read(path) catch io.Error { reason: :missing, .. } { results.to_csv([]).into_bytes() }
   if found != wanted { io.save(path, wanted) }
 }
 
 // The wall is about to rewrite results.csv. If that has any line that this round doesn't give, this
 // keeps a copy of the file, and returns the copy's name.
-pub fn keep_old_results(folder: Path, loaded: Round, now: Moment) -> Text? {
+pub fn keep_old_results(folder: Path, loaded: Day, now: Moment) -> Text? {
   found = io.read(results_path(folder)) catch io.Error { reason: :missing, .. } { return none }
-  own = results.to_csv(loaded.standings(now))
+  own = results.to_csv(loaded.round().standings(now))
   if found.split('\n').all(line => own.bytes.split('\n').has(line)) { return none }
 
   var number = 1
@@ -117,24 +117,26 @@ fn decode_rulings(contents: [u8]?) -> List<Ruling> {
   saved.rulings
 }
 
-fn encode_rulings(take rulings: List<Ruling>) -> List<u8> {
-  json.encode(SavedRulings { rulings }).into_bytes()
+fn encode_rulings(current: Day) -> List<u8> {
+  json.encode(SavedRulings { rulings: current.rulings }).into_bytes()
 }
 
 // Takes in the saved rulings, and puts back any on the wall that the file has lost.
-fn sync_rulings(folder: Path, edit current: Round) {
+fn sync_rulings(folder: Path, edit current: Day) {
   path = rulings_path(folder)
   saved = decode_rulings(io.read(path)) catch io.Error { reason: :missing, .. } { [] }
-  if current.catch_up(saved).size == saved.size { return }
+  current.catch_up(saved)
+  if current.rulings.size == saved.size { return }
 
   io.update(path, wait: refresh_lock_wait, contents => {
     // Another wall may have ruled meanwhile.
-    encode_rulings(current.catch_up(decode_rulings(contents)))
+    current.catch_up(decode_rulings(contents))
+    encode_rulings(current)
   })
 }
 
 // Judges a ruling against what's on the disk now, and applies it only once it's saved.
-pub fn make_ruling(folder: Path, edit current: Round, ruling: Ruling) {
+pub fn make_ruling(folder: Path, edit current: Day, ruling: Ruling) {
   claim if fails { identical(current, old current) }
   claim if succeeds { io.update(path: rulings_path(folder)) returned _ }
   claim keeps_rulings(old current, current) and keeps_presses(old current, current)
@@ -145,35 +147,30 @@ pub fn make_ruling(folder: Path, edit current: Round, ruling: Ruling) {
   io.update(rulings_path(folder), wait: lock_wait, contents => {
     // `io.update` may call this again, so each call starts from the wall's own rulings.
     ruled = unruled
-    earlier = ruled.catch_up(decode_rulings(contents))
+    ruled.catch_up(decode_rulings(contents))
     ruled.rule(ruling)
-    encode_rulings(earlier + [ruling])
+    encode_rulings(ruled)
   })
 
   current = ruled
 }
 
 // A board whose log can't be read, or has lost presses, keeps those that it had and gets a warning.
-fn read_logs(folder: Path, edit current: Round) {
+fn read_logs(folder: Path, edit current: Day) {
   claim keeps_rulings(old current, current) and keeps_presses(old current, current)
 
-  current.unreadable.clear()
   var copy_failure: io.Error? = none
-  for edit each in current.boards {
-    number = each.pairing.board
-    var failure: io.Error? = none
+  for number in current.pairings.map(pairing => pairing.board) {
+    edit feed = current.feeds.get_or_insert(number, Feed {})
+    feed.failure = none
     found = press_log.parse(io.read(log_path(folder, number))) catch e {
-      failure = e
+      feed.failure = e
       PressLog.empty()
     }
 
-    each.log.catch_up(found)
-    update_copy(folder, edit each) catch e { copy_failure = e }
-    each.has_lost_presses = found.presses.size < each.log.presses.size
-    if failure is some(e) {
-      has_not_started = e.reason is :missing and each.log.presses.is_empty()
-      if not has_not_started { current.unreadable[number] = "{e.reason}" }
-    }
+    feed.log.catch_up(found)
+    update_copy(folder, number, edit feed) catch e { copy_failure = e }
+    feed.lost = if found.presses.size < feed.log.presses.size { feed.log.not_in(found) } else { [] }
   }
 
   if copy_failure is some(e) { current.problems.push("Can't keep the presses: {e}") }
@@ -181,11 +178,10 @@ fn read_logs(folder: Path, edit current: Round) {
 
 // A board that restarts may begin its log again, so the walls keep a copy that only grows. This
 // takes the presses that only the copy has, and adds those that it lacks.
-fn update_copy(folder: Path, edit copied: Board) {
-  claim copied.pairing == old copied.pairing and copied.rulings == old copied.rulings
+fn update_copy(folder: Path, number: BoardNumber, edit copied: Feed) {
   claim every press in old copied.log.presses { copied.log.presses.has(press) }
 
-  path = copy_path(folder, copied.pairing.board)
+  path = copy_path(folder, number)
   kept = press_log.parse(io.read(path)) catch io.Error { reason: :missing, .. } { PressLog.empty() }
   take_in_copy(edit copied.log, kept)
   if copied.log.presses.size == kept.presses.size == copied.copied_presses { return }

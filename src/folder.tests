@@ -10,17 +10,17 @@ with Fs, Disk, FileInfo, FileControl = FakeDisk.new()
 
 fn write(name: Str, text: Str) { Fs.files["round/{name}"] = copy text.bytes }
 
-fn warnings(current: Round, seconds: Int) -> List<List<Text>> {
-  current.standings(at(seconds)).map(standing => standing.warnings)
+fn warnings(current: Day, seconds: Int) -> List<List<Text>> {
+  current.round().standings(at(seconds)).map(standing => standing.warnings)
 }
 
 test "boards are loaded in order, and one with no log hasn't started" {
   write("boards.csv", two_boards)
   write("board-7.log", log_text([0, 5]))
   loaded = load("round")
-  expect loaded.standings(at(9)).map(each => (each.pairing.board, each.game.status()))
+  expect loaded.round().standings(at(9)).map(each => (each.pairing.board, each.game.status()))
     == [(2, :waiting), (7, :running)]
-  expect loaded.boards[1].pairing.sente == "Sato, K." and warnings(loaded, 9) == [[], []]
+  expect loaded.board(7).pairing.sente == "Sato, K." and warnings(loaded, 9) == [[], []]
 }
 
 test "a list of boards that's empty, repeats one or has a bad cell is refused" {
@@ -35,11 +35,11 @@ test "a log that goes missing keeps its presses, and warns until it's back" {
   var loaded = load("round")
   io.remove("round/board-7.log")
   refresh("round", edit loaded, at(9))
-  expect loaded.boards[1].log.presses.size == 2 and not warnings(loaded, 9)[1].is_empty()
+  expect loaded.board(7).log.presses.size == 2 and not warnings(loaded, 9)[1].is_empty()
 
   write("board-7.log", log_text([0, 5, 8]))
   refresh("round", edit loaded, at(9))
-  expect loaded.boards[1].log.presses.size == 3 and warnings(loaded, 9) == [[], []]
+  expect loaded.board(7).log.presses.size == 3 and warnings(loaded, 9) == [[], []]
 }
 
 test "damage and presses from the future are pointed out" {
@@ -49,7 +49,7 @@ test "damage and presses from the future are pointed out" {
   expect warnings(load("round"), 9) == [["bad log line 2"], ["press in future"]]
 }
 
-fn started_round() -> Round {
+fn started_round() -> Day {
   write("boards.csv", two_boards)
   write("board-7.log", log_text([0, 5]))
   load("round")
@@ -75,7 +75,7 @@ test "every kind of ruling is read back as it was made" {
   ]
   for action in actions { make_ruling("round", edit current, ruling_at(9, action)) }
   make_ruling("round", edit current, ruling_at(9999, :record(:time_loss(:sente))))
-  expect current.rulings().size == 9 and load("round") == current
+  expect current.rulings.size == 9 and load("round") == current
 }
 
 test "a ruling is judged by presses that the wall hasn't read yet" {
@@ -92,7 +92,7 @@ test "a ruling that can't be saved doesn't take effect" {
   var current = started_round()
   Fs.free_bytes = 0
   expect make_ruling("round", edit current, ruling_at(9, :pause)) fails io.Error { .. }
-  expect current.rulings().is_empty()
+  expect current.rulings.is_empty()
 }
 
 test "damaged rulings are neither ignored nor written over" {
@@ -100,7 +100,7 @@ test "damaged rulings are neither ignored nor written over" {
   make_ruling("round", edit current, ruling_at(9, :pause))
   write("rulings.json", "oops")
   refresh("round", edit current, at(9))
-  expect not current.problems.is_empty() and current.rulings().size == 1
+  expect not current.problems.is_empty() and current.rulings.size == 1
   expect make_ruling("round", edit current, ruling_at(10, :resume)) fails Unusable { .. }
   expect load("round") fails Unusable { .. }
   expect Fs.files["round/rulings.json"] == "oops"
@@ -116,7 +116,7 @@ test "rulings that can't be put back are reported, and are saved again with the 
 
   Fs.free_bytes = room
   make_ruling("round", edit current, ruling_at(10, :resume))
-  expect load("round").rulings().size == 2
+  expect load("round").rulings.size == 2
 }
 
 test "walls that rule at once lose none of each other's rulings, even if the power fails" {
@@ -129,7 +129,7 @@ test "walls that rule at once lose none of each other's rulings, even if the pow
   }))
 
   Disk.restart(Sim.below(9))
-  saved = load("round").rulings()
+  saved = load("round").rulings
   for index, ruling in wanted {
     if accepted[index] { expect saved.has(ruling) }
   }
@@ -146,7 +146,7 @@ test "of two walls that pause one board at once, one is refused" {
     true
   })
 
-  expect accepted.count(is_accepted => is_accepted) == 1 and load("round").rulings().size == 1
+  expect accepted.count(is_accepted => is_accepted) == 1 and load("round").rulings.size == 1
 }
 
 test "results.csv follows the rulings, and a failure to write it is reported until it's written" {
@@ -193,7 +193,7 @@ test "a settled loss and its result outlast a log that starts again, and a resta
   }
 
   refresh("round", edit current, at(1010))
-  expect current.standings(at(1010))[1].game.status() == :over(:time_loss(:gote))
+  expect current.round().standings(at(1010))[1].game.status() == :over(:time_loss(:gote))
   expect io.read_text("round/results.csv") == written
 }
 
@@ -207,7 +207,7 @@ test "a game goes on where it was when its log starts again, and every wall warn
   refresh("round", edit second, at(20))
   refresh("round", edit first, at(20))
   for wall in [first, second, load("round")] {
-    expect wall.boards[1].log == press_log.parse(log_text([0, 5, 8, 9, 12, 13, 14, 15, 16]))
+    expect wall.board(7).log == press_log.parse(log_text([0, 5, 8, 9, 12, 13, 14, 15, 16]))
     expect warnings(wall, 20) == [[], ["log lost presses"]]
   }
 }
@@ -216,7 +216,7 @@ test "a log that's missing at a restart keeps its presses" {
   _ = started_round()
   io.remove("round/board-7.log")
   restarted = load("round")
-  expect restarted.boards[1].log.presses.size == 2 and not warnings(restarted, 9)[1].is_empty()
+  expect restarted.board(7).log.presses.size == 2 and not warnings(restarted, 9)[1].is_empty()
 }
 
 test "a press that can't be copied still counts, and that's reported until it's copied" {
@@ -225,7 +225,7 @@ test "a press that can't be copied still counts, and that's reported until it's 
   room = replace(edit Fs.free_bytes, 0)
   for _ in 0..2 {
     refresh("round", edit current, at(9))
-    expect not current.problems.is_empty() and current.boards[1].log.presses.size == 3
+    expect not current.problems.is_empty() and current.board(7).log.presses.size == 3
   }
 
   Fs.free_bytes = room
@@ -237,7 +237,7 @@ test "a damaged copy is mended from the log" {
   write("board-7.kept", log_text([0, 5])[..each(30..=60)])
   _ = started_round()
   write("board-7.log", "")
-  expect load("round").boards[1].log.presses == [press(0, :gote), press(5, :sente)]
+  expect load("round").board(7).log.presses == [press(0, :gote), press(5, :sente)]
 }
 
 test "a press from any date is copied just once" {
@@ -254,15 +254,15 @@ test "walls that copy presses at once keep them all, even if the power fails" {
   opened = started_round()
   write("board-7.log", log_text([0, 5, 8]))
   copied = simulate(() => tasks.map([1, 2], _ => {
-    var own = copy opened.boards[1]
+    var own = copy opened.feeds[7]
     own.log = press_log.parse(log_text([0, 5, 8]))
-    update_copy("round", edit own) catch _ { return false }
+    update_copy("round", 7, edit own) catch _ { return false }
     true
   }))
 
   Disk.restart(Sim.below(9))
   write("board-7.log", "")
-  kept = load("round").boards[1].log.presses
+  kept = load("round").board(7).log.presses
   expect kept.first_items(2) == [press(0, :gote), press(5, :sente)]
   if copied.has(true) { expect kept[2..] == [press(8, :gote)] }
 }
@@ -272,7 +272,7 @@ test "presses with the same time keep their order if the log starts again betwee
   write("board-7.log", log_text([0, 5, 5]))
   refresh("round", edit current, at(9))
   write("board-7.log", log_text([5]))
-  expect load("round").boards[1].log == current.boards[1].log
+  expect load("round").board(7).log == current.board(7).log
 }
 
 test "a wall forgets no ruling if another wall starts the file again" {
@@ -284,14 +284,14 @@ test "a wall forgets no ruling if another wall starts the file again" {
 
   if each(false, true) {
     refresh("round", edit first, at(10))
-    expect first.rulings().size == 2 and load("round").rulings() == first.rulings()
+    expect first.rulings.size == 2 and load("round").rulings == first.rulings
   }
 
   make_ruling("round", edit first, ruling_at(11, :resume))
   refresh("round", edit first, at(11))
   expect first.problems.is_empty()
-    and load("round").rulings()
-      == [ruling_at(10, :pause, 2), ruling_at(9, :pause), ruling_at(11, :resume)]
+    and load("round").rulings
+      == [ruling_at(9, :pause), ruling_at(10, :pause, 2), ruling_at(11, :resume)]
 }
 
 test "rulings that an older file lacks are put back in their order" {
@@ -304,7 +304,7 @@ test "rulings that an older file lacks are put back in their order" {
   make_ruling("round", edit second, ruling_at(11, :record(:draw)))
 
   make_ruling("round", edit current, ruling_at(12, :reopen))
-  expect load("round").rulings().map(ruling => ruling.action)
+  expect load("round").rulings.map(ruling => ruling.action)
     == [:pause, :resume, :record(:draw), :reopen]
 }
 
@@ -364,7 +364,7 @@ fn Listing.text(self) -> Text {
   }
 }
 
-fn take_step(step: HallStep, edit walls: List<Round>, seconds: Int) {
+fn take_step(step: HallStep, edit walls: List<Day>, seconds: Int) {
   match step {
     :list(listing) => write("boards.csv", listing.text())
     :open(number) => walls[number] = load("round")
@@ -398,8 +398,8 @@ test "a wall writes the results that a new one would, or else leaves them and sa
     :look(number) = step else continue
 
     newest = load("round")
-    is_right = results_file() == results.to_csv(newest.standings(at(seconds)))
-    if walls[number].boards.map(each => each.pairing) == newest.boards.map(each => each.pairing) {
+    is_right = results_file() == results.to_csv(newest.round().standings(at(seconds)))
+    if walls[number].pairings == newest.pairings {
       expect is_right and walls[number].problems.is_empty()
     } else {
       expect is_right or results_file() == before
@@ -413,7 +413,7 @@ test "a result outlasts its wall, even if rulings.json was removed after the las
   make_ruling("round", edit current, ruling_at(9, :record(:draw)))
   io.remove("round/rulings.json")
   refresh("round", edit current, at(9))
-  expect load("round").rulings() == [ruling_at(9, :record(:draw))]
+  expect load("round").rulings == [ruling_at(9, :record(:draw))]
 }
 
 test "presses that only a wall still has are copied again if their copy is removed" {
@@ -421,7 +421,7 @@ test "presses that only a wall still has are copied again if their copy is remov
   write("board-7.log", "")
   io.remove("round/board-7.kept")
   refresh("round", edit current, at(9))
-  expect load("round").boards[1].log.presses == [press(0, :gote), press(5, :sente)]
+  expect load("round").board(7).log.presses == [press(0, :gote), press(5, :sente)]
 }
 
 test "a wall that has just looked at its folder could be closed with nothing lost" (
@@ -460,7 +460,7 @@ test "putting rulings back loses none that another wall makes at the same time" 
   }))
 
   Disk.restart(Sim.below(9))
-  saved = load("round").rulings()
+  saved = load("round").rulings
   for index, ruling in wanted {
     if is_saved[index] { expect saved.has(ruling) }
   }
@@ -473,7 +473,7 @@ test "a wall whose log looks whole takes in presses that another wall puts back"
   var second = load("round")
   refresh("round", edit first, at(20))
   refresh("round", edit second, at(20))
-  expect second.boards[1].log == press_log.parse(log_text([0, 5, 12, 13]))
+  expect second.board(7).log == press_log.parse(log_text([0, 5, 12, 13]))
 }
 
 test "a struck-out press is in no wall's clocks, results or estimate, even after a restart" {
@@ -491,7 +491,7 @@ test "a struck-out press is in no wall's clocks, results or estimate, even after
   Disk.restart(0)
   history = History.new([PastGame { control: desk.board(7).pairing.control, length: 100s }])
   for wall in [desk, hall, load("round")] {
-    standings = wall.standings(at(990))
+    standings = wall.round().standings(at(990))
     expect (standings[1].game.used(:sente), standings[1].game.used(:gote)) == (5s, 10s)
     expect history.estimate(standings).waits?.likely == 85s
   }
@@ -512,7 +512,7 @@ test "of two walls that strike out one press at once, one is refused" {
     true
   })
 
-  expect accepted.count(is_accepted => is_accepted) == 1 and load("round").rulings().size == 1
+  expect accepted.count(is_accepted => is_accepted) == 1 and load("round").rulings.size == 1
 }
 
 test "every wall warns of a clock that went back, for as long as the log shows it" {

@@ -10,10 +10,10 @@ import zone { Zone }
 import extra/term_ui as ui
 import ./app { App, Notice }
 import ./board { Refusal, Ruling }
+import ./day { Day }
 import ./demo
 import ./estimate { History }
 import ./folder
-import ./round { Round }
 import ./view
 
 // Shows a wall of shogi clocks, and estimates when the round will end.
@@ -37,7 +37,7 @@ const time_to_stop = 5s
 // Esc and a quick second key are two keys.
 const ui_options = ui.Options { uses_mouse: false, uses_alt: false }
 
-fn catch_up(setup: Setup, edit current: Round) {
+fn catch_up(setup: Setup, edit current: Day) {
   folder.refresh(setup.path, edit current, Clock.now())
   if setup.is_demo {
     demo.play_on(setup.path, edit current, Clock.now()) catch e {
@@ -47,13 +47,13 @@ fn catch_up(setup: Setup, edit current: Round) {
 }
 
 fn run_pass(setup: Setup, edit state: App) {
-  if ui.every("tick", tick) { catch_up(setup, edit state.round) }
+  if ui.every("tick", tick) { catch_up(setup, edit state.day) }
   view.show(edit state, setup.history, setup.local, Clock.now())
   state.carry_out((edit current, ruling) => try_ruling(setup.path, edit current, ruling))
 }
 
 // Returns why the ruling wasn't made, or none if it was.
-fn try_ruling(path: Path, edit current: Round, ruling: Ruling) -> Text? {
+fn try_ruling(path: Path, edit current: Day, ruling: Ruling) -> Text? {
   folder.make_ruling(path, edit current, ruling) catch e {
     return match e {
       Refusal(refusal) => "{refusal.message}"
@@ -96,7 +96,7 @@ fn prepare(options: Options) -> (Setup, App) {
     is_error: true,
   })
 
-  (setup, App { round: loaded, notice })
+  (setup, App { day: loaded, notice })
 }
 
 fn main() -> u8 {

@@ -28,9 +28,13 @@ pub fn PressLog.catch_up(edit self, newer: PressLog) {
 
   (@first_bad_line, @went_back) = (newer.first_bad_line, newer.went_back)
   if newer.presses == @presses { return }
-  known = Set.of(@presses)
-  @presses.append(newer.presses.filter(press => not known.has(press)))
+  @presses.append(newer.not_in(self))
   @presses.sort_by(press => press.at)
+}
+
+pub fn PressLog.not_in(self, other: PressLog) -> List<Press> {
+  known = Set.of(other.presses)
+  @presses.filter(press => not known.has(press))
 }
 
 pub fn PressLog.to_text(self) -> Text { @presses.map(line_for).join("") }

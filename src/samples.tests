@@ -1,6 +1,7 @@
 // Boards for other modules' tests. Times are in seconds since the round began.
 import ./board { Action, Board, BoardNumber, Pairing, Ruling }
 import ./control { Control }
+import ./day { Day, Feed }
 import ./game { Side }
 import ./press_log
 import ./replay { Press }
@@ -29,4 +30,17 @@ pub fn board_with(number: BoardNumber, allowance: Str, times: [Int]) -> Board {
 pub fn rule(edit ruled: Board, seconds: Int, action: Action) {
   if ruled.refusal(action, at(seconds)) is some(refusal) { fail refusal }
   ruled.rulings.push(Ruling { at: at(seconds), board: ruled.pairing.board, action })
+}
+
+pub fn day_of(boards: [Board]) -> Day {
+  Day {
+    pairings: boards.map(each => each.pairing),
+    feeds: Map.of(boards, each => (each.pairing.board, Feed { log: each.log })),
+    rulings: boards.flat_map(each => each.rulings),
+  }
+}
+
+// The board's log has now been read as this text.
+pub fn deliver(edit current: Day, number: BoardNumber, log: Str) {
+  current.feeds[number] = Feed { log: press_log.parse(log) }
 }

@@ -15,15 +15,15 @@ const notice_time = 5s
 
 // This runs again after every key or timer, so the state is only changed inside a handler.
 pub fn show(edit state: App, history: History, local: Zone, now: Moment) {
-  standings = urgency.in_wall_order(state.round.standings(now))
+  standings = urgency.in_wall_order(state.day.round().standings(now))
   header(standings, local, now)
   ui.label(" {forecast(history.estimate(standings), local, now)}")
   ui.with_size((width, height) => wall(edit state, standings, width, height))
   footer(edit state, now)
   keys(edit state, now)
 
-  if state.dialog is some(dialog) and state.selected is some(number) {
-    standing = state.round.standing(state.round.board(number), now)
+  chosen = standings.first_where(standing => some(standing.pairing.board) == state.selected)
+  if state.dialog is some(dialog) and chosen is some(standing) {
     match dialog {
       :result => dialogs.result_dialog(edit state, standing, now)
       :presses(cursor) => dialogs.presses_dialog(edit state, standing, cursor, local, now)
@@ -48,7 +48,7 @@ fn keys(edit state: App, now: Moment) {
 // This has two rows, so the help gives way while there's both a notice and a problem.
 fn footer(edit state: App, now: Moment) {
   error = Style { color: :red, bold: true }
-  problem = wording.in_turn(state.round.problems, now)
+  problem = wording.in_turn(state.day.problems, now)
   has_notice = state.notice is not none
   if state.notice is some(notice) {
     ui.label(" {notice.text}", style: if notice.is_error { error } else { Style { color: :green } })

@@ -4,8 +4,7 @@ import ./estimate { PastGame }
 import ./game { Side }
 import ./press_log
 import ./replay { Press }
-import ./round { Round }
-import ./samples { at, board_with, control_of, log_text, press, rule }
+import ./samples { at, board_with, control_of, day_of, deliver, log_text, press, rule }
 
 const up = "\x1b[A"
 const down = "\x1b[B"
@@ -15,8 +14,8 @@ const escape = "\x1b"
 
 type Wall { state: App, session: ui.Session, now: Moment, past: List<PastGame> = [] }
 
-fn wall_of(take boards: List<Board>, seconds: Int, size: (Int, Int) = (80, 24)) -> Wall {
-  Wall { state: App { round: Round { boards } }, session: ui.Session.new(size), now: at(seconds) }
+fn wall_of(boards: [Board], seconds: Int, size: (Int, Int) = (80, 24)) -> Wall {
+  Wall { state: App { day: day_of(boards) }, session: ui.Session.new(size), now: at(seconds) }
 }
 
 fn Wall.screen(edit self) -> Text {
@@ -173,7 +172,7 @@ test "the dialog warns when canceling would drop a flag" {
 test "a press that arrives while the dialog is open isn't the one canceled" {
   var shown = wall_of([board_with(1, "10m", [0, 20])], 60)
   _ = shown.type_keys("1c")
-  shown.state.round.boards[0].log = press_log.parse(log_text([0, 20, 59]))
+  deliver(edit shown.state.day, 1, log_text([0, 20, 59]))
   expect shown.type_keys("\r").contains("canceled sente's press")
 }
 
@@ -184,9 +183,9 @@ test "an older press can be chosen, but not the first, nor one that has left the
   expect shown.type_keys("{up}\r").contains("canceled sente's press")
 
   _ = shown.type_keys("c")
-  shown.state.round.boards[0].log = press_log.parse(log_text([0, 20]))
+  deliver(edit shown.state.day, 1, log_text([0, 20]))
   expect shown.type_keys("\r").contains("no longer in the log")
-  expect shown.state.round.rulings().size == 1
+  expect shown.state.day.rulings.size == 1
 }
 
 test "no keys on any screen make a ruling on a board that isn't chosen" (
@@ -207,8 +206,8 @@ test "no keys on any screen make a ruling on a board that isn't chosen" (
     shown.session.send_event(events[choice % events.size])
     shown.wait(1s)
     _ = shown.screen()
-    for index, each in shown.state.round.boards {
-      expect each == before.round.boards[index] or before.selected == each.pairing.board
+    for index, each in shown.state.day.round().boards {
+      expect each == before.day.round().boards[index] or before.selected == each.pairing.board
     }
   }
 }
@@ -243,7 +242,7 @@ test "with room to spare, a card has large digits" {
 test "a recorded loss that a late log contradicts is brought forward as disputed" {
   var shown = wall_of([board_with(1, "0m+99s", [0]), board_with(2, "0m+30s", [0])], 40, narrow)
   expect shown.type_keys("2rt").contains("▌ 2 finished")
-  shown.state.round.boards[1].log = press_log.parse(log_text([0, 29]))
+  deliver(edit shown.state.day, 2, log_text([0, 29]))
   screen = shown.screen()
   expect screen.lines()[2] == "▌ 2 DISPUTED" and screen.contains("had time left")
 }
@@ -251,12 +250,12 @@ test "a recorded loss that a late log contradicts is brought forward as disputed
 test "a recorded loss that the players played through is set aside, and the card says so" {
   var shown = wall_of([board_with(1, "0m+30s", [0])], 40, narrow)
   _ = shown.type_keys("1rt")
-  shown.state.round.boards[0].log = press_log.parse(log_text([0, 29, 45]))
+  deliver(edit shown.state.day, 1, log_text([0, 29, 45]))
   shown.wait(10s)
   screen = shown.screen()
   expect screen.contains("▸25s") and screen.contains("! loss set aside")
 
-  shown.state.round.boards[0].log = press_log.parse(log_text([0, 29, 45, 90]))
+  deliver(edit shown.state.day, 1, log_text([0, 29, 45, 90]))
   shown.wait(1m)
   late = shown.screen()
   expect late.contains("1 LATE PRESS") and late.contains("▌sente lost on time")
@@ -276,9 +275,8 @@ fn Wall.watch(edit self) -> Text {
 
 test "a lasting warning hides neither a later one nor the result" {
   // The board has restarted, with its clock ten minutes fast.
-  var restarted = board_with(1, "10m", [0, 620])
-  restarted.has_lost_presses = true
-  var shown = wall_of([restarted], 20, narrow)
+  var shown = wall_of([board_with(1, "10m", [0, 620])], 20, narrow)
+  shown.state.day.feeds[1].lost = [press(0, :gote)]
   screens = shown.watch()
   expect screens.contains("! log lost presses") and screens.contains("! press in future")
   _ = shown.type_keys("1rs")
@@ -335,7 +333,7 @@ test "a press during a pause does nothing if the flag was already down" {
   expect listed(board, 50, "00:00:40.000").contains("ignored")
 }
 
-fn Wall.board(self) -> read Board { @state.round.boards[0] }
+fn Wall.board(self) -> Board { @state.day.board(1) }
 fn Wall.card(self) -> List<Text> { card_of(@board(), (@now - at(0)).seconds()) }
 
 // Types the keys at this row of the list of presses, counted from the newest, and returns the
@@ -383,7 +381,7 @@ test "a board whose only press is struck out hasn't started" {
   expect shown.card() == ["1 not started", "▲Sato 15:00+30", "△Ito 15:00+30", "15m+30s"]
   expect listed(shown.board(), 100, "00:00:00.000").contains("STRUCK OUT")
 
-  shown.state.round.boards[0].log = press_log.parse(log_text([0, 200]))
+  deliver(edit shown.state.day, 1, log_text([0, 200]))
   shown.wait(110s)
   expect shown.card() == ["1", "▲Sato 15:00+30", "△Ito ▸14:50+30", "move 1 · 15m+30s"]
 }
@@ -481,10 +479,10 @@ test "a press that set a loss aside shows what Enter would do, and what x would"
 test "x is refused on any other press, and so is Enter on one that's struck out" {
   var shown = false_start()
   _ = shown.type_at(2, "x")
-  rulings = shown.state.round.rulings()
+  rulings = shown.state.day.rulings
   expect shown.type_at(0, "x").contains("only a press that set the clocks going can be struck out.")
   expect shown.type_at(2, "\r").contains("that press is struck out.")
-  expect shown.state.round.rulings() == rulings
+  expect shown.state.day.rulings == rulings
 }
 
 fn board_logging(lines: [Press]) -> Board {
