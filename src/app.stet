@@ -1,5 +1,5 @@
 // The state of the interface. There are no ports here, so the caller says what time it is.
-import ./board { Action, BoardNumber, Ruling }
+import ./board { Action, BoardNumber, RoundNumber, Ruling }
 import ./day { Day }
 import ./replay { Press }
 import ./wording
@@ -15,6 +15,8 @@ pub type Dialog = result | presses(cursor: Press)
 
 pub data App {
   day: Day,
+  // The round that's on the screen, which is the only one that keys act on.
+  shown: RoundNumber = 1,
   // This is a number and not a place on the wall, because cards move.
   selected: BoardNumber? = none,
   typed: Typed? = none,
@@ -32,7 +34,7 @@ pub fn App.select(edit self, number: BoardNumber?) {
 pub fn App.type_digit(edit self, digit: Char, now: Moment) {
   earlier = if @typed is some(typed) and now - typed.at <= typing_gap { typed.digits } else { "" }
   digits = "{earlier}{digit}"
-  numbers = @day.pairings.map(pairing => pairing.board)
+  numbers = @day.pairings_of(@shown).map(pairing => pairing.board)
   @select(numbers.first_where(number => "{number}" == digits))
   if numbers.any(number => "{number}".starts_with(digits)) {
     @typed = Typed { digits, at: now }
@@ -52,7 +54,9 @@ fn App.target(edit self) -> BoardNumber? {
 }
 
 pub fn App.ask_for(edit self, action: Action, now: Moment) {
-  if @target() is some(number) { @request = Ruling { at: now, board: number, action } }
+  if @target() is some(number) {
+    @request = Ruling { at: now, round: @shown, board: number, action }
+  }
 }
 
 pub fn App.open_result(edit self) {
@@ -62,7 +66,8 @@ pub fn App.open_result(edit self) {
 // The cursor starts on the latest press, which is the one most often disputed.
 pub fn App.open_presses(edit self, now: Moment) {
   number = @target() else return
-  if @day.board(number).listing(now).last() is some(latest) {
+  reached = @day.span_of(@shown).reached(now)
+  if @day.board(@shown, number, now).listing(reached).last() is some(latest) {
     (@dialog, @notice) = (some(:presses(latest.press)), none)
   } else {
     @notice = Notice { text: "Board {number} has no presses yet.", is_error: true }
@@ -76,7 +81,7 @@ pub fn App.conclude_with(edit self, action: Action, now: Moment) {
 
 pub fn App.toggle_pause(edit self, now: Moment) {
   number = @target() else return
-  is_paused = @day.board(number).as_of(now).game.hold is :paused
+  is_paused = @day.board(@shown, number, now).as_of(now).game.hold is :paused
   @ask_for(if is_paused { :resume } else { :pause }, now)
 }
 

@@ -11,6 +11,7 @@ import ./story {
 import ./timekeeper { is_kept_right, sheet_after, starters_in, time_in_play }
 
 pub type BoardNumber = Int where it >= 1
+pub type RoundNumber = Int where it >= 1
 
 pub data Pairing { board: BoardNumber, sente: Text, gote: Text, control: Control }
 pub Pairing is csv.Csv
@@ -31,11 +32,12 @@ pub type Action =
   | strike_out(Press)
   | bring_back(Press)
 
-pub data Ruling { at: Moment, board: BoardNumber, action: Action }
+// A ruling that was saved before there were rounds is the first round's.
+pub data Ruling { at: Moment, round: RoundNumber = 1, board: BoardNumber, action: Action }
 
 pub data Board {
   pairing: Pairing,
-  // Every press that has been read, even if the board's own file has lost it since.
+  // Every press of its round that has been read, even if the board's own file has lost it since.
   log: PressLog = PressLog.empty(),
   has_lost_presses: Bool = false,
   // Why the log couldn't be read last time.
@@ -186,6 +188,8 @@ pub fn Board.preview(self, action: Action, now: Moment) -> Game {
 
 pub table Refusal  | message: Str {
   clock_behind     | "it has a ruling from a later time. Is this computer's clock behind?"
+  before_start     | "a round started at a later time. Is this computer's clock behind?"
+  round_is_over    | "its round is over, so it can't be paused, resumed or reopened."
   already_paused   | "it's already paused."
   not_paused       | "it isn't paused."
   has_result       | "its result is recorded. Reopen the game first."

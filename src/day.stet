@@ -1,9 +1,10 @@
-// All that a wall has read from its folder, and how that's shared out among the games.
+// All that a wall has read from its folder, and how that's shared out among the day's games.
 import io
-import ./board { Board, BoardNumber, Pairing, Ruling }
+import ./board { Board, BoardNumber, Pairing, Refusal, RoundNumber, Ruling }
 import ./press_log { PressLog }
 import ./replay { Press }
-import ./round { Round }
+import ./round { Round, Standing }
+import ./span { Span }
 
 // What has come from one board's log.
 pub data Feed {
@@ -16,8 +17,13 @@ pub data Feed {
   failure: io.Error? = none,
 }
 
+// When round 2 started, then round 3, and so on.
+pub type Starts = List<Moment> where it.is_sorted(), "must be in order of time"
+
 pub data Day {
-  pairings: List<Pairing>,
+  starts: Starts = [],
+  // The rounds that have started, less any whose file this wall hasn't been able to read yet.
+  pairings: Map<RoundNumber, List<Pairing>> = Map(),
   feeds: Map<BoardNumber, Feed> = Map(),
   // Each board's rulings are in the order that they were made.
   rulings: List<Ruling> = [],
@@ -25,30 +31,61 @@ pub data Day {
   problems: List<Text> = [],
 }
 
-pub fn Day.round(self) -> Round {
-  Round { boards: @pairings.map(pairing => @board_for(pairing)) }
+pub fn Day.current_round(self) -> RoundNumber { @starts.size + 1 }
+
+pub fn Day.span_of(self, number: RoundNumber) -> Span {
+  require number <= @current_round()
+
+  Span { start: @starts.get(number - 2), end: @starts.get(number - 1) }
 }
 
-pub fn Day.board(self, number: BoardNumber) -> Board {
-  pairing = @pairings.first_where(each => each.board == number)
+pub fn Day.pairings_of(self, number: RoundNumber) -> [Pairing] {
+  if @pairings.get(number) is some(found) { found } else { [] }
+}
+
+pub fn Day.round(self, number: RoundNumber, now: Moment) -> Round {
+  boards = @pairings_of(number).map(pairing => @board_for(number, pairing, now))
+  Round { number, span: @span_of(number), boards }
+}
+
+// Returns every game of the day, in order of round and then of board.
+pub fn Day.standings(self, now: Moment) -> List<Standing> {
+  var all = List<Standing>()
+  for number in 1..=@current_round() { all.append(@round(number, now).standings(now)) }
+  all
+}
+
+pub fn Day.board(self, round: RoundNumber, number: BoardNumber, now: Moment) -> Board {
+  pairing = @pairings_of(round).first_where(each => each.board == number)
     else panic("a board's number comes from its round, whose boards never change")
-  @board_for(pairing)
+  @board_for(round, pairing, now)
 }
 
-fn Day.board_for(self, pairing: Pairing) -> Board {
-  // Each board gets its own rulings, in their order.
-  claim result.rulings == @rulings.filter(ruling => ruling.board == pairing.board)
+pub fn Day.board_for(self, round: RoundNumber, pairing: Pairing, now: Moment) -> Board {
+  // Each game gets its own rulings, in their order.
+  spec own = @rulings.filter(ruling => ruling.round == round and ruling.board == pairing.board)
+  claim result.rulings == own.map(ruling => as_applied(ruling, @span_of(round), now))
 
-  rulings = @rulings.filter(ruling => ruling.board == pairing.board)
+  span = @span_of(round)
+  rulings = @rulings
+    .filter(ruling => ruling.round == round and ruling.board == pairing.board)
+    .map(ruling => as_applied(ruling, span, now))
   feed = @feeds.get(pairing.board) else return Board { pairing, rulings }
-  has_not_started = feed.failure?.reason is some(:missing) and feed.log.presses.is_empty()
+  log = feed.log.during(span)
+  has_not_started = feed.failure?.reason is some(:missing) and log.presses.is_empty()
   Board {
     pairing,
-    log: feed.log,
-    has_lost_presses: not feed.lost.is_empty(),
+    log,
+    has_lost_presses: feed.lost.any(press => span.has(press.at)),
     unreadable: if has_not_started { none } else { feed.failure.map(e => "{e.reason}") },
     rulings,
   }
+}
+
+// A ruling that was made after its round ended takes effect where the clocks stopped. One that's
+// dated in the future still waits for its time.
+fn as_applied(ruling: Ruling, span: Span, now: Moment) -> Ruling {
+  if ruling.at <= now { Ruling { ..ruling, at: span.reached(ruling.at) } } else { ruling }
 }
 
 // The wall still has every ruling that it had.
@@ -75,11 +112,18 @@ pub fn Day.catch_up(edit self, saved: [Ruling]) {
   @rulings = (saved + lost).sorted_by(ruling => ruling.at)
 }
 
-// Fails with a Refusal if the ruling makes no sense for its board.
+pub fn Day.refusal(self, ruling: Ruling) -> Refusal? {
+  span = @span_of(ruling.round)
+  if span.is_over() and ruling.action is :pause | :resume | :reopen { return :round_is_over }
+  if span.is_dated_after(ruling.at) { return :before_start }
+  @board(ruling.round, ruling.board, ruling.at).refusal(ruling.action, span.reached(ruling.at))
+}
+
+// Fails with a Refusal if the ruling makes no sense for its game.
 pub fn Day.rule(edit self, ruling: Ruling) {
-  claim fails == ((old self).board(ruling.board).refusal(ruling.action, ruling.at) is not none)
+  claim fails == ((old self).refusal(ruling) is not none)
   claim @rulings == if succeeds { old @rulings + [ruling] } else { old @rulings }
 
-  if @board(ruling.board).refusal(ruling.action, ruling.at) is some(refusal) { fail refusal }
+  if @refusal(ruling) is some(refusal) { fail refusal }
   @rulings.push(ruling)
 }

@@ -102,7 +102,7 @@ pub fn create(path: Path, now: Moment) -> Path {
 
 // Lets each player who has thought long enough press the clock or resign.
 pub fn play_on(path: Path, edit current: Day, now: Moment) {
-  for standing in current.round().standings(now) {
+  for standing in current.standings(now) {
     (number, played) = (standing.pairing.board, standing.game)
     if played.hold is not :free or played.late_press is not none { continue }
     if is_decided(played, number) {

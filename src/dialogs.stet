@@ -3,7 +3,7 @@ import zone { Zone }
 import extra/term_ui as ui
 import extra/tui { Style }
 import ./app { App }
-import ./board { Action }
+import ./board { Action, Board }
 import ./game { Fate, Game, Side }
 import ./replay { JudgedPress, Press }
 import ./round { Standing }
@@ -58,7 +58,8 @@ pub fn presses_dialog(
   local: Zone,
   now: Moment,
 ) {
-  presses = state.day.board(standing.pairing.board).listing(now).reversed()
+  ruled = state.day.board(state.shown, standing.pairing.board, now)
+  presses = ruled.listing(standing.game.at).reversed()
   ui.dialog(
     "presses",
     "Presses on board {standing.pairing.board}",
@@ -71,8 +72,8 @@ pub fn presses_dialog(
 
         if moved_to != row { state.dialog = :presses(presses[moved_to].press) }
         ui.separator()
-        correction(edit state, standing, presses[row], now)
-        striking_out(edit state, standing, presses[row], now)
+        correction(edit state, ruled, standing, presses[row], now)
+        striking_out(edit state, ruled, standing, presses[row], now)
       } else {
         ui.label("That press is no longer in the log.")
       }
@@ -102,31 +103,35 @@ fn press_line(judged: JudgedPress, standing: Standing, local: Zone) -> Text {
   "{stamp}  {side.mark} {side.name.pad_end(5)} {spent.pad_start(10)}  {marks.join(", ")}"
 }
 
-fn correction(edit state: App, standing: Standing, judged: JudgedPress, now: Moment) {
+fn correction(edit state: App, ruled: Board, standing: Standing, judged: JudgedPress, now: Moment) {
   is_canceled = judged.fate is :canceled
   action: Action = if is_canceled { :restore(judged.press) } else { :cancel(judged.press) }
-  ruled = state.day.board(standing.pairing.board)
-  if ruled.refusal(action, now) is some(refusal) {
+  if ruled.refusal(action, standing.game.at) is some(refusal) {
     return ui.text("No correction: {refusal.message}")
   }
 
   heading = if is_canceled { "if restored" } else { "if canceled" }
-  show_effect(standing, ruled.preview(action, now), heading)
+  show_effect(standing, ruled.preview(action, standing.game.at), heading)
 
   help = if is_canceled { "restore" } else { "cancel the press" }
   if ui.is_pressed(:enter, help: help) { state.conclude_with(action, now) }
 }
 
-fn striking_out(edit state: App, standing: Standing, judged: JudgedPress, now: Moment) {
+fn striking_out(
+  edit state: App,
+  ruled: Board,
+  standing: Standing,
+  judged: JudgedPress,
+  now: Moment,
+) {
   (action, heading, help) = if judged.fate is :struck_out {
     (Action.bring_back(judged.press), "if brought back", "bring back")
   } else {
     (Action.strike_out(judged.press), "if struck out", "strike out")
   }
 
-  ruled = state.day.board(standing.pairing.board)
-  if ruled.refusal(action, now) is none {
-    show_effect(standing, ruled.preview(action, now), heading)
+  if ruled.refusal(action, standing.game.at) is none {
+    show_effect(standing, ruled.preview(action, standing.game.at), heading)
     if ui.is_pressed(:char('x'), help: help) { state.conclude_with(action, now) }
   } else if ui.is_pressed(:char('x')) {
     // Most presses can't be struck out, so the reason is only given to a manager who tries.

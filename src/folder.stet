@@ -45,7 +45,8 @@ fn read_pairings(folder: Path) -> List<Pairing> {
 }
 
 pub fn load(folder: Path) -> Day {
-  var loaded = Day { pairings: read_pairings(folder) }
+  var loaded = Day {}
+  loaded.pairings[1] = read_pairings(folder)
   sync_rulings(folder, edit loaded)
   read_logs(folder, edit loaded)
   loaded
@@ -81,12 +82,12 @@ pub fn refresh(folder: Path, edit current: Day, now: Moment) {
 
 fn write_results(folder: Path, current: Day, now: Moment) {
   // By an old control, a game that was won could be written as lost on time.
-  if read_pairings(folder) != current.pairings {
+  if read_pairings(folder) != current.pairings_of(1) {
     fail Unusable { message: "boards.csv has changed. Restart this wall." }
   }
 
   path = results_path(folder)
-  wanted = results.to_csv(current.round().standings(now))
+  wanted = results.to_csv(current.standings(now))
   found = io.read(path) catch io.Error { reason: :missing, .. } { results.to_csv([]).into_bytes() }
   if found != wanted { io.save(path, wanted) }
 }
@@ -95,7 +96,7 @@ fn write_results(folder: Path, current: Day, now: Moment) {
 // keeps a copy of the file, and returns the copy's name.
 pub fn keep_old_results(folder: Path, loaded: Day, now: Moment) -> Text? {
   found = io.read(results_path(folder)) catch io.Error { reason: :missing, .. } { return none }
-  own = results.to_csv(loaded.round().standings(now))
+  own = results.to_csv(loaded.standings(now))
   if found.split('\n').all(line => own.bytes.split('\n').has(line)) { return none }
 
   var number = 1
@@ -160,7 +161,7 @@ fn read_logs(folder: Path, edit current: Day) {
   claim keeps_rulings(old current, current) and keeps_presses(old current, current)
 
   var copy_failure: io.Error? = none
-  for number in current.pairings.map(pairing => pairing.board) {
+  for number in current.pairings_of(1).map(pairing => pairing.board) {
     edit feed = current.feeds.get_or_insert(number, Feed {})
     feed.failure = none
     found = press_log.parse(io.read(log_path(folder, number))) catch e {

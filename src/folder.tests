@@ -1,7 +1,7 @@
 import sim
 import system { FakeDisk }
 import tasks
-import ./board { Action, Refusal }
+import ./board { Action, Board, Refusal }
 import ./samples { at, log_text, press }
 
 const two_boards = "board,sente,gote,control\n7,\"Sato, K.\",伊藤,15m+30s\n2,Abe,Ono,10m\n"
@@ -10,17 +10,19 @@ with Fs, Disk, FileInfo, FileControl = FakeDisk.new()
 
 fn write(name: Str, text: Str) { Fs.files["round/{name}"] = copy text.bytes }
 
+fn Day.first_board(self, number: BoardNumber) -> Board { @board(1, number, at(0)) }
+
 fn warnings(current: Day, seconds: Int) -> List<List<Text>> {
-  current.round().standings(at(seconds)).map(standing => standing.warnings)
+  current.standings(at(seconds)).map(standing => standing.warnings)
 }
 
 test "boards are loaded in order, and one with no log hasn't started" {
   write("boards.csv", two_boards)
   write("board-7.log", log_text([0, 5]))
   loaded = load("round")
-  expect loaded.round().standings(at(9)).map(each => (each.pairing.board, each.game.status()))
+  expect loaded.standings(at(9)).map(each => (each.pairing.board, each.game.status()))
     == [(2, :waiting), (7, :running)]
-  expect loaded.board(7).pairing.sente == "Sato, K." and warnings(loaded, 9) == [[], []]
+  expect loaded.first_board(7).pairing.sente == "Sato, K." and warnings(loaded, 9) == [[], []]
 }
 
 test "a list of boards that's empty, repeats one or has a bad cell is refused" {
@@ -35,11 +37,11 @@ test "a log that goes missing keeps its presses, and warns until it's back" {
   var loaded = load("round")
   io.remove("round/board-7.log")
   refresh("round", edit loaded, at(9))
-  expect loaded.board(7).log.presses.size == 2 and not warnings(loaded, 9)[1].is_empty()
+  expect loaded.feeds[7].log.presses.size == 2 and not warnings(loaded, 9)[1].is_empty()
 
   write("board-7.log", log_text([0, 5, 8]))
   refresh("round", edit loaded, at(9))
-  expect loaded.board(7).log.presses.size == 3 and warnings(loaded, 9) == [[], []]
+  expect loaded.feeds[7].log.presses.size == 3 and warnings(loaded, 9) == [[], []]
 }
 
 test "damage and presses from the future are pointed out" {
@@ -193,7 +195,7 @@ test "a settled loss and its result outlast a log that starts again, and a resta
   }
 
   refresh("round", edit current, at(1010))
-  expect current.round().standings(at(1010))[1].game.status() == :over(:time_loss(:gote))
+  expect current.standings(at(1010))[1].game.status() == :over(:time_loss(:gote))
   expect io.read_text("round/results.csv") == written
 }
 
@@ -207,7 +209,7 @@ test "a game goes on where it was when its log starts again, and every wall warn
   refresh("round", edit second, at(20))
   refresh("round", edit first, at(20))
   for wall in [first, second, load("round")] {
-    expect wall.board(7).log == press_log.parse(log_text([0, 5, 8, 9, 12, 13, 14, 15, 16]))
+    expect wall.feeds[7].log == press_log.parse(log_text([0, 5, 8, 9, 12, 13, 14, 15, 16]))
     expect warnings(wall, 20) == [[], ["log lost presses"]]
   }
 }
@@ -216,7 +218,7 @@ test "a log that's missing at a restart keeps its presses" {
   _ = started_round()
   io.remove("round/board-7.log")
   restarted = load("round")
-  expect restarted.board(7).log.presses.size == 2 and not warnings(restarted, 9)[1].is_empty()
+  expect restarted.feeds[7].log.presses.size == 2 and not warnings(restarted, 9)[1].is_empty()
 }
 
 test "a press that can't be copied still counts, and that's reported until it's copied" {
@@ -225,7 +227,7 @@ test "a press that can't be copied still counts, and that's reported until it's 
   room = replace(edit Fs.free_bytes, 0)
   for _ in 0..2 {
     refresh("round", edit current, at(9))
-    expect not current.problems.is_empty() and current.board(7).log.presses.size == 3
+    expect not current.problems.is_empty() and current.feeds[7].log.presses.size == 3
   }
 
   Fs.free_bytes = room
@@ -237,7 +239,7 @@ test "a damaged copy is mended from the log" {
   write("board-7.kept", log_text([0, 5])[..each(30..=60)])
   _ = started_round()
   write("board-7.log", "")
-  expect load("round").board(7).log.presses == [press(0, :gote), press(5, :sente)]
+  expect load("round").feeds[7].log.presses == [press(0, :gote), press(5, :sente)]
 }
 
 test "a press from any date is copied just once" {
@@ -262,7 +264,7 @@ test "walls that copy presses at once keep them all, even if the power fails" {
 
   Disk.restart(Sim.below(9))
   write("board-7.log", "")
-  kept = load("round").board(7).log.presses
+  kept = load("round").feeds[7].log.presses
   expect kept.first_items(2) == [press(0, :gote), press(5, :sente)]
   if copied.has(true) { expect kept[2..] == [press(8, :gote)] }
 }
@@ -272,7 +274,7 @@ test "presses with the same time keep their order if the log starts again betwee
   write("board-7.log", log_text([0, 5, 5]))
   refresh("round", edit current, at(9))
   write("board-7.log", log_text([5]))
-  expect load("round").board(7).log == current.board(7).log
+  expect load("round").feeds[7].log == current.feeds[7].log
 }
 
 test "a wall forgets no ruling if another wall starts the file again" {
@@ -398,7 +400,7 @@ test "a wall writes the results that a new one would, or else leaves them and sa
     :look(number) = step else continue
 
     newest = load("round")
-    is_right = results_file() == results.to_csv(newest.round().standings(at(seconds)))
+    is_right = results_file() == results.to_csv(newest.standings(at(seconds)))
     if walls[number].pairings == newest.pairings {
       expect is_right and walls[number].problems.is_empty()
     } else {
@@ -421,7 +423,7 @@ test "presses that only a wall still has are copied again if their copy is remov
   write("board-7.log", "")
   io.remove("round/board-7.kept")
   refresh("round", edit current, at(9))
-  expect load("round").board(7).log.presses == [press(0, :gote), press(5, :sente)]
+  expect load("round").feeds[7].log.presses == [press(0, :gote), press(5, :sente)]
 }
 
 test "a wall that has just looked at its folder could be closed with nothing lost" (
@@ -432,9 +434,9 @@ test "a wall that has just looked at its folder could be closed with nothing los
     take_step(step, edit walls, 10 * (turn + 1))
     :look(number) = step else continue
 
-    (shown, reopened) = (walls[number].board(7), load("round"))
-    expect reopened.board(7).rulings == shown.rulings
-    expect shown.log.presses.all(each => reopened.board(7).log.presses.has(each))
+    (shown, reopened) = (walls[number].first_board(7), load("round"))
+    expect reopened.first_board(7).rulings == shown.rulings
+    expect shown.log.presses.all(each => reopened.feeds[7].log.presses.has(each))
   }
 }
 
@@ -473,7 +475,7 @@ test "a wall whose log looks whole takes in presses that another wall puts back"
   var second = load("round")
   refresh("round", edit first, at(20))
   refresh("round", edit second, at(20))
-  expect second.board(7).log == press_log.parse(log_text([0, 5, 12, 13]))
+  expect second.feeds[7].log == press_log.parse(log_text([0, 5, 12, 13]))
 }
 
 test "a struck-out press is in no wall's clocks, results or estimate, even after a restart" {
@@ -489,9 +491,9 @@ test "a struck-out press is in no wall's clocks, results or estimate, even after
   expect results_file() == results.to_csv([])
 
   Disk.restart(0)
-  history = History.new([PastGame { control: desk.board(7).pairing.control, length: 100s }])
+  history = History.new([PastGame { control: desk.first_board(7).pairing.control, length: 100s }])
   for wall in [desk, hall, load("round")] {
-    standings = wall.round().standings(at(990))
+    standings = wall.standings(at(990))
     expect (standings[1].game.used(:sente), standings[1].game.used(:gote)) == (5s, 10s)
     expect history.estimate(standings).waits?.likely == 85s
   }

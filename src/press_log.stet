@@ -3,6 +3,7 @@
 import time
 import ./game { Side }
 import ./replay { Press }
+import ./span { Span }
 
 pub type PressLog {
   // These are in order of time. Those with the same time keep the log's order.
@@ -35,6 +36,11 @@ pub fn PressLog.catch_up(edit self, newer: PressLog) {
 pub fn PressLog.not_in(self, other: PressLog) -> List<Press> {
   known = Set.of(other.presses)
   @presses.filter(press => not known.has(press))
+}
+
+// Returns one round's share of the log.
+pub fn PressLog.during(self, round: Span) -> PressLog {
+  PressLog { ..self, presses: @presses.filter(press => round.has(press.at)) }
 }
 
 pub fn PressLog.to_text(self) -> Text { @presses.map(line_for).join("") }

@@ -1,12 +1,13 @@
 // All the boards of one round.
-import ./board { Board, Pairing }
+import ./board { Board, Pairing, RoundNumber }
 import ./game { Game }
 import ./replay { Press, Replay }
+import ./span { Span }
 
 // A board's clock may be this far ahead of the wall's before that's worth a warning.
 const tolerated_skew = 2s
 
-pub data Round { boards: List<Board> }
+pub data Round { number: RoundNumber = 1, span: Span = Span {}, boards: List<Board> }
 
 // One board as it stands at some moment.
 pub data Standing {
@@ -22,7 +23,7 @@ pub fn Round.standings(self, now: Moment) -> List<Standing> {
 }
 
 fn Round.standing(self, of: Board, now: Moment) -> Standing {
-  Replay { game, starters, .. } = of.as_of(now)
+  Replay { game, starters, .. } = of.as_of(@span.reached(now))
   Standing {
     pairing: of.pairing,
     game,
@@ -45,7 +46,10 @@ fn Round.warnings(self, of: Board, game: Game, now: Moment) -> List<Text> {
   if not of.log.went_back.is_empty() { found.push("clock went back") }
 
   horizon = now + tolerated_skew
-  if of.rulings.any(ruling => ruling.at > horizon) { found.push("wall clock behind") }
+  if @span.is_dated_after(horizon) or of.rulings.any(ruling => ruling.at > horizon) {
+    found.push("wall clock behind")
+  }
+
   if of.log.presses.last() is some(last) and last.at > horizon { found.push("press in future") }
   if game.is_loss_set_aside and game.late_press is none { found.push("loss set aside") }
   found

@@ -1,4 +1,5 @@
-// Boards for other modules' tests. Times are in seconds since the round began.
+// Boards for other modules' tests. Times are in seconds since the day began.
+import csv
 import ./board { Action, Board, BoardNumber, Pairing, Ruling }
 import ./control { Control }
 import ./day { Day, Feed }
@@ -34,7 +35,7 @@ pub fn rule(edit ruled: Board, seconds: Int, action: Action) {
 
 pub fn day_of(boards: [Board]) -> Day {
   Day {
-    pairings: boards.map(each => each.pairing),
+    pairings: Map.of_pairs([(1, boards.map(each => each.pairing))]),
     feeds: Map.of(boards, each => (each.pairing.board, Feed { log: each.log })),
     rulings: boards.flat_map(each => each.rulings),
   }
@@ -43,4 +44,34 @@ pub fn day_of(boards: [Board]) -> Day {
 // The board's log has now been read as this text.
 pub fn deliver(edit current: Day, number: BoardNumber, log: Str) {
   current.feeds[number] = Feed { log: press_log.parse(log) }
+}
+
+// These are the files of a short day, and `first_round` is that day at 45 seconds.
+pub const round_1 = "board,sente,gote,control\n1,Sato,Ito,0m+30s\n2,Abe,Ono,0m+30s\n"
+pub const round_2 = "board,sente,gote,control\n1,Ito,Abe,10m\n3,Ono,Sato,0m+30s\n"
+
+pub fn pairings_in(file: Str) -> List<Pairing> {
+  csv.decode<Pairing>(file, ',') catch e { panic("{e}") }
+}
+
+pub fn first_round() -> Day {
+  var played = Day {
+    rulings: [
+      Ruling { at: at(40), board: 2, action: :record(:time_loss(:sente)) },
+      Ruling { at: at(45), board: 1, action: :record(:win(:sente)) },
+    ],
+  }
+
+  played.pairings[1] = pairings_in(round_1)
+  deliver(edit played, 1, log_text([0, 20]))
+  deliver(edit played, 2, log_text([0]))
+  played
+}
+
+// Round 2 started at 100, and its board 1 has had two presses.
+pub fn two_rounds() -> Day {
+  var played = Day { ..first_round(), starts: [at(100)] }
+  played.pairings[2] = pairings_in(round_2)
+  deliver(edit played, 1, log_text([0, 20, 120, 130]))
+  played
 }

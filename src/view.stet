@@ -15,7 +15,7 @@ const notice_time = 5s
 
 // This runs again after every key or timer, so the state is only changed inside a handler.
 pub fn show(edit state: App, history: History, local: Zone, now: Moment) {
-  standings = urgency.in_wall_order(state.day.round().standings(now))
+  standings = urgency.in_wall_order(state.day.round(state.shown, now).standings(now))
   header(standings, local, now)
   ui.label(" {forecast(history.estimate(standings), local, now)}")
   ui.with_size((width, height) => wall(edit state, standings, width, height))

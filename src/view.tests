@@ -206,8 +206,9 @@ test "no keys on any screen make a ruling on a board that isn't chosen" (
     shown.session.send_event(events[choice % events.size])
     shown.wait(1s)
     _ = shown.screen()
-    for index, each in shown.state.day.round().boards {
-      expect each == before.day.round().boards[index] or before.selected == each.pairing.board
+    for index, each in shown.state.day.round(1, shown.now).boards {
+      expect each == before.day.round(1, shown.now).boards[index]
+        or before.selected == each.pairing.board
     }
   }
 }
@@ -333,7 +334,7 @@ test "a press during a pause does nothing if the flag was already down" {
   expect listed(board, 50, "00:00:40.000").contains("ignored")
 }
 
-fn Wall.board(self) -> Board { @state.day.board(1) }
+fn Wall.board(self) -> Board { @state.day.board(1, 1, @now) }
 fn Wall.card(self) -> List<Text> { card_of(@board(), (@now - at(0)).seconds()) }
 
 // Types the keys at this row of the list of presses, counted from the newest, and returns the
