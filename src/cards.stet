@@ -65,7 +65,7 @@ fn draw_title(edit card: Frame, standing: Standing) {
   card.put(1, 0, heading.pad_end(card.columns), style)
 
   // A clock that went back can change which move it is, and its warning has taken the last line.
-  if not standing.went_back.is_empty() and standing.game.status() is :running | :paused {
+  if standing.has_gone_back and standing.game.status() is :running | :paused {
     move = "move {standing.game.moves + 1}"
     column = card.columns - move.size
     if column > 1 + heading.size { card.put(column, 0, move, style) }

@@ -71,3 +71,56 @@ test "no ruling can name another round's press" {
   expect today.rule_at(2, 1, 150, :cancel(press(20, :sente))) fails :no_such_press
   expect today.rule_at(2, 1, 150, :strike_out(press(0, :gote))) fails :not_a_starter
 }
+
+// Returns the warnings on board 1's card in each round.
+fn Day.warnings_at(self, seconds: Int) -> List<List<Text>> {
+  @standings(at(seconds)).filter(each => each.pairing.board == 1).map(each => each.warnings)
+}
+
+test "a card warns of lost presses only if they're its own" {
+  var today = two_rounds()
+  today.feeds[1].lost = [press(20, :sente)]
+  expect today.warnings_at(135) == [["log lost presses"], []]
+  today.feeds[1].lost = [press(120, :gote)]
+  expect today.warnings_at(135) == [[], ["log lost presses"]]
+}
+
+type Stamp = Int where 0 <= it <= 8
+
+// A line with no stamp is damaged.
+type FewLines = List<Stamp?> where it.size <= 7
+
+test "each round's card warns of just the damage and disorder that may be its own" (
+  lines: FewLines,
+) {
+  // Each round has three seconds.
+  var today = Day { starts: [at(2), at(5)] }
+  for round in 1..=3 { today.pairings[round] = two_rounds().pairings[1] }
+  text = lines.map(line => if line is some(second) { log_text([second]) } else { "oops\n" })
+  deliver(edit today, 1, text.join(""))
+
+  var presses = List<(Int, Int)>()
+  for place, line in lines {
+    if line is some(second) and not lines[..place].has(line) { presses.push((place, second)) }
+  }
+
+  for round, warnings in today.warnings_at(9) {
+    var expected = List<Text>()
+    for place, line in lines {
+      is_old = presses.any(((later, second)) => later > place and second / 3 < round)
+      if line is none and not is_old and expected.is_empty() {
+        expected.push("bad log line {place + 1}")
+      }
+    }
+
+    for (place, first) in presses {
+      for (later, second) in presses {
+        if later > place and second < first and [first / 3, second / 3].has(round) {
+          expected.push_unique("clock went back")
+        }
+      }
+    }
+
+    expect warnings == expected
+  }
+}

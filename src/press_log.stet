@@ -5,12 +5,17 @@ import ./game { Side }
 import ./replay { Press }
 import ./span { Span }
 
+// `earliest_after` is the earliest stamp of the presses on later lines.
+data BadLine { number: Int, earliest_after: Moment? }
+
 pub type PressLog {
   // These are in order of time. Those with the same time keep the log's order.
   pub readonly presses: List<Press> = [],
-  pub readonly first_bad_line: Int? = none,
+  bad_lines: List<BadLine> = [],
   // The presses that are on a later line than one with a later stamp.
   pub readonly went_back: List<Press> = [],
+  // The presses that the clock went back from, which are the other half of each such pair.
+  went_back_from: List<Press> = [],
 }
   claim @presses.all_distinct(press => press)
   claim every later in 0..@presses.size {
@@ -18,6 +23,12 @@ pub type PressLog {
   }
 
 pub fn PressLog.empty() -> PressLog { PressLog {} }
+
+pub fn PressLog.first_bad_line(self) -> Int? { @bad_lines.first()?.number }
+
+pub fn PressLog.has_gone_back(self) -> Bool {
+  not @went_back.is_empty() or not @went_back_from.is_empty()
+}
 
 // Takes in a newer reading of the log. Its presses follow any here that have the same time, and
 // only its damage and disorder are reported.
@@ -27,7 +38,8 @@ pub fn PressLog.catch_up(edit self, newer: PressLog) {
     @presses.has(press) == ((old @presses).has(press) or newer.presses.has(press))
   }
 
-  (@first_bad_line, @went_back) = (newer.first_bad_line, newer.went_back)
+  @bad_lines = newer.bad_lines
+  (@went_back, @went_back_from) = (newer.went_back, newer.went_back_from)
   if newer.presses == @presses { return }
   @presses.append(newer.not_in(self))
   @presses.sort_by(press => press.at)
@@ -38,9 +50,17 @@ pub fn PressLog.not_in(self, other: PressLog) -> List<Press> {
   @presses.filter(press => not known.has(press))
 }
 
-// Returns one round's share of the log.
+// Returns one round's share of the log. A damaged line has no stamp, so it may be this round's
+// unless an earlier round's press follows it.
 pub fn PressLog.during(self, round: Span) -> PressLog {
-  PressLog { ..self, presses: @presses.filter(press => round.has(press.at)) }
+  PressLog {
+    presses: @presses.filter(press => round.has(press.at)),
+    bad_lines: @bad_lines.filter(
+      line => not (line.earliest_after is some(at) and round.follows(at))
+    ),
+    went_back: @went_back.filter(press => round.has(press.at)),
+    went_back_from: @went_back_from.filter(press => round.has(press.at)),
+  }
 }
 
 pub fn PressLog.to_text(self) -> Text { @presses.map(line_for).join("") }
@@ -51,6 +71,7 @@ const byte_order_mark = "\u{feff}"
 pub fn parse(bytes: [u8]) -> PressLog {
   var log = PressLog {}, seen = Set<Press>()
   var latest: Moment? = none
+  var damage = List<(Int, Size)>()  // A line's number, and how many presses come before it.
   lines = (bytes.strip_prefix(byte_order_mark) else bytes).split('\n').list()
   for index, line in lines {
     invariant log.presses.all_distinct(press => press)
@@ -67,13 +88,27 @@ pub fn parse(bytes: [u8]) -> PressLog {
       } else {
         latest = press.at
       }
-    } else if is_finished and not line.trim().is_empty() and log.first_bad_line is none {
-      log.first_bad_line = index + 1
+    } else if is_finished and not line.trim().is_empty() {
+      damage.push((index + 1, log.presses.size))
     }
+  }
+
+  earliest = earliest_stamps(log.presses)
+  log.bad_lines =
+    damage.map(((number, place)) => BadLine { number, earliest_after: earliest.get(place) })
+  for place, press in log.presses {
+    if earliest[place] < press.at { log.went_back_from.push(press) }
   }
 
   log.presses.sort_by(press => press.at)
   log
+}
+
+// Returns the earliest stamp from each of these presses on.
+fn earliest_stamps(presses: [Press]) -> List<Moment> {
+  var stamps = presses.map(press => press.at)
+  for place in reverse 1..stamps.size { stamps[place - 1] = min(stamps[place - 1], stamps[place]) }
+  stamps
 }
 
 fn parse_line(line: [u8]) -> Press? {

@@ -2,7 +2,7 @@ fn press(ms: Int, side: Side) -> Press { Press { at: Moment.epoch() + 1ms * ms, 
 
 test "lines may have any offset, CR LF, a byte-order mark and blank lines between them" {
   log = parse("\u{feff}1970-01-01T00:00:01.25Z gote\r\n\n1970-01-01T09:00:02+09:00  sente\n")
-  expect log.presses == [press(1250, :gote), press(2000, :sente)] and log.first_bad_line is none
+  expect log.presses == [press(1250, :gote), press(2000, :sente)] and log.first_bad_line() is none
 }
 
 test "presses are put in order of time, ties keep their order, and repeats count once" {
@@ -14,13 +14,13 @@ test "presses are put in order of time, ties keep their order, and repeats count
 test "a line that's half written is neither a press nor damage" {
   line = line_for(press(1250, :sente))
   log = parse(line.bytes[..each(0..line.size - 1)])
-  expect log.presses.is_empty() and log.first_bad_line is none
+  expect log.presses.is_empty() and log.first_bad_line() is none
 }
 
 test "a damaged line is reported, and the rest still count" {
   bad = each("sente", "1970-01-01T00:00:02Z", "1970-01-01T00:00:02 sente", "1970-01-01T00:00:02Z x")
   log = parse("{line_for(press(1, :gote))}{bad}\n{line_for(press(9, :sente))}{bad}\n")
-  expect log.presses == [press(1, :gote), press(9, :sente)] and log.first_bad_line == 2
+  expect log.presses == [press(1, :gote), press(9, :sente)] and log.first_bad_line() == 2
 }
 
 test "a press reads back as it was written" (micros: u32, side: Side) {

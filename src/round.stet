@@ -15,6 +15,7 @@ pub data Standing {
   game: Game,
   starters: List<Press>,
   went_back: List<Press>,
+  has_gone_back: Bool,
   warnings: List<Text>,
 }
 
@@ -29,6 +30,7 @@ fn Round.standing(self, of: Board, now: Moment) -> Standing {
     game,
     starters,
     went_back: of.log.went_back,
+    has_gone_back: of.log.has_gone_back(),
     warnings: @warnings(of, game, now),
   }
 }
@@ -42,8 +44,8 @@ fn Round.warnings(self, of: Board, game: Game, now: Moment) -> List<Text> {
     found.push("log lost presses")
   }
 
-  if of.log.first_bad_line is some(line) { found.push("bad log line {line}") }
-  if not of.log.went_back.is_empty() { found.push("clock went back") }
+  if of.log.first_bad_line() is some(line) { found.push("bad log line {line}") }
+  if of.log.has_gone_back() { found.push("clock went back") }
 
   horizon = now + tolerated_skew
   if @span.is_dated_after(horizon) or of.rulings.any(ruling => ruling.at > horizon) {

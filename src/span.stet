@@ -4,8 +4,10 @@
 pub data Span { start: Moment? = none, end: Moment? = none }
 
 // The very instant of a start belongs to the round before.
+pub fn Span.follows(self, time: Moment) -> Bool { @start is some(start) and time <= start }
+
 pub fn Span.has(self, time: Moment) -> Bool {
-  not (@start is some(start) and time <= start) and not (@end is some(end) and time > end)
+  not @follows(time) and not (@end is some(end) and time > end)
 }
 
 pub fn Span.is_over(self) -> Bool { @end is not none }
