@@ -1,4 +1,5 @@
 // How times and results are written on the screen.
+import ./board { BoardNumber }
 import ./control { Control, Face }
 import ./game { Game, Outcome }
 
@@ -56,6 +57,11 @@ pub fn status_text(game: Game) -> Text {
     :disputed => "result disputed"
     :over(outcome) => outcome_text(outcome)
   }
+}
+
+pub fn boards(numbers: [BoardNumber]) -> Text {
+  noun = if numbers.size == 1 { "board" } else { "boards" }
+  "{noun} {numbers.map(number => "{number}").join(", ")}"
 }
 
 // Messages that share a line take turns, and each is shown for this long.

@@ -1,0 +1,53 @@
+// When the day may go on to its next round.
+import ./board { BoardNumber, RoundNumber }
+import ./day { Day }
+import ./round { Standing }
+import ./urgency { urgency_of }
+import ./wording
+
+// This names its round, so that two walls that ask at once can't start two.
+pub data Start { at: Moment, round: RoundNumber }
+
+pub type Obstacle = already_started | clock_behind | unfinished(List<BoardNumber>) | none_finished
+
+pub fn Obstacle.message(self) -> Text {
+  match self {
+    :already_started => "it has already started."
+    :clock_behind => "a ruling or start is dated later. Is the clock behind?"
+    :unfinished(boards) => "the game isn't finished on {wording.boards(boards)}."
+    :none_finished => "no game of the current round is finished."
+  }
+}
+
+fn is_finished(standing: Standing) -> Bool { urgency_of(standing.game) is :finished }
+
+// Returns the boards that neither started nor have a result.
+pub fn unplayed(standings: [Standing]) -> List<BoardNumber> {
+  standings
+    .filter(each => each.game.started is none and not is_finished(each))
+    .map(each => each.pairing.board)
+}
+
+pub fn obstacle(today: Day, start: Start) -> Obstacle? {
+  require start.round <= today.current_round() + 1
+
+  if start.round <= today.current_round() { return :already_started }
+  ending = today.round(today.current_round(), start.at)
+  if ending.span.is_dated_after(start.at) or today.rulings.any(ruling => ruling.at > start.at) {
+    return :clock_behind
+  }
+
+  standings = ending.standings(start.at)
+  unfinished = standings.filter(each => each.game.started is not none and not is_finished(each))
+  if not unfinished.is_empty() {
+    return :unfinished(unfinished.map(each => each.pairing.board))
+  }
+
+  if standings.any(is_finished) { none } else { :none_finished }
+}
+
+// Fails with an Obstacle if the round can't start.
+pub fn begin(edit today: Day, start: Start) {
+  if obstacle(today, start) is some(found) { fail found }
+  today.starts = today.starts + [start.at]
+}

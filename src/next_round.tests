@@ -1,0 +1,46 @@
+import ./board { Ruling }
+import ./samples { at, deliver, first_round, log_text, two_rounds }
+
+fn start_at(seconds: Int, round: RoundNumber = 2) -> Start { Start { at: at(seconds), round } }
+
+test "a round waits for every game that has started, and names them" {
+  var today = first_round()
+  (seconds, expected) = each((35, Obstacle.unfinished([1, 2])), (42, Obstacle.unfinished([1])))
+  today.rulings.retain(ruling => ruling.at <= at(seconds))
+  expect obstacle(today, start_at(seconds)) == expected
+}
+
+test "a game that's disputed, or lost by a late press that isn't recorded, isn't finished" {
+  var today = first_round()
+  deliver(edit today, 1, log_text([0, 31]))
+  deliver(edit today, 2, log_text([0, 29]))
+  expect obstacle(today, start_at(100)) == :unfinished([1, 2])
+}
+
+test "a board that hasn't started is named, and doesn't hold up the round even if it's paused" {
+  var today = first_round()
+  today.rulings.retain(ruling => ruling.board == 1)
+  deliver(edit today, 2, "")
+  if each(false, true) { today.rule(Ruling { at: at(50), board: 2, action: :pause }) }
+  expect unplayed(today.standings(at(100))) == [2]
+  begin(edit today, start_at(100))
+  expect today.current_round() == 2
+}
+
+test "the current round needs a finished game, and no other round counts" {
+  var today = two_rounds()
+  expect obstacle(today, start_at(105, 3)) == :none_finished
+
+  deliver(edit today, 2, log_text([0, 29]))
+  today.rule(Ruling { at: at(105), round: 2, board: 3, action: :record(:win(:gote)) })
+  expect obstacle(today, start_at(105, 3)) is none
+}
+
+test "a round can start at the instant of the last ruling, but not before it or twice" {
+  var today = first_round()
+  expect begin(edit today, start_at(44)) fails :clock_behind
+  begin(edit today, start_at(45))
+  expect begin(edit today, start_at(46)) fails :already_started
+  expect today.starts == [at(45)] and today.standings(at(99)).all(is_finished)
+  expect obstacle(two_rounds(), start_at(99, 3)) == :clock_behind
+}
