@@ -96,8 +96,7 @@ fn write_results(folder: Path, current: Day, now: Moment) {
 // keeps a copy of the file, and returns the copy's name.
 pub fn keep_old_results(folder: Path, loaded: Day, now: Moment) -> Text? {
   found = io.read(results_path(folder)) catch io.Error { reason: :missing, .. } { return none }
-  own = results.to_csv(loaded.standings(now))
-  if found.split('\n').all(line => own.bytes.split('\n').has(line)) { return none }
+  if results.covers(results.to_csv(loaded.standings(now)), found) { return none }
 
   var number = 1
   loop {

@@ -282,7 +282,7 @@ test "a false start that's struck out stays so on a new wall, until it's brought
     type_and_see(wall, "2p", "LATE, PAUSED")
     expect becomes_true(2s, () => (read_file("round/results.csv") else "").contains(row))
     type_and_see(wall, "c\x1b[B\x1b[Bx", "move 2")
-    expect read_file("round/results.csv") == some("board,sente,gote,control,result,seconds\n")
+    expect read_file("round/results.csv") == some("board,sente,gote,control,result,seconds,round\n")
 
     power_loss()
     next = start_wall()

@@ -11,6 +11,7 @@ pub data Round { number: RoundNumber = 1, span: Span = Span {}, boards: List<Boa
 
 // One board as it stands at some moment.
 pub data Standing {
+  round: RoundNumber,
   pairing: Pairing,
   game: Game,
   starters: List<Press>,
@@ -26,6 +27,7 @@ pub fn Round.standings(self, now: Moment) -> List<Standing> {
 fn Round.standing(self, of: Board, now: Moment) -> Standing {
   Replay { game, starters, .. } = of.as_of(@span.reached(now))
   Standing {
+    round: @number,
     pairing: of.pairing,
     game,
     starters,
