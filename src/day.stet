@@ -20,10 +20,14 @@ pub data Feed {
 // When round 2 started, then round 3, and so on.
 pub type Starts = List<Moment> where it.is_sorted(), "must be in order of time"
 
+// The next round's file, as it was last read.
+pub type Upcoming = pairings(List<Pairing>) | fault(Text)
+
 pub data Day {
   starts: Starts = [],
   // The rounds that have started, less any whose file this wall hasn't been able to read yet.
   pairings: Map<RoundNumber, List<Pairing>> = Map(),
+  upcoming: Upcoming = :pairings([]),
   feeds: Map<BoardNumber, Feed> = Map(),
   // Each board's rulings are in the order that they were made.
   rulings: List<Ruling> = [],
@@ -41,6 +45,11 @@ pub fn Day.span_of(self, number: RoundNumber) -> Span {
 
 pub fn Day.pairings_of(self, number: RoundNumber) -> [Pairing] {
   if @pairings.get(number) is some(found) { found } else { [] }
+}
+
+// Returns each board that's in any round, once.
+pub fn Day.board_numbers(self) -> List<BoardNumber> {
+  Set.of(@pairings.values().flat_map(round => round.map(pairing => pairing.board))).keys()
 }
 
 pub fn Day.round(self, number: RoundNumber, now: Moment) -> Round {
@@ -88,9 +97,11 @@ fn as_applied(ruling: Ruling, span: Span, now: Moment) -> Ruling {
   if ruling.at <= now { Ruling { ..ruling, at: span.reached(ruling.at) } } else { ruling }
 }
 
-// The wall still has every ruling that it had.
+// The wall still has every ruling that it had, and no start has been taken back or put off.
 pub spec fn keeps_rulings(before: Day, after: Day) -> Bool {
   every ruling in before.rulings { after.rulings.has(ruling) }
+    and after.starts.size >= before.starts.size
+    and every index, start in before.starts { after.starts[index] <= start }
 }
 
 // Every board still has every press that it had.
@@ -101,8 +112,9 @@ pub spec fn keeps_presses(before: Day, after: Day) -> Bool {
   }
 }
 
-// Takes in the saved rulings, and keeps any on the wall that the file has lost.
-pub fn Day.catch_up(edit self, saved: [Ruling]) {
+// Takes in the saved rulings and starts, and keeps any on the wall that the file has lost.
+pub fn Day.catch_up(edit self, saved: [Ruling], saved_starts: Starts) {
+  claim keeps_rulings(old self, self)
   claim every ruling: Ruling {
     @rulings.has(ruling) == (saved.has(ruling) or (old @rulings).has(ruling))
   }
@@ -110,6 +122,14 @@ pub fn Day.catch_up(edit self, saved: [Ruling]) {
   known = Set.of(saved)
   lost = @rulings.filter(ruling => not known.has(ruling))
   @rulings = (saved + lost).sorted_by(ruling => ruling.at)
+  @starts = merged(@starts, saved_starts)
+}
+
+// A round can have been started again while the file was lost, and then the earlier start stands.
+fn merged(first: Starts, second: Starts) -> Starts {
+  List.filled_by(max(first.size, second.size), index => {
+    min(first.get(index) else second[index], second.get(index) else first[index])
+  })
 }
 
 pub fn Day.refusal(self, ruling: Ruling) -> Refusal? {

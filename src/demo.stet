@@ -94,7 +94,7 @@ pub fn create(path: Path, now: Moment) -> Path {
     io.save(folder.log_path(path, number), presses.map(press_log.line_for).join(""))
   }
 
-  io.save(folder.pairings_path(path), boards)
+  io.save(folder.pairings_path(path, 1), boards)
   past: Path = "{path}/past.csv"
   io.save(past, past_games_csv())
   past

@@ -1,10 +1,11 @@
-// The files of a round's folder, which README.md describes.
+// The files of a day's folder, which README.md describes.
 import csv
 import io
 import json { Json }
-import ./board { BoardNumber, Pairing, Ruling }
-import ./day { Day, Feed, keeps_presses, keeps_rulings }
+import ./board { BoardNumber, Pairing, RoundNumber, Ruling }
+import ./day { Day, Feed, Starts, Upcoming, keeps_presses, keeps_rulings }
 import ./estimate { History, PastGame }
+import ./next_round { Start }
 import ./press_log { PressLog }
 import ./results
 
@@ -20,24 +21,30 @@ const lock_wait = 2s
 // The same for a refresh, whose saves are tried again at the next one.
 const refresh_lock_wait = 200ms
 
-data SavedRulings { rulings: List<Ruling> }
+// The starts share the rulings' file, so that each is judged against the other under one lock.
+data SavedRulings { rulings: List<Ruling>, starts: Starts = [] }
 SavedRulings is Json { is_saved = true }
 
 fn rulings_path(folder: Path) -> Path { "{folder}/rulings.json" }
 fn results_path(folder: Path) -> Path { "{folder}/results.csv" }
-pub fn pairings_path(folder: Path) -> Path { "{folder}/boards.csv" }
 pub fn log_path(folder: Path, number: BoardNumber) -> Path { "{folder}/board-{number}.log" }
 fn copy_path(folder: Path, number: BoardNumber) -> Path { "{folder}/board-{number}.kept" }
 
-fn read_pairings(folder: Path) -> List<Pairing> {
-  text = io.read_text(pairings_path(folder))
-  pairings = csv.decode<Pairing>(text, ',') catch e { fail Unusable { message: "boards.csv: {e}" } }
-  if pairings.is_empty() { fail Unusable { message: "boards.csv lists no boards" } }
+pub fn pairings_path(folder: Path, round: RoundNumber) -> Path { "{folder}/{pairings_name(round)}" }
+
+fn pairings_name(round: RoundNumber) -> LogLine {
+  if round == 1 { "boards.csv" } else { "round-{round}.csv" }
+}
+
+fn read_pairings(folder: Path, round: RoundNumber) -> List<Pairing> {
+  (name, text) = (pairings_name(round), io.read_text(pairings_path(folder, round)))
+  pairings = csv.decode<Pairing>(text, ',') catch e { fail Unusable { message: "{name}: {e}" } }
+  if pairings.is_empty() { fail Unusable { message: "{name} lists no boards" } }
 
   var seen = Set<BoardNumber>()
   for pairing in pairings {
     if not seen.add(pairing.board) {
-      fail Unusable { message: "boards.csv lists board {pairing.board} twice" }
+      fail Unusable { message: "{name} lists board {pairing.board} twice" }
     }
   }
 
@@ -46,10 +53,25 @@ fn read_pairings(folder: Path) -> List<Pairing> {
 
 pub fn load(folder: Path) -> Day {
   var loaded = Day {}
-  loaded.pairings[1] = read_pairings(folder)
   sync_rulings(folder, edit loaded)
-  read_logs(folder, edit loaded)
+  read_rounds(folder, edit loaded)
   loaded
+}
+
+// Reads the next round's file, and the boards of any round that has started and is new to this
+// wall.
+fn read_rounds(folder: Path, edit current: Day) {
+  claim keeps_rulings(old current, current) and keeps_presses(old current, current)
+
+  next = current.current_round() + 1
+  current.upcoming = Upcoming.pairings(read_pairings(folder, next)) catch e { :fault("{e}") }
+
+  known = current.pairings.size
+  for round in 1..next {
+    if not current.pairings.has(round) { current.pairings[round] = read_pairings(folder, round) }
+  }
+
+  if current.pairings.size > known { read_logs(folder, edit current) }
 }
 
 pub fn load_history(paths: [Path]) -> History {
@@ -70,11 +92,18 @@ pub fn refresh(folder: Path, edit current: Day, now: Moment) {
 
   current.problems.clear()
   read_logs(folder, edit current)
+  var has_rulings = true
   sync_rulings(folder, edit current) catch e {
     current.problems.push("Can't keep the rulings: {e}")
+    has_rulings = false
+  }
+
+  read_rounds(folder, edit current) catch e {
+    current.problems.push("Can't read the pairings: {e}")
     return
   }
 
+  if not has_rulings { return }
   write_results(folder, current, now) catch e {
     current.problems.push("Can't write the results: {e}")
   }
@@ -82,8 +111,10 @@ pub fn refresh(folder: Path, edit current: Day, now: Moment) {
 
 fn write_results(folder: Path, current: Day, now: Moment) {
   // By an old control, a game that was won could be written as lost on time.
-  if read_pairings(folder) != current.pairings_of(1) {
-    fail Unusable { message: "boards.csv has changed. Restart this wall." }
+  for round in 1..=current.current_round() {
+    if read_pairings(folder, round) != current.pairings_of(round) {
+      fail Unusable { message: "{pairings_name(round)} has changed. Restart this wall." }
+    }
   }
 
   path = results_path(folder)
@@ -92,7 +123,7 @@ fn write_results(folder: Path, current: Day, now: Moment) {
   if found != wanted { io.save(path, wanted) }
 }
 
-// The wall is about to rewrite results.csv. If that has any line that this round doesn't give, this
+// The wall is about to rewrite results.csv. If that has any line that this day doesn't give, this
 // keeps a copy of the file, and returns the copy's name.
 pub fn keep_old_results(folder: Path, loaded: Day, now: Moment) -> Text? {
   found = io.read(results_path(folder)) catch io.Error { reason: :missing, .. } { return none }
@@ -108,31 +139,40 @@ pub fn keep_old_results(folder: Path, loaded: Day, now: Moment) -> Text? {
 }
 
 // A file that's missing has no rulings.
-fn decode_rulings(contents: [u8]?) -> List<Ruling> {
-  bytes = contents else return []
-  saved = json.decode_saved<SavedRulings>(bytes) catch e {
-    fail Unusable { message: "rulings.json: {e}" }
+fn decode_rulings(contents: [u8]?) -> SavedRulings {
+  bytes = contents else return SavedRulings { rulings: [] }
+  json.decode_saved<SavedRulings>(bytes) catch e { fail Unusable { message: "rulings.json: {e}" } }
+}
+
+// Takes in the saved rulings and starts, and puts back any on the wall that the file has lost.
+fn sync_rulings(folder: Path, edit current: Day) {
+  saved = decode_rulings(io.read(rulings_path(folder))) catch io.Error { reason: :missing, .. } {
+    decode_rulings(none)
   }
 
-  saved.rulings
+  current.catch_up(saved.rulings, saved.starts)
+  if current.rulings.size == saved.rulings.size and current.starts == saved.starts { return }
+  current = save_change(folder, current, refresh_lock_wait, (edit _) => {})
 }
 
-fn encode_rulings(current: Day) -> List<u8> {
-  json.encode(SavedRulings { rulings: current.rulings }).into_bytes()
-}
-
-// Takes in the saved rulings, and puts back any on the wall that the file has lost.
-fn sync_rulings(folder: Path, edit current: Day) {
-  path = rulings_path(folder)
-  saved = decode_rulings(io.read(path)) catch io.Error { reason: :missing, .. } { [] }
-  current.catch_up(saved)
-  if current.rulings.size == saved.size { return }
-
-  io.update(path, wait: refresh_lock_wait, contents => {
-    // Another wall may have ruled meanwhile.
-    current.catch_up(decode_rulings(contents))
-    encode_rulings(current)
+// Returns the day with all that other walls have saved and then this change, once that's saved too.
+fn save_change<E>(
+  folder: Path,
+  current: Day,
+  wait: Duration,
+  change: readonly fn(edit Day) fails E,
+) -> Day {
+  var changed = copy current
+  io.update(rulings_path(folder), wait: wait, contents => {
+    // `io.update` may call this again, so each call starts from the wall's own rulings.
+    changed = current
+    saved = decode_rulings(contents)
+    changed.catch_up(saved.rulings, saved.starts)
+    change(edit changed)
+    json.encode(SavedRulings { rulings: changed.rulings, starts: changed.starts }).into_bytes()
   })
+
+  changed
 }
 
 // Judges a ruling against what's on the disk now, and applies it only once it's saved.
@@ -141,18 +181,39 @@ pub fn make_ruling(folder: Path, edit current: Day, ruling: Ruling) {
   claim if succeeds { io.update(path: rulings_path(folder)) returned _ }
   claim keeps_rulings(old current, current) and keeps_presses(old current, current)
 
-  var unruled = current
+  var unruled = copy current
   read_logs(folder, edit unruled)
-  var ruled = unruled
-  io.update(rulings_path(folder), wait: lock_wait, contents => {
-    // `io.update` may call this again, so each call starts from the wall's own rulings.
-    ruled = unruled
-    ruled.catch_up(decode_rulings(contents))
-    ruled.rule(ruling)
-    encode_rulings(ruled)
-  })
+  current = save_change(folder, unruled, lock_wait, (edit latest) => latest.rule(ruling))
+}
 
-  current = ruled
+// The same for a start.
+pub fn start_round(folder: Path, edit current: Day, start: Start) {
+  claim if fails { identical(current, old current) }
+  claim if succeeds { io.update(path: rulings_path(folder)) returned _ }
+  claim keeps_rulings(old current, current) and keeps_presses(old current, current)
+
+  var before = current
+  before.pairings[start.round] = read_pairings(folder, start.round)
+  read_logs(folder, edit before)
+  listed = as_listed_now(folder, before)
+  current = save_change(folder, before, lock_wait, (edit latest) => {
+    restarted = Day { ..listed, rulings: latest.rulings, starts: latest.starts }
+    next_round.begin(edit latest, start)
+    if next_round.obstacle(restarted, start) is some(found) { fail found }
+  })
+}
+
+// The current round's file may have been corrected since this wall took it, and a start mustn't cut
+// off a game that only newer walls show. If it can't be read, there's no other list to go by.
+fn as_listed_now(folder: Path, take current: Day) -> Day {
+  round = current.current_round()
+  listed = read_pairings(folder, round) catch _ { return current }
+  if listed != current.pairings_of(round) {
+    current.pairings[round] = listed
+    read_logs(folder, edit current)
+  }
+
+  current
 }
 
 // A board whose log can't be read, or has lost presses, keeps those that it had and gets a warning.
@@ -160,7 +221,7 @@ fn read_logs(folder: Path, edit current: Day) {
   claim keeps_rulings(old current, current) and keeps_presses(old current, current)
 
   var copy_failure: io.Error? = none
-  for number in current.pairings_of(1).map(pairing => pairing.board) {
+  for number in current.board_numbers() {
     edit feed = current.feeds.get_or_insert(number, Feed {})
     feed.failure = none
     found = press_log.parse(io.read(log_path(folder, number))) catch e {
@@ -173,7 +234,7 @@ fn read_logs(folder: Path, edit current: Day) {
     feed.lost = if found.presses.size < feed.log.presses.size { feed.log.not_in(found) } else { [] }
   }
 
-  if copy_failure is some(e) { current.problems.push("Can't keep the presses: {e}") }
+  if copy_failure is some(e) { current.problems.push_unique("Can't keep the presses: {e}") }
 }
 
 // A board that restarts may begin its log again, so the walls keep a copy that only grows. This

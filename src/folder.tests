@@ -2,7 +2,8 @@ import sim
 import system { FakeDisk }
 import tasks
 import ./board { Action, Board, Refusal }
-import ./samples { at, log_text, press }
+import ./next_round { Obstacle }
+import ./samples { at, log_text, press, round_1, round_2 }
 
 const two_boards = "board,sente,gote,control\n7,\"Sato, K.\",伊藤,15m+30s\n2,Abe,Ono,10m\n"
 
@@ -528,4 +529,175 @@ test "every wall warns of a clock that went back, for as long as the log shows i
   write("board-7.log", log_text([0]) + log_text([3, 5]))
   refresh("round", edit first, at(9))
   expect warnings(first, 9) == [[], []]
+}
+
+// Both games of round 1 are finished, and the files of two more rounds are there.
+fn finished_round() -> Day {
+  write("boards.csv", round_1)
+  for name in ["round-2.csv", "round-3.csv"] { write(name, round_2) }
+  write("board-1.log", log_text([0, 20]))
+  write("board-2.log", log_text([0]))
+  var current = load("round")
+  for ruling in samples.first_round().rulings { make_ruling("round", edit current, ruling) }
+  current
+}
+
+fn start_at(seconds: Int) -> Start { Start { at: at(seconds), round: 2 } }
+
+fn second_round() -> Day {
+  var current = finished_round()
+  start_round("round", edit current, start_at(100))
+  current
+}
+
+const first_rows = ["1,Sato,Ito,0m+30s,sente won,45,1", "2,Abe,Ono,0m+30s,sente lost on time,30,1"]
+
+test "a new round is the same on every wall, whether or not the log starts again" {
+  var desk = finished_round(), hall = load("round")
+  start_round("round", edit desk, start_at(100))
+  write("board-1.log", log_text(each([0, 20, 120, 130], [120, 130])))
+  write("board-3.log", log_text([125]))
+  refresh("round", edit desk, at(135))
+  refresh("round", edit hall, at(135))
+  expect results_file().lines()[1..] == first_rows
+  for wall in [desk, hall, load("round")] {
+    shown = wall.round(wall.current_round(), at(135)).standings(at(135))
+    expect shown.map(each => (each.pairing.board, each.game.used(:sente), each.game.used(:gote)))
+      == [(1, 10s, 5s), (3, 10s, 0s)]
+    expect wall.problems.is_empty() and shown.all(each => each.warnings.is_empty())
+  }
+}
+
+test "a log that's removed between rounds is only missed by the round that had presses" {
+  var current = second_round()
+  io.remove("round/board-1.log")
+  refresh("round", edit current, at(110))
+  expect warnings(current, 110).map(found => found.size) == [1, 0, 0, 0]
+}
+
+test "a round doesn't start while its file is missing or faulty, and does once that's mended" {
+  var current = finished_round()
+  write("round-2.csv", round_2.replace("10m", "15"))
+  expect start_round("round", edit current, start_at(90)) fails Unusable { .. }
+  io.remove("round/round-2.csv")
+  expect start_round("round", edit current, start_at(90)) fails io.Error { .. }
+  expect load("round").current_round() == 1
+
+  write("round-2.csv", round_2)
+  start_round("round", edit current, start_at(90))
+  expect load("round").current_round() == 2
+}
+
+test "a started round's file is treated as boards.csv is" {
+  var current = second_round()
+  is_faulty = each(false, true)
+  write("round-2.csv", round_2.replace("10m", if is_faulty { "15" } else { "15m" }))
+  refresh("round", edit current, at(105))
+  expect current.problems.size == 1 and current.problems[0].contains("round-2.csv")
+  expect results_file() == results.to_csv([])
+    and current.pairings[2] == samples.pairings_in(round_2)
+  if is_faulty { expect load("round") fails Unusable { .. } }
+}
+
+test "a wall that can't read a new round's file still ends the old one, and tries again" {
+  var desk = finished_round(), hall = load("round")
+  start_round("round", edit desk, start_at(100))
+  io.remove("round/round-2.csv")
+  refresh("round", edit hall, at(105))
+  expect hall.current_round() == 2 and hall.problems[0].contains("round-2.csv")
+
+  write("round-2.csv", round_2)
+  refresh("round", edit hall, at(105))
+  expect hall == load("round")
+}
+
+test "a wall with an old list of boards can't cut off a game that it doesn't show" {
+  var current = finished_round()
+  write("boards.csv", "{round_1}9,Mori,Kato,5m\n")
+  write("board-9.log", log_text([50]))
+  expect start_round("round", edit current, start_at(100)) fails Obstacle.unfinished([9])
+}
+
+test "a start is judged by presses and rulings that the wall hasn't read yet" {
+  var desk = finished_round(), hall = load("round")
+  if each(false, true) {
+    write("board-2.log", log_text([0, 29]))
+  } else {
+    make_ruling("round", edit hall, ruling_at(99, :reopen, 2))
+  }
+
+  expect start_round("round", edit desk, start_at(100)) fails Obstacle.unfinished([2])
+}
+
+test "a ruling from a wall that hasn't noticed a start goes to the round that it showed" {
+  var desk = finished_round(), hall = load("round")
+  start_round("round", edit desk, start_at(100))
+  expect make_ruling("round", edit hall, ruling_at(101, :reopen, 1)) fails Refusal.round_is_over
+  make_ruling("round", edit hall, ruling_at(101, :record(:win(:gote)), 1))
+  expect load("round").standings(at(105)).map(each => each.game.status())
+    == [:over(:win(:gote)), :over(:time_loss(:sente)), :waiting, :waiting]
+}
+
+test "a start that the file has lost is put back, even if it was made again meanwhile" {
+  var current = finished_round()
+  backup = io.read_text("round/rulings.json")
+  start_round("round", edit current, start_at(100))
+  write("rulings.json", backup)
+  var other = load("round")
+  if each(false, true) { start_round("round", edit other, start_at(110)) }
+  refresh("round", edit current, at(110))
+  refresh("round", edit other, at(110))
+  for wall in [current, other, load("round")] { expect wall.starts == [at(100)] }
+}
+
+test "starts that are out of order are damage" {
+  _ = finished_round()
+  write("rulings.json", `{"rulings":[],"starts":["1970-01-01T00:02:00Z","1970-01-01T00:01:00Z"]}`)
+  expect load("round") fails Unusable { .. }
+}
+
+test "walls that start a round and rule at once start it at most once, even if the power fails" {
+  opened = finished_round()
+  ruling = ruling_at(100, each(:reopen, :record(:draw)), 1)
+  accepted = simulate(() => tasks.map([0, 1, 2], wall => {
+    var own = copy opened
+    {
+      if wall == 2 {
+        make_ruling("round", edit own, ruling)
+      } else {
+        start_round("round", edit own, start_at(100 + wall))
+      }
+    } catch _ {
+      return false
+    }
+
+    true
+  }))
+
+  Disk.restart(Sim.below(9))
+  saved = load("round")
+  expect saved.starts.size <= 1 and opened.rulings.all(each => saved.rulings.has(each))
+  expect saved.feeds[1].log == opened.feeds[1].log
+  for wall in 0..2 {
+    if accepted[wall] { expect saved.starts == [at(100 + wall)] }
+  }
+
+  if accepted[2] { expect saved.rulings.has(ruling) }
+  if ruling.action is :reopen {
+    expect saved.starts.is_empty() or not saved.rulings.has(ruling)
+  }
+}
+
+test "a folder from before there were rounds opens as round 1, with no complaint" {
+  write("boards.csv", round_1)
+  write("board-1.log", log_text([0, 20]))
+  write(
+    "rulings.json",
+    `{"rulings":[{"at":"1970-01-01T00:00:45Z","board":1,"action":{"record":{"win":"sente"}}}]}`,
+  )
+  write("results.csv", "board,sente,gote,control,result,seconds\n1,Sato,Ito,0m+30s,sente won,45\n")
+  var current = load("round")
+  expect keep_old_results("round", current, at(50)) is none
+  refresh("round", edit current, at(50))
+  expect results_file().lines()[1..] == first_rows[..1]
 }
