@@ -1,6 +1,7 @@
 // The state of the interface. There are no ports here, so the caller says what time it is.
 import ./board { Action, BoardNumber, RoundNumber, Ruling }
 import ./day { Day }
+import ./next_round { Start }
 import ./replay { Press }
 import ./wording
 
@@ -11,24 +12,46 @@ pub data Notice { text: Text, is_error: Bool }
 
 pub data Typed { digits: Text, at: Moment }
 
-pub type Dialog = result | presses(cursor: Press)
+pub type Dialog = result | presses(cursor: Press) | next_round
+
+pub type Request = rule(Ruling) | start(Start)
 
 pub data App {
   day: Day,
   // The round that's on the screen, which is the only one that keys act on.
   shown: RoundNumber = 1,
+  // The last round whose start the screen has followed.
+  followed: RoundNumber = 1,
   // This is a number and not a place on the wall, because cards move.
   selected: BoardNumber? = none,
   typed: Typed? = none,
-  // A dialog is about the selected board.
+  // A dialog for a ruling is about the selected board.
   dialog: Dialog? = none,
-  // A ruling that the manager has just asked for, and that `carry_out` hasn't yet tried.
-  request: Ruling? = none,
+  // What the manager has just asked for, and `carry_out` hasn't yet tried.
+  request: Request? = none,
   notice: Notice? = none,
 }
 
 pub fn App.select(edit self, number: BoardNumber?) {
   (@selected, @typed, @notice) = (number, none, none)
+}
+
+// Goes to a round that has just started. A board's number means another game there, so none stays
+// chosen.
+pub fn App.follow_start(edit self) {
+  current = @day.current_round()
+  if current == @followed { return }
+  (@shown, @followed) = (current, current)
+  (@selected, @typed, @dialog) = (none, none, none)
+}
+
+pub fn App.open_next_round(edit self) {
+  (@dialog, @typed, @notice) = (some(:next_round), none, none)
+}
+
+// The dialog stays open until the round has started, since it has room for all of a long refusal.
+pub fn App.ask_to_start(edit self, now: Moment) {
+  @request = :start(Start { at: now, round: @followed + 1 })
 }
 
 pub fn App.type_digit(edit self, digit: Char, now: Moment) {
@@ -55,7 +78,7 @@ fn App.target(edit self) -> BoardNumber? {
 
 pub fn App.ask_for(edit self, action: Action, now: Moment) {
   if @target() is some(number) {
-    @request = Ruling { at: now, round: @shown, board: number, action }
+    @request = :rule(Ruling { at: now, round: @shown, board: number, action })
   }
 }
 
@@ -85,13 +108,25 @@ pub fn App.toggle_pause(edit self, now: Moment) {
   @ask_for(if is_paused { :resume } else { :pause }, now)
 }
 
-// Passes a request to `make_ruling`, which returns why it wasn't made, or none if it was.
-pub fn App.carry_out(edit self, make_ruling: fn(edit Day, Ruling) -> Text?) {
-  ruling = @request.take() else return
-  @notice = match make_ruling(edit @day, ruling) {
-    some(reason) => Notice { text: "Board {ruling.board}: {reason}", is_error: true }
-    none => Notice { text: "Board {ruling.board}: {done_text(ruling.action)}.", is_error: false }
+// Passes a request to `attempt`, which returns why it wasn't granted, or none if it was.
+pub fn App.carry_out(edit self, attempt: fn(edit Day, Request) -> Text?) {
+  request = @request.take() else return
+  refusal = attempt(edit @day, request)
+  @follow_start()
+  (subject, done) = match request {
+    :start(start) => ("Round {start.round}", Text("started"))
+    :rule(ruling) => (@game_name(ruling), done_text(ruling.action))
   }
+
+  @notice = match refusal {
+    some(reason) => Notice { text: "{subject}: {reason}", is_error: true }
+    none => Notice { text: "{subject}: {done}.", is_error: false }
+  }
+}
+
+fn App.game_name(self, ruling: Ruling) -> Text {
+  if ruling.round == @day.current_round() { return "Board {ruling.board}" }
+  "Round {ruling.round}, board {ruling.board}"
 }
 
 fn done_text(action: Action) -> Text {

@@ -1,10 +1,11 @@
-// The dialogs in which the manager rules on the chosen board.
+// The dialogs in which the manager rules on the chosen board, or starts the next round.
 import zone { Zone }
 import extra/term_ui as ui
 import extra/tui { Style }
 import ./app { App }
-import ./board { Action, Board }
+import ./board { Action, Board, Pairing }
 import ./game { Fate, Game, Side }
+import ./next_round { Start }
 import ./replay { JudgedPress, Press }
 import ./round { Standing }
 import ./wording
@@ -13,6 +14,9 @@ const dialog_width = 64
 const list_width = 80
 const comparison_width = 60
 const visible_presses = 7
+
+// More pairings than this go in two columns, so that twenty fit on 80 by 24.
+const pairings_in_one_column = 10
 
 pub fn result_dialog(edit state: App, standing: Standing, now: Moment) {
   Standing { pairing, game, .. } = standing
@@ -172,4 +176,51 @@ fn common_keys(edit state: App, now: Moment) {
   if ui.is_pressed(:escape, help: "close") { state.dialog = none }
   ui.label("")
   ui.key_help()
+}
+
+pub fn next_round_dialog(edit state: App, now: Moment) {
+  start = Start { at: now, round: state.followed + 1 }
+  unplayed = next_round.unplayed(state.day.round(state.followed, now).standings(now))
+  ui.dialog("next round", "Start round {start.round}?", width: :fixed(list_width), () => {
+    if next_round.obstacle(state.day, start) is some(obstacle) {
+      ui.text("Round {start.round}: {obstacle.message()}", style: Style { color: :red })
+    }
+
+    if not unplayed.is_empty() {
+      ui.text("Not started, and no result: {wording.boards(unplayed)}.", style: Style {
+        color: :yellow,
+      })
+    }
+
+    match state.day.upcoming {
+      :pairings(pairings) => show_pairings(pairings)
+      :fault(reason) => ui.text("No pairings: {reason}", style: Style { color: :red })
+    }
+
+    if ui.is_pressed(:enter, help: "start it, for good") { state.ask_to_start(now) }
+    if ui.is_pressed(:escape, help: "close") { state.dialog = none }
+    ui.label("")
+    ui.key_help()
+  })
+}
+
+fn show_pairings(pairings: [Pairing]) {
+  ui.row(gap: 2, () => {
+    for part in pairings.chunks(max(pairings_in_one_column, pairings.size.ceil_div(2))) {
+      ui.row(width: :fill, gap: 1, () => {
+        pairing_column(part, :fit, pairing => "{pairing.board}")
+        for side in Side.all {
+          pairing_column(part, :fill, pairing => "{side.mark}{pairing.name(side)}")
+        }
+
+        pairing_column(part, :fit, pairing => "{pairing.control}")
+      })
+    }
+  })
+}
+
+fn pairing_column(pairings: [Pairing], width: ui.Length, cell: fn(Pairing) -> Text) {
+  ui.column(width: width, () => {
+    for pairing in pairings { ui.label(cell(pairing)) }
+  })
 }

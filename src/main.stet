@@ -1,6 +1,6 @@
 // clockwall [--demo] ROUND [PAST...]
 //
-// Shows the clocks of a round of shogi games, rebuilt from the logs in the folder ROUND.
+// Shows the clocks of a day's rounds of shogi games, rebuilt from the logs in the folder ROUND.
 import cli
 import io
 import screen_io { ScreenIo }
@@ -8,19 +8,20 @@ import system
 import terminal
 import zone { Zone }
 import extra/term_ui as ui
-import ./app { App, Notice }
-import ./board { Refusal, Ruling }
+import ./app { App, Notice, Request }
+import ./board { Refusal }
 import ./day { Day }
 import ./demo
 import ./estimate { History }
 import ./folder
+import ./next_round { Obstacle }
 import ./view
 
 // Shows a wall of shogi clocks, and estimates when the round will end.
 data Options {
   demo: Bool,            // make up a round in the new folder ROUND, and play it
   round: cli.File,       // the folder that has boards.csv and each board's log
-  past: List<cli.File>,  // files of past games, such as an earlier round's results.csv
+  past: List<cli.File>,  // files of past games, such as an earlier day's results.csv
 }
 
 Options is cli.Cli { round as "ROUND", past as "PAST" }
@@ -47,17 +48,29 @@ fn catch_up(setup: Setup, edit current: Day) {
 }
 
 fn run_pass(setup: Setup, edit state: App) {
-  if ui.every("tick", tick) { catch_up(setup, edit state.day) }
+  if ui.every("tick", tick) {
+    catch_up(setup, edit state.day)
+    state.follow_start()
+  }
+
   view.show(edit state, setup.history, setup.local, Clock.now())
-  state.carry_out((edit current, ruling) => try_ruling(setup.path, edit current, ruling))
+  state.carry_out((edit current, request) => attempt(setup.path, edit current, request))
 }
 
-// Returns why the ruling wasn't made, or none if it was.
-fn try_ruling(path: Path, edit current: Day, ruling: Ruling) -> Text? {
-  folder.make_ruling(path, edit current, ruling) catch e {
-    return match e {
-      Refusal(refusal) => "{refusal.message}"
-      else => "the ruling couldn't be saved: {e}"
+// Returns why the request wasn't granted, or none if it was.
+fn attempt(path: Path, edit current: Day, request: Request) -> Text? {
+  match request {
+    :rule(ruling) => folder.make_ruling(path, edit current, ruling) catch e {
+      return match e {
+        Refusal(refusal) => "{refusal.message}"
+        else => "the ruling couldn't be saved: {e}"
+      }
+    }
+    :start(start) => folder.start_round(path, edit current, start) catch e {
+      return match e {
+        Obstacle(obstacle) => obstacle.message()
+        else => "it couldn't be started: {e}"
+      }
     }
   }
 
@@ -96,7 +109,9 @@ fn prepare(options: Options) -> (Setup, App) {
     is_error: true,
   })
 
-  (setup, App { day: loaded, notice })
+  var state = App { day: loaded, notice }
+  state.follow_start()
+  (setup, state)
 }
 
 fn main() -> u8 {

@@ -8,6 +8,7 @@ import server/scenarios {
 import ./game { Side }
 import ./press_log
 import ./replay { Press }
+import ./samples { round_1, round_2 }
 
 const two_boards = "board,sente,gote,control\n1,Sato,Ito,0m+30s\n2,Abe,Ono,15m+30s\n"
 
@@ -291,5 +292,46 @@ test "a false start that's struck out stays so on a new wall, until it's brought
     type_and_see(next, "\x1b[B\x1b[Bx", "brought back")
     type_and_see(next, "", "sente lost on time")
     expect becomes_true(2s, () => (read_file("round/results.csv") else "").contains(row))
+  })
+}
+
+// Returns a wall on which board 1 has a result, in a folder that has two more rounds' files.
+fn wall_between_rounds() -> HostProcess {
+  write_file("round/boards.csv", round_1)
+  for number in 2..=3 { write_file("round/round-{number}.csv", round_2) }
+  wall = start_wall()
+  type_and_see(wall, "1rs", "1 of 2 finished")
+  wall
+}
+
+test "two walls start one round, which a third wall's ruling doesn't reach" with scenarios {
+  scenarios.run(main, autostart: false, () => {
+    walls = [wall_between_rounds(), start_wall(), start_wall()]
+    for wall in walls[..2] { type_and_see(wall, "n", "Start round 2?") }
+    type_and_see(walls[2], "1r", "Result of board 1")
+    for index, key in ["\r", "\r", "g"] { walls[index].type_text(key) }
+    for wall in walls { type_and_see(wall, "", "3 not started") }
+
+    power_loss()
+    shown = screen(start_wall())
+    expect shown.starts_with(" Round 2") and shown.count("not started") == 2
+  })
+}
+
+test "a start is refused with the reason, until the file is mended and it can be saved"
+    with scenarios {
+  scenarios.run(main, autostart: false, () => {
+    wall = wall_between_rounds()
+    remove_file("round/round-2.csv")
+    type_and_see(wall, "n\r", "no such file")
+    write_file("round/round-2.csv", round_2.replace("10m", "15"))
+    type_and_see(wall, "\r", "allowance")
+    write_file("round/round-2.csv", round_2)
+    set_disk_fault(:full)
+    type_and_see(wall, "\r", "rulings.json")
+    expect screen(wall).starts_with(" Round 1")
+
+    set_disk_fault(:ok)
+    type_and_see(wall, "\r", "Round 2: started.")
   })
 }

@@ -13,9 +13,9 @@ pub type Obstacle = already_started | clock_behind | unfinished(List<BoardNumber
 pub fn Obstacle.message(self) -> Text {
   match self {
     :already_started => "it has already started."
-    :clock_behind => "a ruling or start is dated later. Is the clock behind?"
-    :unfinished(boards) => "the game isn't finished on {wording.boards(boards)}."
-    :none_finished => "no game of the current round is finished."
+    :clock_behind => "it can't start, as a ruling is dated later. Is the clock behind?"
+    :unfinished(boards) => "it can't start. Not finished: {wording.boards(boards)}."
+    :none_finished => "it can't start, as no game of the current round is finished."
   }
 }
 

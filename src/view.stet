@@ -3,6 +3,7 @@ import zone { Zone }
 import extra/term_ui as ui
 import extra/tui { Style }
 import ./app { App }
+import ./board { RoundNumber }
 import ./cards
 import ./dialogs
 import ./estimate { Estimate, History }
@@ -16,22 +17,29 @@ const notice_time = 5s
 // This runs again after every key or timer, so the state is only changed inside a handler.
 pub fn show(edit state: App, history: History, local: Zone, now: Moment) {
   standings = urgency.in_wall_order(state.day.round(state.shown, now).standings(now))
-  header(standings, local, now)
-  ui.label(" {forecast(history.estimate(standings), local, now)}")
+  header(state.shown, standings, local, now)
+  if standings.is_empty() {
+    ui.label(" No estimate: the pairings can't be read.")
+  } else {
+    ui.label(" {forecast(history.estimate(standings), local, now)}")
+  }
+
   ui.with_size((width, height) => wall(edit state, standings, width, height))
   footer(edit state, now)
   keys(edit state, now)
 
   chosen = standings.first_where(standing => some(standing.pairing.board) == state.selected)
-  if state.dialog is some(dialog) and chosen is some(standing) {
-    match dialog {
-      :result => dialogs.result_dialog(edit state, standing, now)
-      :presses(cursor) => dialogs.presses_dialog(edit state, standing, cursor, local, now)
+  match (state.dialog, chosen) {
+    (some(:next_round), _) => dialogs.next_round_dialog(edit state, now)
+    (some(:result), some(standing)) => dialogs.result_dialog(edit state, standing, now)
+    (some(:presses(cursor)), some(standing)) => {
+      dialogs.presses_dialog(edit state, standing, cursor, local, now)
     }
+    (none, _) | (_, none) => {}
   }
 }
 
-const help = "0-9 ←↑↓→ choose a board   p pause/resume   c cancel a press   r result   q quit"
+const help = "0-9 ←↑↓→ board  p pause  c presses  r result  n next round  q quit"
 
 fn keys(edit state: App, now: Moment) {
   for digit in "0123456789".chars {
@@ -42,6 +50,7 @@ fn keys(edit state: App, now: Moment) {
   if ui.is_pressed(:char('p')) { state.toggle_pause(now) }
   if ui.is_pressed(:char('r')) { state.open_result() }
   if ui.is_pressed(:char('c')) { state.open_presses(now) }
+  if ui.is_pressed(:char('n')) { state.open_next_round() }
   if ui.is_pressed(:char('q')) { ui.quit() }
 }
 
@@ -63,10 +72,10 @@ fn footer(edit state: App, now: Moment) {
   if problem is none or not has_notice { ui.label(" {help}", style: Style { dim: true }) }
 }
 
-fn header(standings: [Standing], local: Zone, now: Moment) {
+fn header(round: RoundNumber, standings: [Standing], local: Zone, now: Moment) {
   finished = standings.count(standing => standing.game.status() is :over(_))
   ui.row(gap: 2, () => {
-    ui.label(" {local.format("%H:%M:%S", now)}", style: Style { bold: true })
+    ui.label(" Round {round}  {local.format("%H:%M:%S", now)}", style: Style { bold: true })
     ui.label("{finished} of {standings.size} finished")
     tally(standings, :time_trouble, "in time trouble", :yellow)
     tally(standings, :needs_manager, "to rule on", :red)
@@ -122,7 +131,7 @@ fn wall(edit state: App, standings: [Standing], width: Size, height: Size) {
   slots = layout.arrange(standings.size, width, height)
   selected = standings.find_where(standing => some(standing.pairing.board) == state.selected)
   for direction in Direction.all {
-    if ui.is_pressed(arrow_key(direction)) {
+    if ui.is_pressed(arrow_key(direction)) and not standings.is_empty() {
       next = if selected is some(place) { layout.neighbor(slots, place, direction) } else { 0 }
       state.select(standings[next].pairing.board)
     }

@@ -1,10 +1,15 @@
 // A Session runs the view with no terminal.
 import ./board { Action, Board, Ruling }
+import ./day { Day }
 import ./estimate { PastGame }
 import ./game { Side }
+import ./next_round { Start }
 import ./press_log
 import ./replay { Press }
-import ./samples { at, board_with, control_of, day_of, deliver, log_text, press, rule }
+import ./samples {
+  at, board_with, control_of, day_of, deliver, first_round, log_text, pairings_in, press, round_2,
+  rule,
+}
 
 const up = "\x1b[A"
 const down = "\x1b[B"
@@ -18,11 +23,21 @@ fn wall_of(boards: [Board], seconds: Int, size: (Int, Int) = (80, 24)) -> Wall {
   Wall { state: App { day: day_of(boards) }, session: ui.Session.new(size), now: at(seconds) }
 }
 
+fn start_round(edit current: Day, start: Start) {
+  next_round.begin(edit current, start)
+  if current.upcoming is :pairings(pairings) { current.pairings[start.round] = pairings }
+}
+
 fn Wall.screen(edit self) -> Text {
+  @state.follow_start()
   frame = @session.render((edit provider) => with ui.View = edit provider {
     show(edit @state, History.new(@past), Zone.new_utc(), @now)
-    @state.carry_out((edit current, ruling) => {
-      current.rule(ruling) catch refusal { return "{refusal.message}" }
+    @state.carry_out((edit current, request) => {
+      match request {
+        :rule(ruling) => current.rule(ruling) catch refusal { return "{refusal.message}" }
+        :start(start) => start_round(edit current, start) catch found { return found.message() }
+      }
+
       none
     })
   })
@@ -523,4 +538,55 @@ test "just the presses that are out of order are warned of and marked" (drawn: F
     stamp = "00:00:0{(line.at - at(0)).seconds()}.000  {line.side.mark}"
     expect listed(board, 9, stamp).contains("clock went back") == went_back.has(line)
   }
+}
+
+fn wall_for(take today: Day, seconds: Int, size: (Int, Int) = (80, 24)) -> Wall {
+  today.upcoming = :pairings(pairings_in(round_2))
+  Wall { state: App { day: today }, session: ui.Session.new(size), now: at(seconds) }
+}
+
+// Returns the screen as one line, with single spaces.
+fn squeezed(screen: Str) -> Text { screen.words().list().join(" ") }
+
+test "n shows the next round's pairings, and Enter starts it but Esc doesn't" {
+  var shown = wall_for(first_round(), 100)
+  screen = squeezed(shown.type_keys("1n"))
+  expect screen.contains("1 ▲Ito △Abe 10m") and screen.contains("3 ▲Ono △Sato 0m+30s")
+  expect shown.type_keys("{escape}\r").starts_with(" Round 1  ")
+  expect shown.type_keys("n\r").starts_with(" Round 2  00:01:40  0 of 2 finished")
+  expect shown.screen().count("not started") == 2 and shown.state.selected is none
+
+  deliver(edit shown.state.day, 1, log_text([0, 20, 120, 130]))
+  shown.wait(35s)
+  expect shown.type_at(0, "").count(".000  ") == 2
+  shown.session.resize(narrow)
+  expect squeezed(shown.type_keys(escape)).contains("1 ▲Ito 9:50 △Abe ▸9:55 move 2 · 10m")
+}
+
+test "n names the boards that hold up the round, and those that haven't played" {
+  var shown = wall_for(day_of([board_with(1, "1m", [0]), board_with(2, "1m", [])]), 35)
+  expect shown.type_keys("n").contains("Not started, and no result: board 2.")
+  expect shown.type_keys("\r").lines()[22] == " Round 2: it can't start. Not finished: board 1."
+}
+
+test "twenty pairings and twenty unfinished boards fit on 80 by 24" {
+  var shown = wall_of(twenty_boards(), 0)
+  shown.state.day.upcoming = :pairings(twenty_boards().map(each => each.pairing))
+  screen = squeezed(shown.type_keys("n").replace("│", " "))
+  expect screen.count("▲Sato △Ito 15m+30s") == 20 and screen.contains("close")
+  expect screen.contains(List.filled_by(20, index => "{index + 1}").join(", "))
+}
+
+test "a start on another wall closes any dialog, and its keys then rule on nothing" {
+  var shown = wall_for(first_round(), 100)
+  _ = shown.type_keys(each("1", "1r", "1c", "1n"))
+  start_round(edit shown.state.day, Start { at: at(100), round: 2 })
+  before = shown.state.day
+  expect shown.type_keys("g\rxprg").starts_with(" Round 2") and shown.state.day == before
+}
+
+test "a round whose file can't be read has no boards to choose" {
+  var shown = wall_for(Day { ..first_round(), starts: [at(100)] }, 105)
+  expect shown.type_keys("{down}1p").contains("the pairings can't be read")
+  expect shown.type_keys("n\r").contains("no game of the current round is finished")
 }
