@@ -36,13 +36,24 @@ pub fn App.select(edit self, number: BoardNumber?) {
   (@selected, @typed, @notice) = (number, none, none)
 }
 
-// Goes to a round that has just started. A board's number means another game there, so none stays
-// chosen.
+// A board's number means another game in another round, so none stays chosen.
+fn App.go_to(edit self, round: RoundNumber) {
+  (@shown, @selected, @typed, @dialog) = (round, none, none, none)
+}
+
+pub fn App.step_round(edit self, step: Int) {
+  if RoundNumber.of(@shown + step) is some(round) and round <= @followed {
+    @go_to(round)
+    @notice = none
+  }
+}
+
+// Goes to the current round, if that has just started.
 pub fn App.follow_start(edit self) {
   current = @day.current_round()
   if current == @followed { return }
-  (@shown, @followed) = (current, current)
-  (@selected, @typed, @dialog) = (none, none, none)
+  @followed = current
+  @go_to(current)
 }
 
 pub fn App.open_next_round(edit self) {

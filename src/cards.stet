@@ -13,7 +13,7 @@ const last_seconds = 10s
 const muted = Style { dim: true }
 
 // The first column separates this card from its neighbor, and has a bar if it's selected.
-pub fn draw(standing: Standing, slot: Slot, is_selected: Bool) -> Frame {
+pub fn draw(standing: Standing, slot: Slot, is_selected: Bool, now: Moment) -> Frame {
   var card = Frame.new((slot.width, slot.height))
   draw_title(edit card, standing)
   for index, side in Side.all {
@@ -25,7 +25,7 @@ pub fn draw(standing: Standing, slot: Slot, is_selected: Bool) -> Frame {
     }
   }
 
-  draw_note(edit card, standing)
+  draw_note(edit card, standing, now)
   if is_selected {
     for row in 0..card.rows { card.put(0, row, "▌", Style { color: :cyan }) }
   }
@@ -39,27 +39,32 @@ fn put_within(edit card: Frame, column: Int, end: Int, row: Int, text: Str, styl
 }
 
 // Each state has a word as well as a color, for terminals that have no colors.
-fn title(game: Game) -> (Text, Color) {
+fn title(standing: Standing) -> (Text, Color) {
   // One key both pauses and resumes, so the manager has to see which it will do.
-  claim result.0.ends_with("PAUSED") == (game.hold is :paused)
+  claim result.0.ends_with("PAUSED")
+    == (standing.game.hold is :paused and not standing.is_round_over)
 
+  game = standing.game
+  is_paused = game.hold is :paused and not standing.is_round_over
   match game.status() {
     :waiting => ("not started", :usual)
-    :running if urgency_of(game) is :time_trouble => ("time trouble", :yellow)
+    :paused if urgency_of(standing) is :waiting => ("not started", :usual)
+    :running | :paused if standing.is_round_over => ("NO RESULT", :red)
+    :running if urgency_of(standing) is :time_trouble => ("time trouble", :yellow)
     :running => ("", :green)
     :paused => ("PAUSED", :cyan)
-    :flag_down if game.hold is :paused => ("FLAG, PAUSED", :red)
+    :flag_down if is_paused => ("FLAG, PAUSED", :red)
     :flag_down => ("FLAG DOWN", :red)
     :disputed => ("DISPUTED", :magenta)
     // A ruling on a late press needs the clocks stopped too, in case the press is canceled.
-    :over(_) if game.hold is :paused => ("LATE, PAUSED", :red)
-    :over(_) if urgency_of(game) is :needs_manager => ("LATE PRESS", :red)
+    :over(_) if is_paused => ("LATE, PAUSED", :red)
+    :over(_) if urgency_of(standing) is :needs_manager => ("LATE PRESS", :red)
     :over(_) => ("finished", :usual)
   }
 }
 
 fn draw_title(edit card: Frame, standing: Standing) {
-  (word, color) = title(standing.game)
+  (word, color) = title(standing)
   style = Style { color, reverse: true, bold: color is not :usual, dim: color is :usual }
   heading = " {standing.pairing.board} {word}"
   card.put(1, 0, heading.pad_end(card.columns), style)
@@ -148,11 +153,11 @@ fn note(game: Game) -> (Text, Style) {
 }
 
 // Warnings take the place of the usual note, unless that's the result, which is shown nowhere else.
-fn draw_note(edit card: Frame, standing: Standing) {
+fn draw_note(edit card: Frame, standing: Standing, now: Moment) {
   game = standing.game
   var notes = standing.warnings.map(warning => ("! {warning}", Style { color: :red, bold: true }))
   if notes.is_empty() or game.status() is :over(_) { notes.push(note(game)) }
-  if wording.in_turn(notes, game.at) is some((text, style)) {
+  if wording.in_turn(notes, now) is some((text, style)) {
     put_within(edit card, 1, card.columns, card.rows - 1, text, style)
   }
 }

@@ -31,7 +31,13 @@ pub fn result_dialog(edit state: App, standing: Standing, now: Moment) {
       offer(edit state, 't', loser, :record(:time_loss(game.mover)), now)
     }
 
-    if game.hold is :ended(_) { offer(edit state, 'o', "reopen the game", :reopen, now) }
+    if standing.is_round_over {
+      // This isn't offered, but a manager who tries it is told why.
+      if ui.is_pressed(:char('o')) { state.conclude_with(:reopen, now) }
+    } else if game.hold is :ended(_) {
+      offer(edit state, 'o', "reopen the game", :reopen, now)
+    }
+
     common_keys(edit state, now)
   })
 }

@@ -19,7 +19,7 @@ pub fn Obstacle.message(self) -> Text {
   }
 }
 
-fn is_finished(standing: Standing) -> Bool { urgency_of(standing.game) is :finished }
+fn is_finished(standing: Standing) -> Bool { urgency_of(standing) is :finished }
 
 // Returns the boards that neither started nor have a result.
 pub fn unplayed(standings: [Standing]) -> List<BoardNumber> {

@@ -12,6 +12,7 @@ pub data Round { number: RoundNumber = 1, span: Span = Span {}, boards: List<Boa
 // One board as it stands at some moment.
 pub data Standing {
   round: RoundNumber,
+  is_round_over: Bool,
   pairing: Pairing,
   game: Game,
   starters: List<Press>,
@@ -28,6 +29,7 @@ fn Round.standing(self, of: Board, now: Moment) -> Standing {
   Replay { game, starters, .. } = of.as_of(@span.reached(now))
   Standing {
     round: @number,
+    is_round_over: @span.is_over(),
     pairing: of.pairing,
     game,
     starters,

@@ -8,12 +8,16 @@ const trouble_time = 1m
 // In order, from the front of the wall to the back.
 pub type Urgency = needs_manager | time_trouble | paused | playing | waiting | finished
 
-pub fn urgency_of(game: Game) -> Urgency {
+pub fn urgency_of(standing: Standing) -> Urgency {
+  game = standing.game
   match game.status() {
     :flag_down | :disputed => :needs_manager
     // A loss that a late press has settled stays in front until the manager has recorded it.
     :over(outcome) => if game.hold == :ended(outcome) { :finished } else { :needs_manager }
     :waiting => :waiting
+    :running | :paused if standing.is_round_over => {
+      if game.started is none { :waiting } else { :needs_manager }
+    }
     :running | :paused if is_short(game, :sente) or is_short(game, :gote) => :time_trouble
     :paused => :paused
     :running => :playing
@@ -36,7 +40,7 @@ fn time_in_hand(game: Game, side: Side) -> Duration {
 
 fn place_of(standing: Standing) -> (Int, Duration, Int) {
   game = standing.game
-  urgency = urgency_of(game)
+  urgency = urgency_of(standing)
   in_hand = min(time_in_hand(game, :sente), time_in_hand(game, :gote))
   (Int(urgency), if urgency is :time_trouble { in_hand } else { 0s }, standing.pairing.board)
 }
@@ -47,9 +51,11 @@ spec fn is_in_trouble(game: Game) -> Bool {
     and max(game.used(:sente), game.used(:gote)) + 1m >= game.control.main
 }
 
-spec fn is_quiet(game: Game) -> Bool {
+spec fn is_quiet(standing: Standing) -> Bool {
+  game = standing.game
+  is_cut_off = standing.is_round_over and game.started is not none
   match game.status() {
-    :waiting | :running | :paused => not is_in_trouble(game)
+    :waiting | :running | :paused => not is_in_trouble(game) and not is_cut_off
     :over(outcome) => game.hold == :ended(outcome)
     :flag_down | :disputed => false
   }
@@ -60,7 +66,7 @@ pub fn in_wall_order(standings: [Standing]) -> List<Standing> {
   claim is_permutation(result, standings)
   claim every front in 0..result.size {
     every back in front..result.size {
-      not (is_quiet(result[front].game) and is_in_trouble(result[back].game))
+      not (is_quiet(result[front]) and is_in_trouble(result[back].game))
     }
   }
 

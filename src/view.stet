@@ -16,16 +16,12 @@ const notice_time = 5s
 
 // This runs again after every key or timer, so the state is only changed inside a handler.
 pub fn show(edit state: App, history: History, local: Zone, now: Moment) {
-  standings = urgency.in_wall_order(state.day.round(state.shown, now).standings(now))
-  header(state.shown, standings, local, now)
-  if standings.is_empty() {
-    ui.label(" No estimate: the pairings can't be read.")
-  } else {
-    ui.label(" {forecast(history.estimate(standings), local, now)}")
-  }
-
-  ui.with_size((width, height) => wall(edit state, standings, width, height))
-  footer(edit state, now)
+  all = state.day.standings(now)
+  current = all.filter(standing => not standing.is_round_over)
+  standings = urgency.in_wall_order(all.filter(standing => standing.round == state.shown))
+  header(state, current, history, local, now)
+  ui.with_size((width, height) => wall(edit state, standings, width, height, now))
+  footer(edit state, reminders(all), now)
   keys(edit state, now)
 
   chosen = standings.first_where(standing => some(standing.pairing.board) == state.selected)
@@ -39,7 +35,7 @@ pub fn show(edit state: App, history: History, local: Zone, now: Moment) {
   }
 }
 
-const help = "0-9 ←↑↓→ board  p pause  c presses  r result  n next round  q quit"
+const help = "0-9 ←↑↓→ board  p pause  c presses  r result  n next round  [ ] rounds  q quit"
 
 fn keys(edit state: App, now: Moment) {
   for digit in "0123456789".chars {
@@ -51,13 +47,16 @@ fn keys(edit state: App, now: Moment) {
   if ui.is_pressed(:char('r')) { state.open_result() }
   if ui.is_pressed(:char('c')) { state.open_presses(now) }
   if ui.is_pressed(:char('n')) { state.open_next_round() }
+  if ui.is_pressed(:char('[')) { state.step_round(-1) }
+  if ui.is_pressed(:char(']')) { state.step_round(1) }
   if ui.is_pressed(:char('q')) { ui.quit() }
 }
 
 // This has two rows, so the help gives way while there's both a notice and a problem.
-fn footer(edit state: App, now: Moment) {
+fn footer(edit state: App, to_rule_on: [Text], now: Moment) {
   error = Style { color: :red, bold: true }
-  problem = wording.in_turn(state.day.problems, now)
+  problems = state.day.problems + to_rule_on
+  problem = wording.in_turn(problems, now)
   has_notice = state.notice is not none
   if state.notice is some(notice) {
     ui.label(" {notice.text}", style: if notice.is_error { error } else { Style { color: :green } })
@@ -72,14 +71,46 @@ fn footer(edit state: App, now: Moment) {
   if problem is none or not has_notice { ui.label(" {help}", style: Style { dim: true }) }
 }
 
-fn header(round: RoundNumber, standings: [Standing], local: Zone, now: Moment) {
-  finished = standings.count(standing => standing.game.status() is :over(_))
+// The counts and the estimate are the current round's, whichever round is shown.
+fn header(state: App, current: [Standing], history: History, local: Zone, now: Moment) {
+  is_earlier = state.shown < state.followed
   ui.row(gap: 2, () => {
-    ui.label(" Round {round}  {local.format("%H:%M:%S", now)}", style: Style { bold: true })
-    ui.label("{finished} of {standings.size} finished")
-    tally(standings, :time_trouble, "in time trouble", :yellow)
-    tally(standings, :needs_manager, "to rule on", :red)
+    if is_earlier {
+      ui.label(" Round {state.shown} is over ", style: Style { bold: true, reverse: true })
+    } else {
+      ui.label(" Round {state.shown}", style: Style { bold: true })
+    }
+
+    ui.label(local.format("%H:%M:%S", now), style: Style { bold: true })
+    if is_earlier {
+      ui.label("now round {state.followed}:")
+    } else {
+      finished = current.count(standing => standing.game.status() is :over(_))
+      ui.label("{finished} of {current.size} finished")
+    }
+
+    tally(current, :time_trouble, "in time trouble", :yellow, is_earlier)
+    tally(current, :needs_manager, "to rule on", :red, is_earlier)
   })
+
+  subject = if is_earlier { "(round {state.followed}) " } else { "" }
+  if current.is_empty() {
+    ui.label(" {subject}No estimate: the pairings can't be read.")
+  } else {
+    ui.label(" {subject}{forecast(history.estimate(current), local, now)}")
+  }
+}
+
+// This many fit in 80 columns.
+const reminders_per_line = 3
+
+// Returns the lines that say which earlier rounds have games that need a ruling.
+fn reminders(all: [Standing]) -> List<Text> {
+  waiting = all.filter(each => each.is_round_over and urgency_of(each) is :needs_manager)
+  counts = waiting
+    .group_by(each => each.round)
+    .map((round, games) => "round {round}: {games.size} to rule on")
+  counts.chunks(reminders_per_line).map(line => line.join(", "))
 }
 
 // With fewer past games than this, nine chances in ten can't be told from a guess.
@@ -113,10 +144,12 @@ fn minute_after(wait: Duration, local: Zone, now: Moment) -> Text {
   local.format("%H:%M", (now + wait).round_up(1m))
 }
 
-fn tally(standings: [Standing], wanted: Urgency, words: Str, color: tui.Color) {
-  count = standings.count(standing => urgency_of(standing.game) == wanted)
+fn tally(standings: [Standing], wanted: Urgency, words: Str, color: tui.Color, shows_zero: Bool) {
+  count = standings.count(standing => urgency_of(standing) == wanted)
   if count > 0 {
     ui.label("{count} {words}", style: Style { color, bold: true })
+  } else if shows_zero {
+    ui.label("0 {words}")
   }
 }
 
@@ -127,7 +160,7 @@ table arrow_key(direction: Direction) -> tui.Key {
   :down  => :down
 }
 
-fn wall(edit state: App, standings: [Standing], width: Size, height: Size) {
+fn wall(edit state: App, standings: [Standing], width: Size, height: Size, now: Moment) {
   slots = layout.arrange(standings.size, width, height)
   selected = standings.find_where(standing => some(standing.pairing.board) == state.selected)
   for direction in Direction.all {
@@ -141,7 +174,7 @@ fn wall(edit state: App, standings: [Standing], width: Size, height: Size) {
   ui.canvas((edit frame) => {
     for place, slot in slots {
       if top <= slot.row < top + height {
-        card = cards.draw(standings[place], slot, selected == some(place))
+        card = cards.draw(standings[place], slot, selected == some(place), now)
         frame.put_frame(Size(slot.column), Size(slot.row - top), card)
       }
     }

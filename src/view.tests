@@ -6,9 +6,10 @@ import ./game { Side }
 import ./next_round { Start }
 import ./press_log
 import ./replay { Press }
+import ./results
 import ./samples {
   at, board_with, control_of, day_of, deliver, first_round, log_text, pairings_in, press, round_2,
-  rule,
+  rule, two_rounds,
 }
 
 const up = "\x1b[A"
@@ -589,4 +590,116 @@ test "a round whose file can't be read has no boards to choose" {
   var shown = wall_for(Day { ..first_round(), starts: [at(100)] }, 105)
   expect shown.type_keys("{down}1p").contains("the pairings can't be read")
   expect shown.type_keys("n\r").contains("no game of the current round is finished")
+}
+
+fn Wall.results(self) -> Text { results.to_csv(@state.day.standings(@now)) }
+
+// Returns the cards as one line, on a screen that's too narrow for large digits.
+fn Wall.cards(edit self) -> Text {
+  @session.resize(narrow)
+  screen = @screen()
+  @session.resize((80, 24))
+  squeezed(screen)
+}
+
+test "[ and ] step through the rounds, and the top lines stay about the current one" {
+  var shown = wall_for(two_rounds(), 680)
+  deliver(edit shown.state.day, 3, log_text([120]))
+  expect shown.screen().lines()[23].ends_with("n next round  [ ] rounds  q quit")
+  screen = shown.type_keys("1[[")
+  expect screen.lines()[..2] == [
+    " Round 1 is over   00:11:20  now round 2:  1 in time trouble  1 to rule on",
+    " (round 2) No estimate: no past games like board 1 and 1 more",
+  ]
+
+  expect screen.contains("2 finished") and shown.state.selected is none
+  expect shown.type_keys("]]").starts_with(" Round 2  00:11:20")
+}
+
+test "a press at the instant of the start is ignored in round 1, and a later one starts round 2" {
+  var shown = wall_for(two_rounds(), 105)
+  is_later = each(false, true)
+  stamp = at(100) + if is_later { 1ms } else { 0ms }
+  deliver(edit shown.state.day, 1, "{log_text([0, 20])}{stamp} gote\n")
+  expect shown.screen().contains("1 not started") != is_later
+  expect shown.type_keys("[1c").contains("ignored: clocks stopped") != is_later
+}
+
+test "a late log disputes an earlier round's game, and the wall says so until it's ruled on" {
+  var shown = wall_for(two_rounds(), 150)
+  deliver(edit shown.state.day, 2, log_text([0, 29]))
+  expect shown.type_keys("p").contains("round 1: 1 to rule on")
+  expect not shown.results().contains("2,Abe,Ono")
+  expect shown.type_keys("[").contains("round 1: 1 to rule on")
+  expect shown.cards().contains("2 DISPUTED ▲Abe 30s △Ono ▸19s")
+  expect shown.type_keys(each("2p", "2ro")).contains("Round 1, board 2: its round is over")
+  expect not shown.type_keys("rg").contains("round 1: 1 to rule on")
+  expect shown.results().contains("2,Abe,Ono,0m+30s,gote won,40,1\n")
+}
+
+test "an earlier round's game that would be in play again has no result until it's given one" {
+  var shown = wall_for(two_rounds(), each(150, 1000))
+  deliver(edit shown.state.day, 2, log_text([0, 29, 50, 70, 90]))
+  expect shown.type_keys("[").contains("round 1: 1 to rule on")
+  expect shown.cards().contains("2 NO RESULT ▲Abe ▸20s △Ono 30s")
+  expect squeezed(shown.type_keys("2c")).contains("△ Ono 30s used 0:41 0s used 0:51")
+  _ = shown.type_keys("\r{escape}")
+  expect shown.cards().contains("2 NO RESULT ▲Abe 30s △Ono ▸0s")
+  expect not shown.type_keys("2rd").contains("round 1: 1 to rule on")
+  expect shown.results().contains("2,Abe,Ono,0m+30s,draw,100,1\n")
+}
+
+test "an earlier round's flag can be ruled on, and its presses struck out and brought back" {
+  var shown = wall_for(two_rounds(), 150)
+  deliver(edit shown.state.day, 2, log_text([0, 29, 50]))
+  screen = shown.type_keys("[")
+  expect screen.contains("2 FLAG DOWN") and screen.contains("! loss set aside")
+  expect shown.type_keys("2cx").contains("2 DISPUTED")
+  expect shown.type_keys("cx").contains("2 FLAG DOWN")
+  expect shown.type_keys("rt").contains("2 finished")
+  expect shown.results().contains("2,Abe,Ono,0m+30s,sente lost on time,80,1\n")
+}
+
+test "a late press decides an earlier round's game, and leaves the current one as it was" {
+  var shown = wall_for(two_rounds(), 150)
+  shown.state.day.rulings[1] = Ruling { at: at(70), board: 1, action: :record(:win(:gote)) }
+  deliver(edit shown.state.day, 1, log_text([0, 20, 120, 130, 55]))
+  expect shown.cards().contains("▲Ito 9:50 △Abe ▸9:40 ! clock went back")
+  expect shown.results().contains("1,Sato,Ito,0m+30s,gote lost on time,50,1\n")
+  expect shown.type_keys("[").contains("1 LATE PRESS")
+
+  // These still take turns, though the card's clocks have stopped.
+  screens = shown.watch()
+  expect screens.contains("! clock went back") and screens.contains("gote lost on time")
+}
+
+test "a board that was left paused needs a ruling only if its game turns out to have started" {
+  var shown = wall_for(two_rounds(), 150)
+  shown.state.day.rulings[0].action = :pause
+  (log, title) = each(
+    ("", "not started"),
+    (log_text([20]), "NO RESULT"),
+    (log_text([0]), "FLAG DOWN"),
+    (log_text([0, 35]), "LATE PRESS"),
+  )
+  deliver(edit shown.state.day, 2, log)
+  screen = shown.type_keys("[")
+  expect screen.contains("2 {title}")
+  expect screen.contains("round 1: 1 to rule on") != log.is_empty()
+}
+
+test "no keys make a ruling on any game but the chosen one of the round that's shown" (
+  choices: List<u8>,
+) {
+  var shown = wall_for(two_rounds(), 150)
+  _ = shown.screen()
+  for choice in choices {
+    before = shown.state
+    keys = ["1", "2", "3", "[", "]", "n", "\r", "c", "x", "r", "g", "o", "p", escape]
+    shown.wait(2s)
+    _ = shown.type_keys(keys[choice % keys.size])
+    for ruling in shown.state.day.rulings[before.day.rulings.size..] {
+      expect ruling.round == before.shown and before.selected == ruling.board
+    }
+  }
 }
