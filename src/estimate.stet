@@ -21,6 +21,8 @@ fn Lengths.over_by(self, time: Duration) -> Size {
   @sorted.partition_point(length => length <= time)
 }
 
+fn Lengths.add(edit self, length: Duration) { @sorted.insert(@over_by(length), length) }
+
 pub type History { by_control: Map<Control, Lengths> }
 
 pub spec fn History.lengths_for(self, allowance: Control) -> [Duration] {
@@ -50,6 +52,24 @@ pub fn History.new(games: [PastGame]) -> History {
   }
 
   History { by_control }
+}
+
+pub fn History.including(self, games: [PastGame]) -> History {
+  // Each of these games is added once, under its own control.
+  claim every allowance: Control {
+    own = games.filter(past => past.control == allowance)
+    is_permutation(
+      result.lengths_for(allowance),
+      @lengths_for(allowance) + own.map(past => past.length),
+    )
+  }
+
+  var all = copy self
+  for past in games {
+    all.by_control.get_or_insert(past.control, Lengths { sorted: [] }).add(past.length)
+  }
+
+  all
 }
 
 // An unfinished game, and the lengths that it may yet reach, from shortest to longest.

@@ -7,7 +7,7 @@ import ./day { Day, Feed, Starts, Upcoming, keeps_presses, keeps_rulings }
 import ./estimate { History, PastGame }
 import ./next_round { Start }
 import ./press_log { PressLog }
-import ./results
+import ./results { OwnRow, PastFiles }
 
 pub data Unusable { message: LogLine }
 
@@ -74,16 +74,20 @@ fn read_rounds(folder: Path, edit current: Day) {
   if current.pairings.size > known { read_logs(folder, edit current) }
 }
 
-pub fn load_history(paths: [Path]) -> History {
-  var games = List<PastGame>()
+pub fn load_past(folder: Path, paths: [Path]) -> PastFiles {
+  var games = List<PastGame>(), own = List<OwnRow>()
   for index, path in paths {
     if paths[..index].any(earlier => io.is_same_file(earlier, path)) { continue }
     text = io.read_text(path)
-    found = results.past_games(text) catch e { fail Unusable { message: "{path}: {e}" } }
-    games.append(found)
+    is_own = io.is_same_file(path, results_path(folder))
+    {
+      if is_own { own = results.own_rows(text) } else { games.append(results.past_games(text)) }
+    } catch e {
+      fail Unusable { message: "{path}: {e}" }
+    }
   }
 
-  History.new(games)
+  PastFiles { others: History.new(games), own }
 }
 
 // Catches up with the boards and with rulings from another wall, and keeps results.csv up to date.

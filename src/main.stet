@@ -12,9 +12,9 @@ import ./app { App, Notice, Request }
 import ./board { Refusal }
 import ./day { Day }
 import ./demo
-import ./estimate { History }
 import ./folder
 import ./next_round { Obstacle }
+import ./results { PastFiles }
 import ./view
 
 // Shows a wall of shogi clocks, and estimates when the round will end.
@@ -27,7 +27,7 @@ data Options {
 Options is cli.Cli { round as "ROUND", past as "PAST" }
 
 // What stays the same while the wall is open.
-data Setup { path: Path, history: History, local: Zone, is_demo: Bool }
+data Setup { path: Path, past: PastFiles, local: Zone, is_demo: Bool }
 
 // How often the logs are read and the clocks are redrawn. No result depends on it.
 const tick = 200ms
@@ -53,7 +53,7 @@ fn run_pass(setup: Setup, edit state: App) {
     state.follow_start()
   }
 
-  view.show(edit state, setup.history, setup.local, Clock.now())
+  view.show(edit state, setup.past, setup.local, Clock.now())
   state.carry_out((edit current, request) => attempt(setup.path, edit current, request))
 }
 
@@ -98,7 +98,7 @@ fn prepare(options: Options) -> (Setup, App) {
   if options.demo { past.push(demo.create(path, Clock.now())) }
   setup = Setup {
     path,
-    history: folder.load_history(past),
+    past: folder.load_past(path, past),
     local: zone.local(system.time_zone()),
     is_demo: options.demo,
   }

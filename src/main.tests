@@ -335,3 +335,24 @@ test "a start is refused with the reason, until the file is mended and it can be
     type_and_see(wall, "\r", "Round 2: started.")
   })
 }
+
+test "an earlier round's game counts once, even if the folder's own results are named"
+    with scenarios {
+  scenarios.run(main, autostart: false, () => {
+    for name in ["boards", "round-2"] {
+      write_file("round/{name}.csv", "board,sente,gote,control\n1,Abe,Ito,15m+30s\n")
+    }
+
+    write_file("round/board-1.log", "{Clock.now() - 10m} gote\n")
+    write_file("past.csv", "control,seconds\n15m+30s,1200\n15m+30s,1800\n")
+    desk = start_command("round", has_terminal: true)
+    type_and_see(desk, "1rd", "recorded")
+    named = each("round past.csv", "round past.csv ./round/results.csv")
+    hall = start_command(named, has_terminal: true)
+    type_and_see(hall, "", "The round is over.")
+
+    type_and_see(desk, "n\r", "in 10 min (a rough guess")
+    type_and_see(hall, "", "in 20 min")
+    type_and_see(start_command(named, has_terminal: true), "", "in 20 min")
+  })
+}

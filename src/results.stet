@@ -1,7 +1,8 @@
 // The table of a day's finished games, which later days read as past games.
 import csv
+import ./board { RoundNumber }
 import ./control { Control }
-import ./estimate { PastGame }
+import ./estimate { History, PastGame }
 import ./round { Standing }
 import ./wording
 
@@ -37,7 +38,7 @@ pub fn covers(own: Str, file: [u8]) -> Bool {
 }
 
 // A game of over a thousand years is a mistake in the file.
-type Seconds = Int where 0 <= it <= 1000 * 365 * 86_400
+pub type Seconds = Int where 0 <= it <= 1000 * 365 * 86_400
 
 data PastRow { control: Control, seconds: Seconds }
 PastRow is csv.Csv
@@ -45,4 +46,30 @@ PastRow is csv.Csv
 pub fn past_games(text: Str) -> List<PastGame> {
   rows = csv.decode<PastRow>(text, ',')
   rows.map(row => PastGame { control: row.control, length: 1s * row.seconds })
+}
+
+pub data OwnRow { control: Control, seconds: Seconds, round: RoundNumber = 1 }
+pub OwnRow is csv.Csv
+
+pub fn own_rows(text: Str) -> List<OwnRow> {
+  csv.decode<OwnRow>(text, ',', csv.RecordOptions { allow_missing: ["round"] })
+}
+
+// The past games that a wall was given. If the folder's own results.csv was among them, its rows
+// are kept apart, so that they can give way to the games themselves once their round is over.
+pub data PastFiles { others: History, own: List<OwnRow> = [] }
+
+// Returns the past games for the current round, which include the rows of every earlier one.
+pub fn PastFiles.history_for(self, current: RoundNumber, standings: [Standing]) -> History {
+  earlier = standings
+    .filter(each => each.round < current and each.game.status() is :over(_))
+    .map(each => PastGame {
+      control: each.pairing.control,
+      length: each.game.length().round_down(1s),
+    })
+
+  rest = @own
+    .filter(row => row.round >= current)
+    .map(row => PastGame { control: row.control, length: 1s * row.seconds })
+  @others.including(earlier + rest)
 }

@@ -8,6 +8,7 @@ import ./cards
 import ./dialogs
 import ./estimate { Estimate, History }
 import ./layout { Direction }
+import ./results { PastFiles }
 import ./round { Standing }
 import ./urgency { Urgency, urgency_of }
 import ./wording
@@ -15,11 +16,11 @@ import ./wording
 const notice_time = 5s
 
 // This runs again after every key or timer, so the state is only changed inside a handler.
-pub fn show(edit state: App, history: History, local: Zone, now: Moment) {
+pub fn show(edit state: App, past: PastFiles, local: Zone, now: Moment) {
   all = state.day.standings(now)
   current = all.filter(standing => not standing.is_round_over)
   standings = urgency.in_wall_order(all.filter(standing => standing.round == state.shown))
-  header(state, current, history, local, now)
+  header(state, current, past.history_for(state.followed, all), local, now)
   ui.with_size((width, height) => wall(edit state, standings, width, height, now))
   footer(edit state, reminders(all), now)
   keys(edit state, now)

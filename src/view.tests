@@ -6,7 +6,6 @@ import ./game { Side }
 import ./next_round { Start }
 import ./press_log
 import ./replay { Press }
-import ./results
 import ./samples {
   at, board_with, control_of, day_of, deliver, first_round, log_text, pairings_in, press, round_2,
   rule, two_rounds,
@@ -32,7 +31,7 @@ fn start_round(edit current: Day, start: Start) {
 fn Wall.screen(edit self) -> Text {
   @state.follow_start()
   frame = @session.render((edit provider) => with ui.View = edit provider {
-    show(edit @state, History.new(@past), Zone.new_utc(), @now)
+    show(edit @state, PastFiles { others: History.new(@past) }, Zone.new_utc(), @now)
     @state.carry_out((edit current, request) => {
       match request {
         :rule(ruling) => current.rule(ruling) catch refusal { return "{refusal.message}" }
@@ -609,7 +608,7 @@ test "[ and ] step through the rounds, and the top lines stay about the current 
   screen = shown.type_keys("1[[")
   expect screen.lines()[..2] == [
     " Round 1 is over   00:11:20  now round 2:  1 in time trouble  1 to rule on",
-    " (round 2) No estimate: no past games like board 1 and 1 more",
+    " (round 2) Round ends about 00:12 or later: no past games like board 1",
   ]
 
   expect screen.contains("2 finished") and shown.state.selected is none
@@ -702,4 +701,19 @@ test "no keys make a ruling on any game but the chosen one of the round that's s
       expect ruling.round == before.shown and before.selected == ruling.board
     }
   }
+}
+
+test "an earlier round's game counts as a past game for as long as it has a row" {
+  var shown = wall_for(two_rounds(), 150)
+  shown.state.day.pairings[2].retain(pairing => pairing.board == 3)
+  expect shown.screen().contains("Round ends about 00:03, in 1 min (a rough guess")
+
+  // Only the game of 45 seconds is left.
+  deliver(edit shown.state.day, 2, log_text([0, 29]))
+  expect shown.screen().contains("Round ends about 00:04, in 1 min")
+}
+
+test "a finished game of the current round isn't a past game" {
+  var shown = wall_of([board_with(1, "10m", [0]), board_with(2, "10m", [])], 60)
+  expect shown.type_keys("1rd").contains("No estimate: no past games like board 2")
 }
