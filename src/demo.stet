@@ -1,19 +1,19 @@
-// A made-up round, for trying the wall without any boards. Its players write real logs, and the
-// wall reads them as it would any others.
+// A made-up day of two rounds, for trying the wall without any boards. Its players write real logs,
+// and the wall reads them as it would any others.
 import io
 import random
 import ./board { Ruling }
 import ./control { Control }
 import ./day { Day }
 import ./folder { Unusable }
-import ./game { Game }
+import ./game { Game, Side }
 import ./press_log
 import ./replay { Press }
 
 const board_count = 20
 const past_games_per_control = 60
 
-// The round is joined this far in, when some boards are short of time.
+// The first round is joined this far in, when some boards are short of time.
 const head_start = 27m
 
 const controls = [
@@ -76,7 +76,7 @@ fn past_games_csv() -> Text {
   text
 }
 
-// Makes the round's folder, and returns the path of its past games.
+// Makes the day's folder, and returns the path of its past games.
 pub fn create(path: Path, now: Moment) -> Path {
   // Made-up presses must never get into a real round.
   if io.exists(path) {
@@ -86,35 +86,42 @@ pub fn create(path: Path, now: Moment) -> Path {
   io.make_folders(path)
 
   players = names.words().list()
-  var boards = "board,sente,gote,control\n"
+  var boards = "board,sente,gote,control\n", second_round = copy boards
   for number in 1..=board_count {
     allowance = controls[number % controls.size]
     boards.add("{number},{players[2 * number - 2]},{players[2 * number - 1]},{allowance}\n")
+    newcomer = players[2 * number % players.size]
+    second_round.add("{number},{players[2 * number - 1]},{newcomer},{allowance}\n")
     (_, presses) = play(allowance, number, (now - head_start).round_down(1ms), now)
     io.save(folder.log_path(path, number), presses.map(press_log.line_for).join(""))
   }
 
   io.save(folder.pairings_path(path, 1), boards)
+  io.save(folder.pairings_path(path, 2), second_round)
   past: Path = "{path}/past.csv"
   io.save(past, past_games_csv())
   past
 }
 
-// Lets each player who has thought long enough press the clock or resign.
+// Starts the current round's games, and lets each player who has thought long enough press the
+// clock or resign.
 pub fn play_on(path: Path, edit current: Day, now: Moment) {
-  for standing in current.standings(now) {
+  for standing in current.round(current.current_round(), now).standings(now) {
     (number, played) = (standing.pairing.board, standing.game)
     if played.hold is not :free or played.late_press is not none { continue }
-    if is_decided(played, number) {
+    seed = number + 1000 * (standing.round - 1)
+    if is_decided(played, seed) {
       resignation = Ruling {
         at: now,
+        round: standing.round,
         board: number,
         action: :record(:win(played.mover.opponent())),
       }
 
       folder.make_ruling(path, edit current, resignation)
-    } else if played.thinking >= thinking_time(played, number) {
-      line = press_log.line_for(Press { at: now, side: played.mover })
+    } else if played.started is none or played.thinking >= thinking_time(played, seed) {
+      side = if played.started is none { Side.gote } else { played.mover }
+      line = press_log.line_for(Press { at: now, side })
       io.append_lines(folder.log_path(path, number), line)
     }
   }
