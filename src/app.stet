@@ -8,6 +8,11 @@ import ./wording
 // Digits that are typed within this time of each other make one board's number.
 const typing_gap = 1500ms
 
+// Keys queue up while the wall waits for the disk, and mustn't reach a round that started
+// meanwhile. This is long enough to read those that are waiting, and too short for anyone to see a
+// new screen.
+const queue_time = 50ms
+
 pub data Notice { text: Text, is_error: Bool }
 
 pub data Typed { digits: Text, at: Moment }
@@ -22,6 +27,8 @@ pub data App {
   shown: RoundNumber = 1,
   // The last round whose start the screen has followed.
   followed: RoundNumber = 1,
+  // Keys are ignored for `queue_time` after this.
+  ignoring_since: Moment? = none,
   // This is a number and not a place on the wall, because cards move.
   selected: BoardNumber? = none,
   typed: Typed? = none,
@@ -48,12 +55,31 @@ pub fn App.step_round(edit self, step: Int) {
   }
 }
 
-// Goes to the current round, if that has just started.
-pub fn App.follow_start(edit self) {
+// Goes to the current round, if another wall has just started it.
+pub fn App.follow_start(edit self, now: Moment) {
   current = @day.current_round()
   if current == @followed { return }
-  @followed = current
+  (@followed, @ignoring_since) = (current, some(now))
   @go_to(current)
+}
+
+pub fn App.is_ignoring_keys(self, now: Moment) -> Bool {
+  @ignoring_since is some(since) and since <= now < since + queue_time
+}
+
+// No key can be read during a wait for the disk, so that isn't part of `queue_time`.
+pub fn App.note_wait(edit self, began: Moment, now: Moment) {
+  if @is_ignoring_keys(began) {
+    @ignoring_since = @ignoring_since.map(since => since + (now - began))
+  }
+}
+
+pub fn App.ignore_key(edit self, now: Moment) {
+  @ignoring_since = now
+  @notice = Notice {
+    text: "Round {@followed} started as you typed, so your last keys were ignored.",
+    is_error: true,
+  }
 }
 
 pub fn App.open_next_round(edit self) {
@@ -123,7 +149,11 @@ pub fn App.toggle_pause(edit self, now: Moment) {
 pub fn App.carry_out(edit self, attempt: fn(edit Day, Request) -> Text?) {
   request = @request.take() else return
   refusal = attempt(edit @day, request)
-  @follow_start()
+  if request is :start(start) and refusal is none {
+    @followed = start.round
+    @go_to(start.round)
+  }
+
   (subject, done) = match request {
     :start(start) => ("Round {start.round}", Text("started"))
     :rule(ruling) => (@game_name(ruling), done_text(ruling.action))

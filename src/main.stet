@@ -49,12 +49,15 @@ fn catch_up(setup: Setup, edit current: Day) {
 
 fn run_pass(setup: Setup, edit state: App) {
   if ui.every("tick", tick) {
+    began = Clock.now()
     catch_up(setup, edit state.day)
-    state.follow_start()
+    state.note_wait(began, Clock.now())
+    state.follow_start(Clock.now())
   }
 
   view.show(edit state, setup.past, setup.local, Clock.now())
   state.carry_out((edit current, request) => attempt(setup.path, edit current, request))
+  state.follow_start(Clock.now())
 }
 
 // Returns why the request wasn't granted, or none if it was.
@@ -109,9 +112,8 @@ fn prepare(options: Options) -> (Setup, App) {
     is_error: true,
   })
 
-  var state = App { day: loaded, notice }
-  state.follow_start()
-  (setup, state)
+  round = loaded.current_round()
+  (setup, App { day: loaded, shown: round, followed: round, notice })
 }
 
 fn main() -> u8 {

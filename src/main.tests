@@ -356,3 +356,22 @@ test "an earlier round's game counts once, even if the folder's own results are 
     type_and_see(start_command(named, has_terminal: true), "", "in 20 min")
   })
 }
+
+test "keys that wait behind a slow disk don't reach a round that started meanwhile" with scenarios {
+  scenarios.run(main, autostart: false, () => {
+    wall = wall_between_rounds()
+    saved = read_file("round/rulings.json") else ""
+    write_file("round/board-1.log", "{Clock.now()} gote\n")
+    set_disk_fault(:slow(250ms))
+    write_file("round/rulings.json", saved.replace(`"starts":[`, "\"starts\":[\"{Clock.now()}\""))
+    _ = tasks.sleep(each(0s, 500ms))
+    expect screen(wall).starts_with(" Round 1")
+    wall.type_text("2rg1rg")
+    expect becomes_true(30s, () => screen(wall).contains("your last keys were ignored"))
+
+    set_disk_fault(:ok)
+    _ = tasks.sleep(1s)
+    expect screen(wall).starts_with(" Round 2") and screen(wall).count("not started") == 2
+    type_and_see(wall, "1p", "1 PAUSED")
+  })
+}

@@ -39,6 +39,13 @@ pub fn show(edit state: App, past: PastFiles, local: Zone, now: Moment) {
 const help = "0-9 ←↑↓→ board  p pause  c presses  r result  n next round  [ ] rounds  q quit"
 
 fn keys(edit state: App, now: Moment) {
+  ui.intercept_keys(event => {
+    is_harmless = event is :key(:char('q'), _) | :key(_, :ctrl)
+    if is_harmless or not state.is_ignoring_keys(now) { return false }
+    state.ignore_key(now)
+    true
+  })
+
   for digit in "0123456789".chars {
     if ui.is_pressed(:char(digit)) { state.type_digit(digit, now) }
   }

@@ -29,7 +29,7 @@ fn start_round(edit current: Day, start: Start) {
 }
 
 fn Wall.screen(edit self) -> Text {
-  @state.follow_start()
+  @state.follow_start(@now)
   frame = @session.render((edit provider) => with ui.View = edit provider {
     show(edit @state, PastFiles { others: History.new(@past) }, Zone.new_utc(), @now)
     @state.carry_out((edit current, request) => {
@@ -542,7 +542,12 @@ test "just the presses that are out of order are warned of and marked" (drawn: F
 
 fn wall_for(take today: Day, seconds: Int, size: (Int, Int) = (80, 24)) -> Wall {
   today.upcoming = :pairings(pairings_in(round_2))
-  Wall { state: App { day: today }, session: ui.Session.new(size), now: at(seconds) }
+  round = today.current_round()
+  Wall {
+    state: App { day: today, shown: round, followed: round },
+    session: ui.Session.new(size),
+    now: at(seconds),
+  }
 }
 
 // Returns the screen as one line, with single spaces.
@@ -582,6 +587,7 @@ test "a start on another wall closes any dialog, and its keys then rule on nothi
   _ = shown.type_keys(each("1", "1r", "1c", "1n"))
   start_round(edit shown.state.day, Start { at: at(100), round: 2 })
   before = shown.state.day
+  if each(false, true) { _ = shown.watch() }
   expect shown.type_keys("g\rxprg").starts_with(" Round 2") and shown.state.day == before
 }
 
