@@ -5,6 +5,7 @@ import ./press_log { PressLog }
 import ./replay { Press }
 import ./round { Round, Standing }
 import ./span { Span }
+import ./story
 
 // What has come from one board's log.
 pub data Feed {
@@ -133,6 +134,24 @@ fn merged(first: Starts, second: Starts) -> Starts {
 }
 
 pub fn Day.refusal(self, ruling: Ruling) -> Refusal? {
+  // An earlier round takes the usual rulings, as things stood when it ended, but its clocks are
+  // never held or let go.
+  claim if ruling.round < @current_round() {
+    end = @starts[ruling.round - 1]
+    (result is none)
+      == (ruling.at >= end
+        and ruling.action is not :pause | :resume | :reopen
+        and story.is_allowed(@board(ruling.round, ruling.board, ruling.at), ruling.action, end))
+  } else {
+    (result is none)
+      == (@starts.all(start => start <= ruling.at)
+        and story.is_allowed(
+          @board(ruling.round, ruling.board, ruling.at),
+          ruling.action,
+          ruling.at,
+        ))
+  }
+
   span = @span_of(ruling.round)
   if span.is_over() and ruling.action is :pause | :resume | :reopen { return :round_is_over }
   if span.is_dated_after(ruling.at) { return :before_start }

@@ -54,19 +54,31 @@ pub fn History.new(games: [PastGame]) -> History {
   History { by_control }
 }
 
+pub spec fn History.count_of(self, past: PastGame) -> Int {
+  @lengths_for(past.control).count_of(past.length)
+}
+
+fn History.add(edit self, past: PastGame) {
+  claim every each: PastGame {
+    @count_of(each) == (old self).count_of(each) + if each == past { 1 } else { 0 }
+  }
+
+  @by_control.get_or_insert(past.control, Lengths { sorted: [] }).add(past.length)
+}
+
 pub fn History.including(self, games: [PastGame]) -> History {
-  // Each of these games is added once, under its own control.
-  claim every allowance: Control {
-    own = games.filter(past => past.control == allowance)
-    is_permutation(
-      result.lengths_for(allowance),
-      @lengths_for(allowance) + own.map(past => past.length),
-    )
+  // Each of these games is added once, under its own control, and nothing else is.
+  claim every each: PastGame {
+    result.count_of(each) == @count_of(each) + games.count_of(each)
   }
 
   var all = copy self
-  for past in games {
-    all.by_control.get_or_insert(past.control, Lengths { sorted: [] }).add(past.length)
+  for done, past in games {
+    invariant every each: PastGame {
+      all.count_of(each) == @count_of(each) + games[..done].count_of(each)
+    }
+
+    all.add(past)
   }
 
   all

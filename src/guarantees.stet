@@ -1,11 +1,13 @@
 // What a player can count on, stated of `Board.as_of`, which the wall calls. Each rule compares two
 // looks at a board, and names a harm in place of restating how the clocks work.
-part proofs/guarantees
+part round_guarantees, proofs/guarantees
 
-import ./board { Board, Ruling }
+import ./board { Board, Pairing, RoundNumber, Ruling }
 import ./control { Control }
+import ./day { Day }
 import ./game { Game, Side }
 import ./replay { Event, Press }
+import ./span { Span }
 import ./story {
   beyond, canceled_at, events_at, in_order, log_at, presses_by, rulings_by, sheet_at, story_of,
   struck_out_at, up_to,

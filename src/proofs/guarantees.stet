@@ -332,3 +332,80 @@ proof fn one_sheet_is_one_game(first: Game, second: Game, sheet: Sheet, watch: S
   require sheet.late_press is none or sheet.mover is not none
   claim is_alike(first, second)
 }
+
+proof fn earlier_starts_come_first(starts: [Moment], time: Moment) {
+  require starts.is_sorted()
+  claim every index, start in starts {
+    (start < time) == (index < starts.count(each => each < time))
+  }
+
+  if starts.size > 0 { earlier_starts_come_first(starts[..starts.size - 1], time) }
+}
+
+proof fn span_is_by_stamp(today: Day, round: RoundNumber, time: Moment) {
+  require round <= today.current_round()
+  claim today.span_of(round).has(time) == (round_at(today, time) == round)
+
+  earlier_starts_come_first(today.starts, time)
+}
+
+proof fn board_has_own_presses(today: Day, round: RoundNumber, pairing: Pairing, now: Moment) {
+  require round <= today.current_round()
+  claim today.board_for(round, pairing, now).log.presses == own_presses(today, round, pairing)
+
+  all = presses_read(today, pairing)
+  prove every press in all {
+    today.span_of(round).has(press.at) == (round_at(today, press.at) == round)
+  } by {
+    span_is_by_stamp(today, round, press.at)
+  }
+
+  filter_same(
+    all,
+    press => today.span_of(round).has(press.at),
+    press => round_at(today, press.at) == round,
+  )
+}
+
+proof fn board_has_its_span(today: Day, round: RoundNumber, pairing: Pairing, now: Moment) {
+  require round <= today.current_round()
+  claim today.board_for(round, pairing, now).log.presses
+    == made_in(presses_read(today, pairing), today.span_of(round))
+}
+
+spec fn made_in(presses: [Press], round: Span) -> [Press] {
+  presses.filter(press => round.has(press.at))
+}
+
+proof fn an_end_keeps_the_past(presses: [Press], before: Span, after: Span, time: Moment) {
+  require after.start == before.start
+    and before.reached(time) == time
+    and after.reached(time) == time
+  claim presses_by(made_in(presses, before), time) == presses_by(made_in(presses, after), time)
+
+  if presses.size > 0 {
+    an_end_keeps_the_past(presses[..presses.size - 1], before, after, time)
+  }
+}
+
+proof fn striking_commutes(presses: [Press], gone: [Press], time: Moment) {
+  claim presses_by(story.without(presses, gone), time)
+    == story.without(presses_by(presses, time), gone)
+
+  if presses.size > 0 { striking_commutes(presses[..presses.size - 1], gone, time) }
+}
+
+// A game depends only on its control, its rulings and the presses that have been made.
+proof fn one_past_is_one_game(first: Board, second: Board, now: Moment) {
+  require first.pairing == second.pairing and first.rulings == second.rulings
+  require presses_by(first.log.presses, now) == presses_by(second.log.presses, now)
+  claim is_alike(first.as_of(now).game, second.as_of(now).game)
+
+  striking_commutes(first.log.presses, struck_out_at(first, now), now)
+  striking_commutes(second.log.presses, struck_out_at(first, now), now)
+  past_ignores_future(first.pairing.control, log_at(first, now), first.rulings, now)
+  past_ignores_future(first.pairing.control, log_at(second, now), first.rulings, now)
+  prove events_at(first, now) == events_at(second, now)
+  watch = stopwatch_after(events_at(first, now)).run_to(now)
+  one_sheet_is_one_game(first.as_of(now).game, second.as_of(now).game, sheet_at(first, now), watch)
+}
