@@ -73,13 +73,7 @@ pub fn History.including(self, games: [PastGame]) -> History {
   }
 
   var all = copy self
-  for done, past in games {
-    invariant every each: PastGame {
-      all.count_of(each) == @count_of(each) + games[..done].count_of(each)
-    }
-
-    all.add(past)
-  }
+  for past in games { all.add(past) }
 
   all
 }

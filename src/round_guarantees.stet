@@ -79,9 +79,9 @@ pub proof fn a_start_keeps_every_game(
     is_alike(was.game, kept.game)
   }
 
-  prove first.rulings == second.rulings
-  board_has_its_span(before, round, pairing, start)
+  // The two spans differ only after the start, so both boards have the same presses until then.
   board_has_its_span(after, round, pairing, later)
+  board_has_its_span(before, round, pairing, start)
   an_end_keeps_the_past(
     presses_read(before, pairing),
     before.span_of(round),

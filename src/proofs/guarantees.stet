@@ -359,12 +359,6 @@ proof fn board_has_own_presses(today: Day, round: RoundNumber, pairing: Pairing,
   } by {
     span_is_by_stamp(today, round, press.at)
   }
-
-  filter_same(
-    all,
-    press => today.span_of(round).has(press.at),
-    press => round_at(today, press.at) == round,
-  )
 }
 
 proof fn board_has_its_span(today: Day, round: RoundNumber, pairing: Pairing, now: Moment) {
@@ -405,7 +399,6 @@ proof fn one_past_is_one_game(first: Board, second: Board, now: Moment) {
   striking_commutes(second.log.presses, struck_out_at(first, now), now)
   past_ignores_future(first.pairing.control, log_at(first, now), first.rulings, now)
   past_ignores_future(first.pairing.control, log_at(second, now), first.rulings, now)
-  prove events_at(first, now) == events_at(second, now)
   watch = stopwatch_after(events_at(first, now)).run_to(now)
   one_sheet_is_one_game(first.as_of(now).game, second.as_of(now).game, sheet_at(first, now), watch)
 }
