@@ -61,6 +61,9 @@ pub fn App.follow_start(edit self, now: Moment) {
   if current == @followed { return }
   (@followed, @ignoring_since) = (current, some(now))
   @go_to(current)
+
+  // News of a ruling would seem to be about the new round's game.
+  if @notice is some(notice) and not notice.is_error { @notice = none }
 }
 
 pub fn App.is_ignoring_keys(self, now: Moment) -> Bool {

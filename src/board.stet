@@ -189,7 +189,7 @@ pub fn Board.preview(self, action: Action, now: Moment) -> Game {
 pub table Refusal  | message: Str {
   clock_behind     | "it has a ruling from a later time. Is this computer's clock behind?"
   before_start     | "a round started at a later time. Is this computer's clock behind?"
-  round_is_over    | "its round is over, so it can't be paused, resumed or reopened."
+  round_is_over    | "its round is over, so there's no pausing or reopening it."
   already_paused   | "it's already paused."
   not_paused       | "it isn't paused."
   has_result       | "its result is recorded. Reopen the game first."

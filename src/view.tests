@@ -723,3 +723,10 @@ test "a finished game of the current round isn't a past game" {
   var shown = wall_of([board_with(1, "10m", [0]), board_with(2, "10m", [])], 60)
   expect shown.type_keys("1rd").contains("No estimate: no past games like board 2")
 }
+
+test "news of a ruling doesn't follow the wall into the next round" {
+  var shown = wall_for(first_round(), 100)
+  expect shown.type_keys("1rg").contains("Board 1: recorded")
+  start_round(edit shown.state.day, Start { at: at(100), round: 2 })
+  expect not shown.screen().contains("recorded")
+}
