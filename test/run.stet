@@ -33,6 +33,7 @@ fn make_round() {
   }
 
   io.save("round/boards.csv", boards)
+  io.save("round/round-2.csv", boards)
   past = List.filled_by(200_000, index => "{["15m+30s", "3h+60s"][index % 2]},{index / 10}\n")
   io.save("past.csv", "control,seconds\n{past.join("")}")
 }
@@ -57,11 +58,15 @@ fn main() {
 
   io.append_lines("round/board-1.log", "{Clock.now()} gote\n")
   wait_for(terminal, edit screen, "▸14:")
+  results = List.filled_by(20, index => "{index + 1}rs").join("")
   steps = [
     ("17p", "17 PAUSED"),
     ("c\r", "move 4999"),
     ("c{end_key}x", "move 4998"),
     ("rs", "1 of 20 finished"),
+    (results[..], "The round is over."),
+    ("n\r", "Round 2: started."),
+    ("[2rd", "Round 1, board 2: recorded"),
   ]
 
   for (keys, text) in steps {
@@ -74,7 +79,7 @@ fn main() {
   // Read to the end, since it can't end while the terminal's buffer is full.
   while tasks.limit_waits(10s, () => terminal.next()) is not none {}
   if not exec.wait_for_end(child) is :exited(0) { panic("it didn't end cleanly") }
-  if not io.read_text("round/results.csv").contains("17,Abe,Ono,180m+60s,sente won") {
-    panic("the result wasn't written")
+  for row in ["17,Abe,Ono,180m+60s,sente won", "\n2,Abe,Ono,180m+60s,draw"] {
+    if not io.read_text("round/results.csv").contains(row) { panic("{row} wasn't written") }
   }
 }
