@@ -98,11 +98,15 @@ fn as_applied(ruling: Ruling, span: Span, now: Moment) -> Ruling {
   if ruling.at <= now { Ruling { ..ruling, at: span.reached(ruling.at) } } else { ruling }
 }
 
-// The wall still has every ruling that it had, and no start has been taken back or put off.
+// The wall still has every game and ruling that it had, and no start has been taken back or put
+// off.
 pub spec fn keeps_rulings(before: Day, after: Day) -> Bool {
   every ruling in before.rulings { after.rulings.has(ruling) }
     and after.starts.size >= before.starts.size
     and every index, start in before.starts { after.starts[index] <= start }
+    and every round, boards in before.pairings {
+      round > before.current_round() or (after.pairings.get(round) is some(kept) and kept == boards)
+    }
 }
 
 // Every board still has every press that it had.
