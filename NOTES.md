@@ -49,6 +49,7 @@ None.
 
 ### Rounds
 - A round starts with its file as it is when Enter is pressed. The dialog follows the file, and stays open if the start is refused.
+- If the current round's file has changed since a wall took it, that wall starts the next round only if both its own list of boards and the file's allow it.
 - A board whose game hasn't started doesn't hold up the next round, even if it's paused or disputed. With a result, it counts as finished.
 - Going to another round leaves no board chosen. A wall that follows another's start ignores the keys that were waiting, or that come within 50 ms, and says so. It still quits.
 - A start that's dated in the future holds at once. Until its time, the cards of the rounds on either side of it warn "wall clock behind" and take no ruling, and no further round can start.
