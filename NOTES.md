@@ -1,7 +1,7 @@
 # Notes
 
 ## Open questions
-None.
+- Should a round be able to start from before a ruling? Today it can't, so a manager who calls the round and only then records the last result can't set the start back past that. Allowing it would end that game at the start, and change its length.
 
 ## Rules that must always hold
 1. **Byoyomi never carries over.** However fast I move, my next move starts with one ordinary period, and I never get a period back.
@@ -15,6 +15,7 @@ None.
 9. **Every press belongs to exactly one round, by its stamp alone,** and no press or ruling of one round changes a clock or a result in another.
 10. **Starting a round loses no press, ruling or result.** After a power cut, or on two walls at once, it has started once or not at all.
 11. **A ruling only ever goes to the game that was on my screen.**
+12. **A new round's clocks count from when the players started them,** so long as the start that I chose is before that. They're the same on every wall, and after a restart.
 
 ## Other rules
 - A board's log has a line for each press, in the format that README.md gives.
@@ -49,11 +50,16 @@ None.
 
 ### Rounds
 - A round starts with its file as it is when Enter is pressed. The dialog follows the file, and stays open if the start is refused.
+- A start from an earlier time is judged by the games as they stood at that time, and so are the boards that the dialog names as not started. It can't be before a ruling, or before the current round's start.
+- Presses since that time may have made a game, and even a loss on time, on a board that hadn't played. If the board is in the new round, they become its new game. If it isn't, they're in no game, so the start is refused if that would lose a result.
+- The chosen time isn't rounded, though it's shown to the second. The dialog doesn't name a board for a press at that very instant, or for one that's dated in the future. While the round's file is faulty, it shows just the time.
+- If the dialog has no other reason to show, it gives the one for the last refusal, until a digit is typed.
+- A wall reads and copies the logs of the next round's boards too, while that round's file is sound.
 - If the current round's file has changed since a wall took it, that wall starts the next round only if both its own list of boards and the file's allow it.
 - A board whose game hasn't started doesn't hold up the next round, even if it's paused or disputed. With a result, it counts as finished.
 - Going to another round leaves no board chosen. A wall that follows another's start ignores the keys that were waiting, or that come within 50 ms, and says so. It still quits.
 - A start that's dated in the future holds at once. Until its time, the cards of the rounds on either side of it warn "wall clock behind" and take no ruling, and no further round can start.
-- If rulings.json was lost and a round was started again before a wall could put it back, the earlier start stands.
+- If rulings.json was lost and a round was started again before a wall could put it back, the start with the earlier time stands.
 - A ruling on an earlier round takes effect at the instant that the round ended, after those already made.
 - No card of an earlier round says PAUSED. A paused game that had started says NO RESULT, and one that hadn't says "not started" and needs no ruling.
 - "round 1: 1 to rule on" is at the foot of the wall, and takes turns with any troubles with the files.
