@@ -48,9 +48,12 @@ pub fn Day.pairings_of(self, number: RoundNumber) -> [Pairing] {
   if @pairings.get(number) is some(found) { found } else { [] }
 }
 
-// Returns each board that's in any round, once.
+// Returns each board that's in any round, once. That includes the next round, since it may turn out
+// to have begun already.
 pub fn Day.board_numbers(self) -> List<BoardNumber> {
-  Set.of(@pairings.values().flat_map(round => round.map(pairing => pairing.board))).keys()
+  var rounds = @pairings.values()
+  if @upcoming is :pairings(next) { rounds.push(next) }
+  Set.of(rounds.flat_map(round => round.map(pairing => pairing.board))).keys()
 }
 
 pub fn Day.round(self, number: RoundNumber, now: Moment) -> Round {

@@ -63,15 +63,17 @@ pub fn load(folder: Path) -> Day {
 fn read_rounds(folder: Path, edit current: Day) {
   claim keeps_rulings(old current, current) and keeps_presses(old current, current)
 
+  known = Set.of(current.board_numbers())
   next = current.current_round() + 1
   current.upcoming = Upcoming.pairings(read_pairings(folder, next)) catch e { :fault("{e}") }
 
-  known = current.pairings.size
   for round in 1..next {
     if not current.pairings.has(round) { current.pairings[round] = read_pairings(folder, round) }
   }
 
-  if current.pairings.size > known { read_logs(folder, edit current) }
+  if current.board_numbers().any(number => not known.has(number)) {
+    read_logs(folder, edit current)
+  }
 }
 
 pub fn load_past(folder: Path, paths: [Path]) -> PastFiles {

@@ -701,3 +701,15 @@ test "a folder from before there were rounds opens as round 1, with no complaint
   refresh("round", edit current, at(50))
   expect results_file().lines()[1..] == first_rows[..1]
 }
+
+test "the log of a board that's only in the next round is read as soon as it's listed, and kept" {
+  var current = finished_round()
+  write("board-9.log", log_text([1020, 1040]))
+  write("round-2.csv", "{round_2}9,Mori,Kato,5m\n")
+  refresh("round", edit current, at(1045))
+  write("board-9.log", "")
+  for wall in [current, load("round")] {
+    expect wall.feeds[9].log.presses == [press(1020, :gote), press(1040, :sente)]
+    expect wall.problems.is_empty() and warnings(wall, 1045) == [[], []]
+  }
+}
