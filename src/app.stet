@@ -91,7 +91,7 @@ pub fn App.open_next_round(edit self) {
 
 // The dialog stays open until the round has started, since it has room for all of a long refusal.
 pub fn App.ask_to_start(edit self, now: Moment) {
-  @request = :start(Start { at: now, round: @followed + 1 })
+  @request = :start(Start { at: now, asked: now, round: @followed + 1 })
 }
 
 pub fn App.type_digit(edit self, digit: Char, now: Moment) {

@@ -29,7 +29,7 @@ test "the demo has a second round, and plays it once it's started" {
     current.rule(Ruling { at: start, board: standing.pairing.board, action })
   }
 
-  folder.start_round("trial", edit current, Start { at: start, round: 2 })
+  folder.start_round("trial", edit current, Start { at: start, asked: start, round: 2 })
   for second in 1..=70 {
     play_on("trial", edit current, start + 2s * second)
     folder.refresh("trial", edit current, start + 2s * second)

@@ -185,7 +185,7 @@ fn common_keys(edit state: App, now: Moment) {
 }
 
 pub fn next_round_dialog(edit state: App, now: Moment) {
-  start = Start { at: now, round: state.followed + 1 }
+  start = Start { at: now, asked: now, round: state.followed + 1 }
   unplayed = next_round.unplayed(state.day.round(state.followed, now).standings(now))
   ui.dialog("next round", "Start round {start.round}?", width: :fixed(list_width), () => {
     if next_round.obstacle(state.day, start) is some(obstacle) {

@@ -199,7 +199,9 @@ pub fn start_round(folder: Path, edit current: Day, start: Start) {
   claim keeps_rulings(old current, current) and keeps_presses(old current, current)
 
   var before = current
-  before.pairings[start.round] = read_pairings(folder, start.round)
+  pairings = read_pairings(folder, start.round)
+  before.pairings[start.round] = pairings
+  before.upcoming = :pairings(pairings)
   read_logs(folder, edit before)
   listed = as_listed_now(folder, before)
   current = save_change(folder, before, lock_wait, (edit latest) => {

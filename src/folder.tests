@@ -3,7 +3,7 @@ import system { FakeDisk }
 import tasks
 import ./board { Action, Board, Refusal }
 import ./next_round { Obstacle }
-import ./samples { at, log_text, press, round_1, round_2 }
+import ./samples { at, log_text, minute_before, press, round_1, round_2, start_at }
 
 const two_boards = "board,sente,gote,control\n7,\"Sato, K.\",伊藤,15m+30s\n2,Abe,Ono,10m\n"
 
@@ -542,8 +542,6 @@ fn finished_round() -> Day {
   current
 }
 
-fn start_at(seconds: Int) -> Start { Start { at: at(seconds), round: 2 } }
-
 fn second_round() -> Day {
   var current = finished_round()
   start_round("round", edit current, start_at(100))
@@ -712,4 +710,33 @@ test "the log of a board that's only in the next round is read as soon as it's l
     expect wall.feeds[9].log.presses == [press(1020, :gote), press(1040, :sente)]
     expect wall.problems.is_empty() and warnings(wall, 1045) == [[], []]
   }
+}
+
+test "a start from an earlier time is judged by the rulings and the file as they are now" {
+  write("boards.csv", "{round_1}3,Mori,Kato,0m+30s\n")
+  write("round-2.csv", round_2)
+  write("board-3.log", log_text([1000, 1040]))
+  var desk = load("round"), hall = load("round")
+  make_ruling("round", edit desk, ruling_at(45, :record(:draw), 1))
+  write("round-2.csv", round_1)
+  expect start_round("round", edit desk, minute_before(1050)) fails Obstacle.loses_result([3])
+
+  write("round-2.csv", round_2)
+  make_ruling("round", edit hall, ruling_at(1000, :record(:draw), 2))
+  expect start_round("round", edit desk, minute_before(1050)) fails Obstacle.before_ruling
+}
+
+test "walls that start a round from different times at once end up with one of them" {
+  opened = finished_round()
+  write("board-1.log", log_text([0, 20, 1000, 1010]))
+  walls = tasks.map([1050, 1065], seconds => {
+    var own = copy opened
+    start_round("round", edit own, minute_before(seconds)) catch Obstacle.already_started {}
+    refresh("round", edit own, at(1070))
+    own
+  })
+
+  saved = load("round")
+  expect saved.starts == [at(990)] or saved.starts == [at(1005)]
+  for wall in walls { expect wall.standings(at(1070)) == saved.standings(at(1070)) }
 }

@@ -6,17 +6,30 @@ import ./round { Standing }
 import ./urgency { urgency_of }
 import ./wording
 
-// This names its round, so that two walls that ask at once can't start two.
-pub data Start { at: Moment, round: RoundNumber }
+// This names its round, so that two walls that ask at once can't start two. The round begins
+// `at`, which may be some minutes before the manager `asked`.
+pub data Start { at: Moment, asked: Moment, round: RoundNumber }
 
-pub type Obstacle = already_started | clock_behind | unfinished(List<BoardNumber>) | none_finished
+pub type Obstacle =
+  | already_started
+  | clock_behind
+  | before_current_round
+  | before_ruling
+  | unfinished(List<BoardNumber>)
+  | none_finished
+  | loses_result(List<BoardNumber>)
 
 pub fn Obstacle.message(self) -> Text {
   match self {
     :already_started => "it has already started."
     :clock_behind => "it can't start, as a ruling is dated later. Is the clock behind?"
+    :before_current_round => "it can't start from then, as the current round started later."
+    :before_ruling => "it can't start from then, as a ruling is dated later."
     :unfinished(boards) => "it can't start. Not finished: {wording.boards(boards)}."
     :none_finished => "it can't start, as no game of the current round is finished."
+    :loses_result(boards) => {
+      "it can't start from then, as {wording.boards(boards)} would lose a result."
+    }
   }
 }
 
@@ -38,23 +51,53 @@ spec fn is_settled(game: Game) -> Bool {
   game.hold is :ended(outcome) and game.status() == :over(outcome)
 }
 
+// The game was played out after this time, on a board that the next round has no game for.
+spec fn is_stranded(today: Day, standing: Standing, time: Moment) -> Bool {
+  standing.game.status() is :over(_)
+    and (standing.game.started is some(started) and started > time)
+    and (today.upcoming is :pairings(next)
+      and every pairing in next { pairing.board != standing.pairing.board })
+}
+
+// Returns the boards whose result would go, along with its presses, into no game at all.
+fn stranded_results(today: Day, start: Start) -> List<BoardNumber> {
+  if start.asked <= start.at { return [] }
+  :pairings(next) = today.upcoming else return []
+  today.round(today.current_round(), start.asked)
+    .standings(start.asked)
+    .filter(each => each.game.started is some(started) and started > start.at)
+    .filter(each => each.game.status() is :over(_))
+    .map(each => each.pairing.board)
+    .filter(number => not next.any(pairing => pairing.board == number))
+}
+
+fn has_anything_after(today: Day, time: Moment) -> Bool {
+  today.starts.any(start => start > time) or today.rulings.any(ruling => ruling.at > time)
+}
+
 pub fn obstacle(today: Day, start: Start) -> Obstacle? {
   require start.round <= today.current_round() + 1
 
   // The next round can start exactly when nothing is dated later, every game of the current one
-  // that has started is finished, and at least one game is.
+  // that has started is finished, and at least one game is. If it's from an earlier time, it also
+  // mustn't strand a result.
   spec games = today.round(today.current_round(), start.at).standings(start.at)
   claim (result is none)
     == (start.round == today.starts.size + 2
       and today.starts.all(earlier => earlier <= start.at)
       and today.rulings.all(ruling => ruling.at <= start.at)
       and games.all(each => each.game.started is none or is_settled(each.game))
-      and games.any(each => is_settled(each.game)))
+      and games.any(each => is_settled(each.game))
+      and (start.asked <= start.at
+        or not today.round(today.current_round(), start.asked)
+          .standings(start.asked)
+          .any(each => is_stranded(today, each, start.at))))
 
   if start.round <= today.current_round() { return :already_started }
   ending = today.round(today.current_round(), start.at)
-  if ending.span.is_dated_after(start.at) or today.rulings.any(ruling => ruling.at > start.at) {
-    return :clock_behind
+  if has_anything_after(today, start.at) {
+    if has_anything_after(today, start.asked) { return :clock_behind }
+    return if ending.span.is_dated_after(start.at) { :before_current_round } else { :before_ruling }
   }
 
   standings = ending.standings(start.at)
@@ -64,7 +107,9 @@ pub fn obstacle(today: Day, start: Start) -> Obstacle? {
     return :unfinished(unfinished.map(each => each.pairing.board))
   }
 
-  if standings.any(is_finished) { none } else { :none_finished }
+  if not standings.any(is_finished) { return :none_finished }
+  stranded = stranded_results(today, start)
+  if stranded.is_empty() { none } else { :loses_result(stranded) }
 }
 
 // Fails with an Obstacle if the round can't start.

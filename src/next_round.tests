@@ -1,7 +1,7 @@
 import ./board { Ruling }
-import ./samples { at, deliver, first_round, log_text, two_rounds }
-
-fn start_at(seconds: Int, round: RoundNumber = 2) -> Start { Start { at: at(seconds), round } }
+import ./samples {
+  at, called_round, deliver, first_round, log_text, minute_before, start_at, two_rounds,
+}
 
 test "a round waits for every game that has started, and names them" {
   var today = first_round()
@@ -43,4 +43,35 @@ test "a round can start at the instant of the last ruling, but not before it or 
   expect begin(edit today, start_at(46)) fails :already_started
   expect today.starts == [at(45)] and today.standings(at(99)).all(is_finished)
   expect obstacle(two_rounds(), start_at(99, 3)) == :clock_behind
+}
+
+test "a start can be set back as far as the last ruling, and only blames a clock that's behind" {
+  expect obstacle(first_round(), minute_before(105)) is none
+  expect obstacle(first_round(), minute_before(each(45, 104))) == :before_ruling
+  expect obstacle(first_round(), minute_before(44)) == :clock_behind
+  expect obstacle(two_rounds(), minute_before(each(100, 159), 3)) == :before_current_round
+  expect obstacle(two_rounds(), minute_before(99, 3)) == :clock_behind
+}
+
+// This board sat out round 1, and then logged these presses.
+fn after_sitting_out(number: BoardNumber, times: [Int]) -> Day {
+  var today = called_round()
+  today.rulings.retain(ruling => ruling.board != number)
+  deliver(edit today, number, log_text(times))
+  today
+}
+
+test "a new game on a board that sat out doesn't hold up a start from before it" {
+  // By round 1's control, the press at 1040 is late.
+  var today = after_sitting_out(1, [1000, each(1010, 1040)])
+  expect obstacle(today, start_at(1050)) == :unfinished([1])
+  begin(edit today, minute_before(1050))
+  expect unplayed(today.standings(at(1050))) == [1]
+}
+
+test "a start can't be set back over a result on a board that isn't in the new round" {
+  today = after_sitting_out(2, [1000, 1040])
+  expect obstacle(today, minute_before(1039)) is none
+  expect obstacle(today, minute_before(1040)) == :loses_result([2])
+  expect obstacle(today, minute_before(1060)) == :unfinished([2])
 }

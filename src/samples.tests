@@ -1,9 +1,10 @@
 // Boards for other modules' tests. Times are in seconds since the day began.
 import csv
-import ./board { Action, Board, BoardNumber, Pairing, Ruling }
+import ./board { Action, Board, BoardNumber, Pairing, RoundNumber, Ruling }
 import ./control { Control }
 import ./day { Day, Feed }
 import ./game { Side }
+import ./next_round { Start }
 import ./press_log
 import ./replay { Press }
 
@@ -74,4 +75,20 @@ pub fn two_rounds() -> Day {
   played.pairings[2] = pairings_in(round_2)
   deliver(edit played, 1, log_text([0, 20, 120, 130]))
   played
+}
+
+// The players have begun round 2, though it hasn't been started on the wall.
+pub fn called_round() -> Day {
+  var played = Day { ..first_round(), upcoming: :pairings(pairings_in(round_2)) }
+  deliver(edit played, 1, log_text([0, 20, 1000, 1010]))
+  deliver(edit played, 3, log_text([1020, 1040]))
+  played
+}
+
+pub fn start_at(seconds: Int, round: RoundNumber = 2) -> Start {
+  Start { at: at(seconds), asked: at(seconds), round }
+}
+
+pub fn minute_before(seconds: Int, round: RoundNumber = 2) -> Start {
+  Start { at: at(seconds - 60), asked: at(seconds), round }
 }

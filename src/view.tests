@@ -8,7 +8,7 @@ import ./press_log
 import ./replay { Press }
 import ./samples {
   at, board_with, control_of, day_of, deliver, first_round, log_text, pairings_in, press, round_2,
-  rule, two_rounds,
+  rule, start_at, two_rounds,
 }
 
 const up = "\x1b[A"
@@ -585,7 +585,7 @@ test "twenty pairings and twenty unfinished boards fit on 80 by 24" {
 test "a start on another wall closes any dialog, and its keys then rule on nothing" {
   var shown = wall_for(first_round(), 100)
   _ = shown.type_keys(each("1", "1r", "1c", "1n"))
-  start_round(edit shown.state.day, Start { at: at(100), round: 2 })
+  start_round(edit shown.state.day, start_at(100))
   before = shown.state.day
   if each(false, true) { _ = shown.watch() }
   expect shown.type_keys("g\rxprg").starts_with(" Round 2") and shown.state.day == before
@@ -727,6 +727,6 @@ test "a finished game of the current round isn't a past game" {
 test "news of a ruling doesn't follow the wall into the next round" {
   var shown = wall_for(first_round(), 100)
   expect shown.type_keys("1rg").contains("Board 1: recorded")
-  start_round(edit shown.state.day, Start { at: at(100), round: 2 })
+  start_round(edit shown.state.day, start_at(100))
   expect not shown.screen().contains("recorded")
 }
