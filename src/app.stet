@@ -17,7 +17,8 @@ pub data Notice { text: Text, is_error: Bool }
 
 pub data Typed { digits: Text, at: Moment }
 
-pub type Dialog = result | presses(cursor: Press) | next_round
+// With no `from`, the next round starts at the instant of Enter.
+pub type Dialog = result | presses(cursor: Press) | next_round(from: Moment?)
 
 pub type Request = rule(Ruling) | start(Start)
 
@@ -86,13 +87,16 @@ pub fn App.ignore_key(edit self, now: Moment) {
 }
 
 pub fn App.open_next_round(edit self) {
-  (@dialog, @typed, @notice) = (some(:next_round), none, none)
+  (@dialog, @typed, @notice) = (some(:next_round(none)), none, none)
+}
+
+pub fn App.set_start_back(edit self, minutes: Int, now: Moment) {
+  from = if minutes == 0 { none } else { some(now - 1m * minutes) }
+  (@dialog, @notice) = (some(:next_round(from)), none)
 }
 
 // The dialog stays open until the round has started, since it has room for all of a long refusal.
-pub fn App.ask_to_start(edit self, now: Moment) {
-  @request = :start(Start { at: now, asked: now, round: @followed + 1 })
-}
+pub fn App.ask_to_start(edit self, start: Start) { @request = :start(start) }
 
 pub fn App.type_digit(edit self, digit: Char, now: Moment) {
   earlier = if @typed is some(typed) and now - typed.at <= typing_gap { typed.digits } else { "" }

@@ -4,6 +4,7 @@ import extra/term_ui as ui
 import extra/tui { Style }
 import ./app { App }
 import ./board { Action, Board, Pairing }
+import ./day { Day }
 import ./game { Fate, Game, Side }
 import ./next_round { Start }
 import ./replay { JudgedPress, Press }
@@ -184,10 +185,14 @@ fn common_keys(edit state: App, now: Moment) {
   ui.key_help()
 }
 
-pub fn next_round_dialog(edit state: App, now: Moment) {
-  start = Start { at: now, asked: now, round: state.followed + 1 }
-  unplayed = next_round.unplayed(state.day.round(state.followed, now).standings(now))
+pub fn next_round_dialog(edit state: App, from: Moment?, local: Zone, now: Moment) {
+  start = Start { at: from else now, asked: now, round: state.followed + 1 }
+  unplayed = next_round.unplayed(state.day.round(state.followed, start.at).standings(start.at))
   ui.dialog("next round", "Start round {start.round}?", width: :fixed(list_width), () => {
+    if from is some(time) {
+      ui.text(earlier_start(state.day, time, local, now), style: Style { bold: true })
+    }
+
     if next_round.obstacle(state.day, start) is some(obstacle) {
       ui.text("Round {start.round}: {obstacle.message()}", style: Style { color: :red })
     }
@@ -203,9 +208,28 @@ pub fn next_round_dialog(edit state: App, now: Moment) {
       :fault(reason) => ui.text("No pairings: {reason}", style: Style { color: :red })
     }
 
-    if ui.is_pressed(:enter, help: "start it, for good") { state.ask_to_start(now) }
-    if ui.is_pressed(:escape, help: "close") { state.dialog = none }
-    ui.label("")
+    start_keys(edit state, start, now)
+  })
+}
+
+fn earlier_start(today: Day, from: Moment, local: Zone, now: Moment) -> Text {
+  opening = "Start from {local.format("%H:%M:%S", from)}."
+  :pairings(pairings) = today.upcoming else return opening
+  pressed = next_round.pressed_since(today, pairings, from, now)
+  if pressed.is_empty() { return "{opening} No board has a press since then." }
+  "{opening} Pressed since then: {wording.boards(pressed)}."
+}
+
+fn start_keys(edit state: App, start: Start, now: Moment) {
+  for minutes, digit in "0123456789".char_list() {
+    if ui.is_pressed(:char(digit)) { state.set_start_back(minutes, now) }
+  }
+
+  if ui.is_pressed(:enter, help: "start it, for good") { state.ask_to_start(start) }
+  if ui.is_pressed(:escape, help: "close") { state.dialog = none }
+  ui.label("")
+  ui.row(gap: 2, () => {
+    ui.label("1-9 minutes ago  0 now", style: Style { dim: true })
     ui.key_help()
   })
 }

@@ -375,3 +375,29 @@ test "keys that wait behind a slow disk don't reach a round that started meanwhi
     type_and_see(wall, "1p", "1 PAUSED")
   })
 }
+
+// Returns a wall that's still in round 1, though round 2's players began in the last minute.
+fn wall_after_the_call() -> HostProcess {
+  wall = wall_between_rounds()
+  _ = tasks.sleep(61s)
+  write_file("round/board-1.log", "{Clock.now() - 50s} gote\n{Clock.now() - 40s} sente\n")
+  write_file("round/board-3.log", "{Clock.now() - 30s} gote\n{Clock.now() - 10s} sente\n")
+  wall
+}
+
+test "a round that's started from a minute ago is the same on a second wall, and after a power cut"
+    with scenarios {
+  scenarios.run(main, autostart: false, () => {
+    (desk, hall) = (wall_after_the_call(), start_wall())
+    type_and_see(desk, "n1", "Pressed since then: boards 1, 3.")
+    type_and_see(desk, "\r", "Round 2: started.")
+    is_restarted = each(false, true)
+    if is_restarted { power_loss() }
+    for wall in if is_restarted { [start_wall(), start_wall()] } else { [desk, hall] } {
+      expect becomes_true(2s, () => screen(wall).count("move 2") == 2)
+      _ = tasks.sleep(1s)
+      type_and_see(wall, "1c", "10.000s")
+      type_and_see(wall, "\x1b3c", "20.000s")
+    }
+  })
+}

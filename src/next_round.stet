@@ -1,8 +1,9 @@
 // When the day may go on to its next round.
-import ./board { BoardNumber, RoundNumber }
+import ./board { BoardNumber, Pairing, RoundNumber }
 import ./day { Day }
 import ./game { Game }
 import ./round { Standing }
+import ./span { Span }
 import ./urgency { urgency_of }
 import ./wording
 
@@ -44,6 +45,26 @@ pub fn unplayed(standings: [Standing]) -> List<BoardNumber> {
   standings
     .filter(each => each.game.started is none and not is_finished(each))
     .map(each => each.pairing.board)
+}
+
+// Returns those of these boards whose game would have a press by `now`, if it began at `from`.
+pub fn pressed_since(
+  today: Day,
+  pairings: [Pairing],
+  from: Moment,
+  now: Moment,
+) -> List<BoardNumber> {
+  claim every number: BoardNumber {
+    result.has(number)
+      == (pairings.any(pairing => pairing.board == number)
+        and today.feeds.get(number) is some(feed)
+        and feed.log.presses.any(press => from < press.at <= now))
+  }
+
+  since = Span { start: from, end: now }
+  pairings.map(pairing => pairing.board).filter(number => {
+    today.feeds.get(number) is some(feed) and feed.log.presses.any(press => since.has(press.at))
+  })
 }
 
 // The manager has recorded a result, and the presses bear it out.

@@ -27,7 +27,7 @@ pub fn show(edit state: App, past: PastFiles, local: Zone, now: Moment) {
 
   chosen = standings.first_where(standing => some(standing.pairing.board) == state.selected)
   match (state.dialog, chosen) {
-    (some(:next_round), _) => dialogs.next_round_dialog(edit state, now)
+    (some(:next_round(from)), _) => dialogs.next_round_dialog(edit state, from, local, now)
     (some(:result), some(standing)) => dialogs.result_dialog(edit state, standing, now)
     (some(:presses(cursor)), some(standing)) => {
       dialogs.presses_dialog(edit state, standing, cursor, local, now)

@@ -7,8 +7,8 @@ import ./next_round { Start }
 import ./press_log
 import ./replay { Press }
 import ./samples {
-  at, board_with, control_of, day_of, deliver, first_round, log_text, pairings_in, press, round_2,
-  rule, start_at, two_rounds,
+  at, board_with, called_round, control_of, day_of, deliver, first_round, log_text, pairings_in,
+  press, round_2, rule, start_at, two_rounds,
 }
 
 const up = "\x1b[A"
@@ -729,4 +729,109 @@ test "news of a ruling doesn't follow the wall into the next round" {
   expect shown.type_keys("1rg").contains("Board 1: recorded")
   start_round(edit shown.state.day, start_at(100))
   expect not shown.screen().contains("recorded")
+}
+
+fn Wall.type_when(edit self, seconds: Int, keys: Str) -> Text {
+  @wait(at(seconds) - @now)
+  @type_keys(keys)
+}
+
+fn Wall.cards_at(edit self, seconds: Int) -> Text {
+  @wait(at(seconds) - @now)
+  @cards()
+}
+
+test "a round that's started from a minute ago has the presses since then" {
+  var shown = wall_for(called_round(), 1050)
+  screen = shown.type_keys("n1")
+  expect screen.contains("Start from 00:16:30. Pressed since then: boards 1, 3.")
+  expect shown.type_when(1055, "\r").contains("Round 2: started.")
+  expect shown.cards_at(1060).contains("▲Ito 9:50 △Abe ▸9:10 move 2")
+  expect shown.cards().contains("▲Ono 30s △Sato ▸10s")
+  expect shown.type_keys("[1c").count(".000  ") == 2
+}
+
+test "each digit sets a start that stays fixed, to the millisecond, and chooses no board" {
+  var shown = wall_for(called_round(), 1050)
+  minutes = each(1..=9)
+  shown.wait(750ms)
+  _ = shown.type_keys("n{minutes}")
+  expect shown.state.selected is none and shown.state.notice is none
+  _ = shown.type_when(each(1065, 9000), "\r")
+  expect shown.state.day.starts == [at(1050 - 60 * minutes) + 750ms]
+}
+
+test "waiting before Enter doesn't change the clocks" {
+  var shown = wall_for(called_round(), 1050)
+  _ = shown.type_keys("n1")
+  expect shown.type_when(1065, "").contains("Start from 00:16:30.")
+  _ = shown.type_keys("\r")
+  expect shown.cards_at(1066).contains("▲Ito 9:50 △Abe ▸9:04")
+}
+
+test "a press at the chosen instant stays in round 1, unless another digit replaces that" {
+  var shown = wall_for(called_round(), 1060)
+  expect shown.type_keys("n1").contains("Start from 00:16:40. Pressed since then: boards 1, 3.")
+  (keys, start, clocks) =
+    each(("\r", 1000, "▲Ito 10:00 △Abe ▸9:05"), ("2\r", 941, "▲Ito 9:50 △Abe ▸9:05"))
+  _ = shown.type_when(1061, keys)
+  expect shown.state.day.starts == [at(start)] and shown.cards_at(1065).contains(clocks)
+}
+
+test "0, or opening the dialog again, goes back to starting at Enter" {
+  var shown = wall_for(called_round(), 1050)
+  expect not shown.type_keys(each("n10", "n1{escape}n")).contains("Start from")
+  expect shown.type_when(1055, "\r").count("not started") == 2
+  expect shown.state.day.starts == [at(1055)]
+}
+
+test "the dialog names just the new round's boards that have pressed since the chosen time" {
+  var shown = wall_for(called_round(), each(1070, 1075))
+  deliver(edit shown.state.day, 2, log_text([0, 1070]))
+  expect shown.type_keys("n1").contains("Pressed since then: board 3.")
+  expect shown.type_when(1105, "1").contains("No board has a press since then.")
+
+  deliver(edit shown.state.day, 1, log_text([0, 20, 1000, 1010, 1110]))
+  expect shown.type_when(1109, "").contains("No board has a press since then.")
+  expect shown.type_when(1110, "").contains("Pressed since then: board 1.")
+}
+
+test "a press can be late before its round is started on the wall" {
+  var shown = wall_for(called_round(), 1055)
+  deliver(edit shown.state.day, 3, log_text([1020, 1051]))
+  expect shown.type_keys("n1\r").contains("3 LATE PRESS")
+  expect shown.results().contains("\n3,Ono,Sato,0m+30s,sente lost on time,30,2\n")
+}
+
+test "the dialog judges the games as they stood at the chosen time" {
+  var shown = wall_for(called_round(), 1050)
+  shown.state.day.rulings.retain(ruling => ruling.board == 2)
+  deliver(edit shown.state.day, 1, log_text([1000, 1010]))
+  expect shown.type_keys("n\r").contains("Not finished: board 1.")
+  screen = shown.type_keys("1")
+  expect screen.contains("Not started, and no result: board 1.") and not screen.contains("can't")
+  _ = shown.type_keys("\r")
+  expect shown.cards_at(1060).contains("▲Ito 9:50 △Abe ▸9:10")
+}
+
+test "a start from before a ruling is refused, and its time stays set" {
+  var shown = wall_for(first_round(), 100)
+  screen = shown.type_keys("n1\r")
+  expect screen.count("it can't start from then, as a ruling is dated later.") == 2
+  expect screen.contains("Start from 00:00:40.") and shown.state.day.starts.is_empty()
+}
+
+test "twenty pairings fit on 80 by 24 with a time, every board named, and the help" {
+  boards = List.filled_by(20, index => board_with(index + 1, "15m+30s", [
+    if index == 0 { 70 } else { 0 },
+    80,
+  ]))
+  var shown = wall_of(boards, 90)
+  shown.state.day.upcoming = :pairings(boards.map(each => each.pairing))
+  screen = squeezed(shown.type_keys("n1\r").replace("│", " "))
+  numbers = List.filled_by(20, index => "{index + 1}")
+  expect screen.count("▲Sato △Ito 15m+30s") == 20
+  expect screen.contains("Pressed since then: boards {numbers.join(", ")}.")
+  expect screen.contains("Not finished: boards {numbers[1..].join(", ")}. Not started")
+  expect screen.contains("1-9 minutes ago 0 now") and screen.contains("close")
 }
