@@ -195,6 +195,9 @@ pub fn next_round_dialog(edit state: App, from: Moment?, local: Zone, now: Momen
 
     if next_round.obstacle(state.day, start) is some(obstacle) {
       ui.text("Round {start.round}: {obstacle.message()}", style: Style { color: :red })
+    } else if state.day.upcoming is :pairings(_) and state.notice is some(refusal) {
+      // Some reasons, such as a full disk, are only found by trying.
+      ui.text("Your last try was refused. {refusal.text}", style: Style { color: :red })
     }
 
     if not unplayed.is_empty() {

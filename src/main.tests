@@ -401,3 +401,31 @@ test "a round that's started from a minute ago is the same on a second wall, and
     }
   })
 }
+
+fn dialog_text(wall: HostProcess) -> Text {
+  screen(wall).lines().filter(line => line.starts_with("│")).join("\n")
+}
+
+test "the dialog says why a start was refused, and keeps its time until that's mended"
+    with scenarios {
+  scenarios.run(main, autostart: false, () => {
+    wall = wall_after_the_call()
+    is_disk_full = each(false, true)
+    if is_disk_full {
+      set_disk_fault(:full)
+    } else {
+      write_file("round/round-2.csv", round_2.replace("10m", "15"))
+    }
+
+    type_and_see(wall, "n1\r", "it couldn't be started")
+    _ = tasks.sleep(each(8s, 15s))
+    expect dialog_text(wall).contains(if is_disk_full { "rulings.json" } else { "round-2.csv" })
+    expect dialog_text(wall).contains("Start from") and not dialog_text(wall).contains("No board")
+
+    set_disk_fault(:ok)
+    write_file("round/round-2.csv", round_2)
+    type_and_see(wall, "\r", "Round 2: started.")
+    type_and_see(wall, "1c", "10.000s")
+    type_and_see(wall, "\x1b3c", "20.000s")
+  })
+}

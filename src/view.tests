@@ -1,4 +1,5 @@
 // A Session runs the view with no terminal.
+import ./app { Notice }
 import ./board { Action, Board, Ruling }
 import ./day { Day }
 import ./estimate { PastGame }
@@ -834,4 +835,17 @@ test "twenty pairings fit on 80 by 24 with a time, every board named, and the he
   expect screen.contains("Pressed since then: boards {numbers.join(", ")}.")
   expect screen.contains("Not finished: boards {numbers[1..].join(", ")}. Not started")
   expect screen.contains("1-9 minutes ago 0 now") and screen.contains("close")
+}
+
+test "a refusal that's too long for the foot of the wall fits in the fullest dialog" {
+  var boards = List.filled_by(20, index => board_with(index + 1, "15m+30s", [80]))
+  rule(edit boards[0], 0, :record(:draw))
+  var shown = wall_of(boards, 90)
+  shown.state.day.upcoming = :pairings(boards.map(each => each.pairing))
+  _ = shown.type_keys("n1")
+  shown.state.notice = Notice { text: "{"reason ".repeat(25)}and its end", is_error: true }
+  screen = squeezed(shown.screen())
+  expect screen.count("▲Sato △Ito 15m+30s") == 20
+  expect screen.contains("and its end") and screen.contains("close")
+  expect not shown.type_keys("0").contains("reason")
 }
