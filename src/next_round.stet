@@ -81,15 +81,15 @@ spec fn is_stranded(today: Day, standing: Standing, time: Moment) -> Bool {
 }
 
 // Returns the boards whose result would go, along with its presses, into no game at all.
-fn stranded_results(today: Day, start: Start) -> List<BoardNumber> {
-  if start.asked <= start.at { return [] }
+fn stranded_results(today: Day, standings: [Standing], from: Moment) -> List<BoardNumber> {
+  claim result.is_empty() == not standings.any(each => is_stranded(today, each, from))
+
   :pairings(next) = today.upcoming else return []
-  today.round(today.current_round(), start.asked)
-    .standings(start.asked)
-    .filter(each => each.game.started is some(started) and started > start.at)
+  standings
+    .filter(each => each.game.started is some(started) and started > from)
     .filter(each => each.game.status() is :over(_))
+    .filter(each => not next.any(pairing => pairing.board == each.pairing.board))
     .map(each => each.pairing.board)
-    .filter(number => not next.any(pairing => pairing.board == number))
 }
 
 fn has_anything_after(today: Day, time: Moment) -> Bool {
@@ -129,7 +129,10 @@ pub fn obstacle(today: Day, start: Start) -> Obstacle? {
   }
 
   if not standings.any(is_finished) { return :none_finished }
-  stranded = stranded_results(today, start)
+  if start.asked <= start.at { return none }
+
+  latest = today.round(today.current_round(), start.asked).standings(start.asked)
+  stranded = stranded_results(today, latest, start.at)
   if stranded.is_empty() { none } else { :loses_result(stranded) }
 }
 

@@ -91,3 +91,25 @@ pub proof fn a_start_keeps_every_game(
   prove presses_by(first.log.presses, reached) == presses_by(second.log.presses, reached)
   one_past_is_one_game(first, second, reached)
 }
+
+// Until it's ruled on, a game's clocks hold all the time since the first press after its round's
+// start, whenever that start was made or that press was read.
+pub proof fn clocks_count_from_the_first_press(
+  today: Day,
+  pairing: Pairing,
+  first: Press,
+  now: Moment,
+) {
+  spec round = today.current_round()
+
+  require own_presses(today, round, pairing).first() == first and first.at <= now
+  require own_rulings(today, round, pairing).is_empty()
+
+  spec board = today.board_for(round, pairing, now)
+  claim if board.as_of(today.span_of(round).reached(now)) returns played {
+    played.game.total_used() == now - first.at
+  }
+
+  board_has_own_presses(today, round, pairing, now)
+  unruled_game_runs(board, first, now)
+}

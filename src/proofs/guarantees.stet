@@ -402,3 +402,24 @@ proof fn one_past_is_one_game(first: Board, second: Board, now: Moment) {
   watch = stopwatch_after(events_at(first, now)).run_to(now)
   one_sheet_is_one_game(first.as_of(now).game, second.as_of(now).game, sheet_at(first, now), watch)
 }
+
+proof fn presses_stop_no_watch(events: [Event]) {
+  require are_presses(events) and events.size > 0
+
+  spec (watch, last) = (stopwatch_after(events), events[events.size - 1])
+  claim watch.started and watch.hold is :free and watch.in_doubt is none and watch.at == last.at
+  claim watch.played == (last.at - events[0].at).micros()
+
+  if events.size > 1 { presses_stop_no_watch(events[..events.size - 1]) }
+}
+
+proof fn unruled_game_runs(board: Board, first: Press, now: Moment) {
+  require board.rulings.is_empty() and board.log.presses.first() == first and first.at <= now
+  claim timekeeper.time_in_play(events_at(board, now), now) == (now - first.at).micros()
+
+  prove log_at(board, now) == board.log.presses
+
+  presses_cut(board.log.presses, now)
+  prove presses_by(board.log.presses, now).first() == first
+  presses_stop_no_watch(events_at(board, now))
+}
