@@ -65,7 +65,9 @@ fn main() {
     ("c{end_key}x", "move 4998"),
     ("rs", "1 of 20 finished"),
     (results[..], "The round is over."),
-    ("n\r", "Round 2: started."),
+    ("n9", "17, 18, 19, 20."),
+    ("\r", "\n Round 2: it can't start from then"),
+    ("0\r", "Round 2: started."),
     ("[2rd", "Round 1, board 2: recorded"),
   ]
 
