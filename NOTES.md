@@ -1,7 +1,7 @@
 # Notes
 
 ## Open questions
-- Should a round be able to start from before a ruling? Today it can't, so a manager who calls the round and only then records the last result can't set the start back past that. Allowing it would end that game at the start, and change its length.
+None.
 
 ## Rules that must always hold
 1. **Byoyomi never carries over.** However fast I move, my next move starts with one ordinary period, and I never get a period back.
