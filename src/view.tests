@@ -113,6 +113,54 @@ test "a board is chosen by its number, and a wrong number chooses none" {
   expect shown.state.selected == 2
 }
 
+// Returns the screen after these keys, which come 0.3 seconds apart.
+fn Wall.type_slowly(edit self, keys: Str) -> Text {
+  for key in keys.chars {
+    @wait(300ms)
+    _ = @type_keys("{key}")
+  }
+
+  @screen()
+}
+
+fn Wall.ruled_boards(self) -> List<Int> { @state.day.rulings.map(ruling => Int(ruling.board)) }
+
+test "digits after a wrong one are part of the same number, and choose no board" {
+  var shown = wall_of(twenty_boards(), 0)
+  expect shown.type_slowly("412").contains("There's no board 412.")
+  _ = shown.type_slowly("rs")
+  expect shown.ruled_boards().is_empty()
+}
+
+test "a number goes on for a second and a half after each digit" {
+  var shown = wall_of(twenty_boards(), 0)
+  (gap, paused) =
+    each<(Duration, List<Int>)>((1100ms, []), (1500ms, []), (1501ms, [17]), (2s, [17]))
+  _ = shown.type_keys("5")
+  shown.wait(gap)
+  _ = shown.type_keys("1")
+  _ = shown.type_slowly("7p")
+  expect shown.ruled_boards() == paused
+}
+
+test "any other key ends a number" {
+  var shown = wall_of(twenty_boards(), 0)
+  (keys, paused) = each<(Text, List<Int>)>(("5p17p", [5, 17]), ("41{escape}12p", [12]))
+  _ = shown.type_slowly(keys)
+  expect shown.ruled_boards() == paused
+}
+
+fn wall_with_boards(numbers: [Int]) -> Wall {
+  wall_of(numbers.map(number => board_with(number, "15m+30s", [0])), 0)
+}
+
+test "a number may begin with digits that are no board's" {
+  var shown = wall_with_boards([2, 12, 112])
+  expect not shown.type_slowly("11").contains("no board")
+  _ = shown.type_slowly("2p")
+  expect shown.ruled_boards() == [112]
+}
+
 test "the arrows move among the cards, and stop at the edges" {
   expect selected_after(down) == 1 and selected_after("1{up}{left}") == 1
   expect selected_after("4{right}{down}") == 9 and selected_after("7{up}{left}") == 2
