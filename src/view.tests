@@ -1,4 +1,5 @@
 // A Session runs the view with no terminal.
+import random
 import ./app { Notice }
 import ./board { Action, Board, Ruling }
 import ./day { Day }
@@ -159,6 +160,42 @@ test "a number may begin with digits that are no board's" {
   expect not shown.type_slowly("11").contains("no board")
   _ = shown.type_slowly("2p")
   expect shown.ruled_boards() == [112]
+}
+
+// Most of these do nothing on a wall that has one round and no dialog open.
+const other_keys: List<Text> = ["p", "p", "\x1b", "[", "]", "s", "\r", "z"]
+
+test "the chosen board has the whole of the last number, or the wall says that none has" (
+  seed: u32,
+) {
+  boards = each<List<Int>>([1, 2, 10, 12, 21], [2, 12, 112])
+  var shown = wall_with_boards(boards), rng = random.new(Int(seed))
+  var number = "", is_open = false, paused = List<Int>()
+  shown.session.resize((80, 5))
+  for _ in 0..40 {
+    gap = [300ms, 1500ms, 1501ms][rng.below(3)]
+    is_digit = rng.below(4) > 0
+    key = if is_digit { "{rng.below(3)}" } else { other_keys[rng.below(other_keys.size)] }
+    is_missing = is_open and not boards.any(board => "{board}" == number)
+
+    shown.wait(gap)
+    if gap > 1500ms {
+      expect not is_missing or shown.screen().contains("There's no board {number}.")
+      is_open = false
+    }
+
+    if key == escape or (is_digit and not is_open) { number = "" }
+    if is_digit { number.add(key) }
+    is_open = is_digit
+    meant = boards.first_where(board => "{board}" == number)
+    if key == "p" and meant is some(board) { paused.push(board) }
+
+    screen = shown.type_keys(key)
+    expect shown.state.selected == meant and shown.ruled_boards() == paused
+    if is_missing and not is_digit and key != escape {
+      expect screen.contains("There's no board {number}.")
+    }
+  }
 }
 
 test "the arrows move among the cards, and stop at the edges" {
