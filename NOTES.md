@@ -14,7 +14,7 @@ None.
 8. **A struck-out press has no effect on any clock, result or estimate,** even after a restart or on another wall.
 9. **Every press belongs to exactly one round, by its stamp alone,** and no press or ruling of one round changes a clock or a result in another.
 10. **Starting a round loses no press, ruling or result.** After a power cut, or on two walls at once, it has started once or not at all.
-11. **A ruling only ever goes to the game that was on my screen.**
+11. **A ruling only ever goes to the game that was on my screen,** and to the board that I typed, or to none.
 12. **A new round's clocks count from when the players started them,** so long as the start that I chose is before that. They're the same on every wall, and after a restart.
 
 ## Other rules
@@ -40,7 +40,7 @@ None.
 - A pause doesn't renew the period, though a move during one does. A reopened game is paused until it's resumed.
 - A board is in time trouble when either player has a minute or less of main time. Clocks are shown rounded up.
 - The order is: boards that need a ruling, time trouble (least time in hand first), paused, playing, not started, finished. Otherwise it's by number.
-- Digits typed within a second and a half of each other make one board's number.
+- Digits that each come within a second and a half of the last make one number, and any other key ends it. If no board has that number, none is chosen and the wall says so. If a board's number begins with it, the wall only says so once the number has ended.
 - A file of past games counts once, however often it's named. A copy of it counts again.
 - A game's length leaves out pauses and time past a flag. It ends when the result is recorded, since boards don't log that.
 - The estimate is the time by which all games have even odds of being over, if paused and unstarted ones go on now. It's called a rough guess if any board has fewer than ten past games to go by. If one has none, it says "or later" instead, and names the board.

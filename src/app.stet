@@ -6,7 +6,7 @@ import ./replay { Press }
 import ./wording
 
 // Digits that are typed within this time of each other make one board's number.
-const typing_gap = 1500ms
+pub const typing_gap = 1500ms
 
 // Keys queue up while the wall waits for the disk, and mustn't reach a round that started
 // meanwhile. This is long enough to read those that are waiting, and too short for anyone to see a
@@ -16,6 +16,15 @@ const queue_time = 50ms
 pub data Notice { text: Text, is_error: Bool }
 
 pub data Typed { digits: Text, at: Moment }
+
+// Why the manager's last try to choose a board chose none.
+pub type Miss = no_such_board(digits: Text)
+
+fn Miss.message(self) -> Text {
+  match self {
+    :no_such_board(digits) => "There's no board {digits}."
+  }
+}
 
 // With no `from`, the next round starts at the instant of Enter.
 pub type Dialog = result | presses(cursor: Press) | next_round(from: Moment?)
@@ -32,7 +41,9 @@ pub data App {
   ignoring_since: Moment? = none,
   // This is a number and not a place on the wall, because cards move.
   selected: BoardNumber? = none,
+  // The number that the next digit may add to, even if it's no board's.
   typed: Typed? = none,
+  miss: Miss? = none,
   // A dialog for a ruling is about the selected board.
   dialog: Dialog? = none,
   // What the manager has just asked for, and `carry_out` hasn't yet tried.
@@ -41,12 +52,12 @@ pub data App {
 }
 
 pub fn App.select(edit self, number: BoardNumber?) {
-  (@selected, @typed, @notice) = (number, none, none)
+  (@selected, @miss, @notice) = (number, none, none)
 }
 
 // A board's number means another game in another round, so none stays chosen.
 fn App.go_to(edit self, round: RoundNumber) {
-  (@shown, @selected, @typed, @dialog) = (round, none, none, none)
+  (@shown, @selected, @typed, @miss, @dialog) = (round, none, none, none, none)
 }
 
 pub fn App.step_round(edit self, step: Int) {
@@ -86,9 +97,7 @@ pub fn App.ignore_key(edit self, now: Moment) {
   }
 }
 
-pub fn App.open_next_round(edit self) {
-  (@dialog, @typed, @notice) = (some(:next_round(none)), none, none)
-}
+pub fn App.open_next_round(edit self) { (@dialog, @notice) = (some(:next_round(none)), none) }
 
 pub fn App.set_start_back(edit self, minutes: Int, now: Moment) {
   from = if minutes == 0 { none } else { some(now - 1m * minutes) }
@@ -103,18 +112,27 @@ pub fn App.type_digit(edit self, digit: Char, now: Moment) {
   digits = "{earlier}{digit}"
   numbers = @day.pairings_of(@shown).map(pairing => pairing.board)
   @select(numbers.first_where(number => "{number}" == digits))
-  if numbers.any(number => "{number}".starts_with(digits)) {
-    @typed = Typed { digits, at: now }
-  } else {
-    @notice = Notice { text: "There's no board {digits}.", is_error: true }
-  }
+  @typed = Typed { digits, at: now }
+  if @selected is none { @miss = :no_such_board(digits) }
+
+  // The beginning of a board's number is only a mistake if no more digits come.
+  if not numbers.any(number => "{number}".starts_with(digits)) { @report_miss() }
+}
+
+pub fn App.end_number(edit self) {
+  if @typed.take() is not none { @report_miss() }
+}
+
+pub fn App.report_miss(edit self) {
+  if @miss is some(miss) { @notice = Notice { text: miss.message(), is_error: true } }
 }
 
 // Returns the board that a key acts on, or else tells the manager to choose one.
 fn App.target(edit self) -> BoardNumber? {
-  @typed = none
   if @selected is none {
-    @notice = Notice { text: "Choose a board first, by its number or the arrows.", is_error: true }
+    advice = "Choose a board first, by its number or the arrows."
+    text = if @miss is some(miss) { "{miss.message()} {advice}" } else { advice }
+    @notice = Notice { text, is_error: true }
   }
 
   @selected

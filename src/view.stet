@@ -2,7 +2,7 @@
 import zone { Zone }
 import extra/term_ui as ui
 import extra/tui { Style }
-import ./app { App }
+import ./app { App, typing_gap }
 import ./board { RoundNumber }
 import ./cards
 import ./dialogs
@@ -40,6 +40,7 @@ const help = "0-9 ←↑↓→ board  p pause  c presses  r result  n next round
 
 fn keys(edit state: App, now: Moment) {
   ui.intercept_keys(event => {
+    if event is not :key(:char('0'..='9'), :plain) { state.end_number() }
     is_harmless = event is :key(:char('q'), _) | :key(_, :ctrl)
     if is_harmless or not state.is_ignoring_keys(now) { return false }
     state.ignore_key(now)
@@ -48,6 +49,10 @@ fn keys(edit state: App, now: Moment) {
 
   for digit in "0123456789".chars {
     if ui.is_pressed(:char(digit)) { state.type_digit(digit, now) }
+  }
+
+  if state.typed is some(typed) and ui.after("number {typed.digits} {typed.at}", typing_gap) {
+    state.report_miss()
   }
 
   if ui.is_pressed(:escape) { state.select(none) }
