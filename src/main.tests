@@ -295,6 +295,22 @@ test "a false start that's struck out stays so on a new wall, until it's brought
   })
 }
 
+test "a move under a result that's taken back counts, even after a power cut" with scenarios {
+  scenarios.run(main, autostart: false, () => {
+    log = "{Clock.now() - 17s} gote\n{Clock.now() - 7s} sente\n"
+    write_file("round/boards.csv", two_boards)
+    write_file("round/board-1.log", log)
+    wall = start_wall()
+    type_and_see(wall, "1rs", "1 finished")
+    write_file("round/board-1.log", "{log}{Clock.now()} gote\n")
+    _ = tasks.sleep(2s)
+    type_and_see(wall, "ro", "move 3")
+
+    power_loss()
+    type_and_see(start_wall(), "", "move 3")
+  })
+}
+
 // Returns a wall on which board 1 has a result, in a folder that has two more rounds' files.
 fn wall_between_rounds() -> HostProcess {
   write_file("round/boards.csv", round_1)

@@ -446,6 +446,51 @@ fn Wall.type_at(edit self, row: Size, keys: Str) -> Text {
   screen
 }
 
+// Sente's win was recorded by mistake at 17, and the log has these presses.
+fn mistaken_win(times: [Int]) -> Wall {
+  var shown = wall_of([board_with(1, "0m+30s", times)], 17)
+  _ = shown.type_keys("1rs")
+  shown
+}
+
+test "a move that was made under a result counts once the game is reopened" {
+  is_read_late = each(false, true)
+  var shown = mistaken_win(if is_read_late { [0, 10] } else { [0, 10, 19] })
+  if each(false, true) { _ = shown.type_when(20, "rd") }
+  _ = shown.type_when(21, "ro")
+  expect is_read_late or shown.card() == ["1 PAUSED", "▲Sato ▸30s", "△Ito 30s", "move 3 · 0m+30s"]
+  _ = shown.type_when(22, "p")
+
+  _ = shown.type_when(58, "")
+  deliver(edit shown.state.day, 1, log_text([0, 10, 19, 39, 54]))
+  _ = shown.type_when(60, "")
+  expect shown.card()[1..] == ["▲Sato ▸24s", "△Ito 30s", "move 5 · 0m+30s"]
+  game = shown.board().as_of(at(60)).game
+  expect (game.used(:sente), game.used(:gote)) == (33s, 22s) and shown.results().lines().size == 1
+}
+
+test "presses under a result that stands do nothing" {
+  var shown = mistaken_win([0, 10, 19, 39, 54])
+  _ = shown.type_when(60, "")
+  expect shown.card() == ["1 finished", "▲Sato 30s", "△Ito 23s", "sente won"]
+  expect shown.results().contains("1,Sato,Ito,0m+30s,sente won,17,1\n")
+}
+
+test "a knock under a result can be canceled once the game is reopened" {
+  var shown = mistaken_win([0, 10, 19])
+  expect shown.type_when(21, "roc\r").contains("canceled gote's press")
+  _ = shown.type_when(22, "p")
+  _ = shown.type_when(25, "")
+  expect shown.card()[1..] == ["▲Sato 30s", "△Ito ▸20s", "move 2 · 0m+30s"]
+}
+
+test "reopening a loss on time doesn't count a press that came after the flag" {
+  var shown = wall_of([board_with(1, "0m+30s", [0, 45])], 40)
+  _ = shown.type_keys("1rt")
+  _ = shown.type_when(50, "ro")
+  expect shown.card() == ["1 FLAG, PAUSED", "▲Sato ▸FLAG", "△Ito 30s", "over by 0:10"]
+}
+
 fn false_start() -> Wall {
   var board = board_with(1, "15m+30s", [])
   board.log = press_log.parse(log_text([0]) + log_text([960, 965]))
