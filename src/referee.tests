@@ -78,8 +78,17 @@ fn watch(control: Control, presses: [Press], rulings: [(Ruling, Bool)], now: Int
   referee
 }
 
-// The same, but first takes out the presses that are struck out, and then each mistaken loss on
-// time that the players played through.
+// Each of the latest results in a row becomes a pause, unless it was a mistaken loss.
+fn make_results_pauses(edit rulings: List<(Ruling, Bool)>) {
+  for place in reverse 0..rulings.size {
+    (ruling, is_mistaken) = rulings[place]
+    if ruling.action is :pause | :resume | :reopen { return }
+    if ruling.action is :record(_) and not is_mistaken { rulings[place].0.action = :pause }
+  }
+}
+
+// Like `watch`, but first takes out the presses that are struck out, and then each mistaken loss on
+// time that the players played through. Results that were reopened count as pauses.
 fn review(board: Board, now: Int) -> Referee {
   var struck_out = List<Press>()
   for ruling in board.rulings {
@@ -106,6 +115,7 @@ fn review(board: Board, now: Int) -> Referee {
         mistaken.clear()
       }
 
+      if ruling.action is :reopen { make_results_pauses(edit kept) }
       kept.push((ruling, is_mistaken))
     }
   }
@@ -250,19 +260,22 @@ type Thought = Int where 1 <= it <= 4
 
 // What the manager does in one second. A loss is recorded whenever it's tried and the wall allows
 // it.
-type Meddling = nothing | read_log | pause | go_on | record_loss
+type Meddling = nothing | read_log | pause | go_on | record_loss | record_win | record_draw
 
-test "players who move in time lose no move and no game, whenever the manager pauses" (
+test "players who move in time lose no move and no game, whatever is paused or taken back" (
   thoughts: List<Thought>,
   seed: u32,
 ) {
+  // With no wins or draws, there's nothing that the manager has to take back.
+  has_results = each(false, true)
+  kinds = Meddling.all.filter(kind => has_results or kind is not :record_win | :record_draw)
   var times: List<Int> = [0]
   for thought in thoughts { times.push(times[times.size - 1] + thought) }
   end = times[times.size - 1]
 
   var rng = random.new(Int(seed)), board = board_with(1, "0s+4s", [0])
   for now in 0..=end {
-    tries: List<Action> = match Meddling.all[rng.below(Meddling.all.size)] {
+    tries: List<Action> = match kinds[rng.below(kinds.size)] {
       :nothing => []
       :read_log => {
         board.log = board_with(1, "0s+4s", times.filter(time => time <= now)).log
@@ -271,6 +284,8 @@ test "players who move in time lose no move and no game, whenever the manager pa
       :pause => [:pause]
       :go_on => [:resume, :reopen]
       :record_loss => [:record(:time_loss(:sente)), :record(:time_loss(:gote))]
+      :record_win => [:record(:win(:sente))]
+      :record_draw => [:record(:draw)]
     }
 
     for action in tries {
@@ -279,6 +294,10 @@ test "players who move in time lose no move and no game, whenever the manager pa
   }
 
   board.log = board_with(1, "0s+4s", times).log
+  if has_results {
+    rule(edit board, end, :reopen) catch Refusal(_) {}
+  }
+
   game = board.as_of(at(end)).game
   expect game.moves == thoughts.size and game.status() is not :over(_) | :flag_down
 }
