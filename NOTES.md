@@ -5,7 +5,7 @@ None.
 
 ## Rules that must always hold
 1. **Byoyomi never carries over.** However fast I move, my next move starts with one ordinary period, and I never get a period back.
-2. **Only timestamps lose a game on time.** If I pressed in time I don't lose, and if I pressed late I do, however late the wall reads the log.
+2. **Only timestamps lose a game on time.** If I pressed in time I don't lose, and if I pressed late I do, however late the wall reads the log. I don't lose because a result was recorded on my game and then taken back.
 3. **Canceling a press neither creates nor loses time.** Every second of play is on my clock or my opponent's, and the two add up to the same before and after.
 4. **A pause costs neither player any time, whoever presses during it.** No clock runs while my board is paused, or after its result. A mistaken loss on time that we played through isn't a result.
 5. **A ruling that the wall shows is never forgotten,** even if the power fails or another wall is open.
@@ -24,7 +24,7 @@ None.
 - A log that starts again loses nothing: the earlier presses still count, each in its own round.
 - A move that runs past a period loses that period. Running past the last one, or past the main time of a control with no byoyomi, drops the flag.
 - Once a game has started, a press during any pause by the player on move is their move, and took the time that it had run until the pause. If their flag was already down, it does nothing.
-- A press out of turn, during a pause before the start, after a result or after a late press does nothing, except that any press sets aside a mistaken loss on time. It's listed, and may come to count if another press is canceled.
+- A press out of turn, during a pause before the start, under a result that stands or after a late press does nothing, except that any press sets aside a mistaken loss on time. It's listed, and may come to count if another press is canceled.
 - Identical lines in a log are one press. Different presses with the same time keep the log's order, and come before a ruling made at that instant.
 - A press or ruling dated in the future waits for its time. The card warns if that's over two seconds away, and no ruling can be made on a board that has a later one.
 - A damaged log line is skipped. A press that a wall has read still counts if its log can't be read or no longer has it, even after a restart. The card warns of all three, for as long as they last.
@@ -37,6 +37,7 @@ None.
 - A loss on time is mistaken if that player had time left when it was recorded, by the whole log, less the presses that are struck out now, and the cancels made until then. So striking out a false start disputes a loss that was recorded because of it.
 - A mistaken loss leaves the clocks stopped and the board disputed. If either player presses before the next pause or result, it's set aside, and the clocks count as if it had never been recorded. If the board was paused then, it stays disputed whoever presses. A card says "loss set aside" until the next pause, result or late press.
 - A move counts if a mistaken loss was recorded during a pause. A knock there hands the move over too, until it's canceled.
+- Once a game is reopened, the whole time that it stood under a result, or several in a row, counts as a pause, and presses made then do what they do in any pause. A mistaken loss on time keeps its own rules, so one that followed another result counts as recorded during a pause.
 - A pause doesn't renew the period, though a move during one does. A reopened game is paused until it's resumed.
 - A board is in time trouble when either player has a minute or less of main time. Clocks are shown rounded up.
 - The order is: boards that need a ruling, time trouble (least time in hand first), paused, playing, not started, finished. Otherwise it's by number.

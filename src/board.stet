@@ -1,7 +1,7 @@
 // A board's presses and the manager's rulings on it, and which rulings may be made.
 import csv
 import ./control { Control }
-import ./game { Game, Hold, Outcome, Side }
+import ./game { Game, Outcome, Side }
 import ./press_log { PressLog }
 import ./replay { Event, Happening, JudgedPress, Press, Replay, lists_all, presses_in }
 import ./story {
@@ -47,11 +47,12 @@ pub data Board {
 }
 
 // A game that's reopened is paused, so that the players can sit down before a clock runs.
-fn Action.hold(self) -> Hold? {
+fn Action.happening(self) -> Happening? {
   match self {
-    :pause | :reopen => :paused
-    :resume => :free
-    :record(outcome) => :ended(outcome)
+    :pause => :hold(:paused)
+    :resume => :hold(:free)
+    :record(outcome) => :hold(:ended(outcome))
+    :reopen => :reopen
     :cancel(_) | :restore(_) | :strike_out(_) | :bring_back(_) => none
   }
 }
@@ -107,12 +108,11 @@ fn Board.events(self, presses: [Press]) -> List<Event> {
     invariant in_order(events) and presses_in(events) == presses
     invariant events == story_of(@pairing.control, presses, @rulings[..done])
 
-    hold = ruling.action.hold() else continue
-    var what: Happening = :hold(hold)
+    var what = ruling.action.happening() else continue
 
     // A loss on time is judged again by the presses that have been read since. Only the rulings
     // before it count, so a later cancel can't restart a clock.
-    if hold is :ended(:time_loss(loser)) {
+    if ruling.action is :record(:time_loss(loser)) {
       ruled_on = rebuild(@pairing.control, events, @rulings[..done], ruling.at).game
       if ruled_on.time_left(loser) >= 0s { what = :mistaken_loss(loser) }
     }

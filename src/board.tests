@@ -169,14 +169,24 @@ test "a press on a board that's paused or recorded before its game doesn't start
   expect board.refusal(:cancel(press(100, :gote)), at(110)) == :is_first_press
 }
 
-test "a press counts once a game is reopened, but not while it has a result" {
+test "a press under a result does nothing until the game is reopened, and then is a move" {
   var board = board_with(1, "0m+30s", [])
   board.log = press_log.parse(log_text([0, 15]) + press_log.line_for(press(25, :sente)))
   if each(false, true) { rule(edit board, 10, :pause) }
   rule(edit board, 10, :record(:draw))
   rule(edit board, 20, :reopen)
-  expect board.as_of(at(30)).presses.map(judged => judged.fate)
-    == [:started, :while_stopped, :moved]
+  expect board.as_of(at(19)).presses.map(judged => judged.fate) == [:started, :while_stopped]
+  expect board.as_of(at(30)).presses.map(judged => judged.fate) == [:started, :moved, :out_of_turn]
+}
+
+test "reopening counts the moves under a result, though a mistaken loss came before or after it" {
+  var board = board_with(1, "0m+30s", [0])
+  (loss, draw) = (Action.record(:time_loss(:sente)), Action.record(:draw))
+  for turn, action in each([loss, draw], [draw, loss]) { rule(edit board, 40 + turn, action) }
+  board.log = press_log.parse(log_text([0, 29, 45]))
+  expect board.as_of(at(50)).game.moves == 1
+  rule(edit board, 50, :reopen)
+  expect board.as_of(at(50)).game.moves == 2 and board.as_of(at(50)).game.total_used() == 40s
 }
 
 test "a move during a pause counts, even if a late log led to a loss being recorded in it" {

@@ -2,8 +2,10 @@
 // is canceled just changes what's replayed.
 import ./control { Control }
 import ./game { Fate, Game, Hold, Side }
+import ./story { in_order }
 import ./timekeeper {
-  is_kept_right, presses_before_start, sheet_after, starters_in, stopwatch_after, time_in_play,
+  Sheet, Stopwatch, is_kept_right, presses_before_start, sheet_after, sheets_after, starters_in,
+  stopwatch_after, time_in_play,
 }
 
 pub data Press { at: Moment, side: Side }
@@ -13,6 +15,8 @@ pub type Happening =
   | hold(Hold)
   // A loss on time that was recorded while the log was late, against a player who had time left.
   | mistaken_loss(Side)
+  // The game is paused, and so it was for all the time that it has stood under a result.
+  | reopen
 
 pub data Event { at: Moment, what: Happening }
 
@@ -43,6 +47,8 @@ pub spec fn lists_all(listed: [JudgedPress], events: [Event], canceled: [Press])
 
 // Returns the game as of `now`. The events have to be in order of time, and none after `now`.
 pub fn replay(control: Control, events: [Event], canceled: Set<Press>, now: Moment) -> Replay {
+  proved require in_order(events)
+
   // The two clocks hold all the time of play, and none of a pause.
   claim result.game.total_used().micros() == time_in_play(events, now)
 
@@ -70,7 +76,9 @@ pub fn replay(control: Control, events: [Event], canceled: Set<Press>, now: Mome
 // This decides every press, and isn't told the time, so it can't matter when a press was read.
 fn apply_events(control: Control, events: [Event], canceled: Set<Press>) -> Replay {
   require not events.is_empty()
+  proved require in_order(events)
 
+  claim never panics
   claim result.game.at == events[events.size - 1].at
   claim stopwatch_after(events).agrees_with(result.game)
   claim result.game.control == control
@@ -84,39 +92,113 @@ fn apply_events(control: Control, events: [Event], canceled: Set<Press>) -> Repl
       and not canceled.has(Press { at, side: result.game.mover })
   }
 
-  var game = Game.new(control, events[0].at), presses = List<JudgedPress>()
-  var starters = List<Press>()
+  var replayed = Replay { game: Game.new(control, events[0].at) }
+
+  // While a result stands, this is the game as it would be if that had been a pause.
+  var if_reopened: Replay? = none
   for done, event in events {
-    invariant done == 0 or game.at == events[done - 1].at
-    invariant stopwatch_after(events[..done]).agrees_with(game)
-    invariant game.control == control
-    invariant sheet_after(control, events[..done], canceled.keys()).agrees_with(game)
-    invariant lists_all(presses, events[..done], canceled.keys())
-    invariant starters == starters_in(events[..done])
-    invariant 0 <= presses_before_start(events[..done]) <= presses.size
-    invariant (presses_before_start(events[..done]) == presses.size) == (game.started is none)
-    invariant if game.late_press is some(at) {
-      game.started is not none
-        and events.has(Event { at, what: :press(game.mover) })
-        and not canceled.has(Press { at, side: game.mover })
+    spec watch = stopwatch_after(events[..done])
+    spec sheets = sheets_after(control, events[..done], canceled.keys())
+
+    invariant done == 0 or replayed.game.at == events[done - 1].at
+    invariant watch.agrees_with(replayed.game)
+    invariant replayed.game.control == control and replayed.game.moves <= done
+    invariant sheets.standing.agrees_with(replayed.game)
+    invariant lists_all(replayed.presses, events[..done], canceled.keys())
+    invariant replayed.starters == starters_in(events[..done])
+    invariant 0 <= presses_before_start(events[..done]) <= replayed.presses.size
+    invariant (presses_before_start(events[..done]) == replayed.presses.size)
+      == (replayed.game.started is none)
+    invariant if replayed.game.late_press is some(at) {
+      replayed.game.started is not none
+        and events.has(Event { at, what: :press(replayed.game.mover) })
+        and not canceled.has(Press { at, side: replayed.game.mover })
     }
 
-    game.advance(event.at)
+    invariant (if_reopened is not none) == watch.has_result()
+    invariant if if_reopened is some(paused) {
+      paused.game.at == replayed.game.at
+        and paused.game.control == control
+        and paused.game.moves <= done
+        and paused.starters == replayed.starters
+        and watch.after(:reopen).agrees_with(paused.game)
+    }
+
+    invariant if if_reopened is some(paused) { sheets.if_reopened.agrees_with(paused.game) }
+    invariant if if_reopened is some(paused) {
+      lists_all(paused.presses, events[..done], canceled.keys())
+    }
+
+    spec next = sheets_after(control, events[..done + 1], canceled.keys())
+    prove events[..done + 1][..done] == events[..done]
+    replayed.game.advance(event.at)
+    if edit if_reopened is some(paused) { paused.game.advance(event.at) }
     match event.what {
-      :hold(hold) => game.set_hold(hold)
-      :mistaken_loss(loser) => game.record_mistaken_loss(loser)
       :press(side) => {
-        was_ticking = game.is_ticking()
-        game.notice_play()
-        press = Press { at: event.at, side }
-        spent = game.move_in_progress(side)
-        presses.push(JudgedPress { press, fate: game.press(side, canceled.has(press)), spent })
-        if game.is_ticking() and not was_ticking { starters.push(press) }
+        spec ran = watch.run_to(event.at)
+        replayed.add_press(side, canceled)
+        prove next.standing == after_press(sheets.standing, ran, control, side, canceled)
+        prove next.standing.agrees_with(replayed.game)
+        if edit if_reopened is some(paused) {
+          paused.add_press(side, canceled)
+          prove next.if_reopened
+            == after_press(sheets.if_reopened, ran.after(:reopen), control, side, canceled)
+          prove next.if_reopened.agrees_with(paused.game)
+        }
+      }
+      :hold(hold) => {
+        if hold is not :ended(_) {
+          if_reopened = none
+        } else if if_reopened is none {
+          if_reopened = as_paused(replayed)
+        }
+
+        replayed.game.set_hold(hold)
+      }
+      :mistaken_loss(loser) => replayed.game.record_mistaken_loss(loser)
+      :reopen => replayed = if_reopened.take() else as_paused(replayed)
+    }
+
+    prove next.standing.agrees_with(replayed.game)
+  }
+
+  replayed
+}
+
+spec fn after_press(
+  sheet: Sheet,
+  watch: Stopwatch,
+  control: Control,
+  side: Side,
+  canceled: Set<Press>,
+) -> Sheet {
+  press = Press { at: watch.at, side }
+  sheet.after(control, press, canceled.has(press), watch.after(:press(side)))
+}
+
+// Judges a press that was made at the time that the game has reached.
+fn Replay.add_press(edit self, side: Side, canceled: Set<Press>) {
+  proved require @game.moves < Size.largest()
+
+  claim every sheet: Sheet {
+    every watch: Stopwatch {
+      if sheet.agrees_with(old @game) and watch.agrees_with(old @game) and watch.at == @game.at {
+        after_press(sheet, watch, @game.control, side, canceled).agrees_with(@game)
       }
     }
   }
 
-  Replay { game, presses, starters }
+  was_ticking = @game.is_ticking()
+  @game.notice_play()
+  press = Press { at: @game.at, side }
+  spent = @game.move_in_progress(side)
+  @presses.push(JudgedPress { press, fate: @game.press(side, canceled.has(press)), spent })
+  if @game.is_ticking() and not was_ticking { @starters.push(press) }
+}
+
+fn as_paused(take replayed: Replay) -> Replay {
+  replayed.game.set_hold(:paused)
+  replayed
 }
 
 // The next two functions only state rules about a pair of replays, and the program never calls
@@ -130,6 +212,7 @@ pub fn canceling_conserves_time(
   canceled_instead: Set<Press>,
   now: Moment,
 ) -> Bool {
+  proved require in_order(events)
   claim result
 
   before = replay(control, events, canceled, now).game
@@ -145,6 +228,7 @@ pub fn looking_later_changes_no_loss(
   now: Moment,
   later: Moment,
 ) -> Bool {
+  proved require in_order(events)
   claim result
 
   first = replay(control, events, canceled, now).game

@@ -71,7 +71,8 @@ pub spec fn effect_of(
   rulings: [Ruling],
 ) -> Happening? {
   match ruling.action {
-    :pause | :reopen => :hold(:paused)
+    :pause => :hold(:paused)
+    :reopen => :reopen
     :resume => :hold(:free)
     :cancel(_) | :restore(_) | :strike_out(_) | :bring_back(_) => none
     :record(:time_loss(side))

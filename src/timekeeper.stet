@@ -33,12 +33,18 @@ pub spec fn Stopwatch.after(self, what: Happening) -> Stopwatch {
       none => Stopwatch { ..self, started: @started or @hold is :free }
     }
     :hold(hold) => Stopwatch { ..self, hold, in_doubt: none, is_paused: hold is :paused }
+    :reopen => Stopwatch { ..self, hold: :paused, in_doubt: none, is_paused: true }
     :mistaken_loss(loser) => Stopwatch {
       ..self,
       hold: :ended(:time_loss(loser)),
       in_doubt: if @hold is :free { some(0) } else { @in_doubt },
     }
   }
+}
+
+// A result has stopped it. A mistaken loss is only one if it came straight after another.
+pub spec fn Stopwatch.has_result(self) -> Bool {
+  @hold is not :free and not @is_paused and @in_doubt is none
 }
 
 pub spec fn stopwatch_after(events: [Event]) -> Stopwatch {
@@ -153,14 +159,35 @@ pub spec fn Sheet.after(
   }
 }
 
-pub spec fn sheet_after(control: Control, events: [Event], canceled: [Press]) -> Sheet {
-  claim result.late_press is none or result.mover is not none
+// The timekeeper keeps a second sheet, which takes the first one's place if the game is reopened.
+// Presses under a result go on it as if they had been made in a pause.
+pub spec data Sheets { standing: Sheet = Sheet {}, if_reopened: Sheet = Sheet {} }
 
-  last = events.last() else return Sheet {}
-  sheet = sheet_after(control, events[..events.size - 1], canceled)
-  :press(side) = last.what else return sheet
-  press = Press { at: last.at, side }
-  sheet.after(control, press, canceled.has(press), stopwatch_after(events))
+pub spec fn sheets_after(control: Control, events: [Event], canceled: [Press]) -> Sheets {
+  claim result.standing.late_press is none or result.standing.mover is not none
+  claim result.if_reopened.late_press == result.standing.late_press
+  claim result.if_reopened == result.standing
+    or (stopwatch_after(events).has_result() and result.standing.late_press is none)
+
+  last = events.last() else return Sheets {}
+  sheets = sheets_after(control, events[..events.size - 1], canceled)
+  match last.what {
+    :press(side) => {
+      (press, watch) = (Press { at: last.at, side }, stopwatch_after(events))
+      as_pause = if watch.has_result() { watch.after(:reopen) } else { watch }
+      Sheets {
+        standing: sheets.standing.after(control, press, canceled.has(press), watch),
+        if_reopened: sheets.if_reopened.after(control, press, canceled.has(press), as_pause),
+      }
+    }
+    :reopen => Sheets { ..sheets, standing: sheets.if_reopened }
+    :hold(:free | :paused) => Sheets { ..sheets, if_reopened: sheets.standing }
+    :hold(:ended(_)) | :mistaken_loss(_) => sheets
+  }
+}
+
+pub spec fn sheet_after(control: Control, events: [Event], canceled: [Press]) -> Sheet {
+  sheets_after(control, events, canceled).standing
 }
 
 pub spec fn Sheet.agrees_with(self, game: Game) -> Bool {
@@ -190,7 +217,7 @@ pub proof fn only_own_cancels_matter(
     }
   }
 
-  claim sheet_after(control, events, canceled) == sheet_after(control, events, instead)
+  claim sheets_after(control, events, canceled) == sheets_after(control, events, instead)
 
   if events.size > 0 {
     only_own_cancels_matter(control, events[..events.size - 1], canceled, instead)
