@@ -12,7 +12,7 @@ import ./story {
   beyond, canceled_at, events_at, in_order, log_at, presses_by, rulings_by, sheet_at, story_of,
   struck_out_at, up_to,
 }
-import ./timekeeper { Account, Sheet, Stopwatch, sheet_after, stopwatch_after }
+import ./timekeeper { Account, Sheet, Stopwatch, sheet_after, sheets_after, stopwatch_after }
 
 // Once a press is late, no later press, pause or result takes the loss back. It takes a ruling on
 // a press up to that one, or finding something that happened before it.
@@ -116,6 +116,49 @@ pub proof fn a_held_clock_stands_still(board: Board, now: Moment, later: Moment,
       canceled_at(board, now),
       side,
     )
+  }
+}
+
+// A result that's taken back costs the players nothing. When the game is reopened, it's just as if
+// the manager had paused it in place of recording that result, whoever has pressed since.
+pub proof fn a_result_taken_back_was_a_pause(
+  board: Board,
+  recorded: Board,
+  reopened: Board,
+  paused: Board,
+  record: Ruling,
+  reopen: Ruling,
+) {
+  require record.action is :record(_) and reopen.action is :reopen and reopen.at >= record.at
+  require is_ruled(board, recorded, record) and is_ruled(recorded, reopened, reopen)
+  require is_ruled(board, paused, Ruling { ..record, action: :pause })
+
+  // The whole log bears the result out, and it's the first in its row.
+  require story.is_allowed(board, record.action, record.at)
+  require not story.is_allowed(board, :reopen, record.at)
+
+  spec first = reopened.as_of(reopen.at).game
+  spec second = paused.as_of(reopen.at).game
+  claim is_alike(first, second)
+
+  (control, now) = (board.pairing.control, reopen.at)
+  (past, presses) = (events_at(board, record.at), beyond(events_at(board, now), record.at))
+  if record.action is :record(outcome) {
+    ended = Event { at: record.at, what: :hold(:ended(outcome)) }
+    pause = Event { at: record.at, what: :hold(:paused) }
+    only_presses_follow(board, record.at, now)
+    ruling_is_inserted(board, recorded, record, ended.what, now)
+    ruling_is_inserted(board, paused, Ruling { ..record, action: :pause }, pause.what, now)
+    ruling_is_inserted(recorded, reopened, reopen, :reopen, now)
+    nothing_is_beyond(story_of(control, log_at(recorded, now), recorded.rulings), now)
+    prove events_at(reopened, now) == past + [ended] + presses + [Event { at: now, what: :reopen }]
+    second_sheet_is_paused(control, past, ended, pause, presses, canceled_at(board, now))
+    watch = stopwatch_after(events_at(paused, now)).run_to(now)
+    prove events_at(paused, now) == past + [pause] + presses
+    prove events_at(reopened, now)[..events_at(reopened, now).size - 1] == past + [ended] + presses
+    prove sheet_at(reopened, now) == sheet_at(paused, now)
+    prove stopwatch_after(events_at(reopened, now)).run_to(now) == watch
+    one_sheet_is_one_game(first, second, sheet_at(paused, now), watch)
   }
 }
 

@@ -50,6 +50,7 @@ pub spec fn Stopwatch.has_result(self) -> Bool {
 pub spec fn stopwatch_after(events: [Event]) -> Stopwatch {
   claim result.in_doubt is none or result.hold is not :free
   claim if result.is_paused { result.in_doubt is none and result.hold is not :free }
+  claim if result.hold is :paused { result.is_paused }
 
   last = events.last() else return Stopwatch {}
   stopwatch_after(events[..events.size - 1]).run_to(last.at).after(last.what)

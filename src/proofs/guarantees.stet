@@ -308,6 +308,36 @@ proof fn presses_ignore_mistake(
   }
 }
 
+proof fn nothing_is_beyond(events: [Event], time: Moment) {
+  claim beyond(up_to(events, time), time).is_empty()
+}
+
+proof fn second_sheet_is_paused(
+  control: Control,
+  past: [Event],
+  ended: Event,
+  pause: Event,
+  presses: [Event],
+  canceled: [Press],
+) {
+  spec (recorded, paused) = (past + [ended] + presses, past + [pause] + presses)
+
+  require ended.what is :hold(:ended(_)) and pause == Event { at: ended.at, what: :hold(:paused) }
+  require not stopwatch_after(past).has_result() and are_presses(presses)
+
+  claim stopwatch_after(recorded).has_result()
+  claim stopwatch_after(recorded).after(:reopen) == stopwatch_after(paused)
+  claim sheets_after(control, recorded, canceled).if_reopened
+    == sheet_after(control, paused, canceled)
+
+  if presses.size > 0 {
+    earlier = presses[..presses.size - 1]
+    second_sheet_is_paused(control, past, ended, pause, earlier, canceled)
+    prove recorded[..recorded.size - 1] == past + [ended] + earlier
+    prove paused[..paused.size - 1] == past + [pause] + earlier
+  }
+}
+
 proof fn striking_cancels_nothing(rulings: [Ruling], time: Moment) {
   spec others = rulings_by(other_rulings(rulings), time)
   claim story.canceled_by(others) == story.canceled_by(rulings_by(rulings, time))
