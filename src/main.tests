@@ -1,10 +1,12 @@
 // These tests run the real main on a simulated machine, where waiting takes no time.
+import json { Json }
 import tasks
 import extra/tui
 import server/scenarios {
   HostProcess, becomes_true, count_files_containing, power_loss, read_file, remove_file,
   set_disk_fault, run_command, start_command, write_file,
 }
+import ./board { Ruling }
 import ./game { Side }
 import ./press_log
 import ./replay { Press }
@@ -443,5 +445,102 @@ test "the dialog says why a start was refused, and keeps its time until that's m
     type_and_see(wall, "\r", "Round 2: started.")
     type_and_see(wall, "1c", "10.000s")
     type_and_see(wall, "\x1b3c", "20.000s")
+  })
+}
+
+fn pairings_file(boards: [Int]) -> Text {
+  "board,sente,gote,control\n{boards.map(number => "{number},Abe,Ono,15m+30s\n").join("")}"
+}
+
+fn boards_up_to(last: Int) -> List<Int> { List.filled_by(Size(last), index => index + 1) }
+
+fn press_on(boards: [Int], side: Side) {
+  for number in boards {
+    path = "round/board-{number}.log"
+    log = read_file(path) else ""
+    write_file(path, "{log}{Clock.now()} {side.name}\n")
+  }
+}
+
+// Returns a wall on which these boards are in play, in the last of this many rounds.
+fn wall_in_play(boards: [Int], rounds: Size = 1) -> HostProcess {
+  write_file("round/boards.csv", pairings_file(boards))
+  for round in 2..=rounds { write_file("round/round-{round}.csv", pairings_file(boards)) }
+  starts = List.filled_by(Size(rounds - 1), index => Clock.now() - 1m * (rounds - index))
+  write_file("round/rulings.json", "\{\"rulings\":[],\"starts\":{json.encode(starts)}}")
+  press_on(boards, :gote)
+  wall = start_command("round", has_terminal: true)
+  type_and_see(wall, "", "0 of {boards.size} finished")
+  _ = tasks.sleep(1s)
+  wall
+}
+
+// Types these keys 0.3 seconds apart, without looking at the screen.
+fn type_slowly(wall: HostProcess, keys: Str) {
+  for key in keys.chars {
+    wall.type_text("{key}")
+    _ = tasks.sleep(300ms)
+  }
+}
+
+data Saved { rulings: List<Ruling> }
+Saved is Json
+
+// Returns the round and the board of each ruling, once the wall has caught up.
+fn ruled_games() -> List<(Int, Int)> {
+  set_disk_fault(:ok)
+  _ = tasks.sleep(2s)
+  saved = json.decode<Saved>(read_file("round/rulings.json") else "") catch e { panic("{e}") }
+  saved.rulings.map(ruling => (Int(ruling.round), Int(ruling.board)))
+}
+
+// The wall made just these rulings, or else made none and says why.
+fn expect_ruled_or_told(wall: HostProcess, meant: [(Int, Int)]) {
+  ruled = ruled_games()
+  expect ruled == meant or (ruled.is_empty() and screen(wall).contains("can't tell"))
+}
+
+test "a wait for the disk doesn't cut a number in two" with scenarios {
+  scenarios.run(main, autostart: false, () => {
+    wall = wall_in_play(boards_up_to(20))
+    set_disk_fault(:slow(50ms))
+    wall.type_text("1")
+    _ = tasks.sleep(50ms)
+    press_on(boards_up_to(20), :sente)
+    _ = tasks.sleep(250ms)
+    type_slowly(wall, "2rs")
+    _ = tasks.sleep(5s)
+    expect_ruled_or_told(wall, [(1, 12)])
+  })
+}
+
+test "a wait for the disk doesn't join two numbers" with scenarios {
+  scenarios.run(main, autostart: false, () => {
+    wall = wall_in_play(boards_up_to(20))
+    set_disk_fault(:slow(250ms))
+    press_on(boards_up_to(20)[1..], :sente)
+    _ = tasks.sleep(300ms)
+    wall.type_text("1")
+    _ = tasks.sleep(3s)
+    type_slowly(wall, "2p")
+    _ = tasks.sleep(15s)
+    expect_ruled_or_told(wall, [(1, 2)])
+  })
+}
+
+test "an arrow that waits for the disk isn't aimed at cards that have moved since" with scenarios {
+  scenarios.run(main, autostart: false, () => {
+    wall = wall_in_play(boards_up_to(20))
+    type_slowly(wall, "5")
+    set_disk_fault(:slow(50ms))
+
+    // A late log brings board 9 to the front, but the screen still has it below board 5.
+    press_on(boards_up_to(20), :sente)
+    write_file("round/board-9.log", "{Clock.now() - 850s} gote\n")
+    _ = tasks.sleep(300ms)
+    wall.type_text("\x1b[B")
+    type_slowly(wall, "p")
+    _ = tasks.sleep(5s)
+    expect_ruled_or_told(wall, [(1, 9)])
   })
 }
