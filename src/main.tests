@@ -1,5 +1,6 @@
 // These tests run the real main on a simulated machine, where waiting takes no time.
 import json { Json }
+import random
 import tasks
 import extra/tui
 import server/scenarios {
@@ -542,5 +543,49 @@ test "an arrow that waits for the disk isn't aimed at cards that have moved sinc
     type_slowly(wall, "p")
     _ = tasks.sleep(5s)
     expect_ruled_or_told(wall, [(1, 9)])
+  })
+}
+
+// Boards press at any time, and the manager records draws without looking at the screen.
+fn rule_blindly(wall: HostProcess, boards: [Int], edit rng: random.Rng) -> List<(Int, Int)> {
+  var meant = List<(Int, Int)>()
+  for _ in 0..3 {
+    var keys = List<(Text, Duration)>()
+
+    // The manager may think better of a first digit, and wait before typing the real number.
+    if rng.below(2) == 0 { keys.push(("1", [1700ms, 3s][rng.below(2)])) }
+    board = boards[rng.below(boards.size)]
+    for key in "{board}rd".chars { keys.push(("{key}", [300ms, 1300ms][rng.below(2)])) }
+    for (key, gap) in keys {
+      wall.type_text(key)
+      _ = tasks.sleep(50ms)
+      if rng.below(3) == 0 { press_on(boards, :sente) }
+      _ = tasks.sleep(gap - 50ms)
+    }
+
+    meant.push((1, board))
+  }
+
+  meant
+}
+
+test "however slow the disk is, a ruling goes to the game that was typed, or the wall says why not" (
+  seed: u32,
+) with scenarios {
+  scenarios.run(main, autostart: false, () => {
+    (boards, sync) = ([1, 2, 12, 21], each(0ms, 50ms, 250ms))
+    var rng = random.new(Int(seed))
+    wall = wall_in_play(boards)
+    if sync > 0ms { set_disk_fault(:slow(sync)) }
+    meant = rule_blindly(wall, boards, edit rng)
+    ruled = ruled_games()
+
+    var matched = 0
+    for game in meant {
+      if ruled.get(matched) == game { matched += 1 }
+    }
+
+    expect matched == ruled.size
+    expect ruled == meant or (sync > 0ms and wall.terminal_output().contains("can't tell"))
   })
 }
