@@ -546,6 +546,26 @@ test "an arrow that waits for the disk isn't aimed at cards that have moved sinc
   })
 }
 
+test "Esc and a step to another round both count, though they wait for the disk" with scenarios {
+  scenarios.run(main, autostart: false, () => {
+    wall = wall_in_play(boards_up_to(20), rounds: 2)
+    type_slowly(wall, "[3rs")
+    (before, step, round, wait) = each(("]", "[", 1, 3s), ("]", "[", 1, 0s), ("", "]", 2, 0s))
+    type_slowly(wall, before)
+    set_disk_fault(:slow(50ms))
+    press_on(boards_up_to(20), :sente)
+    _ = tasks.sleep(250ms)
+    type_slowly(wall, "\x1b{step}")
+    _ = tasks.sleep(wait)
+    expect wait == 0s or screen(wall).starts_with(" Round 1 is over")
+
+    type_slowly(wall, "3rg")
+    expect ruled_games() == [(1, 3), (round, 3)]
+    rows = (read_file("round/results.csv") else "").lines().map(row => Text(row))
+    expect rows.size == 1 + round and rows[round].contains("gote won")
+  })
+}
+
 // Boards press at any time, and the manager records draws without looking at the screen.
 fn rule_blindly(wall: HostProcess, boards: [Int], edit rng: random.Rng) -> List<(Int, Int)> {
   var meant = List<(Int, Int)>()
