@@ -567,10 +567,21 @@ test "Esc and a step to another round both count, though they wait for the disk"
 }
 
 // Boards press at any time, and the manager records draws without looking at the screen.
-fn rule_blindly(wall: HostProcess, boards: [Int], edit rng: random.Rng) -> List<(Int, Int)> {
-  var meant = List<(Int, Int)>()
+fn rule_blindly(
+  wall: HostProcess,
+  boards: [Int],
+  rounds: Int,
+  edit rng: random.Rng,
+) -> List<(Int, Int)> {
+  var meant = List<(Int, Int)>(), round = rounds
   for _ in 0..3 {
     var keys = List<(Text, Duration)>()
+    for _ in 0..rng.below(3) {
+      is_back = rng.below(2) == 0
+      if rng.below(3) > 0 { keys.push(("\x1b", 300ms)) }
+      keys.push((if is_back { "[" } else { "]" }, 300ms))
+      round = if is_back { max(round - 1, 1) } else { min(round + 1, rounds) }
+    }
 
     // The manager may think better of a first digit, and wait before typing the real number.
     if rng.below(2) == 0 { keys.push(("1", [1700ms, 3s][rng.below(2)])) }
@@ -583,7 +594,7 @@ fn rule_blindly(wall: HostProcess, boards: [Int], edit rng: random.Rng) -> List<
       _ = tasks.sleep(gap - 50ms)
     }
 
-    meant.push((1, board))
+    meant.push((round, board))
   }
 
   meant
@@ -595,9 +606,9 @@ test "however slow the disk is, a ruling goes to the game that was typed, or the
   scenarios.run(main, autostart: false, () => {
     (boards, sync) = ([1, 2, 12, 21], each(0ms, 50ms, 250ms))
     var rng = random.new(Int(seed))
-    wall = wall_in_play(boards)
+    wall = wall_in_play(boards, rounds: 3)
     if sync > 0ms { set_disk_fault(:slow(sync)) }
-    meant = rule_blindly(wall, boards, edit rng)
+    meant = rule_blindly(wall, boards, 3, edit rng)
     ruled = ruled_games()
 
     var matched = 0
