@@ -39,6 +39,9 @@ pub data App {
   followed: RoundNumber = 1,
   // Keys are ignored for `queue_time` after this.
   ignoring_since: Moment? = none,
+  // Some keys couldn't be read. They may have led to another round, so no more are taken until the
+  // manager has looked at the screen.
+  has_lost_keys: Bool = false,
   // This is a number and not a place on the wall, because cards move.
   selected: BoardNumber? = none,
   // The number that the next digit may add to, even if it's no board's.
@@ -96,6 +99,17 @@ pub fn App.ignore_key(edit self, now: Moment) {
     is_error: true,
   }
 }
+
+pub fn App.lose_keys(edit self) {
+  @go_to(@shown)
+  @has_lost_keys = true
+  @notice = Notice {
+    text: "The wall can't tell what your last keys were. Check the round, and press Space.",
+    is_error: true,
+  }
+}
+
+pub fn App.take_keys_again(edit self) { (@has_lost_keys, @notice) = (false, none) }
 
 pub fn App.open_next_round(edit self) { (@dialog, @notice) = (some(:next_round(none)), none) }
 

@@ -5,6 +5,7 @@ import cli
 import io
 import screen_io { ScreenIo }
 import system
+import tasks
 import terminal
 import zone { Zone }
 import extra/term_ui as ui
@@ -13,6 +14,7 @@ import ./board { Refusal }
 import ./day { Day }
 import ./demo
 import ./folder
+import ./keyboard { Keys }
 import ./next_round { Obstacle }
 import ./results { PastFiles }
 import ./view
@@ -82,12 +84,20 @@ fn attempt(path: Path, edit current: Day, request: Request) -> Text? {
   none
 }
 
-// Takes over the terminal, runs the view until it ends, and then puts the terminal back.
-fn run_on_screen(setup: Setup, edit state: App) -> ui.Ending {
-  (ending, received) = terminal.full_screen(time_to_stop, screen => with ScreenIo = screen.io() {
+fn run_view(setup: Setup, edit state: App) -> ui.Ending {
+  with ScreenIo = keyboard.Buffered {} {
     ui.run(edit state, ui_options, (edit draft, edit provider) => with ui.View = edit provider {
       run_pass(setup, edit draft)
     })
+  }
+}
+
+// Takes over the terminal, runs the view until it ends, and then puts the terminal back.
+fn run_on_screen(setup: Setup, edit state: App) -> ui.Ending {
+  (ending, received) = terminal.full_screen(time_to_stop, screen => with ScreenIo = screen.io() {
+    with Keys = keyboard.Backlog() {
+      tasks.cancel_when(() => run_view(setup, edit state), keyboard.listen)
+    }
   })
 
   // If a signal stopped the program, it exits by that signal once main has returned.

@@ -566,6 +566,26 @@ test "Esc and a step to another round both count, though they wait for the disk"
   })
 }
 
+test "after keys that can't be told apart, the wall takes no more until Space" with scenarios {
+  scenarios.run(main, autostart: false, () => {
+    wall = wall_in_play([1, 2, 3], rounds: 2)
+    type_and_see(wall, "1\x1b[c", "can't tell what your last keys were")
+    type_slowly(wall, "p\x1b3rg[")
+    expect screen(wall).starts_with(" Round 2") and screen(wall).contains("and press Space.")
+    type_slowly(wall, " p[3rg")
+    expect ruled_games() == [(1, 3)]
+  })
+}
+
+test "the wall takes the last keys before its input ends" with scenarios {
+  scenarios.run(main, autostart: false, () => {
+    wall = wall_in_play([1, 2, 3])
+    wall.type_text("2p")
+    wall.close_input()
+    expect wall.wait_for_exit(2s) == 130 and ruled_games() == [(1, 2)]
+  })
+}
+
 // Boards press at any time, and the manager records draws without looking at the screen.
 fn rule_blindly(
   wall: HostProcess,

@@ -10,6 +10,7 @@ import ./estimate { Estimate, History }
 import ./layout { Direction }
 import ./results { PastFiles }
 import ./round { Standing }
+import ./strokes
 import ./urgency { Urgency, urgency_of }
 import ./wording
 
@@ -42,8 +43,17 @@ fn keys(edit state: App, now: Moment) {
   ui.intercept_keys(event => {
     if event is not :key(:char('0'..='9'), :plain) { state.end_number() }
     is_harmless = event is :key(:char('q'), _) | :key(_, :ctrl)
-    if is_harmless or not state.is_ignoring_keys(now) { return false }
-    state.ignore_key(now)
+    if is_harmless { return false }
+    if event == :key(:char(strokes.garbled), :plain) {
+      state.lose_keys()
+    } else if state.has_lost_keys {
+      if event is :key(:char(' '), _) { state.take_keys_again() }
+    } else if state.is_ignoring_keys(now) {
+      state.ignore_key(now)
+    } else {
+      return false
+    }
+
     true
   })
 

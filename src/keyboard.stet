@@ -1,0 +1,80 @@
+// Reads the keys as they're typed, in a task of its own, and keeps them until the view is ready.
+import screen_io { ScreenIo }
+import system { Stdin }
+import tasks
+import extra/tui
+import ./strokes { Stroke }
+
+// How long each read waits for a key.
+const read_wait = 20ms
+
+// A terminal holds no more than this, so one read takes all that has been typed.
+const max_read_bytes = 1 << 16
+
+const arrived = tasks.Notify.new()
+
+pub shared port Keys = Backlog { add, close, take_bytes }
+
+pub type Backlog { unread: List<u8> = [], is_closed: Bool = false }
+
+pub fn Backlog.new() -> Backlog { Backlog {} }
+
+fn Backlog.add(edit self, stroke: Stroke) {
+  @unread.extend(stroke.bytes)
+  arrived.wake_all()
+}
+
+fn Backlog.close(edit self) {
+  @is_closed = true
+  arrived.wake_all()
+}
+
+// Returns none if there's nothing to read yet.
+fn Backlog.take_bytes(edit self, max_bytes: Size) -> ScreenIo.read? {
+  if @unread.is_empty() {
+    return if @is_closed { :closed } else { none }
+  }
+
+  rest = @unread.split_off(min(max_bytes, @unread.size))
+  :bytes(replace(edit @unread, rest))
+}
+
+// This is the same terminal, with its keys taken from the backlog.
+pub data Buffered {}
+
+pub Buffered is ScreenIo {
+  forward size, palette, is_full_screen, hold, release, draw, write, wait_for_resize, suspend
+
+  fn read(self, max_bytes: Size) -> ScreenIo.read {
+    :ok(found) = arrived.wait_for_item(() => Keys.take_bytes(max_bytes)) else return :canceled
+    found
+  }
+}
+
+// Fills the backlog until it's canceled.
+pub fn listen() {
+  read_keys()
+  Keys.close()
+
+  // If this task ended, that would cancel the view before it had taken the last keys.
+  _ = tasks.sleep(forever)
+}
+
+fn read_keys() {
+  var parser = tui.InputParser.new(max_read_bytes), read_at = Clock.now()
+  while not tasks.is_canceled() {
+    began = Clock.now()
+    match tasks.limit_waits(read_wait, () => Stdin.read(max_read_bytes)) {
+      :ok(bytes) => {
+        parser.push(bytes)
+        read_at = Clock.now()
+      }
+      :timed_out => if parser.next_timeout() is some(wait) and began - read_at >= wait {
+        parser.flush()
+      }
+      :closed | :failed(_) | :canceled | :malformed => return
+    }
+
+    for stroke in strokes.take_all(edit parser) { Keys.add(stroke) }
+  }
+}
