@@ -42,6 +42,8 @@ None.
 - A board is in time trouble when either player has a minute or less of main time. Clocks are shown rounded up.
 - The order is: boards that need a ruling, time trouble (least time in hand first), paused, playing, not started, finished. Otherwise it's by number.
 - Digits that each come within a second and a half of the last make one number, and any other key ends it. If no board has that number, none is chosen and the wall says so. If a board's number begins with it, the wall only says so once the number has ended.
+- A key that waits for the disk chooses its board and round by when it was typed, but a ruling or a plain start takes effect when the wall gets to it. A digit in the `n` dialog counts back from when the wall read it.
+- The warning that the wall can't tell which board was meant takes turns with any troubles with the files. It stays until a digit, an arrow or Esc that's typed after it appeared.
 - A file of past games counts once, however often it's named. A copy of it counts again.
 - A game's length leaves out pauses and time past a flag. It ends when the result is recorded, since boards don't log that.
 - The estimate is the time by which all games have even odds of being over, if paused and unstarted ones go on now. It's called a rough guess if any board has fewer than ten past games to go by. If one has none, it says "or later" instead, and names the board.
@@ -58,7 +60,7 @@ None.
 - A wall reads and copies the logs of the next round's boards too, while that round's file is sound.
 - If the current round's file has changed since a wall took it, that wall starts the next round only if both its own list of boards and the file's allow it.
 - A board whose game hasn't started doesn't hold up the next round, even if it's paused or disputed. With a result, it counts as finished.
-- Going to another round leaves no board chosen. A wall that follows another's start ignores the keys that were waiting, or that come within 50 ms, and says so. It still quits.
+- Going to another round leaves no board chosen. A wall that follows another's start ignores the keys that were waiting, or that come within 50 ms, and says so. It still quits. The rest of a number that was begun before then chooses no board.
 - A start that's dated in the future holds at once. Until its time, the cards of the rounds on either side of it warn "wall clock behind" and take no ruling, and no further round can start.
 - If rulings.json was lost and a round was started again before a wall could put it back, the start with the earlier time stands.
 - A ruling on an earlier round takes effect at the instant that the round ended, after those already made.

@@ -3,28 +3,23 @@ import ./board { Action, BoardNumber, RoundNumber, Ruling }
 import ./day { Day }
 import ./next_round { Start }
 import ./replay { Press }
+import ./strokes { KeyTime }
 import ./wording
 
 // Digits that are typed within this time of each other make one board's number.
 pub const typing_gap = 1500ms
 
-// Keys queue up while the wall waits for the disk, and mustn't reach a round that started
-// meanwhile. This is long enough to read those that are waiting, and too short for anyone to see a
-// new screen.
-const queue_time = 50ms
+// A key mustn't reach a round that started after it was typed. This is too short for anyone to see
+// a new screen.
+const unseen_time = 50ms
+
+// The screen is this far behind on any disk, so cards that move so soon after an arrow don't count.
+const aiming_time = 200ms
 
 pub data Notice { text: Text, is_error: Bool }
 
-pub data Typed { digits: Text, at: Moment }
-
-// Why the manager's last try to choose a board chose none.
-pub type Miss = no_such_board(digits: Text)
-
-fn Miss.message(self) -> Text {
-  match self {
-    :no_such_board(digits) => "There's no board {digits}."
-  }
-}
+// The digits are none if the wall can't tell where the number began.
+pub data Typed { digits: Text?, at: KeyTime }
 
 // With no `from`, the next round starts at the instant of Enter.
 pub type Dialog = result | presses(cursor: Press) | next_round(from: Moment?)
@@ -37,8 +32,14 @@ pub data App {
   shown: RoundNumber = 1,
   // The last round whose start the screen has followed.
   followed: RoundNumber = 1,
-  // Keys are ignored for `queue_time` after this.
-  ignoring_since: Moment? = none,
+  // When it did so, if that start was another wall's.
+  followed_at: Moment? = none,
+  // When the key that's being handled was typed, which may be long before now.
+  key_time: KeyTime = KeyTime { earliest: Moment.epoch(), latest: Moment.epoch() },
+  // When the cards on the screen last changed places.
+  cards_moved_at: Moment? = none,
+  // When the wall last couldn't tell which board was meant, while it's still warning of that.
+  unsure_since: Moment? = none,
   // Some keys couldn't be read. They may have led to another round, so no more are taken until the
   // manager has looked at the screen.
   has_lost_keys: Bool = false,
@@ -46,7 +47,8 @@ pub data App {
   selected: BoardNumber? = none,
   // The number that the next digit may add to, even if it's no board's.
   typed: Typed? = none,
-  miss: Miss? = none,
+  // What to tell the manager, if the last number was no board's.
+  missing: Text? = none,
   // A dialog for a ruling is about the selected board.
   dialog: Dialog? = none,
   // What the manager has just asked for, and `carry_out` hasn't yet tried.
@@ -54,13 +56,31 @@ pub data App {
   notice: Notice? = none,
 }
 
-pub fn App.select(edit self, number: BoardNumber?) {
-  (@selected, @miss, @notice) = (number, none, none)
+pub fn App.select(edit self, number: BoardNumber?, now: Moment) {
+  (@selected, @missing, @notice) = (number, none, none)
+
+  // A key that was already waiting mustn't take the warning away before it's seen.
+  if not @may_precede(@unsure_since, 0s, now) { @unsure_since = none }
+}
+
+fn App.lose_board(edit self, now: Moment) {
+  @select(none, now)
+  @unsure_since = now
+}
+
+// An arrow goes by the chosen board and the cards' places, so the wall has to be sure of both.
+pub fn App.select_by_arrow(edit self, number: BoardNumber, now: Moment) {
+  have_moved = @may_precede(@cards_moved_at, -aiming_time, now)
+  if have_moved or (@unsure_since is not none and @selected is none) {
+    @lose_board(now)
+  } else {
+    @select(number, now)
+  }
 }
 
 // A board's number means another game in another round, so none stays chosen.
 fn App.go_to(edit self, round: RoundNumber) {
-  (@shown, @selected, @typed, @miss, @dialog) = (round, none, none, none, none)
+  (@shown, @selected, @missing, @dialog) = (round, none, none, none)
 }
 
 pub fn App.step_round(edit self, step: Int) {
@@ -74,26 +94,28 @@ pub fn App.step_round(edit self, step: Int) {
 pub fn App.follow_start(edit self, now: Moment) {
   current = @day.current_round()
   if current == @followed { return }
-  (@followed, @ignoring_since) = (current, some(now))
+  (@followed, @followed_at) = (current, some(now))
   @go_to(current)
+
+  // The rest of a number that was begun in the old round isn't a number of its own.
+  if edit @typed is some(typed) { typed.digits = none }
 
   // News of a ruling would seem to be about the new round's game.
   if @notice is some(notice) and not notice.is_error { @notice = none }
 }
 
+// Whether the key may have been typed before `margin` after this change on the screen. A change
+// that's dated in the future is from before the clock was set back.
+fn App.may_precede(self, change: Moment?, margin: Duration, now: Moment) -> Bool {
+  change is some(time) and time <= now and @key_time.earliest < time + margin
+}
+
 pub fn App.is_ignoring_keys(self, now: Moment) -> Bool {
-  @ignoring_since is some(since) and since <= now < since + queue_time
+  @may_precede(@followed_at, unseen_time, now)
 }
 
-// No key can be read during a wait for the disk, so that isn't part of `queue_time`.
-pub fn App.note_wait(edit self, began: Moment, now: Moment) {
-  if @is_ignoring_keys(began) {
-    @ignoring_since = @ignoring_since.map(since => since + (now - began))
-  }
-}
-
-pub fn App.ignore_key(edit self, now: Moment) {
-  @ignoring_since = now
+pub fn App.ignore_key(edit self, is_digit: Bool) {
+  if is_digit { @typed = Typed { digits: none, at: @key_time } }
   @notice = Notice {
     text: "Round {@followed} started as you typed, so your last keys were ignored.",
     is_error: true,
@@ -113,39 +135,46 @@ pub fn App.take_keys_again(edit self) { (@has_lost_keys, @notice) = (false, none
 
 pub fn App.open_next_round(edit self) { (@dialog, @notice) = (some(:next_round(none)), none) }
 
-pub fn App.set_start_back(edit self, minutes: Int, now: Moment) {
-  from = if minutes == 0 { none } else { some(now - 1m * minutes) }
+pub fn App.set_start_back(edit self, minutes: Int) {
+  from = if minutes == 0 { none } else { some(@key_time.latest - 1m * minutes) }
   (@dialog, @notice) = (some(:next_round(from)), none)
 }
 
 // The dialog stays open until the round has started, since it has room for all of a long refusal.
 pub fn App.ask_to_start(edit self, start: Start) { @request = :start(start) }
 
+// Returns the digits that the key adds to, or none if that can't be told.
+fn App.earlier_digits(self) -> Text? {
+  typed = @typed else return ""
+  if @key_time.earliest - typed.at.latest > typing_gap { return "" }
+  if 0s <= @key_time.latest - typed.at.earliest <= typing_gap { typed.digits } else { none }
+}
+
 pub fn App.type_digit(edit self, digit: Char, now: Moment) {
-  earlier = if @typed is some(typed) and now - typed.at <= typing_gap { typed.digits } else { "" }
-  digits = "{earlier}{digit}"
+  known = @earlier_digits().map(earlier => "{earlier}{digit}")
+  @typed = Typed { digits: known, at: @key_time }
+  digits = known else return @lose_board(now)
   numbers = @day.pairings_of(@shown).map(pairing => pairing.board)
-  @select(numbers.first_where(number => "{number}" == digits))
-  @typed = Typed { digits, at: now }
-  if @selected is none { @miss = :no_such_board(digits) }
+  @select(numbers.first_where(number => "{number}" == digits), now)
+  if @selected is none { @missing = "There's no board {digits}." }
 
   // The beginning of a board's number is only a mistake if no more digits come.
-  if not numbers.any(number => "{number}".starts_with(digits)) { @report_miss() }
+  if not numbers.any(number => "{number}".starts_with(digits)) { @report_missing() }
 }
 
 pub fn App.end_number(edit self) {
-  if @typed.take() is not none { @report_miss() }
+  if @typed.take() is not none { @report_missing() }
 }
 
-pub fn App.report_miss(edit self) {
-  if @miss is some(miss) { @notice = Notice { text: miss.message(), is_error: true } }
+pub fn App.report_missing(edit self) {
+  if @missing is some(text) { @notice = Notice { text, is_error: true } }
 }
 
 // Returns the board that a key acts on, or else tells the manager to choose one.
 fn App.target(edit self) -> BoardNumber? {
   if @selected is none {
     advice = "Choose a board first, by its number or the arrows."
-    text = if @miss is some(miss) { "{miss.message()} {advice}" } else { advice }
+    text = if @missing is some(reason) { "{reason} {advice}" } else { advice }
     @notice = Notice { text, is_error: true }
   }
 

@@ -211,7 +211,7 @@ pub fn next_round_dialog(edit state: App, from: Moment?, local: Zone, now: Momen
       :fault(reason) => ui.text("No pairings: {reason}", style: Style { color: :red })
     }
 
-    start_keys(edit state, start, now)
+    start_keys(edit state, start)
   })
 }
 
@@ -223,9 +223,9 @@ fn earlier_start(today: Day, from: Moment, local: Zone, now: Moment) -> Text {
   "{opening} Pressed since then: {wording.boards(pressed)}."
 }
 
-fn start_keys(edit state: App, start: Start, now: Moment) {
+fn start_keys(edit state: App, start: Start) {
   for minutes, digit in "0123456789".char_list() {
-    if ui.is_pressed(:char(digit)) { state.set_start_back(minutes, now) }
+    if ui.is_pressed(:char(digit)) { state.set_start_back(minutes) }
   }
 
   if ui.is_pressed(:enter, help: "start it, for good") { state.ask_to_start(start) }

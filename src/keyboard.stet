@@ -3,9 +3,9 @@ import screen_io { ScreenIo }
 import system { Stdin }
 import tasks
 import extra/tui
-import ./strokes { Stroke }
+import ./strokes { KeyTime, Stroke }
 
-// How long each read waits for a key.
+// How long each read waits for a key. One that finds none shows that the next key came later.
 const read_wait = 20ms
 
 // A terminal holds no more than this, so one read takes all that has been typed.
@@ -13,14 +13,20 @@ const max_read_bytes = 1 << 16
 
 const arrived = tasks.Notify.new()
 
-pub shared port Keys = Backlog { add, close, take_bytes }
+pub shared port Keys = Backlog { add, close, take_bytes, take_time }
 
-pub type Backlog { unread: List<u8> = [], is_closed: Bool = false }
+pub type Backlog {
+  unread: List<u8> = [],
+  // The keys that the view hasn't yet asked about.
+  times: Deque<(tui.Event, KeyTime)> = Deque(),
+  is_closed: Bool = false,
+}
 
 pub fn Backlog.new() -> Backlog { Backlog {} }
 
-fn Backlog.add(edit self, stroke: Stroke) {
+fn Backlog.add(edit self, stroke: Stroke, time: KeyTime) {
   @unread.extend(stroke.bytes)
+  @times.push_back((stroke.event, time))
   arrived.wake_all()
 }
 
@@ -37,6 +43,20 @@ fn Backlog.take_bytes(edit self, max_bytes: Size) -> ScreenIo.read? {
 
   rest = @unread.split_off(min(max_bytes, @unread.size))
   :bytes(replace(edit @unread, rest))
+}
+
+// This skips any keys that the view wasn't given, such as one that only redraws the screen.
+fn Backlog.take_time(edit self, key: tui.Event) -> KeyTime? {
+  while @times.pop_front() is some((event, time)) {
+    if event == key { return time }
+  }
+
+  none
+}
+
+// Returns when the view's next key was typed. Call it once for each.
+pub fn time_of(key: tui.Event) -> KeyTime {
+  Keys.take_time(key) else panic("the view's keys all come from the backlog")
 }
 
 // This is the same terminal, with its keys taken from the backlog.
@@ -61,20 +81,25 @@ pub fn listen() {
 }
 
 fn read_keys() {
-  var parser = tui.InputParser.new(max_read_bytes), read_at = Clock.now()
+  var parser = tui.InputParser.new(max_read_bytes)
+  var time = KeyTime { earliest: Clock.now(), latest: Clock.now() }
   while not tasks.is_canceled() {
     began = Clock.now()
     match tasks.limit_waits(read_wait, () => Stdin.read(max_read_bytes)) {
       :ok(bytes) => {
         parser.push(bytes)
-        read_at = Clock.now()
+        time.latest = Clock.now()
       }
-      :timed_out => if parser.next_timeout() is some(wait) and began - read_at >= wait {
+      :timed_out => if parser.next_timeout() is some(wait) and began - time.latest >= wait {
         parser.flush()
       }
       :closed | :failed(_) | :canceled | :malformed => return
     }
 
-    for stroke in strokes.take_all(edit parser) { Keys.add(stroke) }
+    for stroke in strokes.take_all(edit parser) { Keys.add(stroke, time) }
+
+    // The program may have been held up during the read, so only its beginning is known to be
+    // clear.
+    if not parser.is_waiting() { time.earliest = began }
   }
 }

@@ -51,13 +51,11 @@ fn catch_up(setup: Setup, edit current: Day) {
 
 fn run_pass(setup: Setup, edit state: App) {
   if ui.every("tick", tick) {
-    began = Clock.now()
     catch_up(setup, edit state.day)
-    state.note_wait(began, Clock.now())
     state.follow_start(Clock.now())
   }
 
-  view.show(edit state, setup.past, setup.local, Clock.now())
+  view.show(edit state, setup.past, setup.local, Clock.now(), keyboard.time_of)
   state.carry_out((edit current, request) => attempt(setup.path, edit current, request))
   state.follow_start(Clock.now())
 }

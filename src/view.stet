@@ -10,21 +10,27 @@ import ./estimate { Estimate, History }
 import ./layout { Direction }
 import ./results { PastFiles }
 import ./round { Standing }
-import ./strokes
+import ./strokes { KeyTime }
 import ./urgency { Urgency, urgency_of }
 import ./wording
 
 const notice_time = 5s
 
 // This runs again after every key or timer, so the state is only changed inside a handler.
-pub fn show(edit state: App, past: PastFiles, local: Zone, now: Moment) {
+pub fn show(
+  edit state: App,
+  past: PastFiles,
+  local: Zone,
+  now: Moment,
+  time_of: fn(tui.Event) -> KeyTime,
+) {
   all = state.day.standings(now)
   current = all.filter(standing => not standing.is_round_over)
   standings = urgency.in_wall_order(all.filter(standing => standing.round == state.shown))
   header(state, current, past.history_for(state.followed, all), local, now)
   ui.with_size((width, height) => wall(edit state, standings, width, height, now))
   footer(edit state, reminders(all), now)
-  keys(edit state, now)
+  keys(edit state, now, time_of)
 
   chosen = standings.first_where(standing => some(standing.pairing.board) == state.selected)
   match (state.dialog, chosen) {
@@ -39,9 +45,11 @@ pub fn show(edit state: App, past: PastFiles, local: Zone, now: Moment) {
 
 const help = "0-9 ←↑↓→ board  p pause  c presses  r result  n next round  [ ] rounds  q quit"
 
-fn keys(edit state: App, now: Moment) {
+fn keys(edit state: App, now: Moment, time_of: fn(tui.Event) -> KeyTime) {
   ui.intercept_keys(event => {
-    if event is not :key(:char('0'..='9'), :plain) { state.end_number() }
+    state.key_time = time_of(event)
+    is_digit = event is :key(:char('0'..='9'), :plain)
+    if not is_digit { state.end_number() }
     is_harmless = event is :key(:char('q'), _) | :key(_, :ctrl)
     if is_harmless { return false }
     if event == :key(:char(strokes.garbled), :plain) {
@@ -49,7 +57,7 @@ fn keys(edit state: App, now: Moment) {
     } else if state.has_lost_keys {
       if event is :key(:char(' '), _) { state.take_keys_again() }
     } else if state.is_ignoring_keys(now) {
-      state.ignore_key(now)
+      state.ignore_key(is_digit)
     } else {
       return false
     }
@@ -61,11 +69,11 @@ fn keys(edit state: App, now: Moment) {
     if ui.is_pressed(:char(digit)) { state.type_digit(digit, now) }
   }
 
-  if state.typed is some(typed) and ui.after("number {typed.digits} {typed.at}", typing_gap) {
-    state.report_miss()
+  if state.typed is some(typed) and ui.after("number {typed.at.latest}", typing_gap) {
+    state.report_missing()
   }
 
-  if ui.is_pressed(:escape) { state.select(none) }
+  if ui.is_pressed(:escape) { state.select(none, now) }
   if ui.is_pressed(:char('p')) { state.toggle_pause(now) }
   if ui.is_pressed(:char('r')) { state.open_result() }
   if ui.is_pressed(:char('c')) { state.open_presses(now) }
@@ -75,10 +83,13 @@ fn keys(edit state: App, now: Moment) {
   if ui.is_pressed(:char('q')) { ui.quit() }
 }
 
+const unsure_warning = "The wall can't tell which board some keys meant. Type its number again."
+
 // This has two rows, so the help gives way while there's both a notice and a problem.
 fn footer(edit state: App, to_rule_on: [Text], now: Moment) {
   error = Style { color: :red, bold: true }
-  problems = state.day.problems + to_rule_on
+  var problems = state.day.problems + to_rule_on
+  if state.unsure_since is not none { problems.push(unsure_warning) }
   problem = wording.in_turn(problems, now)
   has_notice = state.notice is not none
   if state.notice is some(notice) {
@@ -184,12 +195,15 @@ table arrow_key(direction: Direction) -> tui.Key {
 }
 
 fn wall(edit state: App, standings: [Standing], width: Size, height: Size, now: Moment) {
+  order = standings.map(standing => standing.pairing.board)
+  if ui.has_changed("order of round {state.shown}", "{order}") { state.cards_moved_at = now }
+
   slots = layout.arrange(standings.size, width, height)
   selected = standings.find_where(standing => some(standing.pairing.board) == state.selected)
   for direction in Direction.all {
     if ui.is_pressed(arrow_key(direction)) and not standings.is_empty() {
       next = if selected is some(place) { layout.neighbor(slots, place, direction) } else { 0 }
-      state.select(standings[next].pairing.board)
+      state.select_by_arrow(standings[next].pairing.board, now)
     }
   }
 

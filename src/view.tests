@@ -19,7 +19,14 @@ const right = "\x1b[C"
 const left = "\x1b[D"
 const escape = "\x1b"
 
-type Wall { state: App, session: ui.Session, now: Moment, past: List<PastGame> = [] }
+type Wall {
+  state: App,
+  session: ui.Session,
+  now: Moment,
+  past: List<PastGame> = [],
+  // When the keys were typed, if that isn't now.
+  key_time: KeyTime? = none,
+}
 
 fn wall_of(boards: [Board], seconds: Int, size: (Int, Int) = (80, 24)) -> Wall {
   Wall { state: App { day: day_of(boards) }, session: ui.Session.new(size), now: at(seconds) }
@@ -33,7 +40,8 @@ fn start_round(edit current: Day, start: Start) {
 fn Wall.screen(edit self) -> Text {
   @state.follow_start(@now)
   frame = @session.render((edit provider) => with ui.View = edit provider {
-    show(edit @state, PastFiles { others: History.new(@past) }, Zone.new_utc(), @now)
+    time = @key_time else KeyTime { earliest: @now, latest: @now }
+    show(edit @state, PastFiles { others: History.new(@past) }, Zone.new_utc(), @now, _ => time)
     @state.carry_out((edit current, request) => {
       match request {
         :rule(ruling) => current.rule(ruling) catch refusal { return "{refusal.message}" }
@@ -978,4 +986,56 @@ test "a refusal that's too long for the foot of the wall fits in the fullest dia
   expect screen.count("▲Sato △Ito 15m+30s") == 20
   expect screen.contains("and its end") and screen.contains("close")
   expect not shown.type_keys("0").contains("reason")
+}
+
+// Handles keys that were typed between these two times, in milliseconds.
+fn Wall.type_between(edit self, earliest: Int, latest: Int, keys: Str) -> Text {
+  _ = @screen()
+  @key_time = KeyTime { earliest: at(0) + 1ms * earliest, latest: at(0) + 1ms * latest }
+  screen = @type_keys(keys)
+  @key_time = none
+  screen
+}
+
+test "digits that waited make the number that they would have, or none if their gap isn't known" {
+  var shown = wall_of(twenty_boards(), 20)
+  (earliest, latest, board) =
+    each<(Int, Int, Int?)>((400, 1500, 12), (400, 1501, none), (1600, 9000, none), (1601, 9000, 2))
+
+  _ = shown.type_between(0, 100, "1")
+  expect shown.type_between(earliest, latest, "2").contains("can't tell") == (board is none)
+  expect shown.state.selected == board
+}
+
+test "the wall says that it couldn't tell a board until the manager has seen that and chosen" {
+  var shown = wall_of(twenty_boards(), 20)
+  _ = shown.type_between(0, 9000, "112p{right}p")
+  expect shown.ruled_boards().is_empty()
+  expect shown.type_between(9000, 9020, "5p").contains("can't tell") and shown.ruled_boards() == [5]
+  expect not shown.type_keys(each("7", escape, right)).contains("can't tell")
+}
+
+test "an arrow that waited chooses no board if the cards have moved since, and nor does the next" {
+  var shown = wall_of([board_with(1, "10m", [0]), board_with(2, "2m", [0])], 50)
+  _ = shown.type_keys("1")
+  has_moved = each(false, true)
+  shown.wait(if has_moved { 11s } else { 9s })
+  expect shown.type_between(51_000, 51_020, right).contains("can't tell") == has_moved
+  _ = shown.type_keys("{right}p")
+  expect shown.ruled_boards() == if has_moved { [] } else { [2] }
+}
+
+test "a number that another wall's start cuts in two chooses no board" {
+  var shown = wall_for(first_round(), 100)
+  is_ignored = each(false, true)
+  if not is_ignored { _ = shown.type_keys("1") }
+  start_round(edit shown.state.day, start_at(100))
+  _ = shown.type_keys(if is_ignored { "1" } else { "" })
+  expect shown.type_slowly("3p").contains("can't tell") and shown.state.day.rulings.size == 2
+  expect shown.type_slowly("3p").contains("Board 3: paused.")
+}
+
+test "a digit that waited sets the start back from when it was typed" {
+  var shown = wall_for(called_round(), 1059)
+  expect shown.type_between(1_049_980, 1_050_000, "n1").contains("Start from 00:16:30.")
 }
