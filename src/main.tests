@@ -529,6 +529,21 @@ test "a wait for the disk doesn't join two numbers" with scenarios {
   })
 }
 
+test "two numbers aren't joined while a wall opens on a slow disk" with scenarios {
+  scenarios.run(main, autostart: false, () => {
+    write_file("round/boards.csv", pairings_file(boards_up_to(20)))
+    write_file("round/rulings.json", `{"rulings":[]}`)
+    press_on(boards_up_to(20), :gote)
+    set_disk_fault(:slow(250ms))
+    wall = start_command("round", has_terminal: true)
+    type_slowly(wall, "1")
+    _ = tasks.sleep(3s)
+    type_slowly(wall, "2p")
+    _ = tasks.sleep(15s)
+    expect_ruled_or_told(wall, [(1, 2)])
+  })
+}
+
 test "an arrow that waits for the disk isn't aimed at cards that have moved since" with scenarios {
   scenarios.run(main, autostart: false, () => {
     wall = wall_in_play(boards_up_to(20))
