@@ -71,18 +71,18 @@ pub Buffered is ScreenIo {
   }
 }
 
-// Fills the backlog until it's canceled.
-pub fn listen() {
-  read_keys()
+// Fills the backlog until it's canceled. Keys may have been waiting `since` an earlier time.
+pub fn listen(since: Moment) {
+  read_keys(since)
   Keys.close()
 
   // If this task ended, that would cancel the view before it had taken the last keys.
   _ = tasks.sleep(forever)
 }
 
-fn read_keys() {
+fn read_keys(since: Moment) {
   var parser = tui.InputParser.new(max_read_bytes)
-  var time = KeyTime { earliest: Clock.now(), latest: Clock.now() }
+  var time = KeyTime { earliest: since, latest: since }
   while not tasks.is_canceled() {
     began = Clock.now()
     match tasks.limit_waits(read_wait, () => Stdin.read(max_read_bytes)) {

@@ -18,7 +18,7 @@ fn main() -> u8 {
           })
         })
       },
-      listen,
+      () => listen(Clock.now()),
     )
   }) catch _ {
     return 1

@@ -29,7 +29,7 @@ data Options {
 Options is cli.Cli { round as "ROUND", past as "PAST" }
 
 // What stays the same while the wall is open.
-data Setup { path: Path, past: PastFiles, local: Zone, is_demo: Bool }
+data Setup { path: Path, past: PastFiles, local: Zone, is_demo: Bool, opened_at: Moment }
 
 // How often the logs are read and the clocks are redrawn. No result depends on it.
 const tick = 200ms
@@ -94,7 +94,7 @@ fn run_view(setup: Setup, edit state: App) -> ui.Ending {
 fn run_on_screen(setup: Setup, edit state: App) -> ui.Ending {
   (ending, received) = terminal.full_screen(time_to_stop, screen => with ScreenIo = screen.io() {
     with Keys = keyboard.Backlog() {
-      tasks.cancel_when(() => run_view(setup, edit state), keyboard.listen)
+      tasks.cancel_when(() => run_view(setup, edit state), () => keyboard.listen(setup.opened_at))
     }
   })
 
@@ -104,7 +104,7 @@ fn run_on_screen(setup: Setup, edit state: App) -> ui.Ending {
 }
 
 fn prepare(options: Options) -> (Setup, App) {
-  path = options.round.path()
+  (path, opened_at) = (options.round.path(), Clock.now())
   var past = options.past.map(file => file.path())
   if options.demo { past.push(demo.create(path, Clock.now())) }
   setup = Setup {
@@ -112,6 +112,7 @@ fn prepare(options: Options) -> (Setup, App) {
     past: folder.load_past(path, past),
     local: zone.local(system.time_zone()),
     is_demo: options.demo,
+    opened_at,
   }
 
   loaded = folder.load(path)
