@@ -953,6 +953,32 @@ test "the dialog judges the games as they stood at the chosen time" {
   expect shown.cards_at(1060).contains("▲Ito 9:50 △Abe ▸9:10")
 }
 
+// Board 2's game began at 1000, long after board 1's had ended. Round 2 has these boards.
+fn wall_with_late_game(next: [Int]) -> Wall {
+  var finished = board_with(1, "10m", [])
+  rule(edit finished, 45, :record(:win(:sente)))
+  var shown = wall_of([finished, board_with(2, "10m", [1000, 1020, 1040])], 1050)
+  shown.state.day.upcoming = :pairings(next.map(number => board_with(number, "10m", []).pairing))
+  shown
+}
+
+test "a start can't be set back over a game in play on a board that isn't in the new round" {
+  var shown = wall_with_late_game([1])
+  screen = shown.type_keys("n1")
+  expect screen.contains("it can't start from then, as it would drop the game on board 2.")
+  expect not screen.contains("Not started")
+  expect shown.type_keys("\r").lines()[22].ends_with("board 2.")
+  expect shown.type_when(1060, escape).starts_with(" Round 1  ")
+  expect shown.cards().contains("2 ▲Sato ▸9:20 △Ito 9:40 move 3")
+}
+
+test "a game in play goes on in the new round, if that has its board" {
+  var shown = wall_with_late_game([1, 2])
+  expect shown.type_keys("n1\r").contains("Round 2: started.")
+    and shown.state.day.starts == [at(990)]
+  expect shown.cards_at(1060).contains("2 ▲Sato ▸9:20 △Ito 9:40 move 3")
+}
+
 test "a start from before a ruling is refused, and its time stays set" {
   var shown = wall_for(first_round(), 100)
   screen = shown.type_keys("n1\r")
