@@ -1,4 +1,4 @@
-import ./board { Ruling }
+import ./board { Action, Ruling }
 import ./samples {
   at, called_round, deliver, first_round, log_text, minute_before, start_at, two_rounds,
 }
@@ -74,4 +74,25 @@ test "a start can't be set back over a result on a board that isn't in the new r
   expect obstacle(today, minute_before(1039)) is none
   expect obstacle(today, minute_before(1040)) == :loses_result([2])
   expect obstacle(today, minute_before(1060)) == :unfinished([2])
+}
+
+type Second = Int where 0 <= it <= 12
+type FewSeconds = List<Second> where it.size <= 4
+
+test "a start drops no game that the wall shows as begun on a board that the new round leaves out" (
+  seconds: FewSeconds,
+  actions: [(Second, Action); 2],
+  from: Second,
+  asked: Second,
+) {
+  // These are tens of seconds, and board 2 isn't in round 2.
+  var today = after_sitting_out(2, seconds.map(second => 1000 + 10 * second))
+  for (second, action) in actions {
+    today.rule(Ruling { at: at(1000 + 10 * second), board: 2, action }) catch _ {}
+  }
+
+  start = Start { ..start_at(1000 + 10 * asked), at: at(1000 + 10 * min(from, asked)) }
+  shown = today.standings(start.asked)[1].game
+  begin(edit today, start) catch _ { return }
+  expect today.standings(start.asked)[1].game.started == shown.started
 }
