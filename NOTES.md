@@ -13,7 +13,7 @@ None.
 7. **The estimate uses only past games that lasted longer than this one has,** and says so when there are none.
 8. **A struck-out press has no effect on any clock, result or estimate,** even after a restart or on another wall.
 9. **Every press belongs to exactly one round, by its stamp alone,** and no press or ruling of one round changes a clock or a result in another.
-10. **Starting a round loses no press, ruling or result.** After a power cut, or on two walls at once, it has started once or not at all.
+10. **Starting a round loses no press, ruling or result,** and never drops a game that the wall shows in play on a board that the new round leaves out. After a power cut, or on two walls at once, it has started once or not at all.
 11. **A ruling only ever goes to the game that was on my screen,** and to the board and round that I typed, or to none, however slow the disk is.
 12. **A new round's clocks count from when the players started them,** so long as the start that I chose is before that. They're the same on every wall, and after a restart.
 
@@ -54,7 +54,7 @@ None.
 ### Rounds
 - A round starts with its file as it is when Enter is pressed. The dialog follows the file, and stays open if the start is refused.
 - A start from an earlier time is judged by the games as they stood at that time, and so are the boards that the dialog names as not started. It can't be before a ruling, or before the current round's start.
-- Presses since that time may have made a game, and even a loss on time, on a board that hadn't played. If the board is in the new round, they become its new game. If it isn't, they're in no game, so the start is refused if that would lose a result.
+- Presses since that time may have made a game, and even a loss on time, on a board that hadn't played. If the board is in the new round, they become its new game. If it isn't, they'd be in no game, so the start is refused, whether or not that game is decided. The dialog then doesn't name the board as not started, and gives it as the reason if there's no other.
 - The chosen time isn't rounded, though it's shown to the second. The dialog doesn't name a board for a press at that very instant, or for one that's dated in the future. While the round's file is faulty, it shows just the time.
 - If the dialog has no other reason to show, it gives the one for the last refusal, until a digit is typed.
 - A wall reads and copies the logs of the next round's boards too, while that round's file is sound.

@@ -719,7 +719,7 @@ test "a start from an earlier time is judged by the rulings and the file as they
   var desk = load("round"), hall = load("round")
   make_ruling("round", edit desk, ruling_at(45, :record(:draw), 1))
   write("round-2.csv", round_1)
-  expect start_round("round", edit desk, minute_before(1050)) fails Obstacle.loses_result([3])
+  expect start_round("round", edit desk, minute_before(1050)) fails Obstacle.drops_games([3])
 
   write("round-2.csv", round_2)
   make_ruling("round", edit hall, ruling_at(1000, :record(:draw), 2))

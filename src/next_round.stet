@@ -18,7 +18,7 @@ pub type Obstacle =
   | before_ruling
   | unfinished(List<BoardNumber>)
   | none_finished
-  | loses_result(List<BoardNumber>)
+  | drops_games(List<BoardNumber>)
 
 pub fn Obstacle.message(self) -> Text {
   match self {
@@ -28,8 +28,9 @@ pub fn Obstacle.message(self) -> Text {
     :before_ruling => "it can't start from then, as a ruling is dated later."
     :unfinished(boards) => "it can't start. Not finished: {wording.boards(boards)}."
     :none_finished => "it can't start, as no game of the current round is finished."
-    :loses_result(boards) => {
-      "it can't start from then, as {wording.boards(boards)} would lose a result."
+    :drops_games(boards) => {
+      games = if boards.size == 1 { "game" } else { "games" }
+      "it can't start from then, as it would drop the {games} on {wording.boards(boards)}."
     }
   }
 }
@@ -72,22 +73,20 @@ spec fn is_settled(game: Game) -> Bool {
   game.hold is :ended(outcome) and game.status() == :over(outcome)
 }
 
-// The game was played out after this time, on a board that the next round has no game for.
+// The game began after this time, on a board that the next round has no game for.
 spec fn is_stranded(today: Day, standing: Standing, time: Moment) -> Bool {
-  standing.game.status() is :over(_)
-    and (standing.game.started is some(started) and started > time)
+  (standing.game.started is some(started) and started > time)
     and (today.upcoming is :pairings(next)
       and every pairing in next { pairing.board != standing.pairing.board })
 }
 
-// Returns the boards whose result would go, along with its presses, into no game at all.
-fn stranded_results(today: Day, standings: [Standing], from: Moment) -> List<BoardNumber> {
+// Returns the boards whose game's presses would go into no game at all.
+pub fn stranded_games(today: Day, standings: [Standing], from: Moment) -> List<BoardNumber> {
   claim result.is_empty() == not standings.any(each => is_stranded(today, each, from))
 
   :pairings(next) = today.upcoming else return []
   standings
     .filter(each => each.game.started is some(started) and started > from)
-    .filter(each => each.game.status() is :over(_))
     .filter(each => not next.any(pairing => pairing.board == each.pairing.board))
     .map(each => each.pairing.board)
 }
@@ -101,7 +100,7 @@ pub fn obstacle(today: Day, start: Start) -> Obstacle? {
 
   // The next round can start exactly when nothing is dated later, every game of the current one
   // that has started is finished, and at least one game is. If it's from an earlier time, it also
-  // mustn't strand a result.
+  // mustn't strand a game.
   spec games = today.round(today.current_round(), start.at).standings(start.at)
   claim (result is none)
     == (start.round == today.starts.size + 2
@@ -132,8 +131,8 @@ pub fn obstacle(today: Day, start: Start) -> Obstacle? {
   if start.asked <= start.at { return none }
 
   latest = today.round(today.current_round(), start.asked).standings(start.asked)
-  stranded = stranded_results(today, latest, start.at)
-  if stranded.is_empty() { none } else { :loses_result(stranded) }
+  stranded = stranded_games(today, latest, start.at)
+  if stranded.is_empty() { none } else { :drops_games(stranded) }
 }
 
 // Fails with an Obstacle if the round can't start.

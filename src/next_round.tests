@@ -69,10 +69,10 @@ test "a new game on a board that sat out doesn't hold up a start from before it"
   expect unplayed(today.standings(at(1050))) == [1]
 }
 
-test "a start can't be set back over a result on a board that isn't in the new round" {
+test "a start can't be set back over a game on a board that isn't in the new round" {
   today = after_sitting_out(2, [1000, 1040])
-  expect obstacle(today, minute_before(1039)) is none
-  expect obstacle(today, minute_before(1040)) == :loses_result([2])
+  expect obstacle(today, minute_before(999)) is none
+  expect obstacle(today, minute_before(each(1000, 1039, 1040, 1059))) == :drops_games([2])
   expect obstacle(today, minute_before(1060)) == :unfinished([2])
 }
 
