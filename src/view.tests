@@ -781,6 +781,16 @@ test "a late log disputes an earlier round's game, and the wall says so until it
   expect shown.results().contains("2,Abe,Ono,0m+30s,gote won,40,1\n")
 }
 
+test "pausing is only offered in the current round, and trying it in another says why not" {
+  var shown = wall_for(two_rounds(), 150)
+  keys = each("1", "1r", "1c")
+  expect shown.type_keys(keys).count("p pause") == if keys == "1" { 1 } else { 2 }
+  _ = shown.type_keys(escape)
+  screen = shown.type_keys("[{keys}")
+  expect screen.starts_with(" Round 1 is over") and not screen.contains("p pause")
+  expect shown.type_keys("p").contains("Round 1, board 1: its round is over")
+}
+
 test "an earlier round's game that would be in play again has no result until it's given one" {
   var shown = wall_for(two_rounds(), each(150, 1000))
   deliver(edit shown.state.day, 2, log_text([0, 29, 50, 70, 90]))
