@@ -83,6 +83,8 @@ fn App.go_to(edit self, round: RoundNumber) {
   (@shown, @selected, @missing, @dialog) = (round, none, none, none)
 }
 
+pub fn App.is_on_earlier_round(self) -> Bool { @shown < @followed }
+
 pub fn App.step_round(edit self, step: Int) {
   if RoundNumber.of(@shown + step) is some(round) and round <= @followed {
     @go_to(round)

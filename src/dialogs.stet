@@ -179,7 +179,8 @@ fn comparison(name: Str, before: Str, after: Str, style: Style) {
 
 // The clocks keep running behind a dialog, so the board can be paused from inside it.
 fn common_keys(edit state: App, now: Moment) {
-  if ui.is_pressed(:char('p'), help: "pause or resume") { state.toggle_pause(now) }
+  help = if state.is_on_earlier_round() { "" } else { "pause or resume" }
+  if ui.is_pressed(:char('p'), help: help) { state.toggle_pause(now) }
   if ui.is_pressed(:escape, help: "close") { state.dialog = none }
   ui.label("")
   ui.key_help()

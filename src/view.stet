@@ -43,7 +43,10 @@ pub fn show(
   }
 }
 
-const help = "0-9 ←↑↓→ board  p pause  c presses  r result  n next round  [ ] rounds  q quit"
+fn help(state: App) -> Text {
+  pause = if state.is_on_earlier_round() { "" } else { "p pause  " }
+  "0-9 ←↑↓→ board  {pause}c presses  r result  n next round  [ ] rounds  q quit"
+}
 
 fn keys(edit state: App, now: Moment, time_of: fn(tui.Event) -> KeyTime) {
   ui.intercept_keys(event => {
@@ -102,12 +105,12 @@ fn footer(edit state: App, to_rule_on: [Text], now: Moment) {
   }
 
   if problem is some(text) { ui.label(" {text}", style: error) }
-  if problem is none or not has_notice { ui.label(" {help}", style: Style { dim: true }) }
+  if problem is none or not has_notice { ui.label(" {help(state)}", style: Style { dim: true }) }
 }
 
 // The counts and the estimate are the current round's, whichever round is shown.
 fn header(state: App, current: [Standing], history: History, local: Zone, now: Moment) {
-  is_earlier = state.shown < state.followed
+  is_earlier = state.is_on_earlier_round()
   ui.row(gap: 2, () => {
     if is_earlier {
       ui.label(" Round {state.shown} is over ", style: Style { bold: true, reverse: true })
