@@ -154,7 +154,6 @@ pub proof fn a_result_taken_back_was_a_pause(
     prove events_at(reopened, now) == past + [ended] + presses + [Event { at: now, what: :reopen }]
     second_sheet_is_paused(control, past, ended, pause, presses, canceled_at(board, now))
     watch = stopwatch_after(events_at(paused, now)).run_to(now)
-    prove events_at(paused, now) == past + [pause] + presses
     prove events_at(reopened, now)[..events_at(reopened, now).size - 1] == past + [ended] + presses
     prove sheet_at(reopened, now) == sheet_at(paused, now)
     prove stopwatch_after(events_at(reopened, now)).run_to(now) == watch

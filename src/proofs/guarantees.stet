@@ -334,7 +334,6 @@ proof fn second_sheet_is_paused(
     earlier = presses[..presses.size - 1]
     second_sheet_is_paused(control, past, ended, pause, earlier, canceled)
     prove recorded[..recorded.size - 1] == past + [ended] + earlier
-    prove paused[..paused.size - 1] == past + [pause] + earlier
   }
 }
 
@@ -450,6 +449,5 @@ proof fn unruled_game_runs(board: Board, first: Press, now: Moment) {
   prove log_at(board, now) == board.log.presses
 
   presses_cut(board.log.presses, now)
-  prove presses_by(board.log.presses, now).first() == first
   presses_stop_no_watch(events_at(board, now))
 }
