@@ -64,11 +64,14 @@ fn main() {
     ("c\r", "move 4999"),
     ("c{end_key}x", "move 4998"),
     ("rs", "1 of 20 finished"),
+    ("ro", "0 of 20 finished"),
     (results[..], "The round is over."),
     ("n9", "17, 18, 19, 20."),
     ("\r", "\n Round 2: it can't start from then"),
     ("0\r", "Round 2: started."),
     ("[2rd", "Round 1, board 2: recorded"),
+    ("\x1b]", " Round 2  "),
+    ("\x1b[13rg", "Round 1, board 13: recorded"),
   ]
 
   for (keys, text) in steps {
