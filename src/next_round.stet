@@ -123,6 +123,9 @@ pub fn obstacle(today: Day, start: Start) -> Obstacle? {
   standings = ending.standings(start.at)
   prove standings == games
   unfinished = standings.filter(each => each.game.started is not none and not is_finished(each))
+  prove unfinished.is_empty()
+    == games.all(each => each.game.started is none or is_settled(each.game))
+  prove standings.any(is_finished) == games.any(each => is_settled(each.game))
   if not unfinished.is_empty() {
     return :unfinished(unfinished.map(each => each.pairing.board))
   }
