@@ -544,6 +544,22 @@ test "two numbers aren't joined while a wall opens on a slow disk" with scenario
   })
 }
 
+test "a number that waits for the disk closes a board's dialog, and its board isn't resumed"
+    with scenarios {
+  scenarios.run(main, autostart: false, () => {
+    wall = wall_in_play(boards_up_to(20))
+    press_on(boards_up_to(20), :sente)
+    _ = tasks.sleep(1s)
+    set_disk_fault(:slow(50ms))
+    type_slowly(wall, "5pc")
+    press_on(boards_up_to(20), :gote)
+    type_slowly(wall, "12p")
+    _ = tasks.sleep(5s)
+    expect ruled_games() == [(1, 5), (1, 12)]
+    expect screen(wall).contains(" 5 PAUSED") and screen(wall).contains("12 PAUSED")
+  })
+}
+
 test "an arrow that waits for the disk isn't aimed at cards that have moved since" with scenarios {
   scenarios.run(main, autostart: false, () => {
     wall = wall_in_play(boards_up_to(20))

@@ -1075,3 +1075,108 @@ test "a digit that waited sets the start back from when it was typed" {
   var shown = wall_for(called_round(), 1059)
   expect shown.type_between(1_049_980, 1_050_000, "n1").contains("Start from 00:16:30.")
 }
+
+// Twenty boards are in play in this round, and sente won on board 3 of any round before it.
+fn busy_wall(round: RoundNumber = 1) -> Wall {
+  boards = List.filled_by(20, index => board_with(index + 1, "15m+30s", [200, 210]))
+  var today = day_of(boards)
+  pairings = boards.map(each => each.pairing)
+  for earlier in 1..round {
+    today.rulings.push(Ruling { at: at(earlier), round: earlier, board: 3, action: sente_wins })
+    today.starts.push(at(earlier))
+    today.pairings[earlier + 1] = pairings
+  }
+
+  var shown = wall_for(today, 300)
+  shown.state.day.upcoming = :pairings(pairings)
+  shown
+}
+
+const sente_wins: Action = :record(:win(:sente))
+
+// Types these keys 0.3 seconds apart, and returns the round, board and action of each new ruling.
+fn Wall.rulings_from(edit self, keys: Str) -> List<(Int, Int, Action)> {
+  before = @state.day.rulings.size
+  for key in keys.chars {
+    @wait(300ms)
+    _ = @type_keys(match key {
+      '←' => left
+      '→' => right
+      '↑' => up
+      '↓' => down
+      else => "{key}"
+    })
+  }
+
+  @state.day.rulings[before..].map(ruling => (Int(ruling.round), Int(ruling.board), ruling.action))
+}
+
+test "a number closes a board's dialog, and the ruling goes to the board that was typed" {
+  var shown = busy_wall()
+  (keys, rulings) = each<(Text, List<(Int, Int, Action)>)>(
+    ("5pc12p", [(1, 5, :pause), (1, 12, :pause)]),
+    ("5r12rs", [(1, 12, sente_wins)]),
+    ("5c12c\r", [(1, 12, :cancel(press(210, :sente)))]),
+  )
+  expect shown.rulings_from(keys) == rulings and shown.state.dialog is none
+  expect not shown.results().contains("\n5,")
+}
+
+test "a key that leads nowhere still closes a board's dialog" {
+  var shown = busy_wall()
+  (keys, chosen) = each<(Text, Int?)>(("5r41s", none), ("5r[s", 5), ("5c]\r", 5), ("1r←s", 1))
+  expect shown.rulings_from(keys).is_empty()
+  expect shown.state.dialog is none and shown.state.selected == chosen
+  expect shown.screen().contains("There's no board 41.") == (chosen is none)
+}
+
+test "[ and ] close a board's dialog, and the ruling goes to the round that was typed" {
+  var shown = busy_wall(2)
+  expect shown.rulings_from(each("5r[3rg", "5c[3rg")) == [(1, 3, :record(:win(:gote)))]
+  expect shown.results().contains("\n3,Sato,Ito,15m+30s,gote won,0,1\n")
+  expect shown.rulings_from("3r]5p") == [(2, 5, :pause)]
+}
+
+test "an arrow that a board's dialog has no use for closes it, and chooses the next card" {
+  var shown = busy_wall()
+  (keys, board, action) =
+    each<(Text, Int, Action)>(("5r→rs", 6, sente_wins), ("5r↓p", 9, :pause), ("5c→p", 6, :pause))
+  expect shown.rulings_from(keys) == [(1, board, action)] and shown.state.dialog is none
+}
+
+test "n closes a board's dialog, so Enter cancels no press" {
+  var shown = busy_wall()
+  expect shown.rulings_from("5cn\r").is_empty() and shown.state.day.starts.is_empty()
+  screen = shown.screen()
+  expect screen.contains("Start round 2?") and screen.contains("Not finished: boards 1, 2, 3")
+}
+
+test "the list keeps its up and down arrows, and p leaves either dialog open" {
+  var shown = busy_wall()
+  (keys, action) =
+    each<(Text, Action)>(("5c↓↑\r", :cancel(press(210, :sente))), ("5cp", :pause), ("5rp", :pause))
+  expect shown.rulings_from(keys) == [(1, 5, action)]
+  expect (shown.state.dialog is not none) == (action is :pause)
+}
+
+test "other keys do nothing in a board's dialog, and nor do up and down with no list to move in" {
+  var shown = busy_wall()
+  _ = shown.type_keys(each("5r", "5c"))
+  if shown.state.dialog is some(:presses(_)) and each(false, true) {
+    deliver(edit shown.state.day, 5, log_text([200]))
+    _ = shown.type_keys(each(up, down))
+  }
+
+  before = shown.state
+  _ = shown.type_keys(each("r", "c", "q", "z", " ", "\t", "\x1b[1;2C"))
+  expect shown.state == before and shown.state.selected == 5 and not shown.session.has_quit()
+}
+
+test "no key but Esc leads out of the n dialog, and its digits set the start" {
+  var shown = busy_wall(2)
+  expect shown.rulings_from("n12").is_empty()
+  from = shown.now - 2m
+  expect shown.rulings_from("[]n←→↑↓p").is_empty()
+  expect shown.state.dialog == some(:next_round(from))
+  expect shown.state.shown == 2 and shown.state.selected is none
+}
