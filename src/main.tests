@@ -627,6 +627,13 @@ fn rule_blindly(
   var meant = List<(Int, Int)>(), round = rounds
   for _ in 0..3 {
     var keys = List<(Text, Duration)>()
+
+    // The manager may have left some board's dialog open.
+    if rng.below(2) == 0 {
+      opening = "{boards[rng.below(boards.size)]}{["r", "c"][rng.below(2)]}"
+      for key in opening.chars { keys.push(("{key}", 300ms)) }
+    }
+
     for _ in 0..rng.below(3) {
       is_back = rng.below(2) == 0
       if rng.below(3) > 0 { keys.push(("\x1b", 300ms)) }

@@ -1180,3 +1180,53 @@ test "no key but Esc leads out of the n dialog, and its digits set the start" {
   expect shown.state.dialog == some(:next_round(from))
   expect shown.state.shown == 2 and shown.state.selected is none
 }
+
+const leaving_keys: List<Text> = [
+  "0",
+  "1",
+  "2",
+  "3",
+  "4",
+  "5",
+  "6",
+  "7",
+  "8",
+  "9",
+  "[",
+  "]",
+  "n",
+  left,
+  right,
+  up,
+  down,
+]
+
+// A dialog may be left open after any of these.
+const keys_in_dialog: List<Text> = ["p", "z", "x", "o", "\t", "\x1b[F"]
+
+test "a key that leads to another board or round does the same whether or not a dialog is open" (
+  seed: u32,
+) {
+  var shown = busy_wall(2), rng = random.new(Int(seed))
+  opener = each("r", "c")
+  _ = shown.type_keys("{["", "["][rng.below(2)]}{1 + rng.below(20)}{opener}")
+  for _ in 0..rng.below(3) {
+    _ = shown.type_keys(keys_in_dialog[rng.below(keys_in_dialog.size)])
+  }
+
+  var plain = Wall {
+    state: App { ..shown.state, dialog: none },
+    session: ui.Session.new((80, 24)),
+    now: shown.now,
+  }
+
+  // The list uses the last two.
+  first = leaving_keys[rng.below(leaving_keys.size - if opener == "c" { 2 } else { 0 })]
+  more = ["", "1", "2", "]", right][rng.below(5)]
+  keys = "{first}{more}{["p", "rs", "c\r", "g", "\r"][rng.below(5)]}"
+
+  // The keys may have waited for so long that the wall can't tell what they meant.
+  time = KeyTime { earliest: shown.now - [0s, 9s][rng.below(2)], latest: shown.now }
+  (shown.key_time, plain.key_time) = (some(time), some(time))
+  expect shown.type_keys(keys) == plain.type_keys(keys) and shown.state == plain.state
+}
