@@ -14,7 +14,7 @@ None.
 8. **A struck-out press has no effect on any clock, result or estimate,** even after a restart or on another wall.
 9. **Every press belongs to exactly one round, by its stamp alone,** and no press or ruling of one round changes a clock or a result in another.
 10. **Starting a round loses no press, ruling or result,** and never drops a game that the wall shows in play on a board that the new round leaves out. After a power cut, or on two walls at once, it has started once or not at all.
-11. **A ruling only ever goes to the game that was on my screen,** and to the board and round that I typed, or to none, however slow the disk is.
+11. **A ruling only ever goes to the game that was on my screen,** and to the board and round that I typed, or to none, whether or not a board's dialog was open when I began, and however slow the disk is.
 12. **A new round's clocks count from when the players started them,** so long as the start that I chose is before that. They're the same on every wall, and after a restart.
 
 ## Other rules

@@ -49,7 +49,7 @@ pub data App {
   typed: Typed? = none,
   // What to tell the manager, if the last number was no board's.
   missing: Text? = none,
-  // A dialog for a ruling is about the selected board.
+  // A dialog for a ruling is about the selected board, so choosing again closes it.
   dialog: Dialog? = none,
   // What the manager has just asked for, and `carry_out` hasn't yet tried.
   request: Request? = none,
@@ -57,7 +57,7 @@ pub data App {
 }
 
 pub fn App.select(edit self, number: BoardNumber?, now: Moment) {
-  (@selected, @missing, @notice) = (number, none, none)
+  (@selected, @missing, @dialog, @notice) = (number, none, none, none)
 
   // A key that was already waiting mustn't take the warning away before it's seen.
   if not @may_precede(@unsure_since, 0s, now) { @unsure_since = none }
@@ -85,7 +85,9 @@ fn App.go_to(edit self, round: RoundNumber) {
 
 pub fn App.is_on_earlier_round(self) -> Bool { @shown < @followed }
 
+// This closes a dialog even if there's no such round, since the next keys aren't meant for it.
 pub fn App.step_round(edit self, step: Int) {
+  @dialog = none
   if RoundNumber.of(@shown + step) is some(round) and round <= @followed {
     @go_to(round)
     @notice = none

@@ -6,6 +6,8 @@ import ./app { App }
 import ./board { Action, Board, BoardNumber, Pairing }
 import ./day { Day }
 import ./game { Fate, Game, Side }
+import ./layout { Direction }
+import ./navigation { Places }
 import ./next_round { Start }
 import ./replay { JudgedPress, Press }
 import ./round { Standing }
@@ -19,7 +21,7 @@ const visible_presses = 7
 // More pairings than this go in two columns, so that twenty fit on 80 by 24.
 const pairings_in_one_column = 10
 
-pub fn result_dialog(edit state: App, standing: Standing, now: Moment) {
+pub fn result_dialog(edit state: App, standing: Standing, places: Places, now: Moment) {
   Standing { pairing, game, .. } = standing
   ui.dialog("result", "Result of board {pairing.board}", width: :fixed(dialog_width), () => {
     if flag_advice(game) is some(advice) { ui.text(advice, style: Style { color: :yellow }) }
@@ -39,7 +41,7 @@ pub fn result_dialog(edit state: App, standing: Standing, now: Moment) {
       offer(edit state, 'o', "reopen the game", :reopen, now)
     }
 
-    common_keys(edit state, now)
+    common_keys(edit state, places, Direction.all, now)
   })
 }
 
@@ -66,6 +68,7 @@ pub fn presses_dialog(
   edit state: App,
   standing: Standing,
   cursor: Press,
+  places: Places,
   local: Zone,
   now: Moment,
 ) {
@@ -89,7 +92,7 @@ pub fn presses_dialog(
         ui.label("That press is no longer in the log.")
       }
 
-      common_keys(edit state, now)
+      common_keys(edit state, places, [:left, :right], now)
     },
   )
 }
@@ -177,8 +180,11 @@ fn comparison(name: Str, before: Str, after: Str, style: Style) {
   })
 }
 
-// The clocks keep running behind a dialog, so the board can be paused from inside it.
-fn common_keys(edit state: App, now: Moment) {
+// `arrows` are those that the dialog has no use for.
+fn common_keys(edit state: App, places: Places, arrows: [Direction], now: Moment) {
+  navigation.keys(edit state, places, arrows, now)
+
+  // The clocks keep running behind a dialog, so the board can be paused from inside it.
   help = if state.is_on_earlier_round() { "" } else { "pause or resume" }
   if ui.is_pressed(:char('p'), help: help) { state.toggle_pause(now) }
   if ui.is_pressed(:escape, help: "close") { state.dialog = none }

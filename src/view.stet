@@ -8,6 +8,7 @@ import ./cards
 import ./dialogs
 import ./estimate { Estimate, History }
 import ./layout { Direction }
+import ./navigation { Places }
 import ./results { PastFiles }
 import ./round { Standing }
 import ./strokes { KeyTime }
@@ -28,16 +29,17 @@ pub fn show(
   current = all.filter(standing => not standing.is_round_over)
   standings = urgency.in_wall_order(all.filter(standing => standing.round == state.shown))
   header(state, current, past.history_for(state.followed, all), local, now)
-  ui.with_size((width, height) => wall(edit state, standings, width, height, now))
+  var places = Places {}
+  ui.with_size((width, height) => { places = wall(edit state, standings, width, height, now) })
   footer(edit state, reminders(all), now)
-  keys(edit state, now, time_of)
+  keys(edit state, places, now, time_of)
 
   chosen = standings.first_where(standing => some(standing.pairing.board) == state.selected)
   match (state.dialog, chosen) {
     (some(:next_round(from)), _) => dialogs.next_round_dialog(edit state, from, local, now)
-    (some(:result), some(standing)) => dialogs.result_dialog(edit state, standing, now)
+    (some(:result), some(standing)) => dialogs.result_dialog(edit state, standing, places, now)
     (some(:presses(cursor)), some(standing)) => {
-      dialogs.presses_dialog(edit state, standing, cursor, local, now)
+      dialogs.presses_dialog(edit state, standing, cursor, places, local, now)
     }
     (none, _) | (_, none) => {}
   }
@@ -48,7 +50,7 @@ fn help(state: App) -> Text {
   "0-9 ←↑↓→ board  {pause}c presses  r result  n next round  [ ] rounds  q quit"
 }
 
-fn keys(edit state: App, now: Moment, time_of: fn(tui.Event) -> KeyTime) {
+fn keys(edit state: App, places: Places, now: Moment, time_of: fn(tui.Event) -> KeyTime) {
   ui.intercept_keys(event => {
     state.key_time = time_of(event)
     is_digit = event is :key(:char('0'..='9'), :plain)
@@ -68,10 +70,7 @@ fn keys(edit state: App, now: Moment, time_of: fn(tui.Event) -> KeyTime) {
     true
   })
 
-  for digit in "0123456789".chars {
-    if ui.is_pressed(:char(digit)) { state.type_digit(digit, now) }
-  }
-
+  navigation.keys(edit state, places, Direction.all, now)
   if state.typed is some(typed) and ui.after("number {typed.at.latest}", typing_gap) {
     state.report_missing()
   }
@@ -80,9 +79,6 @@ fn keys(edit state: App, now: Moment, time_of: fn(tui.Event) -> KeyTime) {
   if ui.is_pressed(:char('p')) { state.toggle_pause(now) }
   if ui.is_pressed(:char('r')) { state.open_result() }
   if ui.is_pressed(:char('c')) { state.open_presses(now) }
-  if ui.is_pressed(:char('n')) { state.open_next_round() }
-  if ui.is_pressed(:char('[')) { state.step_round(-1) }
-  if ui.is_pressed(:char(']')) { state.step_round(1) }
   if ui.is_pressed(:char('q')) { ui.quit() }
 }
 
@@ -190,26 +186,13 @@ fn tally(standings: [Standing], wanted: Urgency, words: Str, color: tui.Color, s
   }
 }
 
-table arrow_key(direction: Direction) -> tui.Key {
-  :left  => :left
-  :right => :right
-  :up    => :up
-  :down  => :down
-}
-
-fn wall(edit state: App, standings: [Standing], width: Size, height: Size, now: Moment) {
+// Draws the cards, and returns where they are.
+fn wall(edit state: App, standings: [Standing], width: Size, height: Size, now: Moment) -> Places {
   order = standings.map(standing => standing.pairing.board)
   if ui.has_changed("order of round {state.shown}", "{order}") { state.cards_moved_at = now }
 
   slots = layout.arrange(standings.size, width, height)
   selected = standings.find_where(standing => some(standing.pairing.board) == state.selected)
-  for direction in Direction.all {
-    if ui.is_pressed(arrow_key(direction)) and not standings.is_empty() {
-      next = if selected is some(place) { layout.neighbor(slots, place, direction) } else { 0 }
-      state.select_by_arrow(standings[next].pairing.board, now)
-    }
-  }
-
   top = if selected is some(place) { layout.first_row(slots, slots[place], height) } else { 0 }
   ui.canvas((edit frame) => {
     for place, slot in slots {
@@ -225,4 +208,6 @@ fn wall(edit state: App, standings: [Standing], width: Size, height: Size, now: 
       frame.put(width - more.size, height - 1, more, Style { reverse: true })
     }
   })
+
+  Places { order, slots }
 }

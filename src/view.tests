@@ -1230,3 +1230,9 @@ test "a key that leads to another board or round does the same whether or not a 
   (shown.key_time, plain.key_time) = (some(time), some(time))
   expect shown.type_keys(keys) == plain.type_keys(keys) and shown.state == plain.state
 }
+
+test "an arrow closes a board's dialog on a screen of any size" (columns: u8, rows: u8) {
+  var shown = wall_of(twenty_boards(), 0, (Int(columns) / 2, Int(rows) / 8))
+  _ = shown.type_keys(each("5r{up}", "5r{down}", "5r{left}", "5c{right}"))
+  expect shown.state.dialog is none and shown.state.day.rulings.is_empty()
+}
