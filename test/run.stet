@@ -20,6 +20,7 @@ fn wait_for(terminal: net.Conn, edit screen: tui.Pane, text: Str) {
 const columns = 39
 
 const end_key = "\x1b[F"
+const right_key = "\x1b[C"
 
 // Board 1 is left to start later. The others have far more moves than any real game.
 fn make_round() {
@@ -65,6 +66,8 @@ fn main() {
     ("c{end_key}x", "move 4998"),
     ("rs", "1 of 20 finished"),
     ("ro", "0 of 20 finished"),
+    ("5c12p", "12 PAUSED"),
+    ("5r{right_key}p", "6 PAUSED"),
     (results[..], "The round is over."),
     ("n9", "17, 18, 19, 20."),
     ("\r", "\n Round 2: it can't start from then"),
@@ -72,6 +75,7 @@ fn main() {
     ("[2rd", "Round 1, board 2: recorded"),
     ("\x1b]", " Round 2  "),
     ("\x1b[13rg", "Round 1, board 13: recorded"),
+    ("3c]5p", "Board 5: paused."),
   ]
 
   for (keys, text) in steps {
