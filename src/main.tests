@@ -484,7 +484,7 @@ fn type_slowly(wall: HostProcess, keys: Str) {
   }
 }
 
-data Saved { rulings: List<Ruling> }
+data Saved { rulings: List<Ruling>, starts: List<Moment> = [] }
 Saved is Json
 
 // Returns the round and the board of each ruling, once the wall has caught up.
@@ -676,5 +676,75 @@ test "however slow the disk is, a ruling goes to the game that was typed, or the
 
     expect matched == ruled.size
     expect ruled == meant or (sync > 0ms and wall.terminal_output().contains("can't tell"))
+  })
+}
+
+test "lines that end in a bare carriage return aren't presses" with scenarios {
+  scenarios.run(main, autostart: false, () => {
+    log = "{Clock.now() - 20s} gote\r{Clock.now() - 10s} sente\r"
+    write_file("round/boards.csv", two_boards)
+    write_file("round/board-1.log", log)
+    wall = start_wall()
+    _ = tasks.sleep(1s)
+    expect screen(wall).contains("1 not started") and not screen(wall).contains("!")
+
+    write_file("round/board-1.log", "{log}\n")
+    type_and_see(wall, "", "! bad log line 1")
+    expect screen(wall).contains("1 not started")
+  })
+}
+
+test "q quits even while the wall is waiting for Space" with scenarios {
+  scenarios.run(main, autostart: false, () => {
+    wall = wall_in_play([1, 2, 3])
+    type_and_see(wall, "1\x1b[c", "and press Space.")
+    wall.type_text("q")
+    expect wall.wait_for_exit(1s) == 0 and ruled_games().is_empty()
+  })
+}
+
+test "Ctrl-C quits from any dialog" with scenarios {
+  scenarios.run(main, autostart: false, () => {
+    wall = wall_in_play([1, 2, 3])
+    (keys, title) =
+      each(("1r", "Result of board 1"), ("1c", "Presses on board 1"), ("n", "Start round 2?"))
+    type_and_see(wall, keys, title)
+    wall.type_text("\x03")
+    expect wall.wait_for_exit(1s) == 130
+  })
+}
+
+test "in a forgotten n dialog, a board's number sets the start, and q doesn't quit" with scenarios {
+  scenarios.run(main, autostart: false, () => {
+    write_file("round/round-2.csv", pairings_file([12]))
+    wall = wall_in_play([12])
+    type_and_see(wall, "12rs", "1 of 1 finished")
+    _ = tasks.sleep(9m)
+    type_slowly(wall, "n1")
+    from = Clock.now() - 2m
+    type_slowly(wall, "2cq")
+    _ = tasks.sleep(5s)
+    expect screen(wall).contains("Start round 2?")
+
+    type_and_see(wall, "\r", "Round 2: started.")
+    expect ruled_games() == [(1, 12)]
+    saved = json.decode<Saved>(read_file("round/rulings.json") else "")
+    expect saved.starts is [start] and from <= start <= from + 50ms
+  })
+}
+
+test "--help prints the usage" with scenarios {
+  scenarios.run(main, autostart: false, () => {
+    help = run_command("--help")
+    expect help.exit_code == 0 and help.stderr.is_empty()
+    expect help.stdout == """
+      usage: clockwall [options] ROUND [PAST...]
+      Shows a wall of shogi clocks, and estimates when the round will end.
+        ROUND   the folder that has boards.csv and each board's log
+        PAST    files of past games, such as an earlier day's results.csv
+        --demo  make up a round in the new folder ROUND, and play it
+        -h, --help
+
+      """
   })
 }

@@ -376,7 +376,7 @@ test "a recorded loss that the players played through is set aside, and the card
 fn Wall.watch(edit self) -> Text {
   var screens = ""
   for _ in 0..20 {
-    screens.add(@screen())
+    screens.add("{@screen()}\n")
     @wait(500ms)
   }
 
@@ -1235,4 +1235,45 @@ test "an arrow closes a board's dialog on a screen of any size" (columns: u8, ro
   var shown = wall_of(twenty_boards(), 0, (Int(columns) / 2, Int(rows) / 8))
   _ = shown.type_keys(each("5r{up}", "5r{down}", "5r{left}", "5c{right}"))
   expect shown.state.dialog is none and shown.state.day.rulings.is_empty()
+}
+
+test "a start from too far back takes in a knock from the break, and striking that out mends it" {
+  var board = board_with(1, "10m", [0])
+  rule(edit board, 45, :record(:win(:sente)))
+  var shown = wall_of([board], 1050)
+  shown.state.day.upcoming = :pairings([board.pairing])
+  deliver(edit shown.state.day, 1, log_text([0]) + log_text([950]) + log_text([1000, 1020]))
+  _ = shown.type_keys("n2\r")
+  expect shown.cards().contains("▲Sato 8:50 △Ito ▸9:30 move 2")
+  _ = shown.type_at(2, "x")
+  expect shown.cards_at(1060).contains("▲Sato 9:40 △Ito ▸9:20 move 2")
+  expect shown.results().lines()[1..] == ["1,Sato,Ito,10m,sente won,45,1"]
+}
+
+test "a late press counts as finished on the top line, but holds up the round until it's recorded" {
+  var shown = wall_for(day_of([board_with(1, "0m+30s", [0, 40])]), 100)
+  screen = shown.screen()
+  expect screen.contains("1 LATE PRESS") and screen.contains("1 of 1 finished  1 to rule on")
+  expect shown.type_keys("n\r").lines()[22] == " Round 2: it can't start. Not finished: board 1."
+  expect shown.type_keys("{escape}1rtn\r").contains("Round 2: started.")
+}
+
+// Returns each line that takes a turn at the foot of the wall.
+fn Wall.reminders(edit self) -> List<Text> {
+  lines = @watch().lines().map(line => Text(line))
+  Set.of(lines.filter(line => line.contains(": 1 to rule on"))).keys().sorted()
+}
+
+test "reminders of more than three earlier rounds take turns" {
+  var today = Day { starts: [at(100), at(200), at(300), at(400)] }
+  for round in 1..=5 {
+    today.pairings[round] = [board_with(2, "0m+30s", []).pairing]
+  }
+
+  deliver(edit today, 2, [10, 110, 210, 310].map(second => log_text([second])).join(""))
+  var shown = wall_for(today, 500)
+  first = " round 1: 1 to rule on, round 2: 1 to rule on, round 3: 1 to rule on"
+  expect shown.reminders() == [first, " round 4: 1 to rule on"]
+  _ = shown.type_keys("[2rt")
+  expect shown.reminders() == [first]
 }
