@@ -1,9 +1,9 @@
 // The state of the interface. There are no ports here, so the caller says what time it is.
 import ./board { Action, BoardNumber, RoundNumber, Ruling }
 import ./day { Day }
+import ./key_time { KeyTime }
 import ./next_round { Start }
 import ./replay { Press }
-import ./strokes { KeyTime }
 import ./wording
 
 // Digits that are typed within this time of each other make one board's number.
@@ -34,8 +34,6 @@ pub data App {
   followed: RoundNumber = 1,
   // When it did so, if that start was another wall's.
   followed_at: Moment? = none,
-  // When the key that's being handled was typed, which may be long before now.
-  key_time: KeyTime = KeyTime { earliest: Moment.epoch(), latest: Moment.epoch() },
   // When the cards on the screen last changed places.
   cards_moved_at: Moment? = none,
   // When the wall last couldn't tell which board was meant, while it's still warning of that.
@@ -49,32 +47,31 @@ pub data App {
   typed: Typed? = none,
   // What to tell the manager, if the last number was no board's.
   missing: Text? = none,
-  // A dialog for a ruling is about the selected board, so choosing again closes it.
+  // A dialog for a ruling is about the selected board.
   dialog: Dialog? = none,
   // What the manager has just asked for, and `carry_out` hasn't yet tried.
   request: Request? = none,
   notice: Notice? = none,
 }
 
-pub fn App.select(edit self, number: BoardNumber?, now: Moment) {
-  (@selected, @missing, @dialog, @notice) = (number, none, none, none)
+pub fn App.select(edit self, number: BoardNumber?, time: KeyTime, now: Moment) {
+  (@selected, @missing, @notice) = (number, none, none)
 
   // A key that was already waiting mustn't take the warning away before it's seen.
-  if not @may_precede(@unsure_since, 0s, now) { @unsure_since = none }
+  if not came_after(@unsure_since, time.earliest, now) { @unsure_since = none }
 }
 
 fn App.lose_board(edit self, now: Moment) {
-  @select(none, now)
-  @unsure_since = now
+  (@selected, @missing, @notice, @unsure_since) = (none, none, none, some(now))
 }
 
 // An arrow goes by the chosen board and the cards' places, so the wall has to be sure of both.
-pub fn App.select_by_arrow(edit self, number: BoardNumber, now: Moment) {
-  have_moved = @may_precede(@cards_moved_at, -aiming_time, now)
+pub fn App.select_by_arrow(edit self, number: BoardNumber, time: KeyTime, now: Moment) {
+  have_moved = came_after(@cards_moved_at, time.earliest + aiming_time, now)
   if have_moved or (@unsure_since is not none and @selected is none) {
     @lose_board(now)
   } else {
-    @select(number, now)
+    @select(number, time, now)
   }
 }
 
@@ -85,9 +82,7 @@ fn App.go_to(edit self, round: RoundNumber) {
 
 pub fn App.is_on_earlier_round(self) -> Bool { @shown < @followed }
 
-// This closes a dialog even if there's no such round, since the next keys aren't meant for it.
 pub fn App.step_round(edit self, step: Int) {
-  @dialog = none
   if RoundNumber.of(@shown + step) is some(round) and round <= @followed {
     @go_to(round)
     @notice = none
@@ -108,18 +103,18 @@ pub fn App.follow_start(edit self, now: Moment) {
   if @notice is some(notice) and not notice.is_error { @notice = none }
 }
 
-// Whether the key may have been typed before `margin` after this change on the screen. A change
-// that's dated in the future is from before the clock was set back.
-fn App.may_precede(self, change: Moment?, margin: Duration, now: Moment) -> Bool {
-  change is some(time) and time <= now and @key_time.earliest < time + margin
+// Whether the screen changed after this time. A change that's dated in the future is from before
+// the clock was set back.
+fn came_after(change: Moment?, time: Moment, now: Moment) -> Bool {
+  change is some(at) and time < at <= now
 }
 
-pub fn App.is_ignoring_keys(self, now: Moment) -> Bool {
-  @may_precede(@followed_at, unseen_time, now)
+pub fn App.is_ignoring_keys(self, time: KeyTime, now: Moment) -> Bool {
+  came_after(@followed_at, time.earliest - unseen_time, now)
 }
 
-pub fn App.ignore_key(edit self, is_digit: Bool) {
-  if is_digit { @typed = Typed { digits: none, at: @key_time } }
+pub fn App.ignore_key(edit self, is_digit: Bool, time: KeyTime) {
+  if is_digit { @typed = Typed { digits: none, at: time } }
   @notice = Notice {
     text: "Round {@followed} started as you typed, so your last keys were ignored.",
     is_error: true,
@@ -139,8 +134,8 @@ pub fn App.take_keys_again(edit self) { (@has_lost_keys, @notice) = (false, none
 
 pub fn App.open_next_round(edit self) { (@dialog, @notice) = (some(:next_round(none)), none) }
 
-pub fn App.set_start_back(edit self, minutes: Int) {
-  from = if minutes == 0 { none } else { some(@key_time.latest - 1m * minutes) }
+pub fn App.set_start_back(edit self, minutes: Int, time: KeyTime) {
+  from = if minutes == 0 { none } else { some(time.latest - 1m * minutes) }
   (@dialog, @notice) = (some(:next_round(from)), none)
 }
 
@@ -148,18 +143,18 @@ pub fn App.set_start_back(edit self, minutes: Int) {
 pub fn App.ask_to_start(edit self, start: Start) { @request = :start(start) }
 
 // Returns the digits that the key adds to, or none if that can't be told.
-fn App.earlier_digits(self) -> Text? {
+fn App.earlier_digits(self, time: KeyTime) -> Text? {
   typed = @typed else return ""
-  if @key_time.earliest - typed.at.latest > typing_gap { return "" }
-  if 0s <= @key_time.latest - typed.at.earliest <= typing_gap { typed.digits } else { none }
+  if time.earliest - typed.at.latest > typing_gap { return "" }
+  if 0s <= time.latest - typed.at.earliest <= typing_gap { typed.digits } else { none }
 }
 
-pub fn App.type_digit(edit self, digit: Char, now: Moment) {
-  known = @earlier_digits().map(earlier => "{earlier}{digit}")
-  @typed = Typed { digits: known, at: @key_time }
+pub fn App.type_digit(edit self, digit: Int, time: KeyTime, now: Moment) {
+  known = @earlier_digits(time).map(earlier => "{earlier}{digit}")
+  @typed = Typed { digits: known, at: time }
   digits = known else return @lose_board(now)
   numbers = @day.pairings_of(@shown).map(pairing => pairing.board)
-  @select(numbers.first_where(number => "{number}" == digits), now)
+  @select(numbers.first_where(number => "{number}" == digits), time, now)
   if @selected is none { @missing = "There's no board {digits}." }
 
   // The beginning of a board's number is only a mistake if no more digits come.

@@ -1,4 +1,5 @@
-// The dialogs in which the manager rules on the chosen board, or starts the next round.
+// The dialogs in which the manager rules on the chosen board, or starts the next round. They get
+// only the keys that keys.stet passes on.
 import zone { Zone }
 import extra/term_ui as ui
 import extra/tui { Style }
@@ -6,8 +7,6 @@ import ./app { App }
 import ./board { Action, Board, BoardNumber, Pairing }
 import ./day { Day }
 import ./game { Fate, Game, Side }
-import ./layout { Direction }
-import ./navigation { Places }
 import ./next_round { Start }
 import ./replay { JudgedPress, Press }
 import ./round { Standing }
@@ -21,7 +20,7 @@ const visible_presses = 7
 // More pairings than this go in two columns, so that twenty fit on 80 by 24.
 const pairings_in_one_column = 10
 
-pub fn result_dialog(edit state: App, standing: Standing, places: Places, now: Moment) {
+pub fn result_dialog(edit state: App, standing: Standing, now: Moment) {
   Standing { pairing, game, .. } = standing
   ui.dialog("result", "Result of board {pairing.board}", width: :fixed(dialog_width), () => {
     if flag_advice(game) is some(advice) { ui.text(advice, style: Style { color: :yellow }) }
@@ -41,7 +40,7 @@ pub fn result_dialog(edit state: App, standing: Standing, places: Places, now: M
       offer(edit state, 'o', "reopen the game", :reopen, now)
     }
 
-    common_keys(edit state, places, Direction.all, now)
+    common_keys(edit state, now)
   })
 }
 
@@ -68,7 +67,6 @@ pub fn presses_dialog(
   edit state: App,
   standing: Standing,
   cursor: Press,
-  places: Places,
   local: Zone,
   now: Moment,
 ) {
@@ -92,7 +90,7 @@ pub fn presses_dialog(
         ui.label("That press is no longer in the log.")
       }
 
-      common_keys(edit state, places, [:left, :right], now)
+      common_keys(edit state, now)
     },
   )
 }
@@ -180,10 +178,7 @@ fn comparison(name: Str, before: Str, after: Str, style: Style) {
   })
 }
 
-// `arrows` are those that the dialog has no use for.
-fn common_keys(edit state: App, places: Places, arrows: [Direction], now: Moment) {
-  navigation.keys(edit state, places, arrows, now)
-
+fn common_keys(edit state: App, now: Moment) {
   // The clocks keep running behind a dialog, so the board can be paused from inside it.
   help = if state.is_on_earlier_round() { "" } else { "pause or resume" }
   if ui.is_pressed(:char('p'), help: help) { state.toggle_pause(now) }
@@ -240,10 +235,6 @@ fn earlier_start(today: Day, from: Moment, local: Zone, now: Moment) -> Text {
 }
 
 fn start_keys(edit state: App, start: Start) {
-  for minutes, digit in "0123456789".char_list() {
-    if ui.is_pressed(:char(digit)) { state.set_start_back(minutes) }
-  }
-
   if ui.is_pressed(:enter, help: "start it, for good") { state.ask_to_start(start) }
   if ui.is_pressed(:escape, help: "close") { state.dialog = none }
   ui.label("")

@@ -3,7 +3,8 @@ import screen_io { ScreenIo }
 import system { Stdin }
 import tasks
 import extra/tui
-import ./strokes { KeyTime, Stroke }
+import ./key_time { KeyTime }
+import ./strokes { Stroke }
 
 // How long each read waits for a key. One that finds none shows that the next key came later.
 const read_wait = 20ms

@@ -1,6 +1,7 @@
 import terminal
 import extra/term_ui as ui
 import server/scenarios { start_command }
+import ./key_time { KeyTime }
 
 // After its first key, this view waits as a wall does for a sync, which lets other tasks run. It
 // prints the time of each later key, in milliseconds after the first.

@@ -1,4 +1,5 @@
 // Where each board's card goes on a screen of any size.
+import ./board { BoardNumber }
 
 // Twenty cards of this size fill a terminal of 80 by 24.
 const card_width = 20
@@ -73,4 +74,13 @@ pub fn neighbor(slots: [Slot], place: Size, direction: Direction) -> Size {
 // Returns the first row to show, so that this slot is on the screen and no card loses its top.
 pub fn first_row(slots: [Slot], shown: Slot, height: Size) -> Int {
   slots.first_where(slot => shown.row + shown.height - slot.row <= height)?.row else shown.row
+}
+
+// The boards in the order of their cards, and each card's slot.
+pub data Places { order: List<BoardNumber> = [], slots: List<Slot> = [] }
+
+// Returns the board that an arrow leads to. With none to start from, that's the first.
+pub fn Places.next(self, from: BoardNumber?, direction: Direction) -> BoardNumber? {
+  place = @order.find_where(number => some(number) == from) else return @order.first()
+  @order[neighbor(@slots, place, direction)]
 }

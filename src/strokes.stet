@@ -5,10 +5,6 @@ import extra/tui { Event }
 // `bytes` are read as `event`, whatever comes after them.
 pub data Stroke { event: Event, bytes: List<u8> }
 
-// A key was typed at some time between these two, which are far apart only if the whole program was
-// held up.
-pub data KeyTime { earliest: Moment, latest: Moment }
-
 // This takes the place of keys that can't be told apart.
 pub const garbled = '\u{FFFD}'
 

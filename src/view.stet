@@ -1,17 +1,17 @@
-// What the screen shows, and what each key does.
+// What the screen shows.
 import zone { Zone }
 import extra/term_ui as ui
 import extra/tui { Style }
-import ./app { App, typing_gap }
+import ./app { App }
 import ./board { RoundNumber }
 import ./cards
 import ./dialogs
 import ./estimate { Estimate, History }
-import ./layout { Direction }
-import ./navigation { Places }
+import ./key_time { KeyTime }
+import ./keys
+import ./layout { Places }
 import ./results { PastFiles }
 import ./round { Standing }
-import ./strokes { KeyTime }
 import ./urgency { Urgency, urgency_of }
 import ./wording
 
@@ -32,14 +32,14 @@ pub fn show(
   var places = Places {}
   ui.with_size((width, height) => { places = wall(edit state, standings, width, height, now) })
   footer(edit state, reminders(all), now)
-  keys(edit state, places, now, time_of)
+  keys.handle(edit state, places, now, time_of)
 
   chosen = standings.first_where(standing => some(standing.pairing.board) == state.selected)
   match (state.dialog, chosen) {
     (some(:next_round(from)), _) => dialogs.next_round_dialog(edit state, from, local, now)
-    (some(:result), some(standing)) => dialogs.result_dialog(edit state, standing, places, now)
+    (some(:result), some(standing)) => dialogs.result_dialog(edit state, standing, now)
     (some(:presses(cursor)), some(standing)) => {
-      dialogs.presses_dialog(edit state, standing, cursor, places, local, now)
+      dialogs.presses_dialog(edit state, standing, cursor, local, now)
     }
     (none, _) | (_, none) => {}
   }
@@ -48,38 +48,6 @@ pub fn show(
 fn help(state: App) -> Text {
   pause = if state.is_on_earlier_round() { "" } else { "p pause  " }
   "0-9 ←↑↓→ board  {pause}c presses  r result  n next round  [ ] rounds  q quit"
-}
-
-fn keys(edit state: App, places: Places, now: Moment, time_of: fn(tui.Event) -> KeyTime) {
-  ui.intercept_keys(event => {
-    state.key_time = time_of(event)
-    is_digit = event is :key(:char('0'..='9'), :plain)
-    if not is_digit { state.end_number() }
-    is_harmless = event is :key(:char('q'), _) | :key(_, :ctrl)
-    if is_harmless { return false }
-    if event == :key(:char(strokes.garbled), :plain) {
-      state.lose_keys()
-    } else if state.has_lost_keys {
-      if event is :key(:char(' '), _) { state.take_keys_again() }
-    } else if state.is_ignoring_keys(now) {
-      state.ignore_key(is_digit)
-    } else {
-      return false
-    }
-
-    true
-  })
-
-  navigation.keys(edit state, places, Direction.all, now)
-  if state.typed is some(typed) and ui.after("number {typed.at.latest}", typing_gap) {
-    state.report_missing()
-  }
-
-  if ui.is_pressed(:escape) { state.select(none, now) }
-  if ui.is_pressed(:char('p')) { state.toggle_pause(now) }
-  if ui.is_pressed(:char('r')) { state.open_result() }
-  if ui.is_pressed(:char('c')) { state.open_presses(now) }
-  if ui.is_pressed(:char('q')) { ui.quit() }
 }
 
 const unsure_warning = "The wall can't tell which board some keys meant. Type its number again."

@@ -5,6 +5,7 @@ import ./board { Action, Board, Ruling }
 import ./day { Day }
 import ./estimate { PastGame }
 import ./game { Side }
+import ./key_time { KeyTime }
 import ./next_round { Start }
 import ./press_log
 import ./replay { Press }
@@ -297,6 +298,13 @@ test "an older press can be chosen, but not the first, nor one that has left the
   expect shown.state.day.rulings.size == 1
 }
 
+// `active_events` leaves these out, since the wall takes them before any shortcut.
+fn navigation_events() -> List<tui.Event> {
+  others: List<tui.Key> = [:left, :right, :up, :down, :escape]
+  all = "0123456789[]n".chars.map(key => tui.Key.char(key)) + others
+  all.map(key => tui.Event.key(key, :plain))
+}
+
 test "no keys on any screen make a ruling on a board that isn't chosen" (
   choices: List<u8>,
   columns: u8,
@@ -311,7 +319,7 @@ test "no keys on any screen make a ruling on a board that isn't chosen" (
   _ = shown.screen()
   for choice in choices {
     before = shown.state
-    events = shown.session.active_events()
+    events = shown.session.active_events() + navigation_events()
     shown.session.send_event(events[choice % events.size])
     shown.wait(1s)
     _ = shown.screen()
