@@ -70,7 +70,7 @@ pub fn presses_dialog(
   local: Zone,
   now: Moment,
 ) {
-  ruled = state.day.board(state.shown, standing.pairing.board, now)
+  ruled = state.day.board(state.aim.round, standing.pairing.board, now)
   presses = ruled.listing(standing.game.at).reversed()
   ui.dialog(
     "presses",
@@ -180,7 +180,7 @@ fn comparison(name: Str, before: Str, after: Str, style: Style) {
 
 fn common_keys(edit state: App, now: Moment) {
   // The clocks keep running behind a dialog, so the board can be paused from inside it.
-  help = if state.is_on_earlier_round() { "" } else { "pause or resume" }
+  help = if state.aim.is_on_earlier_round() { "" } else { "pause or resume" }
   if ui.is_pressed(:char('p'), help: help) { state.toggle_pause(now) }
   if ui.is_pressed(:escape, help: "close") { state.dialog = none }
   ui.label("")
@@ -188,7 +188,7 @@ fn common_keys(edit state: App, now: Moment) {
 }
 
 pub fn next_round_dialog(edit state: App, from: Moment?, local: Zone, now: Moment) {
-  start = Start { at: from else now, asked: now, round: state.followed + 1 }
+  start = Start { at: from else now, asked: now, round: state.aim.latest_round + 1 }
   unplayed = unplayed_boards(state.day, start)
   ui.dialog("next round", "Start round {start.round}?", width: :fixed(list_width), () => {
     if from is some(time) {

@@ -9,7 +9,7 @@ import tasks
 import terminal
 import zone { Zone }
 import extra/term_ui as ui
-import ./app { App, Notice, Request }
+import ./app { App, Request }
 import ./board { Refusal }
 import ./day { Day }
 import ./demo
@@ -116,13 +116,13 @@ fn prepare(options: Options) -> (Setup, App) {
   }
 
   loaded = folder.load(path)
-  notice = folder.keep_old_results(path, loaded, Clock.now()).map(name => Notice {
-    text: "results.csv had other results, which are kept in {name}.",
-    is_error: true,
-  })
+  kept_in = folder.keep_old_results(path, loaded, Clock.now())
+  var state = App.new(loaded)
+  if kept_in is some(name) {
+    state.warn("results.csv had other results, which are kept in {name}.")
+  }
 
-  round = loaded.current_round()
-  (setup, App { day: loaded, shown: round, followed: round, notice })
+  (setup, state)
 }
 
 fn main() -> u8 {

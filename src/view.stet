@@ -27,14 +27,14 @@ pub fn show(
 ) {
   all = state.day.standings(now)
   current = all.filter(standing => not standing.is_round_over)
-  standings = urgency.in_wall_order(all.filter(standing => standing.round == state.shown))
-  header(state, current, past.history_for(state.followed, all), local, now)
+  standings = urgency.in_wall_order(all.filter(standing => standing.round == state.aim.round))
+  header(state, current, past.history_for(state.aim.latest_round, all), local, now)
   var places = Places {}
   ui.with_size((width, height) => { places = wall(edit state, standings, width, height, now) })
   footer(edit state, reminders(all), now)
   keys.handle(edit state, places, now, time_of)
 
-  chosen = standings.first_where(standing => some(standing.pairing.board) == state.selected)
+  chosen = standings.first_where(standing => some(standing.pairing.board) == state.aim.board())
   match (state.dialog, chosen) {
     (some(:next_round(from)), _) => dialogs.next_round_dialog(edit state, from, local, now)
     (some(:result), some(standing)) => dialogs.result_dialog(edit state, standing, now)
@@ -46,7 +46,7 @@ pub fn show(
 }
 
 fn help(state: App) -> Text {
-  pause = if state.is_on_earlier_round() { "" } else { "p pause  " }
+  pause = if state.aim.is_on_earlier_round() { "" } else { "p pause  " }
   "0-9 ←↑↓→ board  {pause}c presses  r result  n next round  [ ] rounds  q quit"
 }
 
@@ -56,7 +56,7 @@ const unsure_warning = "The wall can't tell which board some keys meant. Type it
 fn footer(edit state: App, to_rule_on: [Text], now: Moment) {
   error = Style { color: :red, bold: true }
   var problems = state.day.problems + to_rule_on
-  if state.unsure_since is not none { problems.push(unsure_warning) }
+  if state.aim.is_unsure() { problems.push(unsure_warning) }
   problem = wording.in_turn(problems, now)
   has_notice = state.notice is not none
   if state.notice is some(notice) {
@@ -74,17 +74,17 @@ fn footer(edit state: App, to_rule_on: [Text], now: Moment) {
 
 // The counts and the estimate are the current round's, whichever round is shown.
 fn header(state: App, current: [Standing], history: History, local: Zone, now: Moment) {
-  is_earlier = state.is_on_earlier_round()
+  is_earlier = state.aim.is_on_earlier_round()
   ui.row(gap: 2, () => {
     if is_earlier {
-      ui.label(" Round {state.shown} is over ", style: Style { bold: true, reverse: true })
+      ui.label(" Round {state.aim.round} is over ", style: Style { bold: true, reverse: true })
     } else {
-      ui.label(" Round {state.shown}", style: Style { bold: true })
+      ui.label(" Round {state.aim.round}", style: Style { bold: true })
     }
 
     ui.label(local.format("%H:%M:%S", now), style: Style { bold: true })
     if is_earlier {
-      ui.label("now round {state.followed}:")
+      ui.label("now round {state.aim.latest_round}:")
     } else {
       finished = current.count(standing => standing.game.status() is :over(_))
       ui.label("{finished} of {current.size} finished")
@@ -94,7 +94,7 @@ fn header(state: App, current: [Standing], history: History, local: Zone, now: M
     tally(current, :needs_manager, "to rule on", :red, is_earlier)
   })
 
-  subject = if is_earlier { "(round {state.followed}) " } else { "" }
+  subject = if is_earlier { "(round {state.aim.latest_round}) " } else { "" }
   if current.is_empty() {
     ui.label(" {subject}No estimate: the pairings can't be read.")
   } else {
@@ -157,10 +157,12 @@ fn tally(standings: [Standing], wanted: Urgency, words: Str, color: tui.Color, s
 // Draws the cards, and returns where they are.
 fn wall(edit state: App, standings: [Standing], width: Size, height: Size, now: Moment) -> Places {
   order = standings.map(standing => standing.pairing.board)
-  if ui.has_changed("order of round {state.shown}", "{order}") { state.cards_moved_at = now }
+  if ui.has_changed("order of round {state.aim.round}", "{order}") {
+    state.aim.note_cards_moved(now)
+  }
 
   slots = layout.arrange(standings.size, width, height)
-  selected = standings.find_where(standing => some(standing.pairing.board) == state.selected)
+  selected = standings.find_where(standing => some(standing.pairing.board) == state.aim.board())
   top = if selected is some(place) { layout.first_row(slots, slots[place], height) } else { 0 }
   ui.canvas((edit frame) => {
     for place, slot in slots {

@@ -30,7 +30,7 @@ type Wall {
 }
 
 fn wall_of(boards: [Board], seconds: Int, size: (Int, Int) = (80, 24)) -> Wall {
-  Wall { state: App { day: day_of(boards) }, session: ui.Session.new(size), now: at(seconds) }
+  Wall { state: App.new(day_of(boards)), session: ui.Session.new(size), now: at(seconds) }
 }
 
 fn start_round(edit current: Day, start: Start) {
@@ -109,7 +109,7 @@ test "a screen of any size can be drawn" (columns: u8, rows: u8) {
 fn selected_after(keys: Str) -> Int? {
   var shown = wall_of(twenty_boards(), 0)
   _ = shown.type_keys(keys)
-  shown.state.selected
+  shown.state.aim.board()
 }
 
 test "a board is chosen by its number, and a wrong number chooses none" {
@@ -120,7 +120,7 @@ test "a board is chosen by its number, and a wrong number chooses none" {
   _ = shown.type_keys("1")
   shown.wait(2s)
   _ = shown.type_keys("2")
-  expect shown.state.selected == 2
+  expect shown.state.aim.board() == 2
 }
 
 // Returns the screen after these keys, which come 0.3 seconds apart.
@@ -200,7 +200,7 @@ test "the chosen board has the whole of the last number, or the wall says that n
     if key == "p" and meant is some(board) { paused.push(board) }
 
     screen = shown.type_keys(key)
-    expect shown.state.selected == meant and shown.ruled_boards() == paused
+    expect shown.state.aim.board() == meant and shown.ruled_boards() == paused
     if is_missing and not is_digit and key != escape {
       expect screen.contains("There's no board {number}.")
     }
@@ -325,7 +325,7 @@ test "no keys on any screen make a ruling on a board that isn't chosen" (
     _ = shown.screen()
     for index, each in shown.state.day.round(1, shown.now).boards {
       expect each == before.day.round(1, shown.now).boards[index]
-        or before.selected == each.pairing.board
+        or before.aim.board() == each.pairing.board
     }
   }
 }
@@ -689,12 +689,7 @@ test "just the presses that are out of order are warned of and marked" (drawn: F
 
 fn wall_for(take today: Day, seconds: Int, size: (Int, Int) = (80, 24)) -> Wall {
   today.upcoming = :pairings(pairings_in(round_2))
-  round = today.current_round()
-  Wall {
-    state: App { day: today, shown: round, followed: round },
-    session: ui.Session.new(size),
-    now: at(seconds),
-  }
+  Wall { state: App.new(today), session: ui.Session.new(size), now: at(seconds) }
 }
 
 // Returns the screen as one line, with single spaces.
@@ -706,7 +701,7 @@ test "n shows the next round's pairings, and Enter starts it but Esc doesn't" {
   expect screen.contains("1 ▲Ito △Abe 10m") and screen.contains("3 ▲Ono △Sato 0m+30s")
   expect shown.type_keys("{escape}\r").starts_with(" Round 1  ")
   expect shown.type_keys("n\r").starts_with(" Round 2  00:01:40  0 of 2 finished")
-  expect shown.screen().count("not started") == 2 and shown.state.selected is none
+  expect shown.screen().count("not started") == 2 and shown.state.aim.board() is none
 
   deliver(edit shown.state.day, 1, log_text([0, 20, 120, 130]))
   shown.wait(35s)
@@ -764,7 +759,7 @@ test "[ and ] step through the rounds, and the top lines stay about the current 
     " (round 2) Round ends about 00:12 or later: no past games like board 1",
   ]
 
-  expect screen.contains("2 finished") and shown.state.selected is none
+  expect screen.contains("2 finished") and shown.state.aim.board() is none
   expect shown.type_keys("]]").starts_with(" Round 2  00:11:20")
 }
 
@@ -861,7 +856,7 @@ test "no keys make a ruling on any game but the chosen one of the round that's s
     shown.wait(2s)
     _ = shown.type_keys(keys[choice % keys.size])
     for ruling in shown.state.day.rulings[before.day.rulings.size..] {
-      expect ruling.round == before.shown and before.selected == ruling.board
+      expect ruling.round == before.aim.round and before.aim.board() == ruling.board
     }
   }
 }
@@ -913,7 +908,7 @@ test "each digit sets a start that stays fixed, to the millisecond, and chooses 
   minutes = each(1..=9)
   shown.wait(750ms)
   _ = shown.type_keys("n{minutes}")
-  expect shown.state.selected is none and shown.state.notice is none
+  expect shown.state.aim.board() is none and shown.state.notice is none
   _ = shown.type_when(each(1065, 9000), "\r")
   expect shown.state.day.starts == [at(1050 - 60 * minutes) + 750ms]
 }
@@ -1048,7 +1043,7 @@ test "digits that waited make the number that they would have, or none if their 
 
   _ = shown.type_between(0, 100, "1")
   expect shown.type_between(earliest, latest, "2").contains("can't tell") == (board is none)
-  expect shown.state.selected == board
+  expect shown.state.aim.board() == board
 }
 
 test "the wall says that it couldn't tell a board until the manager has seen that and chosen" {
@@ -1134,7 +1129,7 @@ test "a key that leads nowhere still closes a board's dialog" {
   var shown = busy_wall()
   (keys, chosen) = each<(Text, Int?)>(("5r41s", none), ("5r[s", 5), ("5c]\r", 5), ("1r←s", 1))
   expect shown.rulings_from(keys).is_empty()
-  expect shown.state.dialog is none and shown.state.selected == chosen
+  expect shown.state.dialog is none and shown.state.aim.board() == chosen
   expect shown.screen().contains("There's no board 41.") == (chosen is none)
 }
 
@@ -1177,7 +1172,7 @@ test "other keys do nothing in a board's dialog, and nor do up and down with no 
 
   before = shown.state
   _ = shown.type_keys(each("r", "c", "q", "z", " ", "\t", "\x1b[1;2C"))
-  expect shown.state == before and shown.state.selected == 5 and not shown.session.has_quit()
+  expect shown.state == before and shown.state.aim.board() == 5 and not shown.session.has_quit()
 }
 
 test "no key but Esc leads out of the n dialog, and its digits set the start" {
@@ -1186,7 +1181,7 @@ test "no key but Esc leads out of the n dialog, and its digits set the start" {
   from = shown.now - 2m
   expect shown.rulings_from("[]n←→↑↓p").is_empty()
   expect shown.state.dialog == some(:next_round(from))
-  expect shown.state.shown == 2 and shown.state.selected is none
+  expect shown.state.aim.round == 2 and shown.state.aim.board() is none
 }
 
 const leaving_keys: List<Text> = [
