@@ -93,7 +93,7 @@ pub fn create(path: Path, now: Moment) -> Path {
     newcomer = players[2 * number % players.size]
     second_round.add("{number},{players[2 * number - 1]},{newcomer},{allowance}\n")
     (_, presses) = play(allowance, number, (now - head_start).round_down(1ms), now)
-    io.save(folder.log_path(path, number), presses.map(press_log.line_for).join(""))
+    io.save(folder.log_path(path, number), press_log.lines_for(presses))
   }
 
   io.save(folder.pairings_path(path, 1), boards)

@@ -52,7 +52,8 @@ test "damage and presses from the future are pointed out" {
   expect warnings(load("round"), 9) == [["bad log line 2"], ["press in future"]]
 }
 
-fn started_round() -> Day {
+// Board 7 is on its second move, and board 2 hasn't started.
+fn one_game_in_play() -> Day {
   write("boards.csv", two_boards)
   write("board-7.log", log_text([0, 5]))
   load("round")
@@ -63,7 +64,7 @@ fn ruling_at(seconds: Int, action: Action, number: BoardNumber = 7) -> Ruling {
 }
 
 test "every kind of ruling is read back as it was made" {
-  var current = started_round()
+  var current = one_game_in_play()
   knock = press_log.parse("1970-01-01T00:00:06.000001Z gote").presses[0]
   write("board-7.log", log_text([0, 5]) + press_log.line_for(knock))
   actions: List<Action> = [
@@ -82,7 +83,7 @@ test "every kind of ruling is read back as it was made" {
 }
 
 test "a ruling is judged by presses that the wall hasn't read yet" {
-  var current = started_round()
+  var current = one_game_in_play()
   write("board-7.log", log_text([0, 5, 900]))
   expect make_ruling(
     "round",
@@ -92,14 +93,14 @@ test "a ruling is judged by presses that the wall hasn't read yet" {
 }
 
 test "a ruling that can't be saved doesn't take effect" {
-  var current = started_round()
+  var current = one_game_in_play()
   Fs.free_bytes = 0
   expect make_ruling("round", edit current, ruling_at(9, :pause)) fails io.Error { .. }
   expect current.rulings.is_empty()
 }
 
 test "damaged rulings are neither ignored nor written over" {
-  var current = started_round()
+  var current = one_game_in_play()
   make_ruling("round", edit current, ruling_at(9, :pause))
   write("rulings.json", "oops")
   refresh("round", edit current, at(9))
@@ -110,7 +111,7 @@ test "damaged rulings are neither ignored nor written over" {
 }
 
 test "rulings that can't be put back are reported, and are saved again with the next" {
-  var current = started_round()
+  var current = one_game_in_play()
   make_ruling("round", edit current, ruling_at(9, :pause))
   io.remove("round/rulings.json")
   room = replace(edit Fs.free_bytes, 0)
@@ -123,7 +124,7 @@ test "rulings that can't be put back are reported, and are saved again with the 
 }
 
 test "walls that rule at once lose none of each other's rulings, even if the power fails" {
-  opened = started_round()
+  opened = one_game_in_play()
   wanted = [ruling_at(9, :pause), ruling_at(9, :pause, 2), ruling_at(9, :cancel(press(5, :sente)))]
   accepted = simulate(() => tasks.map(wanted, ruling => {
     var own = copy opened
@@ -139,7 +140,7 @@ test "walls that rule at once lose none of each other's rulings, even if the pow
 }
 
 test "of two walls that pause one board at once, one is refused" {
-  opened = started_round()
+  opened = one_game_in_play()
   accepted = tasks.map([1, 2], _ => {
     var own = copy opened
     make_ruling("round", edit own, ruling_at(9, :pause)) catch Refusal.already_paused {
@@ -153,7 +154,7 @@ test "of two walls that pause one board at once, one is refused" {
 }
 
 test "results.csv follows the rulings, and a failure to write it is reported until it's written" {
-  var current = started_round()
+  var current = one_game_in_play()
   make_ruling("round", edit current, ruling_at(9, :record(:draw)))
   room = replace(edit Fs.free_bytes, 0)
   refresh("round", edit current, at(9))
@@ -169,20 +170,20 @@ test "results.csv follows the rulings, and a failure to write it is reported unt
 }
 
 test "a log that starts again, as after a board's restart, is pointed out" {
-  var current = started_round()
+  var current = one_game_in_play()
   write("board-7.log", log_text([8]))
   refresh("round", edit current, at(9))
   expect warnings(current, 9) == [[], ["log lost presses"]]
 }
 
 test "a wall whose clock is behind its rulings says so" {
-  var current = started_round()
+  var current = one_game_in_play()
   make_ruling("round", edit current, ruling_at(60, :pause))
   expect warnings(current, 9) == [[], ["wall clock behind"]]
 }
 
 test "a settled loss and its result outlast a log that starts again, and a restart" {
-  var current = started_round()
+  var current = one_game_in_play()
   write("board-7.log", log_text([0, 5, 999]))
   refresh("round", edit current, at(999))
   written = io.read_text("round/results.csv")
@@ -201,7 +202,7 @@ test "a settled loss and its result outlast a log that starts again, and a resta
 }
 
 test "a game goes on where it was when its log starts again, and every wall warns of that" {
-  var first = started_round(), second = load("round")
+  var first = one_game_in_play(), second = load("round")
   write("board-7.log", log_text([0, 5, 8, 9]))
   refresh("round", edit first, at(9))
 
@@ -216,14 +217,14 @@ test "a game goes on where it was when its log starts again, and every wall warn
 }
 
 test "a log that's missing at a restart keeps its presses" {
-  _ = started_round()
+  _ = one_game_in_play()
   io.remove("round/board-7.log")
   restarted = load("round")
   expect restarted.feeds[7].log.presses.size == 2 and not warnings(restarted, 9)[1].is_empty()
 }
 
 test "a press that can't be copied still counts, and that's reported until it's copied" {
-  var current = started_round()
+  var current = one_game_in_play()
   write("board-7.log", log_text([0, 5, 8]))
   room = replace(edit Fs.free_bytes, 0)
   for _ in 0..2 {
@@ -238,13 +239,13 @@ test "a press that can't be copied still counts, and that's reported until it's 
 
 test "a damaged copy is mended from the log" {
   write("board-7.kept", log_text([0, 5])[..each(30..=60)])
-  _ = started_round()
+  _ = one_game_in_play()
   write("board-7.log", "")
   expect load("round").feeds[7].log.presses == [press(0, :gote), press(5, :sente)]
 }
 
 test "a press from any date is copied just once" {
-  var current = started_round()
+  var current = one_game_in_play()
   stamp = each("0000-01-01T00:00:00+09:00", "9999-12-31T23:59:59.999999999-09:00")
   write("board-7.log", "{stamp} gote\n")
   refresh("round", edit current, at(9))
@@ -254,7 +255,7 @@ test "a press from any date is copied just once" {
 }
 
 test "walls that copy presses at once keep them all, even if the power fails" {
-  opened = started_round()
+  opened = one_game_in_play()
   write("board-7.log", log_text([0, 5, 8]))
   copied = simulate(() => tasks.map([1, 2], _ => {
     var own = copy opened.feeds[7]
@@ -271,7 +272,7 @@ test "walls that copy presses at once keep them all, even if the power fails" {
 }
 
 test "presses with the same time keep their order if the log starts again between them" {
-  var current = started_round()
+  var current = one_game_in_play()
   write("board-7.log", log_text([0, 5, 5]))
   refresh("round", edit current, at(9))
   write("board-7.log", log_text([5]))
@@ -279,7 +280,7 @@ test "presses with the same time keep their order if the log starts again betwee
 }
 
 test "a wall forgets no ruling if another wall starts the file again" {
-  var first = started_round()
+  var first = one_game_in_play()
   make_ruling("round", edit first, ruling_at(9, :pause))
   io.remove("round/rulings.json")
   var second = load("round")
@@ -298,7 +299,7 @@ test "a wall forgets no ruling if another wall starts the file again" {
 }
 
 test "rulings that an older file lacks are put back in their order" {
-  var current = started_round()
+  var current = one_game_in_play()
   make_ruling("round", edit current, ruling_at(9, :pause))
   backup = io.read_text("round/rulings.json")
   make_ruling("round", edit current, ruling_at(10, :resume))
@@ -312,7 +313,7 @@ test "rulings that an older file lacks are put back in their order" {
 }
 
 test "only other results are set aside, and just once however often the wall is opened" {
-  var current = started_round()
+  var current = one_game_in_play()
   make_ruling("round", edit current, ruling_at(9, :record(:draw)))
   refresh("round", edit current, at(9))
   make_ruling("round", edit current, ruling_at(10, :record(:draw), 2))
@@ -394,7 +395,7 @@ fn results_file() -> Text {
 test "a wall writes the results that a new one would, or else leaves them and says so" (
   steps: List<HallStep>,
 ) {
-  var walls = List.filled(2, started_round())
+  var walls = List.filled(2, one_game_in_play())
   for turn, step in steps {
     (seconds, before) = (10 * (turn + 1), results_file())
     take_step(step, edit walls, seconds)
@@ -412,7 +413,7 @@ test "a wall writes the results that a new one would, or else leaves them and sa
 }
 
 test "a result outlasts its wall, even if rulings.json was removed after the last ruling" {
-  var current = started_round()
+  var current = one_game_in_play()
   make_ruling("round", edit current, ruling_at(9, :record(:draw)))
   io.remove("round/rulings.json")
   refresh("round", edit current, at(9))
@@ -420,7 +421,7 @@ test "a result outlasts its wall, even if rulings.json was removed after the las
 }
 
 test "presses that only a wall still has are copied again if their copy is removed" {
-  var current = started_round()
+  var current = one_game_in_play()
   write("board-7.log", "")
   io.remove("round/board-7.kept")
   refresh("round", edit current, at(9))
@@ -430,7 +431,7 @@ test "presses that only a wall still has are copied again if their copy is remov
 test "a wall that has just looked at its folder could be closed with nothing lost" (
   steps: List<HallStep>,
 ) {
-  var walls = List.filled(2, started_round())
+  var walls = List.filled(2, one_game_in_play())
   for turn, step in steps {
     take_step(step, edit walls, 10 * (turn + 1))
     :look(number) = step else continue
@@ -442,7 +443,7 @@ test "a wall that has just looked at its folder could be closed with nothing los
 }
 
 test "putting rulings back loses none that another wall makes at the same time" {
-  var opened = started_round()
+  var opened = one_game_in_play()
   other = copy opened
   make_ruling("round", edit opened, ruling_at(9, :pause))
   io.remove("round/rulings.json")
@@ -470,7 +471,7 @@ test "putting rulings back loses none that another wall makes at the same time" 
 }
 
 test "a wall whose log looks whole takes in presses that another wall puts back" {
-  var first = started_round()
+  var first = one_game_in_play()
   write("board-7.log", log_text([12, 13]))
   io.remove("round/board-7.kept")
   var second = load("round")
@@ -501,7 +502,7 @@ test "a struck-out press is in no wall's clocks, results or estimate, even after
 }
 
 test "of two walls that strike out one press at once, one is refused" {
-  opened = started_round()
+  opened = one_game_in_play()
   accepted = tasks.map([1, 2], _ => {
     var own = copy opened
     make_ruling(
@@ -519,7 +520,7 @@ test "of two walls that strike out one press at once, one is refused" {
 }
 
 test "every wall warns of a clock that went back, for as long as the log shows it" {
-  var first = started_round()
+  var first = one_game_in_play()
   write("board-7.log", log_text([0, 5, 3]))
   for _ in 0..2 {
     refresh("round", edit first, at(9))

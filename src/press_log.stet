@@ -63,7 +63,7 @@ pub fn PressLog.during(self, round: Span) -> PressLog {
   }
 }
 
-pub fn PressLog.to_text(self) -> Text { @presses.map(line_for).join("") }
+pub fn PressLog.to_text(self) -> Text { lines_for(@presses) }
 
 const byte_order_mark = "\u{feff}"
 
@@ -117,3 +117,5 @@ fn parse_line(line: [u8]) -> Press? {
 }
 
 pub fn line_for(press: Press) -> Text { "{press.at} {press.side.name}\n" }
+
+pub fn lines_for(presses: [Press]) -> Text { presses.map(line_for).join("") }

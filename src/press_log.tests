@@ -7,8 +7,7 @@ test "lines may have any offset, CR LF, a byte-order mark and blank lines betwee
 
 test "presses are put in order of time, ties keep their order, and repeats count once" {
   written = [press(5, :sente), press(5, :gote), press(1, :gote), press(5, :sente)]
-  expect parse(written.map(line_for).join("")).presses
-    == [press(1, :gote), press(5, :sente), press(5, :gote)]
+  expect parse(lines_for(written)).presses == [press(1, :gote), press(5, :sente), press(5, :gote)]
 }
 
 test "a line that's half written is neither a press nor damage" {

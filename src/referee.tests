@@ -5,9 +5,8 @@ import ./board { Action, Board, Refusal, Ruling }
 import ./control { Control }
 import ./counter { Counter }
 import ./game { Hold, Side, Status }
-import ./press_log
 import ./replay { Press }
-import ./samples { at, board_with, press, rule }
+import ./samples { at, board_with, log_of, press, rule }
 
 data Referee {
   counters: [Counter; 2],
@@ -205,7 +204,7 @@ fn play_a_game(seed: Int, allowance: Str) {
 
     if rng.below(5) == 0 {
       read = min(read + 1 + rng.below(8), made.size)
-      board.log = press_log.parse(made[..read].map(press_log.line_for).join(""))
+      board.log = log_of(made[..read])
     }
 
     referee = review(board, now)

@@ -1,8 +1,8 @@
 import ./counter { Counter }
+import ./samples { at }
 
 const short_control = Control { main: 6s, byoyomi: 3s, periods: 2 }
 
-fn at(seconds: Int) -> Moment { Moment.epoch() + 1s * seconds }
 fn press(seconds: Int, side: Side) -> Event { Event { at: at(seconds), what: :press(side) } }
 
 test "canceling a press gives the time since then back to the player who made it" {

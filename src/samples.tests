@@ -5,7 +5,7 @@ import ./control { Control }
 import ./day { Day, Feed }
 import ./game { Side }
 import ./next_round { Start }
-import ./press_log
+import ./press_log { PressLog }
 import ./replay { Press }
 
 pub fn at(seconds: Int) -> Moment { Moment.epoch() + 1s * seconds }
@@ -21,6 +21,8 @@ pub fn log_text(times: [Int]) -> Text {
 
   text
 }
+
+pub fn log_of(presses: [Press]) -> PressLog { press_log.parse(press_log.lines_for(presses)) }
 
 pub fn board_with(number: BoardNumber, allowance: Str, times: [Int]) -> Board {
   Board {

@@ -10,8 +10,8 @@ import ./next_round { Start }
 import ./press_log
 import ./replay { Press }
 import ./samples {
-  at, board_with, called_round, control_of, day_of, deliver, first_round, log_text, pairings_in,
-  press, round_2, rule, start_at, two_rounds,
+  at, board_with, called_round, control_of, day_of, deliver, first_round, log_of, log_text,
+  pairings_in, press, round_2, rule, start_at, two_rounds,
 }
 
 const up = "\x1b[A"
@@ -574,11 +574,9 @@ type Incident = press(Side) | canceled_press(Side) | pause | resume | loss(Side)
 type FewIncidents = List<Incident> where it.size <= 8
 
 fn board_after(incidents: [Incident]) -> Board {
-  var board = board_with(1, "0s+4s", []), log = ""
+  var board = board_with(1, "0s+4s", []), presses = List<Press>()
   for turn, incident in incidents {
-    if incident is :press(side) | :canceled_press(side) {
-      log.add(press_log.line_for(press(3 * turn, side)))
-    }
+    if incident is :press(side) | :canceled_press(side) { presses.push(press(3 * turn, side)) }
 
     action: Action = match incident {
       :press(_) => continue
@@ -592,7 +590,7 @@ fn board_after(incidents: [Incident]) -> Board {
     board.rulings.push(Ruling { at: at(3 * turn), board: 1, action })
   }
 
-  Board { ..board, log: press_log.parse(log) }
+  Board { ..board, log: log_of(presses) }
 }
 
 fn is_ticking(board: Board, time: Moment) -> Bool {
@@ -605,7 +603,7 @@ test "x undoes any press that set the clocks going, as if it had never been logg
   board = board_after(incidents)
   for row, chosen in board.log.presses.reversed() {
     others = board.log.presses.filter(each => each != chosen)
-    never_logged = Board { ..board, log: press_log.parse(others.map(press_log.line_for).join("")) }
+    never_logged = Board { ..board, log: log_of(others) }
     set_going = is_ticking(board, chosen.at) and not is_ticking(board, chosen.at - 1s)
     expected = if set_going { never_logged } else { board }
 
@@ -649,10 +647,7 @@ test "x is refused on any other press, and so is Enter on one that's struck out"
 }
 
 fn board_logging(lines: [Press]) -> Board {
-  Board {
-    ..board_with(1, "0m+30s", []),
-    log: press_log.parse(lines.map(press_log.line_for).join("")),
-  }
+  Board { ..board_with(1, "0m+30s", []), log: log_of(lines) }
 }
 
 test "a clock that's set back is warned of, though the stamps still decide" {
