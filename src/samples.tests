@@ -36,9 +36,11 @@ pub fn rule(edit ruled: Board, seconds: Int, action: Action) {
   ruled.rulings.push(Ruling { at: at(seconds), board: ruled.pairing.board, action })
 }
 
-pub fn day_of(boards: [Board]) -> Day {
+// Returns a day in its first round. `next` is what round 2's file lists.
+pub fn day_of(boards: [Board], next: [Pairing] = []) -> Day {
   Day {
     pairings: Map.of_pairs([(1, boards.map(each => each.pairing))]),
+    upcoming: :pairings(next),
     feeds: Map.of(boards, each => (each.pairing.board, Feed { log: each.log })),
     rulings: boards.flat_map(each => each.rulings),
   }
@@ -59,6 +61,7 @@ pub fn pairings_in(file: Str) -> List<Pairing> {
 
 pub fn first_round() -> Day {
   var played = Day {
+    upcoming: :pairings(pairings_in(round_2)),
     rulings: [
       Ruling { at: at(40), board: 2, action: :record(:time_loss(:sente)) },
       Ruling { at: at(45), board: 1, action: :record(:win(:sente)) },
@@ -71,7 +74,7 @@ pub fn first_round() -> Day {
   played
 }
 
-// Round 2 started at 100, and its board 1 has had two presses.
+// Round 2 started at 100, and its board 1 has had two presses. Round 3 has the same pairings.
 pub fn two_rounds() -> Day {
   var played = Day { ..first_round(), starts: [at(100)] }
   played.pairings[2] = pairings_in(round_2)
@@ -81,7 +84,7 @@ pub fn two_rounds() -> Day {
 
 // The players have begun round 2, though it hasn't been started on the wall.
 pub fn called_round() -> Day {
-  var played = Day { ..first_round(), upcoming: :pairings(pairings_in(round_2)) }
+  var played = first_round()
   deliver(edit played, 1, log_text([0, 20, 1000, 1010]))
   deliver(edit played, 3, log_text([1020, 1040]))
   played

@@ -1,4 +1,3 @@
-// A Session runs the view with no terminal.
 import random
 import ./app { Notice }
 import ./board { Action, Board, Ruling }
@@ -6,73 +5,15 @@ import ./day { Day }
 import ./estimate { PastGame }
 import ./game { Side }
 import ./key_time { KeyTime }
-import ./next_round { Start }
 import ./press_log
 import ./replay { Press }
+import ./sample_wall {
+  Wall, card_of, down, escape, left, listed, narrow, right, squeezed, start_round, twenty_boards,
+  up,
+}
 import ./samples {
   at, board_with, called_round, control_of, day_of, deliver, first_round, log_of, log_text,
   pairings_in, press, round_2, rule, start_at, two_rounds,
-}
-
-const up = "\x1b[A"
-const down = "\x1b[B"
-const right = "\x1b[C"
-const left = "\x1b[D"
-const escape = "\x1b"
-
-type Wall {
-  state: App,
-  session: ui.Session,
-  now: Moment,
-  past: List<PastGame> = [],
-  // When the keys were typed, if that isn't now.
-  key_time: KeyTime? = none,
-}
-
-fn wall_of(boards: [Board], seconds: Int, size: (Int, Int) = (80, 24)) -> Wall {
-  Wall { state: App.new(day_of(boards)), session: ui.Session.new(size), now: at(seconds) }
-}
-
-fn start_round(edit current: Day, start: Start) {
-  next_round.begin(edit current, start)
-  if current.upcoming is :pairings(pairings) { current.pairings[start.round] = pairings }
-}
-
-fn Wall.screen(edit self) -> Text {
-  @state.follow_start(@now)
-  frame = @session.render((edit provider) => with ui.View = edit provider {
-    time = @key_time else KeyTime { earliest: @now, latest: @now }
-    show(edit @state, PastFiles { others: History.new(@past) }, Zone.new_utc(), @now, _ => time)
-    @state.carry_out((edit current, request) => {
-      match request {
-        :rule(ruling) => current.rule(ruling) catch refusal { return "{refusal.message}" }
-        :start(start) => start_round(edit current, start) catch found { return found.message() }
-      }
-
-      none
-    })
-  })
-
-  frame.text()
-}
-
-// Returns the screen after these keys.
-fn Wall.type_keys(edit self, keys: Str) -> Text {
-  _ = @screen()
-  @session.send_keys(keys, uses_alt: false)
-  @screen()
-}
-
-fn Wall.wait(edit self, time: Duration) {
-  @now += time
-  @session.advance(time)
-}
-
-// Tests that read a clock as text need small cards, and this has no room for large ones.
-const narrow = (39, 24)
-
-fn twenty_boards() -> List<Board> {
-  List.filled_by(20, index => board_with(index + 1, "15m+30s", [0]))
 }
 
 test "cards show main time followed by byoyomi, and who is on move, with trouble first" {
@@ -85,7 +26,7 @@ test "cards show main time followed by byoyomi, and who is on move, with trouble
     finished,
   ]
 
-  var shown = wall_of(boards, 65, (80, 8))
+  var shown = Wall(day_of(boards), 65, (80, 8))
   screen = shown.screen()
   expect screen.contains("00:01:05  1 of 4 finished  1 in time trouble")
   expect screen.lines()[2..6] == [
@@ -97,17 +38,17 @@ test "cards show main time followed by byoyomi, and who is on move, with trouble
 }
 
 test "twenty boards fit on 80 by 24" {
-  var shown = wall_of(twenty_boards(), 0)
+  var shown = Wall(day_of(twenty_boards()), 0)
   expect shown.screen().count("move 1") == 20
 }
 
 test "a screen of any size can be drawn" (columns: u8, rows: u8) {
-  var shown = wall_of(twenty_boards(), 0, (Int(columns), Int(rows)))
+  var shown = Wall(day_of(twenty_boards()), 0, (Int(columns), Int(rows)))
   _ = shown.screen()
 }
 
 fn selected_after(keys: Str) -> Int? {
-  var shown = wall_of(twenty_boards(), 0)
+  var shown = Wall(day_of(twenty_boards()), 0)
   _ = shown.type_keys(keys)
   shown.state.aim.board()
 }
@@ -116,34 +57,24 @@ test "a board is chosen by its number, and a wrong number chooses none" {
   expect selected_after("12") == 12 and selected_after("1p2") == 2
   expect selected_after("25") is none and selected_after("3{escape}") is none
 
-  var shown = wall_of(twenty_boards(), 0)
+  var shown = Wall(day_of(twenty_boards()), 0)
   _ = shown.type_keys("1")
   shown.wait(2s)
   _ = shown.type_keys("2")
   expect shown.state.aim.board() == 2
 }
 
-// Returns the screen after these keys, which come 0.3 seconds apart.
-fn Wall.type_slowly(edit self, keys: Str) -> Text {
-  for key in keys.chars {
-    @wait(300ms)
-    _ = @type_keys("{key}")
-  }
-
-  @screen()
-}
-
 fn Wall.ruled_boards(self) -> List<Int> { @state.day.rulings.map(ruling => Int(ruling.board)) }
 
 test "digits after a wrong one are part of the same number, and choose no board" {
-  var shown = wall_of(twenty_boards(), 0)
+  var shown = Wall(day_of(twenty_boards()), 0)
   expect shown.type_slowly("412").contains("There's no board 412.")
   _ = shown.type_slowly("rs")
   expect shown.ruled_boards().is_empty()
 }
 
 test "a number goes on for a second and a half after each digit" {
-  var shown = wall_of(twenty_boards(), 0)
+  var shown = Wall(day_of(twenty_boards()), 0)
   (gap, paused) =
     each<(Duration, List<Int>)>((1100ms, []), (1500ms, []), (1501ms, [17]), (2s, [17]))
   _ = shown.type_keys("5")
@@ -154,14 +85,14 @@ test "a number goes on for a second and a half after each digit" {
 }
 
 test "any other key ends a number" {
-  var shown = wall_of(twenty_boards(), 0)
+  var shown = Wall(day_of(twenty_boards()), 0)
   (keys, paused) = each<(Text, List<Int>)>(("5p17p", [5, 17]), ("41{escape}12p", [12]))
   _ = shown.type_slowly(keys)
   expect shown.ruled_boards() == paused
 }
 
 fn wall_with_boards(numbers: [Int]) -> Wall {
-  wall_of(numbers.map(number => board_with(number, "15m+30s", [0])), 0)
+  Wall(day_of(numbers.map(number => board_with(number, "15m+30s", [0]))), 0)
 }
 
 test "a number may begin with digits that are no board's" {
@@ -214,14 +145,14 @@ test "the arrows move among the cards, and stop at the edges" {
 }
 
 test "a small screen scrolls to the chosen board" {
-  var shown = wall_of(twenty_boards(), 0, (40, 12))
+  var shown = Wall(day_of(twenty_boards()), 0, (40, 12))
   expect shown.screen().contains("16 out of sight")
   expect shown.type_keys("20").contains("▌ 20")
   expect shown.type_keys(escape).lines().any(line => line.starts_with("  1 "))
 }
 
 test "p pauses the chosen board even if its card has moved, and then resumes it" {
-  var shown = wall_of([board_with(1, "10m", [0]), board_with(2, "2m", [0])], 0, narrow)
+  var shown = Wall(day_of([board_with(1, "10m", [0]), board_with(2, "2m", [0])]), 0, narrow)
   expect shown.type_keys("p").contains("Choose a board first")
   _ = shown.type_keys("1")
   shown.wait(90s)
@@ -232,7 +163,7 @@ test "p pauses the chosen board even if its card has moved, and then resumes it"
 }
 
 test "r records a result, which stops the clocks and can be corrected or taken back" {
-  var shown = wall_of([board_with(1, "10m", [0])], 60, narrow)
+  var shown = Wall(day_of([board_with(1, "10m", [0])]), 60, narrow)
   expect not shown.type_keys("1r{escape}s").contains("sente won")
   expect shown.type_keys("rs").contains("▌sente won")
   shown.wait(1h)
@@ -243,7 +174,7 @@ test "r records a result, which stops the clocks and can be corrected or taken b
 }
 
 test "a loss on time is offered only once the flag is down" {
-  var shown = wall_of([board_with(1, "1m", [0])], 60)
+  var shown = Wall(day_of([board_with(1, "1m", [0])]), 60)
   expect not shown.type_keys("1rt").contains("on time")
   shown.wait(1ms)
   expect shown.screen().contains("t  sente loses on time: Sato")
@@ -252,7 +183,7 @@ test "a loss on time is offered only once the flag is down" {
 }
 
 test "a late press can't be overruled by a result" {
-  var shown = wall_of([board_with(1, "1m", [0, 61])], 70)
+  var shown = Wall(day_of([board_with(1, "1m", [0, 61])]), 70)
   screen = shown.type_keys("1rs")
   expect screen.contains("LATE PRESS") and screen.contains("a late press has lost the game")
   expect shown.type_keys("p").contains("LATE, PAUSED")
@@ -260,7 +191,7 @@ test "a late press can't be overruled by a result" {
 }
 
 test "c shows what canceling a press would do, and Enter cancels or restores it" {
-  var shown = wall_of([board_with(1, "15m+30s", [0, 20, 50])], 60)
+  var shown = Wall(day_of([board_with(1, "15m+30s", [0, 20, 50])]), 60)
   screen = shown.type_keys("1c")
   expect screen.contains("00:00:50.000  △ gote     30.000s")
   expect screen.contains("▲ Sato       14:30+30   used 0:30    14:40+30   used 0:20")
@@ -275,19 +206,19 @@ test "c shows what canceling a press would do, and Enter cancels or restores it"
 }
 
 test "the dialog warns when canceling would drop a flag" {
-  var shown = wall_of([board_with(1, "0m+30s", [0, 20])], 40)
+  var shown = Wall(day_of([board_with(1, "0m+30s", [0, 20])]), 40)
   expect shown.type_keys("1c").contains("sente's flag is down")
 }
 
 test "a press that arrives while the dialog is open isn't the one canceled" {
-  var shown = wall_of([board_with(1, "10m", [0, 20])], 60)
+  var shown = Wall(day_of([board_with(1, "10m", [0, 20])]), 60)
   _ = shown.type_keys("1c")
   deliver(edit shown.state.day, 1, log_text([0, 20, 59]))
   expect shown.type_keys("\r").contains("canceled sente's press")
 }
 
 test "an older press can be chosen, but not the first, nor one that has left the log" {
-  var shown = wall_of([board_with(1, "10m", [0, 20, 30]), board_with(2, "10m", [])], 60)
+  var shown = Wall(day_of([board_with(1, "10m", [0, 20, 30]), board_with(2, "10m", [])]), 60)
   expect shown.type_keys("2c").contains("no presses yet")
   expect shown.type_keys("1c{down}{down}\r").contains("the first press starts the game")
   expect shown.type_keys("{up}\r").contains("canceled sente's press")
@@ -315,7 +246,7 @@ test "no keys on any screen make a ruling on a board that isn't chosen" (
     board_with(2, "10m", [0, 1]),
     board_with(3, "1m", []),
   ]
-  var shown = wall_of(boards, 10, (Int(columns) / 2, Int(rows) / 4))
+  var shown = Wall(day_of(boards), 10, (Int(columns) / 2, Int(rows) / 4))
   _ = shown.screen()
   for choice in choices {
     before = shown.state
@@ -331,7 +262,7 @@ test "no keys on any screen make a ruling on a board that isn't chosen" (
 }
 
 test "the second line says when the round will end, and how far to trust that" {
-  var shown = wall_of([board_with(1, "2h", [0]), board_with(2, "2h", [300])], 300)
+  var shown = Wall(day_of([board_with(1, "2h", [0]), board_with(2, "2h", [300])]), 300)
   expect shown.screen().contains("No estimate: no past games like board 1 and 1 more")
 
   shown.past =
@@ -345,7 +276,7 @@ test "the second line says when the round will end, and how far to trust that" {
 }
 
 test "with room to spare, a card has large digits" {
-  var shown = wall_of([board_with(1, "1m+3x30s", [0, 20])], 93)
+  var shown = Wall(day_of([board_with(1, "1m+3x30s", [0, 20])]), 93)
   expect shown.screen().lines()[2..9] == [
     "  1 time trouble",
     " ▲ Sato             △ Ito",
@@ -358,7 +289,7 @@ test "with room to spare, a card has large digits" {
 }
 
 test "a recorded loss that a late log contradicts is brought forward as disputed" {
-  var shown = wall_of([board_with(1, "0m+99s", [0]), board_with(2, "0m+30s", [0])], 40, narrow)
+  var shown = Wall(day_of([board_with(1, "0m+99s", [0]), board_with(2, "0m+30s", [0])]), 40, narrow)
   expect shown.type_keys("2rt").contains("▌ 2 finished")
   deliver(edit shown.state.day, 2, log_text([0, 29]))
   screen = shown.screen()
@@ -366,7 +297,7 @@ test "a recorded loss that a late log contradicts is brought forward as disputed
 }
 
 test "a recorded loss that the players played through is set aside, and the card says so" {
-  var shown = wall_of([board_with(1, "0m+30s", [0])], 40, narrow)
+  var shown = Wall(day_of([board_with(1, "0m+30s", [0])]), 40, narrow)
   _ = shown.type_keys("1rt")
   deliver(edit shown.state.day, 1, log_text([0, 29, 45]))
   shown.wait(10s)
@@ -380,20 +311,9 @@ test "a recorded loss that the players played through is set aside, and the card
   expect shown.type_keys("rt").contains("▌ 1 finished")
 }
 
-// Returns every screen of the next ten seconds.
-fn Wall.watch(edit self) -> Text {
-  var screens = ""
-  for _ in 0..20 {
-    screens.add("{@screen()}\n")
-    @wait(500ms)
-  }
-
-  screens
-}
-
 test "a lasting warning hides neither a later one nor the result" {
   // The board has restarted, with its clock ten minutes fast.
-  var shown = wall_of([board_with(1, "10m", [0, 620])], 20, narrow)
+  var shown = Wall(day_of([board_with(1, "10m", [0, 620])]), 20, narrow)
   shown.state.day.feeds[1].lost = [press(0, :gote)]
   screens = shown.watch()
   expect screens.contains("! log lost presses") and screens.contains("! press in future")
@@ -402,22 +322,9 @@ test "a lasting warning hides neither a later one nor the result" {
 }
 
 test "a board whose flag is down shows whether it's paused" {
-  var shown = wall_of([board_with(1, "1m", [0])], 70, narrow)
+  var shown = Wall(day_of([board_with(1, "1m", [0])]), 70, narrow)
   expect shown.type_keys("1p").contains("▌ 1 FLAG, PAUSED")
   expect shown.type_keys("p").contains("▌ 1 FLAG DOWN")
-}
-
-// Returns the lines of a lone board's card, with single spaces.
-fn card_of(board: Board, seconds: Int) -> List<Text> {
-  var shown = wall_of([board], seconds, narrow)
-  shown.screen().lines()[2..6].map(line => line.words().list().join(" "))
-}
-
-// Returns the row of the list of presses that has this time.
-fn listed(board: Board, seconds: Int, stamp: Str) -> Text {
-  var shown = wall_of([board], seconds)
-  screen = shown.type_keys("1c")
-  screen.lines().first_where(line => line.contains(stamp)) else panic("no {stamp} in {screen}")
 }
 
 test "a move that's made during a pause counts" {
@@ -454,17 +361,9 @@ test "a press during a pause does nothing if the flag was already down" {
 fn Wall.board(self) -> Board { @state.day.board(1, 1, @now) }
 fn Wall.card(self) -> List<Text> { card_of(@board(), (@now - at(0)).seconds()) }
 
-// Types the keys at this row of the list of presses, counted from the newest, and returns the
-// screen.
-fn Wall.type_at(edit self, row: Size, keys: Str) -> Text {
-  screen = @type_keys("1c{down.repeat(row)}{keys}")
-  _ = @type_keys(escape)
-  screen
-}
-
 // Sente's win was recorded by mistake at 17, and the log has these presses.
 fn mistaken_win(times: [Int]) -> Wall {
-  var shown = wall_of([board_with(1, "0m+30s", times)], 17)
+  var shown = Wall(day_of([board_with(1, "0m+30s", times)]), 17)
   _ = shown.type_keys("1rs")
   shown
 }
@@ -501,7 +400,7 @@ test "a knock under a result can be canceled once the game is reopened" {
 }
 
 test "reopening a loss on time doesn't count a press that came after the flag" {
-  var shown = wall_of([board_with(1, "0m+30s", [0, 45])], 40)
+  var shown = Wall(day_of([board_with(1, "0m+30s", [0, 45])]), 40)
   _ = shown.type_keys("1rt")
   _ = shown.type_when(50, "ro")
   expect shown.card() == ["1 FLAG, PAUSED", "▲Sato ▸FLAG", "△Ito 30s", "over by 0:10"]
@@ -511,7 +410,7 @@ fn false_start() -> Wall {
   var board = board_with(1, "15m+30s", [])
   board.log = press_log.parse(log_text([0]) + log_text([960, 965]))
   rule(edit board, 975, :pause)
-  wall_of([board], 980)
+  Wall(day_of([board]), 980)
 }
 
 const properly_started: List<Text> = [
@@ -531,7 +430,7 @@ test "x strikes out a false start, and brings it back" {
 test "the press after a false start sets the clocks going, and can be struck out in turn" {
   var board = board_with(1, "15m+30s", [0, 2, 960, 965])
   rule(edit board, 975, :pause)
-  var shown = wall_of([board], 980)
+  var shown = Wall(day_of([board]), 980)
   _ = shown.type_at(3, "x")
   expect shown.card()[3] == "gote lost on time"
   _ = shown.type_at(2, "x")
@@ -539,7 +438,7 @@ test "the press after a false start sets the clocks going, and can be struck out
 }
 
 test "a board whose only press is struck out hasn't started" {
-  var shown = wall_of([board_with(1, "15m+30s", [0])], 100)
+  var shown = Wall(day_of([board_with(1, "15m+30s", [0])]), 100)
   _ = shown.type_at(0, "x")
   expect shown.card() == ["1 not started", "▲Sato 15:00+30", "△Ito 15:00+30", "15m+30s"]
   expect listed(shown.board(), 100, "00:00:00.000").contains("STRUCK OUT")
@@ -553,7 +452,7 @@ fn knocked_dispute() -> Wall {
   var board = board_with(1, "0m+30s", [0])
   rule(edit board, 40, :record(:time_loss(:sente)))
   board.log = press_log.parse(log_text([0, 29, 150]))
-  wall_of([board], 160)
+  Wall(day_of([board]), 160)
 }
 
 test "x strikes out a knock on a disputed board, even one that's canceled" {
@@ -571,6 +470,7 @@ test "x strikes out a knock on a disputed board, even one that's canceled" {
 
 // A recorded loss may be mistaken, as after a late log.
 type Incident = press(Side) | canceled_press(Side) | pause | resume | loss(Side) | draw
+
 type FewIncidents = List<Incident> where it.size <= 8
 
 fn board_after(incidents: [Incident]) -> Board {
@@ -607,7 +507,7 @@ test "x undoes any press that set the clocks going, as if it had never been logg
     set_going = is_ticking(board, chosen.at) and not is_ticking(board, chosen.at - 1s)
     expected = if set_going { never_logged } else { board }
 
-    var shown = wall_of([board], 30)
+    var shown = Wall(day_of([board]), 30)
     _ = shown.type_at(row, "x")
     expect shown.board().as_of(at(30)).game == expected.as_of(at(30)).game
     _ = shown.type_at(row, "x")
@@ -682,16 +582,8 @@ test "just the presses that are out of order are warned of and marked" (drawn: F
   }
 }
 
-fn wall_for(take today: Day, seconds: Int, size: (Int, Int) = (80, 24)) -> Wall {
-  today.upcoming = :pairings(pairings_in(round_2))
-  Wall { state: App.new(today), session: ui.Session.new(size), now: at(seconds) }
-}
-
-// Returns the screen as one line, with single spaces.
-fn squeezed(screen: Str) -> Text { screen.words().list().join(" ") }
-
 test "n shows the next round's pairings, and Enter starts it but Esc doesn't" {
-  var shown = wall_for(first_round(), 100)
+  var shown = Wall(first_round(), 100)
   screen = squeezed(shown.type_keys("1n"))
   expect screen.contains("1 ▲Ito △Abe 10m") and screen.contains("3 ▲Ono △Sato 0m+30s")
   expect shown.type_keys("{escape}\r").starts_with(" Round 1  ")
@@ -706,21 +598,21 @@ test "n shows the next round's pairings, and Enter starts it but Esc doesn't" {
 }
 
 test "n names the boards that hold up the round, and those that haven't played" {
-  var shown = wall_for(day_of([board_with(1, "1m", [0]), board_with(2, "1m", [])]), 35)
+  boards = [board_with(1, "1m", [0]), board_with(2, "1m", [])]
+  var shown = Wall(day_of(boards, next: pairings_in(round_2)), 35)
   expect shown.type_keys("n").contains("Not started, and no result: board 2.")
   expect shown.type_keys("\r").lines()[22] == " Round 2: it can't start. Not finished: board 1."
 }
 
 test "twenty pairings and twenty unfinished boards fit on 80 by 24" {
-  var shown = wall_of(twenty_boards(), 0)
-  shown.state.day.upcoming = :pairings(twenty_boards().map(each => each.pairing))
+  var shown = Wall(day_of(twenty_boards(), next: twenty_boards().map(each => each.pairing)), 0)
   screen = squeezed(shown.type_keys("n").replace("│", " "))
   expect screen.count("▲Sato △Ito 15m+30s") == 20 and screen.contains("close")
   expect screen.contains(List.filled_by(20, index => "{index + 1}").join(", "))
 }
 
 test "a start on another wall closes any dialog, and its keys then rule on nothing" {
-  var shown = wall_for(first_round(), 100)
+  var shown = Wall(first_round(), 100)
   _ = shown.type_keys(each("1", "1r", "1c", "1n"))
   start_round(edit shown.state.day, start_at(100))
   before = shown.state.day
@@ -729,23 +621,13 @@ test "a start on another wall closes any dialog, and its keys then rule on nothi
 }
 
 test "a round whose file can't be read has no boards to choose" {
-  var shown = wall_for(Day { ..first_round(), starts: [at(100)] }, 105)
+  var shown = Wall(Day { ..first_round(), starts: [at(100)] }, 105)
   expect shown.type_keys("{down}1p").contains("the pairings can't be read")
   expect shown.type_keys("n\r").contains("no game of the current round is finished")
 }
 
-fn Wall.results(self) -> Text { results.to_csv(@state.day.standings(@now)) }
-
-// Returns the cards as one line, on a screen that's too narrow for large digits.
-fn Wall.cards(edit self) -> Text {
-  @session.resize(narrow)
-  screen = @screen()
-  @session.resize((80, 24))
-  squeezed(screen)
-}
-
 test "[ and ] step through the rounds, and the top lines stay about the current one" {
-  var shown = wall_for(two_rounds(), 680)
+  var shown = Wall(two_rounds(), 680)
   deliver(edit shown.state.day, 3, log_text([120]))
   expect shown.screen().lines()[23].ends_with("n next round  [ ] rounds  q quit")
   screen = shown.type_keys("1[[")
@@ -759,7 +641,7 @@ test "[ and ] step through the rounds, and the top lines stay about the current 
 }
 
 test "a press at the instant of the start is ignored in round 1, and a later one starts round 2" {
-  var shown = wall_for(two_rounds(), 105)
+  var shown = Wall(two_rounds(), 105)
   is_later = each(false, true)
   stamp = at(100) + if is_later { 1ms } else { 0ms }
   deliver(edit shown.state.day, 1, "{log_text([0, 20])}{stamp} gote\n")
@@ -768,7 +650,7 @@ test "a press at the instant of the start is ignored in round 1, and a later one
 }
 
 test "a late log disputes an earlier round's game, and the wall says so until it's ruled on" {
-  var shown = wall_for(two_rounds(), 150)
+  var shown = Wall(two_rounds(), 150)
   deliver(edit shown.state.day, 2, log_text([0, 29]))
   expect shown.type_keys("p").contains("round 1: 1 to rule on")
   expect not shown.results().contains("2,Abe,Ono")
@@ -780,7 +662,7 @@ test "a late log disputes an earlier round's game, and the wall says so until it
 }
 
 test "pausing is only offered in the current round, and trying it in another says why not" {
-  var shown = wall_for(two_rounds(), 150)
+  var shown = Wall(two_rounds(), 150)
   keys = each("1", "1r", "1c")
   expect shown.type_keys(keys).count("p pause") == if keys == "1" { 1 } else { 2 }
   _ = shown.type_keys(escape)
@@ -790,7 +672,7 @@ test "pausing is only offered in the current round, and trying it in another say
 }
 
 test "an earlier round's game that would be in play again has no result until it's given one" {
-  var shown = wall_for(two_rounds(), each(150, 1000))
+  var shown = Wall(two_rounds(), each(150, 1000))
   deliver(edit shown.state.day, 2, log_text([0, 29, 50, 70, 90]))
   expect shown.type_keys("[").contains("round 1: 1 to rule on")
   expect shown.cards().contains("2 NO RESULT ▲Abe ▸20s △Ono 30s")
@@ -802,7 +684,7 @@ test "an earlier round's game that would be in play again has no result until it
 }
 
 test "an earlier round's flag can be ruled on, and its presses struck out and brought back" {
-  var shown = wall_for(two_rounds(), 150)
+  var shown = Wall(two_rounds(), 150)
   deliver(edit shown.state.day, 2, log_text([0, 29, 50]))
   screen = shown.type_keys("[")
   expect screen.contains("2 FLAG DOWN") and screen.contains("! loss set aside")
@@ -813,7 +695,7 @@ test "an earlier round's flag can be ruled on, and its presses struck out and br
 }
 
 test "a late press decides an earlier round's game, and leaves the current one as it was" {
-  var shown = wall_for(two_rounds(), 150)
+  var shown = Wall(two_rounds(), 150)
   shown.state.day.rulings[1] = Ruling { at: at(70), board: 1, action: :record(:win(:gote)) }
   deliver(edit shown.state.day, 1, log_text([0, 20, 120, 130, 55]))
   expect shown.cards().contains("▲Ito 9:50 △Abe ▸9:40 ! clock went back")
@@ -826,7 +708,7 @@ test "a late press decides an earlier round's game, and leaves the current one a
 }
 
 test "a board that was left paused needs a ruling only if its game turns out to have started" {
-  var shown = wall_for(two_rounds(), 150)
+  var shown = Wall(two_rounds(), 150)
   shown.state.day.rulings[0].action = :pause
   (log, title) = each(
     ("", "not started"),
@@ -843,7 +725,7 @@ test "a board that was left paused needs a ruling only if its game turns out to 
 test "no keys make a ruling on any game but the chosen one of the round that's shown" (
   choices: List<u8>,
 ) {
-  var shown = wall_for(two_rounds(), 150)
+  var shown = Wall(two_rounds(), 150)
   _ = shown.screen()
   for choice in choices {
     before = shown.state
@@ -857,7 +739,7 @@ test "no keys make a ruling on any game but the chosen one of the round that's s
 }
 
 test "an earlier round's game counts as a past game for as long as it has a row" {
-  var shown = wall_for(two_rounds(), 150)
+  var shown = Wall(two_rounds(), 150)
   shown.state.day.pairings[2].retain(pairing => pairing.board == 3)
   expect shown.screen().contains("Round ends about 00:03, in 1 min (a rough guess")
 
@@ -867,29 +749,19 @@ test "an earlier round's game counts as a past game for as long as it has a row"
 }
 
 test "a finished game of the current round isn't a past game" {
-  var shown = wall_of([board_with(1, "10m", [0]), board_with(2, "10m", [])], 60)
+  var shown = Wall(day_of([board_with(1, "10m", [0]), board_with(2, "10m", [])]), 60)
   expect shown.type_keys("1rd").contains("No estimate: no past games like board 2")
 }
 
 test "news of a ruling doesn't follow the wall into the next round" {
-  var shown = wall_for(first_round(), 100)
+  var shown = Wall(first_round(), 100)
   expect shown.type_keys("1rg").contains("Board 1: recorded")
   start_round(edit shown.state.day, start_at(100))
   expect not shown.screen().contains("recorded")
 }
 
-fn Wall.type_when(edit self, seconds: Int, keys: Str) -> Text {
-  @wait(at(seconds) - @now)
-  @type_keys(keys)
-}
-
-fn Wall.cards_at(edit self, seconds: Int) -> Text {
-  @wait(at(seconds) - @now)
-  @cards()
-}
-
 test "a round that's started from a minute ago has the presses since then" {
-  var shown = wall_for(called_round(), 1050)
+  var shown = Wall(called_round(), 1050)
   screen = shown.type_keys("n1")
   expect screen.contains("Start from 00:16:30. Pressed since then: boards 1, 3.")
   expect shown.type_when(1055, "\r").contains("Round 2: started.")
@@ -899,7 +771,7 @@ test "a round that's started from a minute ago has the presses since then" {
 }
 
 test "each digit sets a start that stays fixed, to the millisecond, and chooses no board" {
-  var shown = wall_for(called_round(), 1050)
+  var shown = Wall(called_round(), 1050)
   minutes = each(1..=9)
   shown.wait(750ms)
   _ = shown.type_keys("n{minutes}")
@@ -909,7 +781,7 @@ test "each digit sets a start that stays fixed, to the millisecond, and chooses 
 }
 
 test "waiting before Enter doesn't change the clocks" {
-  var shown = wall_for(called_round(), 1050)
+  var shown = Wall(called_round(), 1050)
   _ = shown.type_keys("n1")
   expect shown.type_when(1065, "").contains("Start from 00:16:30.")
   _ = shown.type_keys("\r")
@@ -917,7 +789,7 @@ test "waiting before Enter doesn't change the clocks" {
 }
 
 test "a press at the chosen instant stays in round 1, unless another digit replaces that" {
-  var shown = wall_for(called_round(), 1060)
+  var shown = Wall(called_round(), 1060)
   expect shown.type_keys("n1").contains("Start from 00:16:40. Pressed since then: boards 1, 3.")
   (keys, start, clocks) =
     each(("\r", 1000, "▲Ito 10:00 △Abe ▸9:05"), ("2\r", 941, "▲Ito 9:50 △Abe ▸9:05"))
@@ -926,14 +798,14 @@ test "a press at the chosen instant stays in round 1, unless another digit repla
 }
 
 test "0, or opening the dialog again, goes back to starting at Enter" {
-  var shown = wall_for(called_round(), 1050)
+  var shown = Wall(called_round(), 1050)
   expect not shown.type_keys(each("n10", "n1{escape}n")).contains("Start from")
   expect shown.type_when(1055, "\r").count("not started") == 2
   expect shown.state.day.starts == [at(1055)]
 }
 
 test "the dialog names just the new round's boards that have pressed since the chosen time" {
-  var shown = wall_for(called_round(), each(1070, 1075))
+  var shown = Wall(called_round(), each(1070, 1075))
   deliver(edit shown.state.day, 2, log_text([0, 1070]))
   expect shown.type_keys("n1").contains("Pressed since then: board 3.")
   expect shown.type_when(1105, "1").contains("No board has a press since then.")
@@ -944,14 +816,14 @@ test "the dialog names just the new round's boards that have pressed since the c
 }
 
 test "a press can be late before its round is started on the wall" {
-  var shown = wall_for(called_round(), 1055)
+  var shown = Wall(called_round(), 1055)
   deliver(edit shown.state.day, 3, log_text([1020, 1051]))
   expect shown.type_keys("n1\r").contains("3 LATE PRESS")
   expect shown.results().contains("\n3,Ono,Sato,0m+30s,sente lost on time,30,2\n")
 }
 
 test "the dialog judges the games as they stood at the chosen time" {
-  var shown = wall_for(called_round(), 1050)
+  var shown = Wall(called_round(), 1050)
   shown.state.day.rulings.retain(ruling => ruling.board == 2)
   deliver(edit shown.state.day, 1, log_text([1000, 1010]))
   expect shown.type_keys("n\r").contains("Not finished: board 1.")
@@ -965,9 +837,8 @@ test "the dialog judges the games as they stood at the chosen time" {
 fn wall_with_late_game(next: [Int]) -> Wall {
   var finished = board_with(1, "10m", [])
   rule(edit finished, 45, :record(:win(:sente)))
-  var shown = wall_of([finished, board_with(2, "10m", [1000, 1020, 1040])], 1050)
-  shown.state.day.upcoming = :pairings(next.map(number => board_with(number, "10m", []).pairing))
-  shown
+  pairings = next.map(number => board_with(number, "10m", []).pairing)
+  Wall(day_of([finished, board_with(2, "10m", [1000, 1020, 1040])], next: pairings), 1050)
 }
 
 test "a start can't be set back over a game in play on a board that isn't in the new round" {
@@ -988,7 +859,7 @@ test "a game in play goes on in the new round, if that has its board" {
 }
 
 test "a start from before a ruling is refused, and its time stays set" {
-  var shown = wall_for(first_round(), 100)
+  var shown = Wall(first_round(), 100)
   screen = shown.type_keys("n1\r")
   expect screen.count("it can't start from then, as a ruling is dated later.") == 2
   expect screen.contains("Start from 00:00:40.") and shown.state.day.starts.is_empty()
@@ -999,8 +870,7 @@ test "twenty pairings fit on 80 by 24 with a time, every board named, and the he
     if index == 0 { 70 } else { 0 },
     80,
   ]))
-  var shown = wall_of(boards, 90)
-  shown.state.day.upcoming = :pairings(boards.map(each => each.pairing))
+  var shown = Wall(day_of(boards, next: boards.map(each => each.pairing)), 90)
   screen = squeezed(shown.type_keys("n1\r").replace("│", " "))
   numbers = List.filled_by(20, index => "{index + 1}")
   expect screen.count("▲Sato △Ito 15m+30s") == 20
@@ -1012,8 +882,7 @@ test "twenty pairings fit on 80 by 24 with a time, every board named, and the he
 test "a refusal that's too long for the foot of the wall fits in the fullest dialog" {
   var boards = List.filled_by(20, index => board_with(index + 1, "15m+30s", [80]))
   rule(edit boards[0], 0, :record(:draw))
-  var shown = wall_of(boards, 90)
-  shown.state.day.upcoming = :pairings(boards.map(each => each.pairing))
+  var shown = Wall(day_of(boards, next: boards.map(each => each.pairing)), 90)
   _ = shown.type_keys("n1")
   shown.state.notice = Notice { text: "{"reason ".repeat(25)}and its end", is_error: true }
   screen = squeezed(shown.screen())
@@ -1032,7 +901,7 @@ fn Wall.type_between(edit self, earliest: Int, latest: Int, keys: Str) -> Text {
 }
 
 test "digits that waited make the number that they would have, or none if their gap isn't known" {
-  var shown = wall_of(twenty_boards(), 20)
+  var shown = Wall(day_of(twenty_boards()), 20)
   (earliest, latest, board) =
     each<(Int, Int, Int?)>((400, 1500, 12), (400, 1501, none), (1600, 9000, none), (1601, 9000, 2))
 
@@ -1042,7 +911,7 @@ test "digits that waited make the number that they would have, or none if their 
 }
 
 test "the wall says that it couldn't tell a board until the manager has seen that and chosen" {
-  var shown = wall_of(twenty_boards(), 20)
+  var shown = Wall(day_of(twenty_boards()), 20)
   _ = shown.type_between(0, 9000, "112p{right}p")
   expect shown.ruled_boards().is_empty()
   expect shown.type_between(9000, 9020, "5p").contains("can't tell") and shown.ruled_boards() == [5]
@@ -1050,7 +919,7 @@ test "the wall says that it couldn't tell a board until the manager has seen tha
 }
 
 test "an arrow that waited chooses no board if the cards have moved since, and nor does the next" {
-  var shown = wall_of([board_with(1, "10m", [0]), board_with(2, "2m", [0])], 50)
+  var shown = Wall(day_of([board_with(1, "10m", [0]), board_with(2, "2m", [0])]), 50)
   _ = shown.type_keys("1")
   has_moved = each(false, true)
   shown.wait(if has_moved { 11s } else { 9s })
@@ -1060,7 +929,7 @@ test "an arrow that waited chooses no board if the cards have moved since, and n
 }
 
 test "a number that another wall's start cuts in two chooses no board" {
-  var shown = wall_for(first_round(), 100)
+  var shown = Wall(first_round(), 100)
   is_ignored = each(false, true)
   if not is_ignored { _ = shown.type_keys("1") }
   start_round(edit shown.state.day, start_at(100))
@@ -1070,42 +939,30 @@ test "a number that another wall's start cuts in two chooses no board" {
 }
 
 test "a digit that waited sets the start back from when it was typed" {
-  var shown = wall_for(called_round(), 1059)
+  var shown = Wall(called_round(), 1059)
   expect shown.type_between(1_049_980, 1_050_000, "n1").contains("Start from 00:16:30.")
 }
 
 // Twenty boards are in play in this round, and sente won on board 3 of any round before it.
 fn busy_wall(round: RoundNumber = 1) -> Wall {
   boards = List.filled_by(20, index => board_with(index + 1, "15m+30s", [200, 210]))
-  var today = day_of(boards)
   pairings = boards.map(each => each.pairing)
+  var today = day_of(boards, next: pairings)
   for earlier in 1..round {
     today.rulings.push(Ruling { at: at(earlier), round: earlier, board: 3, action: sente_wins })
     today.starts.push(at(earlier))
     today.pairings[earlier + 1] = pairings
   }
 
-  var shown = wall_for(today, 300)
-  shown.state.day.upcoming = :pairings(pairings)
-  shown
+  Wall(today, 300)
 }
 
 const sente_wins: Action = :record(:win(:sente))
 
-// Types these keys 0.3 seconds apart, and returns the round, board and action of each new ruling.
+// Types these keys slowly, and returns the round, board and action of each new ruling.
 fn Wall.rulings_from(edit self, keys: Str) -> List<(Int, Int, Action)> {
   before = @state.day.rulings.size
-  for key in keys.chars {
-    @wait(300ms)
-    _ = @type_keys(match key {
-      '←' => left
-      '→' => right
-      '↑' => up
-      '↓' => down
-      else => "{key}"
-    })
-  }
-
+  _ = @type_slowly(keys)
   @state.day.rulings[before..].map(ruling => (Int(ruling.round), Int(ruling.board), ruling.action))
 }
 
@@ -1230,7 +1087,7 @@ test "a key that leads to another board or round does the same whether or not a 
 }
 
 test "an arrow closes a board's dialog on a screen of any size" (columns: u8, rows: u8) {
-  var shown = wall_of(twenty_boards(), 0, (Int(columns) / 2, Int(rows) / 8))
+  var shown = Wall(day_of(twenty_boards()), 0, (Int(columns) / 2, Int(rows) / 8))
   _ = shown.type_keys(each("5r{up}", "5r{down}", "5r{left}", "5c{right}"))
   expect shown.state.dialog is none and shown.state.day.rulings.is_empty()
 }
@@ -1238,8 +1095,7 @@ test "an arrow closes a board's dialog on a screen of any size" (columns: u8, ro
 test "a start from too far back takes in a knock from the break, and striking that out mends it" {
   var board = board_with(1, "10m", [0])
   rule(edit board, 45, :record(:win(:sente)))
-  var shown = wall_of([board], 1050)
-  shown.state.day.upcoming = :pairings([board.pairing])
+  var shown = Wall(day_of([board], next: [board.pairing]), 1050)
   deliver(edit shown.state.day, 1, log_text([0]) + log_text([950]) + log_text([1000, 1020]))
   _ = shown.type_keys("n2\r")
   expect shown.cards().contains("▲Sato 8:50 △Ito ▸9:30 move 2")
@@ -1249,7 +1105,8 @@ test "a start from too far back takes in a knock from the break, and striking th
 }
 
 test "a late press counts as finished on the top line, but holds up the round until it's recorded" {
-  var shown = wall_for(day_of([board_with(1, "0m+30s", [0, 40])]), 100)
+  board = board_with(1, "0m+30s", [0, 40])
+  var shown = Wall(day_of([board], next: [board.pairing]), 100)
   screen = shown.screen()
   expect screen.contains("1 LATE PRESS") and screen.contains("1 of 1 finished  1 to rule on")
   expect shown.type_keys("n\r").lines()[22] == " Round 2: it can't start. Not finished: board 1."
@@ -1269,7 +1126,7 @@ test "reminders of more than three earlier rounds take turns" {
   }
 
   deliver(edit today, 2, [10, 110, 210, 310].map(second => log_text([second])).join(""))
-  var shown = wall_for(today, 500)
+  var shown = Wall(today, 500)
   first = " round 1: 1 to rule on, round 2: 1 to rule on, round 3: 1 to rule on"
   expect shown.reminders() == [first, " round 4: 1 to rule on"]
   _ = shown.type_keys("[2rt")
