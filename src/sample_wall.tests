@@ -8,8 +8,9 @@ import ./day { Day }
 import ./estimate { History, PastGame }
 import ./key_time { KeyTime }
 import ./next_round { Start }
+import ./press_log
 import ./results { PastFiles }
-import ./samples { at, board_with, day_of }
+import ./samples { at, board_with, day_of, log_text, rule }
 import ./view
 
 pub const up = "\x1b[A"
@@ -38,6 +39,23 @@ pub fn twenty_boards() -> List<Board> {
   List.filled_by(20, index => board_with(index + 1, "15m+30s", [0]))
 }
 
+// Gote knocked the clock 16 minutes before the game, which is now paused.
+pub fn false_start() -> Wall {
+  var board = board_with(1, "15m+30s", [])
+  board.log = press_log.parse(log_text([0]) + log_text([960, 965]))
+  rule(edit board, 975, :pause)
+  Wall(day_of([board]), 980)
+}
+
+// A late log disputed a loss on time, and then gote knocked the clock.
+pub fn knocked_dispute() -> Wall {
+  var board = board_with(1, "0m+30s", [0])
+  rule(edit board, 40, :record(:time_loss(:sente)))
+  board.log = press_log.parse(log_text([0, 29, 150]))
+  Wall(day_of([board]), 160)
+}
+
+// Starts a round as the folder would, with the pairings that are upcoming.
 pub fn start_round(edit current: Day, start: Start) {
   next_round.begin(edit current, start)
   if current.upcoming is :pairings(pairings) { current.pairings[start.round] = pairings }
@@ -95,6 +113,8 @@ pub fn Wall.cards_at(edit self, seconds: Int) -> Text {
   @wait(at(seconds) - @now)
   @cards()
 }
+
+pub fn Wall.board(self) -> Board { @state.day.board(1, 1, @now) }
 
 pub fn Wall.results(self) -> Text { results.to_csv(@state.day.standings(@now)) }
 
