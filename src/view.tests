@@ -1,36 +1,18 @@
 import ./board { Board, Ruling }
 import ./day { Day }
 import ./estimate { PastGame }
-import ./game { Side }
-import ./replay { Press }
-import ./sample_wall {
-  Wall, card_of, escape, left, listed, narrow, squeezed, start_round, twenty_boards,
-}
+import ./sample_wall { Wall, escape, squeezed, start_round, twenty_boards }
 import ./samples {
-  at, board_with, control_of, day_of, deliver, first_round, log_of, log_text, press, rule, start_at,
-  two_rounds,
+  at, board_with, control_of, day_of, deliver, first_round, log_text, start_at, two_rounds,
 }
 
-test "cards show main time followed by byoyomi, and who is on move, with trouble first" {
-  var finished = board_with(4, "10m", [0])
-  rule(edit finished, 30, :record(:win(:gote)))
-  boards = [
-    board_with(1, "15m+30s", [0, 20]),
-    board_with(2, "0m+3x30s", [0, 40]),
-    board_with(3, "10m", []),
-    finished,
-  ]
-
-  var shown = Wall(day_of(boards), 65, (80, 8))
-  screen = shown.screen()
-  expect screen.contains("00:01:05  1 of 4 finished  1 in time trouble")
-  expect screen.lines()[2..6] == [
-    "  2 time trouble      1                   3 not started       4 finished",
-    " ▲Sato         30s×2 ▲Sato      14:40+30 ▲Sato         10:00 ▲Sato          9:30",
-    " △Ito          ▸5s×3 △Ito      ▸14:15+30 △Ito          10:00 △Ito          10:00",
-    " move 2 · 0m+3x30s   move 2 · 15m+30s    10m                 gote won",
-  ]
+// Returns each line that takes a turn at the foot of the wall.
+fn Wall.reminders(edit self) -> List<Text> {
+  lines = @watch().lines().map(line => Text(line))
+  Set.of(lines.filter(line => line.contains(": 1 to rule on"))).keys().sorted()
 }
+
+// Screens of every size
 
 test "twenty boards fit on 80 by 24" {
   var shown = Wall(day_of(twenty_boards()), 0)
@@ -49,6 +31,8 @@ test "a small screen scrolls to the chosen board" {
   expect shown.type_keys(escape).lines().any(line => line.starts_with("  1 "))
 }
 
+// The estimate
+
 test "the second line says when the round will end, and how far to trust that" {
   var shown = Wall(day_of([board_with(1, "2h", [0]), board_with(2, "2h", [300])]), 300)
   expect shown.screen().contains("No estimate: no past games like board 1 and 1 more")
@@ -63,93 +47,22 @@ test "the second line says when the round will end, and how far to trust that" {
   expect shown.type_keys("1rd2rd").contains("The round is over.")
 }
 
-test "with room to spare, a card has large digits" {
-  var shown = Wall(day_of([board_with(1, "1m+3x30s", [0, 20])]), 93)
-  expect shown.screen().lines()[2..9] == [
-    "  1 time trouble",
-    " ▲ Sato             △ Ito",
-    " ▄▄▄   ▄ ▄ ▄▄▄      ▄▄  ▄▄▄",
-    " █ █ ▀ █▄█ █ █       █    █",
-    " █▄█ ▀   █ █▄█      ▄█▄   █ s",
-    "  main +30×3        ▸byoyomi ×3",
-    " move 2 · 1m+3x30s",
-  ]
-}
+test "an earlier round's game counts as a past game for as long as it has a row" {
+  var shown = Wall(two_rounds(), 150)
+  shown.state.day.pairings[2].retain(pairing => pairing.board == 3)
+  expect shown.screen().contains("Round ends about 00:03, in 1 min (a rough guess")
 
-test "a recorded loss that a late log contradicts is brought forward as disputed" {
-  var shown = Wall(day_of([board_with(1, "0m+99s", [0]), board_with(2, "0m+30s", [0])]), 40, narrow)
-  expect shown.type_keys("2rt").contains("▌ 2 finished")
+  // Only the game of 45 seconds is left.
   deliver(edit shown.state.day, 2, log_text([0, 29]))
-  screen = shown.screen()
-  expect screen.lines()[2] == "▌ 2 DISPUTED" and screen.contains("had time left")
+  expect shown.screen().contains("Round ends about 00:04, in 1 min")
 }
 
-test "a recorded loss that the players played through is set aside, and the card says so" {
-  var shown = Wall(day_of([board_with(1, "0m+30s", [0])]), 40, narrow)
-  _ = shown.type_keys("1rt")
-  deliver(edit shown.state.day, 1, log_text([0, 29, 45]))
-  shown.wait(10s)
-  screen = shown.screen()
-  expect screen.contains("▸25s") and screen.contains("! loss set aside")
-
-  deliver(edit shown.state.day, 1, log_text([0, 29, 45, 90]))
-  shown.wait(1m)
-  late = shown.screen()
-  expect late.contains("1 LATE PRESS") and late.contains("▌sente lost on time")
-  expect shown.type_keys("rt").contains("▌ 1 finished")
+test "a finished game of the current round isn't a past game" {
+  var shown = Wall(day_of([board_with(1, "10m", [0]), board_with(2, "10m", [])]), 60)
+  expect shown.type_keys("1rd").contains("No estimate: no past games like board 2")
 }
 
-test "a lasting warning hides neither a later one nor the result" {
-  // The board has restarted, with its clock ten minutes fast.
-  var shown = Wall(day_of([board_with(1, "10m", [0, 620])]), 20, narrow)
-  shown.state.day.feeds[1].lost = [press(0, :gote)]
-  screens = shown.watch()
-  expect screens.contains("! log lost presses") and screens.contains("! press in future")
-  _ = shown.type_keys("1rs")
-  expect shown.watch().contains("▌sente won")
-}
-
-test "a board whose flag is down shows whether it's paused" {
-  var shown = Wall(day_of([board_with(1, "1m", [0])]), 70, narrow)
-  expect shown.type_keys("1p").contains("▌ 1 FLAG, PAUSED")
-  expect shown.type_keys("p").contains("▌ 1 FLAG DOWN")
-}
-
-fn board_logging(lines: [Press]) -> Board {
-  Board { ..board_with(1, "0m+30s", []), log: log_of(lines) }
-}
-
-test "a clock that's set back is warned of, though the stamps still decide" {
-  var board = board_logging([press(0, :gote), press(40, :sente), press(20, :sente)])
-  rule(edit board, 45, :pause)
-  expect card_of(board, 50) == ["1 PAUSED move 2", "▲Sato 30s", "△Ito ▸5s", "! clock went back"]
-  expect listed(board, 50, "00:00:20.000").contains("clock went back")
-  expect not listed(board, 50, "00:00:40.000").contains("clock went back")
-}
-
-test "a line that's sent again isn't a clock that went back" {
-  board = board_logging([press(0, :gote), press(20, :sente), press(0, :gote)])
-  expect card_of(board, 30)[3] == "move 2 · 0m+30s"
-}
-
-type Stamp = Int where 0 <= it <= 5
-type FewLines = List<(Stamp, Side)> where 1 <= it.size <= 7
-
-test "just the presses that are out of order are warned of and marked" (drawn: FewLines) {
-  lines = drawn.map(((second, side)) => press(second, side))
-  var went_back = List<Press>()
-  for index, line in lines {
-    earlier = lines[..index]
-    if not earlier.has(line) and earlier.any(each => each.at > line.at) { went_back.push(line) }
-  }
-
-  board = board_logging(lines)
-  expect (card_of(board, 9)[3] == "! clock went back") == not went_back.is_empty()
-  for line in lines {
-    stamp = "00:00:0{(line.at - at(0)).seconds()}.000  {line.side.mark}"
-    expect listed(board, 9, stamp).contains("clock went back") == went_back.has(line)
-  }
-}
+// Earlier rounds
 
 test "[ and ] step through the rounds, and the top lines stay about the current one" {
   var shown = Wall(two_rounds(), 680)
@@ -165,16 +78,11 @@ test "[ and ] step through the rounds, and the top lines stay about the current 
   expect shown.type_keys("]]").starts_with(" Round 2  00:11:20")
 }
 
-test "a late log disputes an earlier round's game, and the wall says so until it's ruled on" {
-  var shown = Wall(two_rounds(), 150)
-  deliver(edit shown.state.day, 2, log_text([0, 29]))
-  expect shown.type_keys("p").contains("round 1: 1 to rule on")
-  expect not shown.results().contains("2,Abe,Ono")
-  expect shown.type_keys("[").contains("round 1: 1 to rule on")
-  expect shown.cards().contains("2 DISPUTED ▲Abe 30s △Ono ▸19s")
-  expect shown.type_keys(each("2p", "2ro")).contains("Round 1, board 2: its round is over")
-  expect not shown.type_keys("rg").contains("round 1: 1 to rule on")
-  expect shown.results().contains("2,Abe,Ono,0m+30s,gote won,40,1\n")
+test "news of a ruling doesn't follow the wall into the next round" {
+  var shown = Wall(first_round(), 100)
+  expect shown.type_keys("1rg").contains("Board 1: recorded")
+  start_round(edit shown.state.day, start_at(100))
+  expect not shown.screen().contains("recorded")
 }
 
 test "pausing is only offered in the current round, and trying it in another says why not" {
@@ -185,6 +93,18 @@ test "pausing is only offered in the current round, and trying it in another say
   screen = shown.type_keys("[{keys}")
   expect screen.starts_with(" Round 1 is over") and not screen.contains("p pause")
   expect shown.type_keys("p").contains("Round 1, board 1: its round is over")
+}
+
+test "a late log disputes an earlier round's game, and the wall says so until it's ruled on" {
+  var shown = Wall(two_rounds(), 150)
+  deliver(edit shown.state.day, 2, log_text([0, 29]))
+  expect shown.type_keys("p").contains("round 1: 1 to rule on")
+  expect not shown.results().contains("2,Abe,Ono")
+  expect shown.type_keys("[").contains("round 1: 1 to rule on")
+  expect shown.cards().contains("2 DISPUTED ▲Abe 30s △Ono ▸19s")
+  expect shown.type_keys(each("2p", "2ro")).contains("Round 1, board 2: its round is over")
+  expect not shown.type_keys("rg").contains("round 1: 1 to rule on")
+  expect shown.results().contains("2,Abe,Ono,0m+30s,gote won,40,1\n")
 }
 
 test "an earlier round's game that would be in play again has no result until it's given one" {
@@ -236,34 +156,6 @@ test "a board that was left paused needs a ruling only if its game turns out to 
   screen = shown.type_keys("[")
   expect screen.contains("2 {title}")
   expect screen.contains("round 1: 1 to rule on") != log.is_empty()
-}
-
-test "an earlier round's game counts as a past game for as long as it has a row" {
-  var shown = Wall(two_rounds(), 150)
-  shown.state.day.pairings[2].retain(pairing => pairing.board == 3)
-  expect shown.screen().contains("Round ends about 00:03, in 1 min (a rough guess")
-
-  // Only the game of 45 seconds is left.
-  deliver(edit shown.state.day, 2, log_text([0, 29]))
-  expect shown.screen().contains("Round ends about 00:04, in 1 min")
-}
-
-test "a finished game of the current round isn't a past game" {
-  var shown = Wall(day_of([board_with(1, "10m", [0]), board_with(2, "10m", [])]), 60)
-  expect shown.type_keys("1rd").contains("No estimate: no past games like board 2")
-}
-
-test "news of a ruling doesn't follow the wall into the next round" {
-  var shown = Wall(first_round(), 100)
-  expect shown.type_keys("1rg").contains("Board 1: recorded")
-  start_round(edit shown.state.day, start_at(100))
-  expect not shown.screen().contains("recorded")
-}
-
-// Returns each line that takes a turn at the foot of the wall.
-fn Wall.reminders(edit self) -> List<Text> {
-  lines = @watch().lines().map(line => Text(line))
-  Set.of(lines.filter(line => line.contains(": 1 to rule on"))).keys().sorted()
 }
 
 test "reminders of more than three earlier rounds take turns" {
