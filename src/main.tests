@@ -9,8 +9,6 @@ import server/scenarios {
 }
 import ./board { Ruling }
 import ./game { Side }
-import ./press_log
-import ./replay { Press }
 import ./samples { round_1, round_2 }
 
 const two_boards = "board,sente,gote,control\n1,Sato,Ito,0m+30s\n2,Abe,Ono,15m+30s\n"
@@ -35,14 +33,13 @@ fn start_wall() -> HostProcess {
 
 test "a flag that fell while a log was late is lifted by the press" with scenarios {
   scenarios.run(main, autostart: false, () => {
-    start = press_log.line_for(Press { at: Clock.now() - 40s, side: :gote })
-    in_time = press_log.line_for(Press { at: Clock.now() - 11s, side: :sente })
+    start = Clock.now() - 40s
     write_file("round/boards.csv", two_boards)
-    write_file("round/board-1.log", start)
+    log_press(1, :gote, start)
     wall = start_wall()
     type_and_see(wall, "", "FLAG DOWN")
 
-    write_file("round/board-1.log", start + in_time)
+    log_press(1, :sente, start + 29s)
     type_and_see(wall, "", "move 2")
     expect not screen(wall).contains("FLAG")
     wall.type_text("q")
@@ -73,7 +70,7 @@ test "it says so if there's no list of boards, or no terminal" with scenarios {
 test "a pause shows on a second wall, and survives a power cut" with scenarios {
   scenarios.run(main, autostart: false, () => {
     write_file("round/boards.csv", two_boards)
-    write_file("round/board-2.log", press_log.line_for(Press { at: Clock.now(), side: :gote }))
+    log_press(2, :gote, Clock.now())
     (desk, hall) = (start_wall(), start_wall())
     type_and_see(desk, "2p", "2 PAUSED")
     type_and_see(hall, "", "2 PAUSED")
@@ -99,15 +96,11 @@ test "a ruling that can't be saved says so, and isn't shown" with scenarios {
 test "one round's results are the next one's past games" with scenarios {
   scenarios.run(main, autostart: false, () => {
     write_file("round/boards.csv", two_boards)
-    write_file("round/board-2.log", press_log.line_for(Press {
-      at: Clock.now() - 10m,
-      side: :gote,
-    }))
-
+    log_press(2, :gote, Clock.now() - 10m)
     wall = start_wall()
     wall.type_text("2rgq")
     expect wall.wait_for_exit(2s) == 0
-    expect (read_file("round/results.csv") else "").contains("2,Abe,Ono,15m+30s,gote won,600")
+    expect results_csv().contains("2,Abe,Ono,15m+30s,gote won,600")
 
     write_file("next/boards.csv", "board,sente,gote,control\n1,Abe,Ito,15m+30s\n")
     type_and_see(start_command("next round/results.csv", has_terminal: true), "", "in 10 min")
@@ -135,22 +128,18 @@ test "the demo plays on, and never touches a folder that's there" with scenarios
 test "a loss on time survives a power cut that restarts both the board and the wall"
     with scenarios {
   scenarios.run(main, autostart: false, () => {
-    start = press_log.line_for(Press { at: Clock.now() - 40s, side: :gote })
-    late = press_log.line_for(Press { at: Clock.now() - 9s, side: :sente })
     write_file("round/boards.csv", two_boards)
-    write_file("round/board-1.log", start + late)
+    log_press(1, :gote, Clock.now() - 40s)
+    log_press(1, :sente, Clock.now() - 9s)
     type_and_see(start_wall(), "", "LATE PRESS")
 
     power_loss()
-    write_file("round/board-1.log", "")
+    clear_log(1)
     wall = start_wall()
     type_and_see(wall, "", "LATE PRESS")
     type_and_see(wall, "", "log lost presses")
     type_and_see(wall, "1rs", "a late press has lost the game")
-    expect becomes_true(
-      2s,
-      () => (read_file("round/results.csv") else "").contains("sente lost on time"),
-    )
+    wait_for_result("sente lost on time")
   })
 }
 
@@ -162,7 +151,7 @@ test "an earlier round's results aren't lost if its folder is used again" with s
     write_file("round/results.csv", last_round)
     wall = start_command("round round/results.csv", has_terminal: true)
     type_and_see(wall, "", "Round ends about")
-    expect becomes_true(2s, () => read_file("round/results.csv") != some(last_round))
+    expect becomes_true(2s, () => results_csv() != last_round)
     expect read_file("round/results-old-1.csv") == some(last_round)
     type_and_see(wall, "", "results-old-1.csv")
   })
@@ -183,8 +172,7 @@ test "opening a wall loses no result, whatever has happened to its folder" (upse
         :other_players => write_file("round/boards.csv", two_boards.replace("Abe", "Abe {turn}"))
         :results_added(junk) => {
           rows.push("result {turn}")
-          found = read_file("round/results.csv") else ""
-          write_file("round/results.csv", concat([found, junk, "result {turn}"]))
+          write_file("round/results.csv", concat([results_csv(), junk, "result {turn}"]))
         }
         :rulings_lost => remove_file("round/rulings.json")
       }
@@ -194,7 +182,7 @@ test "opening a wall loses no result, whatever has happened to its folder" (upse
       type_and_see(wall, "d", "recorded")
       wall.type_text("q")
       expect wall.wait_for_exit(1s) == 0
-      rows.extend((read_file("round/results.csv") else "").lines().map(row => Text(row)))
+      rows.extend(results_csv().lines().map(row => Text(row)))
       for row in rows { expect count_files_containing(row) > 0 }
     }
   })
@@ -222,17 +210,12 @@ table Trouble     | message: Str {
 }
 
 fn Trouble.cause(self, wall: HostProcess) {
-  log = read_file("round/board-2.log") else ""
-  future = press_log.line_for(Press { at: Clock.now() + 1h, side: :sente })
   match self {
     :stray_key => wall.type_text("p")
-    :lost_presses => write_file("round/board-2.log", "")
-    :bad_line => write_file("round/board-2.log", "{log}oops\n")
-    :future_press => write_file("round/board-2.log", log + future)
-    :clock_back => {
-      stamps = [Clock.now() - 1s, Clock.now() - 2s]
-      write_file("round/board-2.log", log + stamps.map(at => "{at} gote\n").join(""))
-    }
+    :lost_presses => clear_log(2)
+    :bad_line => add_to_log(2, "oops\n")
+    :future_press => log_press(2, :sente, Clock.now() + 1h)
+    :clock_back => for ago in [1s, 2s] { log_press(2, :gote, Clock.now() - ago) }
     :unwritable_copy => write_file("round/board-1.kept/in the way", "")
     :changed_boards => write_file("round/boards.csv", two_boards.replace("Abe", "Mori"))
   }
@@ -242,7 +225,7 @@ test "of any troubles that come together, the wall shows each one and no other" 
     with scenarios {
   scenarios.run(main, autostart: false, () => {
     write_file("round/boards.csv", two_boards)
-    write_file("round/board-2.log", press_log.line_for(Press { at: Clock.now(), side: :gote }))
+    log_press(2, :gote, Clock.now())
     wall = start_wall()
     for trouble in Trouble.all {
       if drawn[Int(trouble)] { trouble.cause(wall) }
@@ -276,17 +259,16 @@ test "a false start that's struck out stays so on a new wall, until it's brought
     with scenarios {
   scenarios.run(main, autostart: false, () => {
     start = Clock.now() - 975s
-    log = [(0s, Side.gote), (960s, Side.gote), (965s, Side.sente)].map(
-      ((time, side)) => press_log.line_for(Press { at: start + time, side })
-    )
     write_file("round/boards.csv", two_boards)
-    write_file("round/board-2.log", log.join(""))
+    log_press(2, :gote, start)
+    log_press(2, :gote, start + 960s)
+    log_press(2, :sente, start + 965s)
     row = "2,Abe,Ono,15m+30s,sente lost on time"
     wall = start_wall()
     type_and_see(wall, "2p", "LATE, PAUSED")
-    expect becomes_true(2s, () => (read_file("round/results.csv") else "").contains(row))
+    wait_for_result(row)
     type_and_see(wall, "c\x1b[B\x1b[Bx", "move 2")
-    expect read_file("round/results.csv") == some("board,sente,gote,control,result,seconds,round\n")
+    expect results_csv() == "board,sente,gote,control,result,seconds,round\n"
 
     power_loss()
     next = start_wall()
@@ -294,18 +276,18 @@ test "a false start that's struck out stays so on a new wall, until it's brought
     type_and_see(next, "2cx", "only a press that set the clocks going")
     type_and_see(next, "\x1b[B\x1b[Bx", "brought back")
     type_and_see(next, "", "sente lost on time")
-    expect becomes_true(2s, () => (read_file("round/results.csv") else "").contains(row))
+    wait_for_result(row)
   })
 }
 
 test "a move under a result that's taken back counts, even after a power cut" with scenarios {
   scenarios.run(main, autostart: false, () => {
-    log = "{Clock.now() - 17s} gote\n{Clock.now() - 7s} sente\n"
     write_file("round/boards.csv", two_boards)
-    write_file("round/board-1.log", log)
+    log_press(1, :gote, Clock.now() - 17s)
+    log_press(1, :sente, Clock.now() - 7s)
     wall = start_wall()
     type_and_see(wall, "1rs", "1 finished")
-    write_file("round/board-1.log", "{log}{Clock.now()} gote\n")
+    log_press(1, :gote, Clock.now())
     _ = tasks.sleep(2s)
     type_and_see(wall, "ro", "move 3")
 
@@ -362,7 +344,7 @@ test "an earlier round's game counts once, even if the folder's own results are 
       write_file("round/{name}.csv", "board,sente,gote,control\n1,Abe,Ito,15m+30s\n")
     }
 
-    write_file("round/board-1.log", "{Clock.now() - 10m} gote\n")
+    log_press(1, :gote, Clock.now() - 10m)
     write_file("past.csv", "control,seconds\n15m+30s,1200\n15m+30s,1800\n")
     desk = start_command("round", has_terminal: true)
     type_and_see(desk, "1rd", "recorded")
@@ -379,10 +361,10 @@ test "an earlier round's game counts once, even if the folder's own results are 
 test "keys that wait behind a slow disk don't reach a round that started meanwhile" with scenarios {
   scenarios.run(main, autostart: false, () => {
     wall = wall_between_rounds()
-    saved = read_file("round/rulings.json") else ""
-    write_file("round/board-1.log", "{Clock.now()} gote\n")
+    rulings = read_file("round/rulings.json") else ""
+    log_press(1, :gote, Clock.now())
     set_disk_fault(:slow(250ms))
-    write_file("round/rulings.json", saved.replace(`"starts":[`, "\"starts\":[\"{Clock.now()}\""))
+    write_file("round/rulings.json", rulings.replace(`"starts":[`, "\"starts\":[\"{Clock.now()}\""))
     _ = tasks.sleep(each(0s, 500ms))
     expect screen(wall).starts_with(" Round 1")
     wall.type_text("2rg1rg")
@@ -399,8 +381,10 @@ test "keys that wait behind a slow disk don't reach a round that started meanwhi
 fn wall_after_the_call() -> HostProcess {
   wall = wall_between_rounds()
   _ = tasks.sleep(61s)
-  write_file("round/board-1.log", "{Clock.now() - 50s} gote\n{Clock.now() - 40s} sente\n")
-  write_file("round/board-3.log", "{Clock.now() - 30s} gote\n{Clock.now() - 10s} sente\n")
+  log_press(1, :gote, Clock.now() - 50s)
+  log_press(1, :sente, Clock.now() - 40s)
+  log_press(3, :gote, Clock.now() - 30s)
+  log_press(3, :sente, Clock.now() - 10s)
   wall
 }
 
@@ -455,12 +439,17 @@ fn pairings_file(boards: [Int]) -> Text {
 
 fn boards_up_to(last: Int) -> List<Int> { List.filled_by(Size(last), index => index + 1) }
 
+fn clear_log(number: Int) { write_file("round/board-{number}.log", "") }
+
+fn add_to_log(number: Int, text: Str) {
+  path = "round/board-{number}.log"
+  write_file(path, ((read_file(path) else "").bytes) + text)
+}
+
+fn log_press(number: Int, side: Side, at: Moment) { add_to_log(number, "{at} {side.name}\n") }
+
 fn press_on(boards: [Int], side: Side) {
-  for number in boards {
-    path = "round/board-{number}.log"
-    log = read_file(path) else ""
-    write_file(path, "{log}{Clock.now()} {side.name}\n")
-  }
+  for number in boards { log_press(number, side, Clock.now()) }
 }
 
 // Returns a wall on which these boards are in play, in the last of this many rounds.
@@ -487,12 +476,19 @@ fn type_slowly(wall: HostProcess, keys: Str) {
 data Saved { rulings: List<Ruling>, starts: List<Moment> = [] }
 Saved is Json
 
+fn saved() -> Saved {
+  json.decode<Saved>(read_file("round/rulings.json") else "") catch e { panic("{e}") }
+}
+
+fn results_csv() -> Text { read_file("round/results.csv") else "" }
+
+fn wait_for_result(row: Str) { expect becomes_true(2s, () => results_csv().contains(row)) }
+
 // Returns the round and the board of each ruling, once the wall has caught up.
 fn ruled_games() -> List<(Int, Int)> {
   set_disk_fault(:ok)
   _ = tasks.sleep(2s)
-  saved = json.decode<Saved>(read_file("round/rulings.json") else "") catch e { panic("{e}") }
-  saved.rulings.map(ruling => (Int(ruling.round), Int(ruling.board)))
+  saved().rulings.map(ruling => (Int(ruling.round), Int(ruling.board)))
 }
 
 // The wall made just these rulings, or else made none and says why.
@@ -568,7 +564,8 @@ test "an arrow that waits for the disk isn't aimed at cards that have moved sinc
 
     // A late log brings board 9 to the front, but the screen still has it below board 5.
     press_on(boards_up_to(20), :sente)
-    write_file("round/board-9.log", "{Clock.now() - 850s} gote\n")
+    clear_log(9)
+    log_press(9, :gote, Clock.now() - 850s)
     _ = tasks.sleep(300ms)
     wall.type_text("\x1b[B")
     type_slowly(wall, "p")
@@ -592,7 +589,7 @@ test "Esc and a step to another round both count, though they wait for the disk"
 
     type_slowly(wall, "3rg")
     expect ruled_games() == [(1, 3), (round, 3)]
-    rows = (read_file("round/results.csv") else "").lines().map(row => Text(row))
+    rows = results_csv().lines().map(row => Text(row))
     expect rows.size == 1 + round and rows[round].contains("gote won")
   })
 }
@@ -681,14 +678,13 @@ test "however slow the disk is, a ruling goes to the game that was typed, or the
 
 test "lines that end in a bare carriage return aren't presses" with scenarios {
   scenarios.run(main, autostart: false, () => {
-    log = "{Clock.now() - 20s} gote\r{Clock.now() - 10s} sente\r"
     write_file("round/boards.csv", two_boards)
-    write_file("round/board-1.log", log)
+    add_to_log(1, "{Clock.now() - 20s} gote\r{Clock.now() - 10s} sente\r")
     wall = start_wall()
     _ = tasks.sleep(1s)
     expect screen(wall).contains("1 not started") and not screen(wall).contains("!")
 
-    write_file("round/board-1.log", "{log}\n")
+    add_to_log(1, "\n")
     type_and_see(wall, "", "! bad log line 1")
     expect screen(wall).contains("1 not started")
   })
@@ -728,8 +724,7 @@ test "in a forgotten n dialog, a board's number sets the start, and q doesn't qu
 
     type_and_see(wall, "\r", "Round 2: started.")
     expect ruled_games() == [(1, 12)]
-    saved = json.decode<Saved>(read_file("round/rulings.json") else "")
-    expect saved.starts is [start] and from <= start <= from + 50ms
+    expect saved().starts is [start] and from <= start <= from + 50ms
   })
 }
 
