@@ -11,12 +11,56 @@ import ./board { Ruling }
 import ./game { Side }
 import ./samples { round_1, round_2 }
 
+// The files
+
 const two_boards = "board,sente,gote,control\n1,Sato,Ito,0m+30s\n2,Abe,Ono,15m+30s\n"
+const last_round = "board,sente,gote,control,result,seconds\n1,Mori,Kato,15m+30s,draw,700\n"
+
+fn pairings_file(boards: [Int]) -> Text {
+  "board,sente,gote,control\n{boards.map(number => "{number},Abe,Ono,15m+30s\n").join("")}"
+}
+
+fn boards_up_to(last: Int) -> List<Int> { List.filled_by(Size(last), index => index + 1) }
+fn clear_log(number: Int) { write_file("round/board-{number}.log", "") }
+
+fn add_to_log(number: Int, text: Str) {
+  path = "round/board-{number}.log"
+  write_file(path, ((read_file(path) else "").bytes) + text)
+}
+
+fn log_press(number: Int, side: Side, at: Moment) { add_to_log(number, "{at} {side.name}\n") }
+
+fn press_on(boards: [Int], side: Side) {
+  for number in boards { log_press(number, side, Clock.now()) }
+}
+
+data Saved { rulings: List<Ruling>, starts: List<Moment> = [] }
+Saved is Json
+
+fn saved() -> Saved {
+  json.decode<Saved>(read_file("round/rulings.json") else "") catch e { panic("{e}") }
+}
+
+// Returns the round and the board of each ruling, once the wall has caught up.
+fn ruled_games() -> List<(Int, Int)> {
+  set_disk_fault(:ok)
+  _ = tasks.sleep(2s)
+  saved().rulings.map(ruling => (Int(ruling.round), Int(ruling.board)))
+}
+
+fn results_csv() -> Text { read_file("round/results.csv") else "" }
+fn wait_for_result(row: Str) { expect becomes_true(2s, () => results_csv().contains(row)) }
+
+// The terminal
 
 fn screen(wall: HostProcess) -> Text {
   var pane = tui.Pane.new(80, 24, 0)
   _ = pane.push(wall.terminal_output().bytes)
   pane.frame(0).text()
+}
+
+fn dialog_text(wall: HostProcess) -> Text {
+  screen(wall).lines().filter(line => line.starts_with("│")).join("\n")
 }
 
 // Types the keys, and waits for the screen to show the text.
@@ -25,179 +69,67 @@ fn type_and_see(wall: HostProcess, keys: Str, expected: Str) {
   expect becomes_true(2s, () => screen(wall).contains(expected))
 }
 
+// Types these keys 0.3 seconds apart, without looking at the screen.
+fn type_slowly(wall: HostProcess, keys: Str) {
+  for key in keys.chars {
+    wall.type_text("{key}")
+    _ = tasks.sleep(300ms)
+  }
+}
+
+// The wall made just these rulings, or else made none and says why.
+fn expect_ruled_or_told(wall: HostProcess, meant: [(Int, Int)]) {
+  ruled = ruled_games()
+  expect ruled == meant or (ruled.is_empty() and screen(wall).contains("can't tell"))
+}
+
+// Walls to start from
+
 fn start_wall() -> HostProcess {
   wall = start_command("round", has_terminal: true)
   type_and_see(wall, "", "of 2 finished")
   wall
 }
 
-test "a flag that fell while a log was late is lifted by the press" with scenarios {
-  scenarios.run(main, autostart: false, () => {
-    start = Clock.now() - 40s
-    write_file("round/boards.csv", two_boards)
-    log_press(1, :gote, start)
-    wall = start_wall()
-    type_and_see(wall, "", "FLAG DOWN")
-
-    log_press(1, :sente, start + 29s)
-    type_and_see(wall, "", "move 2")
-    expect not screen(wall).contains("FLAG")
-    wall.type_text("q")
-    expect wall.wait_for_exit(1s) == 0
-  })
+// Returns a wall on which these boards are in play, in the last of this many rounds.
+fn wall_in_play(boards: [Int], rounds: Size = 1) -> HostProcess {
+  write_file("round/boards.csv", pairings_file(boards))
+  for round in 2..=rounds { write_file("round/round-{round}.csv", pairings_file(boards)) }
+  starts = List.filled_by(Size(rounds - 1), index => Clock.now() - 1m * (rounds - index))
+  write_file("round/rulings.json", "\{\"rulings\":[],\"starts\":{json.encode(starts)}}")
+  press_on(boards, :gote)
+  wall = start_command("round", has_terminal: true)
+  type_and_see(wall, "", "0 of {boards.size} finished")
+  _ = tasks.sleep(1s)
+  wall
 }
 
-test "Ctrl-C isn't a success" with scenarios {
-  scenarios.run(main, autostart: false, () => {
-    write_file("round/boards.csv", two_boards)
-    wall = start_wall()
-    wall.type_text("\x03")
-    expect wall.wait_for_exit(1s) == 130
-  })
+// Returns a wall on which board 1 has a result, in a folder that has two more rounds' files.
+fn wall_between_rounds() -> HostProcess {
+  write_file("round/boards.csv", round_1)
+  for number in 2..=3 { write_file("round/round-{number}.csv", round_2) }
+  wall = start_wall()
+  type_and_see(wall, "1rs", "1 of 2 finished")
+  wall
 }
 
-test "it says so if there's no list of boards, or no terminal" with scenarios {
-  scenarios.run(main, autostart: false, () => {
-    missing = run_command("round")
-    expect missing.exit_code == 1 and missing.stderr.contains("boards.csv")
-
-    write_file("round/boards.csv", two_boards)
-    piped = run_command("round")
-    expect piped.exit_code == 1 and piped.stderr.contains("can't use the terminal")
-  })
+// Returns a wall that's still in round 1, though round 2's players began in the last minute.
+fn wall_after_the_call() -> HostProcess {
+  wall = wall_between_rounds()
+  _ = tasks.sleep(61s)
+  log_press(1, :gote, Clock.now() - 50s)
+  log_press(1, :sente, Clock.now() - 40s)
+  log_press(3, :gote, Clock.now() - 30s)
+  log_press(3, :sente, Clock.now() - 10s)
+  wall
 }
 
-test "a pause shows on a second wall, and survives a power cut" with scenarios {
-  scenarios.run(main, autostart: false, () => {
-    write_file("round/boards.csv", two_boards)
-    log_press(2, :gote, Clock.now())
-    (desk, hall) = (start_wall(), start_wall())
-    type_and_see(desk, "2p", "2 PAUSED")
-    type_and_see(hall, "", "2 PAUSED")
-
-    power_loss()
-    type_and_see(start_wall(), "", "2 PAUSED")
-  })
-}
-
-test "a ruling that can't be saved says so, and isn't shown" with scenarios {
-  scenarios.run(main, autostart: false, () => {
-    write_file("round/boards.csv", two_boards)
-    wall = start_wall()
-    set_disk_fault(:full)
-    type_and_see(wall, "2p", "couldn't be saved")
-    expect not screen(wall).contains("PAUSED")
-
-    set_disk_fault(:ok)
-    type_and_see(wall, "p", "2 PAUSED")
-  })
-}
-
-test "one round's results are the next one's past games" with scenarios {
-  scenarios.run(main, autostart: false, () => {
-    write_file("round/boards.csv", two_boards)
-    log_press(2, :gote, Clock.now() - 10m)
-    wall = start_wall()
-    wall.type_text("2rgq")
-    expect wall.wait_for_exit(2s) == 0
-    expect results_csv().contains("2,Abe,Ono,15m+30s,gote won,600")
-
-    write_file("next/boards.csv", "board,sente,gote,control\n1,Abe,Ito,15m+30s\n")
-    type_and_see(start_command("next round/results.csv", has_terminal: true), "", "in 10 min")
-
-    write_file("bad.csv", "control,seconds\n15m+30s,long\n")
-    refused = run_command("next bad.csv")
-    expect refused.exit_code == 1 and refused.stderr.contains("bad.csv")
-  })
-}
-
-test "the demo plays on, and never touches a folder that's there" with scenarios {
-  scenarios.run(main, autostart: false, () => {
-    wall = start_command("--demo trial", has_terminal: true)
-    type_and_see(wall, "", "Round ends about")
-    before = read_file("trial/board-2.log")
-    expect becomes_true(45s, () => read_file("trial/board-2.log") != before)
-    expect screen(wall).contains("in time trouble") and not screen(wall).contains("!")
-
-    write_file("round/boards.csv", two_boards)
-    expect run_command("--demo round", has_terminal: true).exit_code == 1
-    expect read_file("round/boards.csv") == some(two_boards)
-  })
-}
-
-test "a loss on time survives a power cut that restarts both the board and the wall"
-    with scenarios {
-  scenarios.run(main, autostart: false, () => {
-    write_file("round/boards.csv", two_boards)
-    log_press(1, :gote, Clock.now() - 40s)
-    log_press(1, :sente, Clock.now() - 9s)
-    type_and_see(start_wall(), "", "LATE PRESS")
-
-    power_loss()
-    clear_log(1)
-    wall = start_wall()
-    type_and_see(wall, "", "LATE PRESS")
-    type_and_see(wall, "", "log lost presses")
-    type_and_see(wall, "1rs", "a late press has lost the game")
-    wait_for_result("sente lost on time")
-  })
-}
-
-const last_round = "board,sente,gote,control,result,seconds\n1,Mori,Kato,15m+30s,draw,700\n"
-
-test "an earlier round's results aren't lost if its folder is used again" with scenarios {
-  scenarios.run(main, autostart: false, () => {
-    write_file("round/boards.csv", two_boards)
-    write_file("round/results.csv", last_round)
-    wall = start_command("round round/results.csv", has_terminal: true)
-    type_and_see(wall, "", "Round ends about")
-    expect becomes_true(2s, () => results_csv() != last_round)
-    expect read_file("round/results-old-1.csv") == some(last_round)
-    type_and_see(wall, "", "results-old-1.csv")
-  })
-}
+// What the drawn tests draw
 
 // What may happen to a round's folder while no wall is open.
 type Upset = nothing | other_players | results_added(List<u8>) | rulings_lost
+
 type FewUpsets = List<Upset> where it.size <= 4
-
-test "opening a wall loses no result, whatever has happened to its folder" (upsets: FewUpsets)
-    with scenarios {
-  scenarios.run(main, autostart: false, () => {
-    write_file("round/boards.csv", two_boards)
-    var rows = List<Text>()
-    for turn, upset in upsets {
-      match upset {
-        :nothing => {}
-        :other_players => write_file("round/boards.csv", two_boards.replace("Abe", "Abe {turn}"))
-        :results_added(junk) => {
-          rows.push("result {turn}")
-          write_file("round/results.csv", concat([results_csv(), junk, "result {turn}"]))
-        }
-        :rulings_lost => remove_file("round/rulings.json")
-      }
-
-      wall = start_wall()
-      wall.type_text("2r")
-      type_and_see(wall, "d", "recorded")
-      wall.type_text("q")
-      expect wall.wait_for_exit(1s) == 0
-      rows.extend(results_csv().lines().map(row => Text(row)))
-      for row in rows { expect count_files_containing(row) > 0 }
-    }
-  })
-}
-
-test "an old message doesn't hide that the rulings are damaged" with scenarios {
-  scenarios.run(main, autostart: false, () => {
-    write_file("round/boards.csv", two_boards)
-    wall = start_wall()
-    type_and_see(wall, "p", "Choose a board first")
-    write_file("round/rulings.json", "oops")
-    type_and_see(wall, "", "Can't keep the rulings")
-    expect screen(wall).contains("Choose a board first")
-  })
-}
 
 table Trouble     | message: Str {
   stray_key       | "Choose a board first"
@@ -219,6 +151,189 @@ fn Trouble.cause(self, wall: HostProcess) {
     :unwritable_copy => write_file("round/board-1.kept/in the way", "")
     :changed_boards => write_file("round/boards.csv", two_boards.replace("Abe", "Mori"))
   }
+}
+
+// Boards press at any time, and the manager records draws without looking at the screen.
+fn rule_blindly(
+  wall: HostProcess,
+  boards: [Int],
+  rounds: Int,
+  edit rng: random.Rng,
+) -> List<(Int, Int)> {
+  var meant = List<(Int, Int)>(), round = rounds
+  for _ in 0..3 {
+    var keys = List<(Text, Duration)>()
+
+    // The manager may have left some board's dialog open.
+    if rng.below(2) == 0 {
+      opening = "{boards[rng.below(boards.size)]}{["r", "c"][rng.below(2)]}"
+      for key in opening.chars { keys.push(("{key}", 300ms)) }
+    }
+
+    for _ in 0..rng.below(3) {
+      is_back = rng.below(2) == 0
+      if rng.below(3) > 0 { keys.push(("\x1b", 300ms)) }
+      keys.push((if is_back { "[" } else { "]" }, 300ms))
+      round = if is_back { max(round - 1, 1) } else { min(round + 1, rounds) }
+    }
+
+    // The manager may think better of a first digit, and wait before typing the real number.
+    if rng.below(2) == 0 { keys.push(("1", [1700ms, 3s][rng.below(2)])) }
+    board = boards[rng.below(boards.size)]
+    for key in "{board}rd".chars { keys.push(("{key}", [300ms, 1300ms][rng.below(2)])) }
+    for (key, gap) in keys {
+      wall.type_text(key)
+      _ = tasks.sleep(50ms)
+      if rng.below(3) == 0 { press_on(boards, :sente) }
+      _ = tasks.sleep(gap - 50ms)
+    }
+
+    meant.push((round, board))
+  }
+
+  meant
+}
+
+// Opening and quitting
+
+test "--help prints the usage" with scenarios {
+  scenarios.run(main, autostart: false, () => {
+    help = run_command("--help")
+    expect help.exit_code == 0 and help.stderr.is_empty()
+    expect help.stdout == """
+      usage: clockwall [options] ROUND [PAST...]
+      Shows a wall of shogi clocks, and estimates when the round will end.
+        ROUND   the folder that has boards.csv and each board's log
+        PAST    files of past games, such as an earlier day's results.csv
+        --demo  make up a round in the new folder ROUND, and play it
+        -h, --help
+
+      """
+  })
+}
+
+test "it says so if there's no list of boards, or no terminal" with scenarios {
+  scenarios.run(main, autostart: false, () => {
+    missing = run_command("round")
+    expect missing.exit_code == 1 and missing.stderr.contains("boards.csv")
+
+    write_file("round/boards.csv", two_boards)
+    piped = run_command("round")
+    expect piped.exit_code == 1 and piped.stderr.contains("can't use the terminal")
+  })
+}
+
+test "the demo plays on, and never touches a folder that's there" with scenarios {
+  scenarios.run(main, autostart: false, () => {
+    wall = start_command("--demo trial", has_terminal: true)
+    type_and_see(wall, "", "Round ends about")
+    before = read_file("trial/board-2.log")
+    expect becomes_true(45s, () => read_file("trial/board-2.log") != before)
+    expect screen(wall).contains("in time trouble") and not screen(wall).contains("!")
+
+    write_file("round/boards.csv", two_boards)
+    expect run_command("--demo round", has_terminal: true).exit_code == 1
+    expect read_file("round/boards.csv") == some(two_boards)
+  })
+}
+
+test "Ctrl-C isn't a success" with scenarios {
+  scenarios.run(main, autostart: false, () => {
+    write_file("round/boards.csv", two_boards)
+    wall = start_wall()
+    wall.type_text("\x03")
+    expect wall.wait_for_exit(1s) == 130
+  })
+}
+
+test "Ctrl-C quits from any dialog" with scenarios {
+  scenarios.run(main, autostart: false, () => {
+    wall = wall_in_play([1, 2, 3])
+    (keys, title) =
+      each(("1r", "Result of board 1"), ("1c", "Presses on board 1"), ("n", "Start round 2?"))
+    type_and_see(wall, keys, title)
+    wall.type_text("\x03")
+    expect wall.wait_for_exit(1s) == 130
+  })
+}
+
+test "q quits even while the wall is waiting for Space" with scenarios {
+  scenarios.run(main, autostart: false, () => {
+    wall = wall_in_play([1, 2, 3])
+    type_and_see(wall, "1\x1b[c", "and press Space.")
+    wall.type_text("q")
+    expect wall.wait_for_exit(1s) == 0 and ruled_games().is_empty()
+  })
+}
+
+test "the wall takes the last keys before its input ends" with scenarios {
+  scenarios.run(main, autostart: false, () => {
+    wall = wall_in_play([1, 2, 3])
+    wall.type_text("2p")
+    wall.close_input()
+    expect wall.wait_for_exit(2s) == 130 and ruled_games() == [(1, 2)]
+  })
+}
+
+// Logs, and troubles with the files
+
+test "a flag that fell while a log was late is lifted by the press" with scenarios {
+  scenarios.run(main, autostart: false, () => {
+    start = Clock.now() - 40s
+    write_file("round/boards.csv", two_boards)
+    log_press(1, :gote, start)
+    wall = start_wall()
+    type_and_see(wall, "", "FLAG DOWN")
+
+    log_press(1, :sente, start + 29s)
+    type_and_see(wall, "", "move 2")
+    expect not screen(wall).contains("FLAG")
+    wall.type_text("q")
+    expect wall.wait_for_exit(1s) == 0
+  })
+}
+
+test "lines that end in a bare carriage return aren't presses" with scenarios {
+  scenarios.run(main, autostart: false, () => {
+    write_file("round/boards.csv", two_boards)
+    add_to_log(1, "{Clock.now() - 20s} gote\r{Clock.now() - 10s} sente\r")
+    wall = start_wall()
+    _ = tasks.sleep(1s)
+    expect screen(wall).contains("1 not started") and not screen(wall).contains("!")
+
+    add_to_log(1, "\n")
+    type_and_see(wall, "", "! bad log line 1")
+    expect screen(wall).contains("1 not started")
+  })
+}
+
+test "a loss on time survives a power cut that restarts both the board and the wall"
+    with scenarios {
+  scenarios.run(main, autostart: false, () => {
+    write_file("round/boards.csv", two_boards)
+    log_press(1, :gote, Clock.now() - 40s)
+    log_press(1, :sente, Clock.now() - 9s)
+    type_and_see(start_wall(), "", "LATE PRESS")
+
+    power_loss()
+    clear_log(1)
+    wall = start_wall()
+    type_and_see(wall, "", "LATE PRESS")
+    type_and_see(wall, "", "log lost presses")
+    type_and_see(wall, "1rs", "a late press has lost the game")
+    wait_for_result("sente lost on time")
+  })
+}
+
+test "an old message doesn't hide that the rulings are damaged" with scenarios {
+  scenarios.run(main, autostart: false, () => {
+    write_file("round/boards.csv", two_boards)
+    wall = start_wall()
+    type_and_see(wall, "p", "Choose a board first")
+    write_file("round/rulings.json", "oops")
+    type_and_see(wall, "", "Can't keep the rulings")
+    expect screen(wall).contains("Choose a board first")
+  })
 }
 
 test "of any troubles that come together, the wall shows each one and no other" (drawn: [Bool; 7])
@@ -243,15 +358,31 @@ test "of any troubles that come together, the wall shows each one and no other" 
   })
 }
 
-test "a file of past games counts once, however often it's named" with scenarios {
+// Rulings
+
+test "a pause shows on a second wall, and survives a power cut" with scenarios {
   scenarios.run(main, autostart: false, () => {
-    write_file("round/boards.csv", "board,sente,gote,control\n1,Abe,Ito,10m\n")
-    five_games = "control,seconds\n{"10m,600\n".repeat(5)}"
-    write_file("past.csv", five_games)
-    write_file("other.csv", five_games)
-    (second, expected) =
-      each(("past.csv", "rough guess"), ("./past.csv", "rough guess"), ("other.csv", "9 in 10"))
-    type_and_see(start_command("round past.csv {second}", has_terminal: true), "", expected)
+    write_file("round/boards.csv", two_boards)
+    log_press(2, :gote, Clock.now())
+    (desk, hall) = (start_wall(), start_wall())
+    type_and_see(desk, "2p", "2 PAUSED")
+    type_and_see(hall, "", "2 PAUSED")
+
+    power_loss()
+    type_and_see(start_wall(), "", "2 PAUSED")
+  })
+}
+
+test "a ruling that can't be saved says so, and isn't shown" with scenarios {
+  scenarios.run(main, autostart: false, () => {
+    write_file("round/boards.csv", two_boards)
+    wall = start_wall()
+    set_disk_fault(:full)
+    type_and_see(wall, "2p", "couldn't be saved")
+    expect not screen(wall).contains("PAUSED")
+
+    set_disk_fault(:ok)
+    type_and_see(wall, "p", "2 PAUSED")
   })
 }
 
@@ -296,14 +427,99 @@ test "a move under a result that's taken back counts, even after a power cut" wi
   })
 }
 
-// Returns a wall on which board 1 has a result, in a folder that has two more rounds' files.
-fn wall_between_rounds() -> HostProcess {
-  write_file("round/boards.csv", round_1)
-  for number in 2..=3 { write_file("round/round-{number}.csv", round_2) }
-  wall = start_wall()
-  type_and_see(wall, "1rs", "1 of 2 finished")
-  wall
+// Results and past games
+
+test "one round's results are the next one's past games" with scenarios {
+  scenarios.run(main, autostart: false, () => {
+    write_file("round/boards.csv", two_boards)
+    log_press(2, :gote, Clock.now() - 10m)
+    wall = start_wall()
+    wall.type_text("2rgq")
+    expect wall.wait_for_exit(2s) == 0
+    expect results_csv().contains("2,Abe,Ono,15m+30s,gote won,600")
+
+    write_file("next/boards.csv", "board,sente,gote,control\n1,Abe,Ito,15m+30s\n")
+    type_and_see(start_command("next round/results.csv", has_terminal: true), "", "in 10 min")
+
+    write_file("bad.csv", "control,seconds\n15m+30s,long\n")
+    refused = run_command("next bad.csv")
+    expect refused.exit_code == 1 and refused.stderr.contains("bad.csv")
+  })
 }
+
+test "an earlier round's results aren't lost if its folder is used again" with scenarios {
+  scenarios.run(main, autostart: false, () => {
+    write_file("round/boards.csv", two_boards)
+    write_file("round/results.csv", last_round)
+    wall = start_command("round round/results.csv", has_terminal: true)
+    type_and_see(wall, "", "Round ends about")
+    expect becomes_true(2s, () => results_csv() != last_round)
+    expect read_file("round/results-old-1.csv") == some(last_round)
+    type_and_see(wall, "", "results-old-1.csv")
+  })
+}
+
+test "opening a wall loses no result, whatever has happened to its folder" (upsets: FewUpsets)
+    with scenarios {
+  scenarios.run(main, autostart: false, () => {
+    write_file("round/boards.csv", two_boards)
+    var rows = List<Text>()
+    for turn, upset in upsets {
+      match upset {
+        :nothing => {}
+        :other_players => write_file("round/boards.csv", two_boards.replace("Abe", "Abe {turn}"))
+        :results_added(junk) => {
+          rows.push("result {turn}")
+          write_file("round/results.csv", concat([results_csv(), junk, "result {turn}"]))
+        }
+        :rulings_lost => remove_file("round/rulings.json")
+      }
+
+      wall = start_wall()
+      wall.type_text("2r")
+      type_and_see(wall, "d", "recorded")
+      wall.type_text("q")
+      expect wall.wait_for_exit(1s) == 0
+      rows.extend(results_csv().lines().map(row => Text(row)))
+      for row in rows { expect count_files_containing(row) > 0 }
+    }
+  })
+}
+
+test "a file of past games counts once, however often it's named" with scenarios {
+  scenarios.run(main, autostart: false, () => {
+    write_file("round/boards.csv", "board,sente,gote,control\n1,Abe,Ito,10m\n")
+    five_games = "control,seconds\n{"10m,600\n".repeat(5)}"
+    write_file("past.csv", five_games)
+    write_file("other.csv", five_games)
+    (second, expected) =
+      each(("past.csv", "rough guess"), ("./past.csv", "rough guess"), ("other.csv", "9 in 10"))
+    type_and_see(start_command("round past.csv {second}", has_terminal: true), "", expected)
+  })
+}
+
+test "an earlier round's game counts once, even if the folder's own results are named"
+    with scenarios {
+  scenarios.run(main, autostart: false, () => {
+    for name in ["boards", "round-2"] {
+      write_file("round/{name}.csv", "board,sente,gote,control\n1,Abe,Ito,15m+30s\n")
+    }
+
+    log_press(1, :gote, Clock.now() - 10m)
+    write_file("past.csv", "control,seconds\n15m+30s,1200\n15m+30s,1800\n")
+    desk = start_command("round", has_terminal: true)
+    type_and_see(desk, "1rd", "recorded")
+    named = each("round past.csv", "round past.csv ./round/results.csv")
+    hall = start_command(named, has_terminal: true)
+    type_and_see(hall, "", "The round is over.")
+
+    type_and_see(desk, "n\r", "in 10 min (a rough guess")
+    type_and_see(hall, "", "in 20 min")
+    type_and_see(start_command(named, has_terminal: true), "", "in 20 min")
+  })
+}
+
+// Starting a round
 
 test "two walls start one round, which a third wall's ruling doesn't reach" with scenarios {
   scenarios.run(main, autostart: false, () => {
@@ -337,57 +553,6 @@ test "a start is refused with the reason, until the file is mended and it can be
   })
 }
 
-test "an earlier round's game counts once, even if the folder's own results are named"
-    with scenarios {
-  scenarios.run(main, autostart: false, () => {
-    for name in ["boards", "round-2"] {
-      write_file("round/{name}.csv", "board,sente,gote,control\n1,Abe,Ito,15m+30s\n")
-    }
-
-    log_press(1, :gote, Clock.now() - 10m)
-    write_file("past.csv", "control,seconds\n15m+30s,1200\n15m+30s,1800\n")
-    desk = start_command("round", has_terminal: true)
-    type_and_see(desk, "1rd", "recorded")
-    named = each("round past.csv", "round past.csv ./round/results.csv")
-    hall = start_command(named, has_terminal: true)
-    type_and_see(hall, "", "The round is over.")
-
-    type_and_see(desk, "n\r", "in 10 min (a rough guess")
-    type_and_see(hall, "", "in 20 min")
-    type_and_see(start_command(named, has_terminal: true), "", "in 20 min")
-  })
-}
-
-test "keys that wait behind a slow disk don't reach a round that started meanwhile" with scenarios {
-  scenarios.run(main, autostart: false, () => {
-    wall = wall_between_rounds()
-    rulings = read_file("round/rulings.json") else ""
-    log_press(1, :gote, Clock.now())
-    set_disk_fault(:slow(250ms))
-    write_file("round/rulings.json", rulings.replace(`"starts":[`, "\"starts\":[\"{Clock.now()}\""))
-    _ = tasks.sleep(each(0s, 500ms))
-    expect screen(wall).starts_with(" Round 1")
-    wall.type_text("2rg1rg")
-    expect becomes_true(30s, () => screen(wall).contains("your last keys were ignored"))
-
-    set_disk_fault(:ok)
-    _ = tasks.sleep(1s)
-    expect screen(wall).starts_with(" Round 2") and screen(wall).count("not started") == 2
-    type_and_see(wall, "1p", "1 PAUSED")
-  })
-}
-
-// Returns a wall that's still in round 1, though round 2's players began in the last minute.
-fn wall_after_the_call() -> HostProcess {
-  wall = wall_between_rounds()
-  _ = tasks.sleep(61s)
-  log_press(1, :gote, Clock.now() - 50s)
-  log_press(1, :sente, Clock.now() - 40s)
-  log_press(3, :gote, Clock.now() - 30s)
-  log_press(3, :sente, Clock.now() - 10s)
-  wall
-}
-
 test "a round that's started from a minute ago is the same on a second wall, and after a power cut"
     with scenarios {
   scenarios.run(main, autostart: false, () => {
@@ -403,10 +568,6 @@ test "a round that's started from a minute ago is the same on a second wall, and
       type_and_see(wall, "\x1b3c", "20.000s")
     }
   })
-}
-
-fn dialog_text(wall: HostProcess) -> Text {
-  screen(wall).lines().filter(line => line.starts_with("│")).join("\n")
 }
 
 test "the dialog says why a start was refused, and keeps its time until that's mended"
@@ -433,69 +594,25 @@ test "the dialog says why a start was refused, and keeps its time until that's m
   })
 }
 
-fn pairings_file(boards: [Int]) -> Text {
-  "board,sente,gote,control\n{boards.map(number => "{number},Abe,Ono,15m+30s\n").join("")}"
+test "in a forgotten n dialog, a board's number sets the start, and q doesn't quit" with scenarios {
+  scenarios.run(main, autostart: false, () => {
+    write_file("round/round-2.csv", pairings_file([12]))
+    wall = wall_in_play([12])
+    type_and_see(wall, "12rs", "1 of 1 finished")
+    _ = tasks.sleep(9m)
+    type_slowly(wall, "n1")
+    from = Clock.now() - 2m
+    type_slowly(wall, "2cq")
+    _ = tasks.sleep(5s)
+    expect screen(wall).contains("Start round 2?")
+
+    type_and_see(wall, "\r", "Round 2: started.")
+    expect ruled_games() == [(1, 12)]
+    expect saved().starts is [start] and from <= start <= from + 50ms
+  })
 }
 
-fn boards_up_to(last: Int) -> List<Int> { List.filled_by(Size(last), index => index + 1) }
-
-fn clear_log(number: Int) { write_file("round/board-{number}.log", "") }
-
-fn add_to_log(number: Int, text: Str) {
-  path = "round/board-{number}.log"
-  write_file(path, ((read_file(path) else "").bytes) + text)
-}
-
-fn log_press(number: Int, side: Side, at: Moment) { add_to_log(number, "{at} {side.name}\n") }
-
-fn press_on(boards: [Int], side: Side) {
-  for number in boards { log_press(number, side, Clock.now()) }
-}
-
-// Returns a wall on which these boards are in play, in the last of this many rounds.
-fn wall_in_play(boards: [Int], rounds: Size = 1) -> HostProcess {
-  write_file("round/boards.csv", pairings_file(boards))
-  for round in 2..=rounds { write_file("round/round-{round}.csv", pairings_file(boards)) }
-  starts = List.filled_by(Size(rounds - 1), index => Clock.now() - 1m * (rounds - index))
-  write_file("round/rulings.json", "\{\"rulings\":[],\"starts\":{json.encode(starts)}}")
-  press_on(boards, :gote)
-  wall = start_command("round", has_terminal: true)
-  type_and_see(wall, "", "0 of {boards.size} finished")
-  _ = tasks.sleep(1s)
-  wall
-}
-
-// Types these keys 0.3 seconds apart, without looking at the screen.
-fn type_slowly(wall: HostProcess, keys: Str) {
-  for key in keys.chars {
-    wall.type_text("{key}")
-    _ = tasks.sleep(300ms)
-  }
-}
-
-data Saved { rulings: List<Ruling>, starts: List<Moment> = [] }
-Saved is Json
-
-fn saved() -> Saved {
-  json.decode<Saved>(read_file("round/rulings.json") else "") catch e { panic("{e}") }
-}
-
-fn results_csv() -> Text { read_file("round/results.csv") else "" }
-
-fn wait_for_result(row: Str) { expect becomes_true(2s, () => results_csv().contains(row)) }
-
-// Returns the round and the board of each ruling, once the wall has caught up.
-fn ruled_games() -> List<(Int, Int)> {
-  set_disk_fault(:ok)
-  _ = tasks.sleep(2s)
-  saved().rulings.map(ruling => (Int(ruling.round), Int(ruling.board)))
-}
-
-// The wall made just these rulings, or else made none and says why.
-fn expect_ruled_or_told(wall: HostProcess, meant: [(Int, Int)]) {
-  ruled = ruled_games()
-  expect ruled == meant or (ruled.is_empty() and screen(wall).contains("can't tell"))
-}
+// Keys that wait for a slow disk
 
 test "a wait for the disk doesn't cut a number in two" with scenarios {
   scenarios.run(main, autostart: false, () => {
@@ -594,6 +711,25 @@ test "Esc and a step to another round both count, though they wait for the disk"
   })
 }
 
+test "keys that wait behind a slow disk don't reach a round that started meanwhile" with scenarios {
+  scenarios.run(main, autostart: false, () => {
+    wall = wall_between_rounds()
+    rulings = read_file("round/rulings.json") else ""
+    log_press(1, :gote, Clock.now())
+    set_disk_fault(:slow(250ms))
+    write_file("round/rulings.json", rulings.replace(`"starts":[`, "\"starts\":[\"{Clock.now()}\""))
+    _ = tasks.sleep(each(0s, 500ms))
+    expect screen(wall).starts_with(" Round 1")
+    wall.type_text("2rg1rg")
+    expect becomes_true(30s, () => screen(wall).contains("your last keys were ignored"))
+
+    set_disk_fault(:ok)
+    _ = tasks.sleep(1s)
+    expect screen(wall).starts_with(" Round 2") and screen(wall).count("not started") == 2
+    type_and_see(wall, "1p", "1 PAUSED")
+  })
+}
+
 test "after keys that can't be told apart, the wall takes no more until Space" with scenarios {
   scenarios.run(main, autostart: false, () => {
     wall = wall_in_play([1, 2, 3], rounds: 2)
@@ -603,56 +739,6 @@ test "after keys that can't be told apart, the wall takes no more until Space" w
     type_slowly(wall, " p[3rg")
     expect ruled_games() == [(1, 3)]
   })
-}
-
-test "the wall takes the last keys before its input ends" with scenarios {
-  scenarios.run(main, autostart: false, () => {
-    wall = wall_in_play([1, 2, 3])
-    wall.type_text("2p")
-    wall.close_input()
-    expect wall.wait_for_exit(2s) == 130 and ruled_games() == [(1, 2)]
-  })
-}
-
-// Boards press at any time, and the manager records draws without looking at the screen.
-fn rule_blindly(
-  wall: HostProcess,
-  boards: [Int],
-  rounds: Int,
-  edit rng: random.Rng,
-) -> List<(Int, Int)> {
-  var meant = List<(Int, Int)>(), round = rounds
-  for _ in 0..3 {
-    var keys = List<(Text, Duration)>()
-
-    // The manager may have left some board's dialog open.
-    if rng.below(2) == 0 {
-      opening = "{boards[rng.below(boards.size)]}{["r", "c"][rng.below(2)]}"
-      for key in opening.chars { keys.push(("{key}", 300ms)) }
-    }
-
-    for _ in 0..rng.below(3) {
-      is_back = rng.below(2) == 0
-      if rng.below(3) > 0 { keys.push(("\x1b", 300ms)) }
-      keys.push((if is_back { "[" } else { "]" }, 300ms))
-      round = if is_back { max(round - 1, 1) } else { min(round + 1, rounds) }
-    }
-
-    // The manager may think better of a first digit, and wait before typing the real number.
-    if rng.below(2) == 0 { keys.push(("1", [1700ms, 3s][rng.below(2)])) }
-    board = boards[rng.below(boards.size)]
-    for key in "{board}rd".chars { keys.push(("{key}", [300ms, 1300ms][rng.below(2)])) }
-    for (key, gap) in keys {
-      wall.type_text(key)
-      _ = tasks.sleep(50ms)
-      if rng.below(3) == 0 { press_on(boards, :sente) }
-      _ = tasks.sleep(gap - 50ms)
-    }
-
-    meant.push((round, board))
-  }
-
-  meant
 }
 
 test "however slow the disk is, a ruling goes to the game that was typed, or the wall says why not" (
@@ -673,73 +759,5 @@ test "however slow the disk is, a ruling goes to the game that was typed, or the
 
     expect matched == ruled.size
     expect ruled == meant or (sync > 0ms and wall.terminal_output().contains("can't tell"))
-  })
-}
-
-test "lines that end in a bare carriage return aren't presses" with scenarios {
-  scenarios.run(main, autostart: false, () => {
-    write_file("round/boards.csv", two_boards)
-    add_to_log(1, "{Clock.now() - 20s} gote\r{Clock.now() - 10s} sente\r")
-    wall = start_wall()
-    _ = tasks.sleep(1s)
-    expect screen(wall).contains("1 not started") and not screen(wall).contains("!")
-
-    add_to_log(1, "\n")
-    type_and_see(wall, "", "! bad log line 1")
-    expect screen(wall).contains("1 not started")
-  })
-}
-
-test "q quits even while the wall is waiting for Space" with scenarios {
-  scenarios.run(main, autostart: false, () => {
-    wall = wall_in_play([1, 2, 3])
-    type_and_see(wall, "1\x1b[c", "and press Space.")
-    wall.type_text("q")
-    expect wall.wait_for_exit(1s) == 0 and ruled_games().is_empty()
-  })
-}
-
-test "Ctrl-C quits from any dialog" with scenarios {
-  scenarios.run(main, autostart: false, () => {
-    wall = wall_in_play([1, 2, 3])
-    (keys, title) =
-      each(("1r", "Result of board 1"), ("1c", "Presses on board 1"), ("n", "Start round 2?"))
-    type_and_see(wall, keys, title)
-    wall.type_text("\x03")
-    expect wall.wait_for_exit(1s) == 130
-  })
-}
-
-test "in a forgotten n dialog, a board's number sets the start, and q doesn't quit" with scenarios {
-  scenarios.run(main, autostart: false, () => {
-    write_file("round/round-2.csv", pairings_file([12]))
-    wall = wall_in_play([12])
-    type_and_see(wall, "12rs", "1 of 1 finished")
-    _ = tasks.sleep(9m)
-    type_slowly(wall, "n1")
-    from = Clock.now() - 2m
-    type_slowly(wall, "2cq")
-    _ = tasks.sleep(5s)
-    expect screen(wall).contains("Start round 2?")
-
-    type_and_see(wall, "\r", "Round 2: started.")
-    expect ruled_games() == [(1, 12)]
-    expect saved().starts is [start] and from <= start <= from + 50ms
-  })
-}
-
-test "--help prints the usage" with scenarios {
-  scenarios.run(main, autostart: false, () => {
-    help = run_command("--help")
-    expect help.exit_code == 0 and help.stderr.is_empty()
-    expect help.stdout == """
-      usage: clockwall [options] ROUND [PAST...]
-      Shows a wall of shogi clocks, and estimates when the round will end.
-        ROUND   the folder that has boards.csv and each board's log
-        PAST    files of past games, such as an earlier day's results.csv
-        --demo  make up a round in the new folder ROUND, and play it
-        -h, --help
-
-      """
   })
 }
