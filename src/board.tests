@@ -3,25 +3,16 @@ import ./samples { at, board_with, log_text, press, rule }
 
 fn Board.status_at(self, seconds: Int) -> Status { @as_of(at(seconds)).game.status() }
 
+type Second = Int where 0 <= it <= 40
+
+// Presses, however late they're read
+
 test "a press that was in time lifts the flag when it's read" {
   var board = board_with(1, "0m+30s", [0])
   expect board.status_at(45) is :flag_down
   board.log = press_log.parse(log_text([0, 29]))
   expect board.status_at(45) is :running
   expect board.as_of(at(45)).game.face(:gote) == :byoyomi(14s, 1)
-}
-
-test "a press that was in time disputes a loss that was recorded before it was read" {
-  var board = board_with(1, "0m+30s", [0])
-  rule(edit board, 40, :record(:time_loss(:sente)))
-  expect board.status_at(50) == :over(:time_loss(:sente))
-
-  board.log = press_log.parse(log_text([0, 29]))
-  expect board.status_at(50) is :disputed
-  rule(edit board, 500, :reopen)
-  expect board.status_at(550) is :paused
-  rule(edit board, 600, :resume)
-  expect board.as_of(at(600)).game.face(:gote) == :byoyomi(19s, 1)
 }
 
 test "a late press loses, even if play went on and it's read after another result" {
@@ -42,18 +33,24 @@ test "a press counts if it was made by the instant of a ruling, whenever it's re
   expect board.as_of(at(99)).presses.map(judged => judged.fate) == [:started, :moved, last]
 }
 
-test "canceling the press that set a clock running takes back the loss, and restoring undoes that" {
-  // Sente knocks the clock at 5, and gote doesn't notice until 70.
-  var board = board_with(1, "1m", [0, 5, 70])
-  expect board.status_at(70) == :over(:time_loss(:gote))
-  preview = board.preview(:cancel(press(5, :sente)), at(70))
-  rule(edit board, 70, :cancel(press(5, :sente)))
-  expect board.as_of(at(70)).game == preview
-  expect (preview.used(:sente), preview.used(:gote)) == (70s, 0s) and preview.late_press is none
-
-  rule(edit board, 71, :restore(press(5, :sente)))
-  expect board.status_at(71) == :over(:time_loss(:gote))
+test "a press that's dated far in the future changes nothing yet" {
+  expect board_with(1, "10m", [0, 99_999_999_999]).status_at(60) is :running
 }
+
+test "the order in which presses reach the log doesn't matter" (made: List<(Second, Side)>) {
+  var lines = Map.of_pairs(made).map((second, side) => press_log.line_for(press(second, side)))
+  var board = board_with(1, "5s+2x3s", [])
+  rule(edit board, 10, :pause)
+  rule(edit board, 15, :resume)
+  board.log = press_log.parse(lines.join(""))
+  shuffled = board.as_of(at(40))
+
+  lines.sort()
+  board.log = press_log.parse(lines.join(""))
+  expect shuffled == board.as_of(at(40))
+}
+
+// Rulings of every kind
 
 test "rulings that make no sense are refused" {
   var board = board_with(1, "10m", [0, 5])
@@ -70,25 +67,6 @@ test "rulings that make no sense are refused" {
   expect rule(edit board, 8, :resume) fails :clock_behind
   rule(edit board, 9, :record(:draw))
   expect rule(edit board, 9, each(:pause, :resume)) fails :has_result
-}
-
-test "a press that's dated far in the future changes nothing yet" {
-  expect board_with(1, "10m", [0, 99_999_999_999]).status_at(60) is :running
-}
-
-type Second = Int where 0 <= it <= 40
-
-test "the order in which presses reach the log doesn't matter" (made: List<(Second, Side)>) {
-  var lines = Map.of_pairs(made).map((second, side) => press_log.line_for(press(second, side)))
-  var board = board_with(1, "5s+2x3s", [])
-  rule(edit board, 10, :pause)
-  rule(edit board, 15, :resume)
-  board.log = press_log.parse(lines.join(""))
-  shuffled = board.as_of(at(40))
-
-  lines.sort()
-  board.log = press_log.parse(lines.join(""))
-  expect shuffled == board.as_of(at(40))
 }
 
 test "only striking out changes the time played" (times: List<Second>, steps: List<(Action, u8)>) {
@@ -111,6 +89,58 @@ test "only striking out changes the time played" (times: List<Second>, steps: Li
       expect board.as_of(at(now)).game.total_used() == before
     }
   }
+}
+
+test "a press on a board that's paused or recorded before its game doesn't start the clocks" {
+  // Someone knocks the clock at 5. The game really starts at 100.
+  var board = board_with(1, "0m+30s", [5])
+  actions: List<Action> = each([:pause], [:record(:win(:gote)), :reopen])
+  for turn, action in actions { rule(edit board, 8 * turn, action) }
+  rule(edit board, 10, :resume)
+  expect board.status_at(99) is :waiting
+
+  board.log = press_log.parse(log_text([5]) + log_text([100, 105]))
+  replayed = board.as_of(at(110))
+  expect replayed.presses.map(judged => judged.fate) == [:while_stopped, :started, :moved]
+  expect (replayed.game.used(:sente), replayed.game.used(:gote)) == (5s, 5s)
+  expect board.refusal(:cancel(press(100, :gote)), at(110)) == :is_first_press
+}
+
+// Canceling
+
+test "canceling the press that set a clock running takes back the loss, and restoring undoes that" {
+  // Sente knocks the clock at 5, and gote doesn't notice until 70.
+  var board = board_with(1, "1m", [0, 5, 70])
+  expect board.status_at(70) == :over(:time_loss(:gote))
+  preview = board.preview(:cancel(press(5, :sente)), at(70))
+  rule(edit board, 70, :cancel(press(5, :sente)))
+  expect board.as_of(at(70)).game == preview
+  expect (preview.used(:sente), preview.used(:gote)) == (70s, 0s) and preview.late_press is none
+
+  rule(edit board, 71, :restore(press(5, :sente)))
+  expect board.status_at(71) == :over(:time_loss(:gote))
+}
+
+test "canceling a press doesn't restart the clocks of a loss that was right when recorded" {
+  var board = board_with(1, "1m", [0, 5, 80, 85])
+  rule(edit board, 70, :record(:time_loss(:gote)))
+  rule(edit board, 200, :cancel(press(5, :sente)))
+  expect board.status_at(200) is :disputed and board.as_of(at(200)).game.total_used() == 70s
+}
+
+// Mistaken losses on time
+
+test "a press that was in time disputes a loss that was recorded before it was read" {
+  var board = board_with(1, "0m+30s", [0])
+  rule(edit board, 40, :record(:time_loss(:sente)))
+  expect board.status_at(50) == :over(:time_loss(:sente))
+
+  board.log = press_log.parse(log_text([0, 29]))
+  expect board.status_at(50) is :disputed
+  rule(edit board, 500, :reopen)
+  expect board.status_at(550) is :paused
+  rule(edit board, 600, :resume)
+  expect board.as_of(at(600)).game.face(:gote) == :byoyomi(19s, 1)
 }
 
 test "a late press loses, even after a loss was recorded against a press in time" {
@@ -147,27 +177,18 @@ test "a move after a mistaken loss counts, even if it looked out of turn until a
   expect board.status_at(70) is :running and board.as_of(at(70)).game.moves == 5
 }
 
-test "canceling a press doesn't restart the clocks of a loss that was right when recorded" {
-  var board = board_with(1, "1m", [0, 5, 80, 85])
-  rule(edit board, 70, :record(:time_loss(:gote)))
-  rule(edit board, 200, :cancel(press(5, :sente)))
-  expect board.status_at(200) is :disputed and board.as_of(at(200)).game.total_used() == 70s
+test "a move during a pause counts, even if a late log led to a loss being recorded in it" {
+  var board = board_with(1, "0m+30s", [0])
+  rule(edit board, 40, :pause)
+  for second in 41..each(42, 44) { rule(edit board, second, :record(:time_loss(:sente))) }
+  board.log = press_log.parse(log_text([0, 29, 45, 85, 95]))
+  expect board.status_at(50) is :disputed
+  rule(edit board, 50, :reopen)
+  rule(edit board, 60, :resume)
+  expect board.status_at(100) is :running and board.as_of(at(100)).game.moves == 4
 }
 
-test "a press on a board that's paused or recorded before its game doesn't start the clocks" {
-  // Someone knocks the clock at 5. The game really starts at 100.
-  var board = board_with(1, "0m+30s", [5])
-  actions: List<Action> = each([:pause], [:record(:win(:gote)), :reopen])
-  for turn, action in actions { rule(edit board, 8 * turn, action) }
-  rule(edit board, 10, :resume)
-  expect board.status_at(99) is :waiting
-
-  board.log = press_log.parse(log_text([5]) + log_text([100, 105]))
-  replayed = board.as_of(at(110))
-  expect replayed.presses.map(judged => judged.fate) == [:while_stopped, :started, :moved]
-  expect (replayed.game.used(:sente), replayed.game.used(:gote)) == (5s, 5s)
-  expect board.refusal(:cancel(press(100, :gote)), at(110)) == :is_first_press
-}
+// Reopening
 
 test "a press under a result does nothing until the game is reopened, and then is a move" {
   var board = board_with(1, "0m+30s", [])
@@ -189,16 +210,7 @@ test "reopening counts the moves under a result, though a mistaken loss came bef
   expect board.as_of(at(50)).game.moves == 2 and board.as_of(at(50)).game.total_used() == 40s
 }
 
-test "a move during a pause counts, even if a late log led to a loss being recorded in it" {
-  var board = board_with(1, "0m+30s", [0])
-  rule(edit board, 40, :pause)
-  for second in 41..each(42, 44) { rule(edit board, second, :record(:time_loss(:sente))) }
-  board.log = press_log.parse(log_text([0, 29, 45, 85, 95]))
-  expect board.status_at(50) is :disputed
-  rule(edit board, 50, :reopen)
-  rule(edit board, 60, :resume)
-  expect board.status_at(100) is :running and board.as_of(at(100)).game.moves == 4
-}
+// Striking out
 
 test "only a press that set the clocks going can be struck out, and it can't be corrected then" {
   var board = board_with(1, "10m", [0, 5])
