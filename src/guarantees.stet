@@ -1,12 +1,13 @@
-// What a player can count on, stated of `Board.as_of`, which the wall calls. Each rule compares two
-// looks at a board, and names a harm in place of restating how the clocks work.
+// What a player can count on, stated of `Board.as_of`, which the wall calls, or of the `replay`
+// inside it. Each rule compares two looks at a game, and names a harm in place of restating how the
+// clocks work.
 part round_guarantees, proofs/guarantees
 
 import ./board { Board, Pairing, RoundNumber, Ruling }
 import ./control { Control }
 import ./day { Day }
 import ./game { Game, Side }
-import ./replay { Event, Press }
+import ./replay { Event, Press, replay }
 import ./span { Span }
 import ./story {
   beyond, canceled_at, events_at, in_order, log_at, presses_by, rulings_by, sheet_at, story_of,
@@ -36,6 +37,39 @@ pub proof fn a_settled_loss_stands(
   }
 
   if sheet_at(first, now).late_press == late { sheet_is_settled(first, now, second, later, late) }
+}
+
+// Looking at the same events later can't change whether a press was late, or whose.
+pub proof fn looking_later_changes_no_loss(
+  control: Control,
+  events: [Event],
+  canceled: Set<Press>,
+  now: Moment,
+  later: Moment,
+) {
+  require in_order(events)
+
+  claim if replay(control, events, canceled, now) returns first
+      and replay(control, events, canceled, later) returns second {
+    first.game.late_press == second.game.late_press and first.game.mover == second.game.mover
+  }
+}
+
+// Whichever presses are canceled, the two clocks add up to the same. The next rule is about one
+// more ruling on a board, and doesn't cover this one, which is about any events and any two sets.
+pub proof fn canceling_conserves_time(
+  control: Control,
+  events: [Event],
+  canceled: Set<Press>,
+  canceled_instead: Set<Press>,
+  now: Moment,
+) {
+  require in_order(events)
+
+  claim if replay(control, events, canceled, now) returns first
+      and replay(control, events, canceled_instead, now) returns second {
+    first.game.total_used() == second.game.total_used()
+  }
 }
 
 // Canceling or restoring a press leaves the total of the two clocks the same, at that moment and at

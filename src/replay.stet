@@ -200,38 +200,3 @@ fn as_paused(take replayed: Replay) -> Replay {
   replayed.game.set_hold(:paused)
   replayed
 }
-
-// The next two functions only state rules about a pair of replays, and the program never calls
-// them.
-
-// Whichever presses are canceled, the two clocks add up to the same.
-pub fn canceling_conserves_time(
-  control: Control,
-  events: [Event],
-  canceled: Set<Press>,
-  canceled_instead: Set<Press>,
-  now: Moment,
-) -> Bool {
-  proved require in_order(events)
-  claim result
-
-  before = replay(control, events, canceled, now).game
-  after = replay(control, events, canceled_instead, now).game
-  before.total_used() == after.total_used()
-}
-
-// Looking at the same events later can't change whether a press was late, or whose.
-pub fn looking_later_changes_no_loss(
-  control: Control,
-  events: [Event],
-  canceled: Set<Press>,
-  now: Moment,
-  later: Moment,
-) -> Bool {
-  proved require in_order(events)
-  claim result
-
-  first = replay(control, events, canceled, now).game
-  second = replay(control, events, canceled, later).game
-  first.late_press == second.late_press and first.mover == second.mover
-}
