@@ -1,11 +1,13 @@
 // Rebuilds a game from its beginning. Nothing is patched up afterward: a press that arrives late or
 // is canceled just changes what's replayed.
+part proofs/replay
+
 import ./control { Control }
 import ./game { Fate, Game, Hold, Side }
 import ./story { in_order }
 import ./timekeeper {
-  Sheet, Stopwatch, is_kept_right, presses_before_start, sheet_after, sheets_after, starters_in,
-  stopwatch_after, time_in_play,
+  Sheet, Sheets, Stopwatch, is_kept_right, presses_before_start, sheet_after, sheets_after,
+  starters_in, stopwatch_after, time_in_play,
 }
 
 pub data Press { at: Moment, side: Side }
@@ -92,101 +94,54 @@ fn apply_events(control: Control, events: [Event], canceled: Set<Press>) -> Repl
       and not canceled.has(Press { at, side: result.game.mover })
   }
 
-  var replayed = Replay { game: Game.new(control, events[0].at) }
-
-  // While a result stands, this is the game as it would be if that had been a pause.
-  var if_reopened: Replay? = none
+  var replays = Replays { standing: Replay { game: Game.new(control, events[0].at) } }
   for done, event in events {
-    spec watch = stopwatch_after(events[..done])
-    spec sheets = sheets_after(control, events[..done], canceled.keys())
+    invariant replays.are_in_step(control, events[..done])
+    invariant replays.keep_time(control, events[..done], canceled)
+    invariant replays.list_presses(events[..done], canceled)
+    invariant replays.standing.has_own_late_press(events, canceled)
 
-    invariant done == 0 or replayed.game.at == events[done - 1].at
-    invariant watch.agrees_with(replayed.game)
-    invariant replayed.game.control == control and replayed.game.moves <= done
-    invariant sheets.standing.agrees_with(replayed.game)
-    invariant lists_all(replayed.presses, events[..done], canceled.keys())
-    invariant replayed.starters == starters_in(events[..done])
-    invariant 0 <= presses_before_start(events[..done]) <= replayed.presses.size
-    invariant (presses_before_start(events[..done]) == replayed.presses.size)
-      == (replayed.game.started is none)
-    invariant if replayed.game.late_press is some(at) {
-      replayed.game.started is not none
-        and events.has(Event { at, what: :press(replayed.game.mover) })
-        and not canceled.has(Press { at, side: replayed.game.mover })
-    }
-
-    invariant (if_reopened is not none) == watch.has_result()
-    invariant if if_reopened is some(paused) {
-      paused.game.at == replayed.game.at
-        and paused.game.control == control
-        and paused.game.moves <= done
-        and paused.starters == replayed.starters
-        and watch.after(:reopen).agrees_with(paused.game)
-    }
-
-    invariant if if_reopened is some(paused) { sheets.if_reopened.agrees_with(paused.game) }
-    invariant if if_reopened is some(paused) {
-      lists_all(paused.presses, events[..done], canceled.keys())
-    }
-
-    spec next = sheets_after(control, events[..done + 1], canceled.keys())
-    prove events[..done + 1][..done] == events[..done]
-    replayed.game.advance(event.at)
-    if edit if_reopened is some(paused) { paused.game.advance(event.at) }
-    match event.what {
-      :press(side) => {
-        spec ran = watch.run_to(event.at)
-        replayed.add_press(side, canceled)
-        prove next.standing == after_press(sheets.standing, ran, control, side, canceled)
-        prove next.standing.agrees_with(replayed.game)
-        if edit if_reopened is some(paused) {
-          paused.add_press(side, canceled)
-          prove next.if_reopened
-            == after_press(sheets.if_reopened, ran.after(:reopen), control, side, canceled)
-          prove next.if_reopened.agrees_with(paused.game)
-        }
-      }
-      :hold(hold) => {
-        if hold is not :ended(_) {
-          if_reopened = none
-        } else if if_reopened is none {
-          if_reopened = as_paused(replayed)
-        }
-
-        replayed.game.set_hold(hold)
-      }
-      :mistaken_loss(loser) => replayed.game.record_mistaken_loss(loser)
-      :reopen => replayed = if_reopened.take() else as_paused(replayed)
-    }
-
-    prove next.standing.agrees_with(replayed.game)
+    proof one_more_event(control, events, done, canceled)
+    replays.apply(event, canceled)
   }
 
-  replayed
+  replays.standing
 }
 
-spec fn after_press(
-  sheet: Sheet,
-  watch: Stopwatch,
-  control: Control,
-  side: Side,
-  canceled: Set<Press>,
-) -> Sheet {
-  press = Press { at: watch.at, side }
-  sheet.after(control, press, canceled.has(press), watch.after(:press(side)))
+// While a result stands, `if_reopened` is the game as it would be if that had been a pause.
+data Replays { standing: Replay, if_reopened: Replay? = none }
+
+fn Replays.apply(edit self, event: Event, canceled: Set<Press>) {
+  proved require @has_room()
+
+  claim @keep_up_from(old self, event, canceled)
+
+  @standing.game.advance(event.at)
+  if edit @if_reopened is some(paused) { paused.game.advance(event.at) }
+  match event.what {
+    :press(side) => {
+      @standing.add_press(side, canceled)
+      if edit @if_reopened is some(paused) { paused.add_press(side, canceled) }
+    }
+    :hold(hold) => {
+      if hold is not :ended(_) {
+        @if_reopened = none
+      } else if @if_reopened is none {
+        @if_reopened = as_paused(@standing)
+      }
+
+      @standing.game.set_hold(hold)
+    }
+    :mistaken_loss(loser) => @standing.game.record_mistaken_loss(loser)
+    :reopen => @standing = @if_reopened.take() else as_paused(@standing)
+  }
 }
 
 // Judges a press that was made at the time that the game has reached.
 fn Replay.add_press(edit self, side: Side, canceled: Set<Press>) {
   proved require @game.moves < Size.largest()
 
-  claim every sheet: Sheet {
-    every watch: Stopwatch {
-      if sheet.agrees_with(old @game) and watch.agrees_with(old @game) and watch.at == @game.at {
-        after_press(sheet, watch, @game.control, side, canceled).agrees_with(@game)
-      }
-    }
-  }
+  claim keeps_to_sheet(old @game, @game, side, canceled)
 
   was_ticking = @game.is_ticking()
   @game.notice_play()
