@@ -70,7 +70,7 @@ pub fn Board.as_of(self, now: Moment) -> Replay {
   claim lists_all(result.presses, events_at(self, now), canceled_at(self, now))
   claim result.starters == starters_in(events_at(self, now))
 
-  struck_out = struck_out_presses(@rulings, now)
+  struck_out = corrections(@rulings, now).struck_out
   events = @events(@log.presses.filter(press => not struck_out.has(press)))
   proof story.presses_up_to(events, now)
   rebuild(@pairing.control, events, @rulings, now)
@@ -90,7 +90,7 @@ fn rebuild(control: Control, events: [Event], rulings: [Ruling], now: Moment) ->
   claim lists_all(result.presses, past, corrected)
   claim result.starters == starters_in(past)
 
-  canceled = canceled_presses(rulings, now)
+  canceled = corrections(rulings, now).canceled
   proof timekeeper.only_own_cancels_matter(control, past, canceled.keys(), corrected)
   replay.replay(control, events[..count_by(events, now)], canceled, now)
 }
@@ -134,42 +134,34 @@ fn count_by(events: [Event], time: Moment) -> Size {
   events.partition_point(event => event.at <= time)
 }
 
-fn canceled_presses(rulings: [Ruling], now: Moment) -> Set<Press> {
-  claim every press: Press {
-    result.has(press) == canceled_by(rulings_by(rulings, now)).has(press)
+// The presses that the manager has ruled on, and hasn't restored or brought back since.
+data Corrections { canceled: Set<Press> = Set(), struck_out: Set<Press> = Set() }
+
+spec fn Corrections.follow(self, rulings: [Ruling]) -> Bool {
+  every press: Press {
+    @canceled.has(press) == canceled_by(rulings).has(press)
+      and @struck_out.has(press) == struck_out_by(rulings).has(press)
   }
-
-  var canceled = Set<Press>()
-  for done, ruling in rulings {
-    invariant every press: Press {
-      canceled.has(press) == canceled_by(rulings_by(rulings[..done], now)).has(press)
-    }
-
-    if ruling.at > now { continue }
-    if ruling.action is :cancel(press) { canceled.add(press) }
-    if ruling.action is :restore(press) { _ = canceled.swap_remove(press) }
-  }
-
-  canceled
 }
 
-fn struck_out_presses(rulings: [Ruling], now: Moment) -> Set<Press> {
-  claim every press: Press {
-    result.has(press) == struck_out_by(rulings_by(rulings, now)).has(press)
-  }
+fn corrections(rulings: [Ruling], now: Moment) -> Corrections {
+  claim result.follow(rulings_by(rulings, now))
 
-  var struck_out = Set<Press>()
+  var found = Corrections {}
   for done, ruling in rulings {
-    invariant every press: Press {
-      struck_out.has(press) == struck_out_by(rulings_by(rulings[..done], now)).has(press)
-    }
+    invariant found.follow(rulings_by(rulings[..done], now))
 
     if ruling.at > now { continue }
-    if ruling.action is :strike_out(press) { struck_out.add(press) }
-    if ruling.action is :bring_back(press) { _ = struck_out.swap_remove(press) }
+    match ruling.action {
+      :cancel(press) => _ = found.canceled.add(press)
+      :restore(press) => _ = found.canceled.swap_remove(press)
+      :strike_out(press) => _ = found.struck_out.add(press)
+      :bring_back(press) => _ = found.struck_out.swap_remove(press)
+      :pause | :resume | :record(_) | :reopen => {}
+    }
   }
 
-  struck_out
+  found
 }
 
 // Returns every press that has been made, with those that are struck out in their places.
@@ -219,7 +211,7 @@ pub fn Board.refusal(self, action: Action, now: Moment) -> Refusal? {
   if @rulings.any(ruling => ruling.at > now) { return :clock_behind }
 
   Replay { game, presses, starters } = @as_of(now)
-  struck_out = struck_out_presses(@rulings, now)
+  struck_out = corrections(@rulings, now).struck_out
   match action {
     :pause => match game.hold {
       :free => none
