@@ -78,7 +78,7 @@ fn draw_title(edit card: Frame, standing: Standing) {
 }
 
 fn is_on_move(game: Game, side: Side) -> Bool {
-  game.move_in_progress(side) is not none and game.status() is not :over(_)
+  game.move_in_progress(side) is not none and not game.is_decided()
 }
 
 fn move_mark(game: Game, side: Side) -> Str {
@@ -86,7 +86,7 @@ fn move_mark(game: Game, side: Side) -> Str {
 }
 
 fn clock_style(game: Game, side: Side) -> Style {
-  if game.status() is :over(_) { return muted }
+  if game.is_decided() { return muted }
   bold = is_on_move(game, side)
   color: Color = match game.face(side) {
     :out => :red
@@ -99,7 +99,7 @@ fn clock_style(game: Game, side: Side) -> Style {
 }
 
 fn name_style(game: Game, side: Side) -> Style {
-  Style { bold: is_on_move(game, side), dim: game.status() is :over(_) }
+  Style { bold: is_on_move(game, side), dim: game.is_decided() }
 }
 
 fn draw_player(edit card: Frame, row: Int, standing: Standing, side: Side) {
@@ -156,7 +156,7 @@ fn note(game: Game) -> (Text, Style) {
 fn draw_note(edit card: Frame, standing: Standing, now: Moment) {
   game = standing.game
   var notes = standing.warnings.map(warning => ("! {warning}", Style { color: :red, bold: true }))
-  if notes.is_empty() or game.status() is :over(_) { notes.push(note(game)) }
+  if notes.is_empty() or game.is_decided() { notes.push(note(game)) }
   if wording.in_turn(notes, now) is some((text, style)) {
     put_within(edit card, 1, card.columns, card.rows - 1, text, style)
   }

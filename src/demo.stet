@@ -31,7 +31,7 @@ const names = """
   """
 
 // Each game follows from a seed, so its players need no memory.
-fn is_decided(current: Game, seed: Int) -> Bool {
+fn wants_to_resign(current: Game, seed: Int) -> Bool {
   var rng = random.new(seed)
   current.moves >= 64 + rng.below(50) + rng.below(50)
 }
@@ -55,7 +55,7 @@ fn thinking_time(current: Game, seed: Int) -> Duration {
 fn play(allowance: Control, seed: Int, start: Moment, until: Moment) -> (Game, List<Press>) {
   var current = Game.new(allowance, start), presses = List<Press>()
   var next = Press { at: start, side: :gote }
-  while next.at <= until and current.status() is not :over(_) and not is_decided(current, seed) {
+  while next.at <= until and not current.is_decided() and not wants_to_resign(current, seed) {
     current.advance(next.at)
     _ = current.press(next.side)
     presses.push(next)
@@ -110,7 +110,7 @@ pub fn play_on(path: Path, edit current: Day, now: Moment) {
     (number, played) = (standing.pairing.board, standing.game)
     if played.hold is not :free or played.late_press is not none { continue }
     seed = number + 1000 * (standing.round - 1)
-    if is_decided(played, seed) {
+    if wants_to_resign(played, seed) {
       resignation = Ruling {
         at: now,
         round: standing.round,

@@ -1,4 +1,4 @@
-// When the round will end. Each unfinished game is taken to be like one of the past games with its
+// When the round will end. Each undecided game is taken to be like one of the past games with its
 // control that lasted longer than it has, any of them as likely as another.
 import ./board { BoardNumber }
 import ./control { Control }
@@ -78,7 +78,7 @@ pub fn History.including(self, games: [PastGame]) -> History {
   all
 }
 
-// An unfinished game, and the lengths that it may yet reach, from shortest to longest.
+// An undecided game, and the lengths that it may yet reach, from shortest to longest.
 data Outlook { played: Duration, lengths: [Duration] }
 
 fn History.outlook(self, allowance: Control, played: Duration) -> Outlook? {
@@ -152,7 +152,7 @@ fn waits_for(outlooks: [Outlook]) -> Waits? {
   })
 }
 
-spec fn is_unfinished(standing: Standing) -> Bool { standing.game.status() is not :over(_) }
+spec fn is_undecided(standing: Standing) -> Bool { standing.game.status() is not :over(_) }
 
 spec fn History.longer_games(self, standing: Standing) -> [Duration] {
   @lengths_for(standing.pairing.control).filter(length => length > standing.game.length())
@@ -160,22 +160,22 @@ spec fn History.longer_games(self, standing: Standing) -> [Duration] {
 
 spec fn History.outlooks(self, standings: [Standing]) -> [Outlook] {
   standings
-    .filter(each => is_unfinished(each) and not @longer_games(each).is_empty())
+    .filter(each => is_undecided(each) and not @longer_games(each).is_empty())
     .map(each => Outlook { played: each.game.length(), lengths: @longer_games(each) })
 }
 
 spec fn History.unmatched(self, standings: [Standing]) -> [BoardNumber] {
   standings
-    .filter(each => is_unfinished(each) and @longer_games(each).is_empty())
+    .filter(each => is_undecided(each) and @longer_games(each).is_empty())
     .map(each => each.pairing.board)
 }
 
 // Games that are paused or haven't started are taken to go on from now.
 pub fn History.estimate(self, standings: [Standing]) -> Estimate {
-  // The waits come from each unfinished game's longer past games, and from no others.
+  // The waits come from each undecided game's longer past games, and from no others.
   claim result.waits == waits_for(@outlooks(standings))
 
-  // Exactly the unfinished games that have none are named.
+  // Exactly the undecided games that have none are named.
   claim is_permutation(result.unmatched, @unmatched(standings))
 
   var outlooks = List<Outlook>(), unmatched = List<BoardNumber>()
@@ -183,7 +183,7 @@ pub fn History.estimate(self, standings: [Standing]) -> Estimate {
     invariant outlooks == @outlooks(standings[..done])
     invariant unmatched == @unmatched(standings[..done])
 
-    if standing.game.status() is :over(_) { continue }
+    if standing.game.is_decided() { continue }
     match @outlook(standing.pairing.control, standing.game.length()) {
       some(found) => outlooks.push(found)
       none => unmatched.push(standing.pairing.board)

@@ -225,3 +225,20 @@ pub fn Game.status(self) -> Status {
     :free => if @started is none { :waiting } else { :running }
   }
 }
+
+// The game has an outcome, even if that's a late press that the manager hasn't recorded yet. It has
+// a row in results.csv, and the top line counts it as "finished".
+pub fn Game.is_decided(self) -> Bool { @status() is :over(_) }
+
+// The manager has recorded that outcome too. Only then does its card say "finished", and may the
+// next round start.
+pub fn Game.is_finished(self) -> Bool {
+  claim result == has_result_that_stands(self)
+
+  @status() is :over(outcome) and @hold == :ended(outcome)
+}
+
+// The manager has recorded a result, and the presses bear it out.
+pub spec fn has_result_that_stands(game: Game) -> Bool {
+  game.hold is :ended(outcome) and game.status() == :over(outcome)
+}

@@ -1,10 +1,9 @@
 // When the day may go on to its next round.
 import ./board { BoardNumber, Pairing, RoundNumber }
 import ./day { Day }
-import ./game { Game }
+import ./game { has_result_that_stands }
 import ./round { Standing }
 import ./span { Span }
-import ./urgency { urgency_of }
 import ./wording
 
 // This names its round, so that two walls that ask at once can't start two. The round begins
@@ -35,16 +34,10 @@ pub fn Obstacle.message(self) -> Text {
   }
 }
 
-fn is_finished(standing: Standing) -> Bool {
-  claim result == is_settled(standing.game)
-
-  urgency_of(standing) is :finished
-}
-
 // Returns the boards that neither started nor have a result.
 pub fn unplayed(standings: [Standing]) -> List<BoardNumber> {
   standings
-    .filter(each => each.game.started is none and not is_finished(each))
+    .filter(each => each.game.started is none and not each.game.is_finished())
     .map(each => each.pairing.board)
 }
 
@@ -66,11 +59,6 @@ pub fn pressed_since(
   pairings.map(pairing => pairing.board).filter(number => {
     today.feeds.get(number) is some(feed) and feed.log.presses.any(press => since.has(press.at))
   })
-}
-
-// The manager has recorded a result, and the presses bear it out.
-spec fn is_settled(game: Game) -> Bool {
-  game.hold is :ended(outcome) and game.status() == :over(outcome)
 }
 
 // The game began after this time, on a board that the next round has no game for.
@@ -106,8 +94,8 @@ pub fn obstacle(today: Day, start: Start) -> Obstacle? {
     == (start.round == today.starts.size + 2
       and today.starts.all(earlier => earlier <= start.at)
       and today.rulings.all(ruling => ruling.at <= start.at)
-      and games.all(each => each.game.started is none or is_settled(each.game))
-      and games.any(each => is_settled(each.game))
+      and games.all(each => each.game.started is none or has_result_that_stands(each.game))
+      and games.any(each => has_result_that_stands(each.game))
       and (start.asked <= start.at
         or not today.round(today.current_round(), start.asked)
           .standings(start.asked)
@@ -122,15 +110,17 @@ pub fn obstacle(today: Day, start: Start) -> Obstacle? {
 
   standings = ending.standings(start.at)
   prove standings == games
-  unfinished = standings.filter(each => each.game.started is not none and not is_finished(each))
+  unfinished =
+    standings.filter(each => each.game.started is not none and not each.game.is_finished())
   prove unfinished.is_empty()
-    == games.all(each => each.game.started is none or is_settled(each.game))
-  prove standings.any(is_finished) == games.any(each => is_settled(each.game))
+    == games.all(each => each.game.started is none or has_result_that_stands(each.game))
+  prove standings.any(each => each.game.is_finished())
+    == games.any(each => has_result_that_stands(each.game))
   if not unfinished.is_empty() {
     return :unfinished(unfinished.map(each => each.pairing.board))
   }
 
-  if not standings.any(is_finished) { return :none_finished }
+  if not standings.any(each => each.game.is_finished()) { return :none_finished }
   if start.asked <= start.at { return none }
 
   latest = today.round(today.current_round(), start.asked).standings(start.asked)

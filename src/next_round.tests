@@ -41,7 +41,7 @@ test "a round can start at the instant of the last ruling, but not before it or 
   expect begin(edit today, start_at(44)) fails :clock_behind
   begin(edit today, start_at(45))
   expect begin(edit today, start_at(46)) fails :already_started
-  expect today.starts == [at(45)] and today.standings(at(99)).all(is_finished)
+  expect today.starts == [at(45)] and today.standings(at(99)).all(each => each.game.is_finished())
   expect obstacle(two_rounds(), start_at(99, 3)) == :clock_behind
 }
 

@@ -1,4 +1,4 @@
-// The table of a day's finished games, which later days read as past games.
+// The table of a day's decided games, which later days read as past games.
 import csv
 import ./board { RoundNumber }
 import ./control { Control }
@@ -62,7 +62,7 @@ pub data PastFiles { others: History, own: List<OwnRow> = [] }
 // Returns the past games for the current round, which include the rows of every earlier one.
 pub fn PastFiles.history_for(self, current: RoundNumber, standings: [Standing]) -> History {
   earlier = standings
-    .filter(each => each.round < current and each.game.status() is :over(_))
+    .filter(each => each.round < current and each.game.is_decided())
     .map(each => PastGame {
       control: each.pairing.control,
       length: each.game.length().round_down(1s),

@@ -1,5 +1,5 @@
 // Which boards come to the front of the wall.
-import ./game { Game, Side }
+import ./game { Game, Side, has_result_that_stands }
 import ./round { Standing }
 
 // A player with this little main time, or none, is in time trouble.
@@ -9,11 +9,13 @@ const trouble_time = 1m
 pub type Urgency = needs_manager | time_trouble | paused | playing | waiting | finished
 
 pub fn urgency_of(standing: Standing) -> Urgency {
+  claim (result is :finished) == has_result_that_stands(standing.game)
+
   game = standing.game
   match game.status() {
     :flag_down | :disputed => :needs_manager
     // A loss that a late press has settled stays in front until the manager has recorded it.
-    :over(outcome) => if game.hold == :ended(outcome) { :finished } else { :needs_manager }
+    :over(_) => if game.is_finished() { :finished } else { :needs_manager }
     :waiting => :waiting
     :running | :paused if standing.is_round_over => {
       if game.started is none { :waiting } else { :needs_manager }

@@ -86,8 +86,8 @@ fn header(state: App, current: [Standing], history: History, local: Zone, now: M
     if is_earlier {
       ui.label("now round {state.aim.latest_round}:")
     } else {
-      finished = current.count(standing => standing.game.status() is :over(_))
-      ui.label("{finished} of {current.size} finished")
+      decided = current.count(standing => standing.game.is_decided())
+      ui.label("{decided} of {current.size} finished")
     }
 
     tally(current, :time_trouble, "in time trouble", :yellow, is_earlier)
