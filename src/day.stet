@@ -61,6 +61,10 @@ pub fn Day.round(self, number: RoundNumber, now: Moment) -> Round {
   Round { number, span: @span_of(number), boards }
 }
 
+pub fn Day.current_games(self, now: Moment) -> List<Standing> {
+  @round(@current_round(), now).standings(now)
+}
+
 // Returns every game of the day, in order of round and then of board.
 pub fn Day.standings(self, now: Moment) -> List<Standing> {
   var all = List<Standing>()

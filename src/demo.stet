@@ -106,7 +106,7 @@ pub fn create(path: Path, now: Moment) -> Path {
 // Starts the current round's games, and lets each player who has thought long enough press the
 // clock or resign.
 pub fn play_on(path: Path, edit current: Day, now: Moment) {
-  for standing in current.round(current.current_round(), now).standings(now) {
+  for standing in current.current_games(now) {
     (number, played) = (standing.pairing.board, standing.game)
     if played.hold is not :free or played.late_press is not none { continue }
     seed = number + 1000 * (standing.round - 1)

@@ -4,7 +4,7 @@ import zone { Zone }
 import extra/term_ui as ui
 import extra/tui { Style }
 import ./app { App }
-import ./board { Action, Board, BoardNumber, Pairing }
+import ./board { Action, Board, Pairing }
 import ./day { Day }
 import ./game { Fate, Game, Side }
 import ./next_round { Start }
@@ -189,7 +189,7 @@ fn common_keys(edit state: App, now: Moment) {
 
 pub fn next_round_dialog(edit state: App, from: Moment?, local: Zone, now: Moment) {
   start = Start { at: from else now, asked: now, round: state.aim.latest_round + 1 }
-  unplayed = unplayed_boards(state.day, start)
+  unplayed = next_round.unplayed_boards(state.day, start)
   ui.dialog("next round", "Start round {start.round}?", width: :fixed(list_width), () => {
     if from is some(time) {
       ui.text(earlier_start(state.day, time, local, now), style: Style { bold: true })
@@ -215,15 +215,6 @@ pub fn next_round_dialog(edit state: App, from: Moment?, local: Zone, now: Momen
 
     start_keys(edit state, start)
   })
-}
-
-// A board whose game would be dropped isn't one, though it hadn't started at the chosen time.
-fn unplayed_boards(today: Day, start: Start) -> List<BoardNumber> {
-  ending = today.round(today.current_round(), start.asked)
-  unplayed = next_round.unplayed(ending.standings(start.at))
-  if start.at == start.asked { return unplayed }
-  stranded = next_round.stranded_games(today, ending.standings(start.asked), start.at)
-  unplayed.filter(number => not stranded.has(number))
 }
 
 fn earlier_start(today: Day, from: Moment, local: Zone, now: Moment) -> Text {

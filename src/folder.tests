@@ -560,7 +560,7 @@ test "a new round is the same on every wall, whether or not the log starts again
   refresh("round", edit hall, at(135))
   expect results_file().lines()[1..] == first_rows
   for wall in [desk, hall, load("round")] {
-    shown = wall.round(wall.current_round(), at(135)).standings(at(135))
+    shown = wall.current_games(at(135))
     expect shown.map(each => (each.pairing.board, each.game.used(:sente), each.game.used(:gote)))
       == [(1, 10s, 5s), (3, 10s, 0s)]
     expect wall.problems.is_empty() and shown.all(each => each.warnings.is_empty())

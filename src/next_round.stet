@@ -1,4 +1,4 @@
-// When the day may go on to its next round.
+// When the day may go on to its next round, and what the manager should know before it does.
 import ./board { BoardNumber, Pairing, RoundNumber }
 import ./day { Day }
 import ./game { has_result_that_stands }
@@ -34,13 +34,6 @@ pub fn Obstacle.message(self) -> Text {
   }
 }
 
-// Returns the boards that neither started nor have a result.
-pub fn unplayed(standings: [Standing]) -> List<BoardNumber> {
-  standings
-    .filter(each => each.game.started is none and not each.game.is_finished())
-    .map(each => each.pairing.board)
-}
-
 // Returns those of these boards whose game would have a press by `now`, if it began at `from`.
 pub fn pressed_since(
   today: Day,
@@ -62,21 +55,37 @@ pub fn pressed_since(
 }
 
 // The game began after this time, on a board that the next round has no game for.
-spec fn is_stranded(today: Day, standing: Standing, time: Moment) -> Bool {
+spec fn is_dropped(today: Day, standing: Standing, time: Moment) -> Bool {
   (standing.game.started is some(started) and started > time)
     and (today.upcoming is :pairings(next)
       and every pairing in next { pairing.board != standing.pairing.board })
 }
 
-// Returns the boards whose game's presses would go into no game at all.
-pub fn stranded_games(today: Day, standings: [Standing], from: Moment) -> List<BoardNumber> {
-  claim result.is_empty() == not standings.any(each => is_stranded(today, each, from))
+// Returns the boards whose game this start would drop, since their presses would be in no game.
+fn dropped_boards(today: Day, start: Start) -> List<BoardNumber> {
+  claim result.is_empty()
+    == (start.asked <= start.at
+      or not today.round(today.current_round(), start.asked)
+        .standings(start.asked)
+        .any(each => is_dropped(today, each, start.at)))
 
+  if start.asked <= start.at { return [] }
+  games = today.current_games(start.asked)
   :pairings(next) = today.upcoming else return []
-  standings
-    .filter(each => each.game.started is some(started) and started > from)
+  games
+    .filter(each => each.game.started is some(started) and started > start.at)
     .filter(each => not next.any(pairing => pairing.board == each.pairing.board))
     .map(each => each.pairing.board)
+}
+
+// Returns the boards that had neither started nor a result by this start. They don't hold it up.
+// One whose game would be dropped isn't among them, though it hadn't started then.
+pub fn unplayed_boards(today: Day, start: Start) -> List<BoardNumber> {
+  dropped = dropped_boards(today, start)
+  today.current_games(start.at)
+    .filter(each => each.game.started is none and not each.game.is_finished())
+    .map(each => each.pairing.board)
+    .filter(number => not dropped.has(number))
 }
 
 fn has_anything_after(today: Day, time: Moment) -> Bool {
@@ -88,7 +97,7 @@ pub fn obstacle(today: Day, start: Start) -> Obstacle? {
 
   // The next round can start exactly when nothing is dated later, every game of the current one
   // that has started is finished, and at least one game is. If it's from an earlier time, it also
-  // mustn't strand a game.
+  // mustn't drop a game.
   spec games = today.round(today.current_round(), start.at).standings(start.at)
   claim (result is none)
     == (start.round == today.starts.size + 2
@@ -99,16 +108,16 @@ pub fn obstacle(today: Day, start: Start) -> Obstacle? {
       and (start.asked <= start.at
         or not today.round(today.current_round(), start.asked)
           .standings(start.asked)
-          .any(each => is_stranded(today, each, start.at))))
+          .any(each => is_dropped(today, each, start.at))))
 
   if start.round <= today.current_round() { return :already_started }
-  ending = today.round(today.current_round(), start.at)
   if has_anything_after(today, start.at) {
     if has_anything_after(today, start.asked) { return :clock_behind }
-    return if ending.span.is_dated_after(start.at) { :before_current_round } else { :before_ruling }
+    span = today.span_of(today.current_round())
+    return if span.is_dated_after(start.at) { :before_current_round } else { :before_ruling }
   }
 
-  standings = ending.standings(start.at)
+  standings = today.current_games(start.at)
   prove standings == games
   unfinished =
     standings.filter(each => each.game.started is not none and not each.game.is_finished())
@@ -121,11 +130,9 @@ pub fn obstacle(today: Day, start: Start) -> Obstacle? {
   }
 
   if not standings.any(each => each.game.is_finished()) { return :none_finished }
-  if start.asked <= start.at { return none }
 
-  latest = today.round(today.current_round(), start.asked).standings(start.asked)
-  stranded = stranded_games(today, latest, start.at)
-  if stranded.is_empty() { none } else { :drops_games(stranded) }
+  dropped = dropped_boards(today, start)
+  if dropped.is_empty() { none } else { :drops_games(dropped) }
 }
 
 // Fails with an Obstacle if the round can't start.

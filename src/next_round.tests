@@ -22,7 +22,7 @@ test "a board that hasn't started is named, and doesn't hold up the round even i
   today.rulings.retain(ruling => ruling.board == 1)
   deliver(edit today, 2, "")
   if each(false, true) { today.rule(Ruling { at: at(50), board: 2, action: :pause }) }
-  expect unplayed(today.standings(at(100))) == [2]
+  expect unplayed_boards(today, start_at(100)) == [2]
   begin(edit today, start_at(100))
   expect today.current_round() == 2
 }
@@ -65,8 +65,10 @@ test "a new game on a board that sat out doesn't hold up a start from before it"
   // By round 1's control, the press at 1040 is late.
   var today = after_sitting_out(1, [1000, each(1010, 1040)])
   expect obstacle(today, start_at(1050)) == :unfinished([1])
+  expect unplayed_boards(today, minute_before(1050)) == [1]
   begin(edit today, minute_before(1050))
-  expect unplayed(today.standings(at(1050))) == [1]
+  expect today.standings(at(1050)).map(each => each.game.status())
+    == [:waiting, :over(:time_loss(:sente))]
 }
 
 test "a start can't be set back over a game on a board that isn't in the new round" {
