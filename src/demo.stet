@@ -5,10 +5,13 @@ import random
 import ./board { Ruling }
 import ./control { Control }
 import ./day { Day }
-import ./folder { Unusable }
+import ./folder
 import ./game { Game, Side }
+import ./log_files
+import ./pairing_files
 import ./press_log
 import ./replay { Press }
+import ./unusable { Unusable }
 
 const board_count = 20
 const past_games_per_control = 60
@@ -93,11 +96,11 @@ pub fn create(path: Path, now: Moment) -> Path {
     newcomer = players[2 * number % players.size]
     second_round.add("{number},{players[2 * number - 1]},{newcomer},{allowance}\n")
     (_, presses) = play(allowance, number, (now - head_start).round_down(1ms), now)
-    io.save(folder.log_path(path, number), press_log.lines_for(presses))
+    io.save(log_files.log_path(path, number), press_log.lines_for(presses))
   }
 
-  io.save(folder.pairings_path(path, 1), boards)
-  io.save(folder.pairings_path(path, 2), second_round)
+  io.save(pairing_files.path_of(path, 1), boards)
+  io.save(pairing_files.path_of(path, 2), second_round)
   past: Path = "{path}/past.csv"
   io.save(past, past_games_csv())
   past
@@ -122,7 +125,7 @@ pub fn play_on(path: Path, edit current: Day, now: Moment) {
     } else if played.started is none or played.thinking >= thinking_time(played, seed) {
       side = if played.started is none { Side.gote } else { played.mover }
       line = press_log.line_for(Press { at: now, side })
-      io.append_lines(folder.log_path(path, number), line)
+      io.append_lines(log_files.log_path(path, number), line)
     }
   }
 }

@@ -1,19 +1,14 @@
 // The files of a day's folder, which README.md describes.
-import csv
 import io
 import json { Json }
-import ./board { BoardNumber, Pairing, RoundNumber, Ruling }
-import ./day { Day, Feed, Starts, Upcoming, keeps_presses, keeps_rulings }
+import ./board { Ruling }
+import ./day { Day, Starts, keeps_presses, keeps_rulings }
 import ./estimate { History, PastGame }
+import ./log_files
 import ./next_round { Start }
-import ./press_log { PressLog }
+import ./pairing_files
 import ./results { OwnRow, PastFiles }
-
-pub data Unusable { message: LogLine }
-
-pub Unusable is Shown {
-  fn text(self) -> LogLine { @message }
-}
+import ./unusable { Unusable }
 
 // How long a ruling waits for another wall to finish saving. The screen is frozen meanwhile.
 const lock_wait = 2s
@@ -27,53 +22,13 @@ SavedRulings is Json { is_saved = true }
 
 fn rulings_path(folder: Path) -> Path { "{folder}/rulings.json" }
 fn results_path(folder: Path) -> Path { "{folder}/results.csv" }
-pub fn log_path(folder: Path, number: BoardNumber) -> Path { "{folder}/board-{number}.log" }
-fn copy_path(folder: Path, number: BoardNumber) -> Path { "{folder}/board-{number}.kept" }
-
-pub fn pairings_path(folder: Path, round: RoundNumber) -> Path { "{folder}/{pairings_name(round)}" }
-
-fn pairings_name(round: RoundNumber) -> LogLine {
-  if round == 1 { "boards.csv" } else { "round-{round}.csv" }
-}
-
-fn read_pairings(folder: Path, round: RoundNumber) -> List<Pairing> {
-  (name, text) = (pairings_name(round), io.read_text(pairings_path(folder, round)))
-  pairings = csv.decode<Pairing>(text, ',') catch e { fail Unusable { message: "{name}: {e}" } }
-  if pairings.is_empty() { fail Unusable { message: "{name} lists no boards" } }
-
-  var seen = Set<BoardNumber>()
-  for pairing in pairings {
-    if not seen.add(pairing.board) {
-      fail Unusable { message: "{name} lists board {pairing.board} twice" }
-    }
-  }
-
-  pairings.sorted_by(pairing => pairing.board)
-}
 
 pub fn load(folder: Path) -> Day {
   var loaded = Day {}
   sync_rulings(folder, edit loaded)
-  read_rounds(folder, edit loaded)
+  pairing_files.catch_up(folder, edit loaded)
+  log_files.catch_up(folder, edit loaded)
   loaded
-}
-
-// Reads the next round's file, and the boards of any round that has started and is new to this
-// wall.
-fn read_rounds(folder: Path, edit current: Day) {
-  claim keeps_rulings(old current, current) and keeps_presses(old current, current)
-
-  known = Set.of(current.board_numbers())
-  next = current.current_round() + 1
-  current.upcoming = Upcoming.pairings(read_pairings(folder, next)) catch e { :fault("{e}") }
-
-  for round in 1..next {
-    if not current.pairings.has(round) { current.pairings[round] = read_pairings(folder, round) }
-  }
-
-  if current.board_numbers().any(number => not known.has(number)) {
-    read_logs(folder, edit current)
-  }
 }
 
 pub fn load_past(folder: Path, paths: [Path]) -> PastFiles {
@@ -97,16 +52,22 @@ pub fn refresh(folder: Path, edit current: Day, now: Moment) {
   claim keeps_rulings(old current, current) and keeps_presses(old current, current)
 
   current.problems.clear()
-  read_logs(folder, edit current)
+  log_files.catch_up(folder, edit current)
   var has_rulings = true
   sync_rulings(folder, edit current) catch e {
     current.problems.push("Can't keep the rulings: {e}")
     has_rulings = false
   }
 
-  read_rounds(folder, edit current) catch e {
+  known = Set.of(current.board_numbers())
+  pairing_files.catch_up(folder, edit current) catch e {
     current.problems.push("Can't read the pairings: {e}")
     return
+  }
+
+  // The pairings may have brought in a board whose log hasn't been read yet.
+  if current.board_numbers().any(number => not known.has(number)) {
+    log_files.catch_up(folder, edit current)
   }
 
   if not has_rulings { return }
@@ -117,11 +78,7 @@ pub fn refresh(folder: Path, edit current: Day, now: Moment) {
 
 fn write_results(folder: Path, current: Day, now: Moment) {
   // By an old control, a game that was won could be written as lost on time.
-  for round in 1..=current.current_round() {
-    if read_pairings(folder, round) != current.pairings_of(round) {
-      fail Unusable { message: "{pairings_name(round)} has changed. Restart this wall." }
-    }
-  }
+  pairing_files.check_unchanged(folder, current)
 
   path = results_path(folder)
   wanted = results.to_csv(current.standings(now))
@@ -188,7 +145,7 @@ pub fn make_ruling(folder: Path, edit current: Day, ruling: Ruling) {
   claim keeps_rulings(old current, current) and keeps_presses(old current, current)
 
   var unruled = copy current
-  read_logs(folder, edit unruled)
+  log_files.catch_up(folder, edit unruled)
   current = save_change(folder, unruled, lock_wait, (edit latest) => latest.rule(ruling))
 }
 
@@ -199,10 +156,10 @@ pub fn start_round(folder: Path, edit current: Day, start: Start) {
   claim keeps_rulings(old current, current) and keeps_presses(old current, current)
 
   var before = current
-  pairings = read_pairings(folder, start.round)
+  pairings = pairing_files.read_round(folder, start.round)
   before.pairings[start.round] = pairings
   before.upcoming = :pairings(pairings)
-  read_logs(folder, edit before)
+  log_files.catch_up(folder, edit before)
   listed = as_listed_now(folder, before)
   current = save_change(folder, before, lock_wait, (edit latest) => {
     restarted = Day { ..listed, rulings: latest.rulings, starts: latest.starts }
@@ -215,57 +172,11 @@ pub fn start_round(folder: Path, edit current: Day, start: Start) {
 // off a game that only newer walls show. If it can't be read, there's no other list to go by.
 fn as_listed_now(folder: Path, take current: Day) -> Day {
   round = current.current_round()
-  listed = read_pairings(folder, round) catch _ { return current }
+  listed = pairing_files.read_round(folder, round) catch _ { return current }
   if listed != current.pairings_of(round) {
     current.pairings[round] = listed
-    read_logs(folder, edit current)
+    log_files.catch_up(folder, edit current)
   }
 
   current
-}
-
-// A board whose log can't be read, or has lost presses, keeps those that it had and gets a warning.
-fn read_logs(folder: Path, edit current: Day) {
-  claim keeps_rulings(old current, current) and keeps_presses(old current, current)
-
-  var copy_failure: io.Error? = none
-  for number in current.board_numbers() {
-    edit feed = current.feeds.get_or_insert(number, Feed {})
-    feed.failure = none
-    found = press_log.parse(io.read(log_path(folder, number))) catch e {
-      feed.failure = e
-      PressLog.empty()
-    }
-
-    feed.log.catch_up(found)
-    update_copy(folder, number, edit feed) catch e { copy_failure = e }
-    feed.lost = if found.presses.size < feed.log.presses.size { feed.log.not_in(found) } else { [] }
-  }
-
-  if copy_failure is some(e) { current.problems.push_unique("Can't keep the presses: {e}") }
-}
-
-// A board that restarts may begin its log again, so the walls keep a copy that only grows. This
-// takes the presses that only the copy has, and adds those that it lacks.
-fn update_copy(folder: Path, number: BoardNumber, edit copied: Feed) {
-  claim every press in old copied.log.presses { copied.log.presses.has(press) }
-
-  path = copy_path(folder, number)
-  kept = press_log.parse(io.read(path)) catch io.Error { reason: :missing, .. } { PressLog.empty() }
-  take_in_copy(edit copied.log, kept)
-  if copied.log.presses.size == kept.presses.size == copied.copied_presses { return }
-
-  io.update(path, wait: refresh_lock_wait, contents => {
-    // Another wall may have added to it meanwhile.
-    take_in_copy(edit copied.log, press_log.parse(contents else []))
-    copied.log.to_text().into_bytes()
-  })
-
-  copied.copied_presses = copied.log.presses.size
-}
-
-// The copy goes first, so that every wall puts presses with the same time in the same order.
-fn take_in_copy(edit log: PressLog, take kept: PressLog) {
-  kept.catch_up(log)
-  log = kept
 }

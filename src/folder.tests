@@ -1,21 +1,16 @@
 import sim
 import system { FakeDisk }
 import tasks
-import ./board { Action, Board, Refusal }
+import ./board { Action, Refusal }
 import ./next_round { Obstacle }
+import ./press_log
+import ./sample_folder {
+  finished_round, first_rows, one_game_in_play, results_csv, ruling_at, second_round, two_boards,
+  warnings, write,
+}
 import ./samples { at, log_text, minute_before, press, round_1, round_2, start_at }
 
-const two_boards = "board,sente,gote,control\n7,\"Sato, K.\",伊藤,15m+30s\n2,Abe,Ono,10m\n"
-
 with Fs, Disk, FileInfo, FileControl = FakeDisk.new()
-
-fn write(name: Str, text: Str) { Fs.files["round/{name}"] = copy text.bytes }
-
-fn Day.first_board(self, number: BoardNumber) -> Board { @board(1, number, at(0)) }
-
-fn warnings(current: Day, seconds: Int) -> List<List<Text>> {
-  current.standings(at(seconds)).map(standing => standing.warnings)
-}
 
 test "boards are loaded in order, and one with no log hasn't started" {
   write("boards.csv", two_boards)
@@ -23,44 +18,13 @@ test "boards are loaded in order, and one with no log hasn't started" {
   loaded = load("round")
   expect loaded.standings(at(9)).map(each => (each.pairing.board, each.game.status()))
     == [(2, :waiting), (7, :running)]
-  expect loaded.first_board(7).pairing.sente == "Sato, K." and warnings(loaded, 9) == [[], []]
+  expect loaded.board(1, 7, at(0)).pairing.sente == "Sato, K." and warnings(loaded, 9) == [[], []]
 }
 
 test "a list of boards that's empty, repeats one or has a bad cell is refused" {
   rows = each("", "1,A,B,5m\n1,C,D,5m\n", "0,A,B,5m\n", "1,A,B,5\n", "1,A,B\n")
   write("boards.csv", "board,sente,gote,control\n{rows}")
   expect load("round") fails Unusable { .. }
-}
-
-test "a log that goes missing keeps its presses, and warns until it's back" {
-  write("boards.csv", two_boards)
-  write("board-7.log", log_text([0, 5]))
-  var loaded = load("round")
-  io.remove("round/board-7.log")
-  refresh("round", edit loaded, at(9))
-  expect loaded.feeds[7].log.presses.size == 2 and not warnings(loaded, 9)[1].is_empty()
-
-  write("board-7.log", log_text([0, 5, 8]))
-  refresh("round", edit loaded, at(9))
-  expect loaded.feeds[7].log.presses.size == 3 and warnings(loaded, 9) == [[], []]
-}
-
-test "damage and presses from the future are pointed out" {
-  write("boards.csv", two_boards)
-  write("board-2.log", "{log_text([0])}oops\n")
-  write("board-7.log", log_text([0, 60]))
-  expect warnings(load("round"), 9) == [["bad log line 2"], ["press in future"]]
-}
-
-// Board 7 is on its second move, and board 2 hasn't started.
-fn one_game_in_play() -> Day {
-  write("boards.csv", two_boards)
-  write("board-7.log", log_text([0, 5]))
-  load("round")
-}
-
-fn ruling_at(seconds: Int, action: Action, number: BoardNumber = 7) -> Ruling {
-  Ruling { at: at(seconds), board: number, action }
 }
 
 test "every kind of ruling is read back as it was made" {
@@ -169,114 +133,10 @@ test "results.csv follows the rulings, and a failure to write it is reported unt
   expect not io.read_text("round/results.csv").contains("draw")
 }
 
-test "a log that starts again, as after a board's restart, is pointed out" {
-  var current = one_game_in_play()
-  write("board-7.log", log_text([8]))
-  refresh("round", edit current, at(9))
-  expect warnings(current, 9) == [[], ["log lost presses"]]
-}
-
 test "a wall whose clock is behind its rulings says so" {
   var current = one_game_in_play()
   make_ruling("round", edit current, ruling_at(60, :pause))
   expect warnings(current, 9) == [[], ["wall clock behind"]]
-}
-
-test "a settled loss and its result outlast a log that starts again, and a restart" {
-  var current = one_game_in_play()
-  write("board-7.log", log_text([0, 5, 999]))
-  refresh("round", edit current, at(999))
-  written = io.read_text("round/results.csv")
-  expect written.contains("gote lost on time")
-
-  // The new log may grow longer than the old one was.
-  write("board-7.log", log_text(each([], [1000], [1000, 1001, 1002, 1003])))
-  if each(false, true) {
-    Disk.restart(0)
-    current = load("round")
-  }
-
-  refresh("round", edit current, at(1010))
-  expect current.standings(at(1010))[1].game.status() == :over(:time_loss(:gote))
-  expect io.read_text("round/results.csv") == written
-}
-
-test "a game goes on where it was when its log starts again, and every wall warns of that" {
-  var first = one_game_in_play(), second = load("round")
-  write("board-7.log", log_text([0, 5, 8, 9]))
-  refresh("round", edit first, at(9))
-
-  // The second wall never saw the last two presses in the board's own log.
-  write("board-7.log", log_text([12, 13, 14, 15, 16]))
-  refresh("round", edit second, at(20))
-  refresh("round", edit first, at(20))
-  for wall in [first, second, load("round")] {
-    expect wall.feeds[7].log == press_log.parse(log_text([0, 5, 8, 9, 12, 13, 14, 15, 16]))
-    expect warnings(wall, 20) == [[], ["log lost presses"]]
-  }
-}
-
-test "a log that's missing at a restart keeps its presses" {
-  _ = one_game_in_play()
-  io.remove("round/board-7.log")
-  restarted = load("round")
-  expect restarted.feeds[7].log.presses.size == 2 and not warnings(restarted, 9)[1].is_empty()
-}
-
-test "a press that can't be copied still counts, and that's reported until it's copied" {
-  var current = one_game_in_play()
-  write("board-7.log", log_text([0, 5, 8]))
-  room = replace(edit Fs.free_bytes, 0)
-  for _ in 0..2 {
-    refresh("round", edit current, at(9))
-    expect not current.problems.is_empty() and current.feeds[7].log.presses.size == 3
-  }
-
-  Fs.free_bytes = room
-  refresh("round", edit current, at(9))
-  expect current.problems.is_empty() and io.read_text("round/board-7.kept") == log_text([0, 5, 8])
-}
-
-test "a damaged copy is mended from the log" {
-  write("board-7.kept", log_text([0, 5])[..each(30..=60)])
-  _ = one_game_in_play()
-  write("board-7.log", "")
-  expect load("round").feeds[7].log.presses == [press(0, :gote), press(5, :sente)]
-}
-
-test "a press from any date is copied just once" {
-  var current = one_game_in_play()
-  stamp = each("0000-01-01T00:00:00+09:00", "9999-12-31T23:59:59.999999999-09:00")
-  write("board-7.log", "{stamp} gote\n")
-  refresh("round", edit current, at(9))
-  kept = io.read_text("round/board-7.kept")
-  refresh("round", edit current, at(9))
-  expect io.read_text("round/board-7.kept") == kept and load("round") == current
-}
-
-test "walls that copy presses at once keep them all, even if the power fails" {
-  opened = one_game_in_play()
-  write("board-7.log", log_text([0, 5, 8]))
-  copied = simulate(() => tasks.map([1, 2], _ => {
-    var own = copy opened.feeds[7]
-    own.log = press_log.parse(log_text([0, 5, 8]))
-    update_copy("round", 7, edit own) catch _ { return false }
-    true
-  }))
-
-  Disk.restart(Sim.below(9))
-  write("board-7.log", "")
-  kept = load("round").feeds[7].log.presses
-  expect kept.first_items(2) == [press(0, :gote), press(5, :sente)]
-  if copied.has(true) { expect kept[2..] == [press(8, :gote)] }
-}
-
-test "presses with the same time keep their order if the log starts again between them" {
-  var current = one_game_in_play()
-  write("board-7.log", log_text([0, 5, 5]))
-  refresh("round", edit current, at(9))
-  write("board-7.log", log_text([5]))
-  expect load("round").feeds[7].log == current.feeds[7].log
 }
 
 test "a wall forgets no ruling if another wall starts the file again" {
@@ -388,25 +248,21 @@ fn copy_or_remove(from: Str, to: Str) {
   }
 }
 
-fn results_file() -> Text {
-  io.read_text("round/results.csv") catch io.Error { reason: :missing, .. } { results.to_csv([]) }
-}
-
 test "a wall writes the results that a new one would, or else leaves them and says so" (
   steps: List<HallStep>,
 ) {
   var walls = List.filled(2, one_game_in_play())
   for turn, step in steps {
-    (seconds, before) = (10 * (turn + 1), results_file())
+    (seconds, before) = (10 * (turn + 1), results_csv())
     take_step(step, edit walls, seconds)
     :look(number) = step else continue
 
     newest = load("round")
-    is_right = results_file() == results.to_csv(newest.standings(at(seconds)))
+    is_right = results_csv() == results.to_csv(newest.standings(at(seconds)))
     if walls[number].pairings == newest.pairings {
       expect is_right and walls[number].problems.is_empty()
     } else {
-      expect is_right or results_file() == before
+      expect is_right or results_csv() == before
       expect is_right or not walls[number].problems.is_empty()
     }
   }
@@ -420,14 +276,6 @@ test "a result outlasts its wall, even if rulings.json was removed after the las
   expect load("round").rulings == [ruling_at(9, :record(:draw))]
 }
 
-test "presses that only a wall still has are copied again if their copy is removed" {
-  var current = one_game_in_play()
-  write("board-7.log", "")
-  io.remove("round/board-7.kept")
-  refresh("round", edit current, at(9))
-  expect load("round").feeds[7].log.presses == [press(0, :gote), press(5, :sente)]
-}
-
 test "a wall that has just looked at its folder could be closed with nothing lost" (
   steps: List<HallStep>,
 ) {
@@ -436,8 +284,8 @@ test "a wall that has just looked at its folder could be closed with nothing los
     take_step(step, edit walls, 10 * (turn + 1))
     :look(number) = step else continue
 
-    (shown, reopened) = (walls[number].first_board(7), load("round"))
-    expect reopened.first_board(7).rulings == shown.rulings
+    (shown, reopened) = (walls[number].board(1, 7, at(0)), load("round"))
+    expect reopened.board(1, 7, at(0)).rulings == shown.rulings
     expect shown.log.presses.all(each => reopened.feeds[7].log.presses.has(each))
   }
 }
@@ -470,30 +318,21 @@ test "putting rulings back loses none that another wall makes at the same time" 
   }
 }
 
-test "a wall whose log looks whole takes in presses that another wall puts back" {
-  var first = one_game_in_play()
-  write("board-7.log", log_text([12, 13]))
-  io.remove("round/board-7.kept")
-  var second = load("round")
-  refresh("round", edit first, at(20))
-  refresh("round", edit second, at(20))
-  expect second.feeds[7].log == press_log.parse(log_text([0, 5, 12, 13]))
-}
-
 test "a struck-out press is in no wall's clocks, results or estimate, even after a restart" {
   write("boards.csv", two_boards)
   write("board-7.log", log_text([0]) + log_text([960, 965]))
   var desk = load("round"), hall = load("round")
   make_ruling("round", edit desk, ruling_at(975, :pause))
   refresh("round", edit hall, at(975))
-  expect results_file().contains("sente lost on time")
+  expect results_csv().contains("sente lost on time")
 
   make_ruling("round", edit desk, ruling_at(980, :strike_out(press(0, :gote))))
   refresh("round", edit hall, at(980))
-  expect results_file() == results.to_csv([])
+  expect results_csv() == results.to_csv([])
 
   Disk.restart(0)
-  history = History.new([PastGame { control: desk.first_board(7).pairing.control, length: 100s }])
+  history =
+    History.new([PastGame { control: desk.board(1, 7, at(0)).pairing.control, length: 100s }])
   for wall in [desk, hall, load("round")] {
     standings = wall.standings(at(990))
     expect (standings[1].game.used(:sente), standings[1].game.used(:gote)) == (5s, 10s)
@@ -519,38 +358,6 @@ test "of two walls that strike out one press at once, one is refused" {
   expect accepted.count(is_accepted => is_accepted) == 1 and load("round").rulings.size == 1
 }
 
-test "every wall warns of a clock that went back, for as long as the log shows it" {
-  var first = one_game_in_play()
-  write("board-7.log", log_text([0, 5, 3]))
-  for _ in 0..2 {
-    refresh("round", edit first, at(9))
-    expect warnings(each(first, load("round")), 9) == [[], ["clock went back"]]
-  }
-
-  write("board-7.log", log_text([0]) + log_text([3, 5]))
-  refresh("round", edit first, at(9))
-  expect warnings(first, 9) == [[], []]
-}
-
-// Both games of round 1 are finished, and the files of two more rounds are there.
-fn finished_round() -> Day {
-  write("boards.csv", round_1)
-  for name in ["round-2.csv", "round-3.csv"] { write(name, round_2) }
-  write("board-1.log", log_text([0, 20]))
-  write("board-2.log", log_text([0]))
-  var current = load("round")
-  for ruling in samples.first_round().rulings { make_ruling("round", edit current, ruling) }
-  current
-}
-
-fn second_round() -> Day {
-  var current = finished_round()
-  start_round("round", edit current, start_at(100))
-  current
-}
-
-const first_rows = ["1,Sato,Ito,0m+30s,sente won,45,1", "2,Abe,Ono,0m+30s,sente lost on time,30,1"]
-
 test "a new round is the same on every wall, whether or not the log starts again" {
   var desk = finished_round(), hall = load("round")
   start_round("round", edit desk, start_at(100))
@@ -558,20 +365,13 @@ test "a new round is the same on every wall, whether or not the log starts again
   write("board-3.log", log_text([125]))
   refresh("round", edit desk, at(135))
   refresh("round", edit hall, at(135))
-  expect results_file().lines()[1..] == first_rows
+  expect results_csv().lines()[1..] == first_rows
   for wall in [desk, hall, load("round")] {
     shown = wall.current_games(at(135))
     expect shown.map(each => (each.pairing.board, each.game.used(:sente), each.game.used(:gote)))
       == [(1, 10s, 5s), (3, 10s, 0s)]
     expect wall.problems.is_empty() and shown.all(each => each.warnings.is_empty())
   }
-}
-
-test "a log that's removed between rounds is only missed by the round that had presses" {
-  var current = second_round()
-  io.remove("round/board-1.log")
-  refresh("round", edit current, at(110))
-  expect warnings(current, 110).map(found => found.size) == [1, 0, 0, 0]
 }
 
 test "a round doesn't start while its file is missing or faulty, and does once that's mended" {
@@ -593,8 +393,7 @@ test "a started round's file is treated as boards.csv is" {
   write("round-2.csv", round_2.replace("10m", if is_faulty { "15" } else { "15m" }))
   refresh("round", edit current, at(105))
   expect current.problems.size == 1 and current.problems[0].contains("round-2.csv")
-  expect results_file() == results.to_csv([])
-    and current.pairings[2] == samples.pairings_in(round_2)
+  expect results_csv() == results.to_csv([]) and current.pairings[2] == samples.pairings_in(round_2)
   if is_faulty { expect load("round") fails Unusable { .. } }
 }
 
@@ -698,19 +497,7 @@ test "a folder from before there were rounds opens as round 1, with no complaint
   var current = load("round")
   expect keep_old_results("round", current, at(50)) is none
   refresh("round", edit current, at(50))
-  expect results_file().lines()[1..] == first_rows[..1]
-}
-
-test "the log of a board that's only in the next round is read as soon as it's listed, and kept" {
-  var current = finished_round()
-  write("board-9.log", log_text([1020, 1040]))
-  write("round-2.csv", "{round_2}9,Mori,Kato,5m\n")
-  refresh("round", edit current, at(1045))
-  write("board-9.log", "")
-  for wall in [current, load("round")] {
-    expect wall.feeds[9].log.presses == [press(1020, :gote), press(1040, :sente)]
-    expect wall.problems.is_empty() and warnings(wall, 1045) == [[], []]
-  }
+  expect results_csv().lines()[1..] == first_rows[..1]
 }
 
 test "a start from an earlier time is judged by the rulings and the file as they are now" {
