@@ -3,11 +3,10 @@ import io
 import json { Json }
 import ./board { Ruling }
 import ./day { Day, Starts, keeps_presses, keeps_rulings }
-import ./estimate { History, PastGame }
 import ./log_files
 import ./next_round { Start }
 import ./pairing_files
-import ./results { OwnRow, PastFiles }
+import ./result_files
 import ./unusable { Unusable }
 
 // How long a ruling waits for another wall to finish saving. The screen is frozen meanwhile.
@@ -21,7 +20,6 @@ data SavedRulings { rulings: List<Ruling>, starts: Starts = [] }
 SavedRulings is Json { is_saved = true }
 
 fn rulings_path(folder: Path) -> Path { "{folder}/rulings.json" }
-fn results_path(folder: Path) -> Path { "{folder}/results.csv" }
 
 pub fn load(folder: Path) -> Day {
   var loaded = Day {}
@@ -29,22 +27,6 @@ pub fn load(folder: Path) -> Day {
   pairing_files.catch_up(folder, edit loaded)
   log_files.catch_up(folder, edit loaded)
   loaded
-}
-
-pub fn load_past(folder: Path, paths: [Path]) -> PastFiles {
-  var games = List<PastGame>(), own = List<OwnRow>()
-  for index, path in paths {
-    if paths[..index].any(earlier => io.is_same_file(earlier, path)) { continue }
-    text = io.read_text(path)
-    is_own = io.is_same_file(path, results_path(folder))
-    {
-      if is_own { own = results.own_rows(text) } else { games.append(results.past_games(text)) }
-    } catch e {
-      fail Unusable { message: "{path}: {e}" }
-    }
-  }
-
-  PastFiles { others: History.new(games), own }
 }
 
 // Catches up with the boards and with rulings from another wall, and keeps results.csv up to date.
@@ -71,33 +53,8 @@ pub fn refresh(folder: Path, edit current: Day, now: Moment) {
   }
 
   if not has_rulings { return }
-  write_results(folder, current, now) catch e {
+  result_files.write_results(folder, current, now) catch e {
     current.problems.push("Can't write the results: {e}")
-  }
-}
-
-fn write_results(folder: Path, current: Day, now: Moment) {
-  // By an old control, a game that was won could be written as lost on time.
-  pairing_files.check_unchanged(folder, current)
-
-  path = results_path(folder)
-  wanted = results.to_csv(current.standings(now))
-  found = io.read(path) catch io.Error { reason: :missing, .. } { results.to_csv([]).into_bytes() }
-  if found != wanted { io.save(path, wanted) }
-}
-
-// The wall is about to rewrite results.csv. If that has any line that this day doesn't give, this
-// keeps a copy of the file, and returns the copy's name.
-pub fn keep_old_results(folder: Path, loaded: Day, now: Moment) -> Text? {
-  found = io.read(results_path(folder)) catch io.Error { reason: :missing, .. } { return none }
-  if results.covers(results.to_csv(loaded.standings(now)), found) { return none }
-
-  var number = 1
-  loop {
-    name = "results-old-{number}.csv"
-    io.save_new("{folder}/{name}", found) catch io.Error { reason: :exists, .. } {}
-    if io.read("{folder}/{name}") == found { return name }
-    number += 1
   }
 }
 

@@ -2,8 +2,10 @@ import sim
 import system { FakeDisk }
 import tasks
 import ./board { Action, Refusal }
+import ./estimate { History, PastGame }
 import ./next_round { Obstacle }
 import ./press_log
+import ./results
 import ./sample_folder {
   finished_round, first_rows, one_game_in_play, results_csv, ruling_at, second_round, two_boards,
   warnings, write,
@@ -117,22 +119,6 @@ test "of two walls that pause one board at once, one is refused" {
   expect accepted.count(is_accepted => is_accepted) == 1 and load("round").rulings.size == 1
 }
 
-test "results.csv follows the rulings, and a failure to write it is reported until it's written" {
-  var current = one_game_in_play()
-  make_ruling("round", edit current, ruling_at(9, :record(:draw)))
-  room = replace(edit Fs.free_bytes, 0)
-  refresh("round", edit current, at(9))
-  expect not current.problems.is_empty()
-
-  Fs.free_bytes = room
-  refresh("round", edit current, at(9))
-  expect current.problems.is_empty() and io.read_text("round/results.csv").contains("draw,9")
-
-  make_ruling("round", edit current, ruling_at(10, :reopen))
-  refresh("round", edit current, at(10))
-  expect not io.read_text("round/results.csv").contains("draw")
-}
-
 test "a wall whose clock is behind its rulings says so" {
   var current = one_game_in_play()
   make_ruling("round", edit current, ruling_at(60, :pause))
@@ -170,34 +156,6 @@ test "rulings that an older file lacks are put back in their order" {
   make_ruling("round", edit current, ruling_at(12, :reopen))
   expect load("round").rulings.map(ruling => ruling.action)
     == [:pause, :resume, :record(:draw), :reopen]
-}
-
-test "only other results are set aside, and just once however often the wall is opened" {
-  var current = one_game_in_play()
-  make_ruling("round", edit current, ruling_at(9, :record(:draw)))
-  refresh("round", edit current, at(9))
-  make_ruling("round", edit current, ruling_at(10, :record(:draw), 2))
-  expect keep_old_results("round", current, at(99)) is none
-
-  for (text, number) in [("first", 1), ("first", 1), ("second", 2)] {
-    write("results.csv", text)
-    expect keep_old_results("round", current, at(99)) == some("results-old-{number}.csv")
-    expect io.read_text("round/results-old-{number}.csv") == text
-  }
-}
-
-test "a wall that was opened before boards.csv was corrected writes no wrong result" {
-  write("boards.csv", two_boards.replace("15m+30s", "1m"))
-  write("board-7.log", log_text([0, 90]))
-  var hall = load("round")
-
-  write("boards.csv", two_boards)
-  var desk = load("round")
-  make_ruling("round", edit desk, ruling_at(100, :record(:win(:sente))))
-  refresh("round", edit desk, at(100))
-  refresh("round", edit hall, at(100))
-  expect io.read_text("round/results.csv").contains("15m+30s,sente won")
-  expect not hall.problems.is_empty() and desk.problems.is_empty()
 }
 
 type WallNumber = Int where 0 <= it <= 1
@@ -484,20 +442,6 @@ test "walls that start a round and rule at once start it at most once, even if t
   if ruling.action is :reopen {
     expect saved.starts.is_empty() or not saved.rulings.has(ruling)
   }
-}
-
-test "a folder from before there were rounds opens as round 1, with no complaint" {
-  write("boards.csv", round_1)
-  write("board-1.log", log_text([0, 20]))
-  write(
-    "rulings.json",
-    `{"rulings":[{"at":"1970-01-01T00:00:45Z","board":1,"action":{"record":{"win":"sente"}}}]}`,
-  )
-  write("results.csv", "board,sente,gote,control,result,seconds\n1,Sato,Ito,0m+30s,sente won,45\n")
-  var current = load("round")
-  expect keep_old_results("round", current, at(50)) is none
-  refresh("round", edit current, at(50))
-  expect results_csv().lines()[1..] == first_rows[..1]
 }
 
 test "a start from an earlier time is judged by the rulings and the file as they are now" {

@@ -16,6 +16,7 @@ import ./demo
 import ./folder
 import ./keyboard { Keys }
 import ./next_round { Obstacle }
+import ./result_files
 import ./results { PastFiles }
 import ./view
 
@@ -109,14 +110,14 @@ fn prepare(options: Options) -> (Setup, App) {
   if options.demo { past.push(demo.create(path, Clock.now())) }
   setup = Setup {
     path,
-    past: folder.load_past(path, past),
+    past: result_files.load_past(path, past),
     local: zone.local(system.time_zone()),
     is_demo: options.demo,
     opened_at,
   }
 
   loaded = folder.load(path)
-  kept_in = folder.keep_old_results(path, loaded, Clock.now())
+  kept_in = result_files.keep_old_results(path, loaded, Clock.now())
   var state = App.new(loaded)
   if kept_in is some(name) {
     state.warn("results.csv had other results, which are kept in {name}.")
