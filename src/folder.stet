@@ -1,29 +1,20 @@
 // The files of a day's folder, which README.md describes.
 import io
-import json { Json }
 import ./board { Ruling }
-import ./day { Day, Starts, keeps_presses, keeps_rulings }
+import ./day { Day, keeps_presses, keeps_rulings }
 import ./log_files
 import ./next_round { Start }
 import ./pairing_files
 import ./result_files
-import ./unusable { Unusable }
+import ./rulings_file { rulings_path }
 
-// How long a ruling waits for another wall to finish saving. The screen is frozen meanwhile.
+// How long a ruling or a start waits for another wall to finish saving. The screen is frozen
+// meanwhile.
 const lock_wait = 2s
-
-// The same for a refresh, whose saves are tried again at the next one.
-const refresh_lock_wait = 200ms
-
-// The starts share the rulings' file, so that each is judged against the other under one lock.
-data SavedRulings { rulings: List<Ruling>, starts: Starts = [] }
-SavedRulings is Json { is_saved = true }
-
-fn rulings_path(folder: Path) -> Path { "{folder}/rulings.json" }
 
 pub fn load(folder: Path) -> Day {
   var loaded = Day {}
-  sync_rulings(folder, edit loaded)
+  rulings_file.catch_up(folder, edit loaded)
   pairing_files.catch_up(folder, edit loaded)
   log_files.catch_up(folder, edit loaded)
   loaded
@@ -36,7 +27,7 @@ pub fn refresh(folder: Path, edit current: Day, now: Moment) {
   current.problems.clear()
   log_files.catch_up(folder, edit current)
   var has_rulings = true
-  sync_rulings(folder, edit current) catch e {
+  rulings_file.catch_up(folder, edit current) catch e {
     current.problems.push("Can't keep the rulings: {e}")
     has_rulings = false
   }
@@ -58,43 +49,6 @@ pub fn refresh(folder: Path, edit current: Day, now: Moment) {
   }
 }
 
-// A file that's missing has no rulings.
-fn decode_rulings(contents: [u8]?) -> SavedRulings {
-  bytes = contents else return SavedRulings { rulings: [] }
-  json.decode_saved<SavedRulings>(bytes) catch e { fail Unusable { message: "rulings.json: {e}" } }
-}
-
-// Takes in the saved rulings and starts, and puts back any on the wall that the file has lost.
-fn sync_rulings(folder: Path, edit current: Day) {
-  saved = decode_rulings(io.read(rulings_path(folder))) catch io.Error { reason: :missing, .. } {
-    decode_rulings(none)
-  }
-
-  current.catch_up(saved.rulings, saved.starts)
-  if current.rulings.size == saved.rulings.size and current.starts == saved.starts { return }
-  current = save_change(folder, current, refresh_lock_wait, (edit _) => {})
-}
-
-// Returns the day with all that other walls have saved and then this change, once that's saved too.
-fn save_change<E>(
-  folder: Path,
-  current: Day,
-  wait: Duration,
-  change: readonly fn(edit Day) fails E,
-) -> Day {
-  var changed = copy current
-  io.update(rulings_path(folder), wait: wait, contents => {
-    // `io.update` may call this again, so each call starts from the wall's own rulings.
-    changed = current
-    saved = decode_rulings(contents)
-    changed.catch_up(saved.rulings, saved.starts)
-    change(edit changed)
-    json.encode(SavedRulings { rulings: changed.rulings, starts: changed.starts }).into_bytes()
-  })
-
-  changed
-}
-
 // Judges a ruling against what's on the disk now, and applies it only once it's saved.
 pub fn make_ruling(folder: Path, edit current: Day, ruling: Ruling) {
   claim if fails { identical(current, old current) }
@@ -103,7 +57,8 @@ pub fn make_ruling(folder: Path, edit current: Day, ruling: Ruling) {
 
   var unruled = copy current
   log_files.catch_up(folder, edit unruled)
-  current = save_change(folder, unruled, lock_wait, (edit latest) => latest.rule(ruling))
+  current =
+    rulings_file.save_change(folder, unruled, lock_wait, (edit latest) => latest.rule(ruling))
 }
 
 // The same for a start.
@@ -118,7 +73,7 @@ pub fn start_round(folder: Path, edit current: Day, start: Start) {
   before.upcoming = :pairings(pairings)
   log_files.catch_up(folder, edit before)
   listed = as_listed_now(folder, before)
-  current = save_change(folder, before, lock_wait, (edit latest) => {
+  current = rulings_file.save_change(folder, before, lock_wait, (edit latest) => {
     restarted = Day { ..listed, rulings: latest.rulings, starts: latest.starts }
     next_round.begin(edit latest, start)
     if next_round.obstacle(restarted, start) is some(found) { fail found }
