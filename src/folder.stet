@@ -1,4 +1,5 @@
-// The files of a day's folder, which README.md describes.
+// What a wall does with a day's folder, and in what order. README.md describes the files, and each
+// kind has a module of its own.
 import io
 import ./board { Ruling }
 import ./day { Day, keeps_presses, keeps_rulings }
@@ -55,40 +56,40 @@ pub fn make_ruling(folder: Path, edit current: Day, ruling: Ruling) {
   claim if succeeds { io.update(path: rulings_path(folder)) returned _ }
   claim keeps_rulings(old current, current) and keeps_presses(old current, current)
 
-  var unruled = copy current
-  log_files.catch_up(folder, edit unruled)
+  var reread = copy current
+  log_files.catch_up(folder, edit reread)
   current =
-    rulings_file.save_change(folder, unruled, lock_wait, (edit latest) => latest.rule(ruling))
+    rulings_file.save_change(folder, reread, lock_wait, (edit latest) => latest.rule(ruling))
 }
 
-// The same for a start.
+// Judges a start against what's on the disk now, and applies it only once it's saved. The new round
+// gets its pairings from its file as it is at this moment.
 pub fn start_round(folder: Path, edit current: Day, start: Start) {
   claim if fails { identical(current, old current) }
   claim if succeeds { io.update(path: rulings_path(folder)) returned _ }
   claim keeps_rulings(old current, current) and keeps_presses(old current, current)
 
-  var before = current
+  var reread = copy current
   pairings = pairing_files.read_round(folder, start.round)
-  before.pairings[start.round] = pairings
-  before.upcoming = :pairings(pairings)
-  log_files.catch_up(folder, edit before)
-  listed = as_listed_now(folder, before)
-  current = rulings_file.save_change(folder, before, lock_wait, (edit latest) => {
-    restarted = Day { ..listed, rulings: latest.rulings, starts: latest.starts }
-    next_round.begin(edit latest, start)
-    if next_round.obstacle(restarted, start) is some(found) { fail found }
+  reread.pairings[start.round] = pairings
+  reread.upcoming = :pairings(pairings)
+  log_files.catch_up(folder, edit reread)
+  corrected = with_corrected_boards(folder, reread)
+  current = rulings_file.save_change(folder, reread, lock_wait, (edit latest) => match corrected {
+    none => next_round.begin(edit latest, start)
+    some(other) => next_round.begin_if_both_allow(edit latest, other, start)
   })
 }
 
-// The current round's file may have been corrected since this wall took it, and a start mustn't cut
-// off a game that only newer walls show. If it can't be read, there's no other list to go by.
-fn as_listed_now(folder: Path, take current: Day) -> Day {
+// If the current round's file has been corrected since this wall took it, this returns the day as a
+// newer wall would have it. If the file can't be read, there's no other list to go by.
+fn with_corrected_boards(folder: Path, current: Day) -> Day? {
   round = current.current_round()
-  listed = pairing_files.read_round(folder, round) catch _ { return current }
-  if listed != current.pairings_of(round) {
-    current.pairings[round] = listed
-    log_files.catch_up(folder, edit current)
-  }
+  listed = pairing_files.read_round(folder, round) catch _ { return none }
+  if listed == current.pairings_of(round) { return none }
 
-  current
+  var corrected = copy current
+  corrected.pairings[round] = listed
+  log_files.catch_up(folder, edit corrected)
+  corrected
 }

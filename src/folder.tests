@@ -14,31 +14,6 @@ import ./unusable { Unusable }
 
 with Fs, Disk, FileInfo, FileControl = FakeDisk.new()
 
-test "boards are loaded in order, and one with no log hasn't started" {
-  write("boards.csv", two_boards)
-  write("board-7.log", log_text([0, 5]))
-  loaded = load("round")
-  expect loaded.standings(at(9)).map(each => (each.pairing.board, each.game.status()))
-    == [(2, :waiting), (7, :running)]
-  expect loaded.board(1, 7, at(0)).pairing.sente == "Sato, K." and warnings(loaded, 9) == [[], []]
-}
-
-test "a list of boards that's empty, repeats one or has a bad cell is refused" {
-  rows = each("", "1,A,B,5m\n1,C,D,5m\n", "0,A,B,5m\n", "1,A,B,5\n", "1,A,B\n")
-  write("boards.csv", "board,sente,gote,control\n{rows}")
-  expect load("round") fails Unusable { .. }
-}
-
-test "a ruling is judged by presses that the wall hasn't read yet" {
-  var current = one_game_in_play()
-  write("board-7.log", log_text([0, 5, 900]))
-  expect make_ruling(
-    "round",
-    edit current,
-    ruling_at(999, :record(:time_loss(:gote))),
-  ) fails Refusal.has_time_left
-}
-
 type WallNumber = Int where 0 <= it <= 1
 type Listing = usual | shorter_control | another_board | another_order
 
@@ -87,38 +62,64 @@ fn copy_or_remove(from: Str, to: Str) {
   }
 }
 
-test "a wall writes the results that a new one would, or else leaves them and says so" (
-  steps: List<HallStep>,
-) {
-  var walls = List.filled(2, one_game_in_play())
-  for turn, step in steps {
-    (seconds, before) = (10 * (turn + 1), results_csv())
-    take_step(step, edit walls, seconds)
-    :look(number) = step else continue
+// Pairings
 
-    newest = load("round")
-    is_right = results_csv() == results.to_csv(newest.standings(at(seconds)))
-    if walls[number].pairings == newest.pairings {
-      expect is_right and walls[number].problems.is_empty()
-    } else {
-      expect is_right or results_csv() == before
-      expect is_right or not walls[number].problems.is_empty()
-    }
-  }
+test "boards are loaded in order, and one with no log hasn't started" {
+  write("boards.csv", two_boards)
+  write("board-7.log", log_text([0, 5]))
+  loaded = load("round")
+  expect loaded.standings(at(9)).map(each => (each.pairing.board, each.game.status()))
+    == [(2, :waiting), (7, :running)]
+  expect loaded.board(1, 7, at(0)).pairing.sente == "Sato, K." and warnings(loaded, 9) == [[], []]
 }
 
-test "a wall that has just looked at its folder could be closed with nothing lost" (
-  steps: List<HallStep>,
-) {
-  var walls = List.filled(2, one_game_in_play())
-  for turn, step in steps {
-    take_step(step, edit walls, 10 * (turn + 1))
-    :look(number) = step else continue
+test "a list of boards that's empty, repeats one or has a bad cell is refused" {
+  rows = each("", "1,A,B,5m\n1,C,D,5m\n", "0,A,B,5m\n", "1,A,B,5\n", "1,A,B\n")
+  write("boards.csv", "board,sente,gote,control\n{rows}")
+  expect load("round") fails Unusable { .. }
+}
 
-    (shown, reopened) = (walls[number].board(1, 7, at(0)), load("round"))
-    expect reopened.board(1, 7, at(0)).rulings == shown.rulings
-    expect shown.log.presses.all(each => reopened.feeds[7].log.presses.has(each))
-  }
+test "a started round's file is treated as boards.csv is" {
+  var current = second_round()
+  is_faulty = each(false, true)
+  write("round-2.csv", round_2.replace("10m", if is_faulty { "15" } else { "15m" }))
+  refresh("round", edit current, at(105))
+  expect current.problems.size == 1 and current.problems[0].contains("round-2.csv")
+  expect results_csv() == results.to_csv([]) and current.pairings[2] == samples.pairings_in(round_2)
+  if is_faulty { expect load("round") fails Unusable { .. } }
+}
+
+test "a wall that can't read a new round's file still ends the old one, and tries again" {
+  var desk = finished_round(), hall = load("round")
+  start_round("round", edit desk, start_at(100))
+  io.remove("round/round-2.csv")
+  refresh("round", edit hall, at(105))
+  expect hall.current_round() == 2 and hall.problems[0].contains("round-2.csv")
+
+  write("round-2.csv", round_2)
+  refresh("round", edit hall, at(105))
+  expect hall == load("round")
+}
+
+// Making a ruling
+
+test "a ruling is judged by presses that the wall hasn't read yet" {
+  var current = one_game_in_play()
+  write("board-7.log", log_text([0, 5, 900]))
+  expect make_ruling(
+    "round",
+    edit current,
+    ruling_at(999, :record(:time_loss(:gote))),
+  ) fails Refusal.has_time_left
+}
+
+test "a ruling from a wall that hasn't noticed a start goes to the round that it showed" {
+  var desk = finished_round(), hall = load("round")
+  start_round("round", edit desk, start_at(100))
+  expect make_ruling("round", edit hall, ruling_at(101, :reopen, 1)) fails Refusal.round_is_over
+  make_ruling("round", edit hall, ruling_at(101, :record(:win(:gote)), 1))
+  expect load("round").standings(at(105)).map(each => each.game.status())
+    == [:over(:win(:gote)), :over(:time_loss(:sente)), :waiting, :waiting]
 }
 
 test "a struck-out press is in no wall's clocks, results or estimate, even after a restart" {
@@ -142,6 +143,8 @@ test "a struck-out press is in no wall's clocks, results or estimate, even after
     expect history.estimate(standings).waits?.likely == 85s
   }
 }
+
+// Starting a round
 
 test "a new round is the same on every wall, whether or not the log starts again" {
   var desk = finished_round(), hall = load("round")
@@ -172,35 +175,6 @@ test "a round doesn't start while its file is missing or faulty, and does once t
   expect load("round").current_round() == 2
 }
 
-test "a started round's file is treated as boards.csv is" {
-  var current = second_round()
-  is_faulty = each(false, true)
-  write("round-2.csv", round_2.replace("10m", if is_faulty { "15" } else { "15m" }))
-  refresh("round", edit current, at(105))
-  expect current.problems.size == 1 and current.problems[0].contains("round-2.csv")
-  expect results_csv() == results.to_csv([]) and current.pairings[2] == samples.pairings_in(round_2)
-  if is_faulty { expect load("round") fails Unusable { .. } }
-}
-
-test "a wall that can't read a new round's file still ends the old one, and tries again" {
-  var desk = finished_round(), hall = load("round")
-  start_round("round", edit desk, start_at(100))
-  io.remove("round/round-2.csv")
-  refresh("round", edit hall, at(105))
-  expect hall.current_round() == 2 and hall.problems[0].contains("round-2.csv")
-
-  write("round-2.csv", round_2)
-  refresh("round", edit hall, at(105))
-  expect hall == load("round")
-}
-
-test "a wall with an old list of boards can't cut off a game that it doesn't show" {
-  var current = finished_round()
-  write("boards.csv", "{round_1}9,Mori,Kato,5m\n")
-  write("board-9.log", log_text([50]))
-  expect start_round("round", edit current, start_at(100)) fails Obstacle.unfinished([9])
-}
-
 test "a start is judged by presses and rulings that the wall hasn't read yet" {
   var desk = finished_round(), hall = load("round")
   if each(false, true) {
@@ -212,13 +186,25 @@ test "a start is judged by presses and rulings that the wall hasn't read yet" {
   expect start_round("round", edit desk, start_at(100)) fails Obstacle.unfinished([2])
 }
 
-test "a ruling from a wall that hasn't noticed a start goes to the round that it showed" {
-  var desk = finished_round(), hall = load("round")
-  start_round("round", edit desk, start_at(100))
-  expect make_ruling("round", edit hall, ruling_at(101, :reopen, 1)) fails Refusal.round_is_over
-  make_ruling("round", edit hall, ruling_at(101, :record(:win(:gote)), 1))
-  expect load("round").standings(at(105)).map(each => each.game.status())
-    == [:over(:win(:gote)), :over(:time_loss(:sente)), :waiting, :waiting]
+test "a start from an earlier time is judged by the rulings and the file as they are now" {
+  write("boards.csv", "{round_1}3,Mori,Kato,0m+30s\n")
+  write("round-2.csv", round_2)
+  write("board-3.log", log_text([1000, 1040]))
+  var desk = load("round"), hall = load("round")
+  make_ruling("round", edit desk, ruling_at(45, :record(:draw), 1))
+  write("round-2.csv", round_1)
+  expect start_round("round", edit desk, minute_before(1050)) fails Obstacle.drops_games([3])
+
+  write("round-2.csv", round_2)
+  make_ruling("round", edit hall, ruling_at(1000, :record(:draw), 2))
+  expect start_round("round", edit desk, minute_before(1050)) fails Obstacle.before_ruling
+}
+
+test "a wall with an old list of boards can't cut off a game that it doesn't show" {
+  var current = finished_round()
+  write("boards.csv", "{round_1}9,Mori,Kato,5m\n")
+  write("board-9.log", log_text([50]))
+  expect start_round("round", edit current, start_at(100)) fails Obstacle.unfinished([9])
 }
 
 test "walls that start a round and rule at once start it at most once, even if the power fails" {
@@ -253,20 +239,6 @@ test "walls that start a round and rule at once start it at most once, even if t
   }
 }
 
-test "a start from an earlier time is judged by the rulings and the file as they are now" {
-  write("boards.csv", "{round_1}3,Mori,Kato,0m+30s\n")
-  write("round-2.csv", round_2)
-  write("board-3.log", log_text([1000, 1040]))
-  var desk = load("round"), hall = load("round")
-  make_ruling("round", edit desk, ruling_at(45, :record(:draw), 1))
-  write("round-2.csv", round_1)
-  expect start_round("round", edit desk, minute_before(1050)) fails Obstacle.drops_games([3])
-
-  write("round-2.csv", round_2)
-  make_ruling("round", edit hall, ruling_at(1000, :record(:draw), 2))
-  expect start_round("round", edit desk, minute_before(1050)) fails Obstacle.before_ruling
-}
-
 test "walls that start a round from different times at once end up with one of them" {
   opened = finished_round()
   write("board-1.log", log_text([0, 20, 1000, 1010]))
@@ -280,4 +252,40 @@ test "walls that start a round from different times at once end up with one of t
   saved = load("round")
   expect saved.starts == [at(990)] or saved.starts == [at(1005)]
   for wall in walls { expect wall.standings(at(1070)) == saved.standings(at(1070)) }
+}
+
+// Two walls, whatever happens to their folder
+
+test "a wall writes the results that a new one would, or else leaves them and says so" (
+  steps: List<HallStep>,
+) {
+  var walls = List.filled(2, one_game_in_play())
+  for turn, step in steps {
+    (seconds, before) = (10 * (turn + 1), results_csv())
+    take_step(step, edit walls, seconds)
+    :look(number) = step else continue
+
+    newest = load("round")
+    is_right = results_csv() == results.to_csv(newest.standings(at(seconds)))
+    if walls[number].pairings == newest.pairings {
+      expect is_right and walls[number].problems.is_empty()
+    } else {
+      expect is_right or results_csv() == before
+      expect is_right or not walls[number].problems.is_empty()
+    }
+  }
+}
+
+test "a wall that has just looked at its folder could be closed with nothing lost" (
+  steps: List<HallStep>,
+) {
+  var walls = List.filled(2, one_game_in_play())
+  for turn, step in steps {
+    take_step(step, edit walls, 10 * (turn + 1))
+    :look(number) = step else continue
+
+    (shown, reopened) = (walls[number].board(1, 7, at(0)), load("round"))
+    expect reopened.board(1, 7, at(0)).rulings == shown.rulings
+    expect shown.log.presses.all(each => reopened.feeds[7].log.presses.has(each))
+  }
 }

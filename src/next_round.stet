@@ -149,3 +149,12 @@ pub fn begin(edit today: Day, start: Start) {
   // allow(slow-guard): a day has few rounds.
   today.starts = today.starts + [start.at]
 }
+
+// A wall may have an old list of the current round's boards, and a start mustn't cut off a game
+// that only newer walls show. So this also judges it by `corrected`, which is the day with the new
+// list.
+pub fn begin_if_both_allow(edit today: Day, corrected: Day, start: Start) {
+  newer = Day { ..corrected, rulings: today.rulings, starts: today.starts }
+  if obstacle(newer, start) is some(found) { fail obstacle(today, start) else found }
+  begin(edit today, start)
+}

@@ -98,3 +98,16 @@ test "a start drops no game that the wall shows as begun on a board that the new
   begin(edit today, start) catch _ { return }
   expect today.standings(start.asked)[1].game.started == shown.started
 }
+
+test "with two lists of boards, a start needs both, and a wall's own reason comes first" {
+  var today = first_round(), corrected = first_round()
+  deliver(edit corrected, 2, log_text([0, 29]))
+  expect begin_if_both_allow(edit today, corrected, start_at(100)) fails :unfinished([2])
+  deliver(edit today, 1, log_text([0, 31]))
+  expect begin_if_both_allow(edit today, corrected, start_at(100)) fails :unfinished([1])
+  expect begin_if_both_allow(edit today, first_round(), start_at(100)) fails :unfinished([1])
+
+  today = first_round()
+  begin_if_both_allow(edit today, first_round(), start_at(100))
+  expect today.starts == [at(100)]
+}
