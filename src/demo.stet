@@ -81,7 +81,7 @@ fn past_games_csv() -> Text {
 
 // Makes the day's folder, and returns the path of its past games.
 pub fn create(path: Path, now: Moment) -> Path {
-  // Made-up presses must never get into a real round.
+  // Made-up presses must never get into a real day's folder.
   if io.exists(path) {
     fail Unusable { message: "--demo needs a folder that doesn't exist yet" }
   }

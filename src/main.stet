@@ -1,6 +1,7 @@
 // clockwall [--demo] ROUND [PAST...]
 //
 // Shows the clocks of a day's rounds of shogi games, rebuilt from the logs in the folder ROUND.
+// That's the whole day's folder, though the usage text calls it a round.
 import cli
 import io
 import screen_io { ScreenIo }
@@ -23,11 +24,11 @@ import ./view
 // Shows a wall of shogi clocks, and estimates when the round will end.
 data Options {
   demo: Bool,            // make up a round in the new folder ROUND, and play it
-  round: cli.File,       // the folder that has boards.csv and each board's log
+  day: cli.File,         // the folder that has boards.csv and each board's log
   past: List<cli.File>,  // files of past games, such as an earlier day's results.csv
 }
 
-Options is cli.Cli { round as "ROUND", past as "PAST" }
+Options is cli.Cli { day as "ROUND", past as "PAST" }
 
 // What stays the same while the wall is open.
 data Setup { path: Path, past: PastFiles, local: Zone, is_demo: Bool, opened_at: Moment }
@@ -105,7 +106,7 @@ fn run_on_screen(setup: Setup, edit state: App) -> ui.Ending {
 }
 
 fn prepare(options: Options) -> (Setup, App) {
-  (path, opened_at) = (options.round.path(), Clock.now())
+  (path, opened_at) = (options.day.path(), Clock.now())
   var past = options.past.map(file => file.path())
   if options.demo { past.push(demo.create(path, Clock.now())) }
   setup = Setup {

@@ -14,17 +14,17 @@ import ./samples { round_1, round_2 }
 // The files
 
 const two_boards = "board,sente,gote,control\n1,Sato,Ito,0m+30s\n2,Abe,Ono,15m+30s\n"
-const last_round = "board,sente,gote,control,result,seconds\n1,Mori,Kato,15m+30s,draw,700\n"
+const last_day = "board,sente,gote,control,result,seconds\n1,Mori,Kato,15m+30s,draw,700\n"
 
 fn pairings_file(boards: [Int]) -> Text {
   "board,sente,gote,control\n{boards.map(number => "{number},Abe,Ono,15m+30s\n").join("")}"
 }
 
 fn boards_up_to(last: Int) -> List<Int> { List.filled_by(Size(last), index => index + 1) }
-fn clear_log(number: Int) { write_file("round/board-{number}.log", "") }
+fn clear_log(number: Int) { write_file("day/board-{number}.log", "") }
 
 fn add_to_log(number: Int, text: Str) {
-  path = "round/board-{number}.log"
+  path = "day/board-{number}.log"
   write_file(path, ((read_file(path) else "").bytes) + text)
 }
 
@@ -38,7 +38,7 @@ data Saved { rulings: List<Ruling>, starts: List<Moment> = [] }
 Saved is Json
 
 fn saved() -> Saved {
-  json.decode<Saved>(read_file("round/rulings.json") else "") catch e { panic("{e}") }
+  json.decode<Saved>(read_file("day/rulings.json") else "") catch e { panic("{e}") }
 }
 
 // Returns the round and the board of each ruling, once the wall has caught up.
@@ -48,7 +48,7 @@ fn ruled_games() -> List<(Int, Int)> {
   saved().rulings.map(ruling => (Int(ruling.round), Int(ruling.board)))
 }
 
-fn results_csv() -> Text { read_file("round/results.csv") else "" }
+fn results_csv() -> Text { read_file("day/results.csv") else "" }
 fn wait_for_result(row: Str) { expect becomes_true(2s, () => results_csv().contains(row)) }
 
 // The terminal
@@ -86,19 +86,19 @@ fn expect_ruled_or_told(wall: HostProcess, meant: [(Int, Int)]) {
 // Walls to start from
 
 fn start_wall() -> HostProcess {
-  wall = start_command("round", has_terminal: true)
+  wall = start_command("day", has_terminal: true)
   type_and_see(wall, "", "of 2 finished")
   wall
 }
 
 // Returns a wall on which these boards are in play, in the last of this many rounds.
 fn wall_in_play(boards: [Int], rounds: Size = 1) -> HostProcess {
-  write_file("round/boards.csv", pairings_file(boards))
-  for round in 2..=rounds { write_file("round/round-{round}.csv", pairings_file(boards)) }
+  write_file("day/boards.csv", pairings_file(boards))
+  for round in 2..=rounds { write_file("day/round-{round}.csv", pairings_file(boards)) }
   starts = List.filled_by(Size(rounds - 1), index => Clock.now() - 1m * (rounds - index))
-  write_file("round/rulings.json", "\{\"rulings\":[],\"starts\":{json.encode(starts)}}")
+  write_file("day/rulings.json", "\{\"rulings\":[],\"starts\":{json.encode(starts)}}")
   press_on(boards, :gote)
-  wall = start_command("round", has_terminal: true)
+  wall = start_command("day", has_terminal: true)
   type_and_see(wall, "", "0 of {boards.size} finished")
   _ = tasks.sleep(1s)
   wall
@@ -106,8 +106,8 @@ fn wall_in_play(boards: [Int], rounds: Size = 1) -> HostProcess {
 
 // Returns a wall on which board 1 has a result, in a folder that has two more rounds' files.
 fn wall_between_rounds() -> HostProcess {
-  write_file("round/boards.csv", round_1)
-  for number in 2..=3 { write_file("round/round-{number}.csv", round_2) }
+  write_file("day/boards.csv", round_1)
+  for number in 2..=3 { write_file("day/round-{number}.csv", round_2) }
   wall = start_wall()
   type_and_see(wall, "1rs", "1 of 2 finished")
   wall
@@ -126,7 +126,7 @@ fn wall_after_the_call() -> HostProcess {
 
 // What the drawn tests draw
 
-// What may happen to a round's folder while no wall is open.
+// What may happen to a day's folder while no wall is open.
 type Upset = nothing | other_players | results_added(List<u8>) | rulings_lost
 
 type FewUpsets = List<Upset> where it.size <= 4
@@ -148,8 +148,8 @@ fn Trouble.cause(self, wall: HostProcess) {
     :bad_line => add_to_log(2, "oops\n")
     :future_press => log_press(2, :sente, Clock.now() + 1h)
     :clock_back => for ago in [1s, 2s] { log_press(2, :gote, Clock.now() - ago) }
-    :unwritable_copy => write_file("round/board-1.kept/in the way", "")
-    :changed_boards => write_file("round/boards.csv", two_boards.replace("Abe", "Mori"))
+    :unwritable_copy => write_file("day/board-1.kept/in the way", "")
+    :changed_boards => write_file("day/boards.csv", two_boards.replace("Abe", "Mori"))
   }
 }
 
@@ -214,11 +214,11 @@ test "--help prints the usage" with scenarios {
 
 test "it says so if there's no list of boards, or no terminal" with scenarios {
   scenarios.run(main, autostart: false, () => {
-    missing = run_command("round")
+    missing = run_command("day")
     expect missing.exit_code == 1 and missing.stderr.contains("boards.csv")
 
-    write_file("round/boards.csv", two_boards)
-    piped = run_command("round")
+    write_file("day/boards.csv", two_boards)
+    piped = run_command("day")
     expect piped.exit_code == 1 and piped.stderr.contains("can't use the terminal")
   })
 }
@@ -231,15 +231,15 @@ test "the demo plays on, and never touches a folder that's there" with scenarios
     expect becomes_true(45s, () => read_file("trial/board-2.log") != before)
     expect screen(wall).contains("in time trouble") and not screen(wall).contains("!")
 
-    write_file("round/boards.csv", two_boards)
-    expect run_command("--demo round", has_terminal: true).exit_code == 1
-    expect read_file("round/boards.csv") == some(two_boards)
+    write_file("day/boards.csv", two_boards)
+    expect run_command("--demo day", has_terminal: true).exit_code == 1
+    expect read_file("day/boards.csv") == some(two_boards)
   })
 }
 
 test "Ctrl-C isn't a success" with scenarios {
   scenarios.run(main, autostart: false, () => {
-    write_file("round/boards.csv", two_boards)
+    write_file("day/boards.csv", two_boards)
     wall = start_wall()
     wall.type_text("\x03")
     expect wall.wait_for_exit(1s) == 130
@@ -280,7 +280,7 @@ test "the wall takes the last keys before its input ends" with scenarios {
 test "a flag that fell while a log was late is lifted by the press" with scenarios {
   scenarios.run(main, autostart: false, () => {
     start = Clock.now() - 40s
-    write_file("round/boards.csv", two_boards)
+    write_file("day/boards.csv", two_boards)
     log_press(1, :gote, start)
     wall = start_wall()
     type_and_see(wall, "", "FLAG DOWN")
@@ -295,7 +295,7 @@ test "a flag that fell while a log was late is lifted by the press" with scenari
 
 test "lines that end in a bare carriage return aren't presses" with scenarios {
   scenarios.run(main, autostart: false, () => {
-    write_file("round/boards.csv", two_boards)
+    write_file("day/boards.csv", two_boards)
     add_to_log(1, "{Clock.now() - 20s} gote\r{Clock.now() - 10s} sente\r")
     wall = start_wall()
     _ = tasks.sleep(1s)
@@ -310,7 +310,7 @@ test "lines that end in a bare carriage return aren't presses" with scenarios {
 test "a loss on time survives a power cut that restarts both the board and the wall"
     with scenarios {
   scenarios.run(main, autostart: false, () => {
-    write_file("round/boards.csv", two_boards)
+    write_file("day/boards.csv", two_boards)
     log_press(1, :gote, Clock.now() - 40s)
     log_press(1, :sente, Clock.now() - 9s)
     type_and_see(start_wall(), "", "LATE PRESS")
@@ -327,10 +327,10 @@ test "a loss on time survives a power cut that restarts both the board and the w
 
 test "an old message doesn't hide that the rulings are damaged" with scenarios {
   scenarios.run(main, autostart: false, () => {
-    write_file("round/boards.csv", two_boards)
+    write_file("day/boards.csv", two_boards)
     wall = start_wall()
     type_and_see(wall, "p", "Choose a board first")
-    write_file("round/rulings.json", "oops")
+    write_file("day/rulings.json", "oops")
     type_and_see(wall, "", "Can't keep the rulings")
     expect screen(wall).contains("Choose a board first")
   })
@@ -339,7 +339,7 @@ test "an old message doesn't hide that the rulings are damaged" with scenarios {
 test "of any troubles that come together, the wall shows each one and no other" (drawn: [Bool; 7])
     with scenarios {
   scenarios.run(main, autostart: false, () => {
-    write_file("round/boards.csv", two_boards)
+    write_file("day/boards.csv", two_boards)
     log_press(2, :gote, Clock.now())
     wall = start_wall()
     for trouble in Trouble.all {
@@ -362,7 +362,7 @@ test "of any troubles that come together, the wall shows each one and no other" 
 
 test "a pause shows on a second wall, and survives a power cut" with scenarios {
   scenarios.run(main, autostart: false, () => {
-    write_file("round/boards.csv", two_boards)
+    write_file("day/boards.csv", two_boards)
     log_press(2, :gote, Clock.now())
     (desk, hall) = (start_wall(), start_wall())
     type_and_see(desk, "2p", "2 PAUSED")
@@ -375,7 +375,7 @@ test "a pause shows on a second wall, and survives a power cut" with scenarios {
 
 test "a ruling that can't be saved says so, and isn't shown" with scenarios {
   scenarios.run(main, autostart: false, () => {
-    write_file("round/boards.csv", two_boards)
+    write_file("day/boards.csv", two_boards)
     wall = start_wall()
     set_disk_fault(:full)
     type_and_see(wall, "2p", "couldn't be saved")
@@ -390,7 +390,7 @@ test "a false start that's struck out stays so on a new wall, until it's brought
     with scenarios {
   scenarios.run(main, autostart: false, () => {
     start = Clock.now() - 975s
-    write_file("round/boards.csv", two_boards)
+    write_file("day/boards.csv", two_boards)
     log_press(2, :gote, start)
     log_press(2, :gote, start + 960s)
     log_press(2, :sente, start + 965s)
@@ -413,7 +413,7 @@ test "a false start that's struck out stays so on a new wall, until it's brought
 
 test "a move under a result that's taken back counts, even after a power cut" with scenarios {
   scenarios.run(main, autostart: false, () => {
-    write_file("round/boards.csv", two_boards)
+    write_file("day/boards.csv", two_boards)
     log_press(1, :gote, Clock.now() - 17s)
     log_press(1, :sente, Clock.now() - 7s)
     wall = start_wall()
@@ -429,9 +429,9 @@ test "a move under a result that's taken back counts, even after a power cut" wi
 
 // Results and past games
 
-test "one round's results are the next one's past games" with scenarios {
+test "one day's results are the next one's past games" with scenarios {
   scenarios.run(main, autostart: false, () => {
-    write_file("round/boards.csv", two_boards)
+    write_file("day/boards.csv", two_boards)
     log_press(2, :gote, Clock.now() - 10m)
     wall = start_wall()
     wall.type_text("2rgq")
@@ -439,7 +439,7 @@ test "one round's results are the next one's past games" with scenarios {
     expect results_csv().contains("2,Abe,Ono,15m+30s,gote won,600")
 
     write_file("next/boards.csv", "board,sente,gote,control\n1,Abe,Ito,15m+30s\n")
-    type_and_see(start_command("next round/results.csv", has_terminal: true), "", "in 10 min")
+    type_and_see(start_command("next day/results.csv", has_terminal: true), "", "in 10 min")
 
     write_file("bad.csv", "control,seconds\n15m+30s,long\n")
     refused = run_command("next bad.csv")
@@ -447,14 +447,14 @@ test "one round's results are the next one's past games" with scenarios {
   })
 }
 
-test "an earlier round's results aren't lost if its folder is used again" with scenarios {
+test "an earlier day's results aren't lost if its folder is used again" with scenarios {
   scenarios.run(main, autostart: false, () => {
-    write_file("round/boards.csv", two_boards)
-    write_file("round/results.csv", last_round)
-    wall = start_command("round round/results.csv", has_terminal: true)
+    write_file("day/boards.csv", two_boards)
+    write_file("day/results.csv", last_day)
+    wall = start_command("day day/results.csv", has_terminal: true)
     type_and_see(wall, "", "Round ends about")
-    expect becomes_true(2s, () => results_csv() != last_round)
-    expect read_file("round/results-old-1.csv") == some(last_round)
+    expect becomes_true(2s, () => results_csv() != last_day)
+    expect read_file("day/results-old-1.csv") == some(last_day)
     type_and_see(wall, "", "results-old-1.csv")
   })
 }
@@ -462,17 +462,17 @@ test "an earlier round's results aren't lost if its folder is used again" with s
 test "opening a wall loses no result, whatever has happened to its folder" (upsets: FewUpsets)
     with scenarios {
   scenarios.run(main, autostart: false, () => {
-    write_file("round/boards.csv", two_boards)
+    write_file("day/boards.csv", two_boards)
     var rows = List<Text>()
     for turn, upset in upsets {
       match upset {
         :nothing => {}
-        :other_players => write_file("round/boards.csv", two_boards.replace("Abe", "Abe {turn}"))
+        :other_players => write_file("day/boards.csv", two_boards.replace("Abe", "Abe {turn}"))
         :results_added(junk) => {
           rows.push("result {turn}")
-          write_file("round/results.csv", concat([results_csv(), junk, "result {turn}"]))
+          write_file("day/results.csv", concat([results_csv(), junk, "result {turn}"]))
         }
-        :rulings_lost => remove_file("round/rulings.json")
+        :rulings_lost => remove_file("day/rulings.json")
       }
 
       wall = start_wall()
@@ -488,13 +488,13 @@ test "opening a wall loses no result, whatever has happened to its folder" (upse
 
 test "a file of past games counts once, however often it's named" with scenarios {
   scenarios.run(main, autostart: false, () => {
-    write_file("round/boards.csv", "board,sente,gote,control\n1,Abe,Ito,10m\n")
+    write_file("day/boards.csv", "board,sente,gote,control\n1,Abe,Ito,10m\n")
     five_games = "control,seconds\n{"10m,600\n".repeat(5)}"
     write_file("past.csv", five_games)
     write_file("other.csv", five_games)
     (second, expected) =
       each(("past.csv", "rough guess"), ("./past.csv", "rough guess"), ("other.csv", "9 in 10"))
-    type_and_see(start_command("round past.csv {second}", has_terminal: true), "", expected)
+    type_and_see(start_command("day past.csv {second}", has_terminal: true), "", expected)
   })
 }
 
@@ -502,14 +502,14 @@ test "an earlier round's game counts once, even if the folder's own results are 
     with scenarios {
   scenarios.run(main, autostart: false, () => {
     for name in ["boards", "round-2"] {
-      write_file("round/{name}.csv", "board,sente,gote,control\n1,Abe,Ito,15m+30s\n")
+      write_file("day/{name}.csv", "board,sente,gote,control\n1,Abe,Ito,15m+30s\n")
     }
 
     log_press(1, :gote, Clock.now() - 10m)
     write_file("past.csv", "control,seconds\n15m+30s,1200\n15m+30s,1800\n")
-    desk = start_command("round", has_terminal: true)
+    desk = start_command("day", has_terminal: true)
     type_and_see(desk, "1rd", "recorded")
-    named = each("round past.csv", "round past.csv ./round/results.csv")
+    named = each("day past.csv", "day past.csv ./day/results.csv")
     hall = start_command(named, has_terminal: true)
     type_and_see(hall, "", "The round is over.")
 
@@ -539,11 +539,11 @@ test "a start is refused with the reason, until the file is mended and it can be
     with scenarios {
   scenarios.run(main, autostart: false, () => {
     wall = wall_between_rounds()
-    remove_file("round/round-2.csv")
+    remove_file("day/round-2.csv")
     type_and_see(wall, "n\r", "no such file")
-    write_file("round/round-2.csv", round_2.replace("10m", "15"))
+    write_file("day/round-2.csv", round_2.replace("10m", "15"))
     type_and_see(wall, "\r", "allowance")
-    write_file("round/round-2.csv", round_2)
+    write_file("day/round-2.csv", round_2)
     set_disk_fault(:full)
     type_and_see(wall, "\r", "rulings.json")
     expect screen(wall).starts_with(" Round 1")
@@ -578,7 +578,7 @@ test "the dialog says why a start was refused, and keeps its time until that's m
     if is_disk_full {
       set_disk_fault(:full)
     } else {
-      write_file("round/round-2.csv", round_2.replace("10m", "15"))
+      write_file("day/round-2.csv", round_2.replace("10m", "15"))
     }
 
     type_and_see(wall, "n1\r", "it couldn't be started")
@@ -587,7 +587,7 @@ test "the dialog says why a start was refused, and keeps its time until that's m
     expect dialog_text(wall).contains("Start from") and not dialog_text(wall).contains("No board")
 
     set_disk_fault(:ok)
-    write_file("round/round-2.csv", round_2)
+    write_file("day/round-2.csv", round_2)
     type_and_see(wall, "\r", "Round 2: started.")
     type_and_see(wall, "1c", "10.000s")
     type_and_see(wall, "\x1b3c", "20.000s")
@@ -596,7 +596,7 @@ test "the dialog says why a start was refused, and keeps its time until that's m
 
 test "in a forgotten n dialog, a board's number sets the start, and q doesn't quit" with scenarios {
   scenarios.run(main, autostart: false, () => {
-    write_file("round/round-2.csv", pairings_file([12]))
+    write_file("day/round-2.csv", pairings_file([12]))
     wall = wall_in_play([12])
     type_and_see(wall, "12rs", "1 of 1 finished")
     _ = tasks.sleep(9m)
@@ -644,11 +644,11 @@ test "a wait for the disk doesn't join two numbers" with scenarios {
 
 test "two numbers aren't joined while a wall opens on a slow disk" with scenarios {
   scenarios.run(main, autostart: false, () => {
-    write_file("round/boards.csv", pairings_file(boards_up_to(20)))
-    write_file("round/rulings.json", `{"rulings":[]}`)
+    write_file("day/boards.csv", pairings_file(boards_up_to(20)))
+    write_file("day/rulings.json", `{"rulings":[]}`)
     press_on(boards_up_to(20), :gote)
     set_disk_fault(:slow(250ms))
-    wall = start_command("round", has_terminal: true)
+    wall = start_command("day", has_terminal: true)
     type_slowly(wall, "1")
     _ = tasks.sleep(3s)
     type_slowly(wall, "2p")
@@ -714,10 +714,10 @@ test "Esc and a step to another round both count, though they wait for the disk"
 test "keys that wait behind a slow disk don't reach a round that started meanwhile" with scenarios {
   scenarios.run(main, autostart: false, () => {
     wall = wall_between_rounds()
-    rulings = read_file("round/rulings.json") else ""
+    rulings = read_file("day/rulings.json") else ""
     log_press(1, :gote, Clock.now())
     set_disk_fault(:slow(250ms))
-    write_file("round/rulings.json", rulings.replace(`"starts":[`, "\"starts\":[\"{Clock.now()}\""))
+    write_file("day/rulings.json", rulings.replace(`"starts":[`, "\"starts\":[\"{Clock.now()}\""))
     _ = tasks.sleep(each(0s, 500ms))
     expect screen(wall).starts_with(" Round 1")
     wall.type_text("2rg1rg")

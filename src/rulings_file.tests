@@ -25,21 +25,21 @@ test "every kind of ruling is read back as it was made" {
     :reopen,
     :resume,
   ]
-  for action in actions { make_ruling("round", edit current, ruling_at(9, action)) }
-  make_ruling("round", edit current, ruling_at(9999, :record(:time_loss(:sente))))
-  expect current.rulings.size == 9 and load("round") == current
+  for action in actions { make_ruling("day", edit current, ruling_at(9, action)) }
+  make_ruling("day", edit current, ruling_at(9999, :record(:time_loss(:sente))))
+  expect current.rulings.size == 9 and load("day") == current
 }
 
 test "a ruling that can't be saved doesn't take effect" {
   var current = one_game_in_play()
   Fs.free_bytes = 0
-  expect make_ruling("round", edit current, ruling_at(9, :pause)) fails io.Error { .. }
+  expect make_ruling("day", edit current, ruling_at(9, :pause)) fails io.Error { .. }
   expect current.rulings.is_empty()
 }
 
 test "a wall whose clock is behind its rulings says so" {
   var current = one_game_in_play()
-  make_ruling("round", edit current, ruling_at(60, :pause))
+  make_ruling("day", edit current, ruling_at(60, :pause))
   expect warnings(current, 9) == [[], ["wall clock behind"]]
 }
 
@@ -47,87 +47,87 @@ test "a wall whose clock is behind its rulings says so" {
 
 test "damaged rulings are neither ignored nor written over" {
   var current = one_game_in_play()
-  make_ruling("round", edit current, ruling_at(9, :pause))
+  make_ruling("day", edit current, ruling_at(9, :pause))
   write("rulings.json", "oops")
-  refresh("round", edit current, at(9))
+  refresh("day", edit current, at(9))
   expect not current.problems.is_empty() and current.rulings.size == 1
-  expect make_ruling("round", edit current, ruling_at(10, :resume)) fails Unusable { .. }
-  expect load("round") fails Unusable { .. }
-  expect Fs.files["round/rulings.json"] == "oops"
+  expect make_ruling("day", edit current, ruling_at(10, :resume)) fails Unusable { .. }
+  expect load("day") fails Unusable { .. }
+  expect Fs.files["day/rulings.json"] == "oops"
 }
 
 test "starts that are out of order are damage" {
   _ = finished_round()
   write("rulings.json", `{"rulings":[],"starts":["1970-01-01T00:02:00Z","1970-01-01T00:01:00Z"]}`)
-  expect load("round") fails Unusable { .. }
+  expect load("day") fails Unusable { .. }
 }
 
 // Putting back what the file has lost
 
 test "a result outlasts its wall, even if rulings.json was removed after the last ruling" {
   var current = one_game_in_play()
-  make_ruling("round", edit current, ruling_at(9, :record(:draw)))
-  io.remove("round/rulings.json")
-  refresh("round", edit current, at(9))
-  expect load("round").rulings == [ruling_at(9, :record(:draw))]
+  make_ruling("day", edit current, ruling_at(9, :record(:draw)))
+  io.remove("day/rulings.json")
+  refresh("day", edit current, at(9))
+  expect load("day").rulings == [ruling_at(9, :record(:draw))]
 }
 
 test "a wall forgets no ruling if another wall starts the file again" {
   var first = one_game_in_play()
-  make_ruling("round", edit first, ruling_at(9, :pause))
-  io.remove("round/rulings.json")
-  var second = load("round")
-  make_ruling("round", edit second, ruling_at(10, :pause, 2))
+  make_ruling("day", edit first, ruling_at(9, :pause))
+  io.remove("day/rulings.json")
+  var second = load("day")
+  make_ruling("day", edit second, ruling_at(10, :pause, 2))
 
   if each(false, true) {
-    refresh("round", edit first, at(10))
-    expect first.rulings.size == 2 and load("round").rulings == first.rulings
+    refresh("day", edit first, at(10))
+    expect first.rulings.size == 2 and load("day").rulings == first.rulings
   }
 
-  make_ruling("round", edit first, ruling_at(11, :resume))
-  refresh("round", edit first, at(11))
+  make_ruling("day", edit first, ruling_at(11, :resume))
+  refresh("day", edit first, at(11))
   expect first.problems.is_empty()
-    and load("round").rulings
+    and load("day").rulings
       == [ruling_at(9, :pause), ruling_at(10, :pause, 2), ruling_at(11, :resume)]
 }
 
 test "rulings that an older file lacks are put back in their order" {
   var current = one_game_in_play()
-  make_ruling("round", edit current, ruling_at(9, :pause))
-  backup = io.read_text("round/rulings.json")
-  make_ruling("round", edit current, ruling_at(10, :resume))
+  make_ruling("day", edit current, ruling_at(9, :pause))
+  backup = io.read_text("day/rulings.json")
+  make_ruling("day", edit current, ruling_at(10, :resume))
   write("rulings.json", backup)
-  var second = load("round")
-  make_ruling("round", edit second, ruling_at(11, :record(:draw)))
+  var second = load("day")
+  make_ruling("day", edit second, ruling_at(11, :record(:draw)))
 
-  make_ruling("round", edit current, ruling_at(12, :reopen))
-  expect load("round").rulings.map(ruling => ruling.action)
+  make_ruling("day", edit current, ruling_at(12, :reopen))
+  expect load("day").rulings.map(ruling => ruling.action)
     == [:pause, :resume, :record(:draw), :reopen]
 }
 
 test "rulings that can't be put back are reported, and are saved again with the next" {
   var current = one_game_in_play()
-  make_ruling("round", edit current, ruling_at(9, :pause))
-  io.remove("round/rulings.json")
+  make_ruling("day", edit current, ruling_at(9, :pause))
+  io.remove("day/rulings.json")
   room = replace(edit Fs.free_bytes, 0)
-  refresh("round", edit current, at(9))
+  refresh("day", edit current, at(9))
   expect not current.problems.is_empty()
 
   Fs.free_bytes = room
-  make_ruling("round", edit current, ruling_at(10, :resume))
-  expect load("round").rulings.size == 2
+  make_ruling("day", edit current, ruling_at(10, :resume))
+  expect load("day").rulings.size == 2
 }
 
 test "a start that the file has lost is put back, even if it was made again meanwhile" {
   var current = finished_round()
-  backup = io.read_text("round/rulings.json")
-  start_round("round", edit current, start_at(100))
+  backup = io.read_text("day/rulings.json")
+  start_round("day", edit current, start_at(100))
   write("rulings.json", backup)
-  var other = load("round")
-  if each(false, true) { start_round("round", edit other, start_at(110)) }
-  refresh("round", edit current, at(110))
-  refresh("round", edit other, at(110))
-  for wall in [current, other, load("round")] { expect wall.starts == [at(100)] }
+  var other = load("day")
+  if each(false, true) { start_round("day", edit other, start_at(110)) }
+  refresh("day", edit current, at(110))
+  refresh("day", edit other, at(110))
+  for wall in [current, other, load("day")] { expect wall.starts == [at(100)] }
 }
 
 // Several walls at once
@@ -136,14 +136,12 @@ test "of two walls that pause one board at once, one is refused" {
   opened = one_game_in_play()
   accepted = tasks.map([1, 2], _ => {
     var own = copy opened
-    make_ruling("round", edit own, ruling_at(9, :pause)) catch Refusal.already_paused {
-      return false
-    }
+    make_ruling("day", edit own, ruling_at(9, :pause)) catch Refusal.already_paused { return false }
 
     true
   })
 
-  expect accepted.count(is_accepted => is_accepted) == 1 and load("round").rulings.size == 1
+  expect accepted.count(is_accepted => is_accepted) == 1 and load("day").rulings.size == 1
 }
 
 test "of two walls that strike out one press at once, one is refused" {
@@ -151,7 +149,7 @@ test "of two walls that strike out one press at once, one is refused" {
   accepted = tasks.map([1, 2], _ => {
     var own = copy opened
     make_ruling(
-      "round",
+      "day",
       edit own,
       ruling_at(9, :strike_out(press(0, :gote))),
     ) catch Refusal.is_struck_out {
@@ -161,7 +159,7 @@ test "of two walls that strike out one press at once, one is refused" {
     true
   })
 
-  expect accepted.count(is_accepted => is_accepted) == 1 and load("round").rulings.size == 1
+  expect accepted.count(is_accepted => is_accepted) == 1 and load("day").rulings.size == 1
 }
 
 test "walls that rule at once lose none of each other's rulings, even if the power fails" {
@@ -169,12 +167,12 @@ test "walls that rule at once lose none of each other's rulings, even if the pow
   wanted = [ruling_at(9, :pause), ruling_at(9, :pause, 2), ruling_at(9, :cancel(press(5, :sente)))]
   accepted = simulate(() => tasks.map(wanted, ruling => {
     var own = copy opened
-    make_ruling("round", edit own, ruling) catch _ { return false }
+    make_ruling("day", edit own, ruling) catch _ { return false }
     true
   }))
 
   Disk.restart(Sim.below(9))
-  saved = load("round").rulings
+  saved = load("day").rulings
   for index, ruling in wanted {
     if accepted[index] { expect saved.has(ruling) }
   }
@@ -183,16 +181,16 @@ test "walls that rule at once lose none of each other's rulings, even if the pow
 test "putting rulings back loses none that another wall makes at the same time" {
   var opened = one_game_in_play()
   other = copy opened
-  make_ruling("round", edit opened, ruling_at(9, :pause))
-  io.remove("round/rulings.json")
+  make_ruling("day", edit opened, ruling_at(9, :pause))
+  io.remove("day/rulings.json")
   wanted = [ruling_at(9, :pause), ruling_at(10, :pause, 2)]
   is_saved = simulate(() => tasks.map([true, false], is_putting_back => {
     var own = if is_putting_back { copy opened } else { copy other }
     {
       if is_putting_back {
-        catch_up("round", edit own)
+        catch_up("day", edit own)
       } else {
-        make_ruling("round", edit own, wanted[1])
+        make_ruling("day", edit own, wanted[1])
       }
     } catch _ {
       return false
@@ -202,7 +200,7 @@ test "putting rulings back loses none that another wall makes at the same time" 
   }))
 
   Disk.restart(Sim.below(9))
-  saved = load("round").rulings
+  saved = load("day").rulings
   for index, ruling in wanted {
     if is_saved[index] { expect saved.has(ruling) }
   }

@@ -16,17 +16,17 @@ pub const first_rows = [
   "2,Abe,Ono,0m+30s,sente lost on time,30,1",
 ]
 
-pub fn write(name: Str, text: Str) { Fs.files["round/{name}"] = copy text.bytes }
+pub fn write(name: Str, text: Str) { Fs.files["day/{name}"] = copy text.bytes }
 
 pub fn results_csv() -> Text {
-  io.read_text("round/results.csv") catch io.Error { reason: :missing, .. } { results.to_csv([]) }
+  io.read_text("day/results.csv") catch io.Error { reason: :missing, .. } { results.to_csv([]) }
 }
 
 // Board 7 is on its second move, and board 2 hasn't started.
 pub fn one_game_in_play() -> Day {
   write("boards.csv", two_boards)
   write("board-7.log", log_text([0, 5]))
-  load("round")
+  load("day")
 }
 
 // Both games of round 1 are finished, and the files of two more rounds are there.
@@ -35,14 +35,14 @@ pub fn finished_round() -> Day {
   for name in ["round-2.csv", "round-3.csv"] { write(name, round_2) }
   write("board-1.log", log_text([0, 20]))
   write("board-2.log", log_text([0]))
-  var current = load("round")
-  for ruling in samples.first_round().rulings { make_ruling("round", edit current, ruling) }
+  var current = load("day")
+  for ruling in samples.first_round().rulings { make_ruling("day", edit current, ruling) }
   current
 }
 
 pub fn second_round() -> Day {
   var current = finished_round()
-  start_round("round", edit current, start_at(100))
+  start_round("day", edit current, start_at(100))
   current
 }
 

@@ -1,6 +1,6 @@
 // Types into the built program, PROGRAM, on a terminal of its own, and checks what it draws.
 //
-// The round is a very large one. Whole screens are tested with a ui.Session, in src/view.tests.
+// The day is a very large one. Whole screens are tested with no terminal, on src/sample_wall.tests.
 import exec
 import io
 import net
@@ -23,18 +23,18 @@ const end_key = "\x1b[F"
 const right_key = "\x1b[C"
 
 // Board 1 is left to start later. The others have far more moves than any real game.
-fn make_round() {
-  io.make_folders("round")
+fn make_day() {
+  io.make_folders("day")
   var boards = "board,sente,gote,control\n1,Sato,Ito,15m+30s\n"
   start = Clock.now() - 5000s
   for number in 2..=20 {
     boards.add("{number},Abe,Ono,3h+60s\n")
     presses = List.filled_by(5000, turn => "{start + 1s * turn} {["gote", "sente"][turn % 2]}\n")
-    io.save("round/board-{number}.log", presses.join(""))
+    io.save("day/board-{number}.log", presses.join(""))
   }
 
-  io.save("round/boards.csv", boards)
-  io.save("round/round-2.csv", boards)
+  io.save("day/boards.csv", boards)
+  io.save("day/round-2.csv", boards)
   past = List.filled_by(200_000, index => "{["15m+30s", "3h+60s"][index % 2]},{index / 10}\n")
   io.save("past.csv", "control,seconds\n{past.join("")}")
 }
@@ -49,15 +49,15 @@ fn main() {
     input_permit: exec.any_input(),
   }
 
-  make_round()
-  :started(child) = exec.start("{program} round past.csv", options) else panic("it didn't start")
+  make_day()
+  :started(child) = exec.start("{program} day past.csv", options) else panic("it didn't start")
   terminal = Exec.stream(child, :input) else panic("it has no terminal")
   var screen = tui.Pane.new(columns, 90, 0)
   for text in ["not started", "move 5000", "Round ends about"] {
     wait_for(terminal, edit screen, text)
   }
 
-  io.append_lines("round/board-1.log", "{Clock.now()} gote\n")
+  io.append_lines("day/board-1.log", "{Clock.now()} gote\n")
   wait_for(terminal, edit screen, "▸14:")
   results = List.filled_by(20, index => "{index + 1}rs").join("")
   steps = [
@@ -89,6 +89,6 @@ fn main() {
   while tasks.limit_waits(10s, () => terminal.next()) is not none {}
   if not exec.wait_for_end(child) is :exited(0) { panic("it didn't end cleanly") }
   for row in ["17,Abe,Ono,180m+60s,sente won", "\n2,Abe,Ono,180m+60s,draw"] {
-    if not io.read_text("round/results.csv").contains(row) { panic("{row} wasn't written") }
+    if not io.read_text("day/results.csv").contains(row) { panic("{row} wasn't written") }
   }
 }
