@@ -1,6 +1,6 @@
 // The state of the interface. There are no ports here, so the caller says what time it is.
 import ./aim { Aim }
-import ./board { Action, BoardNumber, RoundNumber, Ruling }
+import ./board { Action, BoardNumber, Ruling }
 import ./day { Day }
 import ./key_time { KeyTime }
 import ./next_round { Start }

@@ -5,8 +5,8 @@ import ./game { Game, Outcome, Side }
 import ./press_log { PressLog }
 import ./replay { Event, Happening, JudgedPress, Press, Replay, lists_all, presses_in }
 import ./story {
-  canceled_at, canceled_by, effect_of, events_at, in_order, rulings_by, sheet_at, story_of,
-  presses_by, up_to, beyond, log_at, struck_out_by,
+  canceled_at, canceled_by, events_at, in_order, rulings_by, sheet_at, story_of, presses_by, up_to,
+  beyond, log_at, struck_out_by,
 }
 import ./timekeeper { is_kept_right, sheet_after, starters_in, time_in_play }
 

@@ -1,6 +1,6 @@
 import ./board { Board }
 import ./replay { Press }
-import ./sample_wall { Wall, card_of, left, listed, narrow }
+import ./sample_wall { Wall, card_of, listed, narrow }
 import ./samples { at, board_with, day_of, deliver, log_of, log_text, press, rule }
 
 fn board_logging(lines: [Press]) -> Board {

@@ -4,7 +4,7 @@ import ./board { Action, Board, Ruling }
 import ./game { Side }
 import ./press_log
 import ./replay { Press }
-import ./sample_wall { Wall, card_of, false_start, knocked_dispute, left, listed }
+import ./sample_wall { Wall, card_of, false_start, knocked_dispute, listed }
 import ./samples {
   at, board_with, called_round, day_of, deliver, log_of, log_text, press, rule, two_rounds,
 }

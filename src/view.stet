@@ -3,7 +3,6 @@ import zone { Zone }
 import extra/term_ui as ui
 import extra/tui { Style }
 import ./app { App }
-import ./board { RoundNumber }
 import ./cards
 import ./dialogs
 import ./estimate { Estimate, History }
