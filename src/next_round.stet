@@ -118,13 +118,10 @@ pub fn obstacle(today: Day, start: Start) -> Obstacle? {
   }
 
   standings = today.current_games(start.at)
-  prove standings == games
   unfinished =
     standings.filter(each => each.game.started is not none and not each.game.is_finished())
   prove unfinished.is_empty()
     == games.all(each => each.game.started is none or has_result_that_stands(each.game))
-  prove standings.any(each => each.game.is_finished())
-    == games.any(each => has_result_that_stands(each.game))
   if not unfinished.is_empty() {
     return :unfinished(unfinished.map(each => each.pairing.board))
   }

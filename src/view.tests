@@ -1,4 +1,4 @@
-import ./board { Board, Ruling }
+import ./board { Ruling }
 import ./day { Day }
 import ./estimate { PastGame }
 import ./sample_wall { Wall, escape, squeezed, start_round, twenty_boards }
